@@ -39,3 +39,16 @@ pub fn Bits.first_absent(self, from: Size) -> Int {
 
   @words.size * 64
 }
+
+// Calls `visit` with each number in the set, lowest first.
+pub fn Bits.each(self, visit: fn(Size)) {
+  for index, word in @words {
+    var left = word
+    while left != 0 {
+      decreases left
+
+      visit(index * 64 + left.trailing_zeros())
+      left &= left - 1
+    }
+  }
+}
