@@ -1,0 +1,16 @@
+// Why a call was refused. A refused call changes nothing. `errno` is Linux's number for the case.
+pub table Error    | errno: Int | message: Str {
+  not_found        | 2          | "no file has that name"
+  no_such_process  | 3          | "no such process"
+  bad_descriptor   | 9          | "bad descriptor"
+  not_readable     | 9          | "the descriptor isn't open for reading"
+  not_writable     | 9          | "the descriptor isn't open for writing"
+  already_exists   | 17         | "a file already has that name"
+  invalid_argument | 22         | "invalid argument"
+  too_many_open    | 24         | "no descriptor number is free below Limits.descriptors"
+  file_too_large   | 27         | "the file would be larger than 2^63 - 1 bytes"
+}
+
+pub Error is Shown {
+  fn text(self) -> Text { @message }
+}
