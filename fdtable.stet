@@ -79,6 +79,44 @@ pub fn Kernel.close(edit self, pid: Pid, fd: Int) fails Error {
   @release(@table(pid).remove(fd) else fail Error.bad_descriptor)
 }
 
+// Makes another descriptor for what `fd` has open, at the lowest free number that's at least
+// `at_least`. The two share a file position. This is dup, or fcntl's F_DUPFD.
+pub fn Kernel.duplicate(
+  edit self,
+  pid: Pid,
+  fd: Int,
+  at_least: Int = 0,
+  close_on_exec: Bool = false,
+) -> Int fails Error {
+  object = @object(pid, fd)
+  if not 0 <= at_least < @limits.descriptors { fail Error.invalid_argument }
+  duplicate = @free_number(pid, at_least)
+  @retain(object)
+  @install(pid, duplicate, object, close_on_exec)
+  duplicate
+}
+
+// Makes `target` a duplicate of `fd` that isn't close-on-exec, and closes what it had open. If the
+// two are the same number, it changes nothing. This is dup2.
+pub fn Kernel.duplicate_to(edit self, pid: Pid, fd: Int, target: Int) fails Error {
+  object = @object(pid, fd)
+  if not 0 <= target < @limits.descriptors { fail Error.bad_descriptor }
+  if target == fd { return }
+  @retain(object)
+  @install(pid, target, object, close_on_exec: false)
+}
+
+// The mark belongs to one descriptor, and isn't shared with its duplicates.
+pub fn Kernel.set_close_on_exec(edit self, pid: Pid, fd: Int, is_set: Bool) fails Error {
+  _ = @object(pid, fd)
+  @table(pid).set_close_on_exec(fd, is_set)
+}
+
+pub fn Kernel.is_close_on_exec(self, pid: Pid, fd: Int) -> Bool fails Error {
+  _ = @object(pid, fd)
+  @table(pid).is_close_on_exec(fd)
+}
+
 // Reads into the start of `buffer`.
 pub fn Kernel.read(edit self, pid: Pid, fd: Int, edit buffer: [u8]) -> ReadResult fails Error {
   match @object(pid, fd) {
@@ -130,6 +168,12 @@ fn Kernel.free_number(edit self, pid: Pid, from: Size) -> Size fails Error {
 // Points a number at an object that already counts it, and closes what the number had open.
 fn Kernel.install(edit self, pid: Pid, fd: Size, object: Object, close_on_exec: Bool) fails Error {
   if @table(pid).put(fd, object, close_on_exec) is some(replaced) { @release(replaced) }
+}
+
+fn Kernel.retain(edit self, object: Object) {
+  match object {
+    :file(id) => @files.retain(id)
+  }
 }
 
 fn Kernel.release(edit self, object: Object) {

@@ -74,6 +74,9 @@ pub fn Files.unlink(edit self, name: Str) {
   @release_file(@names.swap_remove(name) else fail Error.not_found)
 }
 
+// Counts one more descriptor.
+pub fn Files.retain(edit self, id: Id<OpenFile>) { @open_files.at(id).descriptors += 1 }
+
 // Counts one descriptor fewer, and frees the open file if that was its last.
 pub fn Files.release(edit self, id: Id<OpenFile>) {
   edit open = @open_files.at(id)
