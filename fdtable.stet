@@ -55,6 +55,26 @@ pub fn Kernel.usage(self) -> Usage {
 // Starts a process that has no descriptors.
 pub fn Kernel.spawn(edit self) -> Pid { Pid(@tables.add(Table.new()).number()) }
 
+// Starts a child with a copy of the parent's table. Each of its descriptors has the same number
+// and close-on-exec mark as the parent's, and shares its object and file position.
+pub fn Kernel.fork(edit self, parent: Pid) -> Pid fails Error {
+  table = copy @table(parent)
+  table.each((_, object) => @retain(object))
+  Pid(@tables.add(table).number())
+}
+
+// Starts a new program in a process, which closes its close-on-exec descriptors.
+pub fn Kernel.exec(edit self, pid: Pid) fails Error {
+  closed = @table(pid).remove_close_on_exec()
+  for object in closed { @release(object) }
+}
+
+// Ends a process, and closes all of its descriptors.
+pub fn Kernel.exit(edit self, pid: Pid) fails Error {
+  table = @tables.remove(table_id(pid)) else fail Error.no_such_process
+  table.each((_, object) => @release(object))
+}
+
 // Returns a process's open descriptors, lowest first.
 pub fn Kernel.descriptors(self, pid: Pid) -> List<Int> fails Error {
   var numbers = List<Int>()
@@ -150,8 +170,10 @@ pub fn Kernel.seek(
   @files.seek(id, offset, from)
 }
 
+fn table_id(pid: Pid) -> idmap.Id<Table<Object>> { idmap.Id.from_number(u64(pid)) }
+
 fn Kernel.table(self, pid: Pid) -> edit Table<Object> fails Error {
-  @tables.get(idmap.Id.from_number(u64(pid))) else fail Error.no_such_process
+  @tables.get(table_id(pid)) else fail Error.no_such_process
 }
 
 fn Kernel.object(self, pid: Pid, fd: Int) -> Object fails Error {
