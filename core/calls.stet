@@ -1,0 +1,17 @@
+// The names of processes and of sleeping calls, and what a call sees when it wakes.
+
+// Names a process. A kernel never gives out the same one twice.
+pub type Pid = distinct u64
+
+// Names a read or a write that went to sleep. A kernel numbers these in the order they're made.
+pub data Call { pid: Pid, number: Int }
+
+// How a sleeping call ended.
+pub type Outcome =
+  | got(List<u8>)      // A read got these bytes: at least one, and no more than its buffer's size.
+  | end                // A read found the pipe drained, with no writer left.
+  | wrote(Size)        // A write put all of its bytes in the pipe.
+  | broken_pipe(Size)  // A write lost its last reader, after this many bytes had gone in.
+  | interrupted(Size)  // The call was cut short, after it had written this many bytes.
+
+pub data Wakeup { call: Call, outcome: Outcome }
