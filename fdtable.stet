@@ -3,13 +3,19 @@
 //
 // Each method of Kernel is a system call, made for the process that it's given. Descriptors are
 // plain Ints, so a simulated program's arguments can be passed on unchecked.
+//
+// No method waits. A read or a write that has to sleep returns `:asleep(call)`, and the kernel
+// finishes it as part of some later call. After each call, a scheduler should take the finished
+// ones from `next_wakeup`. A process may make more calls while one sleeps, as its threads would.
 
 pub module
 
 import idmap { IdMap }
+import ./core/calls
 import ./core/errors
 import ./core/files { Files, OpenFile }
-import ./core/pool { Id }
+import ./core/pipe { End, Pipe }
+import ./core/pool { Id, Pool }
 import ./core/table { Table }
 
 pub type Error = errors.Error
@@ -17,38 +23,52 @@ pub type Access = files.Access
 pub type Create = files.Create
 pub type OpenOptions = files.OpenOptions
 pub type Origin = files.Origin
-
-// Names a process. A kernel never gives out the same one twice.
-pub type Pid = distinct u64
+pub type Pid = calls.Pid
+pub type Call = calls.Call
+pub type Outcome = calls.Outcome
+pub type Wakeup = calls.Wakeup
 
 // A descriptor has to fit in C's int.
 pub type DescriptorLimit = Int where 0 <= it <= 1 << 31
+pub type PipeCapacity = Size where it > 0
 
 pub data Limits {
   descriptors: DescriptorLimit = 1 << 20,  // Each process's numbers are below this.
+  pipe_capacity: PipeCapacity = 65_536,    // The most bytes that a pipe holds.
+
+  // A write of up to this many bytes, if a pipe can hold them, is never split. This is PIPE_BUF.
+  atomic_write: Size = 4096,
 }
 
 // How a read went. It only gets 0 bytes if its buffer is empty.
-pub type ReadResult = got(Size) | end
-pub type WriteResult = wrote(Size)
+pub type ReadResult = got(Size) | end | asleep(Call)
+pub type WriteResult = wrote(Size) | asleep(Call)
+
+pub data PipeEnds { reader: Int, writer: Int }
 
 // How many of each thing a kernel is keeping.
-pub data Usage { processes: Int = 0, files: Int = 0, open_files: Int = 0 }
+pub data Usage { processes: Int = 0, files: Int = 0, open_files: Int = 0, pipes: Int = 0 }
 
 // What a descriptor leads to.
-type Object = file(Id<OpenFile>)
+type Object = file(Id<OpenFile>) | pipe(End, Id<Pipe>)
 
-pub type Kernel { pub readonly limits: Limits, tables: IdMap<Table<Object>>, files: Files }
-
-pub fn Kernel.new(limits: Limits = Limits {}) -> Kernel {
-  Kernel { limits, tables: IdMap.new(), files: Files.new() }
+pub type Kernel {
+  pub readonly limits: Limits,
+  tables: IdMap<Table<Object>> = IdMap.new(),
+  files: Files = Files.new(),
+  pipes: Pool<Pipe> = Pool.new(),
+  next_call_number: Int = 0,
+  wakeups: Deque<Wakeup> = Deque(),
 }
+
+pub fn Kernel.new(limits: Limits = Limits {}) -> Kernel { Kernel { limits } }
 
 pub fn Kernel.usage(self) -> Usage {
   Usage {
     processes: @tables.size(),
     files: @files.file_count(),
     open_files: @files.open_file_count(),
+    pipes: @pipes.count(),
   }
 }
 
@@ -95,6 +115,18 @@ pub fn Kernel.open(edit self, pid: Pid, name: Str, options: OpenOptions = OpenOp
 // Removes a file's name. The file itself stays until nothing has it open.
 pub fn Kernel.unlink(edit self, name: Str) fails Error { @files.unlink(name) }
 
+// Makes a pipe. Its reader gets the lowest free number, and its writer the next.
+pub fn Kernel.pipe(edit self, pid: Pid, close_on_exec: Bool = false) -> PipeEnds fails Error {
+  reader = @free_number(pid, 0)
+  writer = @free_number(pid, reader + 1)
+  id = @pipes.add(Pipe.new(@limits.pipe_capacity, @limits.atomic_write))
+  @install(pid, reader, :pipe(:reading, id), close_on_exec)
+  @install(pid, writer, :pipe(:writing, id), close_on_exec)
+  PipeEnds { reader, writer }
+}
+
+// Frees a descriptor's number. A call that's asleep on the descriptor carries on, and holds its end
+// of the pipe open until it wakes.
 pub fn Kernel.close(edit self, pid: Pid, fd: Int) fails Error {
   @release(@table(pid).remove(fd) else fail Error.bad_descriptor)
 }
@@ -137,25 +169,33 @@ pub fn Kernel.is_close_on_exec(self, pid: Pid, fd: Int) -> Bool fails Error {
   @table(pid).is_close_on_exec(fd)
 }
 
-// Reads into the start of `buffer`.
+// Reads into the start of `buffer`. It sleeps if a pipe is empty and still has a writer, and its
+// bytes then come in the wakeup.
 pub fn Kernel.read(edit self, pid: Pid, fd: Int, edit buffer: [u8]) -> ReadResult fails Error {
   match @object(pid, fd) {
     :file(id) => {
       count = @files.read(id, edit buffer)
       if count == 0 and not buffer.is_empty() { :end } else { :got(count) }
     }
+    :pipe(:reading, id) => @read_pipe(pid, id, edit buffer)
+    :pipe(:writing, _) => fail Error.not_readable
   }
 }
 
-// Writes all of `bytes`.
+// Writes all of `bytes`. It sleeps if some don't fit in a pipe, until they've all gone in.
 pub fn Kernel.write(edit self, pid: Pid, fd: Int, bytes: [u8]) -> WriteResult fails Error {
   match @object(pid, fd) {
     :file(id) => {
       @files.write(id, bytes)
       :wrote(bytes.size)
     }
+    :pipe(:writing, id) => @write_pipe(pid, id, bytes)
+    :pipe(:reading, _) => fail Error.not_writable
   }
 }
+
+// Returns the next sleeping call that has ended, in the order they ended. Each is returned once.
+pub fn Kernel.next_wakeup(edit self) -> Wakeup? { @wakeups.pop_front() }
 
 // Moves a file's position, and returns the new one. It may be past the end, and a write there
 // leaves a gap that reads as zeros.
@@ -166,7 +206,7 @@ pub fn Kernel.seek(
   offset: Int,
   from: Origin = :start,
 ) -> ignorable Int fails Error {
-  :file(id) = @object(pid, fd)
+  :file(id) = @object(pid, fd) else fail Error.not_seekable
   @files.seek(id, offset, from)
 }
 
@@ -195,11 +235,60 @@ fn Kernel.install(edit self, pid: Pid, fd: Size, object: Object, close_on_exec: 
 fn Kernel.retain(edit self, object: Object) {
   match object {
     :file(id) => @files.retain(id)
+    :pipe(end, id) => @pipes.at(id).retain(end)
   }
 }
 
 fn Kernel.release(edit self, object: Object) {
   match object {
     :file(id) => @files.release(id)
+    :pipe(end, id) => {
+      @pipes.at(id).release(end)
+      @wake_sleepers(id)
+      if @pipes.at(id).is_unused() { @pipes.remove(id) }
+    }
   }
+}
+
+fn Kernel.read_pipe(edit self, pid: Pid, id: Id<Pipe>, edit buffer: [u8]) -> ReadResult {
+  if buffer.is_empty() { return :got(0) }
+  edit pipe = @pipes.at(id)
+  if pipe.is_at_end() { return :end }
+  count = pipe.read(edit buffer)
+  if count > 0 {
+    @wake_sleepers(id)
+    return :got(count)
+  }
+
+  call = @new_call(pid)
+  @pipes.at(id).sleep_reading(call, buffer.size)
+  :asleep(call)
+}
+
+fn Kernel.write_pipe(edit self, pid: Pid, id: Id<Pipe>, bytes: [u8]) -> WriteResult fails Error {
+  if bytes.is_empty() { return :wrote(0) }
+  edit pipe = @pipes.at(id)
+  if not pipe.has_reader() { fail Error.broken_pipe }
+  sent = pipe.write(bytes)
+  if sent == bytes.size {
+    @wake_sleepers(id)
+    return :wrote(sent)
+  }
+
+  call = @new_call(pid)
+  @pipes.at(id).sleep_writing(call, bytes, sent)
+  @wake_sleepers(id)
+  :asleep(call)
+}
+
+fn Kernel.new_call(edit self, pid: Pid) -> Call {
+  call = Call { pid, number: @next_call_number }
+  @next_call_number += 1
+  call
+}
+
+// Finishes every call on a pipe that can now finish. This has to follow each change to a pipe.
+fn Kernel.wake_sleepers(edit self, id: Id<Pipe>) {
+  edit pipe = @pipes.at(id)
+  while pipe.wake_next() is some(wakeup) { @wakeups.push_back(wakeup) }
 }

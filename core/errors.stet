@@ -9,6 +9,8 @@ pub table Error    | errno: Int | message: Str {
   invalid_argument | 22         | "invalid argument"
   too_many_open    | 24         | "no descriptor number is free below Limits.descriptors"
   file_too_large   | 27         | "the file would be larger than 2^63 - 1 bytes"
+  not_seekable     | 29         | "a pipe has no position"
+  broken_pipe      | 32         | "the pipe has no reader"
 }
 
 pub Error is Shown {

@@ -1,4 +1,4 @@
-import fdtable { Kernel, OpenOptions, Pid }
+import fdtable { Call, Kernel, OpenOptions, Outcome, Pid }
 
 pub const creating = OpenOptions { access: :read_write, create: :if_missing }
 
@@ -8,6 +8,7 @@ pub fn read_text(edit kernel: Kernel, pid: Pid, fd: Int, count: Size = 99) -> Te
   match kernel.read(pid, fd, edit buffer) {
     :got(size) => buffer[..size].utf8_lossy()
     :end => "<end>"
+    :asleep(_) => panic("the read slept")
   }
 }
 
@@ -15,3 +16,23 @@ pub fn read_text(edit kernel: Kernel, pid: Pid, fd: Int, count: Size = 99) -> Te
 pub fn write_text(edit kernel: Kernel, pid: Pid, fd: Int, text: Str) {
   if kernel.write(pid, fd, text) != :wrote(text.size) { panic("the write didn't finish") }
 }
+
+pub fn sleep_reading(edit kernel: Kernel, pid: Pid, fd: Int, count: Size = 99) -> Call {
+  var buffer = List.filled(count, u8(0))
+  :asleep(call) = kernel.read(pid, fd, edit buffer) else panic("the read didn't sleep")
+  call
+}
+
+pub fn sleep_writing(edit kernel: Kernel, pid: Pid, fd: Int, text: Str) -> Call {
+  :asleep(call) = kernel.write(pid, fd, text) else panic("the write didn't sleep")
+  call
+}
+
+// Takes all of the waiting wakeups.
+pub fn woken(edit kernel: Kernel) -> List<(Call, Outcome)> {
+  var wakeups = List<(Call, Outcome)>()
+  while kernel.next_wakeup() is some(wakeup) { wakeups.push((wakeup.call, wakeup.outcome)) }
+  wakeups
+}
+
+pub fn got(text: Str) -> Outcome { :got(copy text.bytes) }

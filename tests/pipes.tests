@@ -1,0 +1,123 @@
+import fdtable { Kernel, Limits, Pid, PipeEnds }
+import ./helpers { creating, got, read_text, sleep_reading, sleep_writing, woken, write_text }
+
+const reader = 0
+const writer = 1
+
+// Starts a process with a pipe of four bytes, whose ends are `reader` and `writer`.
+fn with_pipe() -> (Kernel, Pid) {
+  var kernel = Kernel.new(Limits { pipe_capacity: 4, atomic_write: 2 })
+  pid = kernel.spawn()
+  _ = kernel.pipe(pid)
+  (kernel, pid)
+}
+
+test "a pipe takes the two lowest free numbers, or none" {
+  var kernel = Kernel.new(Limits { descriptors: 4 })
+  pid = kernel.spawn()
+  for _ in 0..2 { _ = kernel.open(pid, "log", creating) }
+  kernel.close(pid, 0)
+  expect kernel.pipe(pid, close_on_exec: true) == PipeEnds { reader: 0, writer: 2 }
+  expect kernel.is_close_on_exec(pid, 0) and kernel.is_close_on_exec(pid, 2)
+  expect kernel.pipe(pid) fails :too_many_open
+  expect kernel.usage().pipes == 1 and kernel.open(pid, "log") == 3
+}
+
+test "each end only goes one way, and has no position" {
+  var (kernel, pid) = with_pipe()
+  expect kernel.write(pid, reader, "x") fails :not_writable
+  expect read_text(edit kernel, pid, writer) fails :not_readable
+  expect kernel.seek(pid, each(reader, writer), 0) fails :not_seekable
+}
+
+test "an empty read or write returns at once" {
+  var (kernel, pid) = with_pipe()
+  expect read_text(edit kernel, pid, reader, 0) == ""
+  waiting = sleep_reading(edit kernel, pid, reader)
+  expect kernel.write(pid, writer, "") == :wrote(0) and woken(edit kernel) == []
+  kernel.close(pid, writer)
+  expect woken(edit kernel) == [(waiting, :end)]
+}
+
+test "the end comes after the last byte" {
+  var (kernel, pid) = with_pipe()
+  write_text(edit kernel, pid, writer, "abc")
+  kernel.close(pid, writer)
+  for text in ["ab", "c", "<end>", "<end>"] {
+    expect read_text(edit kernel, pid, reader, 2) == text
+  }
+}
+
+type Closing = close | replace | exec | exit
+
+test "only the last writing descriptor's close wakes the readers, however it's closed" {
+  var (kernel, pid) = with_pipe()
+  child = kernel.fork(pid)
+  duplicate = kernel.duplicate(pid, writer)
+  first = sleep_reading(edit kernel, pid, reader)
+  second = sleep_reading(edit kernel, pid, reader)
+  kernel.close(pid, writer)
+  kernel.close(pid, duplicate)
+  expect woken(edit kernel) == []
+  match each(Closing.all) {
+    :close => kernel.close(child, writer)
+    :replace => kernel.duplicate_to(child, reader, writer)
+    :exec => {
+      kernel.set_close_on_exec(child, writer, true)
+      kernel.exec(child)
+    }
+    :exit => kernel.exit(child)
+  }
+
+  expect woken(edit kernel) == [(first, :end), (second, :end)]
+}
+
+test "the last reader's close tells each sleeping writer how far it got" {
+  var (kernel, pid) = with_pipe()
+  duplicate = kernel.duplicate(pid, reader)
+  first = sleep_writing(edit kernel, pid, writer, "abcdef")
+  second = sleep_writing(edit kernel, pid, writer, "g")
+  kernel.close(pid, reader)
+  expect woken(edit kernel) == []
+  kernel.close(pid, duplicate)
+  expect woken(edit kernel) == [(first, :broken_pipe(4)), (second, :broken_pipe(0))]
+  expect kernel.write(pid, writer, "h") fails :broken_pipe
+}
+
+test "a write that's larger than the pipe passes through to sleeping readers" {
+  var (kernel, pid) = with_pipe()
+  first = sleep_reading(edit kernel, pid, reader)
+  second = sleep_reading(edit kernel, pid, reader, 3)
+  write = sleep_writing(edit kernel, pid, writer, "abcdefghij")
+  expect woken(edit kernel) == [(first, got("abcd")), (second, got("efg")), (write, :wrote(10))]
+  expect read_text(edit kernel, pid, reader) == "hij"
+}
+
+test "a sleeping read outlives its descriptor, even if the number is reused" {
+  var (kernel, pid) = with_pipe()
+  read = sleep_reading(edit kernel, pid, reader)
+  kernel.close(pid, reader)
+  other = kernel.pipe(pid)
+  expect other.reader == reader
+  write_text(edit kernel, pid, other.writer, "no")
+  write_text(edit kernel, pid, writer, "yes")
+  expect woken(edit kernel) == [(read, got("yes"))]
+  expect kernel.write(pid, writer, "more") fails :broken_pipe
+}
+
+test "a sleeping write outlives its descriptor, and its bytes come before the end" {
+  var (kernel, pid) = with_pipe()
+  write = sleep_writing(edit kernel, pid, writer, "abcdefghi")
+  kernel.close(pid, writer)
+  for text in ["abcd", "efgh", "i", "<end>"] { expect read_text(edit kernel, pid, reader) == text }
+  expect woken(edit kernel) == [(write, :wrote(9))]
+}
+
+test "a pipe is freed once its descriptors are closed and its sleeper has woken" {
+  var (kernel, pid) = with_pipe()
+  read = sleep_reading(edit kernel, pid, reader)
+  kernel.close(pid, reader)
+  expect kernel.usage().pipes == 1
+  kernel.close(pid, writer)
+  expect woken(edit kernel) == [(read, :end)] and kernel.usage().pipes == 0
+}
