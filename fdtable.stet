@@ -11,6 +11,7 @@
 pub module
 
 import idmap { IdMap }
+import sorted { SortedMap }
 import ./core/calls
 import ./core/errors
 import ./core/files { Files, OpenFile }
@@ -52,9 +53,14 @@ pub data Usage { processes: Int = 0, files: Int = 0, open_files: Int = 0, pipes:
 // What a descriptor leads to.
 type Object = file(Id<OpenFile>) | pipe(End, Id<Pipe>)
 
+type Process {
+  table: Table<Object>,
+  sleeping: SortedMap<Int, Id<Pipe>> = SortedMap.new(),  // Where each call sleeps, by its number.
+}
+
 pub type Kernel {
   pub readonly limits: Limits,
-  tables: IdMap<Table<Object>> = IdMap.new(),
+  processes: IdMap<Process> = IdMap.new(),
   files: Files = Files.new(),
   pipes: Pool<Pipe> = Pool.new(),
   next_call_number: Int = 0,
@@ -65,7 +71,7 @@ pub fn Kernel.new(limits: Limits = Limits {}) -> Kernel { Kernel { limits } }
 
 pub fn Kernel.usage(self) -> Usage {
   Usage {
-    processes: @tables.size(),
+    processes: @processes.size(),
     files: @files.file_count(),
     open_files: @files.open_file_count(),
     pipes: @pipes.count(),
@@ -73,26 +79,30 @@ pub fn Kernel.usage(self) -> Usage {
 }
 
 // Starts a process that has no descriptors.
-pub fn Kernel.spawn(edit self) -> Pid { Pid(@tables.add(Table.new()).number()) }
+pub fn Kernel.spawn(edit self) -> Pid { @add_process(Table.new()) }
 
 // Starts a child with a copy of the parent's table. Each of its descriptors has the same number
-// and close-on-exec mark as the parent's, and shares its object and file position.
+// and close-on-exec mark as the parent's, and shares its object and file position. The parent's
+// sleeping calls aren't copied.
 pub fn Kernel.fork(edit self, parent: Pid) -> Pid fails Error {
   table = copy @table(parent)
   table.each((_, object) => @retain(object))
-  Pid(@tables.add(table).number())
+  @add_process(table)
 }
 
-// Starts a new program in a process, which closes its close-on-exec descriptors.
+// Starts a new program in a process, which interrupts its sleeping calls and then closes its
+// close-on-exec descriptors.
 pub fn Kernel.exec(edit self, pid: Pid) fails Error {
+  @interrupt_all(pid)
   closed = @table(pid).remove_close_on_exec()
   for object in closed { @release(object) }
 }
 
-// Ends a process, and closes all of its descriptors.
+// Ends a process, which interrupts its sleeping calls and then closes all of its descriptors.
 pub fn Kernel.exit(edit self, pid: Pid) fails Error {
-  table = @tables.remove(table_id(pid)) else fail Error.no_such_process
-  table.each((_, object) => @release(object))
+  @interrupt_all(pid)
+  process = @processes.remove(process_id(pid)) else fail Error.no_such_process
+  process.table.each((_, object) => @release(object))
 }
 
 // Returns a process's open descriptors, lowest first.
@@ -197,6 +207,16 @@ pub fn Kernel.write(edit self, pid: Pid, fd: Int, bytes: [u8]) -> WriteResult fa
 // Returns the next sleeping call that has ended, in the order they ended. Each is returned once.
 pub fn Kernel.next_wakeup(edit self) -> Wakeup? { @wakeups.pop_front() }
 
+// Cuts a sleeping call short, as a signal does, so that it wakes with `:interrupted`. Returns false
+// if the call has already ended, and its own wakeup then stands.
+pub fn Kernel.interrupt(edit self, call: Call) -> Bool {
+  edit process = @processes.get(process_id(call.pid)) else return false
+  id = process.sleeping.remove(call.number) else return false
+  @wakeups.push_back(@pipes.at(id).interrupt(call.number))
+  @wake_sleepers(id)
+  true
+}
+
 // Moves a file's position, and returns the new one. It may be past the end, and a write there
 // leaves a gap that reads as zeros.
 pub fn Kernel.seek(
@@ -210,11 +230,17 @@ pub fn Kernel.seek(
   @files.seek(id, offset, from)
 }
 
-fn table_id(pid: Pid) -> idmap.Id<Table<Object>> { idmap.Id.from_number(u64(pid)) }
+fn process_id(pid: Pid) -> idmap.Id<Process> { idmap.Id.from_number(u64(pid)) }
 
-fn Kernel.table(self, pid: Pid) -> edit Table<Object> fails Error {
-  @tables.get(table_id(pid)) else fail Error.no_such_process
+fn Kernel.add_process(edit self, take table: Table<Object>) -> Pid {
+  Pid(@processes.add(Process { table }).number())
 }
+
+fn Kernel.process(self, pid: Pid) -> edit Process fails Error {
+  @processes.get(process_id(pid)) else fail Error.no_such_process
+}
+
+fn Kernel.table(self, pid: Pid) -> edit Table<Object> fails Error { @process(pid).table }
 
 fn Kernel.object(self, pid: Pid, fd: Int) -> Object fails Error {
   @table(pid).get(fd) else fail Error.bad_descriptor
@@ -245,12 +271,16 @@ fn Kernel.release(edit self, object: Object) {
     :pipe(end, id) => {
       @pipes.at(id).release(end)
       @wake_sleepers(id)
+
+      // Only a close can leave a pipe unused, since a call only sleeps while the other end has a
+      // descriptor.
       if @pipes.at(id).is_unused() { @pipes.remove(id) }
     }
   }
 }
 
-fn Kernel.read_pipe(edit self, pid: Pid, id: Id<Pipe>, edit buffer: [u8]) -> ReadResult {
+fn Kernel.read_pipe(edit self, pid: Pid, id: Id<Pipe>, edit buffer: [u8]) -> ReadResult
+    fails Error {
   if buffer.is_empty() { return :got(0) }
   edit pipe = @pipes.at(id)
   if pipe.is_at_end() { return :end }
@@ -260,7 +290,7 @@ fn Kernel.read_pipe(edit self, pid: Pid, id: Id<Pipe>, edit buffer: [u8]) -> Rea
     return :got(count)
   }
 
-  call = @new_call(pid)
+  call = @new_call(pid, id)
   @pipes.at(id).sleep_reading(call, buffer.size)
   :asleep(call)
 }
@@ -275,20 +305,35 @@ fn Kernel.write_pipe(edit self, pid: Pid, id: Id<Pipe>, bytes: [u8]) -> WriteRes
     return :wrote(sent)
   }
 
-  call = @new_call(pid)
+  call = @new_call(pid, id)
   @pipes.at(id).sleep_writing(call, bytes, sent)
   @wake_sleepers(id)
   :asleep(call)
 }
 
-fn Kernel.new_call(edit self, pid: Pid) -> Call {
+// Numbers a call that's about to sleep on a pipe, and lists it with its process.
+fn Kernel.new_call(edit self, pid: Pid, id: Id<Pipe>) -> Call fails Error {
   call = Call { pid, number: @next_call_number }
   @next_call_number += 1
+  _ = @process(pid).sleeping.put(call.number, id)
   call
 }
 
 // Finishes every call on a pipe that can now finish. This has to follow each change to a pipe.
 fn Kernel.wake_sleepers(edit self, id: Id<Pipe>) {
   edit pipe = @pipes.at(id)
-  while pipe.wake_next() is some(wakeup) { @wakeups.push_back(wakeup) }
+  while pipe.wake_next() is some(wakeup) {
+    edit process =
+      @processes.get(process_id(wakeup.call.pid)) else panic("exit leaves no call asleep")
+    _ = process.sleeping.remove(wakeup.call.number)
+    @wakeups.push_back(wakeup)
+  }
+}
+
+// All of the calls are taken off their pipes before anyone else is woken. Otherwise, removing one
+// write could let the same process's next write go in.
+fn Kernel.interrupt_all(edit self, pid: Pid) fails Error {
+  sleeping = replace(edit @process(pid).sleeping, SortedMap.new())
+  for (number, id) in sleeping.pairs() { @wakeups.push_back(@pipes.at(id).interrupt(number)) }
+  for (_, id) in sleeping.pairs() { @wake_sleepers(id) }
 }

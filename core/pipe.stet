@@ -1,7 +1,7 @@
 // A bounded pipe, with the calls that are asleep on it.
 //
-// An end is open while a descriptor or a sleeping call holds it. No method wakes anyone but
-// `wake_next`, so after each change, the kernel calls that until it returns none.
+// An end is open while a descriptor or a sleeping call holds it. A change to the pipe doesn't wake
+// anyone by itself, so after each one, the kernel calls `wake_next` until it returns none.
 import sorted { SortedMap }
 import ./calls { Call, Outcome, Wakeup }
 import ./ring { Ring }
@@ -82,6 +82,16 @@ pub fn Pipe.sleep_reading(edit self, call: Call, wanted: Size) {
 // Puts a write to sleep, after the first `sent` of its bytes have gone in.
 pub fn Pipe.sleep_writing(edit self, call: Call, bytes: [u8], sent: Size) {
   _ = @writes.put(call.number, SleepingWrite { call, size: bytes.size, sent, tail: bytes[sent..] })
+}
+
+// Ends the sleeping call that has this number.
+pub fn Pipe.interrupt(edit self, number: Int) -> Wakeup {
+  if @reads.remove(number) is some(read) {
+    return Wakeup { call: read.call, outcome: :interrupted(0) }
+  }
+
+  write = @writes.remove(number) else panic("the call isn't asleep on this pipe")
+  Wakeup { call: write.call, outcome: :interrupted(write.sent) }
 }
 
 // Finishes a sleeping call that can now finish, if there is one. Writes go first, so that a read

@@ -1,4 +1,4 @@
-import fdtable { Call, Kernel, OpenOptions, Outcome, Pid }
+import fdtable { Call, Kernel, Limits, OpenOptions, Outcome, Pid }
 
 pub const creating = OpenOptions { access: :read_write, create: :if_missing }
 
@@ -36,3 +36,14 @@ pub fn woken(edit kernel: Kernel) -> List<(Call, Outcome)> {
 }
 
 pub fn got(text: Str) -> Outcome { :got(copy text.bytes) }
+
+pub const reader = 0
+pub const writer = 1
+
+// Starts a process with a pipe of four bytes, whose ends are `reader` and `writer`.
+pub fn with_pipe() -> (Kernel, Pid) {
+  var kernel = Kernel.new(Limits { pipe_capacity: 4, atomic_write: 2 })
+  pid = kernel.spawn()
+  _ = kernel.pipe(pid)
+  (kernel, pid)
+}

@@ -1,15 +1,7 @@
-import fdtable { Kernel, Limits, Pid, PipeEnds }
-import ./helpers { creating, got, read_text, sleep_reading, sleep_writing, woken, write_text }
-
-const reader = 0
-const writer = 1
-
-// Starts a process with a pipe of four bytes, whose ends are `reader` and `writer`.
-fn with_pipe() -> (Kernel, Pid) {
-  var kernel = Kernel.new(Limits { pipe_capacity: 4, atomic_write: 2 })
-  pid = kernel.spawn()
-  _ = kernel.pipe(pid)
-  (kernel, pid)
+import fdtable { Kernel, Limits, PipeEnds }
+import ./helpers {
+  creating, got, read_text, reader, sleep_reading, sleep_writing, with_pipe, woken, write_text,
+  writer,
 }
 
 test "a pipe takes the two lowest free numbers, or none" {

@@ -1,0 +1,54 @@
+import fdtable { Usage }
+import ./helpers {
+  got, read_text, reader, sleep_reading, sleep_writing, with_pipe, woken, write_text, writer,
+}
+
+test "an interrupted read takes no bytes, and a finished one can't be interrupted" {
+  var (kernel, pid) = with_pipe()
+  first = sleep_reading(edit kernel, pid, reader)
+  second = sleep_reading(edit kernel, pid, reader)
+  expect kernel.interrupt(first) and not kernel.interrupt(first)
+  write_text(edit kernel, pid, writer, "ab")
+  expect not kernel.interrupt(second)
+  expect woken(edit kernel) == [(first, :interrupted(0)), (second, got("ab"))]
+}
+
+test "an interrupted write says how far it got, and lets the end be seen" {
+  var (kernel, pid) = with_pipe()
+  write = sleep_writing(edit kernel, pid, writer, "abcdefgh")
+  kernel.close(pid, writer)
+  expect read_text(edit kernel, pid, reader, 1) == "a"
+  expect kernel.interrupt(write) and woken(edit kernel) == [(write, :interrupted(5))]
+  for text in ["bcde", "<end>"] { expect read_text(edit kernel, pid, reader) == text }
+}
+
+test "interrupting the oldest write lets a smaller one behind it go in" {
+  var (kernel, pid) = with_pipe()
+  write_text(edit kernel, pid, writer, "abc")
+  large = sleep_writing(edit kernel, pid, writer, "de")
+  small = sleep_writing(edit kernel, pid, writer, "f")
+  expect kernel.interrupt(large)
+  expect woken(edit kernel) == [(large, :interrupted(0)), (small, :wrote(1))]
+}
+
+test "exec and exit interrupt all of a process's calls, and no other's" {
+  var (kernel, pid) = with_pipe()
+  child = kernel.fork(pid)
+  write_text(edit kernel, child, writer, "abc")
+  large = sleep_writing(edit kernel, child, writer, "de")
+  small = sleep_writing(edit kernel, child, writer, "f")
+  parents = sleep_writing(edit kernel, pid, writer, "g")
+  if each(true, false) { kernel.exec(child) } else { kernel.exit(child) }
+  expect woken(edit kernel)
+    == [(large, :interrupted(0)), (small, :interrupted(0)), (parents, :wrote(1))]
+  expect read_text(edit kernel, pid, reader) == "abcg"
+}
+
+test "a process that exits in its sleep leaves nothing behind" {
+  var (kernel, pid) = with_pipe()
+  read = sleep_reading(edit kernel, pid, reader)
+  kernel.close(pid, reader)
+  kernel.exit(pid)
+  expect woken(edit kernel) == [(read, :interrupted(0))]
+  expect kernel.usage() == Usage {} and not kernel.interrupt(read)
+}
