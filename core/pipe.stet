@@ -81,6 +81,8 @@ pub fn Pipe.sleep_reading(edit self, call: Call, wanted: Size) {
 
 // Puts a write to sleep, after the first `sent` of its bytes have gone in.
 pub fn Pipe.sleep_writing(edit self, call: Call, bytes: [u8], sent: Size) {
+  require sent < bytes.size
+
   _ = @writes.put(call.number, SleepingWrite { call, size: bytes.size, sent, tail: bytes[sent..] })
 }
 

@@ -1,0 +1,152 @@
+// Makes the same random calls, from several processes, on a kernel and on the model.
+import codec
+import fdtable { Call, Kernel, Limits, OpenOptions, Outcome, Pid }
+import random { Rng }
+import ./model { Mode, Model, Request, Whence }
+
+// `pids` and `calls` translate the model's numbers to the kernel's names.
+type Real { kernel: Kernel, pids: List<Pid> = [], calls: List<Call> = [] }
+
+table options(mode: Mode) -> OpenOptions {
+  :read       => OpenOptions {}
+  :write      => OpenOptions { access: :write_only }
+  :create     => OpenOptions { access: :read_write, create: :if_missing }
+  :create_new => OpenOptions { access: :read_write, create: :exclusively }
+  :truncate   => OpenOptions { access: :read_write, truncate: true }
+  :append     => OpenOptions { access: :write_only, append: true }
+}
+
+fn Real.perform(edit self, pid: Pid, request: Request) -> Text {
+  match request {
+    :open(name, mode, close_on_exec) =>
+      return "{@kernel.open(pid, name, OpenOptions { ..options(mode), close_on_exec })}"
+    :unlink(name) => @kernel.unlink(name)
+    :pipe(close_on_exec) => {
+      ends = @kernel.pipe(pid, close_on_exec)
+      return "{ends.reader} {ends.writer}"
+    }
+    :close(fd) => @kernel.close(pid, fd)
+    :duplicate(fd, at_least, close_on_exec) =>
+      return "{@kernel.duplicate(pid, fd, at_least, close_on_exec)}"
+    :duplicate_to(fd, to) => @kernel.duplicate_to(pid, fd, to)
+    :mark(fd, is_set) => @kernel.set_close_on_exec(pid, fd, is_set)
+    :read(fd, size) => {
+      var buffer = List.filled(size, u8(0xee))
+      return match @kernel.read(pid, fd, edit buffer) {
+        :got(count) => "got {codec.hex(buffer[..count])}"
+        :end => "end"
+        :asleep(call) => @remember(call)
+      }
+    }
+    :write(fd, bytes) => return match @kernel.write(pid, fd, bytes) {
+      :wrote(count) => "wrote {count}"
+      :asleep(call) => @remember(call)
+    }
+    :seek(fd, offset, whence) =>
+      return "{@kernel.seek(pid, fd, offset, fdtable.Origin.all[Int(whence)])}"
+    :fork => @pids.push(@kernel.fork(pid))
+    :exec => @kernel.exec(pid)
+    :exit => @kernel.exit(pid)
+    :interrupt(number) => return "{@calls.get(number) is some(call) and @kernel.interrupt(call)}"
+  }
+
+  "done"
+}
+
+fn Real.remember(edit self, call: Call) -> Text {
+  @calls.push(call)
+  "asleep {call.number}"
+}
+
+fn Real.descriptors(self, pid: Pid) -> List<(Int, Bool)> {
+  @kernel.descriptors(pid)
+      .map(fd => (fd, @kernel.is_close_on_exec(pid, fd))) catch :no_such_process {
+    []
+  }
+}
+
+fn describe(outcome: Outcome) -> Text {
+  match outcome {
+    :got(bytes) => "got {codec.hex(bytes)}"
+    :end => "end"
+    :wrote(count) => "wrote {count}"
+    :broken_pipe(count) => "broken_pipe {count}"
+    :interrupted(count) => "interrupted {count}"
+  }
+}
+
+// Descriptors run from just below the allowed range to just above it.
+fn random_request(edit rng: Rng, calls: Int) -> Request {
+  fd = rng.below(model.max_descriptors + 2) - 1
+  other = rng.below(model.max_descriptors + 2) - 1
+  name: Text = "file {rng.below(2)}"
+  flag = rng.below(3) == 0
+  match rng.below(40) {
+    0..=2 => :open(name, Mode.all[rng.below(6)], flag)
+    3 => :unlink(name)
+    4..=7 => :pipe(flag)
+    8..=12 => :close(fd)
+    13 => :duplicate(fd, other, flag)
+    14 => :duplicate_to(fd, other)
+    15 => :mark(fd, flag)
+    16..=24 => :read(fd, rng.below(6))
+    25..=33 => :write(fd, List.filled_by(rng.below(8), _ => u8(rng.below(256))))
+    34 => :seek(fd, rng.below(9) - 3, Whence.all[rng.below(3)])
+    35 | 36 => if flag { :exit } else { :fork }
+    37 => :exec
+    else => :interrupt(calls - 1 - rng.below(3))
+  }
+}
+
+// Returns every answer and wakeup that the run saw.
+fn compare(seed: u64, steps: Int) -> List<Text> {
+  limits = Limits {
+    descriptors: model.max_descriptors,
+    pipe_capacity: model.pipe_capacity,
+    atomic_write: model.atomic_write,
+  }
+
+  var real = Real { kernel: Kernel.new(limits) }
+  var plain = Model.new()
+  var rng = random.new(seed)
+  var seen = List<Text>()
+  for _ in 0..steps {
+    if real.kernel.usage().processes == 0 {
+      real.pids.push(real.kernel.spawn())
+      plain.spawn()
+    }
+
+    // Most calls come from a process that's still alive.
+    var process = rng.below(real.pids.size)
+    while not plain.is_alive(process) and rng.below(50) > 0 { process = rng.below(real.pids.size) }
+    request = random_request(edit rng, plain.calls)
+    answer = real.perform(real.pids[process], request) catch error { error.name }
+    expect answer == plain.answer(process, request)
+    seen.push(answer)
+
+    // The order across pipes isn't promised, so the wakeups of one call are sorted.
+    var wakeups = List<Text>()
+    while real.kernel.next_wakeup() is some(wakeup) {
+      expect wakeup.call == real.calls[wakeup.call.number]
+      wakeups.push("{wakeup.call.number}: {describe(wakeup.outcome)}")
+      seen.push("woke {describe(wakeup.outcome)}")
+    }
+
+    expect wakeups.sorted() == plain.wakeups.take().sorted()
+    usage = real.kernel.usage()
+    expect (usage.processes, usage.files, usage.open_files, usage.pipes) == plain.reachable()
+    for i, pid in real.pids { expect real.descriptors(pid) == plain.descriptors(i) }
+  }
+
+  seen
+}
+
+test "the kernel agrees with the model" (seed: u64) { _ = compare(seed, 300) }
+
+test "random runs reach every way of waking" {
+  var seen = List<Text>()
+  for seed in 0..20 { seen.append(compare(u64(seed), 300)) }
+  for outcome in ["got", "end", "wrote", "broken_pipe", "interrupted"] {
+    expect seen.count(text => text.starts_with("woke {outcome}")) >= 3
+  }
+}

@@ -1,0 +1,284 @@
+// A slow, plain model of the kernel, which calls none of the package's code.
+//
+// It has no bitmap and no counts, and never frees anything. To learn whether something is still
+// open, it looks through every table and every sleeping call.
+import codec
+
+pub const max_descriptors = 6
+pub const pipe_capacity = 4
+pub const atomic_write = 2
+
+pub type Mode = read | write | create | create_new | truncate | append
+pub type Whence = start | current | end
+
+pub type Request =
+  | open(Text, Mode, Bool)
+  | unlink(Text)
+  | pipe(Bool)
+  | close(Int)
+  | duplicate(Int, Int, Bool)
+  | duplicate_to(Int, Int)
+  | mark(Int, Bool)
+  | read(Int, Size)
+  | write(Int, List<u8>)
+  | seek(Int, Int, Whence)
+  | fork
+  | exec
+  | exit
+  | interrupt(Int)
+
+type Target = file(Int) | read_end(Int) | write_end(Int)
+data Entry { target: Target, close_on_exec: Bool }
+data Opening { file: Int, mode: Mode, position: Int = 0 }
+
+// A sleeping read has no bytes.
+data Sleeper { number: Int, process: Int, target: Target, size: Int, unsent: List<u8> = [] }
+
+// A table is none once its process has exited.
+pub type Model {
+  tables: List<Map<Int, Entry>?> = [],
+  names: Map<Text, Int> = Map(),
+  files: List<List<u8>> = [],
+  openings: List<Opening> = [],
+  pipes: List<List<u8>> = [],
+  sleepers: List<Sleeper> = [],
+  pub readonly calls: Int = 0,
+  pub wakeups: List<Text> = [],
+}
+
+data Refused { reason: Text }
+
+fn refuse(reason: Str) -> never { fail Refused { reason } }
+
+pub fn Model.new() -> Model { Model {} }
+
+pub fn Model.spawn(edit self) { @tables.push(Map<Int, Entry>()) }
+
+pub fn Model.is_alive(self, process: Int) -> Bool { @tables[process] is not none }
+
+// Makes a call, and describes its result.
+pub fn Model.answer(edit self, process: Int, request: Request) -> Text {
+  answer = @perform(process, request) catch refused { refused.reason }
+  for pipe in 0..@pipes.size {
+    while @advance(pipe) {}
+  }
+
+  answer
+}
+
+// Returns a process's descriptors, each with its close-on-exec mark.
+pub fn Model.descriptors(self, process: Int) -> List<(Int, Bool)> {
+  table = @tables[process] else return []
+  table.map((fd, entry) => (fd, entry.close_on_exec)).sorted()
+}
+
+// Counts the processes, files, open files and pipes that anything can still reach.
+pub fn Model.reachable(self) -> (Int, Int, Int, Int) {
+  var files = Set.of(@names.values()), openings = 0, pipes = 0
+  for i, opening in @openings {
+    if @is_held(:file(i)) {
+      files.add(opening.file)
+      openings += 1
+    }
+  }
+
+  for i in 0..@pipes.size {
+    pipes += Int(@is_held(:read_end(i)) or @is_held(:write_end(i)))
+  }
+
+  (@tables.count(table => table is not none), files.size, openings, pipes)
+}
+
+fn Model.is_held(self, target: Target) -> Bool {
+  @sleepers.any(sleeper => sleeper.target == target)
+    or @tables.any(slot => slot is some(table) and table.any((_, entry) => entry.target == target))
+}
+
+fn Model.table(self, process: Int) -> edit Map<Int, Entry> fails Refused {
+  @tables[process] else refuse("no_such_process")
+}
+
+fn Model.target(self, process: Int, fd: Int) -> Target {
+  (@table(process).get(fd) else refuse("bad_descriptor")).target
+}
+
+fn Model.lowest_free(self, process: Int, from: Int) -> Int {
+  table = @table(process)
+  for fd in from..max_descriptors {
+    if not table.has(fd) { return fd }
+  }
+
+  refuse("too_many_open")
+}
+
+fn Model.perform(edit self, process: Int, request: Request) -> Text {
+  match request {
+    :open(name, mode, close_on_exec) => {
+      fd = @lowest_free(process, 0)
+      if @names.has(name) and mode is :create_new { refuse("already_exists") }
+      if not @names.has(name) {
+        if mode is not (:create | :create_new) { refuse("not_found") }
+        @names[name] = @files.size
+        @files.push([])
+      }
+
+      if mode is :truncate { @files[@names[name]].clear() }
+      @openings.push(Opening { file: @names[name], mode })
+      @table(process)[fd] = Entry { target: :file(@openings.size - 1), close_on_exec }
+      return "{fd}"
+    }
+    :unlink(name) => if @names.swap_remove(name) is none { refuse("not_found") }
+    :pipe(close_on_exec) => {
+      reader = @lowest_free(process, 0)
+      writer = @lowest_free(process, reader + 1)
+      @table(process)[reader] = Entry { target: :read_end(@pipes.size), close_on_exec }
+      @table(process)[writer] = Entry { target: :write_end(@pipes.size), close_on_exec }
+      @pipes.push([])
+      return "{reader} {writer}"
+    }
+    :close(fd) => if @table(process).swap_remove(fd) is none { refuse("bad_descriptor") }
+    :duplicate(fd, at_least, close_on_exec) => {
+      target = @target(process, fd)
+      if not 0 <= at_least < max_descriptors { refuse("invalid_argument") }
+      duplicate = @lowest_free(process, at_least)
+      @table(process)[duplicate] = Entry { target, close_on_exec }
+      return "{duplicate}"
+    }
+    :duplicate_to(fd, to) => {
+      target = @target(process, fd)
+      if not 0 <= to < max_descriptors { refuse("bad_descriptor") }
+      if to != fd { @table(process)[to] = Entry { target, close_on_exec: false } }
+    }
+    :mark(fd, close_on_exec) => {
+      target = @target(process, fd)
+      @table(process)[fd] = Entry { target, close_on_exec }
+    }
+    :read(fd, size) => return @read(process, @target(process, fd), size)
+    :write(fd, bytes) => return @write(process, @target(process, fd), bytes)
+    :seek(fd, offset, whence) => {
+      :file(i) = @target(process, fd) else refuse("not_seekable")
+      edit opening = @openings[i]
+      position = offset + match whence {
+        :start => 0
+        :current => opening.position
+        :end => @files[opening.file].size
+      }
+
+      if position < 0 { refuse("invalid_argument") }
+      opening.position = position
+      return "{position}"
+    }
+    :fork => @tables.push(copy @table(process))
+    :exec => {
+      @table(process).retain((_, entry) => not entry.close_on_exec)
+      @interrupt(sleeper => sleeper.process == process)
+    }
+    :exit => {
+      _ = @table(process)
+      @tables[process] = none
+      @interrupt(sleeper => sleeper.process == process)
+    }
+    :interrupt(number) => {
+      was_asleep = @sleepers.any(sleeper => sleeper.number == number)
+      @interrupt(sleeper => sleeper.number == number)
+      return "{was_asleep}"
+    }
+  }
+
+  "done"
+}
+
+fn Model.read(edit self, process: Int, target: Target, size: Size) -> Text {
+  match target {
+    :write_end(_) => refuse("not_readable")
+    :file(i) => {
+      edit opening = @openings[i]
+      if opening.mode is :write | :append { refuse("not_readable") }
+      file = @files[opening.file]
+      if size > 0 and opening.position >= file.size { return "end" }
+      bytes = file[min(opening.position, file.size)..].first_items(size)
+      opening.position += bytes.size
+      "got {codec.hex(bytes)}"
+    }
+    :read_end(pipe) => {
+      if size == 0 or not @pipes[pipe].is_empty() { return @drain(pipe, size) }
+      if not @is_held(:write_end(pipe)) { return "end" }
+      @sleep(Sleeper { number: @calls, process, target, size })
+    }
+  }
+}
+
+fn Model.write(edit self, process: Int, target: Target, bytes: [u8]) -> Text {
+  match target {
+    :read_end(_) => refuse("not_writable")
+    :file(i) => {
+      edit opening = @openings[i]
+      if opening.mode is :read { refuse("not_writable") }
+      edit file = @files[opening.file]
+      for byte in bytes {
+        if opening.mode is :append { opening.position = file.size }
+        file.grow_to(opening.position + 1, 0)
+        file[opening.position] = byte
+        opening.position += 1
+      }
+    }
+    :write_end(pipe) => if not bytes.is_empty() {
+      if not @is_held(:read_end(pipe)) { refuse("broken_pipe") }
+      var write = Sleeper { number: @calls, process, target, size: bytes.size, unsent: bytes }
+      if not @sleepers.any(other => other.target == target) { fill(edit @pipes[pipe], edit write) }
+      if not write.unsent.is_empty() { return @sleep(write) }
+    }
+  }
+
+  "wrote {bytes.size}"
+}
+
+fn fill(edit pipe: List<u8>, edit write: Sleeper) {
+  if write.size <= atomic_write and pipe.size + write.size > pipe_capacity { return }
+  while pipe.size < pipe_capacity and not write.unsent.is_empty() {
+    pipe.push(write.unsent.remove(0))
+  }
+}
+
+fn Model.drain(edit self, pipe: Int, size: Int) -> Text {
+  bytes = copy @pipes[pipe].first_items(size)
+  @pipes[pipe].remove_range(0, bytes.size)
+  "got {codec.hex(bytes)}"
+}
+
+fn Model.sleep(edit self, take sleeper: Sleeper) -> Text {
+  @sleepers.push(sleeper)
+  @calls += 1
+  "asleep {@calls - 1}"
+}
+
+// Wakes a pipe's oldest writer or else its oldest reader, and returns false if neither can wake.
+fn Model.advance(edit self, pipe: Int) -> Bool {
+  if @sleepers.find_where(sleeper => sleeper.target == :write_end(pipe)) is some(i) {
+    if not @is_held(:read_end(pipe)) { return @wake(i, "broken_pipe {@sleepers[i].sent()}") }
+    fill(edit @pipes[pipe], edit @sleepers[i])
+    if @sleepers[i].unsent.is_empty() { return @wake(i, "wrote {@sleepers[i].size}") }
+  }
+
+  if @sleepers.find_where(sleeper => sleeper.target == :read_end(pipe)) is some(i) {
+    if not @pipes[pipe].is_empty() { return @wake(i, @drain(pipe, @sleepers[i].size)) }
+    if not @is_held(:write_end(pipe)) { return @wake(i, "end") }
+  }
+
+  false
+}
+
+fn Model.interrupt(edit self, matches: fn(Sleeper) -> Bool) {
+  while @sleepers.find_where(matches) is some(i) {
+    _ = @wake(i, "interrupted {@sleepers[i].sent()}")
+  }
+}
+
+fn Model.wake(edit self, index: Int, outcome: Str) -> Bool {
+  @wakeups.push("{@sleepers.remove(index).number}: {outcome}")
+  true
+}
+
+fn Sleeper.sent(self) -> Int {
+  if @target is :write_end(_) { @size - @unsent.size } else { 0 }
+}
