@@ -101,7 +101,7 @@ pub fn Kernel.exec(edit self, pid: Pid) fails Error {
 // Ends a process, which interrupts its sleeping calls and then closes all of its descriptors.
 pub fn Kernel.exit(edit self, pid: Pid) fails Error {
   @interrupt_all(pid)
-  process = @processes.remove(process_id(pid)) else fail Error.no_such_process
+  process = @processes.remove(process_id(pid)) else panic("interrupt_all found the process")
   process.table.each((_, object) => @release(object))
 }
 
