@@ -115,6 +115,8 @@ pub fn Kernel.descriptors(self, pid: Pid) -> List<Int> fails Error {
 // Opens a file at the lowest free number, with a position of its own that starts at 0.
 pub fn Kernel.open(edit self, pid: Pid, name: Str, options: OpenOptions = OpenOptions {}) -> Int
     fails Error {
+  claim if succeeds { (old self).is_lowest_free(pid, result, from: 0) }
+
   // The number is found first, so that a full table can't leave a file made or emptied.
   fd = @free_number(pid, 0)
   id = @files.open(name, options)
@@ -127,6 +129,11 @@ pub fn Kernel.unlink(edit self, name: Str) fails Error { @files.unlink(name) }
 
 // Makes a pipe. Its reader gets the lowest free number, and its writer the next.
 pub fn Kernel.pipe(edit self, pid: Pid, close_on_exec: Bool = false) -> PipeEnds fails Error {
+  claim if succeeds { (old self).is_lowest_free(pid, result.reader, from: 0) }
+  claim if succeeds {
+    (old self).is_lowest_free(pid, result.writer, from: result.reader + 1)
+  }
+
   reader = @free_number(pid, 0)
   writer = @free_number(pid, reader + 1)
   id = @pipes.add(Pipe.new(@limits.pipe_capacity, @limits.atomic_write))
@@ -150,6 +157,8 @@ pub fn Kernel.duplicate(
   at_least: Int = 0,
   close_on_exec: Bool = false,
 ) -> Int fails Error {
+  claim if succeeds { (old self).is_lowest_free(pid, result, from: at_least) }
+
   object = @object(pid, fd)
   if not 0 <= at_least < @limits.descriptors { fail Error.invalid_argument }
   duplicate = @free_number(pid, at_least)
@@ -228,6 +237,10 @@ pub fn Kernel.seek(
 ) -> ignorable Int fails Error {
   :file(id) = @object(pid, fd) else fail Error.not_seekable
   @files.seek(id, offset, from)
+}
+
+pub spec fn Kernel.is_lowest_free(self, pid: Pid, fd: Int, from: Int) -> Bool {
+  @processes.get(process_id(pid)) is some(process) and process.table.is_lowest_free(fd, from)
 }
 
 fn process_id(pid: Pid) -> idmap.Id<Process> { idmap.Id.from_number(u64(pid)) }
