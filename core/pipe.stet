@@ -12,16 +12,19 @@ type SleepingRead { call: Call, wanted: Size }
 
 // The caller's bytes are only lent to a call, so a write that sleeps keeps those that didn't fit.
 type SleepingWrite { call: Call, size: Size, sent: Size, tail: List<u8> }
+  where 0 <= size - sent <= tail.size
 
 // The sleepers are keyed by their calls' numbers, so each map's first has slept the longest.
 pub type Pipe {
   buffer: Ring,
   atomic_size: Size,  // A write of up to this many bytes goes in all at once.
-  read_descriptors: Int = 1,
-  write_descriptors: Int = 1,
+  read_descriptors: Size = 1,
+  write_descriptors: Size = 1,
   reads: SortedMap<Int, SleepingRead> = SortedMap.new(),
   writes: SortedMap<Int, SleepingWrite> = SortedMap.new(),
 }
+  claim @reads.is_valid() and @writes.is_valid()
+  claim 0 < @buffer.capacity and @atomic_size <= @buffer.capacity
 
 // Returns a pipe that counts one descriptor for each end.
 pub fn Pipe.new(capacity: Size, atomic_size: Size) -> Pipe {
@@ -50,9 +53,21 @@ pub fn Pipe.release(edit self, end: End) {
 pub fn Pipe.has_reader(self) -> Bool { @read_descriptors > 0 or @reads.size > 0 }
 fn Pipe.has_writer(self) -> Bool { @write_descriptors > 0 or @writes.size > 0 }
 
-pub fn Pipe.is_unused(self) -> Bool { not @has_reader() and not @has_writer() }
+pub fn Pipe.is_unused(self) -> Bool {
+  claim result
+    == (@read_descriptors == 0
+      and @write_descriptors == 0
+      and @reads.size == 0
+      and @writes.size == 0)
 
-pub fn Pipe.is_at_end(self) -> Bool { @buffer.size == 0 and not @has_writer() }
+  not @has_reader() and not @has_writer()
+}
+
+pub fn Pipe.is_at_end(self) -> Bool {
+  claim result == (@buffer.size == 0 and @write_descriptors == 0 and @writes.size == 0)
+
+  @buffer.size == 0 and not @has_writer()
+}
 
 // Moves as many bytes as it can to the start of `into`, and returns how many that was.
 pub fn Pipe.read(edit self, edit into: [u8]) -> Size {
@@ -98,14 +113,28 @@ pub fn Pipe.interrupt(edit self, number: Int) -> Wakeup {
 
 // Finishes a sleeping call that can now finish, if there is one. Writes go first, so that a read
 // finds as many bytes as it can.
-pub fn Pipe.wake_next(edit self) -> Wakeup? { @wake_writer() else @wake_reader() }
+pub fn Pipe.wake_next(edit self) -> Wakeup? {
+  // A reader is only told of the end once no more bytes can come, and a writer is only told of a
+  // broken pipe once nobody can read.
+  claim if result is some(wakeup) and wakeup.outcome is :end { (old self).is_at_end() }
+  claim if result is some(wakeup) and wakeup.outcome is :broken_pipe(_) {
+    old @read_descriptors == 0 and old @reads.size == 0
+  }
+
+  // When there's nobody left to wake, each sleeper is waiting on a descriptor at the other end.
+  claim if result is none and @reads.size > 0 { @buffer.size == 0 and @write_descriptors > 0 }
+  claim if result is none and @writes.size > 0 {
+    @buffer.room() < max(1, @atomic_size) and @read_descriptors > 0
+  }
+
+  @wake_writer() else @wake_reader()
+}
 
 // This may move some of the oldest write's bytes, and still leave it asleep.
 fn Pipe.wake_writer(edit self) -> Wakeup? {
-  if @writes.size == 0 { return none }
   has_reader = @has_reader()
   number = (try @writes.first()).key
-  edit write = try @writes.get(number)
+  edit write = @writes.get(number) else panic("the first key is in the map")
   if has_reader {
     unsent = write.tail.last_items(write.size - write.sent)
     write.sent += admit(edit @buffer, unsent, is_atomic: write.size <= @atomic_size)

@@ -10,13 +10,28 @@ pub type Ring {
   storage: List<u8> = [],
 } where size <= storage.size <= capacity and start <= storage.size
 
-pub fn Ring.new(capacity: Size) -> Ring { Ring { capacity } }
+pub fn Ring.new(capacity: Size) -> Ring {
+  claim result.size == 0 and result.capacity == capacity
+
+  Ring { capacity }
+}
+
+// The byte that's `index` places from the front.
+pub spec fn Ring.at(self, index: Int) -> u8? {
+  if not 0 <= index < @size { return none }
+  @storage[
+    if @start + index < @storage.size { @start + index } else { @start + index - @storage.size }
+  ]
+}
 
 pub fn Ring.room(self) -> Size { @capacity - @size }
 
 // Adds bytes at the back.
 pub fn Ring.push(edit self, bytes: [u8]) {
   require bytes.size <= @room()
+  claim @size == old @size + bytes.size and @capacity == old @capacity
+  claim every i in 0..old @size { @at(i) == (old self).at(i) }
+  claim every i, byte in bytes { @at(old @size + i) == byte }
 
   if @size + bytes.size > @storage.size { @grow(@size + bytes.size) }
   back = wrapped(@start + @size, @storage.size)
@@ -29,6 +44,9 @@ pub fn Ring.push(edit self, bytes: [u8]) {
 // Fills `buffer` with bytes from the front, and removes them.
 pub fn Ring.pop(edit self, edit buffer: [u8]) {
   require buffer.size <= @size
+  claim @size == old @size - buffer.size and @capacity == old @capacity
+  claim every i, byte in buffer { (old self).at(i) == byte }
+  claim every i in 0..@size { @at(i) == (old self).at(buffer.size + i) }
 
   count = buffer.size
   before_wrap = min(count, @storage.size - @start)
