@@ -116,6 +116,8 @@ pub fn Kernel.descriptors(self, pid: Pid) -> List<Int> fails Error {
 pub fn Kernel.open(edit self, pid: Pid, name: Str, options: OpenOptions = OpenOptions {}) -> Int
     fails Error {
   claim if succeeds { (old self).is_lowest_free(pid, result, from: 0) }
+  claim if succeeds { result < @limits.descriptors }
+  claim if fails Error.too_many_open { (old self).is_full(pid, from: 0) }
 
   // The number is found first, so that a full table can't leave a file made or emptied.
   fd = @free_number(pid, 0)
@@ -158,6 +160,8 @@ pub fn Kernel.duplicate(
   close_on_exec: Bool = false,
 ) -> Int fails Error {
   claim if succeeds { (old self).is_lowest_free(pid, result, from: at_least) }
+  claim if succeeds { result < @limits.descriptors }
+  claim if fails Error.too_many_open { (old self).is_full(pid, from: at_least) }
 
   object = @object(pid, fd)
   if not 0 <= at_least < @limits.descriptors { fail Error.invalid_argument }
@@ -239,8 +243,15 @@ pub fn Kernel.seek(
   @files.seek(id, offset, from)
 }
 
+// Whether a process has `fd` free, and every number from `from` up to it open.
 pub spec fn Kernel.is_lowest_free(self, pid: Pid, fd: Int, from: Int) -> Bool {
   @processes.get(process_id(pid)) is some(process) and process.table.is_lowest_free(fd, from)
+}
+
+// Whether a process has every number open, from `from` up to the limit.
+pub spec fn Kernel.is_full(self, pid: Pid, from: Int) -> Bool {
+  @processes.get(process_id(pid)) is some(process)
+    and every fd in from..@limits.descriptors { process.table.get(fd) is not none }
 }
 
 fn process_id(pid: Pid) -> idmap.Id<Process> { idmap.Id.from_number(u64(pid)) }
