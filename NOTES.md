@@ -23,3 +23,19 @@ SPEC.md is a short brief. Where it's silent, the package follows POSIX and Linux
 5. Nobody sleeps when they could go on, and a call that slept wakes just once.
 6. Duplicated and inherited descriptors share one file position, and separate opens never do.
 7. A new program gets exactly the descriptors that weren't marked close-on-exec.
+
+## Other rules
+- `duplicate_to` takes the number that it's given, and `at_least` skips the numbers below it. Those
+  are the only ways to get a number that isn't the lowest free one.
+- Sleepers on a pipe are served oldest first. A new write waits behind a sleeping one, even if it
+  would fit, so that small writes can't starve a larger one.
+- A write that doesn't fit returns `:asleep` even if sleeping readers then drain it at once. Its
+  wakeup is already waiting when it returns.
+- A pipe's read returns the bytes that are there, and doesn't wait to fill its buffer.
+- A write that's larger than the pipe's capacity is split, even if `atomic_write` is larger still.
+- An empty read or write returns at once with a count of 0, even on a pipe whose other end is closed.
+- There's no non-blocking mode and no SIGPIPE. Interrupting a call as soon as it sleeps gives the
+  first, and a kernel can raise the second on `:broken_pipe`.
+- File names are any text, in one flat space that all processes share, with no permissions.
+- `truncate` without write access is refused, where Linux would empty the file.
+- A `Pid` or a `Call` only means something to the kernel that gave it out.
