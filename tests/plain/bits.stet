@@ -1,0 +1,75 @@
+// A set of small numbers, with one bit for each. It grows to fit the largest number that's added.
+
+pub const all_ones: u64 = 0xffff_ffff_ffff_ffff
+
+pub type Bits { words: List<u64> = [] }
+
+pub fn Bits.new() -> Bits {
+  claim every index: Size { result.word(index) == 0 }
+  claim every number: Size { not result.has(number) }
+
+  Bits {}
+}
+
+// Returns the bits for the 64 numbers that start at index * 64.
+pub fn Bits.word(self, index: Size) -> u64 {
+  if index < @words.size { @words[index] } else { 0 }
+}
+
+pub fn Bits.has(self, number: Size) -> Bool { (@word(number / 64) >> (number % 64)) & 1 == 1 }
+
+pub fn Bits.add(edit self, number: Size) {
+  claim every other: Size { @has(other) == (other == number or (old self).has(other)) }
+  claim every index: Size {
+    index == number / 64 or @word(index) == (old self).word(index)
+  }
+
+  index = number / 64
+  if index >= @words.size { @words.grow_to(index + 1, 0) }
+  @words[index] |= u64(1) << (number % 64)
+}
+
+pub fn Bits.remove(edit self, number: Size) {
+  claim every other: Size { @has(other) == (other != number and (old self).has(other)) }
+  claim every index: Size {
+    index == number / 64 or @word(index) == (old self).word(index)
+  }
+
+  index = number / 64
+  if index < @words.size { @words[index] &= ~(u64(1) << (number % 64)) }
+}
+
+// Returns the first absent number at or after `from`, but only looks to the end of its word.
+pub fn Bits.first_absent_in_word(self, from: Size) -> Int? {
+  claim if result is some(number) { from <= number < from / 64 * 64 + 64 and not @has(number) }
+  claim every number in from..(result else from / 64 * 64 + 64) { @has(number) }
+
+  absent = ~@word(from / 64) & (all_ones <<% (from % 64))
+  if absent == 0 { none } else { from / 64 * 64 + absent.trailing_zeros() }
+}
+
+// Returns the first absent number at or after `from`.
+pub fn Bits.first_absent(self, from: Size) -> Int {
+  claim from <= result and not @has(result)
+  claim every number in from..result { @has(number) }
+
+  if @first_absent_in_word(from) is some(number) { return number }
+  for index in from / 64 + 1..@words.size {
+    if @words[index] != all_ones { return index * 64 + (~@words[index]).trailing_zeros() }
+  }
+
+  @words.size * 64
+}
+
+// Calls `visit` with each number in the set, lowest first.
+pub fn Bits.each(self, visit: fn(Size)) {
+  for index, word in @words {
+    var left = word
+    while left != 0 {
+      decreases left
+
+      visit(index * 64 + left.trailing_zeros())
+      left &= left - 1
+    }
+  }
+}

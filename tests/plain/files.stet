@@ -1,0 +1,106 @@
+// In-memory files, their names, and the open files that descriptors lead to.
+//
+// Each call of `open` makes an open file, which holds a position. It lives until its last
+// descriptor is released, and a file lives until it has neither a name nor an open file.
+import fdtable { Access, Create, Error, OpenOptions, Origin }
+import ./contents { Contents }
+import ./pool { Id, Pool }
+
+type Position = Int where it >= 0
+
+// `references` counts the file's name, if it still has one, and its open files.
+type File { contents: Contents, references: Int }
+
+pub type OpenFile {
+  file: Id<File>,
+  access: Access,
+  append: Bool,
+  position: Position = 0,
+  descriptors: Int = 1,
+}
+
+pub type Files { names: Map<Text, Id<File>>, files: Pool<File>, open_files: Pool<OpenFile> }
+
+pub fn Files.new() -> Files {
+  Files { names: Map(), files: Pool.new(), open_files: Pool.new() }
+}
+
+pub fn Files.file_count(self) -> Int { @files.count() }
+pub fn Files.open_file_count(self) -> Int { @open_files.count() }
+
+// Returns a new open file, which counts one descriptor.
+pub fn Files.open(edit self, name: Str, options: OpenOptions) -> Id<OpenFile> {
+  if options.truncate and not options.access.can_write { fail Error.invalid_argument }
+  id = @find_or_create(name, options.create)
+  edit file = @files.at(id)
+  file.references += 1
+  if options.truncate { file.contents = Contents.new() }
+  @open_files.add(OpenFile { file: id, access: options.access, append: options.append })
+}
+
+fn Files.find_or_create(edit self, name: Str, create: Create) -> Id<File> {
+  if @names.get(name) is some(id) {
+    if create is :exclusively { fail Error.already_exists }
+    return id
+  }
+
+  if create is :no { fail Error.not_found }
+  id = @files.add(File { contents: Contents.new(), references: 1 })
+  @names[name] = id
+  id
+}
+
+pub fn Files.unlink(edit self, name: Str) {
+  @release_file(@names.swap_remove(name) else fail Error.not_found)
+}
+
+// Counts one more descriptor.
+pub fn Files.retain(edit self, id: Id<OpenFile>) { @open_files.at(id).descriptors += 1 }
+
+// Counts one descriptor fewer, and frees the open file if that was its last.
+pub fn Files.release(edit self, id: Id<OpenFile>) {
+  edit open = @open_files.at(id)
+  open.descriptors -= 1
+  if open.descriptors > 0 { return }
+  file = open.file
+  @open_files.remove(id)
+  @release_file(file)
+}
+
+fn Files.release_file(edit self, id: Id<File>) {
+  edit file = @files.at(id)
+  file.references -= 1
+  if file.references == 0 { @files.remove(id) }
+}
+
+pub fn Files.read(edit self, id: Id<OpenFile>, edit buffer: [u8]) -> Size {
+  edit open = @open_files.at(id)
+  if not open.access.can_read { fail Error.not_readable }
+  count = @files.at(open.file).contents.read(open.position, edit buffer)
+  open.position += count
+  count
+}
+
+pub fn Files.write(edit self, id: Id<OpenFile>, bytes: [u8]) {
+  edit open = @open_files.at(id)
+  if not open.access.can_write { fail Error.not_writable }
+  if bytes.is_empty() { return }
+  edit contents = @files.at(open.file).contents
+  start = if open.append { contents.size } else { open.position }
+  end = start.checked_add(bytes.size) else fail Error.file_too_large
+  contents.write(start, bytes)
+  open.position = end
+}
+
+pub fn Files.seek(edit self, id: Id<OpenFile>, offset: Int, from: Origin) -> Int {
+  edit open = @open_files.at(id)
+  base = match from {
+    :start => 0
+    :current => open.position
+    :end => @files.at(open.file).contents.size
+  }
+
+  position = base.checked_add(offset) else fail Error.invalid_argument
+  open.position = Position.of(position) else fail Error.invalid_argument
+  position
+}

@@ -1,0 +1,323 @@
+// The kernel as it was before it was tuned, which tests/against_plain.tests compares with the real
+// one. It copies a whole table on each fork, and keeps its sleepers in sorted maps.
+import fdtable {
+  Call, Error, Limits, OpenOptions, Origin, Pid, PipeEnds, ReadResult, Usage, Wakeup, WriteResult,
+}
+import idmap { IdMap }
+import sorted { SortedMap }
+import ./files { Files, OpenFile }
+import ./pipe { End, Pipe }
+import ./pool { Id, Pool }
+import ./table { Table }
+
+// What a descriptor leads to.
+type Object = file(Id<OpenFile>) | pipe(End, Id<Pipe>)
+
+type Process {
+  table: Table<Object>,
+  sleeping: SortedMap<Int, Id<Pipe>> = SortedMap.new(),  // Where each call sleeps, by its number.
+}
+
+pub type Kernel {
+  pub readonly limits: Limits,
+  processes: IdMap<Process> = IdMap.new(),
+  files: Files = Files.new(),
+  pipes: Pool<Pipe> = Pool.new(),
+  next_call_number: Int = 0,
+  wakeups: Deque<Wakeup> = Deque(),
+}
+
+pub fn Kernel.new(limits: Limits = Limits {}) -> Kernel { Kernel { limits } }
+
+pub fn Kernel.usage(self) -> Usage {
+  Usage {
+    processes: @processes.size(),
+    files: @files.file_count(),
+    open_files: @files.open_file_count(),
+    pipes: @pipes.count(),
+  }
+}
+
+// Starts a process that has no descriptors.
+pub fn Kernel.spawn(edit self) -> Pid { @add_process(Table.new()) }
+
+// Starts a child with a copy of the parent's table. Each of its descriptors has the same number
+// and close-on-exec mark as the parent's, and shares its object and file position. The parent's
+// sleeping calls aren't copied.
+pub fn Kernel.fork(edit self, parent: Pid) -> Pid fails Error {
+  table = copy @table(parent)
+  table.each((_, object) => @retain(object))
+  @add_process(table)
+}
+
+// Starts a new program in a process, which interrupts its sleeping calls and then closes its
+// close-on-exec descriptors.
+pub fn Kernel.exec(edit self, pid: Pid) fails Error {
+  @interrupt_all(pid)
+  closed = @table(pid).remove_close_on_exec()
+  for object in closed { @release(object) }
+}
+
+// Ends a process, which interrupts its sleeping calls and then closes all of its descriptors.
+pub fn Kernel.exit(edit self, pid: Pid) fails Error {
+  @interrupt_all(pid)
+  process = @processes.remove(process_id(pid)) else panic("interrupt_all found the process")
+  process.table.each((_, object) => @release(object))
+}
+
+// Returns a process's open descriptors, lowest first.
+pub fn Kernel.descriptors(self, pid: Pid) -> List<Int> fails Error {
+  var numbers = List<Int>()
+  @table(pid).each((number, _) => numbers.push(number))
+  numbers
+}
+
+// Opens a file at the lowest free number, with a position of its own that starts at 0.
+pub fn Kernel.open(edit self, pid: Pid, name: Str, options: OpenOptions = OpenOptions {}) -> Int
+    fails Error {
+  claim if succeeds { (old self).is_lowest_free(pid, result, from: 0) }
+  claim if succeeds { result < @limits.descriptors }
+  claim if fails Error.too_many_open { (old self).is_full(pid, from: 0) }
+
+  // The number is found first, so that a full table can't leave a file made or emptied.
+  fd = @free_number(pid, 0)
+  id = @files.open(name, options)
+  @install(pid, fd, :file(id), options.close_on_exec)
+  fd
+}
+
+// Removes a file's name. The file itself stays until nothing has it open.
+pub fn Kernel.unlink(edit self, name: Str) fails Error { @files.unlink(name) }
+
+// Makes a pipe. Its reader gets the lowest free number, and its writer the next.
+pub fn Kernel.pipe(edit self, pid: Pid, close_on_exec: Bool = false) -> PipeEnds fails Error {
+  claim if succeeds { (old self).is_lowest_free(pid, result.reader, from: 0) }
+  claim if succeeds {
+    (old self).is_lowest_free(pid, result.writer, from: result.reader + 1)
+  }
+
+  reader = @free_number(pid, 0)
+  writer = @free_number(pid, reader + 1)
+  id = @pipes.add(Pipe.new(@limits.pipe_capacity, @limits.atomic_write))
+  @install(pid, reader, :pipe(:reading, id), close_on_exec)
+  @install(pid, writer, :pipe(:writing, id), close_on_exec)
+  PipeEnds { reader, writer }
+}
+
+// Frees a descriptor's number. A call that's asleep on the descriptor carries on, and holds its end
+// of the pipe open until it wakes.
+pub fn Kernel.close(edit self, pid: Pid, fd: Int) fails Error {
+  @release(@table(pid).remove(fd) else fail Error.bad_descriptor)
+}
+
+// Makes another descriptor for what `fd` has open, at the lowest free number that's at least
+// `at_least`. The two share a file position. This is dup, or fcntl's F_DUPFD.
+pub fn Kernel.duplicate(
+  edit self,
+  pid: Pid,
+  fd: Int,
+  at_least: Int = 0,
+  close_on_exec: Bool = false,
+) -> Int fails Error {
+  claim if succeeds { (old self).is_lowest_free(pid, result, from: at_least) }
+  claim if succeeds { result < @limits.descriptors }
+  claim if fails Error.too_many_open { (old self).is_full(pid, from: at_least) }
+
+  object = @object(pid, fd)
+  if not 0 <= at_least < @limits.descriptors { fail Error.invalid_argument }
+  duplicate = @free_number(pid, at_least)
+  @retain(object)
+  @install(pid, duplicate, object, close_on_exec)
+  duplicate
+}
+
+// Makes `target` a duplicate of `fd` that isn't close-on-exec, and closes what it had open. If the
+// two are the same number, it changes nothing. This is dup2.
+pub fn Kernel.duplicate_to(edit self, pid: Pid, fd: Int, target: Int) fails Error {
+  object = @object(pid, fd)
+  if not 0 <= target < @limits.descriptors { fail Error.bad_descriptor }
+  if target == fd { return }
+  @retain(object)
+  @install(pid, target, object, close_on_exec: false)
+}
+
+// The mark belongs to one descriptor, and isn't shared with its duplicates.
+pub fn Kernel.set_close_on_exec(edit self, pid: Pid, fd: Int, is_set: Bool) fails Error {
+  _ = @object(pid, fd)
+  @table(pid).set_close_on_exec(fd, is_set)
+}
+
+pub fn Kernel.is_close_on_exec(self, pid: Pid, fd: Int) -> Bool fails Error {
+  _ = @object(pid, fd)
+  @table(pid).is_close_on_exec(fd)
+}
+
+// Reads into the start of `buffer`. It sleeps if a pipe is empty and still has a writer, and its
+// bytes then come in the wakeup.
+pub fn Kernel.read(edit self, pid: Pid, fd: Int, edit buffer: [u8]) -> ReadResult fails Error {
+  match @object(pid, fd) {
+    :file(id) => {
+      count = @files.read(id, edit buffer)
+      if count == 0 and not buffer.is_empty() { :end } else { :got(count) }
+    }
+    :pipe(:reading, id) => @read_pipe(pid, id, edit buffer)
+    :pipe(:writing, _) => fail Error.not_readable
+  }
+}
+
+// Writes all of `bytes`. It sleeps if some don't fit in a pipe, until they've all gone in.
+pub fn Kernel.write(edit self, pid: Pid, fd: Int, bytes: [u8]) -> WriteResult fails Error {
+  match @object(pid, fd) {
+    :file(id) => {
+      @files.write(id, bytes)
+      :wrote(bytes.size)
+    }
+    :pipe(:writing, id) => @write_pipe(pid, id, bytes)
+    :pipe(:reading, _) => fail Error.not_writable
+  }
+}
+
+// Returns the next sleeping call that has ended, in the order they ended. Each is returned once.
+pub fn Kernel.next_wakeup(edit self) -> Wakeup? { @wakeups.pop_front() }
+
+// Cuts a sleeping call short, as a signal does, so that it wakes with `:interrupted`. Returns false
+// if the call has already ended, and its own wakeup then stands.
+pub fn Kernel.interrupt(edit self, call: Call) -> Bool {
+  edit process = @processes.get(process_id(call.pid)) else return false
+  id = process.sleeping.remove(call.number) else return false
+  @wakeups.push_back(@pipes.at(id).interrupt(call.number))
+  @wake_sleepers(id)
+  true
+}
+
+// Moves a file's position, and returns the new one. It may be past the end, and a write there
+// leaves a gap that reads as zeros.
+pub fn Kernel.seek(
+  edit self,
+  pid: Pid,
+  fd: Int,
+  offset: Int,
+  from: Origin = :start,
+) -> ignorable Int fails Error {
+  :file(id) = @object(pid, fd) else fail Error.not_seekable
+  @files.seek(id, offset, from)
+}
+
+// Whether a process has `fd` free, and every number from `from` up to it open.
+pub spec fn Kernel.is_lowest_free(self, pid: Pid, fd: Int, from: Int) -> Bool {
+  @processes.get(process_id(pid)) is some(process) and process.table.is_lowest_free(fd, from)
+}
+
+// Whether a process has every number open, from `from` up to the limit.
+pub spec fn Kernel.is_full(self, pid: Pid, from: Int) -> Bool {
+  @processes.get(process_id(pid)) is some(process)
+    and every fd in from..@limits.descriptors { process.table.get(fd) is not none }
+}
+
+fn process_id(pid: Pid) -> idmap.Id<Process> { idmap.Id.from_number(u64(pid)) }
+
+fn Kernel.add_process(edit self, take table: Table<Object>) -> Pid {
+  Pid(@processes.add(Process { table }).number())
+}
+
+fn Kernel.process(self, pid: Pid) -> edit Process fails Error {
+  @processes.get(process_id(pid)) else fail Error.no_such_process
+}
+
+fn Kernel.table(self, pid: Pid) -> edit Table<Object> fails Error { @process(pid).table }
+
+fn Kernel.object(self, pid: Pid, fd: Int) -> Object fails Error {
+  @table(pid).get(fd) else fail Error.bad_descriptor
+}
+
+// Returns a process's lowest free number that's at least `from`, and leaves it free.
+fn Kernel.free_number(edit self, pid: Pid, from: Size) -> Size fails Error {
+  number = @table(pid).lowest_free(from)
+  if number >= @limits.descriptors { fail Error.too_many_open }
+  number
+}
+
+// Points a number at an object that already counts it, and closes what the number had open.
+fn Kernel.install(edit self, pid: Pid, fd: Size, object: Object, close_on_exec: Bool) fails Error {
+  if @table(pid).put(fd, object, close_on_exec) is some(replaced) { @release(replaced) }
+}
+
+fn Kernel.retain(edit self, object: Object) {
+  match object {
+    :file(id) => @files.retain(id)
+    :pipe(end, id) => @pipes.at(id).retain(end)
+  }
+}
+
+fn Kernel.release(edit self, object: Object) {
+  match object {
+    :file(id) => @files.release(id)
+    :pipe(end, id) => {
+      @pipes.at(id).release(end)
+      @wake_sleepers(id)
+
+      // Only a close can leave a pipe unused, since a call only sleeps while the other end has a
+      // descriptor.
+      if @pipes.at(id).is_unused() { @pipes.remove(id) }
+    }
+  }
+}
+
+fn Kernel.read_pipe(edit self, pid: Pid, id: Id<Pipe>, edit buffer: [u8]) -> ReadResult
+    fails Error {
+  if buffer.is_empty() { return :got(0) }
+  edit pipe = @pipes.at(id)
+  if pipe.is_at_end() { return :end }
+  count = pipe.read(edit buffer)
+  if count > 0 {
+    @wake_sleepers(id)
+    return :got(count)
+  }
+
+  call = @new_call(pid, id)
+  @pipes.at(id).sleep_reading(call, buffer.size)
+  :asleep(call)
+}
+
+fn Kernel.write_pipe(edit self, pid: Pid, id: Id<Pipe>, bytes: [u8]) -> WriteResult fails Error {
+  if bytes.is_empty() { return :wrote(0) }
+  edit pipe = @pipes.at(id)
+  if not pipe.has_reader() { fail Error.broken_pipe }
+  sent = pipe.write(bytes)
+  if sent == bytes.size {
+    @wake_sleepers(id)
+    return :wrote(sent)
+  }
+
+  call = @new_call(pid, id)
+  @pipes.at(id).sleep_writing(call, bytes, sent)
+  @wake_sleepers(id)
+  :asleep(call)
+}
+
+// Numbers a call that's about to sleep on a pipe, and lists it with its process.
+fn Kernel.new_call(edit self, pid: Pid, id: Id<Pipe>) -> Call fails Error {
+  call = Call { pid, number: @next_call_number }
+  @next_call_number += 1
+  _ = @process(pid).sleeping.put(call.number, id)
+  call
+}
+
+// Finishes every call on a pipe that can now finish. This has to follow each change to a pipe.
+fn Kernel.wake_sleepers(edit self, id: Id<Pipe>) {
+  edit pipe = @pipes.at(id)
+  while pipe.wake_next() is some(wakeup) {
+    edit process =
+      @processes.get(process_id(wakeup.call.pid)) else panic("exit leaves no call asleep")
+    _ = process.sleeping.remove(wakeup.call.number)
+    @wakeups.push_back(wakeup)
+  }
+}
+
+// All of the calls are taken off their pipes before anyone else is woken. Otherwise, removing one
+// write could let the same process's next write go in.
+fn Kernel.interrupt_all(edit self, pid: Pid) fails Error {
+  sleeping = replace(edit @process(pid).sleeping, SortedMap.new())
+  for (number, id) in sleeping.pairs() { @wakeups.push_back(@pipes.at(id).interrupt(number)) }
+  for (_, id) in sleeping.pairs() { @wake_sleepers(id) }
+}
