@@ -11,12 +11,12 @@
 pub module
 
 import idmap { IdMap }
-import sorted { SortedMap }
 import ./core/calls
 import ./core/errors
 import ./core/files { Files, OpenFile }
 import ./core/pipe { End, Pipe }
-import ./core/pool { Id, Pool }
+import ./core/pipes { Pipes }
+import ./core/pool { Id }
 import ./core/table { Table }
 
 pub type Error = errors.Error
@@ -26,6 +26,8 @@ pub type OpenOptions = files.OpenOptions
 pub type Origin = files.Origin
 pub type Pid = calls.Pid
 pub type Call = calls.Call
+pub type ReadResult = calls.ReadResult
+pub type WriteResult = calls.WriteResult
 pub type Outcome = calls.Outcome
 pub type Wakeup = calls.Wakeup
 
@@ -41,10 +43,6 @@ pub data Limits {
   atomic_write: Size = 4096,
 }
 
-// How a read went. It only gets 0 bytes if its buffer is empty.
-pub type ReadResult = got(Size) | end | asleep(Call)
-pub type WriteResult = wrote(Size) | asleep(Call)
-
 pub data PipeEnds { reader: Int, writer: Int }
 
 // How many of each thing a kernel is keeping.
@@ -53,21 +51,18 @@ pub data Usage { processes: Int = 0, files: Int = 0, open_files: Int = 0, pipes:
 // What a descriptor leads to.
 type Object = file(Id<OpenFile>) | pipe(End, Id<Pipe>)
 
-type Process {
-  table: Table<Object>,
-  sleeping: SortedMap<Int, Id<Pipe>> = SortedMap.new(),  // Where each call sleeps, by its number.
-}
+type Process { table: Table<Object> }
 
 pub type Kernel {
   pub readonly limits: Limits,
   processes: IdMap<Process> = IdMap.new(),
   files: Files = Files.new(),
-  pipes: Pool<Pipe> = Pool.new(),
-  next_call_number: Int = 0,
-  wakeups: Deque<Wakeup> = Deque(),
+  pipes: Pipes,
 }
 
-pub fn Kernel.new(limits: Limits = Limits {}) -> Kernel { Kernel { limits } }
+pub fn Kernel.new(limits: Limits = Limits {}) -> Kernel {
+  Kernel { limits, pipes: Pipes.new(limits.pipe_capacity, limits.atomic_write) }
+}
 
 pub fn Kernel.usage(self) -> Usage {
   Usage {
@@ -93,15 +88,15 @@ pub fn Kernel.fork(edit self, parent: Pid) -> Pid fails Error {
 // Starts a new program in a process, which interrupts its sleeping calls and then closes its
 // close-on-exec descriptors.
 pub fn Kernel.exec(edit self, pid: Pid) fails Error {
-  @interrupt_all(pid)
   closed = @table(pid).remove_close_on_exec()
+  @pipes.interrupt_all(pid)
   for object in closed { @release(object) }
 }
 
 // Ends a process, which interrupts its sleeping calls and then closes all of its descriptors.
 pub fn Kernel.exit(edit self, pid: Pid) fails Error {
-  @interrupt_all(pid)
-  process = @processes.remove(process_id(pid)) else panic("interrupt_all found the process")
+  process = @processes.remove(process_id(pid)) else fail Error.no_such_process
+  @pipes.interrupt_all(pid)
   process.table.each((_, object) => @release(object))
 }
 
@@ -115,9 +110,9 @@ pub fn Kernel.descriptors(self, pid: Pid) -> List<Int> fails Error {
 // Opens a file at the lowest free number, with a position of its own that starts at 0.
 pub fn Kernel.open(edit self, pid: Pid, name: Str, options: OpenOptions = OpenOptions {}) -> Int
     fails Error {
-  claim if succeeds { (old self).is_lowest_free(pid, result, from: 0) }
-  claim if succeeds { result < @limits.descriptors }
-  claim if fails Error.too_many_open { (old self).is_full(pid, from: 0) }
+  tested claim if succeeds { (old self).is_lowest_free(pid, result, from: 0) }
+  tested claim if succeeds { result < @limits.descriptors }
+  tested claim if fails Error.too_many_open { (old self).is_full(pid, from: 0) }
 
   // The number is found first, so that a full table can't leave a file made or emptied.
   fd = @free_number(pid, 0)
@@ -131,14 +126,14 @@ pub fn Kernel.unlink(edit self, name: Str) fails Error { @files.unlink(name) }
 
 // Makes a pipe. Its reader gets the lowest free number, and its writer the next.
 pub fn Kernel.pipe(edit self, pid: Pid, close_on_exec: Bool = false) -> PipeEnds fails Error {
-  claim if succeeds { (old self).is_lowest_free(pid, result.reader, from: 0) }
-  claim if succeeds {
+  tested claim if succeeds { (old self).is_lowest_free(pid, result.reader, from: 0) }
+  tested claim if succeeds {
     (old self).is_lowest_free(pid, result.writer, from: result.reader + 1)
   }
 
   reader = @free_number(pid, 0)
   writer = @free_number(pid, reader + 1)
-  id = @pipes.add(Pipe.new(@limits.pipe_capacity, @limits.atomic_write))
+  id = @pipes.add()
   @install(pid, reader, :pipe(:reading, id), close_on_exec)
   @install(pid, writer, :pipe(:writing, id), close_on_exec)
   PipeEnds { reader, writer }
@@ -159,9 +154,9 @@ pub fn Kernel.duplicate(
   at_least: Int = 0,
   close_on_exec: Bool = false,
 ) -> Int fails Error {
-  claim if succeeds { (old self).is_lowest_free(pid, result, from: at_least) }
-  claim if succeeds { result < @limits.descriptors }
-  claim if fails Error.too_many_open { (old self).is_full(pid, from: at_least) }
+  tested claim if succeeds { (old self).is_lowest_free(pid, result, from: at_least) }
+  tested claim if succeeds { result < @limits.descriptors }
+  tested claim if fails Error.too_many_open { (old self).is_full(pid, from: at_least) }
 
   object = @object(pid, fd)
   if not 0 <= at_least < @limits.descriptors { fail Error.invalid_argument }
@@ -200,7 +195,7 @@ pub fn Kernel.read(edit self, pid: Pid, fd: Int, edit buffer: [u8]) -> ReadResul
       count = @files.read(id, edit buffer)
       if count == 0 and not buffer.is_empty() { :end } else { :got(count) }
     }
-    :pipe(:reading, id) => @read_pipe(pid, id, edit buffer)
+    :pipe(:reading, id) => @pipes.read(pid, id, edit buffer)
     :pipe(:writing, _) => fail Error.not_readable
   }
 }
@@ -212,23 +207,17 @@ pub fn Kernel.write(edit self, pid: Pid, fd: Int, bytes: [u8]) -> WriteResult fa
       @files.write(id, bytes)
       :wrote(bytes.size)
     }
-    :pipe(:writing, id) => @write_pipe(pid, id, bytes)
+    :pipe(:writing, id) => @pipes.write(pid, id, bytes)
     :pipe(:reading, _) => fail Error.not_writable
   }
 }
 
 // Returns the next sleeping call that has ended, in the order they ended. Each is returned once.
-pub fn Kernel.next_wakeup(edit self) -> Wakeup? { @wakeups.pop_front() }
+pub fn Kernel.next_wakeup(edit self) -> Wakeup? { @pipes.next_wakeup() }
 
 // Cuts a sleeping call short, as a signal does, so that it wakes with `:interrupted`. Returns false
 // if the call has already ended, and its own wakeup then stands.
-pub fn Kernel.interrupt(edit self, call: Call) -> Bool {
-  edit process = @processes.get(process_id(call.pid)) else return false
-  id = process.sleeping.remove(call.number) else return false
-  @wakeups.push_back(@pipes.at(id).interrupt(call.number))
-  @wake_sleepers(id)
-  true
-}
+pub fn Kernel.interrupt(edit self, call: Call) -> Bool { @pipes.interrupt(call) }
 
 // Moves a file's position, and returns the new one. It may be past the end, and a write there
 // leaves a gap that reads as zeros.
@@ -285,79 +274,13 @@ fn Kernel.install(edit self, pid: Pid, fd: Size, object: Object, close_on_exec: 
 fn Kernel.retain(edit self, object: Object) {
   match object {
     :file(id) => @files.retain(id)
-    :pipe(end, id) => @pipes.at(id).retain(end)
+    :pipe(end, id) => @pipes.retain(id, end)
   }
 }
 
 fn Kernel.release(edit self, object: Object) {
   match object {
     :file(id) => @files.release(id)
-    :pipe(end, id) => {
-      @pipes.at(id).release(end)
-      @wake_sleepers(id)
-
-      // Only a close can leave a pipe unused, since a call only sleeps while the other end has a
-      // descriptor.
-      if @pipes.at(id).is_unused() { @pipes.remove(id) }
-    }
+    :pipe(end, id) => @pipes.release(id, end)
   }
-}
-
-fn Kernel.read_pipe(edit self, pid: Pid, id: Id<Pipe>, edit buffer: [u8]) -> ReadResult
-    fails Error {
-  if buffer.is_empty() { return :got(0) }
-  edit pipe = @pipes.at(id)
-  if pipe.is_at_end() { return :end }
-  count = pipe.read(edit buffer)
-  if count > 0 {
-    @wake_sleepers(id)
-    return :got(count)
-  }
-
-  call = @new_call(pid, id)
-  @pipes.at(id).sleep_reading(call, buffer.size)
-  :asleep(call)
-}
-
-fn Kernel.write_pipe(edit self, pid: Pid, id: Id<Pipe>, bytes: [u8]) -> WriteResult fails Error {
-  if bytes.is_empty() { return :wrote(0) }
-  edit pipe = @pipes.at(id)
-  if not pipe.has_reader() { fail Error.broken_pipe }
-  sent = pipe.write(bytes)
-  if sent == bytes.size {
-    @wake_sleepers(id)
-    return :wrote(sent)
-  }
-
-  call = @new_call(pid, id)
-  @pipes.at(id).sleep_writing(call, bytes, sent)
-  @wake_sleepers(id)
-  :asleep(call)
-}
-
-// Numbers a call that's about to sleep on a pipe, and lists it with its process.
-fn Kernel.new_call(edit self, pid: Pid, id: Id<Pipe>) -> Call fails Error {
-  call = Call { pid, number: @next_call_number }
-  @next_call_number += 1
-  _ = @process(pid).sleeping.put(call.number, id)
-  call
-}
-
-// Finishes every call on a pipe that can now finish. This has to follow each change to a pipe.
-fn Kernel.wake_sleepers(edit self, id: Id<Pipe>) {
-  edit pipe = @pipes.at(id)
-  while pipe.wake_next() is some(wakeup) {
-    edit process =
-      @processes.get(process_id(wakeup.call.pid)) else panic("exit leaves no call asleep")
-    _ = process.sleeping.remove(wakeup.call.number)
-    @wakeups.push_back(wakeup)
-  }
-}
-
-// All of the calls are taken off their pipes before anyone else is woken. Otherwise, removing one
-// write could let the same process's next write go in.
-fn Kernel.interrupt_all(edit self, pid: Pid) fails Error {
-  sleeping = replace(edit @process(pid).sleeping, SortedMap.new())
-  for (number, id) in sleeping.pairs() { @wakeups.push_back(@pipes.at(id).interrupt(number)) }
-  for (_, id) in sleeping.pairs() { @wake_sleepers(id) }
 }

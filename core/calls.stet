@@ -3,8 +3,15 @@
 // Names a process. A kernel never gives out the same one twice.
 pub type Pid = distinct u64
 
+// Returns where a process is kept. The rest of its pid counts the processes that were there before.
+pub fn slot_of(pid: Pid) -> u32 { u32.wrap(u64(pid)) }
+
 // Names a read or a write that went to sleep. A kernel numbers these in the order they're made.
 pub data Call { pid: Pid, number: Int }
+
+// How a read went. It only gets 0 bytes if its buffer is empty.
+pub type ReadResult = got(Size) | end | asleep(Call)
+pub type WriteResult = wrote(Size) | asleep(Call)
 
 // How a sleeping call ended.
 pub type Outcome =

@@ -2,8 +2,8 @@
 //
 // An end is open while a descriptor or a sleeping call holds it. A change to the pipe doesn't wake
 // anyone by itself, so after each one, the kernel calls `wake_next` until it returns none.
-import sorted { SortedMap }
 import ./calls { Call, Outcome, Wakeup }
+import ./queue { Queue }
 import ./ring { Ring }
 
 pub type End = reading | writing
@@ -14,16 +14,14 @@ type SleepingRead { call: Call, wanted: Size }
 type SleepingWrite { call: Call, size: Size, sent: Size, tail: List<u8> }
   where 0 <= size - sent <= tail.size
 
-// The sleepers are keyed by their calls' numbers, so each map's first has slept the longest.
 pub type Pipe {
   buffer: Ring,
   atomic_size: Size,  // A write of up to this many bytes goes in all at once.
   read_descriptors: Size = 1,
   write_descriptors: Size = 1,
-  reads: SortedMap<Int, SleepingRead> = SortedMap.new(),
-  writes: SortedMap<Int, SleepingWrite> = SortedMap.new(),
+  reads: Queue<SleepingRead> = Queue.new(),
+  writes: Queue<SleepingWrite> = Queue.new(),
 }
-  claim @reads.is_valid() and @writes.is_valid()
   claim 0 < @buffer.capacity and @atomic_size <= @buffer.capacity
 
 // Returns a pipe that counts one descriptor for each end.
@@ -54,7 +52,7 @@ pub fn Pipe.has_reader(self) -> Bool { @read_descriptors > 0 or @reads.size > 0 
 fn Pipe.has_writer(self) -> Bool { @write_descriptors > 0 or @writes.size > 0 }
 
 pub fn Pipe.is_unused(self) -> Bool {
-  claim result
+  tested claim result
     == (@read_descriptors == 0
       and @write_descriptors == 0
       and @reads.size == 0
@@ -64,7 +62,7 @@ pub fn Pipe.is_unused(self) -> Bool {
 }
 
 pub fn Pipe.is_at_end(self) -> Bool {
-  claim result == (@buffer.size == 0 and @write_descriptors == 0 and @writes.size == 0)
+  tested claim result == (@buffer.size == 0 and @write_descriptors == 0 and @writes.size == 0)
 
   @buffer.size == 0 and not @has_writer()
 }
@@ -91,23 +89,25 @@ fn admit(edit buffer: Ring, bytes: [u8], is_atomic: Bool) -> Size {
 }
 
 pub fn Pipe.sleep_reading(edit self, call: Call, wanted: Size) {
-  _ = @reads.put(call.number, SleepingRead { call, wanted })
+  @reads.push(call.number, SleepingRead { call, wanted })
 }
 
 // Puts a write to sleep, after the first `sent` of its bytes have gone in.
 pub fn Pipe.sleep_writing(edit self, call: Call, bytes: [u8], sent: Size) {
   require sent < bytes.size
 
-  _ = @writes.put(call.number, SleepingWrite { call, size: bytes.size, sent, tail: bytes[sent..] })
+  @writes.push(call.number, SleepingWrite { call, size: bytes.size, sent, tail: bytes[sent..] })
 }
 
-// Ends the sleeping call that has this number.
-pub fn Pipe.interrupt(edit self, number: Int) -> Wakeup {
+pub fn Pipe.has_sleeper(self, number: Int) -> Bool { @reads.has(number) or @writes.has(number) }
+
+// Ends the sleeping call that has this number, if there is one.
+pub fn Pipe.interrupt(edit self, number: Int) -> Wakeup? {
   if @reads.remove(number) is some(read) {
     return Wakeup { call: read.call, outcome: :interrupted(0) }
   }
 
-  write = @writes.remove(number) else panic("the call isn't asleep on this pipe")
+  write = try @writes.remove(number)
   Wakeup { call: write.call, outcome: :interrupted(write.sent) }
 }
 
@@ -116,14 +116,17 @@ pub fn Pipe.interrupt(edit self, number: Int) -> Wakeup {
 pub fn Pipe.wake_next(edit self) -> Wakeup? {
   // A reader is only told of the end once no more bytes can come, and a writer is only told of a
   // broken pipe once nobody can read.
-  claim if result is some(wakeup) and wakeup.outcome is :end { (old self).is_at_end() }
-  claim if result is some(wakeup) and wakeup.outcome is :broken_pipe(_) {
+  tested claim if result is some(wakeup) and wakeup.outcome is :end { (old self).is_at_end() }
+  tested claim if result is some(wakeup) and wakeup.outcome is :broken_pipe(_) {
     old @read_descriptors == 0 and old @reads.size == 0
   }
 
   // When there's nobody left to wake, each sleeper is waiting on a descriptor at the other end.
-  claim if result is none and @reads.size > 0 { @buffer.size == 0 and @write_descriptors > 0 }
-  claim if result is none and @writes.size > 0 {
+  tested claim if result is none and @reads.size > 0 {
+    @buffer.size == 0 and @write_descriptors > 0
+  }
+
+  tested claim if result is none and @writes.size > 0 {
     @buffer.room() < max(1, @atomic_size) and @read_descriptors > 0
   }
 
@@ -133,8 +136,8 @@ pub fn Pipe.wake_next(edit self) -> Wakeup? {
 // This may move some of the oldest write's bytes, and still leave it asleep.
 fn Pipe.wake_writer(edit self) -> Wakeup? {
   has_reader = @has_reader()
-  number = (try @writes.first()).key
-  edit write = @writes.get(number) else panic("the first key is in the map")
+  if @writes.size == 0 { return none }
+  edit write = @writes.first()
   if has_reader {
     unsent = write.tail.last_items(write.size - write.sent)
     write.sent += admit(edit @buffer, unsent, is_atomic: write.size <= @atomic_size)
@@ -142,14 +145,12 @@ fn Pipe.wake_writer(edit self) -> Wakeup? {
   }
 
   outcome: Outcome = if has_reader { :wrote(write.size) } else { :broken_pipe(write.sent) }
-  call = write.call
-  _ = @writes.remove(number)
-  Wakeup { call, outcome }
+  Wakeup { call: @writes.pop_first().call, outcome }
 }
 
 fn Pipe.wake_reader(edit self) -> Wakeup? {
   if @reads.size == 0 or (@buffer.size == 0 and @has_writer()) { return none }
-  read = (try @reads.pop_first()).value
+  read = @reads.pop_first()
   if @buffer.size == 0 { return Wakeup { call: read.call, outcome: :end } }
   var bytes = List.filled(min(read.wanted, @buffer.size), u8(0))
   @buffer.pop(edit bytes)

@@ -20,6 +20,8 @@ pub fn Pool.add(edit self, take value: T) -> Id<T> {
   Id<T>(u32.of(@slots.size - 1) else panic("more than 2^32 objects of one kind"))
 }
 
+pub fn Pool.get(self, id: Id<T>) -> edit T? { @slots[u32(id)] }
+
 pub fn Pool.at(self, id: Id<T>) -> edit T {
   @slots[u32(id)] else panic("an object was used after it was freed")
 }

@@ -1,0 +1,65 @@
+// Numbers the calls that sleep, remembers which pipe each is on, and holds their wakeups.
+//
+// Nearly every call is woken by its pipe, and only an interrupt has to find the pipe from the call.
+// So a call that sleeps just adds to its process's log, and one that wakes leaves its entry there.
+// The pipe knows whether an entry's call is still asleep.
+import ./calls { Call, Pid, Wakeup, slot_of }
+import ./queue { find_number }
+
+// A log is swept when it has this many more entries that have ended than are asleep.
+const sweep_margin = 16
+
+pub data Entry<P: Plain> { number: Int, pipe: P }
+
+type Log<P: Plain> { pid: Pid, asleep: Size = 0, entries: List<Entry<P>> }
+
+// `logs` is indexed by the process's slot.
+pub type Sleepers<P: Plain> { next_number: Int = 0, logs: List<Log<P>>, wakeups: Deque<Wakeup> }
+
+pub fn Sleepers.new() -> Sleepers<P> { Sleepers { logs: [], wakeups: Deque() } }
+
+// Numbers a call that's about to sleep on a pipe.
+pub fn Sleepers.add(edit self, pid: Pid, pipe: P, is_asleep: fn(Entry<P>) -> Bool) -> Call {
+  if slot_of(pid) >= @logs.size {
+    @logs.grow_to(Int(slot_of(pid)) + 1, Log { pid, entries: [] })
+  }
+
+  edit log = @logs[slot_of(pid)]
+  if log.asleep == 0 {
+    log.pid = pid
+    log.entries.clear()
+  } else if log.entries.size >= 2 * log.asleep + sweep_margin {
+    log.entries.retain(is_asleep)
+  }
+
+  number = @next_number
+  @next_number += 1
+  log.entries.push(Entry { number, pipe })
+  log.asleep += 1
+  Call { pid, number }
+}
+
+// Ends a call that has been taken off its pipe.
+pub fn Sleepers.wake(edit self, take wakeup: Wakeup) {
+  @logs[slot_of(wakeup.call.pid)].asleep -= 1
+  @wakeups.push_back(wakeup)
+}
+
+pub fn Sleepers.next_wakeup(edit self) -> Wakeup? { @wakeups.pop_front() }
+
+// Returns the pipe that a call slept on. It may return none if the call has ended.
+pub fn Sleepers.pipe_of(self, call: Call) -> P? {
+  log = try @logs.get(slot_of(call.pid))
+  if log.pid != call.pid { return none }
+  log.entries[try find_number(call.number, log.entries.size, i => log.entries[i].number)].pipe
+}
+
+// Whether a living process has a call asleep.
+pub fn Sleepers.has_any(self, pid: Pid) -> Bool {
+  @logs.get(slot_of(pid)) is some(log) and log.asleep > 0
+}
+
+// Removes a process's entries, and returns them oldest first.
+pub fn Sleepers.take_entries(edit self, pid: Pid) -> List<Entry<P>> {
+  @logs[slot_of(pid)].entries.take()
+}
