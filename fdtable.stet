@@ -13,10 +13,9 @@ pub module
 import idmap { IdMap }
 import ./core/calls
 import ./core/errors
-import ./core/files { Files, OpenFile }
-import ./core/pipe { End, Pipe }
+import ./core/files { Files }
+import ./core/objects { Counts, Object, id_of, kind_of, object_of }
 import ./core/pipes { Pipes }
-import ./core/pool { Id }
 import ./core/table { Table }
 
 pub type Error = errors.Error
@@ -48,14 +47,12 @@ pub data PipeEnds { reader: Int, writer: Int }
 // How many of each thing a kernel is keeping.
 pub data Usage { processes: Int = 0, files: Int = 0, open_files: Int = 0, pipes: Int = 0 }
 
-// What a descriptor leads to.
-type Object = file(Id<OpenFile>) | pipe(End, Id<Pipe>)
-
 type Process { table: Table<Object> }
 
 pub type Kernel {
   pub readonly limits: Limits,
   processes: IdMap<Process> = IdMap.new(),
+  counts: Counts = Counts.new(),
   files: Files = Files.new(),
   pipes: Pipes,
 }
@@ -81,7 +78,7 @@ pub fn Kernel.spawn(edit self) -> Pid { @add_process(Table.new()) }
 // sleeping calls aren't copied.
 pub fn Kernel.fork(edit self, parent: Pid) -> Pid fails Error {
   table = copy @table(parent)
-  table.each((_, object) => @retain(object))
+  table.each((_, object) => @counts.retain(object))
   @add_process(table)
 }
 
@@ -117,7 +114,7 @@ pub fn Kernel.open(edit self, pid: Pid, name: Str, options: OpenOptions = OpenOp
   // The number is found first, so that a full table can't leave a file made or emptied.
   fd = @free_number(pid, 0)
   id = @files.open(name, options)
-  @install(pid, fd, :file(id), options.close_on_exec)
+  @install_new(pid, fd, object_of(:file, id), options.close_on_exec)
   fd
 }
 
@@ -134,8 +131,8 @@ pub fn Kernel.pipe(edit self, pid: Pid, close_on_exec: Bool = false) -> PipeEnds
   reader = @free_number(pid, 0)
   writer = @free_number(pid, reader + 1)
   id = @pipes.add()
-  @install(pid, reader, :pipe(:reading, id), close_on_exec)
-  @install(pid, writer, :pipe(:writing, id), close_on_exec)
+  @install_new(pid, reader, object_of(:read_end, id), close_on_exec)
+  @install_new(pid, writer, object_of(:write_end, id), close_on_exec)
   PipeEnds { reader, writer }
 }
 
@@ -161,7 +158,7 @@ pub fn Kernel.duplicate(
   object = @object(pid, fd)
   if not 0 <= at_least < @limits.descriptors { fail Error.invalid_argument }
   duplicate = @free_number(pid, at_least)
-  @retain(object)
+  @counts.retain(object)
   @install(pid, duplicate, object, close_on_exec)
   duplicate
 }
@@ -172,7 +169,7 @@ pub fn Kernel.duplicate_to(edit self, pid: Pid, fd: Int, target: Int) fails Erro
   object = @object(pid, fd)
   if not 0 <= target < @limits.descriptors { fail Error.bad_descriptor }
   if target == fd { return }
-  @retain(object)
+  @counts.retain(object)
   @install(pid, target, object, close_on_exec: false)
 }
 
@@ -190,25 +187,29 @@ pub fn Kernel.is_close_on_exec(self, pid: Pid, fd: Int) -> Bool fails Error {
 // Reads into the start of `buffer`. It sleeps if a pipe is empty and still has a writer, and its
 // bytes then come in the wakeup.
 pub fn Kernel.read(edit self, pid: Pid, fd: Int, edit buffer: [u8]) -> ReadResult fails Error {
-  match @object(pid, fd) {
-    :file(id) => {
-      count = @files.read(id, edit buffer)
+  object = @object(pid, fd)
+  match kind_of(object) {
+    :nothing => fail Error.bad_descriptor
+    :file => {
+      count = @files.read(id_of(object), edit buffer)
       if count == 0 and not buffer.is_empty() { :end } else { :got(count) }
     }
-    :pipe(:reading, id) => @pipes.read(pid, id, edit buffer)
-    :pipe(:writing, _) => fail Error.not_readable
+    :read_end => @pipes.read(pid, id_of(object), edit buffer)
+    :write_end => fail Error.not_readable
   }
 }
 
 // Writes all of `bytes`. It sleeps if some don't fit in a pipe, until they've all gone in.
 pub fn Kernel.write(edit self, pid: Pid, fd: Int, bytes: [u8]) -> WriteResult fails Error {
-  match @object(pid, fd) {
-    :file(id) => {
-      @files.write(id, bytes)
+  object = @object(pid, fd)
+  match kind_of(object) {
+    :nothing => fail Error.bad_descriptor
+    :file => {
+      @files.write(id_of(object), bytes)
       :wrote(bytes.size)
     }
-    :pipe(:writing, id) => @pipes.write(pid, id, bytes)
-    :pipe(:reading, _) => fail Error.not_writable
+    :write_end => @pipes.write(pid, id_of(object), bytes)
+    :read_end => fail Error.not_writable
   }
 }
 
@@ -228,8 +229,9 @@ pub fn Kernel.seek(
   offset: Int,
   from: Origin = :start,
 ) -> ignorable Int fails Error {
-  :file(id) = @object(pid, fd) else fail Error.not_seekable
-  @files.seek(id, offset, from)
+  object = @object(pid, fd)
+  if kind_of(object) is not :file { fail Error.not_seekable }
+  @files.seek(id_of(object), offset, from)
 }
 
 // Whether a process has `fd` free, and every number from `from` up to it open.
@@ -271,16 +273,21 @@ fn Kernel.install(edit self, pid: Pid, fd: Size, object: Object, close_on_exec: 
   if @table(pid).put(fd, object, close_on_exec) is some(replaced) { @release(replaced) }
 }
 
-fn Kernel.retain(edit self, object: Object) {
-  match object {
-    :file(id) => @files.retain(id)
-    :pipe(end, id) => @pipes.retain(id, end)
-  }
+fn Kernel.install_new(edit self, pid: Pid, fd: Size, object: Object, close_on_exec: Bool)
+    fails Error {
+  @counts.start(object)
+  @install(pid, fd, object, close_on_exec)
 }
 
-fn Kernel.release(edit self, object: Object) {
-  match object {
-    :file(id) => @files.release(id)
-    :pipe(end, id) => @pipes.release(id, end)
+inline fn Kernel.release(edit self, object: Object) {
+  if @counts.release(object) { @close_object(object) }
+}
+
+fn Kernel.close_object(edit self, object: Object) {
+  match kind_of(object) {
+    :file => @files.close(id_of(object))
+    :read_end => @pipes.close(id_of(object), :reading)
+    :write_end => @pipes.close(id_of(object), :writing)
+    :nothing => panic("a free number has nothing to release")
   }
 }

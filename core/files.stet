@@ -1,7 +1,7 @@
 // In-memory files, their names, and the open files that descriptors lead to.
 //
 // Each call of `open` makes an open file, which holds a position. It lives until its last
-// descriptor is released, and a file lives until it has neither a name nor an open file.
+// descriptor is closed, and a file lives until it has neither a name nor an open file.
 import ./contents { Contents }
 import ./errors { Error }
 import ./pool { Id, Pool }
@@ -31,13 +31,7 @@ type Position = Int where it >= 0
 // `references` counts the file's name, if it still has one, and its open files.
 type File { contents: Contents, references: Int }
 
-pub type OpenFile {
-  file: Id<File>,
-  access: Access,
-  append: Bool,
-  position: Position = 0,
-  descriptors: Int = 1,
-}
+pub type OpenFile { file: Id<File>, access: Access, append: Bool, position: Position = 0 }
 
 pub type Files { names: Map<Text, Id<File>>, files: Pool<File>, open_files: Pool<OpenFile> }
 
@@ -48,7 +42,6 @@ pub fn Files.new() -> Files {
 pub fn Files.file_count(self) -> Int { @files.count() }
 pub fn Files.open_file_count(self) -> Int { @open_files.count() }
 
-// Returns a new open file, which counts one descriptor.
 pub fn Files.open(edit self, name: Str, options: OpenOptions) -> Id<OpenFile> {
   if options.truncate and not options.access.can_write { fail Error.invalid_argument }
   id = @find_or_create(name, options.create)
@@ -74,15 +67,9 @@ pub fn Files.unlink(edit self, name: Str) {
   @release_file(@names.swap_remove(name) else fail Error.not_found)
 }
 
-// Counts one more descriptor.
-pub fn Files.retain(edit self, id: Id<OpenFile>) { @open_files.at(id).descriptors += 1 }
-
-// Counts one descriptor fewer, and frees the open file if that was its last.
-pub fn Files.release(edit self, id: Id<OpenFile>) {
-  edit open = @open_files.at(id)
-  open.descriptors -= 1
-  if open.descriptors > 0 { return }
-  file = open.file
+// Frees an open file that has lost its last descriptor.
+pub fn Files.close(edit self, id: Id<OpenFile>) {
+  file = @open_files.at(id).file
   @open_files.remove(id)
   @release_file(file)
 }

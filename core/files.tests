@@ -21,16 +21,16 @@ test "a refused open makes and empties nothing" {
   expect files.seek(first, 0, :end) == 4
 }
 
-test "an unlinked file lives until its last open file is released" {
+test "an unlinked file lives until its last open file is closed" {
   var files = Files.new()
   writer = files.open("log", creating)
   reader = files.open("log", OpenOptions {})
   files.unlink("log")
   expect files.unlink("log") fails :not_found
   files.write(writer, "still here")
-  files.release(writer)
+  files.close(writer)
   expect files.text(reader) == "still here" and files.file_count() == 1
-  files.release(reader)
+  files.close(reader)
   expect files.file_count() == 0 and files.open_file_count() == 0
 }
 

@@ -17,14 +17,14 @@ type SleepingWrite { call: Call, size: Size, sent: Size, tail: List<u8> }
 pub type Pipe {
   buffer: Ring,
   atomic_size: Size,  // A write of up to this many bytes goes in all at once.
-  read_descriptors: Size = 1,
-  write_descriptors: Size = 1,
+  has_read_descriptor: Bool = true,
+  has_write_descriptor: Bool = true,
   reads: Queue<SleepingRead> = Queue.new(),
   writes: Queue<SleepingWrite> = Queue.new(),
 }
   claim 0 < @buffer.capacity and @atomic_size <= @buffer.capacity
 
-// Returns a pipe that counts one descriptor for each end.
+// Returns a pipe that has a descriptor for each end.
 pub fn Pipe.new(capacity: Size, atomic_size: Size) -> Pipe {
   require capacity > 0
 
@@ -32,29 +32,21 @@ pub fn Pipe.new(capacity: Size, atomic_size: Size) -> Pipe {
   Pipe { buffer: Ring.new(capacity), atomic_size: min(atomic_size, capacity) }
 }
 
-// Counts one more descriptor for an end.
-pub fn Pipe.retain(edit self, end: End) {
+// Notes that an end's last descriptor has been closed.
+pub fn Pipe.close(edit self, end: End) {
   match end {
-    :reading => @read_descriptors += 1
-    :writing => @write_descriptors += 1
+    :reading => @has_read_descriptor = false
+    :writing => @has_write_descriptor = false
   }
 }
 
-// Counts one descriptor fewer for an end.
-pub fn Pipe.release(edit self, end: End) {
-  match end {
-    :reading => @read_descriptors -= 1
-    :writing => @write_descriptors -= 1
-  }
-}
-
-pub fn Pipe.has_reader(self) -> Bool { @read_descriptors > 0 or @reads.size > 0 }
-fn Pipe.has_writer(self) -> Bool { @write_descriptors > 0 or @writes.size > 0 }
+pub fn Pipe.has_reader(self) -> Bool { @has_read_descriptor or @reads.size > 0 }
+fn Pipe.has_writer(self) -> Bool { @has_write_descriptor or @writes.size > 0 }
 
 pub fn Pipe.is_unused(self) -> Bool {
   tested claim result
-    == (@read_descriptors == 0
-      and @write_descriptors == 0
+    == (not @has_read_descriptor
+      and not @has_write_descriptor
       and @reads.size == 0
       and @writes.size == 0)
 
@@ -62,7 +54,7 @@ pub fn Pipe.is_unused(self) -> Bool {
 }
 
 pub fn Pipe.is_at_end(self) -> Bool {
-  tested claim result == (@buffer.size == 0 and @write_descriptors == 0 and @writes.size == 0)
+  tested claim result == (@buffer.size == 0 and not @has_write_descriptor and @writes.size == 0)
 
   @buffer.size == 0 and not @has_writer()
 }
@@ -118,16 +110,14 @@ pub fn Pipe.wake_next(edit self) -> Wakeup? {
   // broken pipe once nobody can read.
   tested claim if result is some(wakeup) and wakeup.outcome is :end { (old self).is_at_end() }
   tested claim if result is some(wakeup) and wakeup.outcome is :broken_pipe(_) {
-    old @read_descriptors == 0 and old @reads.size == 0
+    not old @has_read_descriptor and old @reads.size == 0
   }
 
   // When there's nobody left to wake, each sleeper is waiting on a descriptor at the other end.
-  tested claim if result is none and @reads.size > 0 {
-    @buffer.size == 0 and @write_descriptors > 0
-  }
+  tested claim if result is none and @reads.size > 0 { @buffer.size == 0 and @has_write_descriptor }
 
   tested claim if result is none and @writes.size > 0 {
-    @buffer.room() < max(1, @atomic_size) and @read_descriptors > 0
+    @buffer.room() < max(1, @atomic_size) and @has_read_descriptor
   }
 
   @wake_writer() else @wake_reader()

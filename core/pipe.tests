@@ -34,7 +34,7 @@ test "readers wake oldest first, and only as many as there are bytes for" {
   expect pipe.wake_all() == []
   expect pipe.write("abc") == 3
   expect pipe.wake_all() == [(0, got("ab")), (1, got("c"))]
-  pipe.release(:writing)
+  pipe.close(:writing)
   expect pipe.wake_all() == [(2, :end)]
 }
 
@@ -52,9 +52,9 @@ test "a sleeping write goes in as room is made, and isn't overtaken" {
 test "a sleeper holds its end open" {
   var pipe = Pipe.new(1, atomic_size: 1)
   pipe.sleep_writing(call(0), "abc", sent: pipe.write("abc"))
-  pipe.release(:writing)
+  pipe.close(:writing)
   expect pipe.text(1) == "a" and not pipe.is_at_end() and pipe.wake_all() == []
-  pipe.release(:reading)
+  pipe.close(:reading)
   expect not pipe.is_unused()
   expect pipe.wake_all() == [(0, :broken_pipe(2))] and pipe.is_unused()
 }

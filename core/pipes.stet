@@ -25,10 +25,9 @@ pub fn Pipes.count(self) -> Int { @pipes.count() }
 // Makes a pipe that has a descriptor for each end.
 pub fn Pipes.add(edit self) -> Id<Pipe> { @pipes.add(Pipe.new(@capacity, @atomic_size)) }
 
-pub fn Pipes.retain(edit self, id: Id<Pipe>, end: End) { @pipes.at(id).retain(end) }
-
-pub fn Pipes.release(edit self, id: Id<Pipe>, end: End) {
-  @pipes.at(id).release(end)
+// Closes an end that has lost its last descriptor.
+pub fn Pipes.close(edit self, id: Id<Pipe>, end: End) {
+  @pipes.at(id).close(end)
   @wake_sleepers(id)
 
   // Only a close can leave a pipe unused, since a call only sleeps while the other end has a

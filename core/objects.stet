@@ -1,0 +1,68 @@
+// What a descriptor leads to, in four bytes, and how many references each such object has.
+import hint
+import ./pool { Id }
+
+// An open file, or one end of a pipe. It's four times the id, plus the kind.
+pub type Object = distinct u32
+pub type Kind = nothing | file | read_end | write_end
+
+// What a free number leads to.
+pub const nothing = Object(0)
+
+pub fn object_of<T>(kind: Kind, id: Id<T>) -> Object { Object(u32(id) * 4 + u32(Int(kind))) }
+pub fn id_of<T>(object: Object) -> Id<T> { Id<T>(u32(object) / 4) }
+
+pub fn kind_of(object: Object) -> Kind {
+  match u32(object) % 4 {
+    0 => :nothing
+    1 => :file
+    2 => :read_end
+    else => :write_end
+  }
+}
+
+// A byte at or above this says that the rest of its count is in `spilled`.
+const has_spilled: u8 = 128
+
+// A count spills and refills by half of a byte's range, so one that hovers seldom uses the map.
+const spill_step: u8 = 64
+
+// Each count is one byte, apart from the objects, so that a million of them stay in the cache.
+pub type Counts { bytes: List<u8> = [], spilled: Map<u32, Int> = Map() }
+
+pub fn Counts.new() -> Counts { Counts {} }
+
+// Counts a new object's first reference.
+pub fn Counts.start(edit self, object: Object) {
+  if u32(object) >= @bytes.size { @bytes.grow_to(Int(u32(object)) + 64, 0) }
+  @bytes[u32(object)] = 1
+}
+
+pub inline fn Counts.retain(edit self, object: Object) {
+  byte = @bytes[u32(object)]
+  if byte % has_spilled == has_spilled - 1 { return @spill(object) }
+  @bytes[u32(object)] = byte + 1
+}
+
+// Counts one reference fewer, and returns whether that was the last.
+pub inline fn Counts.release(edit self, object: Object) -> Bool {
+  byte = @bytes[u32(object)] - 1
+  @bytes[u32(object)] = byte
+  if byte == has_spilled { @refill(object) }
+  byte == 0
+}
+
+// Adds 1 to a count whose byte is full.
+fn Counts.spill(edit self, object: Object) {
+  hint.no_inline()
+  @spilled.get_or_insert(u32(object), 0) += spill_step
+  @bytes[u32(object)] = has_spilled + spill_step
+}
+
+fn Counts.refill(edit self, object: Object) {
+  hint.no_inline()
+  @spilled[u32(object)] -= spill_step
+  is_back = @spilled[u32(object)] == 0
+  if is_back { _ = @spilled.swap_remove(u32(object)) }
+  @bytes[u32(object)] = if is_back { spill_step } else { has_spilled + spill_step }
+}
