@@ -10,13 +10,13 @@
 
 pub module
 
-import idmap { IdMap }
 import ./core/calls
 import ./core/errors
 import ./core/files { Files }
-import ./core/objects { Counts, Object, id_of, kind_of, object_of }
+import ./core/objects { Counts, Object, id_of, kind_of, nothing, object_of }
+import ./core/pages { Pages }
 import ./core/pipes { Pipes }
-import ./core/table { Table }
+import ./core/processes { Processes }
 
 pub type Error = errors.Error
 pub type Access = files.Access
@@ -47,15 +47,15 @@ pub data PipeEnds { reader: Int, writer: Int }
 // How many of each thing a kernel is keeping.
 pub data Usage { processes: Int = 0, files: Int = 0, open_files: Int = 0, pipes: Int = 0 }
 
-type Process { table: Table<Object> }
-
 pub type Kernel {
   pub readonly limits: Limits,
-  processes: IdMap<Process> = IdMap.new(),
+  processes: Processes = Processes.new(),
+  pages: Pages = Pages.new(),
   counts: Counts = Counts.new(),
   files: Files = Files.new(),
   pipes: Pipes,
 }
+  tested claim @processes.agree_with(@pages)
 
 pub fn Kernel.new(limits: Limits = Limits {}) -> Kernel {
   Kernel { limits, pipes: Pipes.new(limits.pipe_capacity, limits.atomic_write) }
@@ -63,7 +63,7 @@ pub fn Kernel.new(limits: Limits = Limits {}) -> Kernel {
 
 pub fn Kernel.usage(self) -> Usage {
   Usage {
-    processes: @processes.size(),
+    processes: @processes.count,
     files: @files.file_count(),
     open_files: @files.open_file_count(),
     pipes: @pipes.count(),
@@ -71,36 +71,38 @@ pub fn Kernel.usage(self) -> Usage {
 }
 
 // Starts a process that has no descriptors.
-pub fn Kernel.spawn(edit self) -> Pid { @add_process(Table.new()) }
+pub fn Kernel.spawn(edit self) -> Pid { @processes.add() }
 
 // Starts a child with a copy of the parent's table. Each of its descriptors has the same number
 // and close-on-exec mark as the parent's, and shares its object and file position. The parent's
 // sleeping calls aren't copied.
 pub fn Kernel.fork(edit self, parent: Pid) -> Pid fails Error {
-  table = copy @table(parent)
-  table.each((_, object) => @counts.retain(object))
-  @add_process(table)
+  @processes.add_child(
+    parent,
+    (edit table, edit child) => table.fork(edit @pages, edit @counts, edit child),
+  )
 }
 
 // Starts a new program in a process, which interrupts its sleeping calls and then closes its
 // close-on-exec descriptors.
 pub fn Kernel.exec(edit self, pid: Pid) fails Error {
-  closed = @table(pid).remove_close_on_exec()
+  edit table = @processes.table(pid)
   @pipes.interrupt_all(pid)
-  for object in closed { @release(object) }
+  table.exec(edit @pages, object => release(edit @counts, edit @files, edit @pipes, object))
 }
 
 // Ends a process, which interrupts its sleeping calls and then closes all of its descriptors.
 pub fn Kernel.exit(edit self, pid: Pid) fails Error {
-  process = @processes.remove(process_id(pid)) else fail Error.no_such_process
+  edit table = @processes.table(pid)
   @pipes.interrupt_all(pid)
-  process.table.each((_, object) => @release(object))
+  table.clear(edit @pages, object => release(edit @counts, edit @files, edit @pipes, object))
+  @processes.remove(pid)
 }
 
 // Returns a process's open descriptors, lowest first.
 pub fn Kernel.descriptors(self, pid: Pid) -> List<Int> fails Error {
   var numbers = List<Int>()
-  @table(pid).each((number, _) => numbers.push(number))
+  @processes.table(pid).each(@pages, number => numbers.push(number))
   numbers
 }
 
@@ -139,7 +141,7 @@ pub fn Kernel.pipe(edit self, pid: Pid, close_on_exec: Bool = false) -> PipeEnds
 // Frees a descriptor's number. A call that's asleep on the descriptor carries on, and holds its end
 // of the pipe open until it wakes.
 pub fn Kernel.close(edit self, pid: Pid, fd: Int) fails Error {
-  @release(@table(pid).remove(fd) else fail Error.bad_descriptor)
+  if not @uninstall(pid, fd) { fail Error.bad_descriptor }
 }
 
 // Makes another descriptor for what `fd` has open, at the lowest free number that's at least
@@ -170,18 +172,19 @@ pub fn Kernel.duplicate_to(edit self, pid: Pid, fd: Int, target: Int) fails Erro
   if not 0 <= target < @limits.descriptors { fail Error.bad_descriptor }
   if target == fd { return }
   @counts.retain(object)
+  _ = @uninstall(pid, target)
   @install(pid, target, object, close_on_exec: false)
 }
 
 // The mark belongs to one descriptor, and isn't shared with its duplicates.
 pub fn Kernel.set_close_on_exec(edit self, pid: Pid, fd: Int, is_set: Bool) fails Error {
   _ = @object(pid, fd)
-  @table(pid).set_close_on_exec(fd, is_set)
+  @processes.table(pid).set_close_on_exec(edit @pages, edit @counts, fd, is_set)
 }
 
 pub fn Kernel.is_close_on_exec(self, pid: Pid, fd: Int) -> Bool fails Error {
   _ = @object(pid, fd)
-  @table(pid).is_close_on_exec(fd)
+  @processes.table(pid).is_close_on_exec(@pages, fd)
 }
 
 // Reads into the start of `buffer`. It sleeps if a pipe is empty and still has a writer, and its
@@ -236,58 +239,63 @@ pub fn Kernel.seek(
 
 // Whether a process has `fd` free, and every number from `from` up to it open.
 pub spec fn Kernel.is_lowest_free(self, pid: Pid, fd: Int, from: Int) -> Bool {
-  @processes.get(process_id(pid)) is some(process) and process.table.is_lowest_free(fd, from)
+  @processes.get(pid) is some(table)
+    and from <= fd
+    and table.get(@pages, fd) == nothing
+    and every lower in from..fd { table.get(@pages, lower) != nothing }
 }
 
 // Whether a process has every number open, from `from` up to the limit.
 pub spec fn Kernel.is_full(self, pid: Pid, from: Int) -> Bool {
-  @processes.get(process_id(pid)) is some(process)
-    and every fd in from..@limits.descriptors { process.table.get(fd) is not none }
+  @processes.get(pid) is some(table)
+    and every fd in from..@limits.descriptors { table.get(@pages, fd) != nothing }
 }
 
-fn process_id(pid: Pid) -> idmap.Id<Process> { idmap.Id.from_number(u64(pid)) }
-
-fn Kernel.add_process(edit self, take table: Table<Object>) -> Pid {
-  Pid(@processes.add(Process { table }).number())
-}
-
-fn Kernel.process(self, pid: Pid) -> edit Process fails Error {
-  @processes.get(process_id(pid)) else fail Error.no_such_process
-}
-
-fn Kernel.table(self, pid: Pid) -> edit Table<Object> fails Error { @process(pid).table }
-
-fn Kernel.object(self, pid: Pid, fd: Int) -> Object fails Error {
-  @table(pid).get(fd) else fail Error.bad_descriptor
+inline fn Kernel.object(self, pid: Pid, fd: Int) -> Object fails Error {
+  object = @processes.table(pid).get(@pages, fd)
+  if object == nothing { fail Error.bad_descriptor }
+  object
 }
 
 // Returns a process's lowest free number that's at least `from`, and leaves it free.
-fn Kernel.free_number(edit self, pid: Pid, from: Size) -> Size fails Error {
-  number = @table(pid).lowest_free(from)
+inline fn Kernel.free_number(edit self, pid: Pid, from: Size) -> Size fails Error {
+  number = @processes.table(pid).lowest_free(@pages, from)
   if number >= @limits.descriptors { fail Error.too_many_open }
   number
 }
 
-// Points a number at an object that already counts it, and closes what the number had open.
-fn Kernel.install(edit self, pid: Pid, fd: Size, object: Object, close_on_exec: Bool) fails Error {
-  if @table(pid).put(fd, object, close_on_exec) is some(replaced) { @release(replaced) }
+// Points a free number at an object that already counts it.
+inline fn Kernel.install(edit self, pid: Pid, fd: Size, object: Object, close_on_exec: Bool)
+    fails Error {
+  @processes.table(pid).put(edit @pages, edit @counts, fd, object, close_on_exec)
 }
 
-fn Kernel.install_new(edit self, pid: Pid, fd: Size, object: Object, close_on_exec: Bool)
+inline fn Kernel.install_new(edit self, pid: Pid, fd: Size, object: Object, close_on_exec: Bool)
     fails Error {
   @counts.start(object)
   @install(pid, fd, object, close_on_exec)
 }
 
-inline fn Kernel.release(edit self, object: Object) {
-  if @counts.release(object) { @close_object(object) }
+// Closes a descriptor, and returns false if it wasn't open.
+inline fn Kernel.uninstall(edit self, pid: Pid, fd: Int) -> Bool fails Error {
+  object = @processes.table(pid).remove(edit @pages, edit @counts, fd)
+  if object == nothing { return false }
+  release(edit @counts, edit @files, edit @pipes, object)
+  true
 }
 
-fn Kernel.close_object(edit self, object: Object) {
+// Drops one reference to an object, and closes it if that was the last.
+inline fn release(
+  edit counts: Counts,
+  edit all_files: Files,
+  edit all_pipes: Pipes,
+  object: Object,
+) {
+  if not counts.release(object) { return }
   match kind_of(object) {
-    :file => @files.close(id_of(object))
-    :read_end => @pipes.close(id_of(object), :reading)
-    :write_end => @pipes.close(id_of(object), :writing)
+    :file => all_files.close(id_of(object))
+    :read_end => all_pipes.close(id_of(object), :reading)
+    :write_end => all_pipes.close(id_of(object), :writing)
     :nothing => panic("a free number has nothing to release")
   }
 }

@@ -18,6 +18,10 @@ pub fn Bits.word(self, index: Size) -> u64 {
 
 pub fn Bits.has(self, number: Size) -> Bool { (@word(number / 64) >> (number % 64)) & 1 == 1 }
 
+pub spec fn Bits.is_below(self, limit: Size) -> Bool {
+  every number in limit..@words.size * 64 { not @has(number) }
+}
+
 pub fn Bits.add(edit self, number: Size) {
   claim every other: Size { @has(other) == (other == number or (old self).has(other)) }
   claim every index: Size {
@@ -61,15 +65,19 @@ pub fn Bits.first_absent(self, from: Size) -> Int {
   @words.size * 64
 }
 
-// Calls `visit` with each number in the set, lowest first.
-pub fn Bits.each(self, visit: fn(Size)) {
-  for index, word in @words {
-    var left = word
-    while left != 0 {
-      decreases left
+pub type Bit = Int where 0 <= it < 64
 
-      visit(index * 64 + left.trailing_zeros())
-      left &= left - 1
-    }
+pub inline fn set_bit(edit word: u64, bit: Bit, is_set: Bool) {
+  word = (word & ~(u64(1) << bit)) | (u64(Int(is_set)) << bit)
+}
+
+// Calls `visit` with each bit that's set in a word, lowest first.
+pub inline fn each_bit(word: u64, visit: fn(Bit)) {
+  var left = word
+  while left != 0 {
+    decreases left
+
+    visit(left.trailing_zeros())
+    left &= left - 1
   }
 }

@@ -1,87 +1,136 @@
 // One process's descriptor table, which maps numbers to what they have open.
 //
-// It knows nothing about counts. Whatever leaves the table is handed back, for the caller to
-// release.
-import ./bitmap { Bitmap }
-import ./bits { Bits }
+// Most processes only use a few low numbers, so the first 64 are in the table itself, and a fork
+// copies them without allocating. The rest are in pages. The table counts the references that it
+// copies, and its caller counts those that it puts in or gets back.
+import ./bits { all_ones, each_bit, set_bit }
+import ./objects { Counts, Object, nothing }
+import ./paged_table { PagedTable }
+import ./pages { Pages }
 
-pub type Table<T: Plain> { slots: List<T?>, used: Bitmap, close_on_exec: Bits }
-  claim every number: Size { @used.has(number) == (@get(number) is not none) }
-  claim every number: Size {
-    if @close_on_exec.has(number) { @used.has(number) }
+const low_count = 64
+
+// A low number's slot and mark only mean something while its bit of `open` is set.
+pub type Table {
+  open: u64 = 0,
+  marked: u64 = 0,
+  high: PagedTable = PagedTable.new(),  // Its numbers count from low_count.
+  low: [Object; low_count] = [nothing; low_count],
+}
+  tested claim every number in 0..low_count {
+    if (@open >> number) & 1 == 1 { @low[number] != nothing }
   }
 
-pub fn Table.new() -> Table<T> {
-  claim every number: Int { result.get(number) is none }
+pub fn Table.new() -> Table { Table {} }
 
-  Table { slots: [], used: Bitmap.new(), close_on_exec: Bits.new() }
+// Returns what a number has open, or `nothing`. Any number may be asked about, even a negative one.
+pub inline fn Table.get(self, pages: Pages, number: Int) -> Object {
+  if number >= low_count { return @high.get(pages, number - low_count) }
+  if number >= 0 and (@open >> number) & 1 == 1 { @low[number] } else { nothing }
 }
-
-// Returns what a number has open. Any number may be asked about, even a negative one.
-pub fn Table.get(self, number: Int) -> T? { try @slots.get(number) }
 
 // Returns the lowest free number that's at least `from`, and leaves it free.
-pub fn Table.lowest_free(edit self, from: Size) -> Size {
-  claim @is_lowest_free(result, from)
-  claim every number: Int { identical(@get(number), (old self).get(number)) }
+pub inline fn Table.lowest_free(edit self, pages: Pages, from: Size) -> Size {
+  if from < low_count {
+    free = ~@open & (all_ones <<% from)
+    if free != 0 { return free.trailing_zeros() }
+  }
 
-  @used.lowest_free(from)
+  low_count + @high.lowest_free(pages, max(0, from - low_count))
 }
 
-pub spec fn Table.is_lowest_free(self, number: Int, from: Int) -> Bool {
-  from <= number
-    and @get(number) is none
-    and every lower in from..number { @get(lower) is not none }
+pub spec fn Table.agrees_with(self, pages: Pages) -> Bool { @high.agrees_with(pages) }
+
+// Opens a free number.
+pub inline fn Table.put(
+  edit self,
+  edit pages: Pages,
+  edit counts: Counts,
+  number: Size,
+  object: Object,
+  close_on_exec: Bool,
+) {
+  require object != nothing
+
+  if number >= low_count {
+    return @high.put(edit pages, edit counts, number - low_count, object, close_on_exec)
+  }
+
+  @low[number] = object
+  set_bit(edit @open, number, true)
+  set_bit(edit @marked, number, close_on_exec)
 }
 
-// Opens a number, and returns what it had open before.
-pub fn Table.put(edit self, number: Size, object: T, close_on_exec: Bool) -> T? {
-  claim identical(result, (old self).get(number)) and identical(@get(number), some(object))
-  claim @is_close_on_exec(number) == close_on_exec
-  claim every other: Size { other == number or @is_same_at(other, old self) }
+// Frees a number, and returns what it had open, or `nothing`.
+pub inline fn Table.remove(
+  edit self,
+  edit pages: Pages,
+  edit counts: Counts,
+  number: Int,
+) -> Object {
+  object = @get(pages, number)
+  if object == nothing { return nothing }
+  if number < low_count {
+    set_bit(edit @open, number, false)
+  } else {
+    @high.remove(edit pages, edit counts, number - low_count)
+  }
 
-  if number >= @slots.size { @slots.grow_to(number + 1, none) }
-  @used.add(number)
-  if close_on_exec { @close_on_exec.add(number) } else { @close_on_exec.remove(number) }
-  replace(edit @slots[number], object)
-}
-
-// Frees a number, and returns what it had open.
-pub fn Table.remove(edit self, number: Int) -> T? {
-  claim identical(result, (old self).get(number)) and @get(number) is none
-  claim every other: Size { other == number or @is_same_at(other, old self) }
-
-  object = try @get(number)
-  @slots[number] = none
-  @used.remove(number)
-  @close_on_exec.remove(number)
   object
 }
 
-pub fn Table.is_close_on_exec(self, number: Size) -> Bool { @close_on_exec.has(number) }
-
-pub fn Table.set_close_on_exec(edit self, number: Size, is_set: Bool) {
-  require @get(number) is not none
-
-  if is_set { @close_on_exec.add(number) } else { @close_on_exec.remove(number) }
-}
-
-// Frees the numbers that are marked close-on-exec, and returns what they had open, lowest first.
-pub fn Table.remove_close_on_exec(edit self) -> List<T> {
-  var removed = List<T>()
-  marked = replace(edit @close_on_exec, Bits.new())
-  marked.each(number => removed.push(@remove(number) else panic("only open numbers are marked")))
-  removed
-}
-
-// Calls `visit` with each open number and its object, lowest first.
-pub fn Table.each(self, visit: fn(Size, T)) {
-  for number, slot in @slots {
-    if slot is some(object) { visit(number, object) }
+pub fn Table.is_close_on_exec(self, pages: Pages, number: Size) -> Bool {
+  if @get(pages, number) == nothing { return false }
+  if number < low_count {
+    (@marked >> number) & 1 == 1
+  } else {
+    @high.is_marked(pages, number - low_count)
   }
 }
 
-spec fn Table.is_same_at(self, number: Size, other: Table<T>) -> Bool {
-  identical(@get(number), other.get(number))
-    and @is_close_on_exec(number) == other.is_close_on_exec(number)
+pub fn Table.set_close_on_exec(
+  edit self,
+  edit pages: Pages,
+  edit counts: Counts,
+  number: Size,
+  is_set: Bool,
+) {
+  require @get(pages, number) != nothing
+
+  if number < low_count {
+    set_bit(edit @marked, number, is_set)
+  } else {
+    @high.mark(edit pages, edit counts, number - low_count, is_set)
+  }
+}
+
+// Gives an empty table the same descriptors as this one.
+pub fn Table.fork(edit self, edit pages: Pages, edit counts: Counts, edit child: Table) {
+  (child.open, child.marked) = (@open, @marked)
+  each_bit(@open, number => {
+    child.low[number] = @low[number]
+    counts.retain(@low[number])
+  })
+
+  if not @high.is_unused() { child.high = @high.fork(edit pages) }
+}
+
+// Frees the numbers that are marked close-on-exec, and releases their references, lowest first.
+pub fn Table.exec(edit self, edit pages: Pages, release: fn(Object)) {
+  each_bit(@open & @marked, number => release(@low[number]))
+  @open &= ~@marked
+  if not @high.is_unused() { @high.exec(edit pages, release) }
+}
+
+// Frees every number, and releases their references, lowest first.
+pub fn Table.clear(edit self, edit pages: Pages, release: fn(Object)) {
+  each_bit(@open, number => release(@low[number]))
+  @open = 0
+  if not @high.is_unused() { @high.clear(edit pages, release) }
+}
+
+// Calls `visit` with each open number, lowest first.
+pub fn Table.each(self, pages: Pages, visit: fn(Size)) {
+  each_bit(@open, number => visit(number))
+  @high.each(pages, number => visit(low_count + number))
 }

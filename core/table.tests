@@ -1,30 +1,74 @@
+fn object(number: Int) -> Object { Object(u32(number) + 1) }
+
+// Opens the numbers below `count`, each with an object of its own.
+fn filled(count: Size, is_marked: fn(Int) -> Bool) -> (Table, Pages, Counts) {
+  var table = Table.new(), pages = Pages.new(), counts = Counts.new()
+  for number in 0..count {
+    counts.start(object(number))
+    table.put(edit pages, edit counts, number, object(number), is_marked(number))
+  }
+
+  (table, pages, counts)
+}
+
 test "a number that was never opened has nothing" {
-  var table = Table<u8>.new()
+  var (table, pages, counts) = filled(0, _ => false)
   number = each(-1, 0, 64, Int.max_value(), Int.min_value())
-  expect table.get(number) is none and table.remove(number) is none
+  expect table.get(pages, number) == nothing
+  expect table.remove(edit pages, edit counts, number) == nothing
 }
 
 test "a reused number doesn't keep its close-on-exec mark" {
-  var table = Table<u8>.new()
-  _ = table.put(0, 10, close_on_exec: true)
-  _ = table.put(1, 11, close_on_exec: true)
-  expect table.remove(0) == 10 and not table.is_close_on_exec(0)
-  expect table.put(1, 12, close_on_exec: false) == 11
-  expect table.remove_close_on_exec() == []
+  number = each(0, 70)
+  var (table, pages, counts) = filled(80, other => other == number)
+  expect table.remove(edit pages, edit counts, number) == object(number)
+  expect not table.is_close_on_exec(pages, number)
+  if each(true, false) {
+    table.put(edit pages, edit counts, number, object(number), close_on_exec: false)
+  }
+
+  table.exec(edit pages, _ => panic("nothing is marked"))
 }
 
 test "exec frees the marked numbers, in every word" {
-  var table = Table<Int>.new()
-  for number in 0..200 {
-    _ = table.put(number, number, close_on_exec: number % 63 == 1)
+  var (table, pages, counts) = filled(200, number => number % 63 == 1)
+  table.set_close_on_exec(edit pages, edit counts, 1, false)
+  table.set_close_on_exec(edit pages, edit counts, 63, true)
+  var released = List<Object>(), kept = 0
+  table.exec(edit pages, closed => released.push(closed))
+  expect released == [63, 64, 127, 190].map(object)
+  expect table.lowest_free(pages, 0) == 63 and table.lowest_free(pages, 65) == 127
+  table.each(pages, number => { kept += Int(table.get(pages, number) == object(number)) })
+  expect kept == 196
+}
+
+test "the search ends just past the used numbers, at the edges of both levels" {
+  count = each(0, 1, 63, 64, 65, 575, 576, 577, 32_831, 32_832, 32_833)
+  var (table, pages, _) = filled(count, _ => false)
+  expect table.lowest_free(pages, 0) == count
+  expect table.lowest_free(pages, count + 70) == count + 70
+}
+
+test "one hole among a million numbers is found" {
+  var (table, pages, counts) = filled(1 << 20, _ => false)
+  for hole in [0, 63, 64, 575, 576, 32_831, 32_832, 500_000, (1 << 20) - 1] {
+    removed = table.remove(edit pages, edit counts, hole)
+    expect table.lowest_free(pages, 0) == hole and table.lowest_free(pages, hole + 1) == 1 << 20
+    table.put(edit pages, edit counts, hole, removed, close_on_exec: false)
+    expect table.lowest_free(pages, 0) == 1 << 20
   }
+}
 
-  table.set_close_on_exec(1, false)
-  table.set_close_on_exec(63, true)
-  expect table.remove_close_on_exec() == [63, 64, 127, 190]
-  expect table.lowest_free(0) == 63 and table.lowest_free(65) == 127
-
-  var count = 0
-  table.each((number, object) => { count += Int(number == object) })
-  expect count == 196
+test "a fork and an exec copy no page, a change copies one, and the last table frees them" {
+  var (parent, pages, counts) = filled(low_count + 3 * 512, number => number % 2 == 0)
+  var child = Table.new(), closed = 0
+  parent.fork(edit pages, edit counts, edit child)
+  child.exec(edit pages, released => { closed += Int(counts.release(released)) })
+  expect pages.count() == 3 and closed == 0
+  child.set_close_on_exec(edit pages, edit counts, 1001, true)
+  expect pages.count() == 4 and not parent.is_close_on_exec(pages, 1001)
+  parent.clear(edit pages, released => { closed += Int(counts.release(released)) })
+  expect pages.count() == 3 and closed == 800
+  child.clear(edit pages, released => { closed += Int(counts.release(released)) })
+  expect pages.count() == 0 and closed == 1600
 }
