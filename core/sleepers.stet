@@ -39,6 +39,9 @@ pub fn Sleepers.add(edit self, pid: Pid, pipe: P, is_asleep: fn(Entry<P>) -> Boo
   Call { pid, number }
 }
 
+// Names a call that's asleep, from its process's slot.
+pub fn Sleepers.call(self, slot: u32, number: Int) -> Call { Call { pid: @logs[slot].pid, number } }
+
 // Ends a call that has been taken off its pipe.
 pub fn Sleepers.wake(edit self, take wakeup: Wakeup) {
   @logs[slot_of(wakeup.call.pid)].asleep -= 1

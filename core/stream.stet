@@ -1,12 +1,22 @@
-// A bounded pipe, with the calls that are asleep on it.
+// The full state of a bounded pipe: its bytes, and the calls that are asleep on it.
 //
 // An end is open while a descriptor or a sleeping call holds it. A change to the pipe doesn't wake
-// anyone by itself, so after each one, the kernel calls `wake_next` until it returns none.
+// anyone by itself, so after each one, its owner calls `wake_next` until it returns none.
 import ./calls { Call, Outcome, Wakeup }
 import ./queue { Queue }
 import ./ring { Ring }
 
 pub type End = reading | writing
+
+// Which ends of a pipe have a descriptor.
+pub data Descriptors { has_reader: Bool = true, has_writer: Bool = true }
+
+pub fn Descriptors.without(self, end: End) -> Descriptors {
+  Descriptors {
+    has_reader: @has_reader and end is :writing,
+    has_writer: @has_writer and end is :reading,
+  }
+}
 
 type SleepingRead { call: Call, wanted: Size }
 
@@ -14,60 +24,59 @@ type SleepingRead { call: Call, wanted: Size }
 type SleepingWrite { call: Call, size: Size, sent: Size, tail: List<u8> }
   where 0 <= size - sent <= tail.size
 
-pub type Pipe {
+pub type Stream {
   buffer: Ring,
   atomic_size: Size,  // A write of up to this many bytes goes in all at once.
-  has_read_descriptor: Bool = true,
-  has_write_descriptor: Bool = true,
+  pub descriptors: Descriptors = Descriptors {},
   reads: Queue<SleepingRead> = Queue.new(),
   writes: Queue<SleepingWrite> = Queue.new(),
 }
   claim 0 < @buffer.capacity and @atomic_size <= @buffer.capacity
 
 // Returns a pipe that has a descriptor for each end.
-pub fn Pipe.new(capacity: Size, atomic_size: Size) -> Pipe {
+pub fn Stream.new(capacity: Size, atomic_size: Size) -> Stream {
   require capacity > 0
 
   // A write that's larger than the pipe could never go in all at once.
-  Pipe { buffer: Ring.new(capacity), atomic_size: min(atomic_size, capacity) }
+  Stream { buffer: Ring.new(capacity), atomic_size: min(atomic_size, capacity) }
 }
 
 // Notes that an end's last descriptor has been closed.
-pub fn Pipe.close(edit self, end: End) {
-  match end {
-    :reading => @has_read_descriptor = false
-    :writing => @has_write_descriptor = false
-  }
-}
+pub fn Stream.close(edit self, end: End) { @descriptors = @descriptors.without(end) }
 
-pub fn Pipe.has_reader(self) -> Bool { @has_read_descriptor or @reads.size > 0 }
-fn Pipe.has_writer(self) -> Bool { @has_write_descriptor or @writes.size > 0 }
+pub fn Stream.has_bytes(self) -> Bool { @buffer.size > 0 }
+pub fn Stream.has_sleepers(self) -> Bool { @reads.size > 0 or @writes.size > 0 }
 
-pub fn Pipe.is_unused(self) -> Bool {
+pub fn Stream.has_reader(self) -> Bool { @descriptors.has_reader or @reads.size > 0 }
+fn Stream.has_writer(self) -> Bool { @descriptors.has_writer or @writes.size > 0 }
+
+pub fn Stream.is_unused(self) -> Bool {
   tested claim result
-    == (not @has_read_descriptor
-      and not @has_write_descriptor
+    == (not @descriptors.has_reader
+      and not @descriptors.has_writer
       and @reads.size == 0
       and @writes.size == 0)
 
   not @has_reader() and not @has_writer()
 }
 
-pub fn Pipe.is_at_end(self) -> Bool {
-  tested claim result == (@buffer.size == 0 and not @has_write_descriptor and @writes.size == 0)
+pub fn Stream.is_at_end(self) -> Bool {
+  tested claim result == (@buffer.size == 0 and not @descriptors.has_writer and @writes.size == 0)
 
   @buffer.size == 0 and not @has_writer()
 }
 
+pub fn Stream.discard_bytes(edit self) { @buffer = Ring.new(@buffer.capacity) }
+
 // Moves as many bytes as it can to the start of `into`, and returns how many that was.
-pub fn Pipe.read(edit self, edit into: [u8]) -> Size {
+pub fn Stream.read(edit self, edit into: [u8]) -> Size {
   count = min(into.size, @buffer.size)
   @buffer.pop(edit into[..count])
   count
 }
 
 // Takes as many of a new write's bytes as it can, and returns how many that was.
-pub fn Pipe.write(edit self, bytes: [u8]) -> Size {
+pub fn Stream.write(edit self, bytes: [u8]) -> Size {
   // A new write waits its turn, so that small ones can't starve a larger one.
   if @writes.size > 0 { return 0 }
   admit(edit @buffer, bytes, is_atomic: bytes.size <= @atomic_size)
@@ -80,51 +89,53 @@ fn admit(edit buffer: Ring, bytes: [u8], is_atomic: Bool) -> Size {
   count
 }
 
-pub fn Pipe.sleep_reading(edit self, call: Call, wanted: Size) {
+pub fn Stream.sleep_reading(edit self, call: Call, wanted: Size) {
   @reads.push(call.number, SleepingRead { call, wanted })
 }
 
 // Puts a write to sleep, after the first `sent` of its bytes have gone in.
-pub fn Pipe.sleep_writing(edit self, call: Call, bytes: [u8], sent: Size) {
+pub fn Stream.sleep_writing(edit self, call: Call, bytes: [u8], sent: Size) {
   require sent < bytes.size
 
   @writes.push(call.number, SleepingWrite { call, size: bytes.size, sent, tail: bytes[sent..] })
 }
 
-pub fn Pipe.has_sleeper(self, number: Int) -> Bool { @reads.has(number) or @writes.has(number) }
+pub fn Stream.has_sleeper(self, number: Int) -> Bool { @reads.has(number) or @writes.has(number) }
 
-// Ends the sleeping call that has this number, if there is one.
-pub fn Pipe.interrupt(edit self, number: Int) -> Wakeup? {
+// Ends the sleeping call that has this number.
+pub fn Stream.interrupt(edit self, number: Int) -> Wakeup {
   if @reads.remove(number) is some(read) {
     return Wakeup { call: read.call, outcome: :interrupted(0) }
   }
 
-  write = try @writes.remove(number)
+  write = @writes.remove(number) else panic("the call isn't asleep on this pipe")
   Wakeup { call: write.call, outcome: :interrupted(write.sent) }
 }
 
 // Finishes a sleeping call that can now finish, if there is one. Writes go first, so that a read
 // finds as many bytes as it can.
-pub fn Pipe.wake_next(edit self) -> Wakeup? {
+pub fn Stream.wake_next(edit self) -> Wakeup? {
   // A reader is only told of the end once no more bytes can come, and a writer is only told of a
   // broken pipe once nobody can read.
   tested claim if result is some(wakeup) and wakeup.outcome is :end { (old self).is_at_end() }
   tested claim if result is some(wakeup) and wakeup.outcome is :broken_pipe(_) {
-    not old @has_read_descriptor and old @reads.size == 0
+    not old @descriptors.has_reader and old @reads.size == 0
   }
 
   // When there's nobody left to wake, each sleeper is waiting on a descriptor at the other end.
-  tested claim if result is none and @reads.size > 0 { @buffer.size == 0 and @has_write_descriptor }
+  tested claim if result is none and @reads.size > 0 {
+    @buffer.size == 0 and @descriptors.has_writer
+  }
 
   tested claim if result is none and @writes.size > 0 {
-    @buffer.room() < max(1, @atomic_size) and @has_read_descriptor
+    @buffer.room() < max(1, @atomic_size) and @descriptors.has_reader
   }
 
   @wake_writer() else @wake_reader()
 }
 
 // This may move some of the oldest write's bytes, and still leave it asleep.
-fn Pipe.wake_writer(edit self) -> Wakeup? {
+fn Stream.wake_writer(edit self) -> Wakeup? {
   has_reader = @has_reader()
   if @writes.size == 0 { return none }
   edit write = @writes.first()
@@ -138,7 +149,7 @@ fn Pipe.wake_writer(edit self) -> Wakeup? {
   Wakeup { call: @writes.pop_first().call, outcome }
 }
 
-fn Pipe.wake_reader(edit self) -> Wakeup? {
+fn Stream.wake_reader(edit self) -> Wakeup? {
   if @reads.size == 0 or (@buffer.size == 0 and @has_writer()) { return none }
   read = @reads.pop_first()
   if @buffer.size == 0 { return Wakeup { call: read.call, outcome: :end } }
