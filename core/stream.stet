@@ -3,8 +3,8 @@
 // An end is open while a descriptor or a sleeping call holds it. A change to the pipe doesn't wake
 // anyone by itself, so after each one, its owner calls `wake_next` until it returns none.
 import ./calls { Call, Outcome, Wakeup }
+import ./chunks { Chunks }
 import ./queue { Queue }
-import ./ring { Ring }
 
 pub type End = reading | writing
 
@@ -20,31 +20,34 @@ pub fn Descriptors.without(self, end: End) -> Descriptors {
 
 type SleepingRead { call: Call, wanted: Size }
 
-// The caller's bytes are only lent to a call, so a write that sleeps keeps those that didn't fit.
-type SleepingWrite { call: Call, size: Size, sent: Size, tail: List<u8> }
-  where 0 <= size - sent <= tail.size
+// The caller's bytes are only lent to a call, so a write that's waiting its turn keeps a copy.
+type SleepingWrite { call: Call, size: Size, sent: Size, waiting: List<u8> = [] } where sent <= size
 
+// The pipe holds the first `size` bytes of `buffer`. Any others are the rest of the oldest sleeping
+// write, which can then go in without being copied again.
 pub type Stream {
-  buffer: Ring,
+  size: Size = 0,
+  buffer: Chunks = Chunks.new(),
+  capacity: Size,
   atomic_size: Size,  // A write of up to this many bytes goes in all at once.
   pub descriptors: Descriptors = Descriptors {},
   reads: Queue<SleepingRead> = Queue.new(),
   writes: Queue<SleepingWrite> = Queue.new(),
-}
-  claim 0 < @buffer.capacity and @atomic_size <= @buffer.capacity
+} where size <= capacity
+  claim 0 < @capacity and @atomic_size <= @capacity
 
 // Returns a pipe that has a descriptor for each end.
 pub fn Stream.new(capacity: Size, atomic_size: Size) -> Stream {
   require capacity > 0
 
   // A write that's larger than the pipe could never go in all at once.
-  Stream { buffer: Ring.new(capacity), atomic_size: min(atomic_size, capacity) }
+  Stream { capacity, atomic_size: min(atomic_size, capacity) }
 }
 
 // Notes that an end's last descriptor has been closed.
 pub fn Stream.close(edit self, end: End) { @descriptors = @descriptors.without(end) }
 
-pub fn Stream.has_bytes(self) -> Bool { @buffer.size > 0 }
+pub fn Stream.has_bytes(self) -> Bool { @size > 0 }
 pub fn Stream.has_sleepers(self) -> Bool { @reads.size > 0 or @writes.size > 0 }
 
 pub fn Stream.has_reader(self) -> Bool { @descriptors.has_reader or @reads.size > 0 }
@@ -61,32 +64,38 @@ pub fn Stream.is_unused(self) -> Bool {
 }
 
 pub fn Stream.is_at_end(self) -> Bool {
-  tested claim result == (@buffer.size == 0 and not @descriptors.has_writer and @writes.size == 0)
+  tested claim result == (@size == 0 and not @descriptors.has_writer and @writes.size == 0)
 
-  @buffer.size == 0 and not @has_writer()
+  @size == 0 and not @has_writer()
 }
 
-pub fn Stream.discard_bytes(edit self) { @buffer = Ring.new(@buffer.capacity) }
+pub fn Stream.discard_bytes(edit self) {
+  @size = 0
+  @buffer.truncate(0)
+}
+
+fn Stream.room(self) -> Size { @capacity - @size }
 
 // Moves as many bytes as it can to the start of `into`, and returns how many that was.
-pub fn Stream.read(edit self, edit into: [u8]) -> Size {
-  count = min(into.size, @buffer.size)
+pub inline fn Stream.read(edit self, edit into: [u8]) -> Size {
+  count = min(into.size, @size)
   @buffer.pop(edit into[..count])
+  @size -= count
   count
 }
 
 // Takes as many of a new write's bytes as it can, and returns how many that was.
-pub fn Stream.write(edit self, bytes: [u8]) -> Size {
+pub inline fn Stream.write(edit self, bytes: [u8]) -> Size {
   // A new write waits its turn, so that small ones can't starve a larger one.
   if @writes.size > 0 { return 0 }
-  admit(edit @buffer, bytes, is_atomic: bytes.size <= @atomic_size)
+  count = admitted(bytes.size, @room(), is_atomic: bytes.size <= @atomic_size)
+  @buffer.push(bytes[..count])
+  @size += count
+  count
 }
 
-fn admit(edit buffer: Ring, bytes: [u8], is_atomic: Bool) -> Size {
-  if is_atomic and bytes.size > buffer.room() { return 0 }
-  count = min(bytes.size, buffer.room())
-  buffer.push(bytes[..count])
-  count
+fn admitted(unsent: Size, room: Size, is_atomic: Bool) -> Size {
+  if unsent <= room { unsent } else if is_atomic { 0 } else { room }
 }
 
 pub fn Stream.sleep_reading(edit self, call: Call, wanted: Size) {
@@ -97,7 +106,9 @@ pub fn Stream.sleep_reading(edit self, call: Call, wanted: Size) {
 pub fn Stream.sleep_writing(edit self, call: Call, bytes: [u8], sent: Size) {
   require sent < bytes.size
 
-  @writes.push(call.number, SleepingWrite { call, size: bytes.size, sent, tail: bytes[sent..] })
+  var write = SleepingWrite { call, size: bytes.size, sent }
+  if @writes.size == 0 { @buffer.push(bytes[sent..]) } else { write.waiting = bytes[sent..] }
+  @writes.push(call.number, write)
 }
 
 pub fn Stream.has_sleeper(self, number: Int) -> Bool { @reads.has(number) or @writes.has(number) }
@@ -108,6 +119,7 @@ pub fn Stream.interrupt(edit self, number: Int) -> Wakeup {
     return Wakeup { call: read.call, outcome: :interrupted(0) }
   }
 
+  if @writes.first().call.number == number { @buffer.truncate(@size) }
   write = @writes.remove(number) else panic("the call isn't asleep on this pipe")
   Wakeup { call: write.call, outcome: :interrupted(write.sent) }
 }
@@ -123,12 +135,10 @@ pub fn Stream.wake_next(edit self) -> Wakeup? {
   }
 
   // When there's nobody left to wake, each sleeper is waiting on a descriptor at the other end.
-  tested claim if result is none and @reads.size > 0 {
-    @buffer.size == 0 and @descriptors.has_writer
-  }
+  tested claim if result is none and @reads.size > 0 { @size == 0 and @descriptors.has_writer }
 
   tested claim if result is none and @writes.size > 0 {
-    @buffer.room() < max(1, @atomic_size) and @descriptors.has_reader
+    @room() < max(1, @atomic_size) and @descriptors.has_reader
   }
 
   @wake_writer() else @wake_reader()
@@ -140,9 +150,14 @@ fn Stream.wake_writer(edit self) -> Wakeup? {
   if @writes.size == 0 { return none }
   edit write = @writes.first()
   if has_reader {
-    unsent = write.tail.last_items(write.size - write.sent)
-    write.sent += admit(edit @buffer, unsent, is_atomic: write.size <= @atomic_size)
+    @buffer.push(write.waiting.take())
+    count =
+      admitted(write.size - write.sent, @capacity - @size, is_atomic: write.size <= @atomic_size)
+    write.sent += count
+    @size += count
     if write.sent < write.size { return none }
+  } else {
+    @buffer.truncate(@size)
   }
 
   outcome: Outcome = if has_reader { :wrote(write.size) } else { :broken_pipe(write.sent) }
@@ -150,10 +165,10 @@ fn Stream.wake_writer(edit self) -> Wakeup? {
 }
 
 fn Stream.wake_reader(edit self) -> Wakeup? {
-  if @reads.size == 0 or (@buffer.size == 0 and @has_writer()) { return none }
+  if @reads.size == 0 or (@size == 0 and @has_writer()) { return none }
   read = @reads.pop_first()
-  if @buffer.size == 0 { return Wakeup { call: read.call, outcome: :end } }
-  var bytes = List.filled(min(read.wanted, @buffer.size), u8(0))
-  @buffer.pop(edit bytes)
+  if @size == 0 { return Wakeup { call: read.call, outcome: :end } }
+  var bytes = List.filled(min(read.wanted, @size), u8(0))
+  _ = @read(edit bytes)
   Wakeup { call: read.call, outcome: :got(bytes) }
 }
