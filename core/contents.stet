@@ -1,61 +1,97 @@
 // The bytes of an in-memory file.
 //
-// They're kept in pages, and only the pages that were written exist. So a process that seeks far
-// past the end and writes one byte can't make the kernel allocate the gap.
+// Nearly every file is written without gaps, so those bytes are in extents that are found by their
+// position alone. Once a write leaves a gap, the extents stop growing, and the rest is sparse.
+import ./sparse { Sparse, overwrite }
 
-const page_size = 4096
+const extent_size = 32 * 1024
 
-// A page may be missing, or shorter than page_size. The bytes that it lacks are zeros.
-pub type Contents { pub readonly size: Int = 0, pages: Map<Int, List<u8>> = Map() } where size >= 0
+// A small file only has its first extent. Every extent but the last is full.
+pub type Contents { first: List<u8> = [], more: Box<More>? = none }
+
+type More { extents: List<List<u8>> = [], extent_bytes: Size = 0, sparse: Sparse = Sparse.new() }
 
 pub fn Contents.new() -> Contents { Contents {} }
 
+pub fn Contents.size(self) -> Int { max(@dense_size(), @more?.sparse.size else 0) }
+
+fn Contents.dense_size(self) -> Size { @first.size + (@more?.extent_bytes else 0) }
+
 // Fills the start of `buffer` with the bytes at `position`, and returns how many there were.
-pub fn Contents.read(self, position: Int, edit buffer: [u8]) -> Size {
+pub inline fn Contents.read(self, position: Int, edit buffer: [u8]) -> Size {
   require position >= 0
 
-  if position >= @size { return 0 }
-  count = min(buffer.size, @size - position)
+  count = read_extent(@first, position, edit buffer)
+  if @more is some(more) {
+    count + more.read(position + count, edit buffer[count..])
+  } else {
+    count
+  }
+}
+
+// Reads on from the end of the first extent, or from past it.
+fn More.read(self, position: Int, edit buffer: [u8]) -> Size {
   var done = 0
-  while done < count {
-    decreases count - done
-
-    offset = (position + done) % page_size
-    length = min(count - done, page_size - offset)
-    var stored = 0
-    if @pages.get((position + done) / page_size) is some(page) and offset < page.size {
-      stored = min(length, page.size - offset)
-      buffer[done..done + stored].copy_from(page[offset..offset + stored])
-    }
-
-    if stored < length { buffer[done + stored..done + length].fill(0) }
-    done += length
+  while done < buffer.size and extent_size <= position + done < extent_size + @extent_bytes {
+    at = position + done
+    done += read_extent(@extents[at / extent_size - 1], at % extent_size, edit buffer[done..])
   }
 
+  done + @sparse.read(position + done, edit buffer[done..])
+}
+
+inline fn read_extent(extent: [u8], offset: Int, edit buffer: [u8]) -> Size {
+  if offset >= extent.size { return 0 }
+  count = min(buffer.size, extent.size - offset)
+  buffer[..count].copy_from(extent[offset..offset + count])
   count
 }
 
 // Stores `bytes` at `position`, and extends the file if they go past its end.
-pub fn Contents.write(edit self, position: Int, bytes: [u8]) {
+pub inline fn Contents.write(edit self, position: Int, bytes: [u8]) {
   require 0 <= position <= Int.max_value() - bytes.size
 
-  var done = 0
-  while done < bytes.size {
-    decreases bytes.size - done
-
-    offset = (position + done) % page_size
-    length = min(bytes.size - done, page_size - offset)
-    edit page = @pages.get_or_insert((position + done) / page_size, [])
-    write_in_page(edit page, offset, bytes[done..done + length])
-    done += length
+  if @more is none and position == @first.size and position + bytes.size <= extent_size {
+    @first.extend(bytes)
+  } else {
+    @write_anywhere(position, bytes)
   }
-
-  if not bytes.is_empty() { @size = max(@size, position + bytes.size) }
 }
 
-fn write_in_page(edit page: List<u8>, offset: Size, bytes: [u8]) {
-  if page.size < offset { page.grow_to(offset, 0) }
-  overlap = min(bytes.size, page.size - offset)
-  page[offset..offset + overlap].copy_from(bytes[..overlap])
-  page.extend(bytes[overlap..])
+fn Contents.write_anywhere(edit self, position: Int, bytes: [u8]) {
+  var done = 0
+  while done < bytes.size {
+    at = position + done
+    dense_size = @dense_size()
+    has_gap = max(at, @size()) > dense_size
+    if has_gap and at >= dense_size { return @make_more().sparse.write(at, bytes[done..]) }
+
+    var length = min(bytes.size - done, extent_size - at % extent_size)
+    if has_gap { length = min(length, dense_size - at) }
+    part = bytes[done..done + length]
+    if at < extent_size {
+      overwrite(edit @first, at, part)
+    } else {
+      @make_more().write(at - extent_size, part)
+    }
+
+    done += length
+  }
+}
+
+fn Contents.make_more(edit self) -> edit Box<More> {
+  if @more is none { @more = Box.of(More {}) }
+  @more else panic("it was just made")
+}
+
+// Writes within one extent. `at` counts from the end of the file's first.
+fn More.write(edit self, at: Size, bytes: [u8]) {
+  if at / extent_size == @extents.size {
+    var extent = List<u8>()
+    extent.reserve_exact(extent_size)
+    @extents.push(extent)
+  }
+
+  overwrite(edit @extents[at / extent_size], at % extent_size, bytes)
+  @extent_bytes = max(@extent_bytes, at + bytes.size)
 }

@@ -93,7 +93,7 @@ pub fn Files.write(edit self, id: Id<OpenFile>, bytes: [u8]) {
   if not open.access.can_write { fail Error.not_writable }
   if bytes.is_empty() { return }
   edit contents = @files.at(open.file).contents
-  start = if open.append { contents.size } else { open.position }
+  start = if open.append { contents.size() } else { open.position }
   end = start.checked_add(bytes.size) else fail Error.file_too_large
   contents.write(start, bytes)
   open.position = end
@@ -104,7 +104,7 @@ pub fn Files.seek(edit self, id: Id<OpenFile>, offset: Int, from: Origin) -> Int
   base = match from {
     :start => 0
     :current => open.position
-    :end => @files.at(open.file).contents.size
+    :end => @files.at(open.file).contents.size()
   }
 
   position = base.checked_add(offset) else fail Error.invalid_argument
