@@ -4,6 +4,7 @@
 // descriptor is closed, and a file lives until it has neither a name nor an open file.
 import ./contents { Contents }
 import ./errors { Error }
+import ./names { Names }
 import ./pool { Id, Pool }
 
 pub table Access | can_read: Bool | can_write: Bool {
@@ -28,16 +29,19 @@ pub type Origin = start | current | end
 
 type Position = Int where it >= 0
 
-// `references` counts the file's name, if it still has one, and its open files.
-type File { contents: Contents, references: Int }
+pub type OpenFile { file: Id<Contents>, access: Access, append: Bool, position: Position = 0 }
 
-pub type OpenFile { file: Id<File>, access: Access, append: Bool, position: Position = 0 }
+pub type Files {
+  names: Names<Id<Contents>> = Names.new(),
+  files: Pool<Contents> = Pool.new(),
+  open_files: Pool<OpenFile> = Pool.new(),
 
-pub type Files { names: Map<Text, Id<File>>, files: Pool<File>, open_files: Pool<OpenFile> }
-
-pub fn Files.new() -> Files {
-  Files { names: Map(), files: Pool.new(), open_files: Pool.new() }
+  // Counts each file's name, if it still has one, and its open files. It's apart from the contents,
+  // which an open or a close then needn't fetch.
+  references: List<u32> = [],
 }
+
+pub fn Files.new() -> Files { Files {} }
 
 pub fn Files.file_count(self) -> Int { @files.count() }
 pub fn Files.open_file_count(self) -> Int { @open_files.count() }
@@ -45,26 +49,27 @@ pub fn Files.open_file_count(self) -> Int { @open_files.count() }
 pub fn Files.open(edit self, name: Str, options: OpenOptions) -> Id<OpenFile> {
   if options.truncate and not options.access.can_write { fail Error.invalid_argument }
   id = @find_or_create(name, options.create)
-  edit file = @files.at(id)
-  file.references += 1
-  if options.truncate { file.contents = Contents.new() }
+  @references[u32(id)] += 1
+  if options.truncate { @files.at(id) = Contents.new() }
   @open_files.add(OpenFile { file: id, access: options.access, append: options.append })
 }
 
-fn Files.find_or_create(edit self, name: Str, create: Create) -> Id<File> {
+fn Files.find_or_create(edit self, name: Str, create: Create) -> Id<Contents> {
   if @names.get(name) is some(id) {
     if create is :exclusively { fail Error.already_exists }
     return id
   }
 
   if create is :no { fail Error.not_found }
-  id = @files.add(File { contents: Contents.new(), references: 1 })
-  @names[name] = id
+  id = @files.add(Contents.new())
+  @references.grow_to(Int(u32(id)) + 1, 0)
+  @references[u32(id)] = 1
+  @names.put(name, id)
   id
 }
 
 pub fn Files.unlink(edit self, name: Str) {
-  @release_file(@names.swap_remove(name) else fail Error.not_found)
+  @release_file(@names.remove(name) else fail Error.not_found)
 }
 
 // Frees an open file that has lost its last descriptor.
@@ -74,16 +79,15 @@ pub fn Files.close(edit self, id: Id<OpenFile>) {
   @release_file(file)
 }
 
-fn Files.release_file(edit self, id: Id<File>) {
-  edit file = @files.at(id)
-  file.references -= 1
-  if file.references == 0 { @files.remove(id) }
+fn Files.release_file(edit self, id: Id<Contents>) {
+  @references[u32(id)] -= 1
+  if @references[u32(id)] == 0 { @files.remove(id) }
 }
 
 pub fn Files.read(edit self, id: Id<OpenFile>, edit buffer: [u8]) -> Size {
   edit open = @open_files.at(id)
   if not open.access.can_read { fail Error.not_readable }
-  count = @files.at(open.file).contents.read(open.position, edit buffer)
+  count = @files.at(open.file).read(open.position, edit buffer)
   open.position += count
   count
 }
@@ -92,7 +96,7 @@ pub fn Files.write(edit self, id: Id<OpenFile>, bytes: [u8]) {
   edit open = @open_files.at(id)
   if not open.access.can_write { fail Error.not_writable }
   if bytes.is_empty() { return }
-  edit contents = @files.at(open.file).contents
+  edit contents = @files.at(open.file)
   start = if open.append { contents.size() } else { open.position }
   end = start.checked_add(bytes.size) else fail Error.file_too_large
   contents.write(start, bytes)
@@ -104,7 +108,7 @@ pub fn Files.seek(edit self, id: Id<OpenFile>, offset: Int, from: Origin) -> Int
   base = match from {
     :start => 0
     :current => open.position
-    :end => @files.at(open.file).contents.size()
+    :end => @files.at(open.file).size()
   }
 
   position = base.checked_add(offset) else fail Error.invalid_argument
