@@ -217,7 +217,7 @@ pub fn Kernel.write(edit self, pid: Pid, fd: Int, bytes: [u8]) -> WriteResult fa
 }
 
 // Returns the next sleeping call that has ended, in the order they ended. Each is returned once.
-pub fn Kernel.next_wakeup(edit self) -> Wakeup? { @pipes.next_wakeup() }
+pub inline fn Kernel.next_wakeup(edit self) -> Wakeup? { @pipes.next_wakeup() }
 
 // Cuts a sleeping call short, as a signal does, so that it wakes with `:interrupted`. Returns false
 // if the call has already ended, and its own wakeup then stands.

@@ -2,6 +2,10 @@
 //
 // The bytes are in chunks, so that a long write is copied once, into memory that needs no clearing,
 // and is freed as it's read. Short writes share a chunk.
+import hint
+
+// Where, past the end of a short read, to fetch bytes for the next one.
+const read_ahead = 96
 
 // A write only joins a chunk if that stays within this size. One such chunk is kept when it's
 // empty.
@@ -56,6 +60,18 @@ pub inline fn Chunks.pop(edit self, edit buffer: [u8]) {
   require buffer.size <= @size
   tested claim concat([buffer, @bytes()]) == (old self).bytes()
 
+  end = @start + buffer.size
+  if end >= @front.size { return @pop_chunks(edit buffer) }
+  start = replace(edit @start, end)
+  @size -= buffer.size
+  @front.prefetch(end + read_ahead)
+  buffer.copy_from(@front[start..end])
+}
+
+fn Chunks.pop_chunks(edit self, edit buffer: [u8]) {
+  require buffer.size <= @size
+
+  hint.no_inline()
   var done = 0
   while done < buffer.size {
     count = min(buffer.size - done, @front.size - @start)

@@ -2,9 +2,13 @@
 //
 // Nearly every file is written without gaps, so those bytes are in extents that are found by their
 // position alone. Once a write leaves a gap, the extents stop growing, and the rest is sparse.
+import hint
 import ./sparse { Sparse, overwrite }
 
 const extent_size = 32 * 1024
+
+// Where, past the end of a read, to fetch bytes for the next one.
+const read_ahead = 96
 
 // A small file only has its first extent. Every extent but the last is full.
 pub type Contents { first: List<u8> = [], more: Box<More>? = none }
@@ -31,6 +35,7 @@ pub inline fn Contents.read(self, position: Int, edit buffer: [u8]) -> Size {
 
 // Reads on from the end of the first extent, or from past it.
 fn More.read(self, position: Int, edit buffer: [u8]) -> Size {
+  hint.no_inline()
   var done = 0
   while done < buffer.size and extent_size <= position + done < extent_size + @extent_bytes {
     at = position + done
@@ -43,6 +48,7 @@ fn More.read(self, position: Int, edit buffer: [u8]) -> Size {
 inline fn read_extent(extent: [u8], offset: Int, edit buffer: [u8]) -> Size {
   if offset >= extent.size { return 0 }
   count = min(buffer.size, extent.size - offset)
+  extent.prefetch(offset + count + read_ahead)
   buffer[..count].copy_from(extent[offset..offset + count])
   count
 }
@@ -59,6 +65,7 @@ pub inline fn Contents.write(edit self, position: Int, bytes: [u8]) {
 }
 
 fn Contents.write_anywhere(edit self, position: Int, bytes: [u8]) {
+  hint.no_inline()
   var done = 0
   while done < bytes.size {
     at = position + done

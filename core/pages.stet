@@ -4,6 +4,7 @@
 // has since run exec keeps sharing the page, and just doesn't see its close-on-exec descriptors.
 // Those are released when the last table that does see them leaves.
 import ./bits { all_ones, each_bit, set_bit }
+import ./growth { push_large }
 import ./objects { Counts, Object, nothing }
 
 pub const page_size = 512
@@ -26,6 +27,7 @@ pub type Pages {
   slots: List<[Object; page_size]> = [],
   open: List<Mask> = [],
   marked: List<Mask> = [],
+  full_words: List<u8> = [],  // Which words of `open` have no free number.
   holders: List<Holders> = [],
   vacant: List<PageId> = [],
 }
@@ -37,9 +39,10 @@ pub fn Pages.count(self) -> Int { @slots.size - @vacant.size }
 // Returns a blank page, which one table holds whole.
 pub fn Pages.add(edit self) -> PageId {
   page = @vacant.pop() else {
-    @slots.push([nothing; page_size])
+    push_large(edit @slots, [nothing; page_size], large: 512)
     @open.push([0; page_words])
     @marked.push([0; page_words])
+    @full_words.push(0)
     @holders.push(Holders {})
     PageId(@slots.size - 1)
   }
@@ -51,7 +54,8 @@ pub fn Pages.add(edit self) -> PageId {
 // Whether a page exists, and has a bit set for each slot that has an object.
 pub spec fn Pages.is_valid(self, page: PageId) -> Bool {
   page < @slots.size
-    and @slots.size == @open.size == @marked.size == @holders.size
+    and @slots.size == @open.size == @marked.size == @full_words.size == @holders.size
+    and every i, word in @open[page] { (word == all_ones) == ((@full_words[page] >> i) & 1 == 1) }
     and every offset, object in @slots[page] {
       (object != nothing) == ((@open[page][offset / 64] >> (offset % 64)) & 1 == 1)
     }
@@ -81,16 +85,16 @@ pub inline fn Pages.put(
 ) -> Bool {
   @slots[page][offset] = object
   @mark(page, offset, is_marked)
-  edit open = @open[page]
-  set_bit(edit open[offset / 64], offset % 64, true)
-  var common = all_ones
-  for word in open { common &= word }
-  common == all_ones
+  edit word = @open[page][offset / 64]
+  set_bit(edit word, offset % 64, true)
+  @full_words[page] |= u8(Int(word == all_ones)) << (offset / 64)
+  @full_words[page] == 0xff
 }
 
 // Frees a number, and returns whether that emptied the page.
 pub inline fn Pages.remove(edit self, page: PageId, offset: Offset) -> Bool {
   @slots[page][offset] = nothing
+  @full_words[page] &= ~(u8(1) << (offset / 64))
   edit open = @open[page]
   set_bit(edit open[offset / 64], offset % 64, false)
   open[offset / 64] == 0 and open.all(word => word == 0)
@@ -103,24 +107,21 @@ pub inline fn Pages.lowest_free(self, page: PageId, view: View, from: Offset) ->
   @lowest_free_from_word(page, view, from / 64 + 1)
 }
 
-// A hole is equally likely to be in any word, so this looks at them all and doesn't branch.
 pub inline fn Pages.lowest_free_from_word(
   self,
   page: PageId,
   view: View,
   first_word: Size,
 ) -> Int? {
-  var open = @open[page]
+  var with_room = u64(~@full_words[page])
   if view is :after_exec {
-    for i in 0..page_words { open[i] &= ~@marked[page][i] }
+    for i in 0..page_words { with_room |= u64(Int(@marked[page][i] != 0)) << i }
   }
 
-  var with_room: u64 = 0
-  for i in 0..page_words { with_room |= u64(Int(open[i] != all_ones)) << i }
   with_room &= all_ones <<% first_word
   if with_room == 0 { return none }
   index = with_room.trailing_zeros()
-  index * 64 + (~open[index]).trailing_zeros()
+  index * 64 + (~@seen(page, view, index)).trailing_zeros()
 }
 
 pub fn Pages.has_marks(self, page: PageId) -> Bool {
@@ -157,6 +158,7 @@ pub fn Pages.leave(edit self, page: PageId, view: View, release: fn(Object)) {
   for i in 0..page_words {
     kept = if is_last { 0 } else { @seen(page, :after_exec, i) }
     unseen = replace(edit @open[page][i], kept) & ~kept
+    if unseen != 0 { @full_words[page] &= ~(u8(1) << i) }
     each_bit(unseen, bit => release(replace(edit @slots[page][i * 64 + bit], nothing)))
   }
 
@@ -175,6 +177,7 @@ pub fn Pages.unshare(edit self, page: PageId, view: View, edit counts: Counts) -
   for i in 0..page_words {
     seen = @seen(page, view, i)
     @open[own][i] = seen
+    if seen == all_ones { @full_words[own] |= u8(1) << i }
     each_bit(seen, bit => {
       object = @slots[page][i * 64 + bit]
       counts.retain(object)

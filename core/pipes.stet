@@ -3,10 +3,11 @@
 // Most pipes are empty, with one read asleep or none, and those fit in 16 bytes. A pipe only has a
 // Stream for as long as it needs more. Each method that changes a pipe also finishes every call
 // that the change lets finish.
+import hint
 import ./calls { Call, Outcome, Pid, ReadResult, Wakeup, WriteResult, slot_of }
 import ./errors { Error }
 import ./pool { Id, Pool }
-import ./sleepers { Sleepers }
+import ./sleepers { Entry, Sleepers }
 import ./stream { Descriptors, End, Stream }
 
 // An awaited pipe holds its read's size less one, its process's slot, and its call's number.
@@ -22,6 +23,9 @@ const max_awaited = 1 << 16
 
 // How many unused streams keep their buffers for the next pipe.
 const max_warm_streams = 256
+
+// How many entries ahead a sweep fetches pipes.
+const sweep_lookahead = 32
 
 pub type Pipes {
   capacity: Size,
@@ -77,6 +81,7 @@ pub inline fn Pipes.read(edit self, pid: Pid, id: Id<Pipe>, edit buffer: [u8]) -
 
 // An empty stream has reads asleep, so it has a writer, and this one has to sleep as well.
 fn Pipes.sleep_on_stream(edit self, pid: Pid, id: Id<Pipe>, wanted: Size) -> Call {
+  hint.no_inline()
   call = @new_call(pid, id)
   stream = @stream_for(id)
   @streams[stream].sleep_reading(call, wanted)
@@ -86,11 +91,31 @@ fn Pipes.sleep_on_stream(edit self, pid: Pid, id: Id<Pipe>, wanted: Size) -> Cal
 pub inline fn Pipes.write(edit self, pid: Pid, id: Id<Pipe>, bytes: [u8]) -> WriteResult
     fails Error {
   if bytes.is_empty() { return :wrote(0) }
+  match @pipes.at(id) {
+    // This is a branch, and not a `min`, so that the copy needn't wait for the pipe to be fetched.
+    :awaited(last_wanted, slot, number) if bytes.size - 1 <= last_wanted =>
+      @wake_lone_read(id, slot, number, :got(copy bytes))
+    :busy(stream) if @streams[stream].takes_quietly(bytes.size) => @streams[stream].push(bytes)
+    :idle(descriptors) if descriptors.has_reader and bytes.size <= @capacity => {
+      stream = @attach_stream(id, descriptors)
+      @streams[stream].push(bytes)
+    }
+    else => return @write_in_full(pid, id, bytes)
+  }
+
+  :wrote(bytes.size)
+}
+
+// Makes a write that may fail, sleep or wake several reads.
+fn Pipes.write_in_full(edit self, pid: Pid, id: Id<Pipe>, bytes: [u8]) -> WriteResult fails Error {
+  hint.no_inline()
+  var sent = 0
   if @pipes.at(id) is :awaited(last_wanted, slot, number) {
-    // The reader's bytes go straight into its wakeup.
-    taken = min(bytes.size, Int(last_wanted) + 1)
-    @wake_lone_read(id, slot, number, :got(copy bytes[..taken]))
-    return if taken == bytes.size { :wrote(taken) } else { @write_rest(pid, id, bytes, taken) }
+    sent = min(bytes.size, Int(last_wanted) + 1)
+    @wake_lone_read(id, slot, number, :got(copy bytes[..sent]))
+
+    // The write sleeps if it wouldn't have fitted without that read.
+    if bytes.size > @capacity { return :asleep(@sleep_writing(pid, id, bytes, sent)) }
   }
 
   stream = @stream_for(id)
@@ -99,18 +124,10 @@ pub inline fn Pipes.write(edit self, pid: Pid, id: Id<Pipe>, bytes: [u8]) -> Wri
     fail Error.broken_pipe
   }
 
-  sent = @streams[stream].write(bytes)
+  sent += @streams[stream].write(bytes[sent..])
   if sent < bytes.size { return :asleep(@sleep_writing(pid, id, bytes, sent)) }
   @settle(id, stream)
   :wrote(sent)
-}
-
-// Goes on with a write to an empty pipe, after a read has taken its first bytes. It sleeps if it
-// wouldn't have fitted without that read.
-fn Pipes.write_rest(edit self, pid: Pid, id: Id<Pipe>, bytes: [u8], taken: Size) -> WriteResult {
-  if bytes.size > @capacity { return :asleep(@sleep_writing(pid, id, bytes, taken)) }
-  stream = @stream_for(id)
-  :wrote(taken + @streams[stream].write(bytes[taken..]))
 }
 
 fn Pipes.sleep_writing(edit self, pid: Pid, id: Id<Pipe>, bytes: [u8], sent: Size) -> Call {
@@ -164,7 +181,21 @@ inline fn is_asleep(pipes: Pool<Pipe>, streams: [Stream], id: Id<Pipe>, number: 
 }
 
 inline fn Pipes.new_call(edit self, pid: Pid, id: Id<Pipe>) -> Call {
-  @sleepers.add(pid, id, entry => is_asleep(@pipes, @streams, entry.pipe, entry.number))
+  @sleepers.add(pid, id, (edit entries) => sweep(@pipes, @streams, edit entries))
+}
+
+// Keeps the entries whose calls are still asleep.
+fn sweep(pipes: Pool<Pipe>, streams: [Stream], edit entries: List<Entry<Id<Pipe>>>) {
+  hint.no_inline()
+  var kept = 0
+  for i in 0..entries.size {
+    if entries.get(i + sweep_lookahead) is some(ahead) { pipes.prefetch(ahead.pipe) }
+    entry = entries[i]
+    entries[kept] = entry
+    kept += Int(is_asleep(pipes, streams, entry.pipe, entry.number))
+  }
+
+  entries.truncate(kept)
 }
 
 inline fn Pipes.wake_lone_read(

@@ -2,6 +2,7 @@
 //
 // An id is reused once its value is removed, so this is only for objects whose references are
 // counted. Ids never leave the package.
+import ./growth { push_large }
 
 pub type Id<T> = distinct u32
 pub type Pool<T: Owned> { slots: List<T?>, vacant: List<Id<T>> }
@@ -16,9 +17,11 @@ pub fn Pool.add(edit self, take value: T) -> Id<T> {
     return id
   }
 
-  @slots.push(value)
+  push_large(edit @slots, value, large: 1 << 17)
   Id<T>(u32.of(@slots.size - 1) else panic("more than 2^32 objects of one kind"))
 }
+
+pub fn Pool.prefetch(self, id: Id<T>) { @slots.prefetch(u32(id)) }
 
 pub fn Pool.get(self, id: Id<T>) -> edit T? { @slots[u32(id)] }
 

@@ -3,6 +3,7 @@
 // Nearly every call is woken by its pipe, and only an interrupt has to find the pipe from the call.
 // So a call that sleeps just adds to its process's log, and one that wakes leaves its entry there.
 // The pipe knows whether an entry's call is still asleep.
+import hint
 import ./calls { Call, Pid, Wakeup, slot_of }
 import ./queue { find_number }
 
@@ -13,23 +14,26 @@ pub data Entry<P: Plain> { number: Int, pipe: P }
 
 type Log<P: Plain> { pid: Pid, asleep: Size = 0, entries: List<Entry<P>> }
 
-// `logs` is indexed by the process's slot.
-pub type Sleepers<P: Plain> { next_number: Int = 0, logs: List<Log<P>>, wakeups: Deque<Wakeup> }
+// `logs` is indexed by the process's slot. A scheduler seldom has more than one wakeup to take, so
+// the first is kept apart from the queue.
+pub type Sleepers<P: Plain> {
+  next_number: Int = 0,
+  logs: List<Log<P>>,
+  first: Wakeup? = none,
+  later: Deque<Wakeup>,
+}
 
-pub fn Sleepers.new() -> Sleepers<P> { Sleepers { logs: [], wakeups: Deque() } }
+pub fn Sleepers.new() -> Sleepers<P> { Sleepers { logs: [], later: Deque() } }
 
-// Numbers a call that's about to sleep on a pipe.
-pub fn Sleepers.add(edit self, pid: Pid, pipe: P, is_asleep: fn(Entry<P>) -> Bool) -> Call {
-  if slot_of(pid) >= @logs.size {
-    @logs.grow_to(Int(slot_of(pid)) + 1, Log { pid, entries: [] })
-  }
-
+// Numbers a call that's about to sleep on a pipe. `sweep` removes the entries that have ended.
+pub inline fn Sleepers.add(edit self, pid: Pid, pipe: P, sweep: fn(edit List<Entry<P>>)) -> Call {
+  if slot_of(pid) >= @logs.size { @add_logs(pid) }
   edit log = @logs[slot_of(pid)]
   if log.asleep == 0 {
     log.pid = pid
     log.entries.clear()
   } else if log.entries.size >= 2 * log.asleep + sweep_margin {
-    log.entries.retain(is_asleep)
+    sweep(edit log.entries)
   }
 
   number = @next_number
@@ -39,16 +43,36 @@ pub fn Sleepers.add(edit self, pid: Pid, pipe: P, is_asleep: fn(Entry<P>) -> Boo
   Call { pid, number }
 }
 
+fn Sleepers.add_logs(edit self, pid: Pid) {
+  hint.no_inline()
+  @logs.grow_to(Int(slot_of(pid)) + 1, Log { pid, entries: [] })
+}
+
 // Names a call that's asleep, from its process's slot.
 pub fn Sleepers.call(self, slot: u32, number: Int) -> Call { Call { pid: @logs[slot].pid, number } }
 
 // Ends a call that has been taken off its pipe.
-pub fn Sleepers.wake(edit self, take wakeup: Wakeup) {
+pub inline fn Sleepers.wake(edit self, take wakeup: Wakeup) {
   @logs[slot_of(wakeup.call.pid)].asleep -= 1
-  @wakeups.push_back(wakeup)
+  if @first is none { @first = wakeup } else { @queue_later(wakeup) }
 }
 
-pub fn Sleepers.next_wakeup(edit self) -> Wakeup? { @wakeups.pop_front() }
+fn Sleepers.queue_later(edit self, take wakeup: Wakeup) {
+  hint.no_inline()
+  @later.push_back(wakeup)
+}
+
+pub inline fn Sleepers.next_wakeup(edit self) -> Wakeup? {
+  if @first is none { return none }
+  wakeup = @first.take()
+  if not @later.is_empty() { @advance() }
+  wakeup
+}
+
+fn Sleepers.advance(edit self) {
+  hint.no_inline()
+  @first = @later.pop_front()
+}
 
 // Returns the pipe that a call slept on. It may return none if the call has ended.
 pub fn Sleepers.pipe_of(self, call: Call) -> P? {

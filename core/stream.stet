@@ -74,7 +74,7 @@ pub fn Stream.discard_bytes(edit self) {
   @buffer.truncate(0)
 }
 
-fn Stream.room(self) -> Size { @capacity - @size }
+pub fn Stream.room(self) -> Size { @capacity - @size }
 
 // Moves as many bytes as it can to the start of `into`, and returns how many that was.
 pub inline fn Stream.read(edit self, edit into: [u8]) -> Size {
@@ -89,9 +89,20 @@ pub inline fn Stream.write(edit self, bytes: [u8]) -> Size {
   // A new write waits its turn, so that small ones can't starve a larger one.
   if @writes.size > 0 { return 0 }
   count = admitted(bytes.size, @room(), is_atomic: bytes.size <= @atomic_size)
-  @buffer.push(bytes[..count])
-  @size += count
+  @push(bytes[..count])
   count
+}
+
+// Whether a write of this size can go straight in, with nobody to wait behind or to wake.
+pub fn Stream.takes_quietly(self, size: Size) -> Bool {
+  size <= @room() and @descriptors.has_reader and not @has_sleepers()
+}
+
+pub inline fn Stream.push(edit self, bytes: [u8]) {
+  require bytes.size <= @room()
+
+  @size += bytes.size
+  @buffer.push(bytes)
 }
 
 fn admitted(unsent: Size, room: Size, is_atomic: Bool) -> Size {
