@@ -87,7 +87,8 @@ pub inline fn Pages.put(
   @mark(page, offset, is_marked)
   edit word = @open[page][offset / 64]
   set_bit(edit word, offset % 64, true)
-  @full_words[page] |= u8(Int(word == all_ones)) << (offset / 64)
+  if word != all_ones { return false }
+  @full_words[page] |= u8(1) << (offset / 64)
   @full_words[page] == 0xff
 }
 

@@ -46,6 +46,18 @@ pub fn find_number(number: Int, count: Size, number_at: fn(Size) -> Int) -> Size
   // Each step adds at least 1, so a run without gaps at either end needs no search.
   var low = max(0, count - 1 - (number_at(count - 1) - number))
   var high = min(count - 1, number - number_at(0))
+
+  // A long range is cut in eight at each step, so that its cache misses overlap.
+  while high - low >= 16 {
+    decreases high - low
+
+    step = (high - low) / 8
+    var below = 0
+    for part in 1..8 { below += Int(number_at(low + part * step) < number) }
+    low += below * step
+    if below < 7 { high = low + step }
+  }
+
   while low < high {
     decreases high - low
 

@@ -20,3 +20,11 @@ test "it agrees with a plain list, and gaps don't pile up" (steps: List<Step>) {
     expect not queue.has(Int.min_value()) and not queue.has(Int.max_value())
   }
 }
+
+test "every number in a long, uneven list is found, and none between them" (gaps: List<Small>) {
+  var numbers: List<Int> = [0]
+  for gap in gaps.first_items(20).repeat(10) { numbers.push(numbers[numbers.size - 1] + 1 + gap) }
+  for number in -1..numbers[numbers.size - 1] + 2 {
+    expect find_number(number, numbers.size, i => numbers[i]) == numbers.find(number)
+  }
+}

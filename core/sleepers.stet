@@ -53,7 +53,9 @@ pub fn Sleepers.call(self, slot: u32, number: Int) -> Call { Call { pid: @logs[s
 
 // Ends a call that has been taken off its pipe.
 pub inline fn Sleepers.wake(edit self, take wakeup: Wakeup) {
-  @logs[slot_of(wakeup.call.pid)].asleep -= 1
+  edit log = @logs[slot_of(wakeup.call.pid)]
+  log.asleep -= 1
+  if log.asleep == 0 and log.entries.size > sweep_margin { log.entries = [] }
   if @first is none { @first = wakeup } else { @queue_later(wakeup) }
 }
 
