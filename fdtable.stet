@@ -55,9 +55,10 @@ pub type Kernel {
   files: Files = Files.new(),
   pipes: Pipes,
 }
-  tested claim @processes.agree_with(@pages)
 
 pub fn Kernel.new(limits: Limits = Limits {}) -> Kernel {
+  claim result.is_valid()
+
   Kernel { limits, pipes: Pipes.new(limits.pipe_capacity, limits.atomic_write) }
 }
 
@@ -71,12 +72,18 @@ pub fn Kernel.usage(self) -> Usage {
 }
 
 // Starts a process that has no descriptors.
-pub fn Kernel.spawn(edit self) -> Pid { @processes.add() }
+pub fn Kernel.spawn(edit self) -> Pid {
+  tested claim if (old self).is_valid() { @is_valid() }
+
+  @processes.add()
+}
 
 // Starts a child with a copy of the parent's table. Each of its descriptors has the same number
 // and close-on-exec mark as the parent's, and shares its object and file position. The parent's
 // sleeping calls aren't copied.
 pub fn Kernel.fork(edit self, parent: Pid) -> Pid fails Error {
+  tested claim if (old self).is_valid() { @is_valid() }
+
   @processes.add_child(
     parent,
     (edit table, edit child) => table.fork(edit @pages, edit @counts, edit child),
@@ -86,6 +93,8 @@ pub fn Kernel.fork(edit self, parent: Pid) -> Pid fails Error {
 // Starts a new program in a process, which interrupts its sleeping calls and then closes its
 // close-on-exec descriptors.
 pub fn Kernel.exec(edit self, pid: Pid) fails Error {
+  tested claim if (old self).is_valid() { @is_valid() }
+
   edit table = @processes.table(pid)
   @pipes.interrupt_all(pid)
   table.exec(edit @pages, object => release(edit @counts, edit @files, edit @pipes, object))
@@ -93,6 +102,8 @@ pub fn Kernel.exec(edit self, pid: Pid) fails Error {
 
 // Ends a process, which interrupts its sleeping calls and then closes all of its descriptors.
 pub fn Kernel.exit(edit self, pid: Pid) fails Error {
+  tested claim if (old self).is_valid() { @is_valid() }
+
   edit table = @processes.table(pid)
   @pipes.interrupt_all(pid)
   table.clear(edit @pages, object => release(edit @counts, edit @files, edit @pipes, object))
@@ -109,9 +120,15 @@ pub fn Kernel.descriptors(self, pid: Pid) -> List<Int> fails Error {
 // Opens a file at the lowest free number, with a position of its own that starts at 0.
 pub fn Kernel.open(edit self, pid: Pid, name: Str, options: OpenOptions = OpenOptions {}) -> Int
     fails Error {
-  tested claim if succeeds { (old self).is_lowest_free(pid, result, from: 0) }
-  tested claim if succeeds { result < @limits.descriptors }
-  tested claim if fails Error.too_many_open { (old self).is_full(pid, from: 0) }
+  tested claim if (old self).is_valid() { @is_valid() }
+  tested claim if (old self).is_valid() and succeeds {
+    (old self).is_lowest_free(pid, result, from: 0)
+  }
+
+  claim if succeeds { result < @limits.descriptors }
+  tested claim if (old self).is_valid() and fails Error.too_many_open {
+    (old self).is_full(pid, from: 0)
+  }
 
   // The number is found first, so that a full table can't leave a file made or emptied.
   fd = @free_number(pid, 0)
@@ -125,8 +142,12 @@ pub fn Kernel.unlink(edit self, name: Str) fails Error { @files.unlink(name) }
 
 // Makes a pipe. Its reader gets the lowest free number, and its writer the next.
 pub fn Kernel.pipe(edit self, pid: Pid, close_on_exec: Bool = false) -> PipeEnds fails Error {
-  tested claim if succeeds { (old self).is_lowest_free(pid, result.reader, from: 0) }
-  tested claim if succeeds {
+  tested claim if (old self).is_valid() { @is_valid() }
+  tested claim if (old self).is_valid() and succeeds {
+    (old self).is_lowest_free(pid, result.reader, from: 0)
+  }
+
+  tested claim if (old self).is_valid() and succeeds {
     (old self).is_lowest_free(pid, result.writer, from: result.reader + 1)
   }
 
@@ -141,6 +162,8 @@ pub fn Kernel.pipe(edit self, pid: Pid, close_on_exec: Bool = false) -> PipeEnds
 // Frees a descriptor's number. A call that's asleep on the descriptor carries on, and holds its end
 // of the pipe open until it wakes.
 pub fn Kernel.close(edit self, pid: Pid, fd: Int) fails Error {
+  tested claim if (old self).is_valid() { @is_valid() }
+
   if not @uninstall(pid, fd) { fail Error.bad_descriptor }
 }
 
@@ -153,9 +176,15 @@ pub fn Kernel.duplicate(
   at_least: Int = 0,
   close_on_exec: Bool = false,
 ) -> Int fails Error {
-  tested claim if succeeds { (old self).is_lowest_free(pid, result, from: at_least) }
-  tested claim if succeeds { result < @limits.descriptors }
-  tested claim if fails Error.too_many_open { (old self).is_full(pid, from: at_least) }
+  tested claim if (old self).is_valid() { @is_valid() }
+  tested claim if (old self).is_valid() and succeeds {
+    (old self).is_lowest_free(pid, result, from: at_least)
+  }
+
+  claim if succeeds { result < @limits.descriptors }
+  tested claim if (old self).is_valid() and fails Error.too_many_open {
+    (old self).is_full(pid, from: at_least)
+  }
 
   object = @object(pid, fd)
   if not 0 <= at_least < @limits.descriptors { fail Error.invalid_argument }
@@ -168,6 +197,8 @@ pub fn Kernel.duplicate(
 // Makes `target` a duplicate of `fd` that isn't close-on-exec, and closes what it had open. If the
 // two are the same number, it changes nothing. This is dup2.
 pub fn Kernel.duplicate_to(edit self, pid: Pid, fd: Int, target: Int) fails Error {
+  tested claim if (old self).is_valid() { @is_valid() }
+
   object = @object(pid, fd)
   if not 0 <= target < @limits.descriptors { fail Error.bad_descriptor }
   if target == fd { return }
@@ -178,6 +209,8 @@ pub fn Kernel.duplicate_to(edit self, pid: Pid, fd: Int, target: Int) fails Erro
 
 // The mark belongs to one descriptor, and isn't shared with its duplicates.
 pub fn Kernel.set_close_on_exec(edit self, pid: Pid, fd: Int, is_set: Bool) fails Error {
+  tested claim if (old self).is_valid() { @is_valid() }
+
   _ = @object(pid, fd)
   @processes.table(pid).set_close_on_exec(edit @pages, edit @counts, fd, is_set)
 }
@@ -236,6 +269,10 @@ pub fn Kernel.seek(
   if kind_of(object) is not :file { fail Error.not_seekable }
   @files.seek(id_of(object), offset, from)
 }
+
+// Whether the tables agree with their bitmaps and pages. Every kernel that a caller can have is
+// valid.
+pub spec fn Kernel.is_valid(self) -> Bool { @processes.agree_with(@pages) }
 
 // Whether a process has `fd` free, and every number from `from` up to it open.
 pub spec fn Kernel.is_lowest_free(self, pid: Pid, fd: Int, from: Int) -> Bool {

@@ -19,10 +19,18 @@ pub type Chunks {
   front: List<u8> = [],
   rest: Deque<List<u8>> = Deque(),
 }
-  tested claim @start <= @front.size and @size == @bytes().size
-  tested claim @rest.all(chunk => @start < @front.size and not chunk.is_empty())
 
-pub fn Chunks.new() -> Chunks { Chunks {} }
+pub fn Chunks.new() -> Chunks {
+  claim result.is_valid()
+
+  Chunks {}
+}
+
+pub spec fn Chunks.is_valid(self) -> Bool {
+  @start <= @front.size
+    and @size == @bytes().size
+    and @rest.all(chunk => @start < @front.size and not chunk.is_empty())
+}
 
 // All of the bytes, oldest first.
 pub spec fn Chunks.bytes(self) -> List<u8> {
@@ -31,7 +39,9 @@ pub spec fn Chunks.bytes(self) -> List<u8> {
 
 // Adds bytes at the back.
 pub inline fn Chunks.push(edit self, bytes: [u8]) {
-  tested claim @bytes() == concat([(old self).bytes(), bytes])
+  tested claim if (old self).is_valid() {
+    @is_valid() and @bytes() == concat([(old self).bytes(), bytes])
+  }
 
   if @rest.is_empty() and @front.size + bytes.size <= small_chunk {
     @front.extend(bytes)
@@ -58,7 +68,9 @@ fn Chunks.push_chunks(edit self, bytes: [u8]) {
 // Fills `buffer` with bytes from the front, and removes them.
 pub inline fn Chunks.pop(edit self, edit buffer: [u8]) {
   require buffer.size <= @size
-  tested claim concat([buffer, @bytes()]) == (old self).bytes()
+  tested claim if (old self).is_valid() {
+    @is_valid() and concat([buffer, @bytes()]) == (old self).bytes()
+  }
 
   end = @start + buffer.size
   if end >= @front.size { return @pop_chunks(edit buffer) }
@@ -95,7 +107,7 @@ fn next_chunk(edit front: List<u8>, edit rest: Deque<List<u8>>) {
 // Keeps only the oldest `size` bytes.
 pub fn Chunks.truncate(edit self, size: Size) {
   require size <= @size
-  tested claim @bytes() == (old self).bytes()[..size]
+  tested claim if (old self).is_valid() { @is_valid() and @bytes() == (old self).bytes()[..size] }
 
   var extra = @size - size
   while @rest.last() is some(last) and last.size <= extra {

@@ -25,11 +25,17 @@ pub spec fn PagedTable.agrees_with(self, pages: Pages) -> Bool {
     and every index in 0..@search_from { @full_pages.has(index) }
     and every index, link in @links {
       if link.page() is some((view, page)) {
-        pages.is_valid(page) and @full_pages.has(index) == pages.is_full(page, view)
+        page < pages.id_count()
+          and (link is not :own(_) or pages.has_one_holder(page))
+          and @full_pages.has(index) == pages.is_full(page, view)
       } else {
         not @full_pages.has(index)
       }
     }
+}
+
+pub spec fn PagedTable.links_to(self, page: PageId, view: View) -> Int {
+  @links.count(link => link.page() == (view, page))
 }
 
 // Whether the table has never had a descriptor.

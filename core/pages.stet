@@ -51,14 +51,33 @@ pub fn Pages.add(edit self) -> PageId {
   page
 }
 
-// Whether a page exists, and has a bit set for each slot that has an object.
-pub spec fn Pages.is_valid(self, page: PageId) -> Bool {
-  page < @slots.size
-    and @slots.size == @open.size == @marked.size == @full_words.size == @holders.size
-    and every i, word in @open[page] { (word == all_ones) == ((@full_words[page] >> i) & 1 == 1) }
+pub spec fn Pages.id_count(self) -> Size { @slots.size }
+
+pub spec fn Pages.holder_count(self, page: PageId, view: View) -> Size {
+  if view is :whole { @holders[page].whole } else { @holders[page].after_exec }
+}
+
+pub spec fn Pages.is_valid(self) -> Bool {
+  @slots.size == @open.size == @marked.size == @full_words.size == @holders.size
+    and every page in @vacant { page < @slots.size }
+    and every page in 0..@slots.size {
+      @has_right_bits(PageId(page)) and @keeps_only_what_is_seen(PageId(page))
+    }
+}
+
+spec fn Pages.has_right_bits(self, page: PageId) -> Bool {
+  every i, word in @open[page] { (word == all_ones) == ((@full_words[page] >> i) & 1 == 1) }
     and every offset, object in @slots[page] {
       (object != nothing) == ((@open[page][offset / 64] >> (offset % 64)) & 1 == 1)
     }
+}
+
+spec fn Pages.keeps_only_what_is_seen(self, page: PageId) -> Bool {
+  if @holders[page] == (Holders {}) {
+    @open[page].all(word => word == 0) and @vacant.count(other => other == page) == 1
+  } else {
+    not @vacant.has(page) and (@holders[page].whole > 0 or not @has_marks(page))
+  }
 }
 
 pub spec fn Pages.is_full(self, page: PageId, view: View) -> Bool {
@@ -140,6 +159,10 @@ fn Pages.seen(self, page: PageId, view: View, index: Size) -> u64 {
   @open[page][index] & if view is :whole { all_ones } else { ~@marked[page][index] }
 }
 
+pub fn Pages.has_one_holder(self, page: PageId) -> Bool {
+  @holders[page].whole + @holders[page].after_exec == 1
+}
+
 pub fn Pages.join(edit self, page: PageId, view: View) {
   match view {
     :whole => @holders[page].whole += 1
@@ -168,7 +191,7 @@ pub fn Pages.leave(edit self, page: PageId, view: View, release: fn(Object)) {
 
 // Trades a table's view of a page for a page of its own, which has the same descriptors.
 pub fn Pages.unshare(edit self, page: PageId, view: View, edit counts: Counts) -> PageId {
-  if @holders[page].whole + @holders[page].after_exec == 1 {
+  if @has_one_holder(page) {
     @holders[page] = Holders { whole: 1 }
     return page
   }

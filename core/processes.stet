@@ -3,7 +3,7 @@
 // A process that exits leaves its empty table in its slot, for the next one to fill.
 import ./calls { Pid, slot_of }
 import ./errors { Error }
-import ./pages { Pages }
+import ./pages { PageId, Pages, View }
 import ./table { Table }
 
 // What a slot's pid rises by each time the slot is used again.
@@ -15,8 +15,23 @@ pub type Processes { pub readonly count: Size = 0, slots: List<Slot> = [], vacan
 
 pub fn Processes.new() -> Processes { Processes {} }
 
+// Whether each table's bitmap is right, and each page counts just the tables that have it.
 pub spec fn Processes.agree_with(self, pages: Pages) -> Bool {
-  every slot in @slots { slot.table.agrees_with(pages) }
+  pages.is_valid()
+    and every slot in @slots {
+      slot.table.agrees_with(pages) and (slot.is_alive or slot.table.is_blank())
+    }
+    and every index in @vacant {
+      index < @slots.size
+        and not @slots[index].is_alive
+        and @vacant.count(other => other == index) == 1
+    }
+    and every page in 0..pages.id_count() {
+      every view in View.all {
+        pages.holder_count(PageId(page), view)
+          == @slots.sum(slot => slot.table.links_to(PageId(page), view))
+      }
+    }
 }
 
 pub fn Processes.has(self, pid: Pid) -> Bool {

@@ -54,7 +54,7 @@ pub fn Stream.has_reader(self) -> Bool { @descriptors.has_reader or @reads.size 
 fn Stream.has_writer(self) -> Bool { @descriptors.has_writer or @writes.size > 0 }
 
 pub fn Stream.is_unused(self) -> Bool {
-  tested claim result
+  claim result
     == (not @descriptors.has_reader
       and not @descriptors.has_writer
       and @reads.size == 0
@@ -64,7 +64,7 @@ pub fn Stream.is_unused(self) -> Bool {
 }
 
 pub fn Stream.is_at_end(self) -> Bool {
-  tested claim result == (@size == 0 and not @descriptors.has_writer and @writes.size == 0)
+  claim result == (@size == 0 and not @descriptors.has_writer and @writes.size == 0)
 
   @size == 0 and not @has_writer()
 }
@@ -140,15 +140,15 @@ pub fn Stream.interrupt(edit self, number: Int) -> Wakeup {
 pub fn Stream.wake_next(edit self) -> Wakeup? {
   // A reader is only told of the end once no more bytes can come, and a writer is only told of a
   // broken pipe once nobody can read.
-  tested claim if result is some(wakeup) and wakeup.outcome is :end { (old self).is_at_end() }
-  tested claim if result is some(wakeup) and wakeup.outcome is :broken_pipe(_) {
+  claim if result is some(wakeup) and wakeup.outcome is :end { (old self).is_at_end() }
+  claim if result is some(wakeup) and wakeup.outcome is :broken_pipe(_) {
     not old @descriptors.has_reader and old @reads.size == 0
   }
 
   // When there's nobody left to wake, each sleeper is waiting on a descriptor at the other end.
-  tested claim if result is none and @reads.size > 0 { @size == 0 and @descriptors.has_writer }
+  claim if result is none and @reads.size > 0 { @size == 0 and @descriptors.has_writer }
 
-  tested claim if result is none and @writes.size > 0 {
+  claim if result is none and @writes.size > 0 {
     @room() < max(1, @atomic_size) and @descriptors.has_reader
   }
 

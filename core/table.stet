@@ -6,7 +6,7 @@
 import ./bits { all_ones, each_bit, set_bit }
 import ./objects { Counts, Object, nothing }
 import ./paged_table { PagedTable }
-import ./pages { Pages }
+import ./pages { PageId, Pages, View }
 
 const low_count = 64
 
@@ -17,7 +17,7 @@ pub type Table {
   high: PagedTable = PagedTable.new(),  // Its numbers count from low_count.
   low: [Object; low_count] = [nothing; low_count],
 }
-  tested claim every number in 0..low_count {
+  claim every number in 0..low_count {
     if (@open >> number) & 1 == 1 { @low[number] != nothing }
   }
 
@@ -40,6 +40,10 @@ pub inline fn Table.lowest_free(edit self, pages: Pages, from: Size) -> Size {
 }
 
 pub spec fn Table.agrees_with(self, pages: Pages) -> Bool { @high.agrees_with(pages) }
+
+pub spec fn Table.is_blank(self) -> Bool { @open == 0 and @high.is_unused() }
+
+pub spec fn Table.links_to(self, page: PageId, view: View) -> Int { @high.links_to(page, view) }
 
 // Opens a free number.
 pub inline fn Table.put(
