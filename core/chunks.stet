@@ -2,7 +2,6 @@
 //
 // The bytes are in chunks, so that a long write is copied once, into memory that needs no clearing,
 // and is freed as it's read. Short writes share a chunk.
-import hint
 
 // Where, past the end of a short read, to fetch bytes for the next one.
 const read_ahead = 96
@@ -83,7 +82,6 @@ pub inline fn Chunks.pop(edit self, edit buffer: [u8]) {
 fn Chunks.pop_chunks(edit self, edit buffer: [u8]) {
   require buffer.size <= @size
 
-  hint.no_inline()
   var done = 0
   while done < buffer.size {
     count = min(buffer.size - done, @front.size - @start)

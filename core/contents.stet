@@ -2,7 +2,6 @@
 //
 // Nearly every file is written without gaps, so those bytes are in extents that are found by their
 // position alone. Once a write leaves a gap, the extents stop growing, and the rest is sparse.
-import hint
 import ./sparse { Sparse, overwrite }
 
 const extent_size = 32 * 1024
@@ -35,7 +34,6 @@ pub inline fn Contents.read(self, position: Int, edit buffer: [u8]) -> Size {
 
 // Reads on from the end of the first extent, or from past it.
 fn More.read(self, position: Int, edit buffer: [u8]) -> Size {
-  hint.no_inline()
   var done = 0
   while done < buffer.size and extent_size <= position + done < extent_size + @extent_bytes {
     at = position + done
@@ -65,7 +63,6 @@ pub inline fn Contents.write(edit self, position: Int, bytes: [u8]) {
 }
 
 fn Contents.write_anywhere(edit self, position: Int, bytes: [u8]) {
-  hint.no_inline()
   var done = 0
   while done < bytes.size {
     at = position + done

@@ -3,7 +3,6 @@
 // The runtime puts a large list in huge pages when it's allocated whole, but one that grows by
 // `push` keeps the small pages that it started with, and each random read of those walks the page
 // tables.
-import hint
 
 // Adds an item. Once a list has `large` items, it moves to a new allocation each time it doubles.
 pub inline fn push_large<T: Owned>(edit list: List<T>, take item: T, large: Size) {
@@ -13,7 +12,6 @@ pub inline fn push_large<T: Owned>(edit list: List<T>, take item: T, large: Size
 
 // The end of a block stays in small pages, so this reserves more than the list will use.
 fn move_to_new_block<T: Owned>(edit list: List<T>) {
-  hint.no_inline()
   items = list.take()
   list.reserve_exact(3 * items.size)
   for item in take items { list.push(item) }

@@ -1,5 +1,4 @@
 // What a descriptor leads to, in four bytes, and how many references each such object has.
-import hint
 import ./pool { Id }
 
 // An open file, or one end of a pipe. It's four times the id, plus the kind.
@@ -54,13 +53,11 @@ pub inline fn Counts.release(edit self, object: Object) -> Bool {
 
 // Adds 1 to a count whose byte is full.
 fn Counts.spill(edit self, object: Object) {
-  hint.no_inline()
   @spilled.get_or_insert(u32(object), 0) += spill_step
   @bytes[u32(object)] = has_spilled + spill_step
 }
 
 fn Counts.refill(edit self, object: Object) {
-  hint.no_inline()
   @spilled[u32(object)] -= spill_step
   is_back = @spilled[u32(object)] == 0
   if is_back { _ = @spilled.swap_remove(u32(object)) }

@@ -3,7 +3,6 @@
 //
 // A two-level bitmap finds its lowest free number. Each page has a bit for each of its numbers, and
 // the table has a bit for each page that's full. Among a million numbers, that's 32 words.
-import hint
 import ./bits { Bits }
 import ./objects { Counts, Object, nothing }
 import ./pages { PageId, Pages, View, page_size }
@@ -181,7 +180,6 @@ fn PagedTable.acquire_page(
   edit counts: Counts,
   index: Size,
 ) -> PageId {
-  hint.no_inline()
   own = if @page_at(index) is some((view, page)) {
     pages.unshare(page, view, edit counts)
   } else {

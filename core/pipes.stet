@@ -3,7 +3,6 @@
 // Most pipes are empty, with one read asleep or none, and those fit in 16 bytes. A pipe only has a
 // Stream for as long as it needs more. Each method that changes a pipe also finishes every call
 // that the change lets finish.
-import hint
 import ./calls { Call, Outcome, Pid, ReadResult, Wakeup, WriteResult, slot_of }
 import ./errors { Error }
 import ./pool { Id, Pool }
@@ -81,7 +80,6 @@ pub inline fn Pipes.read(edit self, pid: Pid, id: Id<Pipe>, edit buffer: [u8]) -
 
 // An empty stream has reads asleep, so it has a writer, and this one has to sleep as well.
 fn Pipes.sleep_on_stream(edit self, pid: Pid, id: Id<Pipe>, wanted: Size) -> Call {
-  hint.no_inline()
   call = @new_call(pid, id)
   stream = @stream_for(id)
   @streams[stream].sleep_reading(call, wanted)
@@ -108,7 +106,6 @@ pub inline fn Pipes.write(edit self, pid: Pid, id: Id<Pipe>, bytes: [u8]) -> Wri
 
 // Makes a write that may fail, sleep or wake several reads.
 fn Pipes.write_in_full(edit self, pid: Pid, id: Id<Pipe>, bytes: [u8]) -> WriteResult fails Error {
-  hint.no_inline()
   var sent = 0
   if @pipes.at(id) is :awaited(last_wanted, slot, number) {
     sent = min(bytes.size, Int(last_wanted) + 1)
@@ -186,7 +183,6 @@ inline fn Pipes.new_call(edit self, pid: Pid, id: Id<Pipe>) -> Call {
 
 // Keeps the entries whose calls are still asleep.
 fn sweep(pipes: Pool<Pipe>, streams: [Stream], edit entries: List<Entry<Id<Pipe>>>) {
-  hint.no_inline()
   var kept = 0
   for i in 0..entries.size {
     if entries.get(i + sweep_lookahead) is some(ahead) { pipes.prefetch(ahead.pipe) }

@@ -3,7 +3,6 @@
 // Nearly every call is woken by its pipe, and only an interrupt has to find the pipe from the call.
 // So a call that sleeps just adds to its process's log, and one that wakes leaves its entry there.
 // The pipe knows whether an entry's call is still asleep.
-import hint
 import ./calls { Call, Pid, Wakeup, slot_of }
 import ./queue { find_number }
 
@@ -44,7 +43,6 @@ pub inline fn Sleepers.add(edit self, pid: Pid, pipe: P, sweep: fn(edit List<Ent
 }
 
 fn Sleepers.add_logs(edit self, pid: Pid) {
-  hint.no_inline()
   @logs.grow_to(Int(slot_of(pid)) + 1, Log { pid, entries: [] })
 }
 
@@ -56,24 +54,11 @@ pub inline fn Sleepers.wake(edit self, take wakeup: Wakeup) {
   edit log = @logs[slot_of(wakeup.call.pid)]
   log.asleep -= 1
   if log.asleep == 0 and log.entries.size > sweep_margin { log.entries = [] }
-  if @first is none { @first = wakeup } else { @queue_later(wakeup) }
-}
-
-fn Sleepers.queue_later(edit self, take wakeup: Wakeup) {
-  hint.no_inline()
-  @later.push_back(wakeup)
+  if @first is none and @later.is_empty() { @first = wakeup } else { @later.push_back(wakeup) }
 }
 
 pub inline fn Sleepers.next_wakeup(edit self) -> Wakeup? {
-  if @first is none { return none }
-  wakeup = @first.take()
-  if not @later.is_empty() { @advance() }
-  wakeup
-}
-
-fn Sleepers.advance(edit self) {
-  hint.no_inline()
-  @first = @later.pop_front()
+  if @first is not none { @first.take() } else { @later.pop_front() }
 }
 
 // Returns the pipe that a call slept on. It may return none if the call has ended.
