@@ -11,6 +11,9 @@ SPEC.md is a short brief. Where it's silent, the package follows POSIX and Linux
   has no threads of its own, so a process may make further calls while some of its calls sleep.
 - **Is "a million" a limit?** It's taken as the default limit, 2^20 numbers for each process, which
   the kernel's author can change.
+- **Are 2^30 pipes and 2^30 open files at once enough for a kernel?** A descriptor is four bytes, and
+  two bits of it say what it leads to, so one more panics. Before the tuning that happened at 2^32.
+  Reaching it takes over 24 GB.
 
 ## Rules that must always hold
 1. A new descriptor always takes the lowest free number.

@@ -72,40 +72,66 @@ A process may make other calls while one sleeps, as its threads would. If it clo
 the sleeping call carries on, and holds its end of the pipe open until it wakes.
 
 ## Speed
-test/full_size.stet times the calls with 2^20 descriptors. On one core of a small virtual machine:
+The times are from one core of a small virtual machine, where a cache miss takes over 100 ns.
+
+test/busy_machine.stet runs a server with a million descriptors beside a shell. A round takes about
+2.9 s and 110 MB, including the caller's own work and some 50 MB of file contents.
+
+| Part of a round | Time |
+|-|-:|
+| Fill the table, and later close it | 0.17 s |
+| Close and replace 2 million descriptors at random | 0.70 s |
+| Send 3 million messages to 100,000 sleeping reads | 0.75 s |
+| Fork, exec and exit 520 helpers | 0.004 s |
+| Run 100,000 pipelines, which pass 1.2 GB | 1.27 s |
+
+test/full_size.stet times single calls, with up to 2^20 descriptors.
 
 | Work | Time |
 |-|-:|
-| Take the next number | 17 ns |
-| Close a random number in a full table, and take it again | 90 ns |
-| Close the first and the last, and take both again, which is the longest search | 190 ns |
-| Fork a full table | 5 ms |
-| Write and read 16 bytes through a pipe, or 4,096 | 30 ns, 110 ns |
-| Sleep in a read, and be woken by a write | 95 ns |
+| Take the next number | 20 ns |
+| Close a random number in a full table, and take it again | 60 ns |
+| Close the first and the last, and take both again, which is the longest search | 40 ns |
+| Fork a full table | 10 us |
+| Write and read 16 bytes through a pipe, or 4,096 | 25 ns, 90 ns |
+| Sleep in a read, and be woken by a write | 25 ns |
 
-A table's memory grows with the highest number that it has used. A pipe's buffer grows as it fills,
-and a gap of whole pages in a file takes no memory.
+- A process takes about 450 bytes, which hold its first 64 numbers. Higher ones take 2 KB for each
+  page of 512 that's in use. A parent and its child share those pages, even after an exec, and the
+  first change to one copies it.
+- An open file takes about 20 bytes, and so does an empty pipe. A lone sleeping read adds about 30.
+  A pipe that has bytes or more sleepers takes about 200, plus its bytes.
+- A gap of whole 4 KB pages in a file takes no memory.
+- The slots of freed processes, pages and objects are kept for later ones.
 
 ## What's proved
-- The numbers that `open`, `duplicate` and `pipe` return are the lowest that were free, and the
-  bitmap always agrees with its table. `open` and `duplicate` only say `:too_many_open` when no
-  number that they may use is free.
-- A pipe's buffer gives back the bytes that it was given, in order.
-- Given its counts of descriptors, a pipe only reports the end when it's drained and has no writing
-  descriptor or sleeping write. It only tells a sleeping write that it's broken when it has no
-  reading descriptor or sleeping read, and only calls itself unused when it has none of the four.
-- When a pipe has nobody left to wake, a sleeping read has no bytes to take, a sleeping write has
-  too little room for an atomic one, and the other end still has a descriptor.
+- `open` and `duplicate` return a number below the limit.
+- The bitmap of a table's first 64 numbers agrees with what they have open.
+- The next two are about a pipe's full state, which it has while it holds bytes, a sleeping write or
+  several sleeping reads. They take as given which ends have a descriptor.
+  - It only reports the end when it's drained and has no writing descriptor or sleeping write. It
+    only tells a sleeping write that it's broken when it has no reading descriptor or sleeping read,
+    and only calls itself unused when it has none of the four.
+  - When it has nobody left to wake, a sleeping read has no bytes to take, a sleeping write has too
+    little room for an atomic one, and the other end still has a descriptor.
+
+The claims in tests/plain are proved too, but they're about the untuned kernel that's kept there.
 
 ## What's only tested
+- That `open`, `duplicate` and `pipe` return the lowest free number, that `open` and `duplicate` only
+  say `:too_many_open` when none is free, and that the pages' bitmaps agree with their tables. These
+  are `tested` claims.
+- That a pipe's buffer gives back its bytes in order, which is a `tested` claim too.
+- What an empty pipe with at most one sleeping read does, including when it reports the end.
 - That a new number leads to its object, and that the counts match the descriptors.
 - That the kernel acts on what a pipe reports: it returns the end, wakes each sleeper once and frees
   the pipe at the right time.
-- That the bytes of each read and write pass through the buffer, and that small writes stay whole.
+- That each write's bytes reach the reads, and that small writes stay whole.
 - Everything about files, positions, `duplicate_to`, `fork`, `exec`, `exit` and `interrupt`.
 
 The tests compare random calls from several processes with a plain model that keeps no counts, and
-run writers and readers under a random scheduler.
+with the untuned kernel, down to the pids and the order of wakeups. They also run writers and readers
+under a random scheduler, and check the busy machine's answers against the untuned kernel's digest.
 
-It's checked at run time that a pipe holds no more than its capacity and that its counts never go
-below zero. Breaking either would panic.
+It's checked at run time that a pipe holds no more than its capacity and that no count goes below
+zero. Breaking either would panic.

@@ -3,6 +3,7 @@
 //
 // A two-level bitmap finds its lowest free number. Each page has a bit for each of its numbers, and
 // the table has a bit for each page that's full. Among a million numbers, that's 32 words.
+// Within a page, a byte says which of its eight words are full.
 import ./bits { Bits }
 import ./objects { Counts, Object, nothing }
 import ./pages { PageId, Pages, View, page_size }

@@ -45,10 +45,10 @@ fn full_table(edit kernel: Kernel, pid: Pid) {
 
   for fd in 1..million by 2 { kernel.set_close_on_exec(pid, fd, true) }
   var child = pid
-  timed("fork, for each descriptor", million, () => { child = kernel.fork(pid) })
-  timed("exec, for each that it closes", million / 2, () => kernel.exec(child))
+  timed("fork a full table", 1, () => { child = kernel.fork(pid) })
+  timed("exec, which closes half of them", 1, () => kernel.exec(child))
   verify(kernel.descriptors(child).size == million / 2)
-  timed("exit, for each descriptor", million / 2, () => kernel.exit(child))
+  timed("exit, which closes the rest", 1, () => kernel.exit(child))
 }
 
 fn many_objects(edit kernel: Kernel, pid: Pid) {
