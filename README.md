@@ -92,8 +92,8 @@ test/full_size.stet times single calls, with up to 2^20 descriptors.
 | Take the next number | 20 ns |
 | Close a random number in a full table, and take it again | 60 ns |
 | Close the first and the last, and take both again, which is the longest search | 40 ns |
-| Fork a full table | 10 us |
-| Write and read 16 bytes through a pipe, or 4,096 | 25 ns, 90 ns |
+| Fork a full table | 15 us |
+| Write and read 16 bytes through a pipe, or 4,096 | 25 ns, 100 ns |
 | Sleep in a read, and be woken by a write | 25 ns |
 
 - A process takes about 450 bytes, which hold its first 64 numbers. Higher ones take 2 KB for each
@@ -109,9 +109,9 @@ test/full_size.stet times single calls, with up to 2^20 descriptors.
 - The bitmap of a table's first 64 numbers agrees with what they have open.
 - The next two are about a pipe's full state, which it has while it holds bytes, a sleeping write or
   several sleeping reads. They take as given which ends have a descriptor.
-  - It only reports the end when it's drained and has no writing descriptor or sleeping write. It
-    only tells a sleeping write that it's broken when it has no reading descriptor or sleeping read,
-    and only calls itself unused when it has none of the four.
+  - It only wakes a read with the end when it's drained and has no writing descriptor or sleeping
+    write. It only tells a sleeping write that it's broken when it has no reading descriptor or
+    sleeping read, and only calls itself unused when it has none of the four.
   - When it has nobody left to wake, a sleeping read has no bytes to take, a sleeping write has too
     little room for an atomic one, and the other end still has a descriptor.
 
@@ -122,7 +122,7 @@ The claims in tests/plain are proved too, but they're about the untuned kernel t
   say `:too_many_open` when none is free, and that the pages' bitmaps agree with their tables. These
   are `tested` claims.
 - That a pipe's buffer gives back its bytes in order, which is a `tested` claim too.
-- What an empty pipe with at most one sleeping read does, including when it reports the end.
+- What an empty pipe with at most one sleeping read does, including when `read` returns `:end`.
 - That a new number leads to its object, and that the counts match the descriptors.
 - That the kernel acts on what a pipe reports: it returns the end, wakes each sleeper once and frees
   the pipe at the right time.
