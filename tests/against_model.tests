@@ -2,7 +2,7 @@
 import codec
 import fdtable { Call, Kernel, Limits, OpenOptions, Outcome, Pid }
 import random { Rng }
-import ./model { Mode, Model, Request, Whence }
+import ./model { Bounds, Mode, Model, Request, Whence }
 
 // `pids` and `calls` translate the model's numbers to the kernel's names.
 type Real { kernel: Kernel, pids: List<Pid> = [], calls: List<Call> = [] }
@@ -75,22 +75,42 @@ fn describe(outcome: Outcome) -> Text {
   }
 }
 
-// Descriptors run from just below the allowed range to just above it.
-fn random_request(edit rng: Rng, calls: Int) -> Request {
-  fd = rng.below(model.max_descriptors + 2) - 1
-  other = rng.below(model.max_descriptors + 2) - 1
+const tiny = Bounds { descriptors: 6, pipe_capacity: 4, atomic_write: 2 }
+
+fn pick<T: Copy>(edit rng: Rng, choices: [T]) -> T { choices[rng.below(choices.size)] }
+
+// The larger tables end just past the first 64 numbers, and just past the first page.
+fn random_bounds(edit rng: Rng) -> Bounds {
+  Bounds {
+    descriptors: pick(edit rng, [0, 1, 2, 3, 6, 6, 9, 66, 66, 578, 578]),
+    pipe_capacity: pick(edit rng, [1, 2, 4, 9, 30]),
+    atomic_write: pick(edit rng, [0, 1, 2, 4, 9, 4096]),
+  }
+}
+
+// Descriptors run from just below the allowed range to just above it. In a large table, they keep
+// to its two ends, so that calls meet.
+fn random_number(edit rng: Rng, bounds: Bounds) -> Int {
+  if bounds.descriptors < 10 { return rng.below(bounds.descriptors + 2) - 1 }
+  if rng.below(2) == 0 { rng.below(5) - 1 } else { bounds.descriptors - rng.below(5) }
+}
+
+fn random_request(edit rng: Rng, bounds: Bounds, calls: Int) -> Request {
+  fd = random_number(edit rng, bounds)
+  other = random_number(edit rng, bounds)
   name: Text = "file {rng.below(2)}"
   flag = rng.below(3) == 0
-  match rng.below(40) {
+  match rng.below(if bounds.descriptors < 10 { 40 } else { 46 }) {
     0..=2 => :open(name, Mode.all[rng.below(6)], flag)
     3 => :unlink(name)
     4..=7 => :pipe(flag)
     8..=12 => :close(fd)
-    13 => :duplicate(fd, other, flag)
-    14 => :duplicate_to(fd, other)
+    13 | 40..=42 => :duplicate(fd, other, flag)
+    14 | 43..=45 => :duplicate_to(fd, other)
     15 => :mark(fd, flag)
-    16..=24 => :read(fd, rng.below(6))
-    25..=33 => :write(fd, List.filled_by(rng.below(8), _ => u8(rng.below(256))))
+    16..=24 => :read(fd, rng.below(bounds.pipe_capacity + 2))
+    25..=33 =>
+      :write(fd, List.filled_by(rng.below(2 * bounds.pipe_capacity + 2), _ => u8(rng.below(256))))
     34 => :seek(fd, rng.below(9) - 3, Whence.all[rng.below(3)])
     35 | 36 => if flag { :exit } else { :fork }
     37 => :exec
@@ -98,17 +118,21 @@ fn random_request(edit rng: Rng, calls: Int) -> Request {
   }
 }
 
+// The order across pipes isn't promised. The sort is stable, so it keeps the order on each pipe.
+fn by_pipe(plain: Model, wakeups: [(Int, Text)]) -> List<(Int, Text)> {
+  wakeups.sorted_by(((number, _)) => plain.pipe_of_call[number])
+}
+
 // Returns every answer and wakeup that the run saw.
-fn compare(seed: u64, steps: Int) -> List<Text> {
+fn compare(bounds: Bounds, edit rng: Rng, steps: Int) -> List<Text> {
   limits = Limits {
-    descriptors: model.max_descriptors,
-    pipe_capacity: model.pipe_capacity,
-    atomic_write: model.atomic_write,
+    descriptors: bounds.descriptors,
+    pipe_capacity: bounds.pipe_capacity,
+    atomic_write: bounds.atomic_write,
   }
 
   var real = Real { kernel: Kernel.new(limits) }
-  var plain = Model.new()
-  var rng = random.new(seed)
+  var plain = Model.new(bounds)
   var seen = List<Text>()
   for _ in 0..steps {
     if real.kernel.usage().processes == 0 {
@@ -119,20 +143,22 @@ fn compare(seed: u64, steps: Int) -> List<Text> {
     // Most calls come from a process that's still alive.
     var process = rng.below(real.pids.size)
     while not plain.is_alive(process) and rng.below(50) > 0 { process = rng.below(real.pids.size) }
-    request = random_request(edit rng, plain.calls)
+    request = random_request(edit rng, bounds, plain.calls())
     answer = real.perform(real.pids[process], request) catch error { error.name }
     expect answer == plain.answer(process, request)
     seen.push(answer)
 
-    // The order across pipes isn't promised, so the wakeups of one call are sorted.
-    var wakeups = List<Text>()
+    var wakeups = List<(Int, Text)>()
     while real.kernel.next_wakeup() is some(wakeup) {
       expect wakeup.call == real.calls[wakeup.call.number]
-      wakeups.push("{wakeup.call.number}: {describe(wakeup.outcome)}")
+      wakeups.push((wakeup.call.number, describe(wakeup.outcome)))
       seen.push("woke {describe(wakeup.outcome)}")
     }
 
-    expect wakeups.sorted() == plain.wakeups.take().sorted()
+    expected = plain.wakeups.take()
+    expect by_pipe(plain, wakeups) == by_pipe(plain, expected)
+    pipes = wakeups.map(((number, _)) => plain.pipe_of_call[number])
+    if Set.of(pipes).size < pipes.size { seen.push("several on one pipe") }
     usage = real.kernel.usage()
     expect (usage.processes, usage.files, usage.open_files, usage.pipes) == plain.reachable()
     for i, pid in real.pids { expect real.descriptors(pid) == plain.descriptors(i) }
@@ -141,12 +167,27 @@ fn compare(seed: u64, steps: Int) -> List<Text> {
   seen
 }
 
-test "the kernel agrees with the model" (seed: u64) { _ = compare(seed, 300) }
+test "the kernel agrees with the model" (seed: u64) {
+  var rng = random.new(seed)
+  _ = compare(tiny, edit rng, 300)
+}
 
-test "random runs reach every way of waking" {
+test "the kernel agrees with the model, whatever its limits" (seed: u64) {
+  var rng = random.new(seed)
+  bounds = random_bounds(edit rng)
+  _ = compare(bounds, edit rng, 300)
+}
+
+test "random runs reach every way of waking, and wake several calls on one pipe" {
   var seen = List<Text>()
-  for seed in 0..20 { seen.append(compare(u64(seed), 300)) }
+  for seed in 0..20 {
+    var rng = random.new(u64(seed))
+    seen.append(compare(tiny, edit rng, 300))
+  }
+
   for outcome in ["got", "end", "wrote", "broken_pipe", "interrupted"] {
     expect seen.count(text => text.starts_with("woke {outcome}")) >= 3
   }
+
+  expect seen.count(text => text == "several on one pipe") >= 10
 }

@@ -4,9 +4,7 @@
 // open, it looks through every table and every sleeping call.
 import codec
 
-pub const max_descriptors = 6
-pub const pipe_capacity = 4
-pub const atomic_write = 2
+pub data Bounds { descriptors: Int, pipe_capacity: Int, atomic_write: Int }
 
 pub type Mode = read | write | create | create_new | truncate | append
 pub type Whence = start | current | end
@@ -36,21 +34,25 @@ data Sleeper { number: Int, process: Int, target: Target, size: Int, unsent: Lis
 
 // A table is none once its process has exited.
 pub type Model {
+  bounds: Bounds,
   tables: List<Map<Int, Entry>?> = [],
   names: Map<Text, Int> = Map(),
   files: List<List<u8>> = [],
   openings: List<Opening> = [],
   pipes: List<List<u8>> = [],
   sleepers: List<Sleeper> = [],
-  pub readonly calls: Int = 0,
-  pub wakeups: List<Text> = [],
+  pub readonly pipe_of_call: List<Int> = [],
+  pub wakeups: List<(Int, Text)> = [],
 }
 
 data Refused { reason: Text }
 
 fn refuse(reason: Str) -> never { fail Refused { reason } }
 
-pub fn Model.new() -> Model { Model {} }
+pub fn Model.new(bounds: Bounds) -> Model { Model { bounds } }
+
+// How many calls have gone to sleep.
+pub fn Model.calls(self) -> Int { @pipe_of_call.size }
 
 pub fn Model.spawn(edit self) { @tables.push(Map<Int, Entry>()) }
 
@@ -104,7 +106,7 @@ fn Model.target(self, process: Int, fd: Int) -> Target {
 
 fn Model.lowest_free(self, process: Int, from: Int) -> Int {
   table = @table(process)
-  for fd in from..max_descriptors {
+  for fd in from..@bounds.descriptors {
     if not table.has(fd) { return fd }
   }
 
@@ -139,14 +141,14 @@ fn Model.perform(edit self, process: Int, request: Request) -> Text {
     :close(fd) => if @table(process).swap_remove(fd) is none { refuse("bad_descriptor") }
     :duplicate(fd, at_least, close_on_exec) => {
       target = @target(process, fd)
-      if not 0 <= at_least < max_descriptors { refuse("invalid_argument") }
+      if not 0 <= at_least < @bounds.descriptors { refuse("invalid_argument") }
       duplicate = @lowest_free(process, at_least)
       @table(process)[duplicate] = Entry { target, close_on_exec }
       return "{duplicate}"
     }
     :duplicate_to(fd, to) => {
       target = @target(process, fd)
-      if not 0 <= to < max_descriptors { refuse("bad_descriptor") }
+      if not 0 <= to < @bounds.descriptors { refuse("bad_descriptor") }
       if to != fd { @table(process)[to] = Entry { target, close_on_exec: false } }
     }
     :mark(fd, close_on_exec) => {
@@ -203,7 +205,7 @@ fn Model.read(edit self, process: Int, target: Target, size: Size) -> Text {
     :read_end(pipe) => {
       if size == 0 or not @pipes[pipe].is_empty() { return @drain(pipe, size) }
       if not @is_held(:write_end(pipe)) { return "end" }
-      @sleep(Sleeper { number: @calls, process, target, size })
+      @sleep(Sleeper { number: @calls(), process, target, size })
     }
   }
 }
@@ -224,8 +226,11 @@ fn Model.write(edit self, process: Int, target: Target, bytes: [u8]) -> Text {
     }
     :write_end(pipe) => if not bytes.is_empty() {
       if not @is_held(:read_end(pipe)) { refuse("broken_pipe") }
-      var write = Sleeper { number: @calls, process, target, size: bytes.size, unsent: bytes }
-      if not @sleepers.any(other => other.target == target) { fill(edit @pipes[pipe], edit write) }
+      var write = Sleeper { number: @calls(), process, target, size: bytes.size, unsent: bytes }
+      if not @sleepers.any(other => other.target == target) {
+        fill(@bounds, edit @pipes[pipe], edit write)
+      }
+
       if not write.unsent.is_empty() { return @sleep(write) }
     }
   }
@@ -233,9 +238,10 @@ fn Model.write(edit self, process: Int, target: Target, bytes: [u8]) -> Text {
   "wrote {bytes.size}"
 }
 
-fn fill(edit pipe: List<u8>, edit write: Sleeper) {
-  if write.size <= atomic_write and pipe.size + write.size > pipe_capacity { return }
-  while pipe.size < pipe_capacity and not write.unsent.is_empty() {
+fn fill(bounds: Bounds, edit pipe: List<u8>, edit write: Sleeper) {
+  is_atomic = write.size <= bounds.atomic_write and write.size <= bounds.pipe_capacity
+  if is_atomic and pipe.size + write.size > bounds.pipe_capacity { return }
+  while pipe.size < bounds.pipe_capacity and not write.unsent.is_empty() {
     pipe.push(write.unsent.remove(0))
   }
 }
@@ -247,16 +253,17 @@ fn Model.drain(edit self, pipe: Int, size: Int) -> Text {
 }
 
 fn Model.sleep(edit self, take sleeper: Sleeper) -> Text {
+  (:read_end(pipe) | :write_end(pipe)) = sleeper.target else panic("only a pipe has sleepers")
+  @pipe_of_call.push(pipe)
   @sleepers.push(sleeper)
-  @calls += 1
-  "asleep {@calls - 1}"
+  "asleep {@calls() - 1}"
 }
 
 // Wakes a pipe's oldest writer or else its oldest reader, and returns false if neither can wake.
 fn Model.advance(edit self, pipe: Int) -> Bool {
   if @sleepers.find_where(sleeper => sleeper.target == :write_end(pipe)) is some(i) {
     if not @is_held(:read_end(pipe)) { return @wake(i, "broken_pipe {@sleepers[i].sent()}") }
-    fill(edit @pipes[pipe], edit @sleepers[i])
+    fill(@bounds, edit @pipes[pipe], edit @sleepers[i])
     if @sleepers[i].unsent.is_empty() { return @wake(i, "wrote {@sleepers[i].size}") }
   }
 
@@ -275,7 +282,7 @@ fn Model.interrupt(edit self, matches: fn(Sleeper) -> Bool) {
 }
 
 fn Model.wake(edit self, index: Int, outcome: Str) -> Bool {
-  @wakeups.push("{@sleepers.remove(index).number}: {outcome}")
+  @wakeups.push((@sleepers.remove(index).number, outcome))
   true
 }
 
