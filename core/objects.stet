@@ -28,16 +28,41 @@ const spill_step: u8 = 64
 
 // Each count is one byte, apart from the objects, so that a million of them stay in the cache.
 pub type Counts { bytes: List<u8> = [], spilled: Map<u32, Int> = Map() }
+  claim every key: u32 {
+    match @spilled.get(key) {
+      some(rest) =>
+        key < @bytes.size and @bytes[key] > has_spilled and rest > 0 and rest % spill_step == 0
+      none => key >= @bytes.size or @bytes[key] < has_spilled
+    }
+  }
 
-pub fn Counts.new() -> Counts { Counts {} }
+// How many references an object has.
+pub spec fn Counts.of(self, object: Object) -> Int {
+  opaque
+
+  claim result >= 0
+
+  Int(@bytes.get(u32(object)) else 0) % has_spilled + (@spilled.get(u32(object)) else 0)
+}
+
+pub fn Counts.new() -> Counts {
+  claim every object: Object { result.of(object) == 0 }
+
+  Counts {}
+}
 
 // Counts a new object's first reference.
 pub fn Counts.start(edit self, object: Object) {
+  proved require @of(object) == 0
+  claim every other: Object { @of(other) == (old self).of(other) + Int(other == object) }
+
   if u32(object) >= @bytes.size { @bytes.grow_to(Int(u32(object)) + 64, 0) }
   @bytes[u32(object)] = 1
 }
 
 pub inline fn Counts.retain(edit self, object: Object) {
+  claim every other: Object { @of(other) == (old self).of(other) + Int(other == object) }
+
   byte = @bytes[u32(object)]
   if byte % has_spilled == has_spilled - 1 { return @spill(object) }
   @bytes[u32(object)] = byte + 1
@@ -45,9 +70,11 @@ pub inline fn Counts.retain(edit self, object: Object) {
 
 // Counts one reference fewer, and returns whether that was the last.
 pub inline fn Counts.release(edit self, object: Object) -> Bool {
+  claim every other: Object { @of(other) == (old self).of(other) - Int(other == object) }
+  claim result == (@of(object) == 0)
+
   byte = @bytes[u32(object)] - 1
-  @bytes[u32(object)] = byte
-  if byte == has_spilled { @refill(object) }
+  if byte == has_spilled { @refill(object) } else { @bytes[u32(object)] = byte }
   byte == 0
 }
 
@@ -57,6 +84,7 @@ fn Counts.spill(edit self, object: Object) {
   @bytes[u32(object)] = has_spilled + spill_step
 }
 
+// Takes 1 from a count that has spilled, and has only 1 left in its byte.
 fn Counts.refill(edit self, object: Object) {
   @spilled[u32(object)] -= spill_step
   is_back = @spilled[u32(object)] == 0
