@@ -97,7 +97,9 @@ pub fn Kernel.exec(edit self, pid: Pid) fails Error {
 
   edit table = @processes.table(pid)
   @pipes.interrupt_all(pid)
-  table.exec(edit @pages, object => release(edit @counts, edit @files, edit @pipes, object))
+  var dropped = List<Object>()
+  table.exec(edit @pages, edit dropped)
+  for object in dropped { release(edit @counts, edit @files, edit @pipes, object) }
 }
 
 // Ends a process, which interrupts its sleeping calls and then closes all of its descriptors.
@@ -106,7 +108,9 @@ pub fn Kernel.exit(edit self, pid: Pid) fails Error {
 
   edit table = @processes.table(pid)
   @pipes.interrupt_all(pid)
-  table.clear(edit @pages, object => release(edit @counts, edit @files, edit @pipes, object))
+  var dropped = List<Object>()
+  table.clear(edit @pages, edit dropped)
+  for object in dropped { release(edit @counts, edit @files, edit @pipes, object) }
   @processes.remove(pid)
 }
 

@@ -48,8 +48,7 @@ pub fn Bits.first_absent_in_word(self, from: Size) -> Int? {
   claim if result is some(number) { from <= number < from / 64 * 64 + 64 and not @has(number) }
   claim every number in from..(result else from / 64 * 64 + 64) { @has(number) }
 
-  absent = ~@word(from / 64) & (all_ones <<% (from % 64))
-  if absent == 0 { none } else { from / 64 * 64 + absent.trailing_zeros() }
+  from / 64 * 64 + try first_clear_bit(@word(from / 64), from % 64)
 }
 
 // Returns the first absent number at or after `from`.
@@ -68,7 +67,41 @@ pub fn Bits.first_absent(self, from: Size) -> Int {
 pub type Bit = Int where 0 <= it < 64
 
 pub inline fn set_bit(edit word: u64, bit: Bit, is_set: Bool) {
+  claim every other in 0..64 {
+    has_bit(word, other) == if other == bit { is_set } else { has_bit(old word, other) }
+  }
+
   word = (word & ~(u64(1) << bit)) | (u64(Int(is_set)) << bit)
+}
+
+// Clears the lowest bit that's set in a word, and returns which that was.
+pub inline fn take_lowest_bit(edit word: u64) -> Bit {
+  require word != 0
+  claim has_bit(old word, result) and word < old word
+  claim every lower in 0..result { not has_bit(old word, lower) }
+  claim every other in 0..64 {
+    has_bit(word, other) == (other != result and has_bit(old word, other))
+  }
+
+  bit = word.trailing_zeros()
+  word &= word - 1
+  bit
+}
+
+pub inline fn lowest_clear_bit(word: u64) -> Bit {
+  require word != all_ones
+  claim not has_bit(word, result) and every lower in 0..result { has_bit(word, lower) }
+
+  (~word).trailing_zeros()
+}
+
+// Returns the lowest bit that's clear in a word, and is at least `from`.
+pub inline fn first_clear_bit(word: u64, from: Bit) -> Bit? {
+  claim if result is some(bit) { from <= bit and not has_bit(word, bit) }
+  claim every bit in from..(result else 64) { has_bit(word, bit) }
+
+  clear = ~word & (all_ones <<% from)
+  if clear == 0 { none } else { clear.trailing_zeros() }
 }
 
 // Calls `visit` with each bit that's set in a word, lowest first.
@@ -77,7 +110,6 @@ pub inline fn each_bit(word: u64, visit: fn(Bit)) {
   while left != 0 {
     decreases left
 
-    visit(left.trailing_zeros())
-    left &= left - 1
+    visit(take_lowest_bit(edit left))
   }
 }

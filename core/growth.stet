@@ -6,12 +6,16 @@
 
 // Adds an item. Once a list has `large` items, it moves to a new allocation each time it doubles.
 pub inline fn push_large<T: Owned>(edit list: List<T>, take item: T, large: Size) {
+  claim identical(list, old list + [item])
+
   if list.size >= large and list.size.is_power_of_two() { move_to_new_block(edit list) }
   list.push(item)
 }
 
 // The end of a block stays in small pages, so this reserves more than the list will use.
 fn move_to_new_block<T: Owned>(edit list: List<T>) {
+  claim identical(list, old list)
+
   items = list.take()
   list.reserve_exact(3 * items.size)
   for item in take items { list.push(item) }

@@ -8,6 +8,9 @@ pub type Kind = nothing | file | read_end | write_end
 // What a free number leads to.
 pub const nothing = Object(0)
 
+// What an open number stands for, in claims.
+pub spec data Descriptor { object: Object, close_on_exec: Bool }
+
 pub fn object_of<T>(kind: Kind, id: Id<T>) -> Object { Object(u32(id) * 4 + u32(Int(kind))) }
 pub fn id_of<T>(object: Object) -> Id<T> { Id<T>(u32(object) / 4) }
 

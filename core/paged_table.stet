@@ -6,7 +6,7 @@
 // Within a page, a byte says which of its eight words are full.
 import ./bits { Bits }
 import ./objects { Counts, Object, nothing }
-import ./pages { PageId, Pages, View, page_size }
+import ./pages { PageId, Pages, View, is_full, page_size }
 
 // No other table has an `own` page. A `shared` one may have been left to this table since.
 type Link = absent | own(PageId) | shared(View, PageId)
@@ -26,8 +26,8 @@ pub spec fn PagedTable.agrees_with(self, pages: Pages) -> Bool {
     and every index, link in @links {
       if link.page() is some((view, page)) {
         page < pages.id_count()
-          and (link is not :own(_) or pages.has_one_holder(page))
-          and @full_pages.has(index) == pages.is_full(page, view)
+          and (link is not :own(_) or pages.is_private(page))
+          and @full_pages.has(index) == is_full(pages.entries(page, view))
       } else {
         not @full_pages.has(index)
       }
@@ -93,7 +93,7 @@ pub inline fn PagedTable.remove(edit self, edit pages: Pages, edit counts: Count
   @full_pages.remove(index)
   @search_from = min(@search_from, index)
   if pages.remove(page, number % page_size) {
-    pages.leave(page, :whole, _ => panic("the page is empty"))
+    pages.free(page)
     @links[index] = :absent
   }
 }
@@ -126,21 +126,21 @@ pub fn PagedTable.fork(edit self, edit pages: Pages) -> PagedTable {
 }
 
 // Frees the numbers that are marked close-on-exec.
-pub fn PagedTable.exec(edit self, edit pages: Pages, release: fn(Object)) {
+pub fn PagedTable.exec(edit self, edit pages: Pages, edit dropped: List<Object>) {
   for index in 0..@links.size {
     (view, page) = @links[index].page() else continue
     if view is :after_exec or not pages.has_marks(page) { continue }
     pages.join(page, :after_exec)
-    pages.leave(page, :whole, release)
+    pages.leave(page, :whole, edit dropped)
     @links[index] = :shared(:after_exec, page)
     @full_pages.remove(index)
     @search_from = min(@search_from, index)
   }
 }
 
-pub fn PagedTable.clear(edit self, edit pages: Pages, release: fn(Object)) {
+pub fn PagedTable.clear(edit self, edit pages: Pages, edit dropped: List<Object>) {
   for link in @links {
-    if link.page() is some((view, page)) { pages.leave(page, view, release) }
+    if link.page() is some((view, page)) { pages.leave(page, view, edit dropped) }
   }
 
   self = PagedTable {}

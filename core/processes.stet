@@ -17,10 +17,9 @@ pub fn Processes.new() -> Processes { Processes {} }
 
 // Whether each table's bitmap is right, and each page counts just the tables that have it.
 pub spec fn Processes.agree_with(self, pages: Pages) -> Bool {
-  pages.is_valid()
-    and every slot in @slots {
-      slot.table.agrees_with(pages) and (slot.is_alive or slot.table.is_blank())
-    }
+  every slot in @slots {
+    slot.table.agrees_with(pages) and (slot.is_alive or slot.table.is_blank())
+  }
     and every index in @vacant {
       index < @slots.size
         and not @slots[index].is_alive

@@ -119,18 +119,19 @@ pub fn Table.fork(edit self, edit pages: Pages, edit counts: Counts, edit child:
   if not @high.is_unused() { child.high = @high.fork(edit pages) }
 }
 
-// Frees the numbers that are marked close-on-exec, and releases their references, lowest first.
-pub fn Table.exec(edit self, edit pages: Pages, release: fn(Object)) {
-  each_bit(@open & @marked, number => release(@low[number]))
+// Frees the numbers that are marked close-on-exec, and moves their references to `dropped`,
+// lowest first.
+pub fn Table.exec(edit self, edit pages: Pages, edit dropped: List<Object>) {
+  each_bit(@open & @marked, number => dropped.push(@low[number]))
   @open &= ~@marked
-  if not @high.is_unused() { @high.exec(edit pages, release) }
+  if not @high.is_unused() { @high.exec(edit pages, edit dropped) }
 }
 
-// Frees every number, and releases their references, lowest first.
-pub fn Table.clear(edit self, edit pages: Pages, release: fn(Object)) {
-  each_bit(@open, number => release(@low[number]))
+// Frees every number, and moves their references to `dropped`, lowest first.
+pub fn Table.clear(edit self, edit pages: Pages, edit dropped: List<Object>) {
+  each_bit(@open, number => dropped.push(@low[number]))
   @open = 0
-  if not @high.is_unused() { @high.clear(edit pages, release) }
+  if not @high.is_unused() { @high.clear(edit pages, edit dropped) }
 }
 
 // Calls `visit` with each open number, lowest first.

@@ -11,6 +11,13 @@ fn filled(count: Size, is_marked: fn(Int) -> Bool) -> (Table, Pages, Counts) {
   (table, pages, counts)
 }
 
+// Returns how many objects lost their last reference.
+fn release_all(edit counts: Counts, dropped: [Object]) -> Int {
+  var closed = 0
+  for released in dropped { closed += Int(counts.release(released)) }
+  closed
+}
+
 test "a number that was never opened has nothing" {
   var (table, pages, counts) = filled(0, _ => false)
   number = each(-1, 0, 64, Int.max_value(), Int.min_value())
@@ -27,7 +34,9 @@ test "a reused number doesn't keep its close-on-exec mark" {
     table.put(edit pages, edit counts, number, object(number), close_on_exec: false)
   }
 
-  table.exec(edit pages, _ => panic("nothing is marked"))
+  var dropped = List<Object>()
+  table.exec(edit pages, edit dropped)
+  expect dropped == []
 }
 
 test "exec frees the marked numbers, in every word" {
@@ -35,7 +44,7 @@ test "exec frees the marked numbers, in every word" {
   table.set_close_on_exec(edit pages, edit counts, 1, false)
   table.set_close_on_exec(edit pages, edit counts, 63, true)
   var released = List<Object>(), kept = 0
-  table.exec(edit pages, closed => released.push(closed))
+  table.exec(edit pages, edit released)
   expect released == [63, 64, 127, 190].map(object)
   expect table.lowest_free(pages, 0) == 63 and table.lowest_free(pages, 65) == 127
   table.each(pages, number => { kept += Int(table.get(pages, number) == object(number)) })
@@ -61,14 +70,17 @@ test "one hole among a million numbers is found" {
 
 test "a fork and an exec copy no page, a change copies one, and the last table frees them" {
   var (parent, pages, counts) = filled(low_count + 3 * 512, number => number % 2 == 0)
-  var child = Table.new(), closed = 0
+  var child = Table.new(), dropped = List<Object>(), closed = 0
   parent.fork(edit pages, edit counts, edit child)
-  child.exec(edit pages, released => { closed += Int(counts.release(released)) })
+  child.exec(edit pages, edit dropped)
+  closed += release_all(edit counts, dropped.take())
   expect pages.count() == 3 and closed == 0
   child.set_close_on_exec(edit pages, edit counts, 1001, true)
   expect pages.count() == 4 and not parent.is_close_on_exec(pages, 1001)
-  parent.clear(edit pages, released => { closed += Int(counts.release(released)) })
+  parent.clear(edit pages, edit dropped)
+  closed += release_all(edit counts, dropped.take())
   expect pages.count() == 3 and closed == 800
-  child.clear(edit pages, released => { closed += Int(counts.release(released)) })
+  child.clear(edit pages, edit dropped)
+  closed += release_all(edit counts, dropped.take())
   expect pages.count() == 0 and closed == 1600
 }
