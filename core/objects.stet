@@ -11,6 +11,13 @@ pub const nothing = Object(0)
 // What an open number stands for, in claims.
 pub spec data Descriptor { object: Object, close_on_exec: Bool }
 
+// What a number has open once a new program has started.
+pub spec fn after_exec(entry: Descriptor?) -> Descriptor? {
+  if entry is some(descriptor) and not descriptor.close_on_exec { entry } else { none }
+}
+
+pub spec fn object_in(entry: Descriptor?) -> Object { entry?.object else nothing }
+
 pub fn object_of<T>(kind: Kind, id: Id<T>) -> Object { Object(u32(id) * 4 + u32(Int(kind))) }
 pub fn id_of<T>(object: Object) -> Id<T> { Id<T>(u32(object) / 4) }
 

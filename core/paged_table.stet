@@ -5,8 +5,8 @@
 // the table has a bit for each page that's full. Among a million numbers, that's 32 words.
 // Within a page, a byte says which of its eight words are full.
 import ./bits { Bits }
-import ./objects { Counts, Object, nothing }
-import ./pages { PageId, Pages, View, is_full, page_size }
+import ./objects { Counts, Descriptor, Object, after_exec, nothing, object_in }
+import ./pages { PageId, Pages, View, blank_page, is_full, page_size }
 
 // No other table has an `own` page. A `shared` one may have been left to this table since.
 type Link = absent | own(PageId) | shared(View, PageId)
@@ -17,25 +17,150 @@ pub type PagedTable {
   search_from: Size = 0,  // Every page below this one is full.
 }
 
-pub fn PagedTable.new() -> PagedTable { PagedTable {} }
+spec fn Link.is_to(self, page: PageId, view: View) -> Bool {
+  match self {
+    :absent => false
+    :own(own) => own == page and view is :whole
+    :shared(seen, shared) => shared == page and seen == view
+  }
+}
 
-// Whether both levels of the bitmap say just what the table has open.
-pub spec fn PagedTable.agrees_with(self, pages: Pages) -> Bool {
-  @full_pages.is_below(@links.size)
-    and every index in 0..@search_from { @full_pages.has(index) }
-    and every index, link in @links {
-      if link.page() is some((view, page)) {
-        page < pages.id_count()
-          and (link is not :own(_) or pages.is_private(page))
-          and @full_pages.has(index) == is_full(pages.entries(page, view))
-      } else {
-        not @full_pages.has(index)
-      }
-    }
+spec fn Link.entries(self, pages: Pages) -> List<Descriptor?> {
+  claim result.size == page_size
+
+  match self {
+    :absent => blank_page()
+    :own(page) => pages.entries(page, :whole)
+    :shared(view, page) => pages.entries(page, view)
+  }
+}
+
+spec fn PagedTable.link(self, index: Int) -> Link { @links.get(index) else :absent }
+
+// What a number has open, if anything.
+pub spec fn PagedTable.entry(self, pages: Pages, number: Int) -> Descriptor? {
+  if number < 0 { return none }
+  @link(number / page_size).entries(pages)[number % page_size]
 }
 
 pub spec fn PagedTable.links_to(self, page: PageId, view: View) -> Int {
-  @links.count(link => link.page() == (view, page))
+  @links.count(link => link.is_to(page, view))
+}
+
+// How many holders a view of a page has, apart from this table.
+pub spec fn PagedTable.other_holders(self, pages: Pages, page: PageId, view: View) -> Int {
+  pages.holder_count(page, view) - @links_to(page, view)
+}
+
+// Whether the pages count this table among their holders, and its bitmap says which are full.
+pub spec fn PagedTable.agrees_with(self, pages: Pages) -> Bool {
+  (every page: PageId {
+    every view: View { @other_holders(pages, page, view) >= 0 }
+  })
+    and (every link in @links {
+      if link is :own(page) { pages.is_private(page) }
+    })
+    and (every index: Size {
+      @full_pages.has(index) == is_full(@link(index).entries(pages))
+    })
+    and (every index in 0..@search_from { @full_pages.has(index) })
+}
+
+// Whether a change to this table has left the others as they were. They hold the same pages, see
+// the same descriptors there, and don't have to share one that was private.
+pub spec fn PagedTable.spares_others(self, pages: Pages, before: PagedTable, was: Pages) -> Bool {
+  every page: PageId {
+    every view: View {
+      others = before.other_holders(was, page, view)
+      @other_holders(pages, page, view) == others
+        and (others <= 0
+          or (pages.entries(page, view) == was.entries(page, view)
+            and (pages.is_private(page) or not was.is_private(page))))
+    }
+  }
+}
+
+// Whether one link has been traded for another, and the pages' other holders see what they saw.
+spec fn is_relinked(pages: Pages, was: Pages, from: Link, to: Link) -> Bool {
+  every page: PageId {
+    every view: View {
+      staying = was.holder_count(page, view) - Int(from.is_to(page, view))
+      pages.holder_count(page, view) == staying + Int(to.is_to(page, view))
+        and (staying <= 0
+          or (pages.entries(page, view) == was.entries(page, view)
+            and (pages.is_private(page) or not was.is_private(page))))
+    }
+  }
+}
+
+// What's true after a change to one link, or to the page that it leads to.
+proof fn PagedTable.one_link_changed(
+  self,
+  pages: Pages,
+  before: PagedTable,
+  was: Pages,
+  index: Size,
+) {
+  require before.agrees_with(was) and index < @links.size
+  require is_relinked(pages, was, before.link(index), @link(index))
+  require every other: Size { other == index or @link(other) == before.link(other) }
+  require every page: PageId {
+    every view: View {
+      @links_to(page, view) - Int(@link(index).is_to(page, view))
+        == before.links_to(page, view) - Int(before.link(index).is_to(page, view))
+    }
+  }
+
+  require if @link(index) is :own(page) { pages.is_private(page) }
+  require @full_pages.has(index) == is_full(@link(index).entries(pages))
+  require every other: Size {
+    other == index or @full_pages.has(other) == before.full_pages.has(other)
+  }
+
+  require every other in 0..@search_from { @full_pages.has(other) }
+  claim @agrees_with(pages) and @spares_others(pages, before, was)
+  claim every other: Size {
+    other == index or @link(other).entries(pages) == before.link(other).entries(was)
+  }
+
+  prove every other: Size {
+    other == index
+      or (@link(other).entries(pages) == before.link(other).entries(was)
+        and if @link(other) is :own(page) { pages.is_private(page) })
+  } by {
+    if @link(other).page() is some((view, page)) { before.counts_both(index, other, page, view) }
+  }
+}
+
+proof fn PagedTable.counts_both(self, a: Size, b: Size, page: PageId, view: View) {
+  claim if a != b {
+    @links_to(page, view) >= Int(@link(a).is_to(page, view)) + Int(@link(b).is_to(page, view))
+  }
+
+  if a < @links.size {
+    count_with(@links, a, :absent, link => link.is_to(page, view))
+    if b < @links.size and a != b { prove @links.with_item_at(a, :absent)[b] == @links[b] }
+  }
+}
+
+// A table holds each page that it links to.
+proof fn PagedTable.holds(self, pages: Pages, index: Size) {
+  require @agrees_with(pages)
+  claim if @link(index).page() is some((view, page)) { pages.holder_count(page, view) > 0 }
+
+  if @link(index).page() is some((view, page)) {
+    @counts_both(index, if index == 0 { 1 } else { 0 }, page, view)
+  }
+}
+
+pub fn PagedTable.new() -> PagedTable {
+  claim result.is_blank()
+
+  PagedTable {}
+}
+
+pub spec fn PagedTable.is_blank(self) -> Bool {
+  @links.is_empty() and @search_from == 0 and every index: Size { not @full_pages.has(index) }
 }
 
 // Whether the table has never had a descriptor.
@@ -43,6 +168,7 @@ pub fn PagedTable.is_unused(self) -> Bool { @links.is_empty() }
 
 pub inline fn PagedTable.get(self, pages: Pages, number: Int) -> Object {
   require number >= 0
+  claim result == object_in(@entry(pages, number))
 
   offset = number % page_size
   match @links.get(number / page_size) else return nothing {
@@ -56,6 +182,11 @@ pub inline fn PagedTable.get(self, pages: Pages, number: Int) -> Object {
 // Returns the lowest free number that's at least `from`. It leaves the number free, and only edits
 // the table to remember where the next search can start.
 pub inline fn PagedTable.lowest_free(edit self, pages: Pages, from: Size) -> Size {
+  proved require @agrees_with(pages)
+  claim @agrees_with(pages) and @has_same_links(old self)
+  claim from <= result and @entry(pages, result) is none
+  claim every lower in from..result { @entry(pages, lower) is not none }
+
   var index = from / page_size
   if from <= @search_from * page_size {
     index = @full_pages.first_absent(@search_from)
@@ -69,8 +200,25 @@ pub inline fn PagedTable.lowest_free(edit self, pages: Pages, from: Size) -> Siz
     index = @full_pages.first_absent(index + 1)
   }
 
+  prove every lower in from..index * page_size { @entry(pages, lower) is not none }
   (view, page) = @page_at(index) else return index * page_size
   index * page_size + (pages.lowest_free_from_word(page, view, 0) else panic("the page isn't full"))
+}
+
+pub spec fn PagedTable.has_same_links(self, other: PagedTable) -> Bool { @links == other.links }
+
+// Whether one number now has this entry, and every other has what it had, here and in other tables.
+pub spec fn PagedTable.only_set(
+  self,
+  pages: Pages,
+  before: PagedTable,
+  was: Pages,
+  number: Size,
+  entry: Descriptor?,
+) -> Bool {
+  @agrees_with(pages) and @spares_others(pages, before, was) and every other: Int {
+    @entry(pages, other) == if other == number { entry } else { before.entry(was, other) }
+  }
 }
 
 // Opens a free number.
@@ -82,23 +230,53 @@ pub inline fn PagedTable.put(
   object: Object,
   is_marked: Bool,
 ) {
+  proved require @agrees_with(pages) and @entry(pages, number) is none and object != nothing
+  claim @only_set(pages, old self, old pages, number, Descriptor {
+    object,
+    close_on_exec: is_marked,
+  })
+
+  claim pages.is_recounted(counts, old pages, old counts, added: object, removed: nothing)
+
   page = @own_page(edit pages, edit counts, number / page_size)
+  spec before = self
+  spec was = pages
   if pages.put(page, number % page_size, object, is_marked) { @full_pages.add(number / page_size) }
+  proof @one_link_changed(pages, before, was, number / page_size)
 }
 
 // Frees an open number.
 pub inline fn PagedTable.remove(edit self, edit pages: Pages, edit counts: Counts, number: Size) {
+  proved require @agrees_with(pages) and @entry(pages, number) is not none
+  claim @only_set(pages, old self, old pages, number, none)
+  claim pages.is_recounted(
+    counts,
+    old pages,
+    old counts,
+    added: nothing,
+    removed: object_in((old self).entry(old pages, number)),
+  )
+
   index = number / page_size
   page = @own_page(edit pages, edit counts, index)
+  spec before = self
+  spec was = pages
   @full_pages.remove(index)
   @search_from = min(@search_from, index)
   if pages.remove(page, number % page_size) {
     pages.free(page)
     @links[index] = :absent
   }
+
+  prove @link(index).entries(pages)
+    == before.link(index).entries(was).with_item_at(number % page_size, none)
+  prove @link(index).entries(pages)[number % page_size] is none
+  proof @one_link_changed(pages, before, was, index)
 }
 
 pub fn PagedTable.is_marked(self, pages: Pages, number: Size) -> Bool {
+  claim if @entry(pages, number) is some(entry) { result == entry.close_on_exec }
+
   (_, page) = @page_at(number / page_size) else panic("the number is open")
   pages.is_marked(page, number % page_size)
 }
@@ -110,16 +288,68 @@ pub fn PagedTable.mark(
   number: Size,
   is_set: Bool,
 ) {
+  spec object = object_in((old self).entry(old pages, number))
+  proved require @agrees_with(pages) and @entry(pages, number) is not none
+  claim @only_set(pages, old self, old pages, number, Descriptor { object, close_on_exec: is_set })
+  claim pages.is_recounted(counts, old pages, old counts, added: nothing, removed: nothing)
+
   page = @own_page(edit pages, edit counts, number / page_size)
+  spec before = self
+  spec was = pages
   pages.mark(page, number % page_size, is_set)
+  prove every offset in 0..page_size {
+    (pages.entries(page, :whole)[offset] is none) == (was.entries(page, :whole)[offset] is none)
+  }
+
+  proof @one_link_changed(pages, before, was, number / page_size)
 }
 
 // Returns a table that shares all of this one's pages.
 pub fn PagedTable.fork(edit self, edit pages: Pages) -> PagedTable {
-  for edit link in @links {
-    (view, page) = link.page() else continue
-    link = :shared(view, page)
+  proved require @agrees_with(pages)
+  claim identical(result, self) and @agrees_with(pages)
+  claim every number: Int { @entry(pages, number) == (old self).entry(old pages, number) }
+  claim every page: PageId {
+    every view: View {
+      links = (old self).links_to(page, view)
+      @links_to(page, view) == links
+        and pages.holder_count(page, view) == (old pages).holder_count(page, view) + links
+        and pages.entries(page, view) == (old pages).entries(page, view)
+    }
+  }
+
+  claim every object: Object { pages.references(object) == (old pages).references(object) }
+
+  for index in 0..@links.size {
+    invariant @links.size == old @links.size
+    invariant every i in 0..@links.size {
+      if i < index {
+        @links[i] is not :own(_) and @links[i].page() == (old @links)[i].page()
+      } else {
+        @links[i] == (old @links)[i]
+      }
+    }
+
+    invariant every page: PageId {
+      every view: View {
+        @links_to(page, view) == (old self).links_to(page, view)
+          and pages.holder_count(page, view)
+            == (old pages).holder_count(page, view)
+              + (old @links)[..index].count(link => link.is_to(page, view))
+          and pages.entries(page, view) == (old pages).entries(page, view)
+      }
+    }
+
+    invariant every object: Object { pages.references(object) == (old pages).references(object) }
+
+    (view, page) = @links[index].page() else continue
+    proof { (old self).holds(old pages, index) }
+    @links[index] = :shared(view, page)
     pages.join(page, view)
+  }
+
+  prove every index: Size {
+    @link(index).entries(pages) == (old self).link(index).entries(old pages)
   }
 
   copy self
@@ -127,23 +357,82 @@ pub fn PagedTable.fork(edit self, edit pages: Pages) -> PagedTable {
 
 // Frees the numbers that are marked close-on-exec.
 pub fn PagedTable.exec(edit self, edit pages: Pages, edit dropped: List<Object>) {
+  proved require @agrees_with(pages)
+  claim @agrees_with(pages) and @spares_others(pages, old self, old pages)
+  claim every number: Int {
+    @entry(pages, number) == after_exec((old self).entry(old pages, number))
+  }
+
+  claim pages.has_dropped(dropped, old pages, old dropped)
+
   for index in 0..@links.size {
-    (view, page) = @links[index].page() else continue
-    if view is :after_exec or not pages.has_marks(page) { continue }
-    pages.join(page, :after_exec)
-    pages.leave(page, :whole, edit dropped)
-    @links[index] = :shared(:after_exec, page)
-    @full_pages.remove(index)
-    @search_from = min(@search_from, index)
+    invariant @links.size == old @links.size
+    invariant @agrees_with(pages) and @spares_others(pages, old self, old pages)
+    invariant pages.has_dropped(dropped, old pages, old dropped)
+    invariant every number: Int {
+      @entry(pages, number)
+        == if number / page_size < index {
+          after_exec((old self).entry(old pages, number))
+        } else {
+          (old self).entry(old pages, number)
+        }
+    }
+
+    @exec_page(edit pages, index, edit dropped)
   }
 }
 
+inline fn PagedTable.exec_page(
+  edit self,
+  edit pages: Pages,
+  index: Size,
+  edit dropped: List<Object>,
+) {
+  proved require @agrees_with(pages)
+  claim @agrees_with(pages) and @spares_others(pages, old self, old pages)
+  claim @links.size == old @links.size and pages.has_dropped(dropped, old pages, old dropped)
+  claim every number: Int {
+    @entry(pages, number)
+      == if number / page_size == index {
+        after_exec((old self).entry(old pages, number))
+      } else {
+        (old self).entry(old pages, number)
+      }
+  }
+
+  (view, page) = @links[index].page() else return
+  proof pages.hides_marks(page)
+  if view is :after_exec or not pages.has_marks(page) { return }
+  proof @holds(pages, index)
+  pages.join(page, :after_exec)
+  pages.leave(page, :whole, edit dropped)
+  @links[index] = :shared(:after_exec, page)
+  @full_pages.remove(index)
+  @search_from = min(@search_from, index)
+  proof @one_link_changed(pages, old self, old pages, index)
+}
+
 pub fn PagedTable.clear(edit self, edit pages: Pages, edit dropped: List<Object>) {
-  for link in @links {
+  proved require @agrees_with(pages)
+  claim @is_blank() and @spares_others(pages, old self, old pages)
+  claim pages.has_dropped(dropped, old pages, old dropped)
+
+  for index, link in @links {
+    invariant pages.has_dropped(dropped, old pages, old dropped)
+    invariant every page: PageId {
+      every view: View {
+        pages.holder_count(page, view)
+            == (old pages).holder_count(page, view)
+              - @links[..index].count(done => done.is_to(page, view))
+          and (pages.holder_count(page, view) == 0
+            or pages.entries(page, view) == (old pages).entries(page, view))
+      }
+    }
+
     if link.page() is some((view, page)) { pages.leave(page, view, edit dropped) }
   }
 
-  self = PagedTable {}
+  self = PagedTable.new()
 }
 
 // Calls `visit` with each open number, lowest first.
@@ -164,6 +453,24 @@ fn Link.page(self) -> (View, PageId)? {
 
 fn PagedTable.page_at(self, index: Size) -> (View, PageId)? { (try @links.get(index)).page() }
 
+// Whether the table has one page to itself, and no table sees any difference.
+spec fn PagedTable.has_acquired(
+  self,
+  pages: Pages,
+  before: PagedTable,
+  was: Pages,
+  index: Size,
+  page: PageId,
+) -> Bool {
+  @link(index) == :own(page)
+    and pages.is_private(page)
+    and @agrees_with(pages)
+    and @spares_others(pages, before, was)
+    and every other: Size {
+      @link(other).entries(pages) == before.link(other).entries(was)
+    }
+}
+
 // Returns a page that the table may change.
 inline fn PagedTable.own_page(
   edit self,
@@ -171,6 +478,10 @@ inline fn PagedTable.own_page(
   edit counts: Counts,
   index: Size,
 ) -> PageId {
+  proved require @agrees_with(pages)
+  claim @has_acquired(pages, old self, old pages, index, result)
+  claim pages.is_recounted(counts, old pages, old counts, added: nothing, removed: nothing)
+
   if @links.get(index) is some(:own(page)) { return page }
   @acquire_page(edit pages, edit counts, index)
 }
@@ -181,13 +492,24 @@ fn PagedTable.acquire_page(
   edit counts: Counts,
   index: Size,
 ) -> PageId {
+  proved require @agrees_with(pages)
+  claim @has_acquired(pages, old self, old pages, index, result)
+  claim pages.is_recounted(counts, old pages, old counts, added: nothing, removed: nothing)
+
+  proof @holds(pages, index)
   own = if @page_at(index) is some((view, page)) {
     pages.unshare(page, view, edit counts)
   } else {
     pages.add()
   }
 
+  prove pages.entries(own, :whole) == @link(index).entries(old pages)
   @links.grow_to(index + 1, :absent)
+  prove every page: PageId {
+    every view: View { @links_to(page, view) == (old self).links_to(page, view) }
+  }
+
   @links[index] = :own(own)
+  proof @one_link_changed(pages, old self, old pages, index)
   own
 }

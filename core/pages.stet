@@ -5,7 +5,7 @@
 // Those are released when the last table that does see them leaves.
 import ./bits { all_ones, each_bit, first_clear_bit, lowest_clear_bit, set_bit, take_lowest_bit }
 import ./growth { push_large }
-import ./objects { Counts, Descriptor, Object, nothing }
+import ./objects { Counts, Descriptor, Object, after_exec, nothing }
 
 pub const page_size = 512
 const page_words = page_size / 64
@@ -160,6 +160,13 @@ proof fn full_page(slots: Slots, open: Mask, marked: Mask) {
 proof fn Pages.has_reference(self, page: PageId, object: Object) {
   require page < @slots.size
   claim if @slots[page].has(object) { @references(object) > 0 }
+}
+
+// A table that has run exec sees just the descriptors that aren't marked.
+pub proof fn Pages.hides_marks(self, page: PageId) {
+  claim every offset in 0..page_size {
+    @entries(page, :after_exec)[offset] == after_exec(@entries(page, :whole)[offset])
+  }
 }
 
 pub fn Pages.new() -> Pages {
@@ -386,6 +393,14 @@ pub fn Pages.join(edit self, page: PageId, view: View) {
   }
 }
 
+// Whether `dropped` has gained just the references that the pages have lost.
+pub spec fn Pages.has_dropped(self, dropped: [Object], before: Pages, earlier: [Object]) -> Bool {
+  every object: Object {
+    dropped.count_of(object) - earlier.count_of(object)
+      == if object == nothing { 0 } else { before.references(object) - @references(object) }
+  }
+}
+
 // Takes a table off a page, and moves the references that no table sees any more to `dropped`,
 // lowest first.
 pub fn Pages.leave(edit self, page: PageId, view: View, edit dropped: List<Object>) {
@@ -395,10 +410,7 @@ pub fn Pages.leave(edit self, page: PageId, view: View, edit dropped: List<Objec
       and (@holder_count(page, seen) == 0 or @entries(page, seen) == (old self).entries(page, seen))
   }
 
-  claim every object: Object {
-    dropped.count_of(object) - (old dropped).count_of(object)
-      == if object == nothing { 0 } else { (old self).references(object) - @references(object) }
-  }
+  claim @has_dropped(dropped, old self, old dropped)
 
   match view {
     :whole => @holders[page].whole -= 1
@@ -485,13 +497,23 @@ fn summary_of(open: Mask) -> u8 {
   full
 }
 
-// Whether the counts have followed a copy of some pages, which gives no object its first reference
-// and takes none's last.
-pub spec fn Pages.is_recounted(self, counts: Counts, before: Pages, counted: Counts) -> Bool {
+// Whether the counts have followed every change to the pages, apart from one reference that was
+// `added` and one that was `removed`, which may be `nothing`. Copying a page gives no object its
+// first reference, and takes none's last.
+pub spec fn Pages.is_recounted(
+  self,
+  counts: Counts,
+  before: Pages,
+  counted: Counts,
+  added: Object,
+  removed: Object,
+) -> Bool {
   every object: Object {
+    copies = counts.of(object) - counted.of(object)
     object == nothing
-      or (counts.of(object) - @references(object) == counted.of(object) - before.references(object)
-        and (before.references(object) > 0 or counts.of(object) == counted.of(object))
+      or (@references(object)
+          == before.references(object) + copies + Int(object == added) - Int(object == removed)
+        and (before.references(object) > 0 or copies == 0)
         and (counted.of(object) == 0 or counts.of(object) > 0))
   }
 }
@@ -508,7 +530,7 @@ pub fn Pages.unshare(edit self, page: PageId, view: View, edit counts: Counts) -
     }
   }
 
-  claim @is_recounted(counts, old self, old counts)
+  claim @is_recounted(counts, old self, old counts, added: nothing, removed: nothing)
 
   if @holders[page].whole + @holders[page].after_exec == 1 {
     @holders[page] = Holders { whole: 1 }
@@ -528,7 +550,7 @@ fn Pages.add_copy(edit self, page: PageId, view: View, edit counts: Counts) -> P
   claim (old self).all_holders(result) == 0 and @is_private(result)
   claim @entries(result, :whole) == (old self).entries(page, view)
     and @only_changed(old self, result)
-  claim @is_recounted(counts, old self, old counts)
+  claim @is_recounted(counts, old self, old counts, added: nothing, removed: nothing)
 
   own = @add()
   var seen: Mask = [0; page_words]

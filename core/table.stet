@@ -41,7 +41,7 @@ pub inline fn Table.lowest_free(edit self, pages: Pages, from: Size) -> Size {
 
 pub spec fn Table.agrees_with(self, pages: Pages) -> Bool { @high.agrees_with(pages) }
 
-pub spec fn Table.is_blank(self) -> Bool { @open == 0 and @high.is_unused() }
+pub spec fn Table.is_blank(self) -> Bool { @open == 0 and @high.is_blank() }
 
 pub spec fn Table.links_to(self, page: PageId, view: View) -> Int { @high.links_to(page, view) }
 
