@@ -13,9 +13,11 @@ pub module
 import ./core/calls
 import ./core/errors
 import ./core/files { Files }
-import ./core/objects { Counts, Object, id_of, kind_of, nothing, object_of }
-import ./core/pages { Pages }
-import ./core/pipes { Pipes }
+import ./core/objects {
+  Descriptor, Object, after_exec, id_of, kind_of, nothing, object_in, object_of,
+}
+import ./core/pipes { Pipe, Pipes }
+import ./core/pool { Id }
 import ./core/processes { Processes }
 
 pub type Error = errors.Error
@@ -50,14 +52,12 @@ pub data Usage { processes: Int = 0, files: Int = 0, open_files: Int = 0, pipes:
 pub type Kernel {
   pub readonly limits: Limits,
   processes: Processes = Processes.new(),
-  pages: Pages = Pages.new(),
-  counts: Counts = Counts.new(),
   files: Files = Files.new(),
   pipes: Pipes,
 }
 
 pub fn Kernel.new(limits: Limits = Limits {}) -> Kernel {
-  claim result.is_valid()
+  claim result.limits == limits and every pid: Pid { not result.has_process(pid) }
 
   Kernel { limits, pipes: Pipes.new(limits.pipe_capacity, limits.atomic_write) }
 }
@@ -73,71 +73,71 @@ pub fn Kernel.usage(self) -> Usage {
 
 // Starts a process that has no descriptors.
 pub fn Kernel.spawn(edit self) -> Pid {
-  tested claim if (old self).is_valid() { @is_valid() }
+  claim @only_added(old self, result)
+  claim every fd: Int { @entry(result, fd) is none }
 
-  @processes.add()
+  @processes.spawn()
 }
 
 // Starts a child with a copy of the parent's table. Each of its descriptors has the same number
 // and close-on-exec mark as the parent's, and shares its object and file position. The parent's
 // sleeping calls aren't copied.
 pub fn Kernel.fork(edit self, parent: Pid) -> Pid fails Error {
-  tested claim if (old self).is_valid() { @is_valid() }
+  claim succeeds == (old self).has_process(parent)
+  claim if succeeds { @only_added(old self, result) }
+  claim if succeeds {
+    every fd: Int { @entry(result, fd) == (old self).entry(parent, fd) }
+  }
 
-  @processes.add_child(
-    parent,
-    (edit table, edit child) => table.fork(edit @pages, edit @counts, edit child),
-  )
+  @processes.fork(parent)
 }
 
 // Starts a new program in a process, which interrupts its sleeping calls and then closes its
 // close-on-exec descriptors.
 pub fn Kernel.exec(edit self, pid: Pid) fails Error {
-  tested claim if (old self).is_valid() { @is_valid() }
+  claim succeeds == (old self).has_process(pid)
+  claim if succeeds { @has_process(pid) and @only_changed(old self, pid) }
+  claim every fd: Int { @entry(pid, fd) == after_exec((old self).entry(pid, fd)) }
 
-  edit table = @processes.table(pid)
+  unused = @processes.exec(pid)
   @pipes.interrupt_all(pid)
-  var dropped = List<Object>()
-  table.exec(edit @pages, edit dropped)
-  for object in dropped { release(edit @counts, edit @files, edit @pipes, object) }
+  for object in unused { close_object(edit @files, edit @pipes, object) }
 }
 
 // Ends a process, which interrupts its sleeping calls and then closes all of its descriptors.
 pub fn Kernel.exit(edit self, pid: Pid) fails Error {
-  tested claim if (old self).is_valid() { @is_valid() }
+  claim succeeds == (old self).has_process(pid)
+  claim if succeeds { not @has_process(pid) and @only_changed(old self, pid) }
 
-  edit table = @processes.table(pid)
+  unused = @processes.exit(pid)
   @pipes.interrupt_all(pid)
-  var dropped = List<Object>()
-  table.clear(edit @pages, edit dropped)
-  for object in dropped { release(edit @counts, edit @files, edit @pipes, object) }
-  @processes.remove(pid)
+  for object in unused { close_object(edit @files, edit @pipes, object) }
 }
 
 // Returns a process's open descriptors, lowest first.
 pub fn Kernel.descriptors(self, pid: Pid) -> List<Int> fails Error {
   var numbers = List<Int>()
-  @processes.table(pid).each(@pages, number => numbers.push(number))
+  @processes.each(pid, number => numbers.push(number))
   numbers
 }
 
 // Opens a file at the lowest free number, with a position of its own that starts at 0.
 pub fn Kernel.open(edit self, pid: Pid, name: Str, options: OpenOptions = OpenOptions {}) -> Int
     fails Error {
-  tested claim if (old self).is_valid() { @is_valid() }
-  tested claim if (old self).is_valid() and succeeds {
-    (old self).is_lowest_free(pid, result, from: 0)
-  }
-
+  claim if succeeds { (old self).is_lowest_free(pid, result, from: 0) }
   claim if succeeds { result < @limits.descriptors }
-  tested claim if (old self).is_valid() and fails Error.too_many_open {
-    (old self).is_full(pid, from: 0)
+  claim (fails Error.too_many_open) == (old self).is_full(pid, from: 0)
+  claim if succeeds {
+    @entry(pid, result) is some(entry)
+      and kind_of(entry.object) is :file
+      and entry.close_on_exec == options.close_on_exec
+      and @only_set(old self, pid, result, entry)
   }
 
   // The number is found first, so that a full table can't leave a file made or emptied.
   fd = @free_number(pid, 0)
   id = @files.open(name, options)
-  @install_new(pid, fd, object_of(:file, id), options.close_on_exec)
+  @processes.put(pid, fd, object_of(:file, id), options.close_on_exec)
   fd
 }
 
@@ -146,27 +146,47 @@ pub fn Kernel.unlink(edit self, name: Str) fails Error { @files.unlink(name) }
 
 // Makes a pipe. Its reader gets the lowest free number, and its writer the next.
 pub fn Kernel.pipe(edit self, pid: Pid, close_on_exec: Bool = false) -> PipeEnds fails Error {
-  tested claim if (old self).is_valid() { @is_valid() }
-  tested claim if (old self).is_valid() and succeeds {
-    (old self).is_lowest_free(pid, result.reader, from: 0)
+  claim if succeeds { (old self).is_lowest_free(pid, result.reader, from: 0) }
+  claim if succeeds {
+    (old self).is_lowest_free(pid, result.writer, from: result.reader + 1)
   }
 
-  tested claim if (old self).is_valid() and succeeds {
-    (old self).is_lowest_free(pid, result.writer, from: result.reader + 1)
+  claim if succeeds { result.writer < @limits.descriptors }
+
+  // It's only refused to a living process if that hasn't two numbers free.
+  claim if fails and (old self).has_process(pid) {
+    fails Error.too_many_open and (old self).has_at_most_one_free(pid)
+  }
+
+  claim if succeeds {
+    @entry(pid, result.reader) is some(reader)
+      and @entry(pid, result.writer) is some(writer)
+      and kind_of(reader.object) is :read_end
+      and kind_of(writer.object) is :write_end
+      and pipe_of(reader.object) == pipe_of(writer.object)
+      and reader.close_on_exec == close_on_exec
+      and writer.close_on_exec == close_on_exec
+  }
+
+  claim if succeeds {
+    @only_changed(old self, pid) and every fd: Int {
+      fd == result.reader or fd == result.writer or @entry(pid, fd) == (old self).entry(pid, fd)
+    }
   }
 
   reader = @free_number(pid, 0)
   writer = @free_number(pid, reader + 1)
   id = @pipes.add()
-  @install_new(pid, reader, object_of(:read_end, id), close_on_exec)
-  @install_new(pid, writer, object_of(:write_end, id), close_on_exec)
+  @processes.put(pid, reader, object_of(:read_end, id), close_on_exec)
+  @processes.put(pid, writer, object_of(:write_end, id), close_on_exec)
   PipeEnds { reader, writer }
 }
 
 // Frees a descriptor's number. A call that's asleep on the descriptor carries on, and holds its end
 // of the pipe open until it wakes.
 pub fn Kernel.close(edit self, pid: Pid, fd: Int) fails Error {
-  tested claim if (old self).is_valid() { @is_valid() }
+  claim succeeds == (old self).is_open(pid, fd)
+  claim @only_set(old self, pid, fd, none)
 
   if not @uninstall(pid, fd) { fail Error.bad_descriptor }
 }
@@ -180,48 +200,57 @@ pub fn Kernel.duplicate(
   at_least: Int = 0,
   close_on_exec: Bool = false,
 ) -> Int fails Error {
-  tested claim if (old self).is_valid() { @is_valid() }
-  tested claim if (old self).is_valid() and succeeds {
-    (old self).is_lowest_free(pid, result, from: at_least)
+  spec is_allowed = (old self).is_open(pid, fd) and 0 <= at_least < old @limits.descriptors
+  spec duplicated = Descriptor { object: (old self).object_at(pid, fd), close_on_exec }
+  claim if succeeds { (old self).is_lowest_free(pid, result, from: at_least) }
+  claim if succeeds {
+    result < @limits.descriptors and @only_set(old self, pid, result, duplicated)
   }
 
-  claim if succeeds { result < @limits.descriptors }
-  tested claim if (old self).is_valid() and fails Error.too_many_open {
-    (old self).is_full(pid, from: at_least)
-  }
+  claim succeeds == (is_allowed and not (old self).is_full(pid, from: at_least))
+  claim (fails Error.too_many_open) == (is_allowed and (old self).is_full(pid, from: at_least))
 
   object = @object(pid, fd)
   if not 0 <= at_least < @limits.descriptors { fail Error.invalid_argument }
   duplicate = @free_number(pid, at_least)
-  @counts.retain(object)
-  @install(pid, duplicate, object, close_on_exec)
+  @processes.put(pid, duplicate, object, close_on_exec)
   duplicate
 }
 
 // Makes `target` a duplicate of `fd` that isn't close-on-exec, and closes what it had open. If the
 // two are the same number, it changes nothing. This is dup2.
 pub fn Kernel.duplicate_to(edit self, pid: Pid, fd: Int, target: Int) fails Error {
-  tested claim if (old self).is_valid() { @is_valid() }
+  spec duplicated = Descriptor { object: (old self).object_at(pid, fd), close_on_exec: false }
+  claim succeeds == ((old self).is_open(pid, fd) and 0 <= target < @limits.descriptors)
+  claim if succeeds and target != fd { @only_set(old self, pid, target, duplicated) }
+  claim if target == fd { identical(self, old self) }
 
   object = @object(pid, fd)
   if not 0 <= target < @limits.descriptors { fail Error.bad_descriptor }
   if target == fd { return }
-  @counts.retain(object)
   _ = @uninstall(pid, target)
-  @install(pid, target, object, close_on_exec: false)
+  @processes.put(pid, target, object, close_on_exec: false)
 }
 
 // The mark belongs to one descriptor, and isn't shared with its duplicates.
 pub fn Kernel.set_close_on_exec(edit self, pid: Pid, fd: Int, is_set: Bool) fails Error {
-  tested claim if (old self).is_valid() { @is_valid() }
+  spec marked = Descriptor { object: (old self).object_at(pid, fd), close_on_exec: is_set }
+  claim succeeds == (old self).is_open(pid, fd)
+  claim if succeeds { @only_set(old self, pid, fd, marked) }
 
   _ = @object(pid, fd)
-  @processes.table(pid).set_close_on_exec(edit @pages, edit @counts, fd, is_set)
+  @processes.set_close_on_exec(pid, fd, is_set)
 }
 
 pub fn Kernel.is_close_on_exec(self, pid: Pid, fd: Int) -> Bool fails Error {
+  claim if @entry(pid, fd) is some(entry) {
+    succeeds and result == entry.close_on_exec
+  } else {
+    fails
+  }
+
   _ = @object(pid, fd)
-  @processes.table(pid).is_close_on_exec(@pages, fd)
+  @processes.is_close_on_exec(pid, fd)
 }
 
 // Reads into the start of `buffer`. It sleeps if a pipe is empty and still has a writer, and its
@@ -274,69 +303,72 @@ pub fn Kernel.seek(
   @files.seek(id_of(object), offset, from)
 }
 
-// Whether the tables agree with their bitmaps and pages. Every kernel that a caller can have is
-// valid.
-pub spec fn Kernel.is_valid(self) -> Bool { @processes.agree_with(@pages) }
+pub spec fn Kernel.has_process(self, pid: Pid) -> Bool { @processes.has(pid) }
+
+// What a process has open at a number, if anything.
+spec fn Kernel.entry(self, pid: Pid, fd: Int) -> Descriptor? { @processes.entry(pid, fd) }
+spec fn Kernel.object_at(self, pid: Pid, fd: Int) -> Object { object_in(@entry(pid, fd)) }
+spec fn pipe_of(object: Object) -> Id<Pipe> { id_of(object) }
+
+pub spec fn Kernel.is_open(self, pid: Pid, fd: Int) -> Bool { @entry(pid, fd) is not none }
 
 // Whether a process has `fd` free, and every number from `from` up to it open.
 pub spec fn Kernel.is_lowest_free(self, pid: Pid, fd: Int, from: Int) -> Bool {
-  @processes.get(pid) is some(table)
+  @has_process(pid)
     and from <= fd
-    and table.get(@pages, fd) == nothing
-    and every lower in from..fd { table.get(@pages, lower) != nothing }
+    and not @is_open(pid, fd)
+    and every lower in from..fd { @is_open(pid, lower) }
 }
 
 // Whether a process has every number open, from `from` up to the limit.
 pub spec fn Kernel.is_full(self, pid: Pid, from: Int) -> Bool {
-  @processes.get(pid) is some(table)
-    and every fd in from..@limits.descriptors { table.get(@pages, fd) != nothing }
+  @has_process(pid) and every fd in from..@limits.descriptors { @is_open(pid, fd) }
+}
+
+pub spec fn Kernel.has_at_most_one_free(self, pid: Pid) -> Bool {
+  every fd in 0..@limits.descriptors { @is_open(pid, fd) or @is_full(pid, from: fd + 1) }
+}
+
+// Whether one process's number now has this entry, and all other numbers have what they had.
+spec fn Kernel.only_set(self, before: Kernel, pid: Pid, fd: Int, entry: Descriptor?) -> Bool {
+  @processes.only_set(before.processes, pid, fd, entry)
+}
+
+// Whether the other processes, and their tables, are as they were.
+spec fn Kernel.only_changed(self, before: Kernel, pid: Pid) -> Bool {
+  @processes.only_changed(before.processes, pid)
+}
+
+spec fn Kernel.only_added(self, before: Kernel, pid: Pid) -> Bool {
+  @has_process(pid) and not before.has_process(pid) and @only_changed(before, pid)
 }
 
 inline fn Kernel.object(self, pid: Pid, fd: Int) -> Object fails Error {
-  object = @processes.table(pid).get(@pages, fd)
+  object = @processes.get(pid, fd)
   if object == nothing { fail Error.bad_descriptor }
   object
 }
 
 // Returns a process's lowest free number that's at least `from`, and leaves it free.
 inline fn Kernel.free_number(edit self, pid: Pid, from: Size) -> Size fails Error {
-  number = @processes.table(pid).lowest_free(@pages, from)
+  number = @processes.lowest_free(pid, from)
   if number >= @limits.descriptors { fail Error.too_many_open }
   number
 }
 
-// Points a free number at an object that already counts it.
-inline fn Kernel.install(edit self, pid: Pid, fd: Size, object: Object, close_on_exec: Bool)
-    fails Error {
-  @processes.table(pid).put(edit @pages, edit @counts, fd, object, close_on_exec)
-}
-
-inline fn Kernel.install_new(edit self, pid: Pid, fd: Size, object: Object, close_on_exec: Bool)
-    fails Error {
-  @counts.start(object)
-  @install(pid, fd, object, close_on_exec)
-}
-
 // Closes a descriptor, and returns false if it wasn't open.
 inline fn Kernel.uninstall(edit self, pid: Pid, fd: Int) -> Bool fails Error {
-  object = @processes.table(pid).remove(edit @pages, edit @counts, fd)
-  if object == nothing { return false }
-  release(edit @counts, edit @files, edit @pipes, object)
-  true
+  removal = @processes.remove(pid, fd)
+  if removal is :unused(object) { close_object(edit @files, edit @pipes, object) }
+  removal is not :was_free
 }
 
-// Drops one reference to an object, and closes it if that was the last.
-inline fn release(
-  edit counts: Counts,
-  edit all_files: Files,
-  edit all_pipes: Pipes,
-  object: Object,
-) {
-  if not counts.release(object) { return }
+// Closes an object that has lost its last descriptor.
+inline fn close_object(edit all_files: Files, edit all_pipes: Pipes, object: Object) {
   match kind_of(object) {
     :file => all_files.close(id_of(object))
     :read_end => all_pipes.close(id_of(object), :reading)
     :write_end => all_pipes.close(id_of(object), :writing)
-    :nothing => panic("a free number has nothing to release")
+    :nothing => panic("a free number has nothing to close")
   }
 }

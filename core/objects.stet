@@ -61,18 +61,10 @@ pub fn Counts.new() -> Counts {
   Counts {}
 }
 
-// Counts a new object's first reference.
-pub fn Counts.start(edit self, object: Object) {
-  proved require @of(object) == 0
-  claim every other: Object { @of(other) == (old self).of(other) + Int(other == object) }
-
-  if u32(object) >= @bytes.size { @bytes.grow_to(Int(u32(object)) + 64, 0) }
-  @bytes[u32(object)] = 1
-}
-
 pub inline fn Counts.retain(edit self, object: Object) {
   claim every other: Object { @of(other) == (old self).of(other) + Int(other == object) }
 
+  if u32(object) >= @bytes.size { @bytes.grow_to(Int(u32(object)) + 64, 0) }
   byte = @bytes[u32(object)]
   if byte % has_spilled == has_spilled - 1 { return @spill(object) }
   @bytes[u32(object)] = byte + 1

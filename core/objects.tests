@@ -10,8 +10,8 @@ test "only the last release says so, however far the count has risen and fallen"
   levels: List<Level>,
 ) {
   var counts = Counts.new(), count = 1
-  counts.start(Object(5))
-  counts.start(Object(6))
+  counts.retain(Object(5))
+  counts.retain(Object(6))
   for level in levels + [127, 128, 127, 129, 64, 65, 300, 1] {
     for _ in count..level { counts.retain(Object(5)) }
     for _ in level..count { expect not counts.release(Object(5)) }

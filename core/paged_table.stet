@@ -6,7 +6,7 @@
 // Within a page, a byte says which of its eight words are full.
 import ./bits { Bits }
 import ./objects { Counts, Descriptor, Object, after_exec, nothing, object_in }
-import ./pages { PageId, Pages, View, blank_page, is_full, page_size }
+import ./pages { Offset, PageId, Pages, View, blank_page, is_full, page_size }
 
 // No other table has an `own` page. A `shared` one may have been left to this table since.
 type Link = absent | own(PageId) | shared(View, PageId)
@@ -73,9 +73,7 @@ pub spec fn PagedTable.spares_others(self, pages: Pages, before: PagedTable, was
     every view: View {
       others = before.other_holders(was, page, view)
       @other_holders(pages, page, view) == others
-        and (others <= 0
-          or (pages.entries(page, view) == was.entries(page, view)
-            and (pages.is_private(page) or not was.is_private(page))))
+        and (others <= 0 or pages.looks_as(was, page, view))
     }
   }
 }
@@ -86,9 +84,7 @@ spec fn is_relinked(pages: Pages, was: Pages, from: Link, to: Link) -> Bool {
     every view: View {
       staying = was.holder_count(page, view) - Int(from.is_to(page, view))
       pages.holder_count(page, view) == staying + Int(to.is_to(page, view))
-        and (staying <= 0
-          or (pages.entries(page, view) == was.entries(page, view)
-            and (pages.is_private(page) or not was.is_private(page))))
+        and (staying <= 0 or pages.looks_as(was, page, view))
     }
   }
 }
@@ -146,10 +142,61 @@ proof fn PagedTable.counts_both(self, a: Size, b: Size, page: PageId, view: View
 // A table holds each page that it links to.
 proof fn PagedTable.holds(self, pages: Pages, index: Size) {
   require @agrees_with(pages)
-  claim if @link(index).page() is some((view, page)) { pages.holder_count(page, view) > 0 }
+  claim if @link(index).page() is some((view, page)) {
+    pages.holder_count(page, view) >= @links_to(page, view) > 0
+  }
 
   if @link(index).page() is some((view, page)) {
     @counts_both(index, if index == 0 { 1 } else { 0 }, page, view)
+  }
+}
+
+// A table that agreed with the pages still does after a change to another, and sees the same.
+pub proof fn PagedTable.is_spared(self, pages: Pages, was: Pages) {
+  require @agrees_with(was)
+  require every page: PageId {
+    every view: View {
+      @other_holders(pages, page, view) >= 0
+        and (@links_to(page, view) == 0 or pages.looks_as(was, page, view))
+    }
+  }
+
+  claim @agrees_with(pages)
+  claim every number: Int { @entry(pages, number) == @entry(was, number) }
+
+  prove every index: Size {
+    @link(index).entries(pages) == @link(index).entries(was)
+      and if @link(index) is :own(page) { pages.is_private(page) }
+  } by {
+    @holds(was, index)
+  }
+}
+
+// An open number's object has a reference in the pages.
+pub proof fn PagedTable.entry_is_referenced(self, pages: Pages, number: Int) {
+  claim if @entry(pages, number) is some(entry) {
+    entry.object != nothing and pages.references(entry.object) > 0
+  }
+
+  if number >= 0 and @link(number / page_size).page() is some((view, page)) {
+    pages.entry_is_referenced(page, view, number % page_size)
+  }
+}
+
+// A table that has no number for an object doesn't link to a view that has it.
+pub proof fn PagedTable.lacks(
+  self,
+  pages: Pages,
+  object: Object,
+  page: PageId,
+  view: View,
+  offset: Offset,
+) {
+  require every number in 0..1 << 60 { object_in(@entry(pages, number)) != object }
+  claim @links_to(page, view) == 0 or object_in(pages.entries(page, view)[offset]) != object
+
+  if @links.find_where(link => link.is_to(page, view)) is some(index) {
+    prove @entry(pages, index * page_size + offset) == pages.entries(page, view)[offset]
   }
 }
 

@@ -5,7 +5,7 @@
 // Those are released when the last table that does see them leaves.
 import ./bits { all_ones, each_bit, first_clear_bit, lowest_clear_bit, set_bit, take_lowest_bit }
 import ./growth { push_large }
-import ./objects { Counts, Descriptor, Object, after_exec, nothing }
+import ./objects { Counts, Descriptor, Object, after_exec, nothing, object_in }
 
 pub const page_size = 512
 const page_words = page_size / 64
@@ -112,8 +112,6 @@ pub spec fn is_blank(entries: [Descriptor?]) -> Bool {
   every entry in entries { entry is none }
 }
 
-pub spec fn Pages.id_count(self) -> Size { @slots.size }
-
 pub spec fn Pages.holder_count(self, page: PageId, view: View) -> Int {
   if page >= @holders.size { return 0 }
   if view is :whole { @holders[page].whole } else { @holders[page].after_exec }
@@ -128,8 +126,16 @@ pub spec fn Pages.is_private(self, page: PageId) -> Bool {
   @holder_count(page, :whole) == 1 and @holder_count(page, :after_exec) == 0
 }
 
+// Whether a view's holders see what they saw, and don't have to share a page that was private.
+pub spec fn Pages.looks_as(self, was: Pages, page: PageId, view: View) -> Bool {
+  @entries(page, view) == was.entries(page, view)
+    and (@is_private(page) or not was.is_private(page))
+}
+
 // How many slots of all the pages lead to an object.
 pub spec fn Pages.references(self, object: Object) -> Int {
+  claim result >= 0
+
   @slots.sum(slots => slots.count_of(object))
 }
 
@@ -166,6 +172,36 @@ proof fn Pages.has_reference(self, page: PageId, object: Object) {
 pub proof fn Pages.hides_marks(self, page: PageId) {
   claim every offset in 0..page_size {
     @entries(page, :after_exec)[offset] == after_exec(@entries(page, :whole)[offset])
+  }
+}
+
+pub proof fn Pages.entry_is_referenced(self, page: PageId, view: View, offset: Offset) {
+  claim if @entries(page, view)[offset] is some(entry) {
+    entry.object != nothing and @references(entry.object) > 0
+  }
+
+  if page < @slots.size { @has_reference(page, @slots[page][offset]) }
+}
+
+// The pages have no reference to an object that none of their holders sees.
+pub proof fn Pages.unseen_is_unreferenced(self, object: Object) {
+  require object != nothing
+  require every page: PageId {
+    every view: View {
+      every offset in 0..page_size {
+        @holder_count(page, view) == 0 or object_in(@entries(page, view)[offset]) != object
+      }
+    }
+  }
+
+  claim @references(object) == 0
+
+  prove every page in 0..@slots.size {
+    every offset in 0..page_size { @slots[page][offset] != object }
+  } by {
+    view: View = if @holders[page].whole > 0 { :whole } else { :after_exec }
+    prove @holder_count(PageId(page), view) == 0
+      or object_in(@entries(PageId(page), view)[offset]) != object
   }
 }
 
@@ -497,9 +533,18 @@ fn summary_of(open: Mask) -> u8 {
   full
 }
 
-// Whether the counts have followed every change to the pages, apart from one reference that was
-// `added` and one that was `removed`, which may be `nothing`. Copying a page gives no object its
+// Whether the counts have only changed as a copy of a page changes them. That gives no object its
 // first reference, and takes none's last.
+pub spec fn Pages.only_counted_copies(self, counts: Counts, before: Counts) -> Bool {
+  every object: Object {
+    object == nothing
+      or ((@references(object) > 0 or counts.of(object) == before.of(object))
+        and (before.of(object) == 0 or counts.of(object) > 0))
+  }
+}
+
+// Whether the counts have followed every change to the pages, apart from one reference that was
+// `added` and one that was `removed`. Either may be `nothing`.
 pub spec fn Pages.is_recounted(
   self,
   counts: Counts,
@@ -508,13 +553,13 @@ pub spec fn Pages.is_recounted(
   added: Object,
   removed: Object,
 ) -> Bool {
-  every object: Object {
-    copies = counts.of(object) - counted.of(object)
+  before.only_counted_copies(counts, counted) and every object: Object {
     object == nothing
-      or (@references(object)
-          == before.references(object) + copies + Int(object == added) - Int(object == removed)
-        and (before.references(object) > 0 or copies == 0)
-        and (counted.of(object) == 0 or counts.of(object) > 0))
+      or @references(object) - counts.of(object)
+        == before.references(object)
+          - counted.of(object)
+          + Int(object == added)
+          - Int(object == removed)
   }
 }
 

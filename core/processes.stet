@@ -1,9 +1,11 @@
-// The living processes' tables, by pid.
+// The living processes' tables, by pid, with the pages that they share and the counts of their
+// references.
 //
 // A process that exits leaves its empty table in its slot, for the next one to fill.
 import ./calls { Pid, slot_of }
 import ./errors { Error }
-import ./pages { PageId, Pages, View }
+import ./objects { Counts, Descriptor, Object, after_exec, nothing, object_in }
+import ./pages { Offset, PageId, Pages, View }
 import ./table { Table }
 
 // What a slot's pid rises by each time the slot is used again.
@@ -11,44 +13,315 @@ const generation: u64 = 1 << 32
 
 type Slot { pid: Pid, is_alive: Bool = true, table: Table = Table.new() }
 
-pub type Processes { pub readonly count: Size = 0, slots: List<Slot> = [], vacant: List<u32> = [] }
-
-pub fn Processes.new() -> Processes { Processes {} }
-
-// Whether each table's bitmap is right, and each page counts just the tables that have it.
-pub spec fn Processes.agree_with(self, pages: Pages) -> Bool {
-  every slot in @slots {
-    slot.table.agrees_with(pages) and (slot.is_alive or slot.table.is_blank())
+pub type Processes {
+  pub readonly count: Size = 0,
+  slots: List<Slot> = [],
+  vacant: List<u32> = [],
+  pages: Pages = Pages.new(),
+  counts: Counts = Counts.new(),
+}
+  claim every index, slot in @slots { slot_of(slot.pid) == index }
+  claim every index: u32 {
+    @vacant.count_of(index) <= Int(index < @slots.size and not @slots[index].is_alive)
   }
-    and every index in @vacant {
-      index < @slots.size
-        and not @slots[index].is_alive
-        and @vacant.count(other => other == index) == 1
+
+  claim every slot in @slots { slot.is_alive or slot.table.is_blank() }
+  // Each table's bitmap is right, and each page counts just the tables that have it.
+  claim tables_agree(@slots, @pages)
+  // Each object's count is the number of slots that lead to it, in the tables and the pages.
+  claim every object: Object {
+    object == nothing
+      or @counts.of(object) == low_references(@slots, object) + @pages.references(object)
+  }
+
+spec fn tables_agree(slots: [Slot], pages: Pages) -> Bool {
+  (every slot in slots { slot.table.high.agrees_with(pages) }) and every page: PageId {
+    every view: View {
+      pages.holder_count(page, view) == links_to(slots, page, view)
     }
-    and every page in 0..pages.id_count() {
-      every view in View.all {
-        pages.holder_count(PageId(page), view)
-          == @slots.sum(slot => slot.table.links_to(PageId(page), view))
+  }
+}
+
+spec fn links_to(slots: [Slot], page: PageId, view: View) -> Int {
+  slots.sum(slot => slot.table.high.links_to(page, view))
+}
+
+spec fn low_references(slots: [Slot], object: Object) -> Int {
+  claim result >= 0
+
+  slots.sum(slot => slot.table.references(object))
+}
+
+// What a process has open at a number, if anything.
+pub spec fn Processes.entry(self, pid: Pid, fd: Int) -> Descriptor? {
+  if @has(pid) { @slots[slot_of(pid)].table.entry(@pages, fd) } else { none }
+}
+
+// Whether an object's count says that a descriptor leads to it.
+pub spec fn Processes.is_counted(self, object: Object) -> Bool {
+  object != nothing and @counts.of(object) > 0
+}
+
+// Whether one process's number now has this entry, and all other numbers have what they had.
+pub spec fn Processes.only_set(
+  self,
+  before: Processes,
+  pid: Pid,
+  fd: Int,
+  entry: Descriptor?,
+) -> Bool {
+  every other: Pid {
+    @has(other) == before.has(other) and every number: Int {
+      @entry(other, number)
+        == if other == pid and number == fd { entry } else { before.entry(other, number) }
+    }
+  }
+}
+
+// Whether every process but this one is as it was.
+pub spec fn Processes.only_changed(self, before: Processes, pid: Pid) -> Bool {
+  every other: Pid {
+    other == pid
+      or (@has(other) == before.has(other)
+        and every number: Int { @entry(other, number) == before.entry(other, number) })
+  }
+}
+
+// Whether the same objects are counted, apart from one.
+pub spec fn Processes.counts_the_same(self, before: Processes, except: Object) -> Bool {
+  every object: Object {
+    object == except or @is_counted(object) == before.is_counted(object)
+  }
+}
+
+// Whether `unused` has each object that has lost its last descriptor, once, and no others.
+pub spec fn Processes.has_let_go(self, before: Processes, unused: [Object]) -> Bool {
+  every object: Object {
+    unused.count_of(object) == Int(before.is_counted(object)) - Int(@is_counted(object))
+  }
+}
+
+// Whether nothing differs, except where a table's next search for a free number starts.
+pub spec fn Processes.is_like(self, other: Processes) -> Bool {
+  identical(@pages, other.pages)
+    and identical(@counts, other.counts)
+    and @count == other.count
+    and @vacant == other.vacant
+    and @slots.size == other.slots.size
+    and every index, slot in @slots {
+      was = other.slots[index]
+      slot.pid == was.pid and slot.is_alive == was.is_alive and slot.table.is_like(was.table)
+    }
+}
+
+// An object that a descriptor leads to is counted.
+pub proof fn Processes.entry_is_counted(self, pid: Pid, fd: Int) {
+  claim if @entry(pid, fd) is some(entry) { @is_counted(entry.object) }
+
+  if @entry(pid, fd) is some(entry) {
+    @slots[slot_of(pid)].table.entry_is_referenced(@pages, fd)
+    prove low_references(@slots, entry.object)
+      >= @slots[slot_of(pid)].table.references(entry.object)
+  }
+}
+
+// An object that no descriptor leads to isn't counted.
+pub proof fn Processes.unused_is_uncounted(self, object: Object) {
+  require every pid: Pid {
+    every fd: Int { object_in(@entry(pid, fd)) != object }
+  }
+
+  claim not @is_counted(object)
+
+  if object == nothing { return }
+  prove every slot in @slots {
+    every fd: Int { object_in(slot.table.entry(@pages, fd)) != object }
+  } by {
+    prove object_in(@entry(slot.pid, fd)) != object
+    if not slot.is_alive { slot.table.blank_is_empty(@pages) }
+  }
+
+  prove every slot in @slots { slot.table.references(object) == 0 } by {
+    slot.table.lacks(@pages, object)
+  }
+
+  prove every page: PageId {
+    every view: View {
+      every offset: Offset {
+        @pages.holder_count(page, view) == 0
+          or object_in(@pages.entries(page, view)[offset]) != object
       }
     }
+  } by {
+    prove every slot in @slots { slot.table.high.links_to(page, view) == 0 } by {
+      slot.table.lacks(@pages, object)
+    }
+  }
+
+  @pages.unseen_is_unreferenced(object)
+}
+
+// What's true after a change to one slot's table.
+proof fn one_table_changed(slots: [Slot], pages: Pages, before: [Slot], was: Pages, index: Int) {
+  require tables_agree(before, was) and 0 <= index < before.size and slots.size == before.size
+  require every i in 0..slots.size { i == index or identical(slots[i], before[i]) }
+  require slots[index].table.follows(pages, before[index].table, was)
+  claim tables_agree(slots, pages)
+  claim every i in 0..slots.size {
+    i == index or every fd: Int {
+      slots[i].table.entry(pages, fd) == before[i].table.entry(was, fd)
+    }
+  }
+
+  claim every object: Object {
+    low_references(slots, object) - slots[index].table.references(object)
+      == low_references(before, object) - before[index].table.references(object)
+  }
+
+  prove identical(slots, before.with_item_at(index, slots[index]))
+  prove every i in 0..slots.size {
+    i == index
+      or (slots[i].table.high.agrees_with(pages) and every fd: Int {
+        slots[i].table.entry(pages, fd) == before[i].table.entry(was, fd)
+      })
+  } by {
+    prove every page: PageId {
+      every view: View {
+        before[i].table.high.links_to(page, view)
+          <= before[index].table.high.other_holders(was, page, view)
+      }
+    } by {
+      counts_both(before, i, index, page, view)
+    }
+
+    before[i].table.is_spared(pages, was)
+  }
+}
+
+proof fn counts_both(slots: [Slot], a: Int, b: Int, page: PageId, view: View) {
+  require 0 <= a < slots.size and 0 <= b < slots.size and a != b
+  claim slots[a].table.high.links_to(page, view) + slots[b].table.high.links_to(page, view)
+    <= links_to(slots, page, view)
+
+  sum_without(slots, a, slot => slot.table.high.links_to(page, view))
+  prove identical(slots.without(a)[if b < a { b } else { b - 1 }], slots[b])
+}
+
+pub fn Processes.new() -> Processes {
+  claim every pid: Pid { not result.has(pid) }
+  claim every object: Object { not result.is_counted(object) }
+
+  Processes {}
 }
 
 pub fn Processes.has(self, pid: Pid) -> Bool {
   @slots.get(slot_of(pid)) is some(slot) and slot.pid == pid and slot.is_alive
 }
 
-pub inline fn Processes.get(self, pid: Pid) -> edit Table? {
-  if @has(pid) { @slots[slot_of(pid)].table } else { none }
+inline fn Processes.slot(self, pid: Pid) -> u32 fails Error {
+  if not @has(pid) { fail Error.no_such_process }
+  slot_of(pid)
 }
 
-pub inline fn Processes.table(self, pid: Pid) -> edit Table fails Error {
-  @get(pid) else fail Error.no_such_process
+// Returns what a number has open, or `nothing`.
+pub inline fn Processes.get(self, pid: Pid, fd: Int) -> Object fails Error {
+  claim if @has(pid) {
+    succeeds and result == object_in(@entry(pid, fd))
+  } else {
+    fails Error.no_such_process
+  }
+
+  claim if succeeds { @is_counted(result) == (@entry(pid, fd) is not none) }
+  claim if succeeds { (result == nothing) == (@entry(pid, fd) is none) }
+
+  proof @entry_is_counted(pid, fd)
+  @slots[@slot(pid)].table.get(@pages, fd)
+}
+
+pub fn Processes.is_close_on_exec(self, pid: Pid, fd: Size) -> Bool {
+  require @has(pid)
+  claim result == (@entry(pid, fd)?.close_on_exec else false)
+
+  @slots[slot_of(pid)].table.is_close_on_exec(@pages, fd)
+}
+
+// Calls `visit` with each of a process's open numbers, lowest first.
+pub fn Processes.each(self, pid: Pid, visit: fn(Size)) fails Error {
+  @slots[@slot(pid)].table.each(@pages, visit)
+}
+
+// Returns a process's lowest free number that's at least `from`, and leaves it free.
+pub inline fn Processes.lowest_free(edit self, pid: Pid, from: Size) -> Size fails Error {
+  claim @is_like(old self)
+    and @only_set(old self, pid, -1, none)
+    and @counts_the_same(old self, nothing)
+  claim if @has(pid) { succeeds } else { fails Error.no_such_process }
+  claim if succeeds {
+    from <= result
+      and @entry(pid, result) is none
+      and every lower in from..result { @entry(pid, lower) is not none }
+  }
+
+  index = @slot(pid)
+  number = @slots[index].table.lowest_free(@pages, from)
+  proof one_table_changed(@slots, @pages, old @slots, @pages, index)
+  number
+}
+
+// Opens a free number, and counts it.
+pub inline fn Processes.put(edit self, pid: Pid, fd: Size, object: Object, close_on_exec: Bool) {
+  proved require @has(pid) and @entry(pid, fd) is none
+  claim @only_set(old self, pid, fd, Descriptor { object, close_on_exec })
+  claim @is_counted(object) and @counts_the_same(old self, except: object)
+
+  @slots[slot_of(pid)].table.put(edit @pages, edit @counts, fd, object, close_on_exec)
+  proof one_table_changed(@slots, @pages, old @slots, old @pages, slot_of(pid))
+  @counts.retain(object)
+}
+
+// What became of a number that was to be freed.
+pub type Removal = was_free | still_used | unused(Object)
+
+pub inline fn Processes.remove(edit self, pid: Pid, fd: Int) -> Removal fails Error {
+  spec object = object_in((old self).entry(pid, fd))
+  claim if (old self).has(pid) { succeeds } else { fails Error.no_such_process }
+  claim if (old self).entry(pid, fd) is none { identical(self, old self) }
+  claim @only_set(old self, pid, fd, none) and @counts_the_same(old self, except: object)
+  claim if succeeds {
+    match result {
+      :was_free => (old self).entry(pid, fd) is none
+      :still_used => (old self).is_counted(object) and @is_counted(object)
+      :unused(last) => last == object and (old self).is_counted(object) and not @is_counted(object)
+    }
+  }
+
+  proof @entry_is_counted(pid, fd)
+  index = @slot(pid)
+  removed = @slots[index].table.remove(edit @pages, edit @counts, fd)
+  if removed == nothing { return :was_free }
+  proof one_table_changed(@slots, @pages, old @slots, old @pages, index)
+  if @counts.release(removed) { :unused(removed) } else { :still_used }
+}
+
+pub fn Processes.set_close_on_exec(edit self, pid: Pid, fd: Size, is_set: Bool) {
+  spec object = object_in((old self).entry(pid, fd))
+  proved require @entry(pid, fd) is not none
+  claim @only_set(old self, pid, fd, Descriptor { object, close_on_exec: is_set })
+  claim @counts_the_same(old self, nothing)
+
+  @slots[slot_of(pid)].table.set_close_on_exec(edit @pages, edit @counts, fd, is_set)
+  proof one_table_changed(@slots, @pages, old @slots, old @pages, slot_of(pid))
 }
 
 // Adds a process with an empty table.
-pub fn Processes.add(edit self) -> Pid {
+pub fn Processes.spawn(edit self) -> Pid {
+  claim not (old self).has(result) and @has(result) and @only_changed(old self, result)
+  claim every fd: Int { @entry(result, fd) is none }
+  claim @counts_the_same(old self, nothing) and @slots[slot_of(result)].table.is_blank()
+
   @count += 1
   if @vacant.pop() is some(index) {
+    proof @slots[index].table.blank_is_empty(@pages)
     edit slot = @slots[index]
     (slot.pid, slot.is_alive) = (Pid(u64(slot.pid) + generation), true)
     return slot.pid
@@ -56,27 +329,144 @@ pub fn Processes.add(edit self) -> Pid {
 
   pid = Pid(u64(u32.of(@slots.size) else panic("more than 2^32 processes")))
   @slots.push(Slot { pid })
+  proof @slots[slot_of(pid)].table.blank_is_empty(@pages)
   pid
 }
 
-// Adds a process, and calls `inherit` with its parent's table and then its own.
-pub fn Processes.add_child(edit self, parent: Pid, inherit: fn(edit Table, edit Table)) -> Pid
-    fails Error {
-  if not @has(parent) { fail Error.no_such_process }
-  child = @add()
-  @slots.edit_two(
-    slot_of(parent),
-    slot_of(child),
-    (from, to) => inherit(edit from.table, edit to.table),
-  )
+// Adds a process with the same descriptors as its parent.
+pub fn Processes.fork(edit self, parent: Pid) -> Pid fails Error {
+  claim if (old self).has(parent) {
+    succeeds
+  } else {
+    fails Error.no_such_process and identical(self, old self)
+  }
+
+  claim if succeeds {
+    not (old self).has(result)
+      and @has(result)
+      and @only_changed(old self, result)
+      and every fd: Int { @entry(result, fd) == (old self).entry(parent, fd) }
+  }
+
+  claim @counts_the_same(old self, nothing)
+
+  from = @slot(parent)
+  child = @spawn()
+  inherit(edit @slots, edit @pages, edit @counts, from, slot_of(child))
   child
 }
 
-// Removes a process whose table has been emptied. A slot that has run out of pids isn't used again.
-pub fn Processes.remove(edit self, pid: Pid) {
-  require @has(pid)
+fn inherit(edit slots: List<Slot>, edit pages: Pages, edit counts: Counts, from: u32, to: u32) {
+  require from < slots.size and to < slots.size and from != to
+  proved require tables_agree(slots, pages) and slots[to].table.is_blank()
+  claim tables_agree(slots, pages) and slots.size == (old slots).size
+  claim every i, slot in slots {
+    was = (old slots)[i]
+    slot.pid == was.pid
+      and slot.is_alive == was.is_alive
+      and (i == from or i == to or identical(slot, was))
+      and every fd: Int {
+        slot.table.entry(pages, fd)
+          == (old slots)[if i == to { from } else { i }].table.entry(old pages, fd)
+      }
+  }
 
+  claim every object: Object {
+    copies = (old slots)[from].table.references(object)
+    copies <= low_references(old slots, object)
+      and low_references(slots, object) == low_references(old slots, object) + copies
+      and pages.references(object) == (old pages).references(object)
+      and counts.of(object) == (old counts).of(object) + copies
+  }
+
+  proof slots[to].table.blank_is_empty(pages)
+  slots.edit_two(
+    from,
+    to,
+    (parent, child) => parent.table.fork(edit pages, edit counts, edit child.table),
+  )
+  prove identical(slots, (old slots).with_item_at(from, slots[from]).with_item_at(to, slots[to]))
+  prove every i in 0..slots.size {
+    i == from
+      or i == to
+      or (slots[i].table.high.agrees_with(pages) and every fd: Int {
+        slots[i].table.entry(pages, fd) == slots[i].table.entry(old pages, fd)
+      })
+  } by {
+    prove every page: PageId {
+      every view: View {
+        slots[i].table.high.links_to(page, view)
+          <= (old slots)[from].table.high.other_holders(old pages, page, view)
+      }
+    } by {
+      counts_both(old slots, i, from, page, view)
+    }
+
+    slots[i].table.is_spared(pages, old pages)
+  }
+}
+
+// Frees a process's close-on-exec numbers, and returns the objects that no descriptor leads to now.
+pub fn Processes.exec(edit self, pid: Pid) -> List<Object> fails Error {
+  claim if (old self).has(pid) {
+    succeeds
+  } else {
+    fails Error.no_such_process and identical(self, old self)
+  }
+
+  claim if succeeds {
+    @has(pid) and @only_changed(old self, pid) and @has_let_go(old self, result)
+  }
+
+  claim every fd: Int { @entry(pid, fd) == after_exec((old self).entry(pid, fd)) }
+
+  index = @slot(pid)
+  var dropped = List<Object>()
+  @slots[index].table.exec(edit @pages, edit dropped)
+  proof one_table_changed(@slots, @pages, old @slots, old @pages, index)
+  release_all(edit @counts, dropped)
+}
+
+// Removes a process, and returns the objects that no descriptor leads to now. A slot that has run
+// out of pids isn't used again.
+pub fn Processes.exit(edit self, pid: Pid) -> List<Object> fails Error {
+  claim if (old self).has(pid) {
+    succeeds
+  } else {
+    fails Error.no_such_process and identical(self, old self)
+  }
+
+  claim if succeeds {
+    not @has(pid) and @only_changed(old self, pid) and @has_let_go(old self, result)
+  }
+
+  index = @slot(pid)
+  var dropped = List<Object>()
+  @slots[index].table.clear(edit @pages, edit dropped)
+  @slots[index].is_alive = false
+  proof one_table_changed(@slots, @pages, old @slots, old @pages, index)
   @count -= 1
-  @slots[slot_of(pid)].is_alive = false
-  if u64(pid).checked_add(generation) is not none { @vacant.push(slot_of(pid)) }
+  if u64(pid).checked_add(generation) is not none { @vacant.push(index) }
+  release_all(edit @counts, dropped)
+}
+
+// Returns the objects whose last references were among those that were dropped.
+fn release_all(edit counts: Counts, dropped: [Object]) -> List<Object> {
+  claim is_released(counts, old counts, dropped, result)
+
+  var unused = List<Object>()
+  for done, object in dropped {
+    invariant is_released(counts, old counts, dropped[..done], unused)
+
+    if counts.release(object) { unused.push(object) }
+  }
+
+  unused
+}
+
+spec fn is_released(counts: Counts, before: Counts, dropped: [Object], unused: [Object]) -> Bool {
+  every object: Object {
+    counts.of(object) == before.of(object) - dropped.count_of(object)
+      and unused.count_of(object) == Int(before.of(object) > 0 and counts.of(object) == 0)
+  }
 }

@@ -4,7 +4,7 @@ fn object(number: Int) -> Object { Object(u32(number) + 1) }
 fn filled(count: Size, is_marked: fn(Int) -> Bool) -> (Table, Pages, Counts) {
   var table = Table.new(), pages = Pages.new(), counts = Counts.new()
   for number in 0..count {
-    counts.start(object(number))
+    counts.retain(object(number))
     table.put(edit pages, edit counts, number, object(number), is_marked(number))
   }
 

@@ -198,7 +198,6 @@ fn Both.step(edit self) {
 test "the kernel agrees with the plain one" (seed: u64) {
   var both = Both.new(seed)
   for _ in 0..600 { both.step() }
-  claim both.real.is_valid()
   while both.pids.last() is some(pid) {
     both.exit(pid)
     expect both.real.usage() == both.plain.usage()
