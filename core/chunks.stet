@@ -18,29 +18,43 @@ pub type Chunks {
   front: List<u8> = [],
   rest: Deque<List<u8>> = Deque(),
 }
+  claim is_trim(@front, @start, @rest.items())
+  claim @size == bytes_in(@front, @start, @rest.items()).size
 
-pub fn Chunks.new() -> Chunks {
-  claim result.is_valid()
-
-  Chunks {}
+spec fn is_trim(front: [u8], start: Int, rest: [List<u8>]) -> Bool {
+  0 <= start <= front.size and every chunk in rest { start < front.size and chunk.size > 0 }
 }
 
-pub spec fn Chunks.is_valid(self) -> Bool {
-  @start <= @front.size
-    and @size == @bytes().size
-    and @rest.all(chunk => @start < @front.size and not chunk.is_empty())
+spec fn bytes_in(front: [u8], start: Int, rest: [List<u8>]) -> List<u8> {
+  require 0 <= start <= front.size
+
+  front[start..] + rest.flat_map(chunk => chunk)
+}
+
+proof fn last_chunk(rest: [List<u8>]) {
+  claim if rest.last() is some(last) {
+    rest.flat_map(chunk => chunk) == rest[..rest.size - 1].flat_map(chunk => chunk) + last
+  }
 }
 
 // All of the bytes, oldest first.
 pub spec fn Chunks.bytes(self) -> List<u8> {
-  concat([@front[@start..], @rest.map(chunk => chunk).flatten()])
+  opaque
+
+  claim result.size == @size
+
+  bytes_in(@front, @start, @rest.items())
+}
+
+pub fn Chunks.new() -> Chunks {
+  claim result.bytes() == []
+
+  Chunks {}
 }
 
 // Adds bytes at the back.
 pub inline fn Chunks.push(edit self, bytes: [u8]) {
-  tested claim if (old self).is_valid() {
-    @is_valid() and @bytes() == concat([(old self).bytes(), bytes])
-  }
+  claim @bytes() == (old self).bytes() + bytes
 
   if @rest.is_empty() and @front.size + bytes.size <= small_chunk {
     @front.extend(bytes)
@@ -51,25 +65,46 @@ pub inline fn Chunks.push(edit self, bytes: [u8]) {
 }
 
 fn Chunks.push_chunks(edit self, bytes: [u8]) {
-  for part in bytes.chunks(max_chunk) {
-    if @size == 0 {
-      (@front, @start) = (copy part, 0)
-    } else if edit @rest.last() is some(last) and last.size + part.size <= small_chunk {
-      last.extend(part)
-    } else {
-      @rest.push_back(part)
-    }
+  claim @bytes() == (old self).bytes() + bytes
 
-    @size += part.size
+  var done: Size = 0
+  while done < bytes.size {
+    decreases bytes.size - done
+    invariant done <= bytes.size and @bytes() == (old self).bytes() + bytes[..done]
+
+    end = min(done + max_chunk, bytes.size)
+    @push_chunk(bytes[done..end])
+    done = end
+  }
+}
+
+inline fn Chunks.push_chunk(edit self, part: [u8]) {
+  require part.size > 0
+  claim @bytes() == (old self).bytes() + part
+
+  if @size == 0 {
+    (@front, @start) = (copy part, 0)
+  } else if edit @rest.last() is some(last) and last.size + part.size <= small_chunk {
+    last.extend(part)
+  } else {
+    @rest.push_back(part)
+  }
+
+  @size += part.size
+  proof {
+    last_chunk((old @rest).items())
+    last_chunk(@rest.items())
+  }
+
+  prove if @rest.size == old @rest.size > 0 {
+    @rest.items()[..@rest.size - 1] == (old @rest).items()[..@rest.size - 1]
   }
 }
 
 // Fills `buffer` with bytes from the front, and removes them.
 pub inline fn Chunks.pop(edit self, edit buffer: [u8]) {
   require buffer.size <= @size
-  tested claim if (old self).is_valid() {
-    @is_valid() and concat([buffer, @bytes()]) == (old self).bytes()
-  }
+  claim buffer + @bytes() == (old self).bytes()
 
   end = @start + buffer.size
   if end >= @front.size { return @pop_chunks(edit buffer) }
@@ -81,9 +116,13 @@ pub inline fn Chunks.pop(edit self, edit buffer: [u8]) {
 
 fn Chunks.pop_chunks(edit self, edit buffer: [u8]) {
   require buffer.size <= @size
+  claim buffer + @bytes() == (old self).bytes()
 
   var done = 0
   while done < buffer.size {
+    invariant 0 <= done <= buffer.size and is_trim(@front, @start, @rest.items())
+    invariant buffer[..done] + bytes_in(@front, @start, @rest.items()) == (old self).bytes()
+
     count = min(buffer.size - done, @front.size - @start)
     buffer[done..done + count].copy_from(@front[@start..@start + count])
     done += count
@@ -105,11 +144,13 @@ fn next_chunk(edit front: List<u8>, edit rest: Deque<List<u8>>) {
 // Keeps only the oldest `size` bytes.
 pub fn Chunks.truncate(edit self, size: Size) {
   require size <= @size
-  tested claim if (old self).is_valid() { @is_valid() and @bytes() == (old self).bytes()[..size] }
+  claim @bytes() == (old self).bytes()[..size]
 
   var extra = @size - size
   while @rest.last() is some(last) and last.size <= extra {
     decreases @rest.size
+    invariant extra >= 0 and is_trim(@front, @start, @rest.items())
+    invariant bytes_in(@front, @start, @rest.items()) == (old self).bytes()[..size + extra]
 
     extra -= last.size
     _ = @rest.pop_back()
@@ -117,7 +158,16 @@ pub fn Chunks.truncate(edit self, size: Size) {
 
   @size = size
   if extra == 0 { return }
+  spec before = @rest.items()
   edit chunk = if @rest.is_empty() { @front } else { @rest[@rest.size - 1] }
   chunk.truncate(chunk.size - extra)
   chunk.shrink_to_fit()
+  proof {
+    last_chunk(before)
+    last_chunk(@rest.items())
+  }
+
+  prove if before.size > 0 {
+    @rest.items()[..before.size - 1] == before[..before.size - 1]
+  }
 }

@@ -7,35 +7,113 @@ type Place<T: Owned> { number: Int, sleeper: T? }
 
 // The first place is never a gap.
 pub type Queue<T: Owned> { pub readonly size: Size = 0, places: Deque<Place<T>> }
+  claim @places.size == 0 or @places[0].sleeper is not none
+  claim @size == first_and_rest(@places.items()).size
 
-pub fn Queue.new() -> Queue<T> { Queue { places: Deque() } }
+spec fn Place.sleepers(self) -> List<T> {
+  if @sleeper is some(sleeper) { [sleeper] } else { [] }
+}
+
+spec fn sleepers_in<T: Owned>(places: [Place<T>]) -> List<T> {
+  places.flat_map(place => place.sleepers())
+}
+
+// This keeps the first place apart, since `Queue.first` lends it.
+spec fn first_and_rest<T: Owned>(places: [Place<T>]) -> List<T> {
+  if places.size == 0 { [] } else { places[0].sleepers() + sleepers_in(places[1..]) }
+}
+
+proof fn split_at<T: Owned>(places: [Place<T>], index: Int) {
+  claim identical(first_and_rest(places), sleepers_in(places))
+  claim if 0 <= index < places.size {
+    identical(
+      sleepers_in(places),
+      sleepers_in(places[..index]) + places[index].sleepers() + sleepers_in(places[index + 1..]),
+    )
+  }
+}
+
+// The sleepers, oldest first.
+pub spec fn Queue.items(self) -> List<T> {
+  claim result.size == @size
+
+  first_and_rest(@places.items())
+}
+
+// How many sleepers are ahead of a place.
+pub spec fn Queue.rank(self, index: Size) -> Int {
+  sleepers_in(@places.items()[..min(index, @places.size)]).size
+}
+
+pub fn Queue.new() -> Queue<T> {
+  claim result.size == 0
+
+  Queue { places: Deque() }
+}
 
 // `number` has to be higher than any before it.
 pub fn Queue.push(edit self, number: Int, take sleeper: T) {
+  claim identical(@items(), (old self).items() + [sleeper])
+
   @places.push_back(Place { number, sleeper })
   @size += 1
+  proof {
+    split_at((old @places).items(), 0)
+    split_at(@places.items(), 0)
+  }
 }
 
 pub fn Queue.first(self) -> edit T {
   @places[0].sleeper else panic("the first place is never a gap")
 }
 
-pub fn Queue.pop_first(edit self) -> T { @remove_at(0) }
+pub fn Queue.pop_first(edit self) -> T {
+  claim identical([result] + @items(), (old self).items())
+
+  @remove_at(0)
+}
 
 pub fn Queue.has(self, number: Int) -> Bool { @find(number) is not none }
 
 pub fn Queue.remove(edit self, number: Int) -> T? { @remove_at(try @find(number)) }
 
-fn Queue.find(self, number: Int) -> Size? {
+// Returns the place of the call that has this number. The oldest one's is 0.
+pub fn Queue.find(self, number: Int) -> Size? {
   index = try find_number(number, @places.size, i => @places[i].number)
   if @places[index].sleeper is none { none } else { index }
 }
 
-fn Queue.remove_at(edit self, index: Size) -> T {
+pub fn Queue.remove_at(edit self, index: Size) -> T {
+  spec rank = (old self).rank(index)
+  claim 0 <= rank < old @size and (rank == 0) == (index == 0)
+  claim identical(result, (old self).items()[rank])
+  claim identical(@items(), (old self).items().without(rank))
+
   sleeper = @places[index].sleeper.take() else panic("a call was removed twice")
   @size -= 1
-  while @places.size > 0 and @places[0].sleeper is none { _ = @places.pop_front() }
+  spec was = (old @places).items()
+  proof {
+    split_at(was, index)
+    split_at(was[..index], 0)
+    split_at(@places.items(), index)
+  }
+
+  prove identical(@places.items()[..index], was[..index])
+  prove identical(@places.items()[index + 1..], was[index + 1..])
+  prove identical(sleeper, (old self).items()[rank])
+  while @places.size > 0 and @places[0].sleeper is none {
+    invariant identical(sleepers_in(@places.items()), (old self).items().without(rank))
+
+    _ = @places.pop_front()
+  }
+
+  proof filter_flat_map(
+    @places.items(),
+    place => place.sleeper is not none,
+    place => place.sleepers(),
+  )
   if @places.size > 2 * @size { @places.retain(place => place.sleeper is not none) }
+  proof split_at(@places.items(), 0)
   sleeper
 }
 
