@@ -5,9 +5,10 @@
 // that the change lets finish.
 import ./calls { Call, Outcome, Pid, ReadResult, Wakeup, WriteResult, slot_of }
 import ./errors { Error }
+import ./pipe_state { Descriptors, End }
 import ./pool { Id, Pool }
 import ./sleepers { Entry, Sleepers }
-import ./stream { Descriptors, End, Stream }
+import ./stream { Stream }
 
 // An awaited pipe holds its read's size less one, its process's slot, and its call's number.
 pub type Pipe =
@@ -224,7 +225,7 @@ fn Pipes.attach_stream(edit self, id: Id<Pipe>, descriptors: Descriptors) -> Str
     StreamId(@streams.size - 1)
   }
 
-  @streams[stream].descriptors = descriptors
+  @streams[stream].set_descriptors(descriptors)
   @pipes.at(id) = :busy(stream)
   stream
 }

@@ -75,8 +75,6 @@ pub fn Queue.pop_first(edit self) -> T {
 
 pub fn Queue.has(self, number: Int) -> Bool { @find(number) is not none }
 
-pub fn Queue.remove(edit self, number: Int) -> T? { @remove_at(try @find(number)) }
-
 // Returns the place of the call that has this number. The oldest one's is 0.
 pub fn Queue.find(self, number: Int) -> Size? {
   index = try find_number(number, @places.size, i => @places[i].number)

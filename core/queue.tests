@@ -11,8 +11,8 @@ test "it agrees with a plain list, and gaps don't pile up" (steps: List<Step>) {
         plain.push(newest)
       }
       :pop => if plain.size > 0 { expect queue.pop_first() == -plain.remove(0) }
-      :remove(age) =>
-        expect queue.remove(newest - age) == plain.find(newest - age).map(i => -plain.remove(i))
+      :remove(age) => expect queue.find(newest - age).map(place => queue.remove_at(place))
+        == plain.find(newest - age).map(i => -plain.remove(i))
     }
 
     expect queue.size == plain.size and queue.places.size <= 2 * plain.size

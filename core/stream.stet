@@ -4,21 +4,10 @@
 // anyone by itself, so after each one, its owner calls `wake_next` until it returns none.
 import ./calls { Call, Outcome, Wakeup }
 import ./chunks { Chunks }
+import ./pipe_state { Descriptors, End, PipeState, Unsent, empty_pipe, follows_in_turn }
 import ./queue { Queue }
 
-pub type End = reading | writing
-
-// Which ends of a pipe have a descriptor.
-pub data Descriptors { has_reader: Bool = true, has_writer: Bool = true }
-
-pub fn Descriptors.without(self, end: End) -> Descriptors {
-  Descriptors {
-    has_reader: @has_reader and end is :writing,
-    has_writer: @has_writer and end is :reading,
-  }
-}
-
-type SleepingRead { call: Call, wanted: Size }
+type SleepingRead { call: Call, wanted: Size } where wanted > 0
 
 // The caller's bytes are only lent to a call, so a write that's waiting its turn keeps a copy.
 type SleepingWrite { call: Call, size: Size, sent: Size, waiting: List<u8> = [] } where sent <= size
@@ -28,24 +17,73 @@ type SleepingWrite { call: Call, size: Size, sent: Size, waiting: List<u8> = [] 
 pub type Stream {
   size: Size = 0,
   buffer: Chunks = Chunks.new(),
-  capacity: Size,
-  atomic_size: Size,  // A write of up to this many bytes goes in all at once.
-  pub descriptors: Descriptors = Descriptors {},
+  pub readonly capacity: Size,
+  pub readonly atomic_size: Size,  // A write of up to this many bytes goes in all at once.
+  pub readonly descriptors: Descriptors = Descriptors {},
   reads: Queue<SleepingRead> = Queue.new(),
   writes: Queue<SleepingWrite> = Queue.new(),
 } where size <= capacity
   claim 0 < @capacity and @atomic_size <= @capacity
+  // The buffer has the bytes that the pipe counts, and every sleeping write still has the rest of
+  // its own.
+  claim has_all_bytes(@size, @buffer.size, @writes.items())
+
+spec fn has_all_bytes(held: Int, buffered: Int, writes: [SleepingWrite]) -> Bool {
+  first = writes.first() else return buffered == held
+  unsent = first.size - first.sent
+  unsent > 0
+    and (first.waiting.size == 0 or first.waiting.size == unsent)
+    and buffered + first.waiting.size == held + unsent
+    and every write in writes[1..] { write.waiting.size == write.size - write.sent > 0 }
+}
+
+// `ahead` is what the oldest write has in the buffer.
+spec fn unsent_of(ahead: [u8], writes: [SleepingWrite]) -> List<Unsent> {
+  claim result.size == writes.size
+
+  first = writes.first() else return []
+  [Unsent { number: first.call.number, bytes: ahead + first.waiting }] + waiting_of(writes[1..])
+}
+
+spec fn waiting_of(writes: [SleepingWrite]) -> List<Unsent> {
+  writes.map(write => Unsent { number: write.call.number, bytes: write.waiting })
+}
+
+pub spec fn Stream.state(self) -> PipeState {
+  opaque
+
+  claim result.descriptors == @descriptors and result.held.size == @size
+  claim result.reads.size == @reads.size and result.writes.size == @writes.size
+
+  PipeState {
+    descriptors: @descriptors,
+    held: @buffer.bytes()[..@size],
+    reads: @reads.items().map(read => read.call.number),
+    writes: unsent_of(@buffer.bytes()[@size..], @writes.items()),
+  }
+}
+
+pub spec fn Stream.has_limits_of(self, other: Stream) -> Bool {
+  @capacity == other.capacity and @atomic_size == other.atomic_size
+}
 
 // Returns a pipe that has a descriptor for each end.
 pub fn Stream.new(capacity: Size, atomic_size: Size) -> Stream {
   require capacity > 0
+  claim result.state() == empty_pipe(Descriptors {})
 
   // A write that's larger than the pipe could never go in all at once.
   Stream { capacity, atomic_size: min(atomic_size, capacity) }
 }
 
+pub fn Stream.set_descriptors(edit self, descriptors: Descriptors) {
+  claim @state() == PipeState { ..(old self).state(), descriptors }
+
+  @descriptors = descriptors
+}
+
 // Notes that an end's last descriptor has been closed.
-pub fn Stream.close(edit self, end: End) { @descriptors = @descriptors.without(end) }
+pub fn Stream.close(edit self, end: End) { @set_descriptors(@descriptors.without(end)) }
 
 pub fn Stream.has_bytes(self) -> Bool { @size > 0 }
 pub fn Stream.has_sleepers(self) -> Bool { @reads.size > 0 or @writes.size > 0 }
@@ -70,6 +108,9 @@ pub fn Stream.is_at_end(self) -> Bool {
 }
 
 pub fn Stream.discard_bytes(edit self) {
+  proved require not @has_sleepers()
+  claim @state() == empty_pipe(@descriptors)
+
   @size = 0
   @buffer.truncate(0)
 }
@@ -78,14 +119,27 @@ pub fn Stream.room(self) -> Size { @capacity - @size }
 
 // Moves as many bytes as it can to the start of `into`, and returns how many that was.
 pub inline fn Stream.read(edit self, edit into: [u8]) -> Size {
+  spec before = (old self).state()
+  claim result == min(into.size, before.held.size)
+  claim into == before.held[..result] + (old into)[result..]
+  claim @state() == PipeState { ..before, held: before.held[result..] }
+
   count = min(into.size, @size)
   @buffer.pop(edit into[..count])
   @size -= count
+  prove @buffer.bytes()[@size..] == (old @buffer).bytes()[old @size..]
   count
 }
 
 // Takes as many of a new write's bytes as it can, and returns how many that was.
 pub inline fn Stream.write(edit self, bytes: [u8]) -> Size {
+  spec before = (old self).state()
+  claim result <= bytes.size and (result == 0 or before.writes.size == 0)
+  claim (result == bytes.size)
+    == (bytes.size == 0 or (before.writes.size == 0 and bytes.size <= (old self).room()))
+  claim if bytes.size <= @atomic_size { result == 0 or result == bytes.size }
+  claim @state() == PipeState { ..before, held: before.held + bytes[..result] }
+
   // A new write waits its turn, so that small ones can't starve a larger one.
   if @writes.size > 0 { return 0 }
   count = admitted(bytes.size, @room(), is_atomic: bytes.size <= @atomic_size)
@@ -99,7 +153,10 @@ pub fn Stream.takes_quietly(self, size: Size) -> Bool {
 }
 
 pub inline fn Stream.push(edit self, bytes: [u8]) {
+  spec before = (old self).state()
   require bytes.size <= @room()
+  proved require @state().writes.size == 0
+  claim @state() == PipeState { ..before, held: before.held + bytes }
 
   @size += bytes.size
   @buffer.push(bytes)
@@ -110,29 +167,53 @@ fn admitted(unsent: Size, room: Size, is_atomic: Bool) -> Size {
 }
 
 pub fn Stream.sleep_reading(edit self, call: Call, wanted: Size) {
+  spec before = (old self).state()
+  claim @state() == PipeState { ..before, reads: before.reads + [call.number] }
+
   @reads.push(call.number, SleepingRead { call, wanted })
 }
 
 // Puts a write to sleep, after the first `sent` of its bytes have gone in.
 pub fn Stream.sleep_writing(edit self, call: Call, bytes: [u8], sent: Size) {
+  spec before = (old self).state()
+  spec unsent = Unsent { number: call.number, bytes: bytes[sent..] }
   require sent < bytes.size
+  claim @state() == PipeState { ..before, writes: before.writes + [unsent] }
 
   var write = SleepingWrite { call, size: bytes.size, sent }
   if @writes.size == 0 { @buffer.push(bytes[sent..]) } else { write.waiting = bytes[sent..] }
+  spec added = write
   @writes.push(call.number, write)
+  prove if old @writes.size > 0 { @writes.items()[1..] == (old @writes).items()[1..] + [added] }
 }
 
 pub fn Stream.has_sleeper(self, number: Int) -> Bool { @reads.has(number) or @writes.has(number) }
 
 // Ends the sleeping call that has this number.
 pub fn Stream.interrupt(edit self, number: Int) -> Wakeup {
-  if @reads.remove(number) is some(read) {
+  claim result.outcome is :interrupted(_)
+  claim @state().lacks_only((old self).state(), result.call.number)
+
+  if @reads.find(number) is some(place) {
+    read = @reads.remove_at(place)
+    prove @state().reads == (old self).state().reads.without((old @reads).rank(place))
     return Wakeup { call: read.call, outcome: :interrupted(0) }
   }
 
-  if @writes.first().call.number == number { @buffer.truncate(@size) }
-  write = @writes.remove(number) else panic("the call isn't asleep on this pipe")
+  write = @remove_write(@writes.find(number) else panic("the call isn't asleep on this pipe"))
   Wakeup { call: write.call, outcome: :interrupted(write.sent) }
+}
+
+// Takes a write off the pipe, with its bytes that haven't gone in.
+fn Stream.remove_write(edit self, place: Size) -> SleepingWrite {
+  spec before = (old self).state()
+  spec rank = (old @writes).rank(place)
+  claim 0 <= rank < before.writes.size and (rank == 0) == (place == 0)
+  claim result.call.number == before.writes[rank].number
+  claim @state() == PipeState { ..before, writes: before.writes.without(rank) }
+
+  if place == 0 { @buffer.truncate(@size) }
+  @writes.remove_at(place)
 }
 
 // Finishes a sleeping call that can now finish, if there is one. Writes go first, so that a read
@@ -152,34 +233,88 @@ pub fn Stream.wake_next(edit self) -> Wakeup? {
     @room() < max(1, @atomic_size) and @descriptors.has_reader
   }
 
-  @wake_writer() else @wake_reader()
+  claim @state().follows((old self).state(), listed(result))
+
+  if @wake_writer() is some(wakeup) { return wakeup }
+  spec between = @state()
+  wakeup = @wake_reader()
+  proof follows_in_turn((old self).state(), [], between, listed(wakeup), @state())
+  wakeup
+}
+
+spec fn listed(wakeup: Wakeup?) -> List<Wakeup> {
+  if wakeup is some(one) { [one] } else { [] }
 }
 
 // This may move some of the oldest write's bytes, and still leave it asleep.
 fn Stream.wake_writer(edit self) -> Wakeup? {
-  has_reader = @has_reader()
+  claim @state().follows((old self).state(), listed(result))
+  claim if result is some(wakeup) { wakeup.outcome is not :end }
+  claim if result is none and @writes.size > 0 { @room() < max(1, @atomic_size) and @has_reader() }
+  claim @size >= old @size and (result is not none or @writes.size == old @writes.size)
+
   if @writes.size == 0 { return none }
-  edit write = @writes.first()
-  if has_reader {
-    @buffer.push(write.waiting.take())
-    count =
-      admitted(write.size - write.sent, @capacity - @size, is_atomic: write.size <= @atomic_size)
-    write.sent += count
-    @size += count
-    if write.sent < write.size { return none }
-  } else {
-    @buffer.truncate(@size)
+  spec before = @state()
+  if not @has_reader() {
+    write = @remove_write(0)
+    return Wakeup { call: write.call, outcome: :broken_pipe(write.sent) }
   }
 
-  outcome: Outcome = if has_reader { :wrote(write.size) } else { :broken_pipe(write.sent) }
-  Wakeup { call: @writes.pop_first().call, outcome }
+  edit write = @writes.first()
+  @buffer.push(write.waiting.take())
+  count =
+    admitted(write.size - write.sent, @capacity - @size, is_atomic: write.size <= @atomic_size)
+  write.sent += count
+  @size += count
+  if write.sent < write.size {
+    prove @writes.items()[1..] == (old @writes).items()[1..]
+    prove @state().writes[1..] == before.writes[1..]
+    prove @state().held + @state().writes[0].bytes == before.held + before.writes[0].bytes
+    proof {
+      first_write(@state())
+      first_write(before)
+    }
+
+    return none
+  }
+
+  done = @writes.pop_first()
+  prove @writes.items() == (old @writes).items()[1..]
+  prove @state().writes == before.writes[1..]
+  prove @state().held == before.held + before.writes[0].bytes
+  proof first_write(before)
+  Wakeup { call: done.call, outcome: :wrote(done.size) }
+}
+
+proof fn first_write(state: PipeState) {
+  require state.writes.size > 0
+  claim state.unread()
+    == state.held + state.writes[0].bytes + state.writes[1..].flat_map(write => write.bytes)
+
+  claim every number: Int {
+    state.writes.count(write => write.number == number)
+      == Int(state.writes[0].number == number)
+        + state.writes[1..].count(write => write.number == number)
+  }
 }
 
 fn Stream.wake_reader(edit self) -> Wakeup? {
+  claim @state().follows((old self).state(), listed(result))
+  claim (result is none) == (old @reads.size == 0 or (old @size == 0 and (old self).has_writer()))
+  claim if result is some(wakeup) {
+    wakeup.outcome is :got(_) or (wakeup.outcome is :end and (old self).is_at_end())
+  }
+
+  claim if result is none { identical(self, old self) }
+
   if @reads.size == 0 or (@size == 0 and @has_writer()) { return none }
+  spec before = @state()
   read = @reads.pop_first()
+  prove before.reads == [read.call.number] + @state().reads
+  prove @state().held == before.held and @state().writes == before.writes
   if @size == 0 { return Wakeup { call: read.call, outcome: :end } }
   var bytes = List.filled(min(read.wanted, @size), u8(0))
   _ = @read(edit bytes)
+  prove bytes + @state().held == before.held
   Wakeup { call: read.call, outcome: :got(bytes) }
 }
