@@ -13,6 +13,10 @@ pub fn Descriptors.without(self, end: End) -> Descriptors {
   }
 }
 
+pub spec fn Descriptors.is_within(self, other: Descriptors) -> Bool {
+  (other.has_reader or not @has_reader) and (other.has_writer or not @has_writer)
+}
+
 // A sleeping write's number, and its bytes that haven't gone in.
 pub spec data Unsent { number: Int, bytes: List<u8> }
 
@@ -23,6 +27,8 @@ pub spec data PipeState {
   reads: List<Int>,
   writes: List<Unsent>,
 }
+
+pub const no_descriptors = Descriptors { has_reader: false, has_writer: false }
 
 pub spec fn empty_pipe(descriptors: Descriptors) -> PipeState {
   PipeState { descriptors, held: [], reads: [], writes: [] }
@@ -112,6 +118,46 @@ pub spec fn PipeState.lacks_only(self, before: PipeState, number: Int) -> Bool {
       or (@reads == before.reads and any i, write in before.writes {
         write.number == number and @writes == before.writes.without(i)
       }))
+}
+
+pub spec fn PipeState.with_bytes(self, bytes: [u8]) -> PipeState {
+  PipeState { ..self, held: @held + bytes }
+}
+
+pub spec fn PipeState.with_read(self, number: Int) -> PipeState {
+  PipeState { ..self, reads: @reads + [number] }
+}
+
+pub spec fn PipeState.with_write(self, number: Int, bytes: [u8]) -> PipeState {
+  PipeState { ..self, writes: @writes + [Unsent { number, bytes }] }
+}
+
+// A write that has put in its first bytes, with nobody ahead of it, goes on as if it had slept
+// first.
+pub proof fn partly_written(before: PipeState, number: Int, bytes: [u8], sent: Int) {
+  require 0 <= sent <= bytes.size
+    and (sent == 0 or before.writes.size == 0)
+    and not before.is_broken()
+  claim before.with_bytes(bytes[..sent])
+    .with_write(number, bytes[sent..])
+    .follows(before.with_write(number, bytes), [])
+}
+
+// What stays true of each pipe while a call closes ends and wakes sleepers, on any number of pipes.
+// No call leaves it without a wakeup, and it keeps its bytes if they can still be read.
+pub spec fn PipeState.carries_on(self, before: PipeState, woken: [Wakeup]) -> Bool {
+  @descriptors.is_within(before.descriptors)
+    and @reads.size <= before.reads.size
+    and (@is_at_end() or not before.is_at_end())
+    and (before.reads.size > 0 or @is_broken() or before.held.is_prefix_of(@held))
+    and every number: Int {
+      0 <= before.sleeping(number) - @sleeping(number) <= times_woken(woken, number)
+    }
+}
+
+pub proof fn lacking_carries_on(state: PipeState, before: PipeState, wakeup: Wakeup) {
+  require state.lacks_only(before, wakeup.call.number)
+  claim state.carries_on(before, [wakeup]) and before.sleeping(wakeup.call.number) > 0
 }
 
 pub proof fn follows_itself(state: PipeState) { claim state.follows(state, []) }

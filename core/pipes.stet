@@ -5,7 +5,10 @@
 // that the change lets finish.
 import ./calls { Call, Outcome, Pid, ReadResult, Wakeup, WriteResult, slot_of }
 import ./errors { Error }
-import ./pipe_state { Descriptors, End }
+import ./pipe_state {
+  Descriptors, End, PipeState, empty_pipe, follows_in_turn, follows_itself, lacking_carries_on,
+  no_descriptors, partly_written, times_woken,
+}
 import ./pool { Id, Pool }
 import ./sleepers { Entry, Sleepers }
 import ./stream { Stream }
@@ -28,16 +31,146 @@ const max_warm_streams = 256
 const sweep_lookahead = 32
 
 pub type Pipes {
-  capacity: Size,
-  atomic_size: Size,
+  pub readonly capacity: Size,
+  pub readonly atomic_size: Size,
   pipes: Pool<Pipe> = Pool.new(),
   streams: List<Stream> = [],
   unused_streams: List<StreamId> = [],
   sleepers: Sleepers<Id<Pipe>> = Sleepers.new(),
 } where capacity > 0
+  claim every stream in @streams {
+    stream.capacity == @capacity and stream.atomic_size == min(@atomic_size, @capacity)
+  }
+
+  // No two pipes share a stream, and one that's kept for later has nothing in it.
+  claim every id: Id<Pipe> {
+    if @pipes.value(id) is some(:busy(stream)) {
+      stream < @streams.size
+        and @unused_streams.count_of(stream) == 0
+        and every other: Id<Pipe> { other == id or @pipes.value(other) != :busy(stream) }
+    }
+  }
+
+  claim every stream: StreamId {
+    @unused_streams.count_of(stream) <= Int(stream < @streams.size and is_empty(@streams[stream]))
+  }
+
+  claim every id: Id<Pipe> {
+    if @pipes.value(id) is some(:awaited(last_wanted, _, _)) { last_wanted < @capacity }
+  }
+
+spec fn is_empty(stream: Stream) -> Bool { not stream.has_bytes() and not stream.has_sleepers() }
+
+// A pipe's state, in whichever form it's kept. One that doesn't exist is empty, with no
+// descriptors.
+pub spec fn Pipes.state(self, id: Id<Pipe>) -> PipeState {
+  pipe = @pipes.value(id) else return empty_pipe(no_descriptors)
+  match pipe {
+    :idle(descriptors) => empty_pipe(descriptors)
+    :awaited(_, _, number) => empty_pipe(Descriptors {}).with_read(number)
+    :busy(stream) => @streams[stream].state()
+  }
+}
+
+pub spec fn Pipes.has(self, id: Id<Pipe>) -> Bool { @pipes.value(id) is not none }
+
+pub spec fn Pipes.wakeups(self) -> List<Wakeup> { @sleepers.wakeups() }
+
+pub spec fn Pipes.woken_since(self, before: Pipes) -> List<Wakeup> {
+  @wakeups()[min(before.wakeups().size, @wakeups().size)..]
+}
+
+// Whether a pipe has nobody to wake, is kept just if it has a descriptor, and has no needless
+// stream.
+spec fn Pipes.is_at_rest(self, id: Id<Pipe>) -> Bool {
+  @state(id).is_settled(@capacity, @atomic_size)
+    and @has(id) == @state(id).has_descriptor()
+    and if @pipes.value(id) is some(:busy(stream)) { not is_empty(@streams[stream]) }
+}
+
+// This holds between calls.
+pub spec fn Pipes.are_at_rest(self) -> Bool {
+  every id: Id<Pipe> { @is_at_rest(id) }
+}
+
+// Whether the other pipes are as they were, and no earlier wakeup has changed.
+pub spec fn Pipes.only_changed(self, before: Pipes, id: Id<Pipe>) -> Bool {
+  @capacity == before.capacity
+    and @atomic_size == before.atomic_size
+    and @wakeups() == before.wakeups() + @woken_since(before)
+    and every other: Id<Pipe> {
+      other == id
+        or (@state(other) == before.state(other)
+          and @pipes.value(other) == before.pipes.value(other))
+    }
+}
+
+// Whether one pipe has been put in this state, and nobody has been woken.
+pub spec fn Pipes.only_set(self, before: Pipes, id: Id<Pipe>, state: PipeState) -> Bool {
+  @only_changed(before, id) and @state(id) == state and @wakeups() == before.wakeups()
+}
+
+// Whether one pipe has been put in this state, and has then woken some of its sleepers.
+pub spec fn Pipes.set_and_woke(self, before: Pipes, id: Id<Pipe>, state: PipeState) -> Bool {
+  @only_changed(before, id) and @state(id).follows(state, @woken_since(before))
+}
+
+proof fn Pipes.then_woke(self, between: Pipes, before: Pipes, id: Id<Pipe>, state: PipeState) {
+  require between.set_and_woke(before, id, state) and @set_and_woke(between, id, between.state(id))
+  claim @set_and_woke(before, id, state)
+
+  prove @woken_since(before) == between.woken_since(before) + @woken_since(between)
+
+  follows_in_turn(
+    state,
+    between.woken_since(before),
+    between.state(id),
+    @woken_since(between),
+    @state(id),
+  )
+}
+
+// What a read from a pipe does, when its buffer has room.
+pub spec fn Pipes.has_read(
+  self,
+  before: Pipes,
+  id: Id<Pipe>,
+  result: ReadResult,
+  buffer: [u8],
+) -> Bool {
+  was = before.state(id)
+  match result {
+    :got(count) => 0 < count
+      and count == min(buffer.size, was.held.size)
+      and buffer[..count] == was.held[..count]
+      and @set_and_woke(before, id, PipeState { ..was, held: was.held[count..] })
+    :end => was.is_at_end() and identical(self, before)
+    :asleep(call) => was.held.size == 0
+      and not was.is_at_end()
+      and @only_set(before, id, was.with_read(call.number))
+  }
+}
+
+// What a write of some bytes to a pipe does. It only sleeps if it's behind another, or doesn't fit.
+pub spec fn Pipes.has_written(
+  self,
+  before: Pipes,
+  id: Id<Pipe>,
+  result: WriteResult,
+  bytes: [u8],
+) -> Bool {
+  was = before.state(id)
+  fits = was.writes.size == 0 and was.held.size + bytes.size <= @capacity
+  match result {
+    :wrote(count) =>
+      fits and count == bytes.size and @set_and_woke(before, id, was.with_bytes(bytes))
+    :asleep(call) => not fits and @set_and_woke(before, id, was.with_write(call.number, bytes))
+  }
+}
 
 pub fn Pipes.new(capacity: Size, atomic_size: Size) -> Pipes {
   require capacity > 0
+  claim result.are_at_rest() and every id: Id<Pipe> { not result.has(id) }
 
   Pipes { capacity, atomic_size }
 }
@@ -45,22 +178,49 @@ pub fn Pipes.new(capacity: Size, atomic_size: Size) -> Pipes {
 pub fn Pipes.count(self) -> Int { @pipes.count() }
 
 // Makes a pipe that has a descriptor for each end.
-pub fn Pipes.add(edit self) -> Id<Pipe> { @pipes.add(:idle(Descriptors {})) }
+pub fn Pipes.add(edit self) -> Id<Pipe> {
+  proved require @are_at_rest()
+  claim @are_at_rest() and not (old self).has(result)
+  claim @only_set(old self, result, empty_pipe(Descriptors {}))
+
+  @pipes.add(:idle(Descriptors {}))
+}
 
 // Closes an end that has lost its last descriptor.
 pub fn Pipes.close(edit self, id: Id<Pipe>, end: End) {
+  spec was = (old self).state(id)
+  spec closed = PipeState { ..was, descriptors: was.descriptors.without(end) }
+  proved require @are_at_rest()
+  claim @are_at_rest() and @set_and_woke(old self, id, closed)
+
   if @pipes.at(id) is :idle(descriptors) { return @make_idle(id, descriptors.without(end)) }
   stream = @stream_for(id)
   @streams[stream].close(end)
-  @wake_sleepers(stream)
+  proof follows_itself(closed)
+  spec unwoken = self
+  @wake_sleepers(id, stream)
+  proof @then_woke(unwoken, old self, id, closed)
 
   // Only a close can leave a pipe unused, since a call only sleeps while the other end has a
   // descriptor.
   if @streams[stream].is_unused() { @streams[stream].discard_bytes() }
+  prove @set_and_woke(old self, id, closed)
+  spec unsettled = self
   @settle(id, stream)
+  proof @then_woke(unsettled, old self, id, closed)
 }
 
 pub inline fn Pipes.read(edit self, pid: Pid, id: Id<Pipe>, edit buffer: [u8]) -> ReadResult {
+  proved require @are_at_rest() and @state(id).descriptors.has_reader
+  claim @are_at_rest()
+  claim if buffer.is_empty() {
+    result == :got(0) and identical(self, old self)
+  } else {
+    @has_read(old self, id, result, buffer)
+  }
+
+  claim if result is :asleep(call) { call.pid == pid }
+
   if buffer.is_empty() { return :got(0) }
   wanted = min(buffer.size, @capacity)
   match @pipes.at(id) {
@@ -81,6 +241,9 @@ pub inline fn Pipes.read(edit self, pid: Pid, id: Id<Pipe>, edit buffer: [u8]) -
 
 // An empty stream has reads asleep, so it has a writer, and this one has to sleep as well.
 fn Pipes.sleep_on_stream(edit self, pid: Pid, id: Id<Pipe>, wanted: Size) -> Call {
+  claim result.pid == pid and @only_set(old self, id, (old self).state(id).with_read(result.number))
+  claim @pipes.value(id) is some(:busy(_))
+
   call = @new_call(pid, id)
   stream = @stream_for(id)
   @streams[stream].sleep_reading(call, wanted)
@@ -89,7 +252,20 @@ fn Pipes.sleep_on_stream(edit self, pid: Pid, id: Id<Pipe>, wanted: Size) -> Cal
 
 pub inline fn Pipes.write(edit self, pid: Pid, id: Id<Pipe>, bytes: [u8]) -> WriteResult
     fails Error {
+  proved require @are_at_rest() and @state(id).descriptors.has_writer
+  claim @are_at_rest()
+  claim if bytes.is_empty() {
+    succeeds and result == :wrote(0) and identical(self, old self)
+  } else if (old self).state(id).is_broken() {
+    fails Error.broken_pipe and identical(self, old self)
+  } else {
+    succeeds and @has_written(old self, id, result, bytes)
+  }
+
+  claim if succeeds and result is :asleep(call) { call.pid == pid }
+
   if bytes.is_empty() { return :wrote(0) }
+  proof follows_itself(@state(id).with_bytes(bytes))
   match @pipes.at(id) {
     // This is a branch, and not a `min`, so that the copy needn't wait for the pipe to be fetched.
     :awaited(last_wanted, slot, number) if bytes.size - 1 <= last_wanted =>
@@ -107,28 +283,89 @@ pub inline fn Pipes.write(edit self, pid: Pid, id: Id<Pipe>, bytes: [u8]) -> Wri
 
 // Makes a write that may fail, sleep or wake several reads.
 fn Pipes.write_in_full(edit self, pid: Pid, id: Id<Pipe>, bytes: [u8]) -> WriteResult fails Error {
-  var sent = 0
-  if @pipes.at(id) is :awaited(last_wanted, slot, number) {
-    sent = min(bytes.size, Int(last_wanted) + 1)
-    @wake_lone_read(id, slot, number, :got(copy bytes[..sent]))
+  spec was = (old self).state(id)
+  require bytes.size > 0
+  proved require @are_at_rest() and @state(id).descriptors.has_writer
+  claim @are_at_rest()
+  claim if was.is_broken() {
+    fails Error.broken_pipe and identical(self, old self)
+  } else {
+    succeeds and @has_written(old self, id, result, bytes)
+  }
 
-    // The write sleeps if it wouldn't have fitted without that read.
-    if bytes.size > @capacity { return :asleep(@sleep_writing(pid, id, bytes, sent)) }
+  claim if succeeds and result is :asleep(call) { call.pid == pid }
+
+  match @pipes.at(id) {
+    :awaited(..) => return @write_to_lone_read(pid, id, bytes)
+    :idle(descriptors) => if not descriptors.has_reader { fail Error.broken_pipe }
+    :busy(stream) => if not @streams[stream].has_reader() { fail Error.broken_pipe }
   }
 
   stream = @stream_for(id)
-  if not @streams[stream].has_reader() {
+  sent = @streams[stream].write(bytes)
+  if sent == bytes.size {
     @settle(id, stream)
-    fail Error.broken_pipe
+    return :wrote(sent)
   }
 
-  sent += @streams[stream].write(bytes[sent..])
-  if sent < bytes.size { return :asleep(@sleep_writing(pid, id, bytes, sent)) }
-  @settle(id, stream)
-  :wrote(sent)
+  spec between = self
+  call = @sleep_writing(pid, id, bytes, sent)
+  proof {
+    partly_written(was, call.number, bytes, sent)
+    follows_in_turn(
+      was.with_write(call.number, bytes),
+      [],
+      between.state(id).with_write(call.number, bytes[sent..]),
+      @woken_since(between),
+      @state(id),
+    )
+  }
+
+  :asleep(call)
+}
+
+// Makes a write that has more bytes than the one sleeping read wants.
+fn Pipes.write_to_lone_read(edit self, pid: Pid, id: Id<Pipe>, bytes: [u8]) -> WriteResult {
+  spec was = (old self).state(id)
+  require bytes.size > 0
+  proved require @are_at_rest()
+  claim @are_at_rest() and @has_written(old self, id, result, bytes)
+  claim if result is :asleep(call) { call.pid == pid }
+
+  :awaited(last_wanted, slot, number) = @pipes.at(id) else panic("the pipe has one read asleep")
+  sent = min(bytes.size, Int(last_wanted) + 1)
+  @wake_lone_read(id, slot, number, :got(copy bytes[..sent]))
+  spec between = self
+
+  // The write sleeps if it wouldn't have fitted without that read.
+  if bytes.size > @capacity {
+    call = @sleep_writing(pid, id, bytes, sent)
+    prove @woken_since(old self) == between.woken_since(old self) + @woken_since(between)
+    proof follows_in_turn(
+      was.with_write(call.number, bytes),
+      between.woken_since(old self),
+      between.state(id).with_write(call.number, bytes[sent..]),
+      @woken_since(between),
+      @state(id),
+    )
+
+    return :asleep(call)
+  }
+
+  if sent < bytes.size {
+    stream = @attach_stream(id, Descriptors {})
+    @streams[stream].push(bytes[sent..])
+  }
+
+  :wrote(bytes.size)
 }
 
 fn Pipes.sleep_writing(edit self, pid: Pid, id: Id<Pipe>, bytes: [u8], sent: Size) -> Call {
+  require sent < bytes.size
+  proved require @state(id).has_descriptor()
+  claim result.pid == pid and @is_at_rest(id)
+  claim @set_and_woke(old self, id, (old self).state(id).with_write(result.number, bytes[sent..]))
+
   call = @new_call(pid, id)
   stream = @stream_for(id)
   @streams[stream].sleep_writing(call, bytes, sent)
@@ -140,25 +377,133 @@ pub inline fn Pipes.next_wakeup(edit self) -> Wakeup? { @sleepers.next_wakeup() 
 
 // Returns false if the call isn't asleep.
 pub fn Pipes.interrupt(edit self, call: Call) -> Bool {
+  proved require @are_at_rest()
+  claim @are_at_rest() and @only_woke(old self)
+  claim result or identical(self, old self)
+
   id = @sleepers.pipe_of(call) else return false
   if not @cut_short(id, call.number) { return false }
-  if @pipes.at(id) is :busy(stream) { @settle(id, stream) }
+  spec unsettled = self
+  @settle_if_busy(id)
+  proof @woke_in_turn(unsettled, old self)
   true
 }
 
 // All of the calls are taken off their pipes before anyone else is woken. Otherwise, removing one
 // write could let the same process's next write go in.
 pub fn Pipes.interrupt_all(edit self, pid: Pid) {
+  proved require @are_at_rest()
+  claim @are_at_rest() and @only_woke(old self)
+
   if not @sleepers.has_any(pid) { return }
-  var entries = @sleepers.take_entries(pid)
-  entries.retain(entry => @cut_short(entry.pipe, entry.number))
+  entries = @sleepers.take_entries(pid)
+  var unsettled = List<Id<Pipe>>()
   for entry in entries {
-    if @pipes.at(entry.pipe) is :busy(stream) { @settle(entry.pipe, stream) }
+    invariant @only_woke(old self) and @are_at_rest_but(unsettled)
+
+    spec between = self
+    if @cut_short(entry.pipe, entry.number) { unsettled.push(entry.pipe) }
+    proof @woke_in_turn(between, old self)
+  }
+
+  for done, id in unsettled {
+    invariant @only_woke(old self) and @are_at_rest_but(unsettled[done..])
+
+    spec between = self
+    @settle_if_busy(id)
+    proof @woke_in_turn(between, old self)
+  }
+}
+
+spec fn Pipes.are_at_rest_but(self, unsettled: [Id<Pipe>]) -> Bool {
+  every id: Id<Pipe> {
+    @is_at_rest(id) or (unsettled.has(id) and @is_busy_and_open(id))
+  }
+}
+
+spec fn Pipes.is_busy_and_open(self, id: Id<Pipe>) -> Bool {
+  @pipes.value(id) is some(:busy(_)) and @state(id).has_descriptor()
+}
+
+fn Pipes.settle_if_busy(edit self, id: Id<Pipe>) {
+  proved require @is_at_rest(id) or @is_busy_and_open(id)
+  claim @is_at_rest(id) and @only_changed(old self, id) and @only_woke(old self)
+
+  if @pipes.at(id) is :busy(stream) {
+    @settle(id, stream)
+    proof @woke_one_pipe(old self, id, (old self).state(id))
+  }
+}
+
+// Whether each call that was asleep still is or has been woken, with an outcome that its pipe
+// allows, and no pipe that can still be read has lost bytes, except to its sleeping reads.
+pub spec fn Pipes.woke_rightly(self, before: Pipes) -> Bool {
+  opaque
+
+  @wakeups() == before.wakeups() + @woken_since(before)
+    and (every id: Id<Pipe> {
+      @state(id).carries_on(before.state(id), @woken_since(before))
+    })
+    and every wakeup in @woken_since(before) {
+      any id: Id<Pipe> {
+        before.state(id).sleeping(wakeup.call.number) > 0 and @state(id).allows(wakeup.outcome)
+      }
+    }
+}
+
+// Whether sleepers have woken rightly, and no end has opened or closed.
+pub spec fn Pipes.only_woke(self, before: Pipes) -> Bool {
+  @woke_rightly(before)
+    and @capacity == before.capacity
+    and @atomic_size == before.atomic_size
+    and every id: Id<Pipe> { @state(id).descriptors == before.state(id).descriptors }
+}
+
+pub proof fn Pipes.woke_nobody(self, before: Pipes) {
+  require @wakeups() == before.wakeups() and every id: Id<Pipe> { @state(id) == before.state(id) }
+  claim @woke_rightly(before)
+
+  unfold @woke_rightly(before)
+}
+
+// `state` is the pipe's state as it was, or with an end closed.
+pub proof fn Pipes.woke_one_pipe(self, before: Pipes, id: Id<Pipe>, state: PipeState) {
+  spec was = before.state(id)
+
+  require @set_and_woke(before, id, state)
+  require state == PipeState { ..was, descriptors: state.descriptors }
+  require state.descriptors.is_within(was.descriptors)
+
+  claim @woke_rightly(before)
+
+  unfold @woke_rightly(before)
+  prove @state(id).carries_on(was, @woken_since(before))
+  prove every wakeup in @woken_since(before) { was.sleeping(wakeup.call.number) > 0 } by {
+    prove times_woken(@woken_since(before), wakeup.call.number) > 0
+  }
+}
+
+pub proof fn Pipes.woke_in_turn(self, between: Pipes, before: Pipes) {
+  require between.woke_rightly(before) and @woke_rightly(between)
+  claim @woke_rightly(before)
+
+  unfold between.woke_rightly(before)
+  unfold @woke_rightly(between)
+  unfold @woke_rightly(before)
+  prove @woken_since(before) == between.woken_since(before) + @woken_since(between)
+  prove every id: Id<Pipe> {
+    @state(id).carries_on(before.state(id), @woken_since(before))
   }
 }
 
 // Wakes a call with `:interrupted`, and wakes nobody else. Returns false if it isn't asleep.
 fn Pipes.cut_short(edit self, id: Id<Pipe>, number: Int) -> Bool {
+  proved require @is_at_rest(id) or @is_busy_and_open(id)
+  claim @is_at_rest(id) or @is_busy_and_open(id)
+  claim @only_changed(old self, id) and @only_woke(old self)
+  claim result or identical(self, old self)
+
+  proof @woke_nobody(self)
   if not is_asleep(@pipes, @streams, id, number) { return false }
   match @pipes.at(id) {
     :awaited(_, slot, _) => @wake_lone_read(id, slot, number, :interrupted(0))
@@ -166,6 +511,10 @@ fn Pipes.cut_short(edit self, id: Id<Pipe>, number: Int) -> Bool {
     :idle(_) => panic("an idle pipe has no sleepers")
   }
 
+  prove @only_changed(old self, id) and @woken_since(old self).size == 1
+  proof lacking_carries_on(@state(id), (old self).state(id), @woken_since(old self)[0])
+  prove @woken_since(old self) == [@woken_since(old self)[0]]
+  proof unfold @woke_rightly(old self)
   true
 }
 
@@ -179,6 +528,8 @@ inline fn is_asleep(pipes: Pool<Pipe>, streams: [Stream], id: Id<Pipe>, number: 
 }
 
 inline fn Pipes.new_call(edit self, pid: Pid, id: Id<Pipe>) -> Call {
+  claim result.pid == pid and @wakeups() == (old self).wakeups()
+
   @sleepers.add(pid, id, (edit entries) => sweep(@pipes, @streams, edit entries))
 }
 
@@ -202,12 +553,19 @@ inline fn Pipes.wake_lone_read(
   number: Int,
   take outcome: Outcome,
 ) {
+  claim @only_changed(old self, id) and @pipes.value(id) == :idle(Descriptors {})
+  claim @woken_since(old self) is [wakeup]
+    and wakeup.call.number == number
+    and wakeup.outcome == outcome
+
   @pipes.at(id) = :idle(Descriptors {})
   @sleepers.wake(Wakeup { call: @sleepers.call(slot, number), outcome })
 }
 
 // Returns a pipe's stream, and first gives it one if it has none.
 inline fn Pipes.stream_for(edit self, id: Id<Pipe>) -> StreamId {
+  claim @pipes.value(id) == :busy(result) and @only_set(old self, id, (old self).state(id))
+
   match @pipes.at(id) {
     :busy(stream) => stream
     :idle(descriptors) => @attach_stream(id, descriptors)
@@ -220,6 +578,8 @@ inline fn Pipes.stream_for(edit self, id: Id<Pipe>) -> StreamId {
 }
 
 fn Pipes.attach_stream(edit self, id: Id<Pipe>, descriptors: Descriptors) -> StreamId {
+  claim @pipes.value(id) == :busy(result) and @only_set(old self, id, empty_pipe(descriptors))
+
   stream = @unused_streams.pop() else {
     @streams.push(Stream.new(@capacity, @atomic_size))
     StreamId(@streams.size - 1)
@@ -233,17 +593,42 @@ fn Pipes.attach_stream(edit self, id: Id<Pipe>, descriptors: Descriptors) -> Str
 // Finishes every call on a stream that can now finish, and takes the stream back if the pipe no
 // longer needs it. This has to follow each change to a stream.
 inline fn Pipes.settle(edit self, id: Id<Pipe>, stream: StreamId) {
-  if @streams[stream].has_sleepers() { @wake_sleepers(stream) }
+  proved require @pipes.value(id) == :busy(stream)
+  proved require @state(id).has_descriptor() or is_empty(@streams[stream])
+  claim @is_at_rest(id) and @set_and_woke(old self, id, (old self).state(id))
+
+  proof follows_itself(@state(id))
+  if @streams[stream].has_sleepers() { @wake_sleepers(id, stream) }
   if not @streams[stream].has_bytes() and not @streams[stream].has_sleepers() {
     @detach_stream(id, stream)
   }
 }
 
-fn Pipes.wake_sleepers(edit self, stream: StreamId) {
-  while @streams[stream].wake_next() is some(wakeup) { @sleepers.wake(wakeup) }
+fn Pipes.wake_sleepers(edit self, id: Id<Pipe>, stream: StreamId) {
+  proved require @pipes.value(id) == :busy(stream)
+  claim @pipes.value(id) == :busy(stream) and @state(id).is_settled(@capacity, @atomic_size)
+  claim @set_and_woke(old self, id, (old self).state(id))
+
+  proof follows_itself(@state(id))
+  loop {
+    invariant @pipes.value(id) == :busy(stream)
+      and @set_and_woke(old self, id, (old self).state(id))
+
+    spec between = self
+    wakeup = @streams[stream].wake_next() else {
+      proof @then_woke(between, old self, id, (old self).state(id))
+      return
+    }
+
+    @sleepers.wake(wakeup)
+    proof @then_woke(between, old self, id, (old self).state(id))
+  }
 }
 
 fn Pipes.detach_stream(edit self, id: Id<Pipe>, stream: StreamId) {
+  proved require @pipes.value(id) == :busy(stream) and is_empty(@streams[stream])
+  claim @is_at_rest(id) and @only_set(old self, id, (old self).state(id))
+
   @make_idle(id, @streams[stream].descriptors)
   if @unused_streams.size >= max_warm_streams {
     @streams[stream] = Stream.new(@capacity, @atomic_size)
@@ -254,6 +639,9 @@ fn Pipes.detach_stream(edit self, id: Id<Pipe>, stream: StreamId) {
 
 // This is for a pipe with no sleepers, so it frees one that has no descriptors either.
 inline fn Pipes.make_idle(edit self, id: Id<Pipe>, descriptors: Descriptors) {
+  claim @is_at_rest(id) and @only_set(old self, id, empty_pipe(descriptors))
+  claim @pipes.value(id) is not some(:busy(_))
+
   if descriptors.has_reader or descriptors.has_writer {
     @pipes.at(id) = :idle(descriptors)
   } else {

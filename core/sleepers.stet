@@ -22,6 +22,11 @@ pub type Sleepers<P: Plain> {
   later: Deque<Wakeup>,
 }
 
+// The wakeups that haven't been taken, oldest first.
+pub spec fn Sleepers.wakeups(self) -> List<Wakeup> {
+  if @first is some(first) { [first] + @later.items() } else { @later.items() }
+}
+
 pub fn Sleepers.new() -> Sleepers<P> { Sleepers { logs: [], later: Deque() } }
 
 // Numbers a call that's about to sleep on a pipe. `sweep` removes the entries that have ended.
@@ -51,6 +56,8 @@ pub fn Sleepers.call(self, slot: u32, number: Int) -> Call { Call { pid: @logs[s
 
 // Ends a call that has been taken off its pipe.
 pub inline fn Sleepers.wake(edit self, take wakeup: Wakeup) {
+  claim @wakeups() == (old self).wakeups() + [wakeup]
+
   edit log = @logs[slot_of(wakeup.call.pid)]
   log.asleep -= 1
   if log.asleep == 0 and log.entries.size > sweep_margin { log.entries = [] }
@@ -58,6 +65,9 @@ pub inline fn Sleepers.wake(edit self, take wakeup: Wakeup) {
 }
 
 pub inline fn Sleepers.next_wakeup(edit self) -> Wakeup? {
+  claim result == (old self).wakeups().first()
+  claim @wakeups() == (old self).wakeups()[min(1, (old self).wakeups().size)..]
+
   if @first is not none { @first.take() } else { @later.pop_front() }
 }
 
