@@ -10,12 +10,15 @@
 
 pub module
 
+part rules
+
 import ./core/calls
 import ./core/errors
-import ./core/files { Files }
+import ./core/files { Files, OpenFile }
 import ./core/objects {
-  Descriptor, Object, after_exec, id_of, kind_of, nothing, object_in, object_of,
+  Descriptor, Kind, Object, after_exec, id_of, kind_of, nothing, object_in, object_of,
 }
+import ./core/pipe_state { Descriptors, empty_pipe, follows_itself }
 import ./core/pipes { Pipe, Pipes }
 import ./core/pool { Id }
 import ./core/processes { Processes }
@@ -55,6 +58,21 @@ pub type Kernel {
   files: Files = Files.new(),
   pipes: Pipes,
 }
+  // An open file, or an end of a pipe, is open just while its count says that it has a descriptor.
+  claim every object: Object {
+    @processes.is_counted(object) == is_live(@files, @pipes, object)
+  }
+  claim has_short_ids(@files, @pipes)
+
+  // No call sleeps that could go on, and a pipe is kept just while it has a descriptor.
+  claim @pipes.are_at_rest()
+  claim @pipes.capacity == @limits.pipe_capacity and @pipes.atomic_size == @limits.atomic_write
+
+  // A refused call changes nothing.
+  claim every pub method {
+    if fails { @is_unchanged(old self) }
+  }
+  claim every pub method { @limits == old @limits }
 
 pub fn Kernel.new(limits: Limits = Limits {}) -> Kernel {
   claim result.limits == limits and every pid: Pid { not result.has_process(pid) }
@@ -75,6 +93,7 @@ pub fn Kernel.usage(self) -> Usage {
 pub fn Kernel.spawn(edit self) -> Pid {
   claim @only_added(old self, result)
   claim every fd: Int { @entry(result, fd) is none }
+  claim @has_objects_of(old self)
 
   @processes.spawn()
 }
@@ -89,6 +108,8 @@ pub fn Kernel.fork(edit self, parent: Pid) -> Pid fails Error {
     every fd: Int { @entry(result, fd) == (old self).entry(parent, fd) }
   }
 
+  claim @has_objects_of(old self)
+
   @processes.fork(parent)
 }
 
@@ -98,20 +119,28 @@ pub fn Kernel.exec(edit self, pid: Pid) fails Error {
   claim succeeds == (old self).has_process(pid)
   claim if succeeds { @has_process(pid) and @only_changed(old self, pid) }
   claim every fd: Int { @entry(pid, fd) == after_exec((old self).entry(pid, fd)) }
+  claim @only_closed(old self)
 
+  proof @pipes.woke_nobody(@pipes)
   unused = @processes.exec(pid)
   @pipes.interrupt_all(pid)
-  for object in unused { close_object(edit @files, edit @pipes, object) }
+  spec interrupted = @pipes
+  close_objects(edit @files, edit @pipes, unused)
+  proof @pipes.woke_in_turn(interrupted, old @pipes)
 }
 
 // Ends a process, which interrupts its sleeping calls and then closes all of its descriptors.
 pub fn Kernel.exit(edit self, pid: Pid) fails Error {
   claim succeeds == (old self).has_process(pid)
   claim if succeeds { not @has_process(pid) and @only_changed(old self, pid) }
+  claim @only_closed(old self)
 
+  proof @pipes.woke_nobody(@pipes)
   unused = @processes.exit(pid)
   @pipes.interrupt_all(pid)
-  for object in unused { close_object(edit @files, edit @pipes, object) }
+  spec interrupted = @pipes
+  close_objects(edit @files, edit @pipes, unused)
+  proof @pipes.woke_in_turn(interrupted, old @pipes)
 }
 
 // Returns a process's open descriptors, lowest first.
@@ -134,15 +163,35 @@ pub fn Kernel.open(edit self, pid: Pid, name: Str, options: OpenOptions = OpenOp
       and @only_set(old self, pid, result, entry)
   }
 
+  // No other descriptor shares its position.
+  claim if succeeds {
+    file = file_of(@object_at(pid, result))
+    not (old self).has_descriptor(:file, u32(file))
+      and @files.position(file) == 0
+      and @files.only_changed(old @files, file)
+  }
+
+  claim identical(@pipes, old @pipes)
+
+  // A process that has a number free can always create a file.
+  claim if options.create is :if_missing and options.access.can_write and fails {
+    not @has_process(pid) or fails Error.too_many_open
+  }
+
   // The number is found first, so that a full table can't leave a file made or emptied.
   fd = @free_number(pid, 0)
   id = @files.open(name, options)
+  proof { (old self).keeps_what_is_held(:file, u32(id)) }
   @processes.put(pid, fd, object_of(:file, id), options.close_on_exec)
   fd
 }
 
 // Removes a file's name. The file itself stays until nothing has it open.
-pub fn Kernel.unlink(edit self, name: Str) fails Error { @files.unlink(name) }
+pub fn Kernel.unlink(edit self, name: Str) fails Error {
+  claim identical(@processes, old @processes) and identical(@pipes, old @pipes)
+
+  @files.unlink(name)
+}
 
 // Makes a pipe. Its reader gets the lowest free number, and its writer the next.
 pub fn Kernel.pipe(edit self, pid: Pid, close_on_exec: Bool = false) -> PipeEnds fails Error {
@@ -174,6 +223,14 @@ pub fn Kernel.pipe(edit self, pid: Pid, close_on_exec: Bool = false) -> PipeEnds
     }
   }
 
+  // The pipe is a new one, and is empty.
+  claim if succeeds {
+    id = pipe_of(@object_at(pid, result.reader))
+    not (old @pipes).has(id) and @pipes.only_set(old @pipes, id, empty_pipe(Descriptors {}))
+  }
+
+  claim identical(@files, old @files)
+
   reader = @free_number(pid, 0)
   writer = @free_number(pid, reader + 1)
   id = @pipes.add()
@@ -186,7 +243,10 @@ pub fn Kernel.pipe(edit self, pid: Pid, close_on_exec: Bool = false) -> PipeEnds
 // of the pipe open until it wakes.
 pub fn Kernel.close(edit self, pid: Pid, fd: Int) fails Error {
   claim succeeds == (old self).is_open(pid, fd)
-  claim @only_set(old self, pid, fd, none)
+  claim @only_set(old self, pid, fd, none) and @only_closed(old self)
+
+  // Sleeping reads get the pipe's bytes in order, and no other pipe is touched.
+  claim @pipes.closed_end(old @pipes, pipe_of((old self).object_at(pid, fd)))
 
   if not @uninstall(pid, fd) { fail Error.bad_descriptor }
 }
@@ -209,6 +269,7 @@ pub fn Kernel.duplicate(
 
   claim succeeds == (is_allowed and not (old self).is_full(pid, from: at_least))
   claim (fails Error.too_many_open) == (is_allowed and (old self).is_full(pid, from: at_least))
+  claim @has_objects_of(old self)
 
   object = @object(pid, fd)
   if not 0 <= at_least < @limits.descriptors { fail Error.invalid_argument }
@@ -224,11 +285,14 @@ pub fn Kernel.duplicate_to(edit self, pid: Pid, fd: Int, target: Int) fails Erro
   claim succeeds == ((old self).is_open(pid, fd) and 0 <= target < @limits.descriptors)
   claim if succeeds and target != fd { @only_set(old self, pid, target, duplicated) }
   claim if target == fd { identical(self, old self) }
+  claim @only_closed(old self)
 
+  proof @pipes.woke_nobody(@pipes)
   object = @object(pid, fd)
   if not 0 <= target < @limits.descriptors { fail Error.bad_descriptor }
   if target == fd { return }
   _ = @uninstall(pid, target)
+  proof @processes.entry_is_counted(pid, fd)
   @processes.put(pid, target, object, close_on_exec: false)
 }
 
@@ -237,6 +301,7 @@ pub fn Kernel.set_close_on_exec(edit self, pid: Pid, fd: Int, is_set: Bool) fail
   spec marked = Descriptor { object: (old self).object_at(pid, fd), close_on_exec: is_set }
   claim succeeds == (old self).is_open(pid, fd)
   claim if succeeds { @only_set(old self, pid, fd, marked) }
+  claim @has_objects_of(old self)
 
   _ = @object(pid, fd)
   @processes.set_close_on_exec(pid, fd, is_set)
@@ -256,6 +321,36 @@ pub fn Kernel.is_close_on_exec(self, pid: Pid, fd: Int) -> Bool fails Error {
 // Reads into the start of `buffer`. It sleeps if a pipe is empty and still has a writer, and its
 // bytes then come in the wakeup.
 pub fn Kernel.read(edit self, pid: Pid, fd: Int, edit buffer: [u8]) -> ReadResult fails Error {
+  spec source = (old self).object_at(pid, fd)
+  spec id = pipe_of(source)
+  spec was = (old @pipes).state(id)
+  claim identical(@processes, old @processes)
+  claim if fails { buffer == old buffer }
+  claim if succeeds { kind_of(source) is :file | :read_end }
+  claim if kind_of(source) is :read_end {
+    succeeds
+      and identical(@files, old @files)
+      and if buffer.is_empty() {
+        result == :got(0) and identical(@pipes, old @pipes)
+      } else {
+        @pipes.has_read(old @pipes, id, result, buffer)
+      }
+  }
+
+  // It sees the end just when the pipe is drained, and no process or sleeping call can write.
+  claim if kind_of(source) is :read_end and not buffer.is_empty() and succeeds {
+    (result is :end)
+      == (was.held.size == 0
+        and was.writes.size == 0
+        and not (old self).has_descriptor(:write_end, u32(id)))
+  }
+
+  claim if kind_of(source) is :file { @only_used_file(old self, file_of(source)) }
+  claim if kind_of(source) is :file and succeeds and result is :got(count) {
+    @files.position(file_of(source)) == (old @files).position(file_of(source)) + count
+  }
+
+  proof @keeps_what_is_held(:write_end, u32(id))
   object = @object(pid, fd)
   match kind_of(object) {
     :nothing => fail Error.bad_descriptor
@@ -270,6 +365,29 @@ pub fn Kernel.read(edit self, pid: Pid, fd: Int, edit buffer: [u8]) -> ReadResul
 
 // Writes all of `bytes`. It sleeps if some don't fit in a pipe, until they've all gone in.
 pub fn Kernel.write(edit self, pid: Pid, fd: Int, bytes: [u8]) -> WriteResult fails Error {
+  spec target = (old self).object_at(pid, fd)
+  spec id = pipe_of(target)
+  claim identical(@processes, old @processes)
+  claim if succeeds { kind_of(target) is :file | :write_end }
+  claim if kind_of(target) is :write_end and succeeds {
+    identical(@files, old @files)
+      and if bytes.is_empty() {
+        result == :wrote(0) and identical(@pipes, old @pipes)
+      } else {
+        @pipes.has_written(old @pipes, id, result, bytes)
+      }
+  }
+
+  // It's refused just when no process or sleeping call can read.
+  claim if kind_of(target) is :write_end {
+    can_read =
+      (old self).has_descriptor(:read_end, u32(id)) or (old @pipes).state(id).reads.size > 0
+    if bytes.is_empty() or can_read { succeeds } else { fails Error.broken_pipe }
+  }
+
+  claim if kind_of(target) is :file { @only_used_file(old self, file_of(target)) }
+
+  proof @keeps_what_is_held(:read_end, u32(id))
   object = @object(pid, fd)
   match kind_of(object) {
     :nothing => fail Error.bad_descriptor
@@ -283,11 +401,23 @@ pub fn Kernel.write(edit self, pid: Pid, fd: Int, bytes: [u8]) -> WriteResult fa
 }
 
 // Returns the next sleeping call that has ended, in the order they ended. Each is returned once.
-pub inline fn Kernel.next_wakeup(edit self) -> Wakeup? { @pipes.next_wakeup() }
+pub inline fn Kernel.next_wakeup(edit self) -> Wakeup? {
+  spec waiting = (old @pipes).wakeups()
+  claim result == waiting.first() and @pipes.wakeups() == waiting[min(1, waiting.size)..]
+  claim identical(@processes, old @processes) and identical(@files, old @files)
+  claim every id: Id<Pipe> { @pipes.state(id) == (old @pipes).state(id) }
+
+  @pipes.next_wakeup()
+}
 
 // Cuts a sleeping call short, as a signal does, so that it wakes with `:interrupted`. Returns false
 // if the call has already ended, and its own wakeup then stands.
-pub fn Kernel.interrupt(edit self, call: Call) -> Bool { @pipes.interrupt(call) }
+pub fn Kernel.interrupt(edit self, call: Call) -> Bool {
+  claim @pipes.only_woke(old @pipes) and (result or identical(self, old self))
+  claim identical(@processes, old @processes) and identical(@files, old @files)
+
+  @pipes.interrupt(call)
+}
 
 // Moves a file's position, and returns the new one. It may be past the end, and a write there
 // leaves a gap that reads as zeros.
@@ -298,49 +428,14 @@ pub fn Kernel.seek(
   offset: Int,
   from: Origin = :start,
 ) -> ignorable Int fails Error {
+  spec file = file_of((old self).object_at(pid, fd))
+  claim if succeeds {
+    @only_used_file(old self, file) and @files.position(file) == result
+  }
+
   object = @object(pid, fd)
   if kind_of(object) is not :file { fail Error.not_seekable }
   @files.seek(id_of(object), offset, from)
-}
-
-pub spec fn Kernel.has_process(self, pid: Pid) -> Bool { @processes.has(pid) }
-
-// What a process has open at a number, if anything.
-spec fn Kernel.entry(self, pid: Pid, fd: Int) -> Descriptor? { @processes.entry(pid, fd) }
-spec fn Kernel.object_at(self, pid: Pid, fd: Int) -> Object { object_in(@entry(pid, fd)) }
-spec fn pipe_of(object: Object) -> Id<Pipe> { id_of(object) }
-
-pub spec fn Kernel.is_open(self, pid: Pid, fd: Int) -> Bool { @entry(pid, fd) is not none }
-
-// Whether a process has `fd` free, and every number from `from` up to it open.
-pub spec fn Kernel.is_lowest_free(self, pid: Pid, fd: Int, from: Int) -> Bool {
-  @has_process(pid)
-    and from <= fd
-    and not @is_open(pid, fd)
-    and every lower in from..fd { @is_open(pid, lower) }
-}
-
-// Whether a process has every number open, from `from` up to the limit.
-pub spec fn Kernel.is_full(self, pid: Pid, from: Int) -> Bool {
-  @has_process(pid) and every fd in from..@limits.descriptors { @is_open(pid, fd) }
-}
-
-pub spec fn Kernel.has_at_most_one_free(self, pid: Pid) -> Bool {
-  every fd in 0..@limits.descriptors { @is_open(pid, fd) or @is_full(pid, from: fd + 1) }
-}
-
-// Whether one process's number now has this entry, and all other numbers have what they had.
-spec fn Kernel.only_set(self, before: Kernel, pid: Pid, fd: Int, entry: Descriptor?) -> Bool {
-  @processes.only_set(before.processes, pid, fd, entry)
-}
-
-// Whether the other processes, and their tables, are as they were.
-spec fn Kernel.only_changed(self, before: Kernel, pid: Pid) -> Bool {
-  @processes.only_changed(before.processes, pid)
-}
-
-spec fn Kernel.only_added(self, before: Kernel, pid: Pid) -> Bool {
-  @has_process(pid) and not before.has_process(pid) and @only_changed(before, pid)
 }
 
 inline fn Kernel.object(self, pid: Pid, fd: Int) -> Object fails Error {
@@ -358,6 +453,22 @@ inline fn Kernel.free_number(edit self, pid: Pid, from: Size) -> Size fails Erro
 
 // Closes a descriptor, and returns false if it wasn't open.
 inline fn Kernel.uninstall(edit self, pid: Pid, fd: Int) -> Bool fails Error {
+  spec id = pipe_of((old self).object_at(pid, fd))
+  claim if (old self).has_process(pid) {
+    succeeds and result == (old self).is_open(pid, fd)
+  } else {
+    fails
+  }
+
+  claim (old self).is_open(pid, fd) or identical(self, old self)
+  claim @only_set(old self, pid, fd, none) and @only_closed(old self) and @limits == old @limits
+  claim @pipes.closed_end(old @pipes, id)
+
+  proof {
+    @pipes.woke_nobody(@pipes)
+    follows_itself(@pipes.state(id))
+  }
+
   removal = @processes.remove(pid, fd)
   if removal is :unused(object) { close_object(edit @files, edit @pipes, object) }
   removal is not :was_free
@@ -365,10 +476,33 @@ inline fn Kernel.uninstall(edit self, pid: Pid, fd: Int) -> Bool fails Error {
 
 // Closes an object that has lost its last descriptor.
 inline fn close_object(edit all_files: Files, edit all_pipes: Pipes, object: Object) {
+  proved require all_pipes.are_at_rest()
+  claim have_closed(all_files, all_pipes, old all_files, old all_pipes, [object])
+  claim all_pipes.closed_end(old all_pipes, pipe_of(object))
+
+  proof {
+    all_pipes.woke_nobody(all_pipes)
+    follows_itself(all_pipes.state(pipe_of(object)))
+  }
+
   match kind_of(object) {
     :file => all_files.close(id_of(object))
     :read_end => all_pipes.close(id_of(object), :reading)
     :write_end => all_pipes.close(id_of(object), :writing)
     :nothing => panic("a free number has nothing to close")
+  }
+}
+
+fn close_objects(edit all_files: Files, edit all_pipes: Pipes, unused: [Object]) {
+  proved require all_pipes.are_at_rest()
+  claim have_closed(all_files, all_pipes, old all_files, old all_pipes, unused)
+
+  proof all_pipes.woke_nobody(all_pipes)
+  for done, object in unused {
+    invariant have_closed(all_files, all_pipes, old all_files, old all_pipes, unused[..done])
+
+    spec between = all_pipes
+    close_object(edit all_files, edit all_pipes, object)
+    proof all_pipes.woke_in_turn(between, old all_pipes)
   }
 }

@@ -41,12 +41,48 @@ pub type Files {
   references: List<u32> = [],
 }
 
-pub fn Files.new() -> Files { Files {} }
+pub spec fn Files.has(self, id: Id<OpenFile>) -> Bool { @open_files.value(id) is not none }
+
+pub spec fn Files.position(self, id: Id<OpenFile>) -> Int { @open_files.value(id)?.position else 0 }
+
+// Whether the other open files are as they were, positions and all.
+pub spec fn Files.only_changed(self, before: Files, id: Id<OpenFile>) -> Bool {
+  @open_files.only_changed(before.open_files, id)
+}
+
+// Whether each open file was there before, just as it is now.
+pub spec fn Files.is_part_of(self, before: Files) -> Bool {
+  every id: Id<OpenFile> {
+    not @has(id) or @open_files.value(id) == before.open_files.value(id)
+  }
+}
+
+pub fn Files.new() -> Files {
+  claim every id: Id<OpenFile> { not result.has(id) }
+
+  Files {}
+}
 
 pub fn Files.file_count(self) -> Int { @files.count() }
 pub fn Files.open_file_count(self) -> Int { @open_files.count() }
 
 pub fn Files.open(edit self, name: Str, options: OpenOptions) -> Id<OpenFile> {
+  claim if fails { identical(self, old self) }
+  claim if fails {
+    fails Error.invalid_argument or fails Error.not_found or fails Error.already_exists
+  }
+
+  claim if options.create is :if_missing and (options.access.can_write or not options.truncate) {
+    succeeds
+  }
+
+  claim if succeeds {
+    not (old self).has(result)
+      and @has(result)
+      and @position(result) == 0
+      and @only_changed(old self, result)
+  }
+
   if options.truncate and not options.access.can_write { fail Error.invalid_argument }
   id = @find_or_create(name, options.create)
   @references[u32(id)] += 1
@@ -69,11 +105,16 @@ fn Files.find_or_create(edit self, name: Str, create: Create) -> Id<Contents> {
 }
 
 pub fn Files.unlink(edit self, name: Str) {
+  claim if fails { identical(self, old self) }
+  claim identical(@open_files, old @open_files)
+
   @release_file(@names.remove(name) else fail Error.not_found)
 }
 
 // Frees an open file that has lost its last descriptor.
 pub fn Files.close(edit self, id: Id<OpenFile>) {
+  claim not @has(id) and @only_changed(old self, id)
+
   file = @open_files.at(id).file
   @open_files.remove(id)
   @release_file(file)
@@ -85,6 +126,10 @@ fn Files.release_file(edit self, id: Id<Contents>) {
 }
 
 pub fn Files.read(edit self, id: Id<OpenFile>, edit buffer: [u8]) -> Size {
+  claim if fails { identical(self, old self) and buffer == old buffer }
+  claim @has(id) and @only_changed(old self, id)
+  claim if succeeds { @position(id) == (old self).position(id) + result }
+
   edit open = @open_files.at(id)
   if not open.access.can_read { fail Error.not_readable }
   count = @files.at(open.file).read(open.position, edit buffer)
@@ -93,6 +138,9 @@ pub fn Files.read(edit self, id: Id<OpenFile>, edit buffer: [u8]) -> Size {
 }
 
 pub fn Files.write(edit self, id: Id<OpenFile>, bytes: [u8]) {
+  claim if fails { identical(self, old self) }
+  claim @has(id) and @only_changed(old self, id)
+
   edit open = @open_files.at(id)
   if not open.access.can_write { fail Error.not_writable }
   if bytes.is_empty() { return }
@@ -104,6 +152,10 @@ pub fn Files.write(edit self, id: Id<OpenFile>, bytes: [u8]) {
 }
 
 pub fn Files.seek(edit self, id: Id<OpenFile>, offset: Int, from: Origin) -> Int {
+  claim if fails { identical(self, old self) }
+  claim @has(id) and @only_changed(old self, id)
+  claim if succeeds { @position(id) == result }
+
   edit open = @open_files.at(id)
   base = match from {
     :start => 0

@@ -115,6 +115,13 @@ pub spec fn Pipes.set_and_woke(self, before: Pipes, id: Id<Pipe>, state: PipeSta
   @only_changed(before, id) and @state(id).follows(state, @woken_since(before))
 }
 
+// Whether one pipe has at most lost descriptors, and then woken some of its sleepers.
+pub spec fn Pipes.closed_end(self, before: Pipes, id: Id<Pipe>) -> Bool {
+  descriptors = @state(id).descriptors
+  descriptors.is_within(before.state(id).descriptors)
+    and @set_and_woke(before, id, PipeState { ..before.state(id), descriptors })
+}
+
 proof fn Pipes.then_woke(self, between: Pipes, before: Pipes, id: Id<Pipe>, state: PipeState) {
   require between.set_and_woke(before, id, state) and @set_and_woke(between, id, between.state(id))
   claim @set_and_woke(before, id, state)
@@ -192,6 +199,7 @@ pub fn Pipes.close(edit self, id: Id<Pipe>, end: End) {
   spec closed = PipeState { ..was, descriptors: was.descriptors.without(end) }
   proved require @are_at_rest()
   claim @are_at_rest() and @set_and_woke(old self, id, closed)
+  claim @woke_rightly(old self) by { @woke_one_pipe(old self, id) }
 
   if @pipes.at(id) is :idle(descriptors) { return @make_idle(id, descriptors.without(end)) }
   stream = @stream_for(id)
@@ -431,7 +439,7 @@ fn Pipes.settle_if_busy(edit self, id: Id<Pipe>) {
 
   if @pipes.at(id) is :busy(stream) {
     @settle(id, stream)
-    proof @woke_one_pipe(old self, id, (old self).state(id))
+    proof @woke_one_pipe(old self, id)
   }
 }
 
@@ -466,13 +474,10 @@ pub proof fn Pipes.woke_nobody(self, before: Pipes) {
   unfold @woke_rightly(before)
 }
 
-// `state` is the pipe's state as it was, or with an end closed.
-pub proof fn Pipes.woke_one_pipe(self, before: Pipes, id: Id<Pipe>, state: PipeState) {
+proof fn Pipes.woke_one_pipe(self, before: Pipes, id: Id<Pipe>) {
   spec was = before.state(id)
 
-  require @set_and_woke(before, id, state)
-  require state == PipeState { ..was, descriptors: state.descriptors }
-  require state.descriptors.is_within(was.descriptors)
+  require @closed_end(before, id)
 
   claim @woke_rightly(before)
 
