@@ -68,6 +68,9 @@ pub type Kernel {
   claim @pipes.are_at_rest()
   claim @pipes.capacity == @limits.pipe_capacity and @pipes.atomic_size == @limits.atomic_write
 
+  // A call that slept wakes just once.
+  claim every pub method except [next_wakeup] { @pipes.wakes_each_once(old @pipes) }
+
   // A refused call changes nothing.
   claim every pub method {
     if fails { @is_unchanged(old self) }
@@ -345,6 +348,12 @@ pub fn Kernel.read(edit self, pid: Pid, fd: Int, edit buffer: [u8]) -> ReadResul
         and not (old self).has_descriptor(:write_end, u32(id)))
   }
 
+  claim if succeeds and result is :asleep(call) {
+    @pipes.added_call(old @pipes, pid, id, call)
+  } else {
+    @pipes.has_calls_of(old @pipes)
+  }
+
   claim if kind_of(source) is :file { @only_used_file(old self, file_of(source)) }
   claim if kind_of(source) is :file and succeeds and result is :got(count) {
     @files.position(file_of(source)) == (old @files).position(file_of(source)) + count
@@ -385,6 +394,12 @@ pub fn Kernel.write(edit self, pid: Pid, fd: Int, bytes: [u8]) -> WriteResult fa
     if bytes.is_empty() or can_read { succeeds } else { fails Error.broken_pipe }
   }
 
+  claim if succeeds and result is :asleep(call) {
+    @pipes.added_call(old @pipes, pid, id, call)
+  } else {
+    @pipes.has_calls_of(old @pipes)
+  }
+
   claim if kind_of(target) is :file { @only_used_file(old self, file_of(target)) }
 
   proof @keeps_what_is_held(:read_end, u32(id))
@@ -406,6 +421,7 @@ pub inline fn Kernel.next_wakeup(edit self) -> Wakeup? {
   claim result == waiting.first() and @pipes.wakeups() == waiting[min(1, waiting.size)..]
   claim identical(@processes, old @processes) and identical(@files, old @files)
   claim every id: Id<Pipe> { @pipes.state(id) == (old @pipes).state(id) }
+  claim @pipes.has_calls_of(old @pipes)
 
   @pipes.next_wakeup()
 }

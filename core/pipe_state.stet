@@ -144,20 +144,20 @@ pub proof fn partly_written(before: PipeState, number: Int, bytes: [u8], sent: I
 }
 
 // What stays true of each pipe while a call closes ends and wakes sleepers, on any number of pipes.
-// No call leaves it without a wakeup, and it keeps its bytes if they can still be read.
-pub spec fn PipeState.carries_on(self, before: PipeState, woken: [Wakeup]) -> Bool {
+// It keeps its bytes if they can still be read.
+pub spec fn PipeState.carries_on(self, before: PipeState) -> Bool {
   @descriptors.is_within(before.descriptors)
     and @reads.size <= before.reads.size
     and (@is_at_end() or not before.is_at_end())
     and (before.reads.size > 0 or @is_broken() or before.held.is_prefix_of(@held))
-    and every number: Int {
-      0 <= before.sleeping(number) - @sleeping(number) <= times_woken(woken, number)
-    }
 }
 
-pub proof fn lacking_carries_on(state: PipeState, before: PipeState, wakeup: Wakeup) {
-  require state.lacks_only(before, wakeup.call.number)
-  claim state.carries_on(before, [wakeup]) and before.sleeping(wakeup.call.number) > 0
+pub proof fn lacking_carries_on(state: PipeState, before: PipeState, number: Int) {
+  require state.lacks_only(before, number)
+  claim state.carries_on(before)
+  claim every other: Int {
+    state.sleeping(other) + Int(other == number) == before.sleeping(other)
+  }
 }
 
 pub proof fn follows_itself(state: PipeState) { claim state.follows(state, []) }

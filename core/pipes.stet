@@ -59,17 +59,59 @@ pub type Pipes {
     if @pipes.value(id) is some(:awaited(last_wanted, _, _)) { last_wanted < @capacity }
   }
 
+  // A call is asleep at most once, and only on the pipe that it slept on.
+  claim every id: Id<Pipe> {
+    every number: Int {
+      state_in(@pipes, @streams, id).sleeping(number) <= Int(@sleepers.slept_on.get(number) == id)
+    }
+  }
+
 spec fn is_empty(stream: Stream) -> Bool { not stream.has_bytes() and not stream.has_sleepers() }
 
 // A pipe's state, in whichever form it's kept. One that doesn't exist is empty, with no
 // descriptors.
-pub spec fn Pipes.state(self, id: Id<Pipe>) -> PipeState {
-  pipe = @pipes.value(id) else return empty_pipe(no_descriptors)
-  match pipe {
-    :idle(descriptors) => empty_pipe(descriptors)
-    :awaited(_, _, number) => empty_pipe(Descriptors {}).with_read(number)
-    :busy(stream) => @streams[stream].state()
+pub spec fn Pipes.state(self, id: Id<Pipe>) -> PipeState { state_in(@pipes, @streams, id) }
+
+spec fn state_in(pipes: Pool<Pipe>, streams: [Stream], id: Id<Pipe>) -> PipeState {
+  match pipes.value(id) {
+    some(:idle(descriptors)) => empty_pipe(descriptors)
+    some(:awaited(_, _, number)) => empty_pipe(Descriptors {}).with_read(number)
+    some(:busy(stream)) if stream < streams.size => streams[stream].state()
+    else => empty_pipe(no_descriptors)
   }
+}
+
+// How many calls have gone to sleep so far. They're numbered from 0.
+pub spec fn Pipes.call_count(self) -> Int { @sleepers.slept_on.size }
+
+// The state of the pipe that a call slept on, which may have been freed or reused since.
+spec fn Pipes.state_for_call(self, number: Int) -> PipeState {
+  id = @sleepers.slept_on.get(number) else return empty_pipe(no_descriptors)
+  @state(id)
+}
+
+pub spec fn Pipes.is_sleeping(self, number: Int) -> Bool {
+  @state_for_call(number).sleeping(number) > 0
+}
+
+// Whether each call that was asleep, or has gone to sleep since, either still is or has one new
+// wakeup, and no other call has any.
+pub spec fn Pipes.wakes_each_once(self, before: Pipes) -> Bool {
+  @wakeups() == before.wakeups() + @woken_since(before) and every number: Int {
+    Int(@is_sleeping(number)) + times_woken(@woken_since(before), number)
+      == Int(before.is_sleeping(number) or before.call_count() <= number < @call_count())
+  }
+}
+
+pub spec fn Pipes.has_calls_of(self, before: Pipes) -> Bool {
+  @sleepers.slept_on == before.sleepers.slept_on
+}
+
+// Whether just this call has gone to sleep, on this pipe, with the next number.
+pub spec fn Pipes.added_call(self, before: Pipes, pid: Pid, id: Id<Pipe>, call: Call) -> Bool {
+  call.pid == pid
+    and call.number == before.call_count()
+    and @sleepers.slept_on == before.sleepers.slept_on + [id]
 }
 
 pub spec fn Pipes.has(self, id: Id<Pipe>) -> Bool { @pipes.value(id) is not none }
@@ -189,6 +231,7 @@ pub fn Pipes.add(edit self) -> Id<Pipe> {
   proved require @are_at_rest()
   claim @are_at_rest() and not (old self).has(result)
   claim @only_set(old self, result, empty_pipe(Descriptors {}))
+  claim @has_calls_of(old self) and @wakes_each_once(old self)
 
   @pipes.add(:idle(Descriptors {}))
 }
@@ -227,7 +270,13 @@ pub inline fn Pipes.read(edit self, pid: Pid, id: Id<Pipe>, edit buffer: [u8]) -
     @has_read(old self, id, result, buffer)
   }
 
-  claim if result is :asleep(call) { call.pid == pid }
+  claim if result is :asleep(call) {
+    @added_call(old self, pid, id, call)
+  } else {
+    @has_calls_of(old self)
+  }
+
+  claim @wakes_each_once(old self)
 
   if buffer.is_empty() { return :got(0) }
   wanted = min(buffer.size, @capacity)
@@ -249,7 +298,8 @@ pub inline fn Pipes.read(edit self, pid: Pid, id: Id<Pipe>, edit buffer: [u8]) -
 
 // An empty stream has reads asleep, so it has a writer, and this one has to sleep as well.
 fn Pipes.sleep_on_stream(edit self, pid: Pid, id: Id<Pipe>, wanted: Size) -> Call {
-  claim result.pid == pid and @only_set(old self, id, (old self).state(id).with_read(result.number))
+  claim @added_call(old self, pid, id, result)
+    and @only_set(old self, id, (old self).state(id).with_read(result.number))
   claim @pipes.value(id) is some(:busy(_))
 
   call = @new_call(pid, id)
@@ -270,7 +320,13 @@ pub inline fn Pipes.write(edit self, pid: Pid, id: Id<Pipe>, bytes: [u8]) -> Wri
     succeeds and @has_written(old self, id, result, bytes)
   }
 
-  claim if succeeds and result is :asleep(call) { call.pid == pid }
+  claim if succeeds and result is :asleep(call) {
+    @added_call(old self, pid, id, call)
+  } else {
+    @has_calls_of(old self)
+  }
+
+  claim @wakes_each_once(old self)
 
   if bytes.is_empty() { return :wrote(0) }
   proof follows_itself(@state(id).with_bytes(bytes))
@@ -301,7 +357,11 @@ fn Pipes.write_in_full(edit self, pid: Pid, id: Id<Pipe>, bytes: [u8]) -> WriteR
     succeeds and @has_written(old self, id, result, bytes)
   }
 
-  claim if succeeds and result is :asleep(call) { call.pid == pid }
+  claim if succeeds and result is :asleep(call) {
+    @added_call(old self, pid, id, call)
+  } else {
+    @has_calls_of(old self)
+  }
 
   match @pipes.at(id) {
     :awaited(..) => return @write_to_lone_read(pid, id, bytes)
@@ -338,7 +398,11 @@ fn Pipes.write_to_lone_read(edit self, pid: Pid, id: Id<Pipe>, bytes: [u8]) -> W
   require bytes.size > 0
   proved require @are_at_rest()
   claim @are_at_rest() and @has_written(old self, id, result, bytes)
-  claim if result is :asleep(call) { call.pid == pid }
+  claim if result is :asleep(call) {
+    @added_call(old self, pid, id, call)
+  } else {
+    @has_calls_of(old self)
+  }
 
   :awaited(last_wanted, slot, number) = @pipes.at(id) else panic("the pipe has one read asleep")
   sent = min(bytes.size, Int(last_wanted) + 1)
@@ -371,7 +435,7 @@ fn Pipes.write_to_lone_read(edit self, pid: Pid, id: Id<Pipe>, bytes: [u8]) -> W
 fn Pipes.sleep_writing(edit self, pid: Pid, id: Id<Pipe>, bytes: [u8], sent: Size) -> Call {
   require sent < bytes.size
   proved require @state(id).has_descriptor()
-  claim result.pid == pid and @is_at_rest(id)
+  claim @added_call(old self, pid, id, result) and @is_at_rest(id)
   claim @set_and_woke(old self, id, (old self).state(id).with_write(result.number, bytes[sent..]))
 
   call = @new_call(pid, id)
@@ -443,19 +507,18 @@ fn Pipes.settle_if_busy(edit self, id: Id<Pipe>) {
   }
 }
 
-// Whether each call that was asleep still is or has been woken, with an outcome that its pipe
-// allows, and no pipe that can still be read has lost bytes, except to its sleeping reads.
+// Whether each wakeup is a sleeping call's only one, with an outcome that its pipe allows, and no
+// pipe that can still be read has lost bytes, except to its sleeping reads.
 pub spec fn Pipes.woke_rightly(self, before: Pipes) -> Bool {
   opaque
 
-  @wakeups() == before.wakeups() + @woken_since(before)
-    and (every id: Id<Pipe> {
-      @state(id).carries_on(before.state(id), @woken_since(before))
-    })
+  claim if result { @has_calls_of(before) and @wakes_each_once(before) }
+
+  @has_calls_of(before)
+    and @wakes_each_once(before)
+    and (every id: Id<Pipe> { @state(id).carries_on(before.state(id)) })
     and every wakeup in @woken_since(before) {
-      any id: Id<Pipe> {
-        before.state(id).sleeping(wakeup.call.number) > 0 and @state(id).allows(wakeup.outcome)
-      }
+      @state_for_call(wakeup.call.number).allows(wakeup.outcome)
     }
 }
 
@@ -468,6 +531,7 @@ pub spec fn Pipes.only_woke(self, before: Pipes) -> Bool {
 }
 
 pub proof fn Pipes.woke_nobody(self, before: Pipes) {
+  require @has_calls_of(before)
   require @wakeups() == before.wakeups() and every id: Id<Pipe> { @state(id) == before.state(id) }
   claim @woke_rightly(before)
 
@@ -477,12 +541,12 @@ pub proof fn Pipes.woke_nobody(self, before: Pipes) {
 proof fn Pipes.woke_one_pipe(self, before: Pipes, id: Id<Pipe>) {
   spec was = before.state(id)
 
-  require @closed_end(before, id)
+  require @closed_end(before, id) and @has_calls_of(before)
 
   claim @woke_rightly(before)
 
   unfold @woke_rightly(before)
-  prove @state(id).carries_on(was, @woken_since(before))
+  prove @state(id).carries_on(was)
   prove every wakeup in @woken_since(before) { was.sleeping(wakeup.call.number) > 0 } by {
     prove times_woken(@woken_since(before), wakeup.call.number) > 0
   }
@@ -496,9 +560,7 @@ pub proof fn Pipes.woke_in_turn(self, between: Pipes, before: Pipes) {
   unfold @woke_rightly(between)
   unfold @woke_rightly(before)
   prove @woken_since(before) == between.woken_since(before) + @woken_since(between)
-  prove every id: Id<Pipe> {
-    @state(id).carries_on(before.state(id), @woken_since(before))
-  }
+  prove every id: Id<Pipe> { @state(id).carries_on(before.state(id)) }
 }
 
 // Wakes a call with `:interrupted`, and wakes nobody else. Returns false if it isn't asleep.
@@ -517,7 +579,7 @@ fn Pipes.cut_short(edit self, id: Id<Pipe>, number: Int) -> Bool {
   }
 
   prove @only_changed(old self, id) and @woken_since(old self).size == 1
-  proof lacking_carries_on(@state(id), (old self).state(id), @woken_since(old self)[0])
+  proof lacking_carries_on(@state(id), (old self).state(id), @woken_since(old self)[0].call.number)
   prove @woken_since(old self) == [@woken_since(old self)[0]]
   proof unfold @woke_rightly(old self)
   true
@@ -533,7 +595,7 @@ inline fn is_asleep(pipes: Pool<Pipe>, streams: [Stream], id: Id<Pipe>, number: 
 }
 
 inline fn Pipes.new_call(edit self, pid: Pid, id: Id<Pipe>) -> Call {
-  claim result.pid == pid and @wakeups() == (old self).wakeups()
+  claim @added_call(old self, pid, id, result) and @wakeups() == (old self).wakeups()
 
   @sleepers.add(pid, id, (edit entries) => sweep(@pipes, @streams, edit entries))
 }

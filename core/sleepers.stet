@@ -20,14 +20,18 @@ pub type Sleepers<P: Plain> {
   logs: List<Log<P>>,
   first: Wakeup? = none,
   later: Deque<Wakeup>,
+  pub readonly slept_on: ProofOnly<List<P>>,  // The pipe of each call so far, by its number.
 }
+  claim @slept_on.size == @next_number
 
 // The wakeups that haven't been taken, oldest first.
 pub spec fn Sleepers.wakeups(self) -> List<Wakeup> {
   if @first is some(first) { [first] + @later.items() } else { @later.items() }
 }
 
-pub fn Sleepers.new() -> Sleepers<P> { Sleepers { logs: [], later: Deque() } }
+pub fn Sleepers.new() -> Sleepers<P> {
+  Sleepers { logs: [], later: Deque(), slept_on: proof_only([]) }
+}
 
 // Numbers a call that's about to sleep on a pipe. `sweep` removes the entries that have ended.
 pub inline fn Sleepers.add(edit self, pid: Pid, pipe: P, sweep: fn(edit List<Entry<P>>)) -> Call {
@@ -42,6 +46,7 @@ pub inline fn Sleepers.add(edit self, pid: Pid, pipe: P, sweep: fn(edit List<Ent
 
   number = @next_number
   @next_number += 1
+  @slept_on = proof_only(@slept_on + [pipe])
   log.entries.push(Entry { number, pipe })
   log.asleep += 1
   Call { pid, number }
