@@ -125,10 +125,10 @@ pub fn Kernel.exec(edit self, pid: Pid) fails Error {
   claim @only_closed(old self)
 
   proof @pipes.woke_nobody(@pipes)
-  unused = @processes.exec(pid)
+  @processes.exec(pid)
   @pipes.interrupt_all(pid)
   spec interrupted = @pipes
-  close_objects(edit @files, edit @pipes, unused)
+  close_objects(edit @files, edit @pipes, @processes.unused)
   proof @pipes.woke_in_turn(interrupted, old @pipes)
 }
 
@@ -139,10 +139,10 @@ pub fn Kernel.exit(edit self, pid: Pid) fails Error {
   claim @only_closed(old self)
 
   proof @pipes.woke_nobody(@pipes)
-  unused = @processes.exit(pid)
+  @processes.exit(pid)
   @pipes.interrupt_all(pid)
   spec interrupted = @pipes
-  close_objects(edit @files, edit @pipes, unused)
+  close_objects(edit @files, edit @pipes, @processes.unused)
   proof @pipes.woke_in_turn(interrupted, old @pipes)
 }
 
@@ -509,7 +509,7 @@ inline fn close_object(edit all_files: Files, edit all_pipes: Pipes, object: Obj
   }
 }
 
-fn close_objects(edit all_files: Files, edit all_pipes: Pipes, unused: [Object]) {
+inline fn close_objects(edit all_files: Files, edit all_pipes: Pipes, unused: [Object]) {
   proved require all_pipes.are_at_rest()
   claim have_closed(all_files, all_pipes, old all_files, old all_pipes, unused)
 

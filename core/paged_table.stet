@@ -230,7 +230,7 @@ pub inline fn PagedTable.get(self, pages: Pages, number: Int) -> Object {
 // the table to remember where the next search can start.
 pub inline fn PagedTable.lowest_free(edit self, pages: Pages, from: Size) -> Size {
   proved require @agrees_with(pages)
-  claim @agrees_with(pages) and @has_same_links(old self)
+  claim @agrees_with(pages) and @is_like(old self)
   claim from <= result and @entry(pages, result) is none
   claim every lower in from..result { @entry(pages, lower) is not none }
 
@@ -252,7 +252,10 @@ pub inline fn PagedTable.lowest_free(edit self, pages: Pages, from: Size) -> Siz
   index * page_size + (pages.lowest_free_from_word(page, view, 0) else panic("the page isn't full"))
 }
 
-pub spec fn PagedTable.has_same_links(self, other: PagedTable) -> Bool { @links == other.links }
+// Whether two tables only differ in where their next search starts.
+pub spec fn PagedTable.is_like(self, other: PagedTable) -> Bool {
+  @links == other.links and identical(@full_pages, other.full_pages)
+}
 
 // Whether one number now has this entry, and every other has what it had, here and in other tables.
 pub spec fn PagedTable.only_set(

@@ -366,7 +366,9 @@ pub inline fn Pages.lowest_free_from_word(
 // Returns which words of a view have no free number.
 inline fn Pages.full_words_in(self, page: PageId, view: View) -> u8 {
   claim page < @slots.size
-  claim every i in 0..page_words { has_bit(result, i) == (@seen(page, view, i) == all_ones) }
+  claim every i in 0..page_words {
+    has_bit(result, i) == (seen_bits(@open[page][i], @marked[page][i], view) == all_ones)
+  }
 
   var full = @full_words[page]
   if view is :whole { return full }

@@ -19,6 +19,10 @@ pub type Processes {
   vacant: List<u32> = [],
   pages: Pages = Pages.new(),
   counts: Counts = Counts.new(),
+
+  // The objects that lost their last descriptor in the latest exec or exit. The list is kept here
+  // so that those calls needn't allocate.
+  pub readonly unused: List<Object> = [],
 }
   claim every index, slot in @slots { slot_of(slot.pid) == index }
   claim every index: u32 {
@@ -95,9 +99,9 @@ pub spec fn Processes.counts_the_same(self, before: Processes, except: Object) -
 }
 
 // Whether `unused` has each object that has lost its last descriptor, once, and no others.
-pub spec fn Processes.has_let_go(self, before: Processes, unused: [Object]) -> Bool {
+pub spec fn Processes.has_let_go(self, before: Processes) -> Bool {
   every object: Object {
-    unused.count_of(object) == Int(before.is_counted(object)) - Int(@is_counted(object))
+    @unused.count_of(object) == Int(before.is_counted(object)) - Int(@is_counted(object))
   }
 }
 
@@ -107,6 +111,7 @@ pub spec fn Processes.is_like(self, other: Processes) -> Bool {
     and identical(@counts, other.counts)
     and @count == other.count
     and @vacant == other.vacant
+    and @unused == other.unused
     and @slots.size == other.slots.size
     and every index, slot in @slots {
       was = other.slots[index]
@@ -274,9 +279,9 @@ pub inline fn Processes.put(edit self, pid: Pid, fd: Size, object: Object, close
   claim @only_set(old self, pid, fd, Descriptor { object, close_on_exec })
   claim @is_counted(object) and @counts_the_same(old self, except: object)
 
+  @counts.retain(object)
   @slots[slot_of(pid)].table.put(edit @pages, edit @counts, fd, object, close_on_exec)
   proof one_table_changed(@slots, @pages, old @slots, old @pages, slot_of(pid))
-  @counts.retain(object)
 }
 
 // What became of a number that was to be freed.
@@ -406,8 +411,8 @@ fn inherit(edit slots: List<Slot>, edit pages: Pages, edit counts: Counts, from:
   }
 }
 
-// Frees a process's close-on-exec numbers, and returns the objects that no descriptor leads to now.
-pub fn Processes.exec(edit self, pid: Pid) -> List<Object> fails Error {
+// Frees a process's close-on-exec numbers, and sets `unused`.
+pub fn Processes.exec(edit self, pid: Pid) fails Error {
   claim if (old self).has(pid) {
     succeeds
   } else {
@@ -415,21 +420,21 @@ pub fn Processes.exec(edit self, pid: Pid) -> List<Object> fails Error {
   }
 
   claim if succeeds {
-    @has(pid) and @only_changed(old self, pid) and @has_let_go(old self, result)
+    @has(pid) and @only_changed(old self, pid) and @has_let_go(old self)
   }
 
   claim every fd: Int { @entry(pid, fd) == after_exec((old self).entry(pid, fd)) }
 
   index = @slot(pid)
-  var dropped = List<Object>()
-  @slots[index].table.exec(edit @pages, edit dropped)
+  @unused.clear()
+  @slots[index].table.exec(edit @pages, edit @unused)
   proof one_table_changed(@slots, @pages, old @slots, old @pages, index)
-  release_all(edit @counts, dropped)
+  release_all(edit @counts, edit @unused)
 }
 
-// Removes a process, and returns the objects that no descriptor leads to now. A slot that has run
+// Removes a process, and sets `unused`. A slot that has run
 // out of pids isn't used again.
-pub fn Processes.exit(edit self, pid: Pid) -> List<Object> fails Error {
+pub fn Processes.exit(edit self, pid: Pid) fails Error {
   claim if (old self).has(pid) {
     succeeds
   } else {
@@ -437,31 +442,38 @@ pub fn Processes.exit(edit self, pid: Pid) -> List<Object> fails Error {
   }
 
   claim if succeeds {
-    not @has(pid) and @only_changed(old self, pid) and @has_let_go(old self, result)
+    not @has(pid) and @only_changed(old self, pid) and @has_let_go(old self)
   }
 
   index = @slot(pid)
-  var dropped = List<Object>()
-  @slots[index].table.clear(edit @pages, edit dropped)
+  @unused.clear()
+  @slots[index].table.clear(edit @pages, edit @unused)
   @slots[index].is_alive = false
   proof one_table_changed(@slots, @pages, old @slots, old @pages, index)
   @count -= 1
   if u64(pid).checked_add(generation) is not none { @vacant.push(index) }
-  release_all(edit @counts, dropped)
+  release_all(edit @counts, edit @unused)
 }
 
-// Returns the objects whose last references were among those that were dropped.
-fn release_all(edit counts: Counts, dropped: [Object]) -> List<Object> {
-  claim is_released(counts, old counts, dropped, result)
+// Releases the references in `objects`, and keeps just the objects that have lost their last.
+inline fn release_all(edit counts: Counts, edit objects: List<Object>) {
+  claim is_released(counts, old counts, old objects, objects)
 
-  var unused = List<Object>()
-  for done, object in dropped {
-    invariant is_released(counts, old counts, dropped[..done], unused)
+  var kept: Size = 0
+  for i in 0..objects.size {
+    invariant kept <= i
+      and objects.size == (old objects).size
+      and objects[i..] == (old objects)[i..]
+    invariant is_released(counts, old counts, (old objects)[..i], objects[..kept])
 
-    if counts.release(object) { unused.push(object) }
+    object = objects[i]
+    if counts.release(object) {
+      objects[kept] = object
+      kept += 1
+    }
   }
 
-  unused
+  objects.truncate(kept)
 }
 
 spec fn is_released(counts: Counts, before: Counts, dropped: [Object], unused: [Object]) -> Bool {

@@ -186,7 +186,7 @@ pub spec fn Table.is_like(self, other: Table) -> Bool {
   @open == other.open
     and @marked == other.marked
     and identical(@low, other.low)
-    and @high.has_same_links(other.high)
+    and @high.is_like(other.high)
 }
 
 // Returns the lowest free number that's at least `from`, and leaves it free.
