@@ -290,7 +290,6 @@ pub fn Kernel.duplicate_to(edit self, pid: Pid, fd: Int, target: Int) fails Erro
   claim if target == fd { identical(self, old self) }
   claim @only_closed(old self)
 
-  proof @pipes.woke_nobody(@pipes)
   object = @object(pid, fd)
   if not 0 <= target < @limits.descriptors { fail Error.bad_descriptor }
   if target == fd { return }
@@ -480,11 +479,6 @@ inline fn Kernel.uninstall(edit self, pid: Pid, fd: Int) -> Bool fails Error {
   claim @only_set(old self, pid, fd, none) and @only_closed(old self) and @limits == old @limits
   claim @pipes.closed_end(old @pipes, id)
 
-  proof {
-    @pipes.woke_nobody(@pipes)
-    follows_itself(@pipes.state(id))
-  }
-
   removal = @processes.remove(pid, fd)
   if removal is :unused(object) { close_object(edit @files, edit @pipes, object) }
   removal is not :was_free
@@ -495,11 +489,6 @@ inline fn close_object(edit all_files: Files, edit all_pipes: Pipes, object: Obj
   proved require all_pipes.are_at_rest()
   claim have_closed(all_files, all_pipes, old all_files, old all_pipes, [object])
   claim all_pipes.closed_end(old all_pipes, pipe_of(object))
-
-  proof {
-    all_pipes.woke_nobody(all_pipes)
-    follows_itself(all_pipes.state(pipe_of(object)))
-  }
 
   match kind_of(object) {
     :file => all_files.close(id_of(object))
@@ -513,7 +502,6 @@ inline fn close_objects(edit all_files: Files, edit all_pipes: Pipes, unused: [O
   proved require all_pipes.are_at_rest()
   claim have_closed(all_files, all_pipes, old all_files, old all_pipes, unused)
 
-  proof all_pipes.woke_nobody(all_pipes)
   for done, object in unused {
     invariant have_closed(all_files, all_pipes, old all_files, old all_pipes, unused[..done])
 

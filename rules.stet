@@ -15,7 +15,6 @@ proof fn Kernel.keeps_what_is_held(self, kind: Kind, id: u32) {
 
   if id < 1 << 30 and kind is not :nothing and not @has_descriptor(kind, id) {
     object = Object(u32(id * 4 + Int(kind)))
-    prove kind_of(object) == kind and u32(object) / 4 == id
     @processes.unused_is_uncounted(object)
   }
 }

@@ -70,7 +70,6 @@ fn Chunks.push_chunks(edit self, bytes: [u8]) {
   var done: Size = 0
   while done < bytes.size {
     decreases bytes.size - done
-    invariant done <= bytes.size and @bytes() == (old self).bytes() + bytes[..done]
 
     end = min(done + max_chunk, bytes.size)
     @push_chunk(bytes[done..end])
@@ -91,10 +90,7 @@ inline fn Chunks.push_chunk(edit self, part: [u8]) {
   }
 
   @size += part.size
-  proof {
-    last_chunk((old @rest).items())
-    last_chunk(@rest.items())
-  }
+  proof { last_chunk((old @rest).items()) }
 
   prove if @rest.size == old @rest.size > 0 {
     @rest.items()[..@rest.size - 1] == (old @rest).items()[..@rest.size - 1]
@@ -120,7 +116,6 @@ fn Chunks.pop_chunks(edit self, edit buffer: [u8]) {
 
   var done = 0
   while done < buffer.size {
-    invariant 0 <= done <= buffer.size and is_trim(@front, @start, @rest.items())
     invariant buffer[..done] + bytes_in(@front, @start, @rest.items()) == (old self).bytes()
 
     count = min(buffer.size - done, @front.size - @start)
@@ -162,10 +157,7 @@ pub fn Chunks.truncate(edit self, size: Size) {
   edit chunk = if @rest.is_empty() { @front } else { @rest[@rest.size - 1] }
   chunk.truncate(chunk.size - extra)
   chunk.shrink_to_fit()
-  proof {
-    last_chunk(before)
-    last_chunk(@rest.items())
-  }
+  proof { last_chunk(@rest.items()) }
 
   prove if before.size > 0 {
     @rest.items()[..before.size - 1] == before[..before.size - 1]

@@ -132,11 +132,6 @@ proof fn PagedTable.counts_both(self, a: Size, b: Size, page: PageId, view: View
   claim if a != b {
     @links_to(page, view) >= Int(@link(a).is_to(page, view)) + Int(@link(b).is_to(page, view))
   }
-
-  if a < @links.size {
-    count_with(@links, a, :absent, link => link.is_to(page, view))
-    if b < @links.size and a != b { prove @links.with_item_at(a, :absent)[b] == @links[b] }
-  }
 }
 
 // A table holds each page that it links to.
@@ -144,10 +139,6 @@ proof fn PagedTable.holds(self, pages: Pages, index: Size) {
   require @agrees_with(pages)
   claim if @link(index).page() is some((view, page)) {
     pages.holder_count(page, view) >= @links_to(page, view) > 0
-  }
-
-  if @link(index).page() is some((view, page)) {
-    @counts_both(index, if index == 0 { 1 } else { 0 }, page, view)
   }
 }
 
@@ -167,8 +158,6 @@ pub proof fn PagedTable.is_spared(self, pages: Pages, was: Pages) {
   prove every index: Size {
     @link(index).entries(pages) == @link(index).entries(was)
       and if @link(index) is :own(page) { pages.is_private(page) }
-  } by {
-    @holds(was, index)
   }
 }
 
@@ -247,6 +236,7 @@ pub inline fn PagedTable.lowest_free(edit self, pages: Pages, from: Size) -> Siz
     index = @full_pages.first_absent(index + 1)
   }
 
+  // The search has only skipped open numbers and full pages.
   prove every lower in from..index * page_size { @entry(pages, lower) is not none }
   (view, page) = @page_at(index) else return index * page_size
   index * page_size + (pages.lowest_free_from_word(page, view, 0) else panic("the page isn't full"))
@@ -320,7 +310,6 @@ pub inline fn PagedTable.remove(edit self, edit pages: Pages, edit counts: Count
 
   prove @link(index).entries(pages)
     == before.link(index).entries(was).with_item_at(number % page_size, none)
-  prove @link(index).entries(pages)[number % page_size] is none
   proof @one_link_changed(pages, before, was, index)
 }
 
@@ -347,9 +336,6 @@ pub fn PagedTable.mark(
   spec before = self
   spec was = pages
   pages.mark(page, number % page_size, is_set)
-  prove every offset in 0..page_size {
-    (pages.entries(page, :whole)[offset] is none) == (was.entries(page, :whole)[offset] is none)
-  }
 
   proof @one_link_changed(pages, before, was, number / page_size)
 }
@@ -371,7 +357,6 @@ pub fn PagedTable.fork(edit self, edit pages: Pages) -> PagedTable {
   claim every object: Object { pages.references(object) == (old pages).references(object) }
 
   for index in 0..@links.size {
-    invariant @links.size == old @links.size
     invariant every i in 0..@links.size {
       if i < index {
         @links[i] is not :own(_) and @links[i].page() == (old @links)[i].page()
@@ -390,16 +375,10 @@ pub fn PagedTable.fork(edit self, edit pages: Pages) -> PagedTable {
       }
     }
 
-    invariant every object: Object { pages.references(object) == (old pages).references(object) }
-
     (view, page) = @links[index].page() else continue
     proof { (old self).holds(old pages, index) }
     @links[index] = :shared(view, page)
     pages.join(page, view)
-  }
-
-  prove every index: Size {
-    @link(index).entries(pages) == (old self).link(index).entries(old pages)
   }
 
   copy self
@@ -416,9 +395,6 @@ pub fn PagedTable.exec(edit self, edit pages: Pages, edit dropped: List<Object>)
   claim pages.has_dropped(dropped, old pages, old dropped)
 
   for index in 0..@links.size {
-    invariant @links.size == old @links.size
-    invariant @agrees_with(pages) and @spares_others(pages, old self, old pages)
-    invariant pages.has_dropped(dropped, old pages, old dropped)
     invariant every number: Int {
       @entry(pages, number)
         == if number / page_size < index {
@@ -468,7 +444,6 @@ pub fn PagedTable.clear(edit self, edit pages: Pages, edit dropped: List<Object>
   claim pages.has_dropped(dropped, old pages, old dropped)
 
   for index, link in @links {
-    invariant pages.has_dropped(dropped, old pages, old dropped)
     invariant every page: PageId {
       every view: View {
         pages.holder_count(page, view)
@@ -555,9 +530,6 @@ fn PagedTable.acquire_page(
 
   prove pages.entries(own, :whole) == @link(index).entries(old pages)
   @links.grow_to(index + 1, :absent)
-  prove every page: PageId {
-    every view: View { @links_to(page, view) == (old self).links_to(page, view) }
-  }
 
   @links[index] = :own(own)
   proof @one_link_changed(pages, old self, old pages, index)

@@ -153,19 +153,6 @@ pub spec fn Pages.only_changed(self, before: Pages, page: PageId) -> Bool {
 proof fn full_page(slots: Slots, open: Mask, marked: Mask) {
   require is_bitmap_of(open, slots)
   claim is_full(entries_in(slots, marked, :whole)) == every word in open { word == all_ones }
-
-  prove every i in 0..page_words {
-    if open[i] != all_ones { not is_full(entries_in(slots, marked, :whole)) }
-  } by {
-    if open[i] != all_ones {
-      prove entries_in(slots, marked, :whole)[i * 64 + (~open[i]).trailing_zeros()] is none
-    }
-  }
-}
-
-proof fn Pages.has_reference(self, page: PageId, object: Object) {
-  require page < @slots.size
-  claim if @slots[page].has(object) { @references(object) > 0 }
 }
 
 // A table that has run exec sees just the descriptors that aren't marked.
@@ -179,8 +166,6 @@ pub proof fn Pages.entry_is_referenced(self, page: PageId, view: View, offset: O
   claim if @entries(page, view)[offset] is some(entry) {
     entry.object != nothing and @references(entry.object) > 0
   }
-
-  if page < @slots.size { @has_reference(page, @slots[page][offset]) }
 }
 
 // The pages have no reference to an object that none of their holders sees.
@@ -198,10 +183,6 @@ pub proof fn Pages.unseen_is_unreferenced(self, object: Object) {
 
   prove every page in 0..@slots.size {
     every offset in 0..page_size { @slots[page][offset] != object }
-  } by {
-    view: View = if @holders[page].whole > 0 { :whole } else { :after_exec }
-    prove @holder_count(PageId(page), view) == 0
-      or object_in(@entries(PageId(page), view)[offset]) != object
   }
 }
 
@@ -506,7 +487,6 @@ inline fn drop_word(edit slots: Slots, index: WordIndex, gone: u64, edit dropped
   var left = gone
   while left != 0 {
     decreases left
-    invariant is_moved(old slots, slots, old dropped, dropped)
     invariant every bit in 0..64 {
       if has_bit(left, bit) { has_bit(gone, bit) }
     }
@@ -526,11 +506,7 @@ fn summary_of(open: Mask) -> u8 {
   claim is_summary_of(result, open)
 
   var full: u8 = 0
-  for i in 0..page_words {
-    invariant every j in 0..i { has_bit(full, j) == (open[j] == all_ones) }
-
-    set_full(edit full, i, open[i] == all_ones)
-  }
+  for i in 0..page_words { set_full(edit full, i, open[i] == all_ones) }
 
   full
 }
@@ -610,9 +586,6 @@ fn Pages.add_copy(edit self, page: PageId, view: View, edit counts: Counts) -> P
   copied = copy_slots(@slots[page], seen, edit counts)
   prove every object: Object {
     if object != nothing and copied.count_of(object) > 0 { @references(object) > 0 }
-  } by {
-    prove copied.has(object)
-    @has_reference(page, object)
   }
 
   @slots[own] = copied
@@ -639,10 +612,6 @@ fn copy_slots(from: Slots, seen: Mask, edit counts: Counts) -> Slots {
         == if offset < i * 64 and has_offset(seen, offset) { from[offset] } else { nothing }
     }
 
-    invariant every object: Object {
-      object == nothing or counts.of(object) == (old counts).of(object) + slots.count_of(object)
-    }
-
     copy_word(from, edit slots, i, seen[i], edit counts)
   }
 
@@ -665,7 +634,6 @@ inline fn copy_word(
   var left = seen
   while left != 0 {
     decreases left
-    invariant is_counted(old slots, slots, old counts, counts)
     invariant every bit in 0..64 {
       if has_bit(left, bit) { has_bit(seen, bit) }
     }
@@ -695,12 +663,7 @@ fn release_copied(edit counts: Counts, dropped: [Object]) {
       and ((old counts).of(object) == 0 or counts.of(object) > 0)
   }
 
-  for done, released in dropped {
-    invariant every object: Object {
-      counts.of(object) == (old counts).of(object) - dropped[..done].count_of(object)
-        and ((old counts).of(object) == 0 or counts.of(object) > 0)
-    }
-
+  for released in dropped {
     if counts.release(released) { panic("the copy has all that the table saw") }
   }
 }

@@ -168,8 +168,6 @@ proof fn Pipes.then_woke(self, between: Pipes, before: Pipes, id: Id<Pipe>, stat
   require between.set_and_woke(before, id, state) and @set_and_woke(between, id, between.state(id))
   claim @set_and_woke(before, id, state)
 
-  prove @woken_since(before) == between.woken_since(before) + @woken_since(between)
-
   follows_in_turn(
     state,
     between.woken_since(before),
@@ -329,7 +327,6 @@ pub inline fn Pipes.write(edit self, pid: Pid, id: Id<Pipe>, bytes: [u8]) -> Wri
   claim @wakes_each_once(old self)
 
   if bytes.is_empty() { return :wrote(0) }
-  proof follows_itself(@state(id).with_bytes(bytes))
   match @pipes.at(id) {
     // This is a branch, and not a `min`, so that the copy needn't wait for the pipe to be fetched.
     :awaited(last_wanted, slot, number) if bytes.size - 1 <= last_wanted =>
@@ -534,8 +531,6 @@ pub proof fn Pipes.woke_nobody(self, before: Pipes) {
   require @has_calls_of(before)
   require @wakeups() == before.wakeups() and every id: Id<Pipe> { @state(id) == before.state(id) }
   claim @woke_rightly(before)
-
-  unfold @woke_rightly(before)
 }
 
 proof fn Pipes.woke_one_pipe(self, before: Pipes, id: Id<Pipe>) {
@@ -560,7 +555,6 @@ pub proof fn Pipes.woke_in_turn(self, between: Pipes, before: Pipes) {
   unfold @woke_rightly(between)
   unfold @woke_rightly(before)
   prove @woken_since(before) == between.woken_since(before) + @woken_since(between)
-  prove every id: Id<Pipe> { @state(id).carries_on(before.state(id)) }
 }
 
 // Wakes a call with `:interrupted`, and wakes nobody else. Returns false if it isn't asleep.
@@ -570,7 +564,6 @@ fn Pipes.cut_short(edit self, id: Id<Pipe>, number: Int) -> Bool {
   claim @only_changed(old self, id) and @only_woke(old self)
   claim result or identical(self, old self)
 
-  proof @woke_nobody(self)
   if not is_asleep(@pipes, @streams, id, number) { return false }
   match @pipes.at(id) {
     :awaited(_, slot, _) => @wake_lone_read(id, slot, number, :interrupted(0))
@@ -580,8 +573,6 @@ fn Pipes.cut_short(edit self, id: Id<Pipe>, number: Int) -> Bool {
 
   prove @only_changed(old self, id) and @woken_since(old self).size == 1
   proof lacking_carries_on(@state(id), (old self).state(id), @woken_since(old self)[0].call.number)
-  prove @woken_since(old self) == [@woken_since(old self)[0]]
-  proof unfold @woke_rightly(old self)
   true
 }
 
@@ -664,7 +655,6 @@ inline fn Pipes.settle(edit self, id: Id<Pipe>, stream: StreamId) {
   proved require @state(id).has_descriptor() or is_empty(@streams[stream])
   claim @is_at_rest(id) and @set_and_woke(old self, id, (old self).state(id))
 
-  proof follows_itself(@state(id))
   if @streams[stream].has_sleepers() { @wake_sleepers(id, stream) }
   if not @streams[stream].has_bytes() and not @streams[stream].has_sleepers() {
     @detach_stream(id, stream)

@@ -143,12 +143,9 @@ pub proof fn Processes.unused_is_uncounted(self, object: Object) {
     every fd: Int { object_in(slot.table.entry(@pages, fd)) != object }
   } by {
     prove object_in(@entry(slot.pid, fd)) != object
-    if not slot.is_alive { slot.table.blank_is_empty(@pages) }
   }
 
-  prove every slot in @slots { slot.table.references(object) == 0 } by {
-    slot.table.lacks(@pages, object)
-  }
+  prove every slot in @slots { slot.table.references(object) == 0 }
 
   prove every page: PageId {
     every view: View {
@@ -207,9 +204,6 @@ proof fn counts_both(slots: [Slot], a: Int, b: Int, page: PageId, view: View) {
   require 0 <= a < slots.size and 0 <= b < slots.size and a != b
   claim slots[a].table.high.links_to(page, view) + slots[b].table.high.links_to(page, view)
     <= links_to(slots, page, view)
-
-  sum_without(slots, a, slot => slot.table.high.links_to(page, view))
-  prove identical(slots.without(a)[if b < a { b } else { b - 1 }], slots[b])
 }
 
 pub fn Processes.new() -> Processes {
@@ -269,7 +263,6 @@ pub inline fn Processes.lowest_free(edit self, pid: Pid, from: Size) -> Size fai
 
   index = @slot(pid)
   number = @slots[index].table.lowest_free(@pages, from)
-  proof one_table_changed(@slots, @pages, old @slots, @pages, index)
   number
 }
 
@@ -300,7 +293,6 @@ pub inline fn Processes.remove(edit self, pid: Pid, fd: Int) -> Removal fails Er
     }
   }
 
-  proof @entry_is_counted(pid, fd)
   index = @slot(pid)
   removed = @slots[index].table.remove(edit @pages, edit @counts, fd)
   if removed == nothing { return :was_free }
@@ -326,7 +318,6 @@ pub fn Processes.spawn(edit self) -> Pid {
 
   @count += 1
   if @vacant.pop() is some(index) {
-    proof @slots[index].table.blank_is_empty(@pages)
     edit slot = @slots[index]
     (slot.pid, slot.is_alive) = (Pid(u64(slot.pid) + generation), true)
     return slot.pid

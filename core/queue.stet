@@ -57,10 +57,7 @@ pub fn Queue.push(edit self, number: Int, take sleeper: T) {
 
   @places.push_back(Place { number, sleeper })
   @size += 1
-  proof {
-    split_at((old @places).items(), 0)
-    split_at(@places.items(), 0)
-  }
+  proof { split_at(@places.items(), 0) }
 }
 
 pub fn Queue.first(self) -> edit T {

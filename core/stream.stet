@@ -127,7 +127,6 @@ pub inline fn Stream.read(edit self, edit into: [u8]) -> Size {
   count = min(into.size, @size)
   @buffer.pop(edit into[..count])
   @size -= count
-  prove @buffer.bytes()[@size..] == (old @buffer).bytes()[old @size..]
   count
 }
 
@@ -311,10 +310,8 @@ fn Stream.wake_reader(edit self) -> Wakeup? {
   spec before = @state()
   read = @reads.pop_first()
   prove before.reads == [read.call.number] + @state().reads
-  prove @state().held == before.held and @state().writes == before.writes
   if @size == 0 { return Wakeup { call: read.call, outcome: :end } }
   var bytes = List.filled(min(read.wanted, @size), u8(0))
   _ = @read(edit bytes)
-  prove bytes + @state().held == before.held
   Wakeup { call: read.call, outcome: :got(bytes) }
 }

@@ -99,8 +99,6 @@ proof fn one_number_changed(low: LowSlots, open: u64, was: LowSlots, was_open: u
       == references_in(was, was_open, object)
         - Int(has_bit(was_open, number) and was[number] == object)
   } by {
-    unfold references_in(low, open, object)
-    unfold references_in(was, was_open, object)
     count_differs_at(
       range_list(0, low_count),
       number,
@@ -147,11 +145,6 @@ pub proof fn Table.lacks(self, pages: Pages, object: Object) {
   } by {
     @high.lacks(pages, object, page, view, offset)
   }
-
-  prove every number in 0..low_count { object_in(@entry(pages, number)) != object }
-  prove every number in 0..1 << 60 { object_in(@high.entry(pages, number)) != object } by {
-    prove object_in(@entry(pages, number + low_count)) != object
-  }
 }
 
 // A blank table has nothing open, whatever the pages hold.
@@ -176,7 +169,6 @@ pub inline fn Table.get(self, pages: Pages, number: Int) -> Object {
   claim result == object_in(@entry(pages, number))
   claim (result == nothing) == (@entry(pages, number) is none)
 
-  proof @entry_is_referenced(pages, number)
   if number >= low_count { return @high.get(pages, number - low_count) }
   if number >= 0 and (@open >> number) & 1 == 1 { @low[number] } else { nothing }
 }
