@@ -18,7 +18,7 @@ import ./core/files { Files, OpenFile }
 import ./core/objects {
   Descriptor, Kind, Object, after_exec, id_of, kind_of, nothing, object_in, object_of,
 }
-import ./core/pipe_state { Descriptors, empty_pipe, follows_itself }
+import ./core/pipe_state { Descriptors, empty_pipe }
 import ./core/pipes { Pipe, Pipes }
 import ./core/pool { Id }
 import ./core/processes { Processes }

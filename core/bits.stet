@@ -18,10 +18,6 @@ pub fn Bits.word(self, index: Size) -> u64 {
 
 pub fn Bits.has(self, number: Size) -> Bool { (@word(number / 64) >> (number % 64)) & 1 == 1 }
 
-pub spec fn Bits.is_below(self, limit: Size) -> Bool {
-  every number in limit..@words.size * 64 { not @has(number) }
-}
-
 pub fn Bits.add(edit self, number: Size) {
   claim every other: Size { @has(other) == (other == number or (old self).has(other)) }
   claim every index: Size {

@@ -3,6 +3,8 @@
 // A page counts as one reference to each of its objects, however many tables have it. A table that
 // has since run exec keeps sharing the page, and just doesn't see its close-on-exec descriptors.
 // Those are released when the last table that does see them leaves.
+part proofs/pages
+
 import ./bits { all_ones, each_bit, first_clear_bit, lowest_clear_bit, set_bit, take_lowest_bit }
 import ./growth { push_large }
 import ./objects { Counts, Descriptor, Object, after_exec, nothing, object_in }
@@ -147,42 +149,6 @@ pub spec fn Pages.only_changed(self, before: Pages, page: PageId) -> Bool {
         or (@holder_count(other, view) == before.holder_count(other, view)
           and @entries(other, view) == before.entries(other, view))
     }
-  }
-}
-
-proof fn full_page(slots: Slots, open: Mask, marked: Mask) {
-  require is_bitmap_of(open, slots)
-  claim is_full(entries_in(slots, marked, :whole)) == every word in open { word == all_ones }
-}
-
-// A table that has run exec sees just the descriptors that aren't marked.
-pub proof fn Pages.hides_marks(self, page: PageId) {
-  claim every offset in 0..page_size {
-    @entries(page, :after_exec)[offset] == after_exec(@entries(page, :whole)[offset])
-  }
-}
-
-pub proof fn Pages.entry_is_referenced(self, page: PageId, view: View, offset: Offset) {
-  claim if @entries(page, view)[offset] is some(entry) {
-    entry.object != nothing and @references(entry.object) > 0
-  }
-}
-
-// The pages have no reference to an object that none of their holders sees.
-pub proof fn Pages.unseen_is_unreferenced(self, object: Object) {
-  require object != nothing
-  require every page: PageId {
-    every view: View {
-      every offset in 0..page_size {
-        @holder_count(page, view) == 0 or object_in(@entries(page, view)[offset]) != object
-      }
-    }
-  }
-
-  claim @references(object) == 0
-
-  prove every page in 0..@slots.size {
-    every offset in 0..page_size { @slots[page][offset] != object }
   }
 }
 

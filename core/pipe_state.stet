@@ -1,4 +1,6 @@
 // What claims say about a pipe, however it's stored: its ends, its bytes and its sleepers.
+part proofs/pipe_state
+
 import ./calls { Outcome, Wakeup }
 
 pub type End = reading | writing
@@ -132,17 +134,6 @@ pub spec fn PipeState.with_write(self, number: Int, bytes: [u8]) -> PipeState {
   PipeState { ..self, writes: @writes + [Unsent { number, bytes }] }
 }
 
-// A write that has put in its first bytes, with nobody ahead of it, goes on as if it had slept
-// first.
-pub proof fn partly_written(before: PipeState, number: Int, bytes: [u8], sent: Int) {
-  require 0 <= sent <= bytes.size
-    and (sent == 0 or before.writes.size == 0)
-    and not before.is_broken()
-  claim before.with_bytes(bytes[..sent])
-    .with_write(number, bytes[sent..])
-    .follows(before.with_write(number, bytes), [])
-}
-
 // What stays true of each pipe while a call closes ends and wakes sleepers, on any number of pipes.
 // It keeps its bytes if they can still be read.
 pub spec fn PipeState.carries_on(self, before: PipeState) -> Bool {
@@ -150,25 +141,4 @@ pub spec fn PipeState.carries_on(self, before: PipeState) -> Bool {
     and @reads.size <= before.reads.size
     and (@is_at_end() or not before.is_at_end())
     and (before.reads.size > 0 or @is_broken() or before.held.is_prefix_of(@held))
-}
-
-pub proof fn lacking_carries_on(state: PipeState, before: PipeState, number: Int) {
-  require state.lacks_only(before, number)
-  claim state.carries_on(before)
-  claim every other: Int {
-    state.sleeping(other) + Int(other == number) == before.sleeping(other)
-  }
-}
-
-pub proof fn follows_itself(state: PipeState) { claim state.follows(state, []) }
-
-pub proof fn follows_in_turn(
-  a: PipeState,
-  first: [Wakeup],
-  b: PipeState,
-  second: [Wakeup],
-  c: PipeState,
-) {
-  require b.follows(a, first) and c.follows(b, second)
-  claim c.follows(a, first + second)
 }

@@ -3,6 +3,8 @@
 // Most pipes are empty, with one read asleep or none, and those fit in 16 bytes. A pipe only has a
 // Stream for as long as it needs more. Each method that changes a pipe also finishes every call
 // that the change lets finish.
+part proofs/pipes
+
 import ./calls { Call, Outcome, Pid, ReadResult, Wakeup, WriteResult, slot_of }
 import ./errors { Error }
 import ./pipe_state {
@@ -55,6 +57,7 @@ pub type Pipes {
     @unused_streams.count_of(stream) <= Int(stream < @streams.size and is_empty(@streams[stream]))
   }
 
+  // A lone read wants no more than the pipe could hold.
   claim every id: Id<Pipe> {
     if @pipes.value(id) is some(:awaited(last_wanted, _, _)) { last_wanted < @capacity }
   }
@@ -103,6 +106,7 @@ pub spec fn Pipes.wakes_each_once(self, before: Pipes) -> Bool {
   }
 }
 
+// Whether no more calls have gone to sleep.
 pub spec fn Pipes.has_calls_of(self, before: Pipes) -> Bool {
   @sleepers.slept_on == before.sleepers.slept_on
 }
@@ -162,19 +166,6 @@ pub spec fn Pipes.closed_end(self, before: Pipes, id: Id<Pipe>) -> Bool {
   descriptors = @state(id).descriptors
   descriptors.is_within(before.state(id).descriptors)
     and @set_and_woke(before, id, PipeState { ..before.state(id), descriptors })
-}
-
-proof fn Pipes.then_woke(self, between: Pipes, before: Pipes, id: Id<Pipe>, state: PipeState) {
-  require between.set_and_woke(before, id, state) and @set_and_woke(between, id, between.state(id))
-  claim @set_and_woke(before, id, state)
-
-  follows_in_turn(
-    state,
-    between.woken_since(before),
-    between.state(id),
-    @woken_since(between),
-    @state(id),
-  )
 }
 
 // What a read from a pipe does, when its buffer has room.
@@ -527,36 +518,6 @@ pub spec fn Pipes.only_woke(self, before: Pipes) -> Bool {
     and every id: Id<Pipe> { @state(id).descriptors == before.state(id).descriptors }
 }
 
-pub proof fn Pipes.woke_nobody(self, before: Pipes) {
-  require @has_calls_of(before)
-  require @wakeups() == before.wakeups() and every id: Id<Pipe> { @state(id) == before.state(id) }
-  claim @woke_rightly(before)
-}
-
-proof fn Pipes.woke_one_pipe(self, before: Pipes, id: Id<Pipe>) {
-  spec was = before.state(id)
-
-  require @closed_end(before, id) and @has_calls_of(before)
-
-  claim @woke_rightly(before)
-
-  unfold @woke_rightly(before)
-  prove @state(id).carries_on(was)
-  prove every wakeup in @woken_since(before) { was.sleeping(wakeup.call.number) > 0 } by {
-    prove times_woken(@woken_since(before), wakeup.call.number) > 0
-  }
-}
-
-pub proof fn Pipes.woke_in_turn(self, between: Pipes, before: Pipes) {
-  require between.woke_rightly(before) and @woke_rightly(between)
-  claim @woke_rightly(before)
-
-  unfold between.woke_rightly(before)
-  unfold @woke_rightly(between)
-  unfold @woke_rightly(before)
-  prove @woken_since(before) == between.woken_since(before) + @woken_since(between)
-}
-
 // Wakes a call with `:interrupted`, and wakes nobody else. Returns false if it isn't asleep.
 fn Pipes.cut_short(edit self, id: Id<Pipe>, number: Int) -> Bool {
   proved require @is_at_rest(id) or @is_busy_and_open(id)
@@ -661,6 +622,7 @@ inline fn Pipes.settle(edit self, id: Id<Pipe>, stream: StreamId) {
   }
 }
 
+// Only proofs use `id`, which is the stream's pipe.
 fn Pipes.wake_sleepers(edit self, id: Id<Pipe>, stream: StreamId) {
   proved require @pipes.value(id) == :busy(stream)
   claim @pipes.value(id) == :busy(stream) and @state(id).is_settled(@capacity, @atomic_size)

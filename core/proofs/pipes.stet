@@ -1,0 +1,46 @@
+// Lemmas about a kernel's pipes.
+part of pipes
+
+// Waking more of a pipe's sleepers just adds to the wakeups of the change before.
+proof fn Pipes.then_woke(self, between: Pipes, before: Pipes, id: Id<Pipe>, state: PipeState) {
+  require between.set_and_woke(before, id, state) and @set_and_woke(between, id, between.state(id))
+  claim @set_and_woke(before, id, state)
+
+  follows_in_turn(
+    state,
+    between.woken_since(before),
+    between.state(id),
+    @woken_since(between),
+    @state(id),
+  )
+}
+
+pub proof fn Pipes.woke_nobody(self, before: Pipes) {
+  require @has_calls_of(before)
+  require @wakeups() == before.wakeups() and every id: Id<Pipe> { @state(id) == before.state(id) }
+  claim @woke_rightly(before)
+}
+
+proof fn Pipes.woke_one_pipe(self, before: Pipes, id: Id<Pipe>) {
+  spec was = before.state(id)
+
+  require @closed_end(before, id) and @has_calls_of(before)
+
+  claim @woke_rightly(before)
+
+  unfold @woke_rightly(before)
+  prove @state(id).carries_on(was)
+  prove every wakeup in @woken_since(before) { was.sleeping(wakeup.call.number) > 0 } by {
+    prove times_woken(@woken_since(before), wakeup.call.number) > 0
+  }
+}
+
+pub proof fn Pipes.woke_in_turn(self, between: Pipes, before: Pipes) {
+  require between.woke_rightly(before) and @woke_rightly(between)
+  claim @woke_rightly(before)
+
+  unfold between.woke_rightly(before)
+  unfold @woke_rightly(between)
+  unfold @woke_rightly(before)
+  prove @woken_since(before) == between.woken_since(before) + @woken_since(between)
+}
