@@ -289,6 +289,7 @@ pub fn Kernel.duplicate_to(edit self, pid: Pid, fd: Int, target: Int) fails Erro
   claim if succeeds and target != fd { @only_set(old self, pid, target, duplicated) }
   claim if target == fd { identical(self, old self) }
   claim @only_closed(old self)
+  claim @pipes.closed_end(old @pipes, pipe_of((old self).object_at(pid, target)))
 
   object = @object(pid, fd)
   if not 0 <= target < @limits.descriptors { fail Error.bad_descriptor }

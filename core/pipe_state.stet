@@ -89,6 +89,7 @@ pub spec fn times_woken(wakeups: [Wakeup], number: Int) -> Int {
 pub spec fn PipeState.follows(self, before: PipeState, woken: [Wakeup]) -> Bool {
   @descriptors == before.descriptors
     and @keeps_calls(before, woken)
+    and @keeps_turns(before, woken)
     and @keeps_bytes(before, woken)
     and (@is_at_end() or not before.is_at_end())
     and every wakeup in woken {
@@ -101,6 +102,22 @@ pub spec fn PipeState.keeps_calls(self, before: PipeState, woken: [Wakeup]) -> B
   @reads.size <= before.reads.size and every number: Int {
     @sleeping(number) + times_woken(woken, number) == before.sleeping(number)
   }
+}
+
+// Each end's sleepers wake oldest first, with an outcome that suits that end.
+pub spec fn PipeState.keeps_turns(self, before: PipeState, woken: [Wakeup]) -> Bool {
+  before.reads == woken_at(woken, :reading) + @reads
+    and before.write_numbers() == woken_at(woken, :writing) + @write_numbers()
+}
+
+pub spec fn PipeState.write_numbers(self) -> List<Int> { @writes.map(write => write.number) }
+
+// The numbers of the calls that are told what a read, or else a write, can be told.
+pub spec fn woken_at(wakeups: [Wakeup], end: End) -> List<Int> {
+  wakeups.flat_map(wakeup => {
+    is_for_read = wakeup.outcome is :got(_) | :end
+    if is_for_read == (end is :reading) { [wakeup.call.number] } else { [] }
+  })
 }
 
 // Reads get the oldest bytes, in order, and the rest are kept for as long as anyone can read them.
