@@ -102,36 +102,73 @@ test/full_size.stet times single calls, with up to 2^20 descriptors.
 - An open file takes about 20 bytes, and so does an empty pipe. A lone sleeping read adds about 30.
   A pipe that has bytes or more sleepers takes about 200, plus its bytes.
 - A gap of whole 4 KB pages in a file takes no memory.
+- `exec` and `exit` list the references that they drop, at 4 bytes each, and keep that room for the
+  next one.
 - The slots of freed processes, pages and objects are kept for later ones.
 
 ## What's proved
-- `open` and `duplicate` return a number below the limit.
-- The bitmap of a table's first 64 numbers agrees with what they have open.
-- The next two are about a pipe's full state, which it has while it holds bytes, a sleeping write or
-  several sleeping reads. They take as given which ends have a descriptor.
-  - It only wakes a read with the end when it's drained and has no writing descriptor or sleeping
-    write. It only tells a sleeping write that it's broken when it has no reading descriptor or
-    sleeping read, and only calls itself unused when it has none of the four.
-  - When it has nobody left to wake, a sleeping read has no bytes to take, a sleeping write has too
-    little room for an atomic one, and the other end still has a descriptor.
+These are claims on the `Kernel` that callers run, for any limits and any calls in any order. They're
+in fdtable.stet, and rules.stet defines their terms. They're about calls that return or are refused,
+so they don't rule out a panic or an endless loop.
 
-The claims in tests/plain are proved too, but they're about the untuned kernel that's kept there.
+**Numbers and tables**
+- `open`, `duplicate` and `pipe` take the lowest free number, or for a pipe the lowest two, and stay
+  below the limit. Each number is then open, has the mark that was asked for, and leads to the new
+  open file, the duplicated object, or its end of a new, empty pipe.
+- `:too_many_open` means that no number is free, or for a pipe that two aren't. Otherwise a living
+  process can always make a pipe, create a file to write, and duplicate an open descriptor from an
+  `at_least` that's in range.
+- A spawned process has no descriptors, a child has exactly its parent's, and `exec` keeps exactly
+  those that aren't marked. `close`, `duplicate_to` and `set_close_on_exec` change just the one
+  number, as asked, and are only refused for a bad pid or number.
+- No call changes another process's table, even if the two share pages.
+- The bitmaps agree with their tables, each page counts just the tables that have it, and each
+  object's count matches the tables and the pages.
+
+**Objects**
+- An open file is kept just while some descriptor leads to it. A pipe is kept just while a
+  descriptor or a sleeping call uses it.
+- A position belongs to an open file, which duplicated and inherited descriptors share, and a new
+  `open` shares with none. Using or closing one open file never moves another's position.
+- A refused call changes nothing, except where a table's next search for a free number starts.
+
+**Pipes,** whether or not they have bytes or sleepers
+- A read gets the oldest bytes, as many as there are or fit. It sees the end just when the pipe is
+  drained, no process has a writing descriptor, and no write is asleep. Otherwise it sleeps.
+- A write of some bytes is refused just when no process has a reading descriptor and no read is
+  asleep. It only sleeps if it doesn't fit, or is behind another.
+- A sleeping call is only told of the end or of a broken pipe on those same conditions.
+- Through `read`, `write`, `close` and `duplicate_to`, reads get the bytes in the order they were
+  written, each once, and none is lost while anyone can read. That includes a sleeping write's unsent
+  bytes. Each end's sleepers wake oldest first.
+- `exec`, `exit` and `interrupt` keep the bytes in a pipe that can still be read, and leave each write
+  that's still asleep with as many bytes as it has yet to send.
+- Between calls, a read only sleeps on an empty pipe, and a write on one that has too little room for
+  the largest atomic write, or none. Some process has a descriptor for the other end.
+- A call that slept is either still asleep or has had just one wakeup, and `next_wakeup` returns
+  each wakeup once, in order. The proofs know a call by its number.
+
+tests/plain has proved claims too, but they're about the untuned kernel that's kept there, and
+nothing above rests on them.
 
 ## What's only tested
-- That `open`, `duplicate` and `pipe` return the lowest free number, that `open` and `duplicate` only
-  say `:too_many_open` when none is free, and that the pages' bitmaps agree with their tables. These
-  are `tested` claims.
-- That a pipe's buffer gives back its bytes in order, which is a `tested` claim too.
-- What an empty pipe with at most one sleeping read does, including when `read` returns `:end`.
-- That a new number leads to its object, and that the counts match the descriptors.
-- That the kernel acts on what a pipe reports: it returns the end, wakes each sleeper once and frees
-  the pipe at the right time.
-- That each write's bytes reach the reads, and that small writes stay whole.
-- Everything about files, positions, `duplicate_to`, `fork`, `exec`, `exit` and `interrupt`.
+- Which calls `interrupt`, `exec` and `exit` cut short, and the order of the sleepers and unsent bytes
+  that they leave.
+- A wakeup's pid, the counts in `:wrote`, `:broken_pipe` and `:interrupted` wakeups, and how many
+  bytes each sleeping read gets.
+- That small writes stay whole.
+- Files' names and contents, how far a write or a seek moves a position, which file calls are refused,
+  and when an unlinked file is freed.
+- Which `Error` a refusal gives, apart from `:too_many_open` and `:broken_pipe`.
+- What `descriptors` and `usage` return, and that a pid is never given out again.
+- That no call panics or runs forever.
 
-The tests compare random calls from several processes with a plain model that keeps no counts, and
-with the untuned kernel, down to the pids and the order of wakeups. They also run writers and readers
-under a random scheduler, and check the busy machine's answers against the untuned kernel's digest.
+The tests compare random calls from several processes with a plain model that keeps no counts, on
+many limits, and down to the order of each pipe's wakeups. They compare longer runs with the untuned
+kernel, down to the pids and the order of all wakeups. They also run writers and readers under a
+random scheduler, and check the busy machine's answers against the untuned kernel's digest.
 
-It's checked at run time that a pipe holds no more than its capacity and that no count goes below
-zero. Breaking either would panic.
+## What's checked at run time
+A pipe holds no more than its capacity, no count goes below zero, nothing is used after it's freed,
+and copying a page never takes an object's last reference. Breaking one of those would panic, and the
+proofs rely on that.
