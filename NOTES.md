@@ -32,6 +32,8 @@ SPEC.md is a short brief. Where it's silent, the package follows POSIX and Linux
   are the only ways to get a number that isn't the lowest free one.
 - Sleepers on a pipe are served oldest first. A new write waits behind a sleeping one, even if it
   would fit, so that small writes can't starve a larger one.
+- `exec` and `exit` interrupt before they close. So a write that was behind an interrupted one may put
+  bytes in, or finish, just before its pipe loses its last reader.
 - A write that doesn't fit returns `:asleep` even if sleeping readers then drain it at once. Its
   wakeup is already waiting when it returns.
 - A pipe's read returns the bytes that are there, and doesn't wait to fill its buffer.

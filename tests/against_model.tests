@@ -178,6 +178,12 @@ test "the kernel agrees with the model, whatever its limits" (seed: u64) {
   _ = compare(bounds, edit rng, 300)
 }
 
+test "a run where an interrupt lets a write go on, just before its pipe breaks" {
+  var rng = random.new(7_700_854_358_248_939_313)
+  bounds = random_bounds(edit rng)
+  _ = compare(bounds, edit rng, 300)
+}
+
 test "random runs reach every way of waking, and wake several calls on one pipe" {
   var seen = List<Text>()
   for seed in 0..20 {

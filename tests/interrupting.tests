@@ -44,6 +44,18 @@ test "exec and exit interrupt all of a process's calls, and no other's" {
   expect read_text(edit kernel, pid, reader) == "abcg"
 }
 
+test "another's write goes on once an exec or an exit has interrupted, and before it closes" {
+  var (kernel, pid) = with_pipe()
+  child = kernel.fork(pid)
+  kernel.close(pid, reader)
+  kernel.set_close_on_exec(child, reader, true)
+  write_text(edit kernel, child, writer, "abc")
+  childs = sleep_writing(edit kernel, child, writer, "de")
+  parents = sleep_writing(edit kernel, pid, writer, "fgh")
+  if each(true, false) { kernel.exec(child) } else { kernel.exit(child) }
+  expect woken(edit kernel) == [(childs, :interrupted(0)), (parents, :broken_pipe(1))]
+}
+
 test "a process that exits in its sleep leaves nothing behind" {
   var (kernel, pid) = with_pipe()
   read = sleep_reading(edit kernel, pid, reader)

@@ -61,11 +61,14 @@ pub fn Model.is_alive(self, process: Int) -> Bool { @tables[process] is not none
 // Makes a call, and describes its result.
 pub fn Model.answer(edit self, process: Int, request: Request) -> Text {
   answer = @perform(process, request) catch refused { refused.reason }
+  @settle()
+  answer
+}
+
+fn Model.settle(edit self) {
   for pipe in 0..@pipes.size {
     while @advance(pipe) {}
   }
-
-  answer
 }
 
 // Returns a process's descriptors, each with its close-on-exec mark.
@@ -172,13 +175,13 @@ fn Model.perform(edit self, process: Int, request: Request) -> Text {
     }
     :fork => @tables.push(copy @table(process))
     :exec => {
-      @table(process).retain((_, entry) => not entry.close_on_exec)
       @interrupt(sleeper => sleeper.process == process)
+      @table(process).retain((_, entry) => not entry.close_on_exec)
     }
     :exit => {
+      @interrupt(sleeper => sleeper.process == process)
       _ = @table(process)
       @tables[process] = none
-      @interrupt(sleeper => sleeper.process == process)
     }
     :interrupt(number) => {
       was_asleep = @sleepers.any(sleeper => sleeper.number == number)
@@ -279,6 +282,9 @@ fn Model.interrupt(edit self, matches: fn(Sleeper) -> Bool) {
   while @sleepers.find_where(matches) is some(i) {
     _ = @wake(i, "interrupted {@sleepers[i].sent()}")
   }
+
+  // Other calls go on at once, and so before an exec or an exit closes anything.
+  @settle()
 }
 
 fn Model.wake(edit self, index: Int, outcome: Str) -> Bool {
