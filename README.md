@@ -149,7 +149,8 @@ so they don't rule out a panic or an endless loop.
   each wakeup once, in order. The proofs know a call by its number.
 
 tests/plain has proved claims too, but they're about the untuned kernel that's kept there, and
-nothing above rests on them.
+nothing above rests on them. A program that imports the package proves some of its claims again,
+which adds about half a minute to that program's first `stet prove`.
 
 ## What's only tested
 - Which calls `interrupt`, `exec` and `exit` cut short, and the order of the sleepers and unsent bytes
