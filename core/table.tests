@@ -84,3 +84,14 @@ test "a fork and an exec copy no page, a change copies one, and the last table f
   closed += release_all(edit counts, dropped.take())
   expect pages.count() == 0 and closed == 1600
 }
+
+test "a helper that has run exec doesn't keep the pages of the descriptors that it closed" {
+  var (server, pages, counts) = filled(low_count + 3 * 512, number => number > 2)
+  var helper = Table.new(), dropped = List<Object>()
+  server.fork(edit pages, edit counts, edit helper)
+  helper.exec(edit pages, edit dropped)
+
+  // The server goes on to change each of its pages.
+  for number in [100, 700, 1300] { _ = server.remove(edit pages, edit counts, number) }
+  expect pages.count() == 3
+}
