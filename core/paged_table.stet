@@ -10,7 +10,8 @@ import ./bits { Bits }
 import ./objects { Counts, Descriptor, Object, after_exec, nothing, object_in }
 import ./pages { Offset, PageId, Pages, View, blank_page, is_full, page_size }
 
-// No other table has an `own` page. A `shared` one may have been left to this table since.
+// A table only links to a page while it has a number open there. No other table has an `own` page.
+// A `shared` one may have been left to this table since.
 type Link = absent | own(PageId) | shared(View, PageId)
 
 pub type PagedTable {
@@ -332,9 +333,14 @@ inline fn PagedTable.exec_page(
   proof pages.hides_marks(page)
   if view is :after_exec or not pages.has_marks(page) { return }
   proof @holds(pages, index)
-  pages.join(page, :after_exec)
+  if pages.survives_exec(page) {
+    pages.join(page, :after_exec)
+    @links[index] = :shared(:after_exec, page)
+  } else {
+    @links[index] = :absent
+  }
+
   pages.leave(page, :whole, edit dropped)
-  @links[index] = :shared(:after_exec, page)
   @full_pages.remove(index)
   @search_from = min(@search_from, index)
   proof @one_link_changed(pages, old self, old pages, index)

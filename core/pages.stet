@@ -1,8 +1,8 @@
 // Pages of 512 descriptors, which tables share after a fork until one of them makes a change.
 //
 // A page counts as one reference to each of its objects, however many tables have it. A table that
-// has since run exec keeps sharing the page, and just doesn't see its close-on-exec descriptors.
-// Those are released when the last table that does see them leaves.
+// has since run exec keeps sharing the page if it has anything left there, and just doesn't see its
+// close-on-exec descriptors. Those are released when the last table that does see them leaves.
 part proofs/pages
 
 import ./bits { all_ones, each_bit, first_clear_bit, lowest_clear_bit, set_bit, take_lowest_bit }
@@ -337,6 +337,17 @@ pub fn Pages.has_marks(self, page: PageId) -> Bool {
 
   for i in 0..page_words {
     if @open[page][i] & @marked[page][i] != 0 { return true }
+  }
+
+  false
+}
+
+// Whether a page has a descriptor that an exec would keep.
+pub fn Pages.survives_exec(self, page: PageId) -> Bool {
+  claim result == not is_blank(@entries(page, :after_exec))
+
+  for i in 0..page_words {
+    if @seen(page, :after_exec, i) != 0 { return true }
   }
 
   false
