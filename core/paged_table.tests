@@ -88,3 +88,12 @@ test "a page is kept just while a table has a number open in it" (steps: List<(M
     expect family.pages.count() == used.size
   }
 }
+
+test "a child doesn't pay for a high number that its parent has closed" {
+  var family = Family {}
+  family.open(0, 7, is_marked: false)
+  family.open(0, 1_000_000, is_marked: false)
+  family.close(0, 1_000_000)
+  family.perform(0, :fork(1))
+  expect family.tables[1].links.size == 1
+}
