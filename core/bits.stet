@@ -18,6 +18,9 @@ pub fn Bits.word(self, index: Size) -> u64 {
 
 pub fn Bits.has(self, number: Size) -> Bool { (@word(number / 64) >> (number % 64)) & 1 == 1 }
 
+// Whether the set has no words past the one for its largest number.
+pub spec fn Bits.is_trim(self) -> Bool { @words.last() is not some(0) }
+
 pub fn Bits.add(edit self, number: Size) {
   claim every other: Size { @has(other) == (other == number or (old self).has(other)) }
   claim every index: Size {

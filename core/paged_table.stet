@@ -102,6 +102,11 @@ pub spec fn PagedTable.is_blank(self) -> Bool {
   @links.is_empty() and @search_from == 0 and every index: Size { not @full_pages.has(index) }
 }
 
+// Whether the table has no room for pages past the last one that it holds.
+spec fn PagedTable.is_trim(self) -> Bool {
+  @links.last() is not some(:absent) and @full_pages.is_trim()
+}
+
 // Whether the table has never had a descriptor.
 pub fn PagedTable.is_unused(self) -> Bool { @links.is_empty() }
 
@@ -246,7 +251,7 @@ pub fn PagedTable.mark(
 // Returns a table that shares all of this one's pages.
 pub fn PagedTable.fork(edit self, edit pages: Pages) -> PagedTable {
   proved require @agrees_with(pages)
-  claim identical(result, self) and @agrees_with(pages)
+  claim identical(result, self) and @agrees_with(pages) and @is_trim()
   claim every number: Int { @entry(pages, number) == (old self).entry(old pages, number) }
   claim every page: PageId {
     every view: View {
@@ -290,7 +295,7 @@ pub fn PagedTable.fork(edit self, edit pages: Pages) -> PagedTable {
 // Frees the numbers that are marked close-on-exec.
 pub fn PagedTable.exec(edit self, edit pages: Pages, edit dropped: List<Object>) {
   proved require @agrees_with(pages)
-  claim @agrees_with(pages) and @spares_others(pages, old self, old pages)
+  claim @agrees_with(pages) and @spares_others(pages, old self, old pages) and @is_trim()
   claim every number: Int {
     @entry(pages, number) == after_exec((old self).entry(old pages, number))
   }
