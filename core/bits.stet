@@ -42,6 +42,20 @@ pub fn Bits.remove(edit self, number: Size) {
   if index < @words.size { @words[index] &= ~(u64(1) << (number % 64)) }
 }
 
+// Gives back the words past the one for the largest number.
+pub fn Bits.trim(edit self) {
+  claim @is_trim() and every index: Size { @word(index) == (old self).word(index) }
+
+  if @words.last() is not some(0) { return }
+  while @words.last() is some(0) {
+    decreases @words.size
+
+    _ = @words.pop()
+  }
+
+  @words.shrink_to_fit()
+}
+
 // Returns the first absent number at or after `from`, but only looks to the end of its word.
 pub fn Bits.first_absent_in_word(self, from: Size) -> Int? {
   claim if result is some(number) { from <= number < from / 64 * 64 + 64 and not @has(number) }

@@ -107,7 +107,7 @@ spec fn PagedTable.is_trim(self) -> Bool {
   @links.last() is not some(:absent) and @full_pages.is_trim()
 }
 
-// Whether the table has never had a descriptor.
+// Whether the table has had no descriptor since it was last trimmed.
 pub fn PagedTable.is_unused(self) -> Bool { @links.is_empty() }
 
 pub inline fn PagedTable.get(self, pages: Pages, number: Int) -> Object {
@@ -289,6 +289,7 @@ pub fn PagedTable.fork(edit self, edit pages: Pages) -> PagedTable {
     pages.join(page, view)
   }
 
+  @trim()
   copy self
 }
 
@@ -314,6 +315,30 @@ pub fn PagedTable.exec(edit self, edit pages: Pages, edit dropped: List<Object>)
 
     @exec_page(edit pages, index, edit dropped)
   }
+
+  @trim()
+}
+
+// Gives back the room for pages past the last one that the table holds. A close doesn't do this,
+// since one high number that came and went would then cost a step for each page below it.
+fn PagedTable.trim(edit self) {
+  claim @is_trim() and @search_from == old @search_from
+  claim every index: Int { @link(index) == (old self).link(index) }
+  claim every index: Size { @full_pages.has(index) == (old @full_pages).has(index) }
+  claim @links.is_prefix_of(old @links)
+  claim every page: PageId {
+    every view: View { @links_to(page, view) == (old self).links_to(page, view) }
+  }
+
+  @full_pages.trim()
+  if @links.last() is not some(:absent) { return }
+  while @links.last() is some(:absent) {
+    decreases @links.size
+
+    _ = @links.pop()
+  }
+
+  @links.shrink_to_fit()
 }
 
 inline fn PagedTable.exec_page(
