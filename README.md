@@ -129,7 +129,8 @@ so they don't rule out a panic or an endless loop.
 - An open file is kept just while some descriptor leads to it. A pipe is kept just while a
   descriptor or a sleeping call uses it.
 - A position belongs to an open file, which duplicated and inherited descriptors share, and a new
-  `open` shares with none. Using or closing one open file never moves another's position.
+  `open` shares with none. Using or closing one open file never moves another's position, and
+  `unlink` moves none.
 - A refused call changes nothing, except where a table's next search for a free number starts.
 
 **Pipes,** whether or not they have bytes or sleepers
@@ -143,8 +144,9 @@ so they don't rule out a panic or an endless loop.
   bytes. Each end's sleepers wake oldest first.
 - `exec`, `exit` and `interrupt` keep the bytes in a pipe that can still be read, and leave each write
   that's still asleep with as many bytes as it has yet to send.
-- Between calls, a read only sleeps on an empty pipe, and a write on one that has too little room for
-  the largest atomic write, or none. Some process has a descriptor for the other end.
+- Between calls, a read only sleeps on an empty pipe. Writes only sleep while the oldest one's unsent
+  bytes don't fit, and there's too little room for the largest atomic write, or none. Some process has
+  a descriptor for the other end.
 - A call that slept is either still asleep or has had just one wakeup, and `next_wakeup` returns
   each wakeup once, in order. The proofs know a call by its number.
 

@@ -192,6 +192,7 @@ pub fn Kernel.open(edit self, pid: Pid, name: Str, options: OpenOptions = OpenOp
 // Removes a file's name. The file itself stays until nothing has it open.
 pub fn Kernel.unlink(edit self, name: Str) fails Error {
   claim identical(@processes, old @processes) and identical(@pipes, old @pipes)
+  claim @files.is_part_of(old @files)
 
   @files.unlink(name)
 }

@@ -20,7 +20,8 @@ proof fn Kernel.keeps_what_is_held(self, kind: Kind, id: u32) {
 }
 
 // A pipe is kept just while a descriptor or a sleeping call uses it. A read only sleeps on an empty
-// pipe and a write on a nearly full one, while some process has a descriptor for the other end.
+// pipe, and the oldest write on a nearly full one that it doesn't fit in, while some process has a
+// descriptor for the other end.
 pub proof fn Kernel.keeps_used_pipes(self, id: u32) {
   spec state = @pipes.state(Id<Pipe>(id))
   spec has_reader = @has_descriptor(:read_end, id)
@@ -32,6 +33,7 @@ pub proof fn Kernel.keeps_used_pipes(self, id: u32) {
     has_reader and state.held.size > 0 and room < max(1, @limits.atomic_write)
   }
 
+  claim if state.writes.first() is some(oldest) { oldest.bytes.size > room }
   claim room >= 0
 
   @keeps_what_is_held(:read_end, id)

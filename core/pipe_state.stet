@@ -64,6 +64,12 @@ pub spec fn PipeState.is_settled(self, capacity: Int, atomic_size: Int) -> Bool 
   (@reads.size == 0 or (@held.size == 0 and @descriptors.has_writer))
     and (@writes.size == 0
       or (room < max(1, min(atomic_size, capacity)) and @descriptors.has_reader))
+    and @holds_no_write_back(capacity)
+}
+
+// Whether the oldest sleeping write, if there is one, has more to send than there's room for.
+pub spec fn PipeState.holds_no_write_back(self, capacity: Int) -> Bool {
+  @writes.size == 0 or @held.size + @writes[0].bytes.size > capacity
 }
 
 // Whether a call that slept on this pipe may be told this.

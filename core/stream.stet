@@ -232,6 +232,7 @@ pub fn Stream.wake_next(edit self) -> Wakeup? {
     @room() < max(1, @atomic_size) and @descriptors.has_reader
   }
 
+  claim if result is none { @state().holds_no_write_back(@capacity) }
   claim @state().follows((old self).state(), listed(result))
 
   if @wake_writer() is some(wakeup) { return wakeup }
@@ -250,6 +251,7 @@ fn Stream.wake_writer(edit self) -> Wakeup? {
   claim @state().follows((old self).state(), listed(result))
   claim if result is some(wakeup) { wakeup.outcome is not :end }
   claim if result is none and @writes.size > 0 { @room() < max(1, @atomic_size) and @has_reader() }
+  claim if result is none { @state().holds_no_write_back(@capacity) }
   claim @size >= old @size and (result is not none or @writes.size == old @writes.size)
 
   if @writes.size == 0 { return none }
