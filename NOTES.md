@@ -13,7 +13,14 @@ SPEC.md is a short brief. Where it's silent, the package follows POSIX and Linux
   the kernel's author can change.
 - **Are 2^30 pipes and 2^30 open files at once enough for a kernel?** A descriptor is four bytes, and
   two bits of it say what it leads to, so one more panics. Before the tuning that happened at 2^32.
-  Reaching it takes over 24 GB.
+  Reaching it takes over 24 GB. The alternative is to refuse the call, as Linux does with ENFILE.
+- **Should there be a real non-blocking write?** A caller gets one by interrupting a write that
+  sleeps, but that write has already copied all of its unsent bytes. Retrying with all the rest of a
+  long buffer takes time that grows as the square of its size. The alternative is an option on `write`
+  that never sleeps.
+- **Should a kernel limit its memory?** Nothing limits the number of processes, the bytes in files or
+  the bytes in sleeping writes, so one simulated program can use up the host's memory. The alternative
+  is more `Limits`, with errors such as EAGAIN and ENOSPC.
 
 ## Rules that must always hold
 1. A new descriptor always takes the lowest free number.
@@ -40,7 +47,8 @@ SPEC.md is a short brief. Where it's silent, the package follows POSIX and Linux
 - A write that's larger than the pipe's capacity is split, even if `atomic_write` is larger still.
 - An empty read or write returns at once with a count of 0, even on a pipe whose other end is closed.
 - There's no non-blocking mode and no SIGPIPE. Interrupting a call as soon as it sleeps gives the
-  first, and a kernel can raise the second on `:broken_pipe`.
+  first, if each write offers at most the pipe's capacity so that retries stay cheap. A kernel can
+  raise the second on `:broken_pipe`.
 - File names are any text, in one flat space that all processes share, with no permissions.
 - `truncate` without write access is refused, where Linux would empty the file.
 - A `Pid` or a `Call` only means something to the kernel that gave it out.

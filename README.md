@@ -99,12 +99,19 @@ test/full_size.stet times single calls, with up to 2^20 descriptors.
 - A process takes about 450 bytes, which hold its first 64 numbers. Higher ones take 2 KB for each
   page of 512 that's in use. A parent and its child share those pages, even after an exec, and the
   first change to one copies it.
+- Each process also has its own list of pages, at 6 bytes for each 512 numbers up to its highest. That's
+  12 KB for a number near 2^20, and 24 MB near 2^31. After a close, the next fork or exec shortens it.
 - An open file takes about 20 bytes, and so does an empty pipe. A lone sleeping read adds about 30.
-  A pipe that has bytes or more sleepers takes about 200, plus its bytes.
+  A pipe that has bytes or more sleepers takes about 200, plus its bytes. A long write's bytes are
+  freed 32 KB at a time, and the room for sleepers is kept until the pipe has no bytes or sleepers.
+- A write that sleeps copies all of its unsent bytes. So if you interrupt long writes and try them
+  again, offer at most `pipe_capacity` bytes each time. Sending 128 MB that way takes 0.05 s, but
+  offering all the rest each time takes 25 s.
 - A gap of whole 4 KB pages in a file takes no memory.
 - `exec` and `exit` list the references that they drop, at 4 bytes each, and keep that room for the
   next one.
-- The slots of freed processes, pages and objects are kept for later ones.
+- The slots of freed processes, pages and objects are kept for later ones, and so is the room of up
+  to 256 drained pipes.
 
 ## What's proved
 These are claims on the `Kernel` that callers run, for any limits and any calls in any order. They're
@@ -155,15 +162,16 @@ nothing above rests on them. A program that imports the package proves some of i
 which adds about half a minute to that program's first `stet prove`.
 
 ## What's only tested
-- Which calls `interrupt`, `exec` and `exit` cut short, and the order of the sleepers and unsent bytes
-  that they leave.
+- That `interrupt`, `exec` and `exit` cut any call short, which ones they do, and the order of the
+  sleepers and unsent bytes that they leave.
 - A wakeup's pid, the counts in `:wrote`, `:broken_pipe` and `:interrupted` wakeups, and how many
-  bytes each sleeping read gets.
+  bytes each sleeping read gets, even that they fit its buffer.
 - That small writes stay whole.
 - Files' names and contents, how far a write or a seek moves a position, which file calls are refused,
   and when an unlinked file is freed.
 - Which `Error` a refusal gives, apart from `:too_many_open` and `:broken_pipe`.
 - What `descriptors` and `usage` return, and that a pid is never given out again.
+- That a page is freed once no process has a number open in it.
 - That no call panics or runs forever.
 
 The tests compare random calls from several processes with a plain model that keeps no counts, on
@@ -172,6 +180,7 @@ kernel, down to the pids and the order of all wakeups. They also run writers and
 random scheduler, and check the busy machine's answers against the untuned kernel's digest.
 
 ## What's checked at run time
-A pipe holds no more than its capacity, no count goes below zero, nothing is used after it's freed,
-and copying a page never takes an object's last reference. Breaking one of those would panic, and the
-proofs rely on that.
+A pipe holds no more than its capacity, no count goes below zero, an object's slot isn't used while
+it's empty, and copying a page never takes an object's last reference. Breaking one of those would
+panic, and the proofs rely on that. No check would notice a freed object whose slot has been given to
+another. The proofs rule that out for open files and pipes, and for a file's contents it's only tested.
