@@ -36,6 +36,7 @@ pub proof fn Kernel.keeps_used_pipes(self, id: u32) {
   claim if state.writes.first() is some(oldest) { oldest.bytes.size > room }
   claim room >= 0
 
+  // Each end of the pipe is open just while it has a descriptor.
   @keeps_what_is_held(:read_end, id)
   @keeps_what_is_held(:write_end, id)
 }
