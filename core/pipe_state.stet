@@ -69,6 +69,10 @@ pub spec fn PipeState.is_settled(self, capacity: Int, atomic_size: Int) -> Bool 
 
 // Whether the oldest sleeping write, if there is one, has more to send than there's room for.
 pub spec fn PipeState.holds_no_write_back(self, capacity: Int) -> Bool {
+  opaque
+
+  claim result or @writes.size > 0
+
   @writes.size == 0 or @held.size + @writes[0].bytes.size > capacity
 }
 

@@ -330,6 +330,8 @@ pub inline fn Pipes.write(edit self, pid: Pid, id: Id<Pipe>, bytes: [u8]) -> Wri
     else => return @write_in_full(pid, id, bytes)
   }
 
+  // A program that imports the package proves this again, and needs the step to do so quickly.
+  prove @set_and_woke(old self, id, (old self).state(id).with_bytes(bytes))
   :wrote(bytes.size)
 }
 
@@ -350,6 +352,8 @@ fn Pipes.write_in_full(edit self, pid: Pid, id: Id<Pipe>, bytes: [u8]) -> WriteR
   } else {
     @has_calls_of(old self)
   }
+
+  claim @wakes_each_once(old self)
 
   match @pipes.at(id) {
     :awaited(..) => return @write_to_lone_read(pid, id, bytes)
