@@ -99,8 +99,9 @@ test/full_size.stet times single calls, with up to 2^20 descriptors.
 - A process takes about 450 bytes, which hold its first 64 numbers. Higher ones take 2 KB for each
   page of 512 that's in use. A parent and its child share those pages, even after an exec, and the
   first change to one copies it.
-- Each process also has its own list of pages, at 6 bytes for each 512 numbers up to its highest. That's
-  12 KB for a number near 2^20, and 24 MB near 2^31. After a close, the next fork or exec shortens it.
+- Each process also has its own list of pages, at 6 bytes for each 512 numbers up to its highest.
+  That's 12 KB for a number near 2^20, and 24 MB near 2^31. After a close, the next fork or exec
+  shortens it.
 - An open file takes about 20 bytes, and so does an empty pipe. A lone sleeping read adds about 30.
   A pipe that has bytes or more sleepers takes about 200, plus its bytes. A long write's bytes are
   freed 32 KB at a time, and the room for sleepers is kept until the pipe has no bytes or sleepers.
@@ -183,4 +184,5 @@ random scheduler, and check the busy machine's answers against the untuned kerne
 A pipe holds no more than its capacity, no count goes below zero, an object's slot isn't used while
 it's empty, and copying a page never takes an object's last reference. Breaking one of those would
 panic, and the proofs rely on that. No check would notice a freed object whose slot has been given to
-another. The proofs rule that out for open files and pipes, and for a file's contents it's only tested.
+another. The proofs rule that out for open files and pipes, and for a file's contents it's only
+tested.
