@@ -12,6 +12,7 @@ pub module
 
 part rules
 
+import ./core/bits { Bits }
 import ./core/calls
 import ./core/errors
 import ./core/files { Files, OpenFile }
@@ -57,6 +58,9 @@ pub type Kernel {
   processes: Processes = Processes.new(),
   files: Files = Files.new(),
   pipes: Pipes,
+
+  // The objects that are in non-blocking mode. A freed one's bit stays until its id is used again.
+  non_blocking: Bits = Bits.new(),
 }
   // An open file, or an end of a pipe, is open just while its count says that it has a descriptor.
   claim every object: Object {
@@ -186,6 +190,7 @@ pub fn Kernel.open(edit self, pid: Pid, name: Str, options: OpenOptions = OpenOp
   id = @files.open(name, options)
   proof { (old self).keeps_what_is_held(:file, u32(id)) }
   @processes.put(pid, fd, object_of(:file, id), options.close_on_exec)
+  @non_blocking.set(u32(object_of(:file, id)), options.non_blocking)
   fd
 }
 
@@ -198,7 +203,12 @@ pub fn Kernel.unlink(edit self, name: Str) fails Error {
 }
 
 // Makes a pipe. Its reader gets the lowest free number, and its writer the next.
-pub fn Kernel.pipe(edit self, pid: Pid, close_on_exec: Bool = false) -> PipeEnds fails Error {
+pub fn Kernel.pipe(
+  edit self,
+  pid: Pid,
+  close_on_exec: Bool = false,
+  non_blocking: Bool = false,
+) -> PipeEnds fails Error {
   claim if succeeds { (old self).is_lowest_free(pid, result.reader, from: 0) }
   claim if succeeds {
     (old self).is_lowest_free(pid, result.writer, from: result.reader + 1)
@@ -240,6 +250,8 @@ pub fn Kernel.pipe(edit self, pid: Pid, close_on_exec: Bool = false) -> PipeEnds
   id = @pipes.add()
   @processes.put(pid, reader, object_of(:read_end, id), close_on_exec)
   @processes.put(pid, writer, object_of(:write_end, id), close_on_exec)
+  @non_blocking.set(u32(object_of(:read_end, id)), non_blocking)
+  @non_blocking.set(u32(object_of(:write_end, id)), non_blocking)
   PipeEnds { reader, writer }
 }
 
@@ -322,8 +334,18 @@ pub fn Kernel.is_close_on_exec(self, pid: Pid, fd: Int) -> Bool fails Error {
   @processes.is_close_on_exec(pid, fd)
 }
 
+// The mode belongs to an open file or to one end of a pipe, so duplicated and inherited descriptors
+// share it. Calls that are already asleep stay so. This is O_NONBLOCK.
+pub fn Kernel.set_non_blocking(edit self, pid: Pid, fd: Int, is_set: Bool) fails Error {
+  @non_blocking.set(u32(@object(pid, fd)), is_set)
+}
+
+pub fn Kernel.is_non_blocking(self, pid: Pid, fd: Int) -> Bool fails Error {
+  @non_blocking.has(u32(@object(pid, fd)))
+}
+
 // Reads into the start of `buffer`. It sleeps if a pipe is empty and still has a writer, and its
-// bytes then come in the wakeup.
+// bytes then come in the wakeup. In non-blocking mode, it fails with `:would_block` instead.
 pub fn Kernel.read(edit self, pid: Pid, fd: Int, edit buffer: [u8]) -> ReadResult fails Error {
   spec source = (old self).object_at(pid, fd)
   spec id = pipe_of(source)
@@ -368,12 +390,22 @@ pub fn Kernel.read(edit self, pid: Pid, fd: Int, edit buffer: [u8]) -> ReadResul
       count = @files.read(id_of(object), edit buffer)
       if count == 0 and not buffer.is_empty() { :end } else { :got(count) }
     }
-    :read_end => @pipes.read(pid, id_of(object), edit buffer)
+    :read_end => {
+      if @non_blocking.has(u32(object)) and buffer.size > 0 and @pipes.blocks_reads(id_of(object)) {
+        fail Error.would_block
+      }
+
+      @pipes.read(pid, id_of(object), edit buffer)
+    }
     :write_end => fail Error.not_readable
   }
 }
 
 // Writes all of `bytes`. It sleeps if some don't fit in a pipe, until they've all gone in.
+//
+// In non-blocking mode, it returns how many there was room for, or fails with `:would_block` if
+// none can go in. It still doesn't split a small write, which is one within both of the pipe's
+// limits.
 pub fn Kernel.write(edit self, pid: Pid, fd: Int, bytes: [u8]) -> WriteResult fails Error {
   spec target = (old self).object_at(pid, fd)
   spec id = pipe_of(target)
@@ -411,7 +443,11 @@ pub fn Kernel.write(edit self, pid: Pid, fd: Int, bytes: [u8]) -> WriteResult fa
       @files.write(id_of(object), bytes)
       :wrote(bytes.size)
     }
-    :write_end => @pipes.write(pid, id_of(object), bytes)
+    :write_end => {
+      var count = bytes.size
+      if @non_blocking.has(u32(object)) { count = @pipes.admit(id_of(object), bytes.size) }
+      @pipes.write(pid, id_of(object), bytes[..count])
+    }
     :read_end => fail Error.not_writable
   }
 }

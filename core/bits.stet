@@ -42,6 +42,14 @@ pub fn Bits.remove(edit self, number: Size) {
   if index < @words.size { @words[index] &= ~(u64(1) << (number % 64)) }
 }
 
+pub inline fn Bits.set(edit self, number: Size, is_in: Bool) {
+  claim every other: Size {
+    @has(other) == if other == number { is_in } else { (old self).has(other) }
+  }
+
+  if is_in { @add(number) } else { @remove(number) }
+}
+
 // Gives back the words past the one for the largest number.
 pub fn Bits.trim(edit self) {
   claim @is_trim() and every index: Size { @word(index) == (old self).word(index) }

@@ -11,6 +11,7 @@ pub table Error    | errno: Int | message: Str {
   file_too_large   | 27         | "the file would be larger than 2^63 - 1 bytes"
   not_seekable     | 29         | "a pipe has no position"
   broken_pipe      | 32         | "the pipe has no reader"
+  would_block      | 11         | "the call would block"
 }
 
 pub Error is Shown {

@@ -22,6 +22,7 @@ pub data OpenOptions {
   truncate: Bool = false,  // Empties the file. It needs write access.
   append: Bool = false,    // Makes each write go to the end of the file.
   close_on_exec: Bool = false,
+  non_blocking: Bool = false,  // It can be read back, but a file never blocks anyway.
 }
 
 // What a seek's offset counts from.

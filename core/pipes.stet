@@ -215,6 +215,48 @@ pub fn Pipes.new(capacity: Size, atomic_size: Size) -> Pipes {
 
 pub fn Pipes.count(self) -> Int { @pipes.count() }
 
+// What decides whether a call on a pipe would sleep. A sleeping read or write counts as a reader or
+// a writer.
+pub data Status {
+  has_bytes: Bool = false,
+  has_reader: Bool,
+  has_writer: Bool,
+  room: Size,  // How many bytes a new write could put in, which is 0 behind a sleeping one.
+}
+
+// A pipe that has been freed has neither end.
+pub fn Pipes.status(self, id: Id<Pipe>) -> Status {
+  room = @capacity
+  match @pipes.get(id) else return Status { has_reader: false, has_writer: false, room } {
+    :idle(ends) => Status { has_reader: ends.has_reader, has_writer: ends.has_writer, room }
+    :awaited(..) => Status { has_reader: true, has_writer: true, room }
+    :busy(index) => {
+      stream = @streams[index]
+      Status {
+        has_bytes: stream.has_bytes(),
+        has_reader: stream.has_reader(),
+        has_writer: stream.has_writer(),
+        room: if stream.has_sleeping_write() { 0 } else { stream.room() },
+      }
+    }
+  }
+}
+
+// Whether a read of some bytes would sleep.
+pub fn Pipes.blocks_reads(self, id: Id<Pipe>) -> Bool {
+  status = @status(id)
+  not status.has_bytes and status.has_writer
+}
+
+// Returns how many of a non-blocking write's bytes to pass to `write`, so that it doesn't sleep. A
+// broken pipe is left for `write` to report.
+pub fn Pipes.admit(self, id: Id<Pipe>, size: Size) -> Size fails Error {
+  status = @status(id)
+  if size <= status.room or not status.has_reader { return size }
+  if status.room == 0 or size <= min(@atomic_size, @capacity) { fail Error.would_block }
+  status.room
+}
+
 // Makes a pipe that has a descriptor for each end.
 pub fn Pipes.add(edit self) -> Id<Pipe> {
   proved require @are_at_rest()

@@ -87,9 +87,10 @@ pub fn Stream.close(edit self, end: End) { @set_descriptors(@descriptors.without
 
 pub fn Stream.has_bytes(self) -> Bool { @size > 0 }
 pub fn Stream.has_sleepers(self) -> Bool { @reads.size > 0 or @writes.size > 0 }
+pub fn Stream.has_sleeping_write(self) -> Bool { @writes.size > 0 }
 
 pub fn Stream.has_reader(self) -> Bool { @descriptors.has_reader or @reads.size > 0 }
-fn Stream.has_writer(self) -> Bool { @descriptors.has_writer or @writes.size > 0 }
+pub fn Stream.has_writer(self) -> Bool { @descriptors.has_writer or @writes.size > 0 }
 
 pub fn Stream.is_unused(self) -> Bool {
   claim result

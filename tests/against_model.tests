@@ -2,7 +2,7 @@
 import codec
 import fdtable { Call, Kernel, Limits, OpenOptions, Outcome, Pid }
 import random { Rng }
-import ./model { Bounds, Mode, Model, Request, Whence }
+import ./model { Bounds, Flags, Mode, Model, Request, Whence }
 
 // `pids` and `calls` translate the model's numbers to the kernel's names.
 type Real { kernel: Kernel, pids: List<Pid> = [], calls: List<Call> = [] }
@@ -18,11 +18,13 @@ table options(mode: Mode) -> OpenOptions {
 
 fn Real.perform(edit self, pid: Pid, request: Request) -> Text {
   match request {
-    :open(name, mode, close_on_exec) =>
-      return "{@kernel.open(pid, name, OpenOptions { ..options(mode), close_on_exec })}"
+    :open(name, mode, Flags { close_on_exec, non_blocking }) => {
+      fd = @kernel.open(pid, name, OpenOptions { ..options(mode), close_on_exec, non_blocking })
+      return "{fd}"
+    }
     :unlink(name) => @kernel.unlink(name)
-    :pipe(close_on_exec) => {
-      ends = @kernel.pipe(pid, close_on_exec)
+    :pipe(flags) => {
+      ends = @kernel.pipe(pid, flags.close_on_exec, flags.non_blocking)
       return "{ends.reader} {ends.writer}"
     }
     :close(fd) => @kernel.close(pid, fd)
@@ -30,6 +32,7 @@ fn Real.perform(edit self, pid: Pid, request: Request) -> Text {
       return "{@kernel.duplicate(pid, fd, at_least, close_on_exec)}"
     :duplicate_to(fd, to) => @kernel.duplicate_to(pid, fd, to)
     :mark(fd, is_set) => @kernel.set_close_on_exec(pid, fd, is_set)
+    :set_non_blocking(fd, is_set) => @kernel.set_non_blocking(pid, fd, is_set)
     :read(fd, size) => {
       var buffer = List.filled(size, u8(0xee))
       return match @kernel.read(pid, fd, edit buffer) {
@@ -58,11 +61,9 @@ fn Real.remember(edit self, call: Call) -> Text {
   "asleep {call.number}"
 }
 
-fn Real.descriptors(self, pid: Pid) -> List<(Int, Bool)> {
-  @kernel.descriptors(pid)
-      .map(fd => (fd, @kernel.is_close_on_exec(pid, fd))) catch :no_such_process {
-    []
-  }
+fn Real.descriptors(self, pid: Pid) -> List<(Int, Bool, Bool)> {
+  open = @kernel.descriptors(pid) catch :no_such_process { return [] }
+  open.map(fd => (fd, @kernel.is_close_on_exec(pid, fd), @kernel.is_non_blocking(pid, fd)))
 }
 
 fn describe(outcome: Outcome) -> Text {
@@ -100,10 +101,11 @@ fn random_request(edit rng: Rng, bounds: Bounds, calls: Int) -> Request {
   other = random_number(edit rng, bounds)
   name: Text = "file {rng.below(2)}"
   flag = rng.below(3) == 0
+  flags = Flags { close_on_exec: flag, non_blocking: false }
   match rng.below(if bounds.descriptors < 10 { 40 } else { 46 }) {
-    0..=2 => :open(name, Mode.all[rng.below(6)], flag)
+    0..=2 => :open(name, Mode.all[rng.below(6)], flags)
     3 => :unlink(name)
-    4..=7 => :pipe(flag)
+    4..=7 => :pipe(flags)
     8..=12 => :close(fd)
     13 | 40..=42 => :duplicate(fd, other, flag)
     14 | 43..=45 => :duplicate_to(fd, other)
@@ -118,13 +120,30 @@ fn random_request(edit rng: Rng, bounds: Bounds, calls: Int) -> Request {
   }
 }
 
+// Mixes in the calls that an event loop makes.
+fn event_loop_request(edit rng: Rng, bounds: Bounds, calls: Int) -> Request {
+  non_blocking = rng.below(3) == 0
+  if rng.below(20) == 0 {
+    return :set_non_blocking(random_number(edit rng, bounds), non_blocking)
+  }
+
+  match random_request(edit rng, bounds, calls) {
+    :open(name, mode, flags) => :open(name, mode, Flags { ..flags, non_blocking })
+    :pipe(flags) => :pipe(Flags { ..flags, non_blocking })
+    request => request
+  }
+}
+
+// Runs with an event loop's calls have fewer sleeping reads and writes, so both kinds are needed.
+type Mix = blocking | event_loop
+
 // The order across pipes isn't promised. The sort is stable, so it keeps the order on each pipe.
 fn by_pipe(plain: Model, wakeups: [(Int, Text)]) -> List<(Int, Text)> {
   wakeups.sorted_by(((number, _)) => plain.pipe_of_call[number])
 }
 
 // Returns every answer and wakeup that the run saw.
-fn compare(bounds: Bounds, edit rng: Rng, steps: Int) -> List<Text> {
+fn compare(bounds: Bounds, edit rng: Rng, steps: Int, mix: Mix = :blocking) -> List<Text> {
   limits = Limits {
     descriptors: bounds.descriptors,
     pipe_capacity: bounds.pipe_capacity,
@@ -143,7 +162,11 @@ fn compare(bounds: Bounds, edit rng: Rng, steps: Int) -> List<Text> {
     // Most calls come from a process that's still alive.
     var process = rng.below(real.pids.size)
     while not plain.is_alive(process) and rng.below(50) > 0 { process = rng.below(real.pids.size) }
-    request = random_request(edit rng, bounds, plain.calls())
+    request = match mix {
+      :blocking => random_request(edit rng, bounds, plain.calls())
+      :event_loop => event_loop_request(edit rng, bounds, plain.calls())
+    }
+
     answer = real.perform(real.pids[process], request) catch error { error.name }
     expect answer == plain.answer(process, request)
     seen.push(answer)
@@ -196,4 +219,19 @@ test "random runs reach every way of waking, and wake several calls on one pipe"
   }
 
   expect seen.count(text => text == "several on one pipe") >= 10
+}
+
+test "the kernel agrees with the model on an event loop's calls" (seed: u64) {
+  var rng = random.new(seed)
+  for bounds in [tiny, random_bounds(edit rng)] { _ = compare(bounds, edit rng, 300, :event_loop) }
+}
+
+test "random runs reach each answer that an event loop can get" {
+  var seen = List<Text>()
+  for seed in 0..20 {
+    var rng = random.new(u64(seed))
+    seen.append(compare(tiny, edit rng, 300, :event_loop))
+  }
+
+  expect seen.count(text => text == "would_block") >= 10
 }

@@ -29,6 +29,8 @@ test "every call refuses a number that's out of range, at the largest limits" {
   expect kernel.duplicate_to(pid, 0, fd) fails :bad_descriptor
   expect kernel.set_close_on_exec(pid, fd, true) fails :bad_descriptor
   expect kernel.is_close_on_exec(pid, fd) fails :bad_descriptor
+  expect kernel.set_non_blocking(pid, fd, true) fails :bad_descriptor
+  expect kernel.is_non_blocking(pid, fd) fails :bad_descriptor
   expect read_text(edit kernel, pid, fd) fails :bad_descriptor
   expect kernel.write(pid, fd, "x") fails :bad_descriptor
   expect kernel.seek(pid, fd, 0) fails :bad_descriptor

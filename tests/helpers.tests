@@ -47,3 +47,11 @@ pub fn with_pipe() -> (Kernel, Pid) {
   _ = kernel.pipe(pid)
   (kernel, pid)
 }
+
+// The same, with a pipe of eight bytes that keeps writes of four whole.
+pub fn with_wider_pipe(non_blocking: Bool = false) -> (Kernel, Pid) {
+  var kernel = Kernel.new(Limits { pipe_capacity: 8, atomic_write: 4 })
+  pid = kernel.spawn()
+  _ = kernel.pipe(pid, non_blocking: non_blocking)
+  (kernel, pid)
+}

@@ -8,15 +8,17 @@ pub data Bounds { descriptors: Int, pipe_capacity: Int, atomic_write: Int }
 
 pub type Mode = read | write | create | create_new | truncate | append
 pub type Whence = start | current | end
+pub data Flags { close_on_exec: Bool, non_blocking: Bool }
 
 pub type Request =
-  | open(Text, Mode, Bool)
+  | open(Text, Mode, Flags)
   | unlink(Text)
-  | pipe(Bool)
+  | pipe(Flags)
   | close(Int)
   | duplicate(Int, Int, Bool)
   | duplicate_to(Int, Int)
   | mark(Int, Bool)
+  | set_non_blocking(Int, Bool)
   | read(Int, Size)
   | write(Int, List<u8>)
   | seek(Int, Int, Whence)
@@ -40,6 +42,7 @@ pub type Model {
   files: List<List<u8>> = [],
   openings: List<Opening> = [],
   pipes: List<List<u8>> = [],
+  non_blocking: Map<Target, Bool> = Map(),
   sleepers: List<Sleeper> = [],
   pub readonly pipe_of_call: List<Int> = [],
   pub wakeups: List<(Int, Text)> = [],
@@ -71,10 +74,10 @@ fn Model.settle(edit self) {
   }
 }
 
-// Returns a process's descriptors, each with its close-on-exec mark.
-pub fn Model.descriptors(self, process: Int) -> List<(Int, Bool)> {
+// Returns a process's descriptors, each with its close-on-exec mark and its mode.
+pub fn Model.descriptors(self, process: Int) -> List<(Int, Bool, Bool)> {
   table = @tables[process] else return []
-  table.map((fd, entry) => (fd, entry.close_on_exec)).sorted()
+  table.map((fd, entry) => (fd, entry.close_on_exec, @non_blocking[entry.target])).sorted()
 }
 
 // Counts the processes, files, open files and pipes that anything can still reach.
@@ -118,7 +121,7 @@ fn Model.lowest_free(self, process: Int, from: Int) -> Int {
 
 fn Model.perform(edit self, process: Int, request: Request) -> Text {
   match request {
-    :open(name, mode, close_on_exec) => {
+    :open(name, mode, Flags { close_on_exec, non_blocking }) => {
       fd = @lowest_free(process, 0)
       if @names.has(name) and mode is :create_new { refuse("already_exists") }
       if not @names.has(name) {
@@ -130,14 +133,17 @@ fn Model.perform(edit self, process: Int, request: Request) -> Text {
       if mode is :truncate { @files[@names[name]].clear() }
       @openings.push(Opening { file: @names[name], mode })
       @table(process)[fd] = Entry { target: :file(@openings.size - 1), close_on_exec }
+      @non_blocking[:file(@openings.size - 1)] = non_blocking
       return "{fd}"
     }
     :unlink(name) => if @names.swap_remove(name) is none { refuse("not_found") }
-    :pipe(close_on_exec) => {
+    :pipe(Flags { close_on_exec, non_blocking }) => {
       reader = @lowest_free(process, 0)
       writer = @lowest_free(process, reader + 1)
       @table(process)[reader] = Entry { target: :read_end(@pipes.size), close_on_exec }
       @table(process)[writer] = Entry { target: :write_end(@pipes.size), close_on_exec }
+      @non_blocking[:read_end(@pipes.size)] = non_blocking
+      @non_blocking[:write_end(@pipes.size)] = non_blocking
       @pipes.push([])
       return "{reader} {writer}"
     }
@@ -158,6 +164,7 @@ fn Model.perform(edit self, process: Int, request: Request) -> Text {
       target = @target(process, fd)
       @table(process)[fd] = Entry { target, close_on_exec }
     }
+    :set_non_blocking(fd, is_set) => @non_blocking[@target(process, fd)] = is_set
     :read(fd, size) => return @read(process, @target(process, fd), size)
     :write(fd, bytes) => return @write(process, @target(process, fd), bytes)
     :seek(fd, offset, whence) => {
@@ -208,6 +215,7 @@ fn Model.read(edit self, process: Int, target: Target, size: Size) -> Text {
     :read_end(pipe) => {
       if size == 0 or not @pipes[pipe].is_empty() { return @drain(pipe, size) }
       if not @is_held(:write_end(pipe)) { return "end" }
+      if @non_blocking[target] { refuse("would_block") }
       @sleep(Sleeper { number: @calls(), process, target, size })
     }
   }
@@ -232,6 +240,11 @@ fn Model.write(edit self, process: Int, target: Target, bytes: [u8]) -> Text {
       var write = Sleeper { number: @calls(), process, target, size: bytes.size, unsent: bytes }
       if not @sleepers.any(other => other.target == target) {
         fill(@bounds, edit @pipes[pipe], edit write)
+      }
+
+      if @non_blocking[target] {
+        if write.sent() == 0 { refuse("would_block") }
+        return "wrote {write.sent()}"
       }
 
       if not write.unsent.is_empty() { return @sleep(write) }
