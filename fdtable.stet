@@ -23,6 +23,7 @@ import ./core/pipe_state { Descriptors, empty_pipe }
 import ./core/pipes { Pipe, Pipes }
 import ./core/pool { Id }
 import ./core/processes { Processes }
+import ./core/readiness { ready_entries }
 
 pub type Error = errors.Error
 pub type Access = files.Access
@@ -33,6 +34,9 @@ pub type Pid = calls.Pid
 pub type Call = calls.Call
 pub type ReadResult = calls.ReadResult
 pub type WriteResult = calls.WriteResult
+pub type PollEntry = calls.PollEntry
+pub type Ready = calls.Ready
+pub type PollResult = calls.PollResult
 pub type Outcome = calls.Outcome
 pub type Wakeup = calls.Wakeup
 
@@ -450,6 +454,12 @@ pub fn Kernel.write(edit self, pid: Pid, fd: Int, bytes: [u8]) -> WriteResult fa
     }
     :read_end => fail Error.not_writable
   }
+}
+
+// Returns the entries that are ready, in order, and moves no bytes.
+pub fn Kernel.poll(self, pid: Pid, entries: [PollEntry]) -> PollResult fails Error {
+  if not @processes.has(pid) { fail Error.no_such_process }
+  :ready(ready_entries(@processes, @files, @pipes, pid, entries))
 }
 
 // Returns the next sleeping call that has ended, in the order they ended. Each is returned once.

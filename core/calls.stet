@@ -13,6 +13,21 @@ pub data Call { pid: Pid, number: Int }
 pub type ReadResult = got(Size) | end | asleep(Call)
 pub type WriteResult = wrote(Size) | asleep(Call)
 
+// A number that a poll asks about, and what it wants to do. A negative number is skipped.
+pub data PollEntry { fd: Int, reading: Bool = false, writing: Bool = false }
+
+// An entry of a poll that's ready, by its index in the list. It has at least one condition.
+pub data Ready {
+  index: Size,
+  readable: Bool = false,  // Reading is wanted, and it's a pipe with bytes or a readable file.
+  writable: Bool = false,  // Writing is wanted, and any small write would go straight in.
+  hung_up: Bool = false,   // It's a reading end with no writer left, though it may have bytes.
+  broken: Bool = false,    // It's a writing end with no reader left.
+  invalid: Bool = false,   // The number isn't open, or was closed while the poll slept.
+}
+
+pub type PollResult = ready(List<Ready>) | asleep(Call)
+
 // How a sleeping call ended.
 pub type Outcome =
   | got(List<u8>)      // A read got these bytes: at least one, and no more than its buffer's size.

@@ -67,6 +67,8 @@ pub fn Files.new() -> Files {
 pub fn Files.file_count(self) -> Int { @files.count() }
 pub fn Files.open_file_count(self) -> Int { @open_files.count() }
 
+pub fn Files.access(self, id: Id<OpenFile>) -> Access { @open_files.at(id).access }
+
 pub fn Files.open(edit self, name: Str, options: OpenOptions) -> Id<OpenFile> {
   claim if fails { identical(self, old self) }
   claim if fails {

@@ -248,6 +248,11 @@ pub fn Pipes.blocks_reads(self, id: Id<Pipe>) -> Bool {
   not status.has_bytes and status.has_writer
 }
 
+// Whether there's room for the largest small write, and for at least one byte.
+pub fn Pipes.takes_small_writes(self, status: Status) -> Bool {
+  status.room >= max(1, min(@atomic_size, @capacity))
+}
+
 // Returns how many of a non-blocking write's bytes to pass to `write`, so that it doesn't sleep. A
 // broken pipe is left for `write` to report.
 pub fn Pipes.admit(self, id: Id<Pipe>, size: Size) -> Size fails Error {

@@ -1,8 +1,8 @@
 // Makes the same random calls, from several processes, on a kernel and on the model.
 import codec
-import fdtable { Call, Kernel, Limits, OpenOptions, Outcome, Pid }
+import fdtable { Call, Kernel, Limits, OpenOptions, Outcome, Pid, PollEntry, Ready }
 import random { Rng }
-import ./model { Bounds, Flags, Mode, Model, Request, Whence }
+import ./model { Bounds, Flags, Mode, Model, Request, Whence, Wish }
 
 // `pids` and `calls` translate the model's numbers to the kernel's names.
 type Real { kernel: Kernel, pids: List<Pid> = [], calls: List<Call> = [] }
@@ -45,6 +45,13 @@ fn Real.perform(edit self, pid: Pid, request: Request) -> Text {
       :wrote(count) => "wrote {count}"
       :asleep(call) => @remember(call)
     }
+    :poll(wishes) => {
+      entries = wishes.map((Wish { fd, reading, writing }) => PollEntry { fd, reading, writing })
+      return match @kernel.poll(pid, entries) {
+        :ready(ready) => "ready {ready.map(describe_entry)}"
+        :asleep(call) => @remember(call)
+      }
+    }
     :seek(fd, offset, whence) =>
       return "{@kernel.seek(pid, fd, offset, fdtable.Origin.all[Int(whence)])}"
     :fork => @pids.push(@kernel.fork(pid))
@@ -74,6 +81,16 @@ fn describe(outcome: Outcome) -> Text {
     :broken_pipe(count) => "broken_pipe {count}"
     :interrupted(count) => "interrupted {count}"
   }
+}
+
+fn describe_entry(ready: Ready) -> Text {
+  var text = "{ready.index}"
+  if ready.readable { text.add(" readable") }
+  if ready.writable { text.add(" writable") }
+  if ready.hung_up { text.add(" hung_up") }
+  if ready.broken { text.add(" broken") }
+  if ready.invalid { text.add(" invalid") }
+  text
 }
 
 const tiny = Bounds { descriptors: 6, pipe_capacity: 4, atomic_write: 2 }
@@ -120,8 +137,17 @@ fn random_request(edit rng: Rng, bounds: Bounds, calls: Int) -> Request {
   }
 }
 
+fn random_wish(edit rng: Rng, bounds: Bounds) -> Wish {
+  fd = random_number(edit rng, bounds)
+  Wish { fd, reading: rng.below(3) > 0, writing: rng.below(2) > 0 }
+}
+
 // Mixes in the calls that an event loop makes.
 fn event_loop_request(edit rng: Rng, bounds: Bounds, calls: Int) -> Request {
+  if rng.below(4) == 0 {
+    return :poll(List.filled_by(rng.below(4), _ => random_wish(edit rng, bounds)))
+  }
+
   non_blocking = rng.below(3) == 0
   if rng.below(20) == 0 {
     return :set_non_blocking(random_number(edit rng, bounds), non_blocking)
@@ -234,4 +260,7 @@ test "random runs reach each answer that an event loop can get" {
   }
 
   expect seen.count(text => text == "would_block") >= 10
+  for condition in ["readable", "writable", "hung_up", "broken", "invalid"] {
+    expect seen.count(text => text.starts_with("ready") and text.contains(condition)) >= 3
+  }
 }

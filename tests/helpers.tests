@@ -1,4 +1,4 @@
-import fdtable { Call, Kernel, Limits, OpenOptions, Outcome, Pid }
+import fdtable { Call, Kernel, Limits, OpenOptions, Outcome, Pid, PollEntry }
 
 pub const creating = OpenOptions { access: :read_write, create: :if_missing }
 
@@ -55,3 +55,8 @@ pub fn with_wider_pipe(non_blocking: Bool = false) -> (Kernel, Pid) {
   _ = kernel.pipe(pid, non_blocking: non_blocking)
   (kernel, pid)
 }
+
+pub fn reading(fd: Int) -> PollEntry { PollEntry { fd, reading: true } }
+pub fn writing(fd: Int) -> PollEntry { PollEntry { fd, writing: true } }
+pub fn both(fd: Int) -> PollEntry { PollEntry { fd, reading: true, writing: true } }
+pub fn neither(fd: Int) -> PollEntry { PollEntry { fd } }

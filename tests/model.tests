@@ -9,6 +9,7 @@ pub data Bounds { descriptors: Int, pipe_capacity: Int, atomic_write: Int }
 pub type Mode = read | write | create | create_new | truncate | append
 pub type Whence = start | current | end
 pub data Flags { close_on_exec: Bool, non_blocking: Bool }
+pub data Wish { fd: Int, reading: Bool, writing: Bool }
 
 pub type Request =
   | open(Text, Mode, Flags)
@@ -21,6 +22,7 @@ pub type Request =
   | set_non_blocking(Int, Bool)
   | read(Int, Size)
   | write(Int, List<u8>)
+  | poll(List<Wish>)
   | seek(Int, Int, Whence)
   | fork
   | exec
@@ -167,6 +169,10 @@ fn Model.perform(edit self, process: Int, request: Request) -> Text {
     :set_non_blocking(fd, is_set) => @non_blocking[@target(process, fd)] = is_set
     :read(fd, size) => return @read(process, @target(process, fd), size)
     :write(fd, bytes) => return @write(process, @target(process, fd), bytes)
+    :poll(wishes) => {
+      _ = @table(process)
+      return "ready {@ready(process, wishes)}"
+    }
     :seek(fd, offset, whence) => {
       :file(i) = @target(process, fd) else refuse("not_seekable")
       edit opening = @openings[i]
@@ -252,6 +258,42 @@ fn Model.write(edit self, process: Int, target: Target, bytes: [u8]) -> Text {
   }
 
   "wrote {bytes.size}"
+}
+
+// Describes each ready entry of a poll, by its index and its conditions.
+fn Model.ready(self, process: Int, wishes: [Wish]) -> List<Text> {
+  var ready = List<Text>()
+  for index, wish in wishes {
+    conditions = @conditions(process, wish)
+    if not conditions.is_empty() { ready.push("{index} {conditions.join(" ")}") }
+  }
+
+  ready
+}
+
+fn Model.conditions(self, process: Int, wish: Wish) -> List<Text> {
+  if wish.fd < 0 { return [] }
+  target = @target(process, wish.fd) catch _ { return ["invalid"] }
+  var found = List<Text>()
+  match target {
+    :file(i) => {
+      if wish.reading and @openings[i].mode is not (:write | :append) { found.push("readable") }
+      if wish.writing and @openings[i].mode is not :read { found.push("writable") }
+    }
+    :read_end(pipe) => {
+      if wish.reading and not @pipes[pipe].is_empty() { found.push("readable") }
+      if not @is_held(:write_end(pipe)) { found.push("hung_up") }
+    }
+    :write_end(pipe) => {
+      room = @bounds.pipe_capacity - @pipes[pipe].size
+      has_room = room > 0 and (room >= @bounds.atomic_write or room == @bounds.pipe_capacity)
+      is_first = not @sleepers.any(sleeper => sleeper.target == target)
+      if wish.writing and has_room and is_first { found.push("writable") }
+      if not @is_held(:read_end(pipe)) { found.push("broken") }
+    }
+  }
+
+  found
 }
 
 fn fill(bounds: Bounds, edit pipe: List<u8>, edit write: Sleeper) {
