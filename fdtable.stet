@@ -4,7 +4,7 @@
 // Each method of Kernel is a system call, made for the process that it's given. Descriptors are
 // plain Ints, so a simulated program's arguments can be passed on unchecked.
 //
-// No method waits. A read or a write that has to sleep returns `:asleep(call)`, and the kernel
+// No method waits. A read, write or poll that has to sleep returns `:asleep(call)`, and the kernel
 // finishes it as part of some later call. After each call, a scheduler should take the finished
 // ones from `next_wakeup`. A process may make more calls while one sleeps, as its threads would.
 
@@ -23,7 +23,9 @@ import ./core/pipe_state { Descriptors, empty_pipe }
 import ./core/pipes { Pipe, Pipes }
 import ./core/pool { Id }
 import ./core/processes { Processes }
-import ./core/readiness { ready_entries }
+import ./core/readiness {
+  ready_entries, sleeping_poll, wake_after_change, wake_after_close, wake_after_program,
+}
 
 pub type Error = errors.Error
 pub type Access = files.Access
@@ -134,10 +136,11 @@ pub fn Kernel.exec(edit self, pid: Pid) fails Error {
 
   proof @pipes.woke_nobody(@pipes)
   @processes.exec(pid)
-  @pipes.interrupt_all(pid)
+  changed = @pipes.interrupt_all(pid)
   spec interrupted = @pipes
   close_objects(edit @files, edit @pipes, @processes.unused)
   proof @pipes.woke_in_turn(interrupted, old @pipes)
+  if not @pipes.polls.is_empty() { wake_after_program(@processes, @files, edit @pipes, changed) }
 }
 
 // Ends a process, which interrupts its sleeping calls and then closes all of its descriptors.
@@ -148,10 +151,11 @@ pub fn Kernel.exit(edit self, pid: Pid) fails Error {
 
   proof @pipes.woke_nobody(@pipes)
   @processes.exit(pid)
-  @pipes.interrupt_all(pid)
+  changed = @pipes.interrupt_all(pid)
   spec interrupted = @pipes
   close_objects(edit @files, edit @pipes, @processes.unused)
   proof @pipes.woke_in_turn(interrupted, old @pipes)
+  if not @pipes.polls.is_empty() { wake_after_program(@processes, @files, edit @pipes, changed) }
 }
 
 // Returns a process's open descriptors, lowest first.
@@ -259,8 +263,9 @@ pub fn Kernel.pipe(
   PipeEnds { reader, writer }
 }
 
-// Frees a descriptor's number. A call that's asleep on the descriptor carries on, and holds its end
-// of the pipe open until it wakes.
+// Frees a descriptor's number. A read or a write that's asleep on the descriptor carries on, and
+// holds its end of the pipe open until it wakes. A poll that lists it wakes with that entry
+// invalid.
 pub fn Kernel.close(edit self, pid: Pid, fd: Int) fails Error {
   claim succeeds == (old self).is_open(pid, fd)
   claim @only_set(old self, pid, fd, none) and @only_closed(old self)
@@ -268,7 +273,11 @@ pub fn Kernel.close(edit self, pid: Pid, fd: Int) fails Error {
   // Sleeping reads get the pipe's bytes in order, and no other pipe is touched.
   claim @pipes.closed_end(old @pipes, pipe_of((old self).object_at(pid, fd)))
 
-  if not @uninstall(pid, fd) { fail Error.bad_descriptor }
+  closed = uninstall(edit @processes, edit @files, edit @pipes, pid, fd)
+  if closed == nothing { fail Error.bad_descriptor }
+  if not @pipes.polls.is_empty() {
+    wake_after_close(@processes, @files, edit @pipes, pid, fd, closed)
+  }
 }
 
 // Makes another descriptor for what `fd` has open, at the lowest free number that's at least
@@ -311,9 +320,12 @@ pub fn Kernel.duplicate_to(edit self, pid: Pid, fd: Int, target: Int) fails Erro
   object = @object(pid, fd)
   if not 0 <= target < @limits.descriptors { fail Error.bad_descriptor }
   if target == fd { return }
-  _ = @uninstall(pid, target)
+  closed = uninstall(edit @processes, edit @files, edit @pipes, pid, target)
   proof @processes.entry_is_counted(pid, fd)
   @processes.put(pid, target, object, close_on_exec: false)
+  if not @pipes.polls.is_empty() {
+    wake_after_close(@processes, @files, edit @pipes, pid, target, closed)
+  }
 }
 
 // The mark belongs to one descriptor, and isn't shared with its duplicates.
@@ -399,7 +411,12 @@ pub fn Kernel.read(edit self, pid: Pid, fd: Int, edit buffer: [u8]) -> ReadResul
         fail Error.would_block
       }
 
-      @pipes.read(pid, id_of(object), edit buffer)
+      answer = @pipes.read(pid, id_of(object), edit buffer)
+      if answer is :got(count) and count > 0 {
+        wake_after_change(@processes, @files, edit @pipes, id_of(object))
+      }
+
+      answer
     }
     :write_end => fail Error.not_readable
   }
@@ -450,16 +467,25 @@ pub fn Kernel.write(edit self, pid: Pid, fd: Int, bytes: [u8]) -> WriteResult fa
     :write_end => {
       var count = bytes.size
       if @non_blocking.has(u32(object)) { count = @pipes.admit(id_of(object), bytes.size) }
-      @pipes.write(pid, id_of(object), bytes[..count])
+      answer = @pipes.write(pid, id_of(object), bytes[..count])
+      if count > 0 {
+        wake_after_change(@processes, @files, edit @pipes, id_of(object))
+      }
+
+      answer
     }
     :read_end => fail Error.not_writable
   }
 }
 
-// Returns the entries that are ready, in order, and moves no bytes.
-pub fn Kernel.poll(self, pid: Pid, entries: [PollEntry]) -> PollResult fails Error {
+// Returns the entries that are ready, in order, and moves no bytes. If none is, it sleeps until a
+// later call ends with some ready, unless it's asked for an `immediate` answer.
+pub fn Kernel.poll(edit self, pid: Pid, entries: [PollEntry], immediate: Bool = false) -> PollResult
+    fails Error {
   if not @processes.has(pid) { fail Error.no_such_process }
-  :ready(ready_entries(@processes, @files, @pipes, pid, entries))
+  answer = ready_entries(@processes, @files, @pipes, pid, entries)
+  if immediate or not answer.is_empty() { return :ready(answer) }
+  :asleep(@pipes.sleep_polling(sleeping_poll(@processes, pid, entries)))
 }
 
 // Returns the next sleeping call that has ended, in the order they ended. Each is returned once.
@@ -479,7 +505,9 @@ pub fn Kernel.interrupt(edit self, call: Call) -> Bool {
   claim @pipes.only_woke(old @pipes) and (result or identical(self, old self))
   claim identical(@processes, old @processes) and identical(@files, old @files)
 
-  @pipes.interrupt(call)
+  id = @pipes.interrupt(call) else return @pipes.interrupt_poll(call)
+  wake_after_change(@processes, @files, edit @pipes, id)
+  true
 }
 
 // Moves a file's position, and returns the new one. It may be past the end, and a write there
@@ -514,22 +542,22 @@ inline fn Kernel.free_number(edit self, pid: Pid, from: Size) -> Size fails Erro
   number
 }
 
-// Closes a descriptor, and returns false if it wasn't open.
-inline fn Kernel.uninstall(edit self, pid: Pid, fd: Int) -> Bool fails Error {
-  spec id = pipe_of((old self).object_at(pid, fd))
-  claim if (old self).has_process(pid) {
-    succeeds and result == (old self).is_open(pid, fd)
-  } else {
-    fails
+// Closes a descriptor, and returns what it had open, or `nothing`. It wakes no poll.
+inline fn uninstall(
+  edit tables: Processes,
+  edit all_files: Files,
+  edit all_pipes: Pipes,
+  pid: Pid,
+  fd: Int,
+) -> Object fails Error {
+  match tables.remove(pid, fd) {
+    :was_free => nothing
+    :still_used(object) => object
+    :unused(object) => {
+      close_object(edit all_files, edit all_pipes, object)
+      object
+    }
   }
-
-  claim (old self).is_open(pid, fd) or identical(self, old self)
-  claim @only_set(old self, pid, fd, none) and @only_closed(old self) and @limits == old @limits
-  claim @pipes.closed_end(old @pipes, id)
-
-  removal = @processes.remove(pid, fd)
-  if removal is :unused(object) { close_object(edit @files, edit @pipes, object) }
-  removal is not :was_free
 }
 
 // Closes an object that has lost its last descriptor.

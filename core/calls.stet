@@ -6,7 +6,7 @@ pub type Pid = distinct u64
 // Returns where a process is kept. The rest of its pid counts the processes that were there before.
 pub fn slot_of(pid: Pid) -> u32 { u32.wrap(u64(pid)) }
 
-// Names a read or a write that went to sleep. A kernel numbers these in the order they're made.
+// Names a read, a write or a poll that went to sleep. They're numbered in the order they're made.
 pub data Call { pid: Pid, number: Int }
 
 // How a read went. It only gets 0 bytes if its buffer is empty.
@@ -30,10 +30,11 @@ pub type PollResult = ready(List<Ready>) | asleep(Call)
 
 // How a sleeping call ended.
 pub type Outcome =
-  | got(List<u8>)      // A read got these bytes: at least one, and no more than its buffer's size.
-  | end                // A read found the pipe drained, with no writer left.
-  | wrote(Size)        // A write put all of its bytes in the pipe.
-  | broken_pipe(Size)  // A write lost its last reader, after this many bytes had gone in.
-  | interrupted(Size)  // The call was cut short, after it had written this many bytes.
+  | got(List<u8>)       // A read got these bytes: at least one, and no more than its buffer's size.
+  | end                 // A read found the pipe drained, with no writer left.
+  | wrote(Size)         // A write put all of its bytes in the pipe.
+  | broken_pipe(Size)   // A write lost its last reader, after this many bytes had gone in.
+  | interrupted(Size)   // The call was cut short, after it had written this many bytes.
+  | ready(List<Ready>)  // A poll found these entries ready: at least one, in order.
 
 pub data Wakeup { call: Call, outcome: Outcome }

@@ -30,6 +30,8 @@ pub fn kind_of(object: Object) -> Kind {
   }
 }
 
+pub fn is_pipe_end(object: Object) -> Bool { kind_of(object) is :read_end | :write_end }
+
 // A byte at or above this says that the rest of its count is in `spilled`.
 const has_spilled: u8 = 128
 

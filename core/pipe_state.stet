@@ -82,7 +82,7 @@ pub spec fn PipeState.allows(self, outcome: Outcome) -> Bool {
     :end => @is_at_end()
     :broken_pipe(_) => @is_broken()
     :got(bytes) => bytes.size > 0
-    :wrote(_) | :interrupted(_) => true
+    :wrote(_) | :interrupted(_) | :ready(_) => true
   }
 }
 
@@ -103,7 +103,7 @@ pub spec fn PipeState.follows(self, before: PipeState, woken: [Wakeup]) -> Bool 
     and @keeps_bytes(before, woken)
     and (@is_at_end() or not before.is_at_end())
     and every wakeup in woken {
-      @allows(wakeup.outcome) and wakeup.outcome is not :interrupted(_)
+      @allows(wakeup.outcome) and wakeup.outcome is not (:interrupted(_) | :ready(_))
     }
 }
 

@@ -1,8 +1,8 @@
 // All of a kernel's pipes, and the calls that are asleep on them.
 //
 // Most pipes are empty, with one read asleep or none, and those fit in 16 bytes. A pipe only has a
-// Stream for as long as it needs more. Each method that changes a pipe also finishes every call
-// that the change lets finish.
+// Stream for as long as it needs more. Each method that changes a pipe also finishes every read
+// and write that the change lets finish. Polls are left for readiness.stet to wake.
 part proofs/pipes
 
 import ./calls { Call, Outcome, Pid, ReadResult, Wakeup, WriteResult, slot_of }
@@ -11,6 +11,7 @@ import ./pipe_state {
   Descriptors, End, PipeState, empty_pipe, follows_in_turn, follows_itself, lacking_carries_on,
   no_descriptors, partly_written, times_woken,
 }
+import ./polls { Poll, Polls }
 import ./pool { Id, Pool }
 import ./sleepers { Entry, Sleepers }
 import ./stream { Stream }
@@ -39,6 +40,7 @@ pub type Pipes {
   streams: List<Stream> = [],
   unused_streams: List<StreamId> = [],
   sleepers: Sleepers<Id<Pipe>> = Sleepers.new(),
+  pub readonly polls: Polls = Polls.new(),
 } where capacity > 0
   claim every stream in @streams {
     stream.capacity == @capacity and stream.atomic_size == min(@atomic_size, @capacity)
@@ -65,7 +67,7 @@ pub type Pipes {
   // A call is asleep at most once, and only on the pipe that it slept on.
   claim every id: Id<Pipe> {
     every number: Int {
-      state_in(@pipes, @streams, id).sleeping(number) <= Int(@sleepers.slept_on.get(number) == id)
+      state_in(@pipes, @streams, id).sleeping(number) <= Int(@sleepers.pipe_for(number) == id)
     }
   }
 
@@ -89,7 +91,7 @@ pub spec fn Pipes.call_count(self) -> Int { @sleepers.slept_on.size }
 
 // The state of the pipe that a call slept on, which may have been freed or reused since.
 spec fn Pipes.state_for_call(self, number: Int) -> PipeState {
-  id = @sleepers.slept_on.get(number) else return empty_pipe(no_descriptors)
+  id = @sleepers.pipe_for(number) else return empty_pipe(no_descriptors)
   @state(id)
 }
 
@@ -486,43 +488,75 @@ fn Pipes.sleep_writing(edit self, pid: Pid, id: Id<Pipe>, bytes: [u8], sent: Siz
 
 pub inline fn Pipes.next_wakeup(edit self) -> Wakeup? { @sleepers.next_wakeup() }
 
-// Returns false if the call isn't asleep.
-pub fn Pipes.interrupt(edit self, call: Call) -> Bool {
-  proved require @are_at_rest()
-  claim @are_at_rest() and @only_woke(old self)
-  claim result or identical(self, old self)
+pub fn Pipes.sleep_polling(edit self, take poll: Poll) -> Call {
+  call = @sleepers.add_poll(poll.pid)
+  @polls.add(call.number, poll)
+  call
+}
 
-  id = @sleepers.pipe_of(call) else return false
-  if not @cut_short(id, call.number) { return false }
-  spec unsettled = self
-  @settle_if_busy(id)
-  proof @woke_in_turn(unsettled, old self)
+pub fn Pipes.wake_poll(edit self, number: Int, take outcome: Outcome) {
+  pid = @polls.remove(number)
+  @sleepers.report(Wakeup { call: Call { pid, number }, outcome })
+}
+
+// Returns false if the call isn't a sleeping poll.
+pub fn Pipes.interrupt_poll(edit self, call: Call) -> Bool {
+  if @polls.get(call.number)?.pid != call.pid { return false }
+  @wake_poll(call.number, :interrupted(0))
   true
 }
 
+// Returns the call's pipe, or none if it isn't a sleeping read or write.
+pub fn Pipes.interrupt(edit self, call: Call) -> Id<Pipe>? {
+  proved require @are_at_rest()
+  claim @are_at_rest() and @only_woke(old self)
+  claim result is not none or identical(self, old self)
+
+  id = try @sleepers.pipe_of(call)
+  if not @cut_short(id, call.number) { return none }
+  spec unsettled = self
+  @settle_if_busy(id)
+  proof @woke_in_turn(unsettled, old self)
+  id
+}
+
+// Interrupts a process's calls, oldest first, and returns the pipe of each read and write.
+//
 // All of the calls are taken off their pipes before anyone else is woken. Otherwise, removing one
 // write could let the same process's next write go in.
-pub fn Pipes.interrupt_all(edit self, pid: Pid) {
+pub fn Pipes.interrupt_all(edit self, pid: Pid) -> List<Id<Pipe>> {
   proved require @are_at_rest()
   claim @are_at_rest() and @only_woke(old self)
 
-  if not @sleepers.has_any(pid) { return }
+  if not @sleepers.has_any(pid) and @polls.is_empty() { return [] }
   entries = @sleepers.take_entries(pid)
-  var unsettled = List<Id<Pipe>>()
+  var polling = @polls.of_process(pid), unsettled = List<Id<Pipe>>()
   for entry in entries {
     invariant @only_woke(old self) and @are_at_rest_but(unsettled)
 
+    @interrupt_polls(edit polling, up_to: entry.number)
     spec between = self
     if @cut_short(entry.pipe, entry.number) { unsettled.push(entry.pipe) }
     proof @woke_in_turn(between, old self)
   }
 
+  @interrupt_polls(edit polling, up_to: Int.max_value())
   for done, id in unsettled {
     invariant @only_woke(old self) and @are_at_rest_but(unsettled[done..])
 
     spec between = self
     @settle_if_busy(id)
     proof @woke_in_turn(between, old self)
+  }
+
+  unsettled
+}
+
+// Takes polls from the end of `numbers`, where the oldest is, and interrupts them.
+fn Pipes.interrupt_polls(edit self, edit numbers: List<Int>, up_to: Int) {
+  while numbers.last() is some(number) and number <= up_to {
+    @wake_poll(number, :interrupted(0))
+    _ = numbers.pop()
   }
 }
 

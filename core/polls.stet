@@ -15,7 +15,7 @@ pub data Poll { pid: Pid, entries: List<PollEntry>, interests: List<Interest> }
 
 pub type Polls {
   asleep: Map<Int, Poll> = Map(),  // By the number of the call.
-  pub readonly by_process: Watchers<Pid> = Watchers.new(),
+  by_process: Watchers<Pid> = Watchers.new(),
   pub readonly by_descriptor: Watchers<(Pid, Int)> = Watchers.new(),
   pub readonly by_interest: Watchers<Interest> = Watchers.new(),
 
@@ -31,6 +31,14 @@ pub fn Polls.new() -> Polls { Polls {} }
 pub fn Polls.is_empty(self) -> Bool { @asleep.is_empty() }
 
 pub fn Polls.get(self, number: Int) -> read Poll? { @asleep.get(number) }
+
+// Returns the numbers of a process's polls, newest first.
+pub fn Polls.of_process(self, pid: Pid) -> List<Int> {
+  var numbers = List<Int>()
+  @by_process.collect(pid, edit numbers)
+  numbers.sort_by_int(number => -number)
+  numbers
+}
 
 // Whether any poll watches either end of a pipe.
 pub inline fn Polls.watch(self, id: Id<Pipe>) -> Bool { not @is_empty() and @has_bit_for(id) }

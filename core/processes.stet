@@ -193,7 +193,7 @@ pub inline fn Processes.put(edit self, pid: Pid, fd: Size, object: Object, close
 }
 
 // What became of a number that was to be freed.
-pub type Removal = was_free | still_used | unused(Object)
+pub type Removal = was_free | still_used(Object) | unused(Object)
 
 pub inline fn Processes.remove(edit self, pid: Pid, fd: Int) -> Removal fails Error {
   spec object = object_in((old self).entry(pid, fd))
@@ -203,7 +203,7 @@ pub inline fn Processes.remove(edit self, pid: Pid, fd: Int) -> Removal fails Er
   claim if succeeds {
     match result {
       :was_free => (old self).entry(pid, fd) is none
-      :still_used => (old self).is_counted(object) and @is_counted(object)
+      :still_used(kept) => kept == object and (old self).is_counted(object) and @is_counted(object)
       :unused(last) => last == object and (old self).is_counted(object) and not @is_counted(object)
     }
   }
@@ -212,7 +212,7 @@ pub inline fn Processes.remove(edit self, pid: Pid, fd: Int) -> Removal fails Er
   removed = @slots[index].table.remove(edit @pages, edit @counts, fd)
   if removed == nothing { return :was_free }
   proof one_table_changed(@slots, @pages, old @slots, old @pages, index)
-  if @counts.release(removed) { :unused(removed) } else { :still_used }
+  if @counts.release(removed) { :unused(removed) } else { :still_used(removed) }
 }
 
 pub fn Processes.set_close_on_exec(edit self, pid: Pid, fd: Size, is_set: Bool) {

@@ -2,7 +2,8 @@
 //
 // Nearly every call is woken by its pipe, and only an interrupt has to find the pipe from the call.
 // So a call that sleeps just adds to its process's log, and one that wakes leaves its entry there.
-// The pipe knows whether an entry's call is still asleep.
+// The pipe knows whether an entry's call is still asleep. Polls share the numbers and the wakeups,
+// but aren't in the logs, where they would slow the sweeps.
 import ./calls { Call, Pid, Wakeup, slot_of }
 import ./queue { find_number }
 
@@ -20,9 +21,15 @@ pub type Sleepers<P: Plain> {
   logs: List<Log<P>>,
   first: Wakeup? = none,
   later: Deque<Wakeup>,
-  pub readonly slept_on: ProofOnly<List<P>>,  // The pipe of each call so far, by its number.
+
+  // The pipe of each call so far, by its number. A poll has none.
+  pub readonly slept_on: ProofOnly<List<P?>>,
 }
   claim @slept_on.size == @next_number
+
+pub spec fn Sleepers.pipe_for(self, number: Int) -> P? {
+  if 0 <= number < @slept_on.size { @slept_on[number] } else { none }
+}
 
 // The wakeups that haven't been taken, oldest first.
 pub spec fn Sleepers.wakeups(self) -> List<Wakeup> {
@@ -52,6 +59,14 @@ pub inline fn Sleepers.add(edit self, pid: Pid, pipe: P, sweep: fn(edit List<Ent
   Call { pid, number }
 }
 
+// Numbers a poll that's about to sleep.
+pub fn Sleepers.add_poll(edit self, pid: Pid) -> Call {
+  number = @next_number
+  @next_number += 1
+  @slept_on = proof_only(@slept_on + [none])
+  Call { pid, number }
+}
+
 fn Sleepers.add_logs(edit self, pid: Pid) {
   @logs.grow_to(Int(slot_of(pid)) + 1, Log { pid, entries: [] })
 }
@@ -66,6 +81,13 @@ pub inline fn Sleepers.wake(edit self, take wakeup: Wakeup) {
   edit log = @logs[slot_of(wakeup.call.pid)]
   log.asleep -= 1
   if log.asleep == 0 and log.entries.size > sweep_margin { log.entries = [] }
+  @report(wakeup)
+}
+
+// Queues a wakeup. This is all that a poll's needs.
+pub inline fn Sleepers.report(edit self, take wakeup: Wakeup) {
+  claim @wakeups() == (old self).wakeups() + [wakeup]
+
   if @first is none and @later.is_empty() { @first = wakeup } else { @later.push_back(wakeup) }
 }
 
@@ -90,5 +112,5 @@ pub fn Sleepers.has_any(self, pid: Pid) -> Bool {
 
 // Removes a process's entries, and returns them oldest first.
 pub fn Sleepers.take_entries(edit self, pid: Pid) -> List<Entry<P>> {
-  @logs[slot_of(pid)].entries.take()
+  if @has_any(pid) { @logs[slot_of(pid)].entries.take() } else { [] }
 }

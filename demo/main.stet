@@ -71,6 +71,7 @@ fn Machine.wake(edit self, wakeup: fdtable.Wakeup) {
     :end => Console.print("{task.program} wakes and sees the end")
     :wrote(count) => Console.print("{task.program} wakes, having written {count} bytes")
     :broken_pipe(_) | :interrupted(_) => Console.print("{task.program} was cut short")
+    :ready(_) => panic("no task polls")
   }
 }
 

@@ -100,6 +100,7 @@ fn Machine.wake(edit self, take wakeup: Wakeup) {
     :end => mix(edit @digest, -1)
     :wrote(count) | :interrupted(count) => mix(edit @digest, count)
     :broken_pipe(_) => panic("no reader leaves early")
+    :ready(_) => panic("nobody polls")
   }
 
   if call.pid == @server { return }

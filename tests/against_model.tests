@@ -45,9 +45,9 @@ fn Real.perform(edit self, pid: Pid, request: Request) -> Text {
       :wrote(count) => "wrote {count}"
       :asleep(call) => @remember(call)
     }
-    :poll(wishes) => {
+    :poll(wishes, immediate) => {
       entries = wishes.map((Wish { fd, reading, writing }) => PollEntry { fd, reading, writing })
-      return match @kernel.poll(pid, entries) {
+      return match @kernel.poll(pid, entries, immediate) {
         :ready(ready) => "ready {ready.map(describe_entry)}"
         :asleep(call) => @remember(call)
       }
@@ -80,6 +80,7 @@ fn describe(outcome: Outcome) -> Text {
     :wrote(count) => "wrote {count}"
     :broken_pipe(count) => "broken_pipe {count}"
     :interrupted(count) => "interrupted {count}"
+    :ready(ready) => "ready {ready.map(describe_entry)}"
   }
 }
 
@@ -145,7 +146,8 @@ fn random_wish(edit rng: Rng, bounds: Bounds) -> Wish {
 // Mixes in the calls that an event loop makes.
 fn event_loop_request(edit rng: Rng, bounds: Bounds, calls: Int) -> Request {
   if rng.below(4) == 0 {
-    return :poll(List.filled_by(rng.below(4), _ => random_wish(edit rng, bounds)))
+    wishes = List.filled_by(rng.below(4), _ => random_wish(edit rng, bounds))
+    return :poll(wishes, rng.below(5) == 0)
   }
 
   non_blocking = rng.below(3) == 0
@@ -206,6 +208,14 @@ fn compare(bounds: Bounds, edit rng: Rng, steps: Int, mix: Mix = :blocking) -> L
 
     expected = plain.wakeups.take()
     expect by_pipe(plain, wakeups) == by_pipe(plain, expected)
+
+    // Interrupted calls come first and ready polls last, each oldest first.
+    for i, (_, outcome) in expected {
+      if outcome.starts_with("interrupted") or outcome.starts_with("ready") {
+        expect wakeups[i] == expected[i]
+      }
+    }
+
     pipes = wakeups.map(((number, _)) => plain.pipe_of_call[number])
     if Set.of(pipes).size < pipes.size { seen.push("several on one pipe") }
     usage = real.kernel.usage()
@@ -254,13 +264,15 @@ test "the kernel agrees with the model on an event loop's calls" (seed: u64) {
 
 test "random runs reach each answer that an event loop can get" {
   var seen = List<Text>()
-  for seed in 0..20 {
+  for seed in 0..100 {
     var rng = random.new(u64(seed))
     seen.append(compare(tiny, edit rng, 300, :event_loop))
   }
 
   expect seen.count(text => text == "would_block") >= 10
   for condition in ["readable", "writable", "hung_up", "broken", "invalid"] {
-    expect seen.count(text => text.starts_with("ready") and text.contains(condition)) >= 3
+    for start in ["ready", "woke ready"] {
+      expect seen.count(text => text.starts_with(start) and text.contains(condition)) >= 3
+    }
   }
 }

@@ -60,3 +60,8 @@ pub fn reading(fd: Int) -> PollEntry { PollEntry { fd, reading: true } }
 pub fn writing(fd: Int) -> PollEntry { PollEntry { fd, writing: true } }
 pub fn both(fd: Int) -> PollEntry { PollEntry { fd, reading: true, writing: true } }
 pub fn neither(fd: Int) -> PollEntry { PollEntry { fd } }
+
+pub fn sleep_polling(edit kernel: Kernel, pid: Pid, entries: [PollEntry]) -> Call {
+  :asleep(call) = kernel.poll(pid, entries) else panic("the poll didn't sleep")
+  call
+}

@@ -22,7 +22,7 @@ pub type Request =
   | set_non_blocking(Int, Bool)
   | read(Int, Size)
   | write(Int, List<u8>)
-  | poll(List<Wish>)
+  | poll(List<Wish>, Bool)
   | seek(Int, Int, Whence)
   | fork
   | exec
@@ -36,6 +36,9 @@ data Opening { file: Int, mode: Mode, position: Int = 0 }
 // A sleeping read has no bytes.
 data Sleeper { number: Int, process: Int, target: Target, size: Int, unsent: List<u8> = [] }
 
+// `closed` is a number that its process has closed or replaced in the current call.
+data Poller { number: Int, process: Int, wishes: List<Wish>, closed: Int? = none }
+
 // A table is none once its process has exited.
 pub type Model {
   bounds: Bounds,
@@ -46,7 +49,8 @@ pub type Model {
   pipes: List<List<u8>> = [],
   non_blocking: Map<Target, Bool> = Map(),
   sleepers: List<Sleeper> = [],
-  pub readonly pipe_of_call: List<Int> = [],
+  pollers: List<Poller> = [],
+  pub readonly pipe_of_call: List<Int> = [],  // A poll's is -1.
   pub wakeups: List<(Int, Text)> = [],
 }
 
@@ -67,7 +71,29 @@ pub fn Model.is_alive(self, process: Int) -> Bool { @tables[process] is not none
 pub fn Model.answer(edit self, process: Int, request: Request) -> Text {
   answer = @perform(process, request) catch refused { refused.reason }
   @settle()
+  @judge_pollers()
   answer
+}
+
+fn Model.judge_pollers(edit self) {
+  for poller in @pollers.take() {
+    ready = @ready(poller)
+    if ready.is_empty() {
+      @pollers.push(Poller { ..poller, closed: none })
+    } else {
+      @wakeups.push((poller.number, "ready {ready}"))
+    }
+  }
+}
+
+// Closes a number, and returns false if it wasn't open.
+fn Model.close(edit self, process: Int, fd: Int) -> Bool {
+  if @table(process).swap_remove(fd) is none { return false }
+  for edit poller in @pollers {
+    if poller.process == process { poller.closed = fd }
+  }
+
+  true
 }
 
 fn Model.settle(edit self) {
@@ -149,7 +175,7 @@ fn Model.perform(edit self, process: Int, request: Request) -> Text {
       @pipes.push([])
       return "{reader} {writer}"
     }
-    :close(fd) => if @table(process).swap_remove(fd) is none { refuse("bad_descriptor") }
+    :close(fd) => if not @close(process, fd) { refuse("bad_descriptor") }
     :duplicate(fd, at_least, close_on_exec) => {
       target = @target(process, fd)
       if not 0 <= at_least < @bounds.descriptors { refuse("invalid_argument") }
@@ -160,7 +186,10 @@ fn Model.perform(edit self, process: Int, request: Request) -> Text {
     :duplicate_to(fd, to) => {
       target = @target(process, fd)
       if not 0 <= to < @bounds.descriptors { refuse("bad_descriptor") }
-      if to != fd { @table(process)[to] = Entry { target, close_on_exec: false } }
+      if to != fd {
+        _ = @close(process, to)
+        @table(process)[to] = Entry { target, close_on_exec: false }
+      }
     }
     :mark(fd, close_on_exec) => {
       target = @target(process, fd)
@@ -169,9 +198,13 @@ fn Model.perform(edit self, process: Int, request: Request) -> Text {
     :set_non_blocking(fd, is_set) => @non_blocking[@target(process, fd)] = is_set
     :read(fd, size) => return @read(process, @target(process, fd), size)
     :write(fd, bytes) => return @write(process, @target(process, fd), bytes)
-    :poll(wishes) => {
+    :poll(wishes, immediate) => {
       _ = @table(process)
-      return "ready {@ready(process, wishes)}"
+      poller = Poller { number: @calls(), process, wishes }
+      if immediate or not @ready(poller).is_empty() { return "ready {@ready(poller)}" }
+      @pipe_of_call.push(-1)
+      @pollers.push(poller)
+      return "asleep {poller.number}"
     }
     :seek(fd, offset, whence) => {
       :file(i) = @target(process, fd) else refuse("not_seekable")
@@ -188,17 +221,18 @@ fn Model.perform(edit self, process: Int, request: Request) -> Text {
     }
     :fork => @tables.push(copy @table(process))
     :exec => {
-      @interrupt(sleeper => sleeper.process == process)
+      @interrupt((_, owner) => owner == process)
       @table(process).retain((_, entry) => not entry.close_on_exec)
     }
     :exit => {
-      @interrupt(sleeper => sleeper.process == process)
+      @interrupt((_, owner) => owner == process)
       _ = @table(process)
       @tables[process] = none
     }
     :interrupt(number) => {
       was_asleep = @sleepers.any(sleeper => sleeper.number == number)
-      @interrupt(sleeper => sleeper.number == number)
+        or @pollers.any(poller => poller.number == number)
+      @interrupt((call, _) => call == number)
       return "{was_asleep}"
     }
   }
@@ -261,19 +295,20 @@ fn Model.write(edit self, process: Int, target: Target, bytes: [u8]) -> Text {
 }
 
 // Describes each ready entry of a poll, by its index and its conditions.
-fn Model.ready(self, process: Int, wishes: [Wish]) -> List<Text> {
+fn Model.ready(self, poller: Poller) -> List<Text> {
   var ready = List<Text>()
-  for index, wish in wishes {
-    conditions = @conditions(process, wish)
+  for index, wish in poller.wishes {
+    conditions = @conditions(poller, wish)
     if not conditions.is_empty() { ready.push("{index} {conditions.join(" ")}") }
   }
 
   ready
 }
 
-fn Model.conditions(self, process: Int, wish: Wish) -> List<Text> {
+fn Model.conditions(self, poller: Poller, wish: Wish) -> List<Text> {
   if wish.fd < 0 { return [] }
-  target = @target(process, wish.fd) catch _ { return ["invalid"] }
+  if poller.closed == wish.fd { return ["invalid"] }
+  target = @target(poller.process, wish.fd) catch _ { return ["invalid"] }
   var found = List<Text>()
   match target {
     :file(i) => {
@@ -333,9 +368,18 @@ fn Model.advance(edit self, pipe: Int) -> Bool {
   false
 }
 
-fn Model.interrupt(edit self, matches: fn(Sleeper) -> Bool) {
-  while @sleepers.find_where(matches) is some(i) {
-    _ = @wake(i, "interrupted {@sleepers[i].sent()}")
+// `matches` is given a call's number and its process.
+fn Model.interrupt(edit self, matches: fn(Int, Int) -> Bool) {
+  for number in 0..@calls() {
+    if @sleepers.find_where(call => call.number == number and matches(number, call.process))
+        is some(i) {
+      _ = @wake(i, "interrupted {@sleepers[i].sent()}")
+    }
+
+    if @pollers.find_where(call => call.number == number and matches(number, call.process))
+        is some(i) {
+      @wakeups.push((@pollers.remove(i).number, "interrupted 0"))
+    }
   }
 
   // Other calls go on at once, and so before an exec or an exit closes anything.

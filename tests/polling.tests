@@ -52,7 +52,7 @@ test "a pipe is writable just when one byte, and every small write, would go in"
   pid = kernel.spawn()
   _ = kernel.pipe(pid, non_blocking: true)
   write_text(edit kernel, pid, writer, "x".repeat(each(0..=4)))
-  is_writable = kernel.poll(pid, [writing(writer)]) != :ready([])
+  is_writable = kernel.poll(pid, [writing(writer)], immediate: true) != :ready([])
   size = limits.atomic_write.clamp(1, 4)
   written = kernel.write(pid, writer, "y".repeat(size)) catch :would_block { :wrote(0) }
   expect is_writable == (written == :wrote(size))

@@ -69,6 +69,7 @@ fn World.wake(edit self) {
       :wrote(count) => expect count == record_size
       :end => expect @received.size == writer_count * records_each * record_size
       :broken_pipe(_) | :interrupted(_) => panic("nobody left early")
+      :ready(_) => panic("nobody polls")
     }
   }
 }
