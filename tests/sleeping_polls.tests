@@ -1,6 +1,6 @@
-import fdtable { Ready, Usage }
+import fdtable { Call, Ready, Usage }
 import ./helpers {
-  got, neither, read_text, reader, reading, sleep_polling, sleep_reading, sleep_writing,
+  creating, got, neither, read_text, reader, reading, sleep_polling, sleep_reading, sleep_writing,
   with_wider_pipe, woken, write_text, writer, writing,
 }
 
@@ -55,4 +55,81 @@ test "interrupting the last read breaks a polled pipe, and an exit interrupts bo
     expect woken(edit kernel) == [(read, :interrupted(0)), (poll, :interrupted(0))]
     expect kernel.usage() == Usage {}
   }
+}
+
+test "a poll only loses a number when its own process closes or replaces that one" {
+  var (kernel, pid) = with_wider_pipe()
+  file = kernel.open(pid, "log", creating)
+  fd = each(reader, writer, file)
+  poll = sleep_polling(edit kernel, pid, [neither(fd), neither(-1), neither(fd)])
+  twin = kernel.duplicate(pid, fd)
+  kernel.close(pid, kernel.duplicate(pid, fd))
+  kernel.close(kernel.fork(pid), fd)
+  kernel.duplicate_to(pid, fd, fd)
+  expect kernel.duplicate_to(pid, 9, fd) fails :bad_descriptor
+  expect woken(edit kernel) == []
+  if each(true, false) { kernel.close(pid, fd) } else { kernel.duplicate_to(pid, twin, fd) }
+  expect woken(edit kernel) == [(poll, :ready([invalid, Ready { ..invalid, index: 2 }]))]
+}
+
+test "a poll keeps no pipe, and one that has ended doesn't watch the next" {
+  var (kernel, pid) = with_wider_pipe()
+  poll = sleep_polling(edit kernel, pid, [reading(reader)])
+  kernel.close(pid, reader)
+  expect kernel.write(pid, writer, "a") fails :broken_pipe
+  kernel.close(pid, writer)
+  expect kernel.usage().pipes == 0
+  write_text(edit kernel, pid, kernel.pipe(pid).writer, "b")
+  expect woken(edit kernel) == [(poll, :ready([invalid]))]
+}
+
+test "a write that goes to sleep wakes a poll with the bytes that it has put in" {
+  var (kernel, pid) = with_wider_pipe()
+  poll = sleep_polling(edit kernel, pid, [reading(reader)])
+  _ = sleep_writing(edit kernel, pid, writer, "more than eight")
+  expect woken(edit kernel) == [(poll, :ready([readable]))]
+}
+
+test "a poll of nothing sleeps until it's interrupted, by its own name" {
+  var (kernel, pid) = with_wider_pipe()
+  poll = sleep_polling(edit kernel, pid, [])
+  expect not kernel.interrupt(Call { ..poll, pid: kernel.fork(pid) })
+  expect kernel.interrupt(poll) and not kernel.interrupt(poll)
+  expect woken(edit kernel) == [(poll, :interrupted(0))]
+}
+
+test "exec and exit interrupt their polls in turn with their reads, and then wake others' polls" {
+  var (kernel, parent) = with_wider_pipe()
+  ends = kernel.pipe(parent, close_on_exec: true)
+  kernel.set_close_on_exec(parent, writer, true)
+  child = kernel.fork(parent)
+  for fd in [writer, ends.writer] { kernel.close(parent, fd) }
+  older = sleep_polling(edit kernel, parent, [reading(ends.reader)])
+  newer = sleep_polling(edit kernel, parent, [reading(reader), reading(ends.reader)])
+  read = sleep_reading(edit kernel, parent, reader)
+  childs = [
+    sleep_polling(edit kernel, child, [neither(writer)]),
+    sleep_reading(edit kernel, child, reader),
+    sleep_polling(edit kernel, child, [reading(reader)]),
+  ]
+
+  if each(true, false) { kernel.exec(child) } else { kernel.exit(child) }
+  expect woken(edit kernel) == [
+    (childs[0], :interrupted(0)),
+    (childs[1], :interrupted(0)),
+    (childs[2], :interrupted(0)),
+    (read, :end),
+    (older, :ready([hung_up])),
+    (newer, :ready([hung_up, Ready { ..hung_up, index: 1 }])),
+  ]
+}
+
+test "an exec that closes nothing hangs up a pipe, if it interrupts the last write" {
+  var (kernel, parent) = with_wider_pipe()
+  child = kernel.fork(parent)
+  _ = sleep_writing(edit kernel, child, writer, "more than eight")
+  for pid in [parent, child] { kernel.close(pid, writer) }
+  poll = sleep_polling(edit kernel, parent, [neither(reader)])
+  kernel.exec(child)
+  expect woken(edit kernel)[1..] == [(poll, :ready([hung_up]))]
 }
