@@ -1,5 +1,5 @@
 // Runs each call at full size, checks its answers, and prints how long it took.
-import fdtable { Call, Kernel, OpenOptions, Pid, Usage }
+import fdtable { Call, Kernel, OpenOptions, Pid, PollEntry, Ready, Usage }
 import random
 
 const million = 1 << 20
@@ -124,6 +124,97 @@ fn sleepers(edit kernel: Kernel, pid: Pid) {
   for _ in 0..million / 2 { verify(kernel.next_wakeup()?.outcome is some(:end)) }
 }
 
+// Each write offers all the rest of the buffer.
+fn retried_writes(edit kernel: Kernel, pid: Pid) {
+  ends = kernel.pipe(pid, non_blocking: true)
+  capacity = kernel.limits.pipe_capacity
+  bytes = List.filled(128 * million, u8(7))
+  var buffer = List.filled(capacity, u8(0))
+  timed("pass a pipeful of 128 MB, without blocking", bytes.size / capacity, () => {
+    for sent in 0..bytes.size by capacity {
+      verify(kernel.write(pid, ends.writer, bytes[sent..]) == :wrote(capacity))
+      verify(kernel.read(pid, ends.reader, edit buffer) == :got(capacity))
+    }
+  })
+}
+
+fn sleep_polling(edit kernel: Kernel, pid: Pid, entries: [PollEntry]) -> Call {
+  :asleep(call) = kernel.poll(pid, entries) else panic("the poll didn't sleep")
+  call
+}
+
+// A sleeping read takes each message, so no poll wakes.
+fn pass_messages(edit kernel: Kernel, pid: Pid, reader: Int, title: Str) {
+  timed(title, million, () => {
+    for _ in 0..million {
+      call = sleep(edit kernel, pid, reader)
+      _ = kernel.write(pid, reader + 1, "ping")
+      verify(kernel.next_wakeup()?.call == call)
+    }
+  })
+}
+
+fn long_poll(edit kernel: Kernel, pid: Pid) {
+  for _ in 0..million / 2 { _ = kernel.pipe(pid) }
+  unwatched = million - 2
+  entries = List.filled_by(unwatched, fd => PollEntry { fd, reading: true })
+  timed("poll a million entries at once, for each", million, () => {
+    verify(kernel.poll(pid, entries, immediate: true) == :ready([]))
+  })
+
+  timed("put that poll to sleep, for each entry", million, () => {
+    _ = sleep_polling(edit kernel, pid, entries)
+  })
+
+  pass_messages(edit kernel, pid, unwatched, "wake a read, on a pipe that it doesn't watch")
+  pass_messages(edit kernel, pid, 0, "wake a read, on a pipe that it watches")
+  timed("wake that poll, for each entry", million, () => { _ = kernel.write(pid, 1, "x") })
+  verify(kernel.next_wakeup()?.outcome == :ready([Ready { index: 0, readable: true }]))
+
+  repeated = List.filled(million, PollEntry { fd: 2 })
+  timed("sleep and wake, for each of a million repeats", million, () => {
+    _ = sleep_polling(edit kernel, pid, repeated)
+    kernel.close(pid, 3)
+  })
+
+  verify(kernel.next_wakeup()?.outcome is some(:ready(answer)) and answer.size == million)
+}
+
+fn many_polls(edit kernel: Kernel, pid: Pid) {
+  count = 100_000
+  ends = kernel.pipe(pid)
+  other = kernel.pipe(pid)
+  entries = [PollEntry { fd: ends.reader, reading: true }]
+  var calls = List<Call>()
+  timed("put one of 100,000 polls to sleep on a pipe", count, () => {
+    for _ in 0..count { calls.push(sleep_polling(edit kernel, pid, entries)) }
+  })
+
+  pass_messages(edit kernel, pid, other.reader, "wake a read, on a pipe that they don't watch")
+  pass_messages(edit kernel, pid, ends.reader, "wake a read, on the pipe that they watch")
+  timed("duplicate their number, and close the duplicate", million, () => {
+    for _ in 0..million { kernel.close(pid, kernel.duplicate(pid, ends.reader)) }
+  })
+
+  var rng = random.new(3)
+  timed("interrupt one of them, and start another", million, () => {
+    for _ in 0..million {
+      i = rng.below(count)
+      verify(kernel.interrupt(calls[i]) and kernel.next_wakeup()?.call == calls[i])
+      calls[i] = sleep_polling(edit kernel, pid, entries)
+    }
+  })
+
+  // The exit changes the pipe once for each read that it interrupts, and then hangs it up.
+  child = kernel.fork(pid)
+  kernel.close(pid, ends.writer)
+  reads = List.filled_by(count, _ => sleep(edit kernel, child, ends.reader))
+  timed("an exit, for each read and poll that it wakes", 2 * count, () => kernel.exit(child))
+  for call in reads + calls.sorted_by(poll => poll.number) {
+    verify(kernel.next_wakeup()?.call == call)
+  }
+}
+
 fn in_new_kernel<E>(work: fn(edit Kernel, Pid) fails E) fails E | fdtable.Error {
   var kernel = Kernel.new()
   pid = kernel.spawn()
@@ -137,4 +228,7 @@ fn main() {
   in_new_kernel((edit kernel, pid) => many_objects(edit kernel, pid))
   in_new_kernel((edit kernel, pid) => transfers(edit kernel, pid))
   in_new_kernel((edit kernel, pid) => sleepers(edit kernel, pid))
+  in_new_kernel((edit kernel, pid) => retried_writes(edit kernel, pid))
+  in_new_kernel((edit kernel, pid) => long_poll(edit kernel, pid))
+  in_new_kernel((edit kernel, pid) => many_polls(edit kernel, pid))
 }
