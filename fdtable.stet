@@ -17,14 +17,19 @@ import ./core/calls
 import ./core/errors
 import ./core/files { Files, OpenFile }
 import ./core/objects {
-  Descriptor, Kind, Object, after_exec, id_of, kind_of, nothing, object_in, object_of,
+  Descriptor, Kind, Object, after_exec, id_of, is_pipe_end, kind_of, nothing, object_in, object_of,
 }
 import ./core/pipe_state { Descriptors, empty_pipe }
 import ./core/pipes { Pipe, Pipes }
+import ./core/poll_rules {
+  are_described, are_waiting, is_answer, is_watched_as, pipes_of, polls_are_at_rest,
+  woke_ready_polls,
+}
 import ./core/pool { Id }
 import ./core/processes { Processes }
 import ./core/readiness {
-  ready_entries, sleeping_poll, wake_after_change, wake_after_close, wake_after_program,
+  Closed, listed_is_watched, ready_entries, sleeping_poll, still_described, still_waiting,
+  waits_while_unready, woke_no_polls, wake_after_change, wake_after_close, wake_after_program,
 }
 
 pub type Error = errors.Error
@@ -69,14 +74,15 @@ pub type Kernel {
   non_blocking: Bits = Bits.new(),
 }
   // An open file, or an end of a pipe, is open just while its count says that it has a descriptor.
-  claim every object: Object {
-    @processes.is_counted(object) == is_live(@files, @pipes, object)
-  }
+  claim are_counted(@processes, @files, @pipes)
   claim has_short_ids(@files, @pipes)
 
   // No call sleeps that could go on, and a pipe is kept just while it has a descriptor.
   claim @pipes.are_at_rest()
   claim @pipes.capacity == @limits.pipe_capacity and @pipes.atomic_size == @limits.atomic_write
+
+  // No sleeping poll is ready. See `keeps_no_ready_poll`.
+  claim polls_are_at_rest(@processes, @files, @pipes)
 
   // A call that slept wakes just once.
   claim every pub method except [next_wakeup] { @pipes.wakes_each_once(old @pipes) }
@@ -86,6 +92,12 @@ pub type Kernel {
     if fails { @is_unchanged(old self) }
   }
   claim every pub method { @limits == old @limits }
+
+  // No other call changes a mode, or what a sleeping poll lists.
+  claim every pub method except [open, pipe, set_non_blocking] {
+    identical(@non_blocking, old @non_blocking)
+  }
+  claim every pub method except [poll] { @pipes.polls.is_part_of(old @pipes.polls) }
 
 pub fn Kernel.new(limits: Limits = Limits {}) -> Kernel {
   claim result.limits == limits and every pid: Pid { not result.has_process(pid) }
@@ -132,7 +144,7 @@ pub fn Kernel.exec(edit self, pid: Pid) fails Error {
   claim succeeds == (old self).has_process(pid)
   claim if succeeds { @has_process(pid) and @only_changed(old self, pid) }
   claim every fd: Int { @entry(pid, fd) == after_exec((old self).entry(pid, fd)) }
-  claim @only_closed(old self)
+  claim if succeeds { @only_closed(old self) and @has_no_polls(pid) }
 
   proof @pipes.woke_nobody(@pipes)
   @processes.exec(pid)
@@ -140,14 +152,17 @@ pub fn Kernel.exec(edit self, pid: Pid) fails Error {
   spec interrupted = @pipes
   close_objects(edit @files, edit @pipes, @processes.unused)
   proof @pipes.woke_in_turn(interrupted, old @pipes)
-  if not @pipes.polls.is_empty() { wake_after_program(@processes, @files, edit @pipes, changed) }
+  proof still_waiting(@pipes, old @pipes, changed + pipes_of(@processes.unused))
+  spec served = @pipes
+  wake_after_program(@processes, @files, edit @pipes, changed)
+  proof @pipes.then_woke_polls(served, old @pipes)
 }
 
 // Ends a process, which interrupts its sleeping calls and then closes all of its descriptors.
 pub fn Kernel.exit(edit self, pid: Pid) fails Error {
   claim succeeds == (old self).has_process(pid)
   claim if succeeds { not @has_process(pid) and @only_changed(old self, pid) }
-  claim @only_closed(old self)
+  claim if succeeds { @only_closed(old self) and @has_no_polls(pid) }
 
   proof @pipes.woke_nobody(@pipes)
   @processes.exit(pid)
@@ -155,7 +170,10 @@ pub fn Kernel.exit(edit self, pid: Pid) fails Error {
   spec interrupted = @pipes
   close_objects(edit @files, edit @pipes, @processes.unused)
   proof @pipes.woke_in_turn(interrupted, old @pipes)
-  if not @pipes.polls.is_empty() { wake_after_program(@processes, @files, edit @pipes, changed) }
+  proof still_waiting(@pipes, old @pipes, changed + pipes_of(@processes.unused))
+  spec served = @pipes
+  wake_after_program(@processes, @files, edit @pipes, changed)
+  proof @pipes.then_woke_polls(served, old @pipes)
 }
 
 // Returns a process's open descriptors, lowest first.
@@ -186,6 +204,10 @@ pub fn Kernel.open(edit self, pid: Pid, name: Str, options: OpenOptions = OpenOp
       and @files.only_changed(old @files, file)
   }
 
+  claim if succeeds {
+    @only_set_mode(old self, [@object_at(pid, result)], options.non_blocking)
+  }
+
   claim identical(@pipes, old @pipes)
 
   // A process that has a number free can always create a file.
@@ -199,6 +221,7 @@ pub fn Kernel.open(edit self, pid: Pid, name: Str, options: OpenOptions = OpenOp
   proof { (old self).keeps_what_is_held(:file, u32(id)) }
   @processes.put(pid, fd, object_of(:file, id), options.close_on_exec)
   @non_blocking.set(u32(object_of(:file, id)), options.non_blocking)
+  proof still_described(@pipes.polls, @processes, @files, old @processes, old @files)
   fd
 }
 
@@ -251,6 +274,14 @@ pub fn Kernel.pipe(
     not (old @pipes).has(id) and @pipes.only_set(old @pipes, id, empty_pipe(Descriptors {}))
   }
 
+  claim if succeeds {
+    @only_set_mode(
+      old self,
+      [@object_at(pid, result.reader), @object_at(pid, result.writer)],
+      non_blocking,
+    )
+  }
+
   claim identical(@files, old @files)
 
   reader = @free_number(pid, 0)
@@ -260,6 +291,7 @@ pub fn Kernel.pipe(
   @processes.put(pid, writer, object_of(:write_end, id), close_on_exec)
   @non_blocking.set(u32(object_of(:read_end, id)), non_blocking)
   @non_blocking.set(u32(object_of(:write_end, id)), non_blocking)
+  proof still_described(@pipes.polls, @processes, @files, old @processes, old @files)
   PipeEnds { reader, writer }
 }
 
@@ -268,16 +300,16 @@ pub fn Kernel.pipe(
 // invalid.
 pub fn Kernel.close(edit self, pid: Pid, fd: Int) fails Error {
   claim succeeds == (old self).is_open(pid, fd)
-  claim @only_set(old self, pid, fd, none) and @only_closed(old self)
+  claim @only_set(old self, pid, fd, none)
 
   // Sleeping reads get the pipe's bytes in order, and no other pipe is touched.
-  claim @pipes.closed_end(old @pipes, pipe_of((old self).object_at(pid, fd)))
+  claim if succeeds { @only_closed_number(old self, pid, fd) }
 
   closed = uninstall(edit @processes, edit @files, edit @pipes, pid, fd)
   if closed == nothing { fail Error.bad_descriptor }
-  if not @pipes.polls.is_empty() {
-    wake_after_close(@processes, @files, edit @pipes, pid, fd, closed)
-  }
+  spec served = @pipes
+  wake_after_close(@processes, @files, edit @pipes, pid, fd, closed)
+  proof @pipes.then_woke_polls(served, old @pipes)
 }
 
 // Makes another descriptor for what `fd` has open, at the lowest free number that's at least
@@ -314,8 +346,7 @@ pub fn Kernel.duplicate_to(edit self, pid: Pid, fd: Int, target: Int) fails Erro
   claim succeeds == ((old self).is_open(pid, fd) and 0 <= target < @limits.descriptors)
   claim if succeeds and target != fd { @only_set(old self, pid, target, duplicated) }
   claim if target == fd { identical(self, old self) }
-  claim @only_closed(old self)
-  claim @pipes.closed_end(old @pipes, pipe_of((old self).object_at(pid, target)))
+  claim if succeeds and target != fd { @only_closed_number(old self, pid, target) }
 
   object = @object(pid, fd)
   if not 0 <= target < @limits.descriptors { fail Error.bad_descriptor }
@@ -323,9 +354,9 @@ pub fn Kernel.duplicate_to(edit self, pid: Pid, fd: Int, target: Int) fails Erro
   closed = uninstall(edit @processes, edit @files, edit @pipes, pid, target)
   proof @processes.entry_is_counted(pid, fd)
   @processes.put(pid, target, object, close_on_exec: false)
-  if not @pipes.polls.is_empty() {
-    wake_after_close(@processes, @files, edit @pipes, pid, target, closed)
-  }
+  spec served = @pipes
+  wake_after_close(@processes, @files, edit @pipes, pid, target, closed)
+  proof @pipes.then_woke_polls(served, old @pipes)
 }
 
 // The mark belongs to one descriptor, and isn't shared with its duplicates.
@@ -353,10 +384,16 @@ pub fn Kernel.is_close_on_exec(self, pid: Pid, fd: Int) -> Bool fails Error {
 // The mode belongs to an open file or to one end of a pipe, so duplicated and inherited descriptors
 // share it. Calls that are already asleep stay so. This is O_NONBLOCK.
 pub fn Kernel.set_non_blocking(edit self, pid: Pid, fd: Int, is_set: Bool) fails Error {
+  claim succeeds == (old self).is_open(pid, fd)
+  claim if succeeds { @only_set_mode(old self, [@object_at(pid, fd)], is_set) }
+  claim identical(@processes, old @processes) and @has_objects_of(old self)
+
   @non_blocking.set(u32(@object(pid, fd)), is_set)
 }
 
 pub fn Kernel.is_non_blocking(self, pid: Pid, fd: Int) -> Bool fails Error {
+  claim if @is_open(pid, fd) { succeeds and result == @has_mode_on(pid, fd) } else { fails }
+
   @non_blocking.has(u32(@object(pid, fd)))
 }
 
@@ -366,16 +403,21 @@ pub fn Kernel.read(edit self, pid: Pid, fd: Int, edit buffer: [u8]) -> ReadResul
   spec source = (old self).object_at(pid, fd)
   spec id = pipe_of(source)
   spec was = (old @pipes).state(id)
+  spec waits = buffer.size > 0 and (old self).read_waits(pid, fd)
   claim identical(@processes, old @processes)
   claim if fails { buffer == old buffer }
   claim if succeeds { kind_of(source) is :file | :read_end }
-  claim if kind_of(source) is :read_end {
+  claim if succeeds and result is :asleep(_) { waits and not @has_mode_on(pid, fd) }
+  claim (fails Error.would_block) == (waits and @has_mode_on(pid, fd))
+  claim if kind_of(source) is :read_end and not (fails Error.would_block) {
     succeeds
       and identical(@files, old @files)
       and if buffer.is_empty() {
         result == :got(0) and identical(@pipes, old @pipes)
       } else {
-        @pipes.has_read(old @pipes, id, result, buffer)
+        any after: Pipes {
+          after.has_read(old @pipes, id, result, buffer) and @then_judged(after, old self, none)
+        }
       }
   }
 
@@ -412,8 +454,15 @@ pub fn Kernel.read(edit self, pid: Pid, fd: Int, edit buffer: [u8]) -> ReadResul
       }
 
       answer = @pipes.read(pid, id_of(object), edit buffer)
+      spec served = @pipes
+      proof {
+        still_waiting(@pipes, old @pipes, [id])
+        woke_no_polls(@processes, @files, @pipes, none)
+      }
+
       if answer is :got(count) and count > 0 {
         wake_after_change(@processes, @files, edit @pipes, id_of(object))
+        proof @pipes.then_woke_polls(served, old @pipes)
       }
 
       answer
@@ -430,6 +479,14 @@ pub fn Kernel.read(edit self, pid: Pid, fd: Int, edit buffer: [u8]) -> ReadResul
 pub fn Kernel.write(edit self, pid: Pid, fd: Int, bytes: [u8]) -> WriteResult fails Error {
   spec target = (old self).object_at(pid, fd)
   spec id = pipe_of(target)
+  spec room = old @limits.pipe_capacity - (old @pipes).state(id).held.size
+  spec is_on = (old self).has_mode_on(pid, fd)
+  spec offered = if is_on and 0 < room < bytes.size { bytes[..room] } else { bytes }
+  claim if succeeds and result is :asleep(_) {
+    not is_on and not (old self).write_fits(pid, fd, bytes.size)
+  }
+
+  claim (fails Error.would_block) == (is_on and (old self).write_waits(pid, fd, bytes.size))
   claim identical(@processes, old @processes)
   claim if succeeds { kind_of(target) is :file | :write_end }
   claim if kind_of(target) is :write_end and succeeds {
@@ -437,15 +494,21 @@ pub fn Kernel.write(edit self, pid: Pid, fd: Int, bytes: [u8]) -> WriteResult fa
       and if bytes.is_empty() {
         result == :wrote(0) and identical(@pipes, old @pipes)
       } else {
-        @pipes.has_written(old @pipes, id, result, bytes)
+        any after: Pipes {
+          after.has_written(old @pipes, id, result, offered) and @then_judged(after, old self, none)
+        }
       }
   }
 
-  // It's refused just when no process or sleeping call can read.
+  // It's broken just when no process or sleeping call can read.
   claim if kind_of(target) is :write_end {
     can_read =
       (old self).has_descriptor(:read_end, u32(id)) or (old @pipes).state(id).reads.size > 0
-    if bytes.is_empty() or can_read { succeeds } else { fails Error.broken_pipe }
+    if bytes.is_empty() or can_read {
+      succeeds or fails Error.would_block
+    } else {
+      fails Error.broken_pipe
+    }
   }
 
   claim if succeeds and result is :asleep(call) {
@@ -469,7 +532,11 @@ pub fn Kernel.write(edit self, pid: Pid, fd: Int, bytes: [u8]) -> WriteResult fa
       if @non_blocking.has(u32(object)) { count = @pipes.admit(id_of(object), bytes.size) }
       answer = @pipes.write(pid, id_of(object), bytes[..count])
       if count > 0 {
+        spec served = @pipes
+        prove bytes[..count] == offered
+        proof still_waiting(@pipes, old @pipes, [id])
         wake_after_change(@processes, @files, edit @pipes, id_of(object))
+        proof @pipes.then_woke_polls(served, old @pipes)
       }
 
       answer
@@ -482,10 +549,25 @@ pub fn Kernel.write(edit self, pid: Pid, fd: Int, bytes: [u8]) -> WriteResult fa
 // later call ends with some ready, unless it's asked for an `immediate` answer.
 pub fn Kernel.poll(edit self, pid: Pid, entries: [PollEntry], immediate: Bool = false) -> PollResult
     fails Error {
+  claim succeeds == (old self).has_process(pid)
+  claim identical(@processes, old @processes) and identical(@files, old @files)
+  claim if succeeds {
+    match result {
+      :ready(found) => @answers(pid, entries, found)
+        and (immediate or found.size > 0)
+        and identical(self, old self)
+      :asleep(call) => @answers(pid, entries, [])
+        and not immediate
+        and @only_added_poll(old self, call, pid, entries)
+    }
+  }
+
   if not @processes.has(pid) { fail Error.no_such_process }
   answer = ready_entries(@processes, @files, @pipes, pid, entries)
   if immediate or not answer.is_empty() { return :ready(answer) }
-  :asleep(@pipes.sleep_polling(sleeping_poll(@processes, pid, entries)))
+  poll = sleeping_poll(@processes, pid, entries)
+  proof waits_while_unready(poll, @processes, @files, @pipes)
+  :asleep(@pipes.sleep_polling(poll))
 }
 
 // Returns the next sleeping call that has ended, in the order they ended. Each is returned once.
@@ -502,11 +584,27 @@ pub inline fn Kernel.next_wakeup(edit self) -> Wakeup? {
 // Cuts a sleeping call short, as a signal does, so that it wakes with `:interrupted`. Returns false
 // if the call has already ended, and its own wakeup then stands.
 pub fn Kernel.interrupt(edit self, call: Call) -> Bool {
-  claim @pipes.only_woke(old @pipes) and (result or identical(self, old self))
+  claim any after: Pipes {
+    after.only_woke(old @pipes) and @then_judged(after, old self, none)
+  }
+
+  claim result or identical(self, old self)
   claim identical(@processes, old @processes) and identical(@files, old @files)
 
-  id = @pipes.interrupt(call) else return @pipes.interrupt_poll(call)
+  id = @pipes.interrupt(call) else {
+    was_asleep = @pipes.interrupt_poll(call)
+    proof {
+      still_waiting(@pipes, old @pipes, [])
+      woke_no_polls(@processes, @files, @pipes, none)
+    }
+
+    return was_asleep
+  }
+
+  spec served = @pipes
+  proof still_waiting(@pipes, old @pipes, [id])
   wake_after_change(@processes, @files, edit @pipes, id)
+  proof @pipes.then_woke_polls(served, old @pipes)
   true
 }
 
@@ -550,6 +648,27 @@ inline fn uninstall(
   pid: Pid,
   fd: Int,
 ) -> Object fails Error {
+  spec held = object_in((old tables).entry(pid, fd))
+  proved require all_pipes.are_at_rest() and polls_are_at_rest(tables, all_files, all_pipes)
+  proved require are_counted(tables, all_files, all_pipes)
+  claim if (old tables).has(pid) { succeeds and result == held } else { fails }
+  claim (held == nothing) == ((old tables).entry(pid, fd) is none)
+  claim held != nothing
+    or (identical(tables, old tables)
+      and identical(all_files, old all_files)
+      and identical(all_pipes, old all_pipes))
+  claim tables.only_set(old tables, pid, fd, none) and are_counted(tables, all_files, all_pipes)
+  claim have_only_shrunk(all_files, all_pipes, old all_files, old all_pipes)
+  claim all_pipes.closed_end(old all_pipes, pipe_of(held))
+  claim are_described(all_pipes.polls, tables, all_files, (pid, fd))
+  claim are_waiting(all_pipes, if is_pipe_end(held) { [pipe_of(held)] } else { [] })
+  claim is_watched_as(all_pipes.polls, (pid, fd), held)
+
+  proof {
+    listed_is_watched(all_pipes.polls, tables, all_files, pid, fd)
+    all_pipes.woke_nobody(all_pipes)
+  }
+
   match tables.remove(pid, fd) {
     :was_free => nothing
     :still_used(object) => object

@@ -41,6 +41,35 @@ pub proof fn Kernel.keeps_used_pipes(self, id: u32) {
   @keeps_what_is_held(:write_end, id)
 }
 
+// No poll is asleep while one of its entries is ready.
+pub proof fn Kernel.keeps_no_ready_poll(self, number: Int) {
+  claim if @pipes.polls.get(number) is some(poll) { @answers(poll.pid, poll.entries, []) }
+
+  if @pipes.polls.get(number) is some(poll) {
+    waits_while_unready(poll, @processes, @files, @pipes)
+  }
+}
+
+// Poll tells the truth, in an immediate answer or in a wakeup. By their own claims, `read` and
+// `write` then neither sleep nor would block.
+pub proof fn Kernel.ready_never_waits(
+  self,
+  pid: Pid,
+  entries: [PollEntry],
+  answer: [Ready],
+  closed: Closed,
+  size: Size,
+) {
+  require is_answer(answer, @processes, @files, @pipes, pid, entries, closed) and @is_small(size)
+  claim every ready in answer {
+    fd = entries[ready.index].fd
+    (if ready.readable or ready.hung_up { not @read_waits(pid, fd) })
+      and if ready.writable {
+        @write_fits(pid, fd, size) and not @write_waits(pid, fd, size)
+      }
+  }
+}
+
 pub spec fn Kernel.has_process(self, pid: Pid) -> Bool { @processes.has(pid) }
 
 // What a process has open at a number, if anything.
@@ -68,6 +97,78 @@ pub spec fn Kernel.has_at_most_one_free(self, pid: Pid) -> Bool {
   every fd in 0..@limits.descriptors { @is_open(pid, fd) or @is_full(pid, from: fd + 1) }
 }
 
+// Whether what a number has open is in non-blocking mode.
+spec fn Kernel.has_mode_on(self, pid: Pid, fd: Int) -> Bool {
+  @non_blocking.has(u32(@object_at(pid, fd)))
+}
+
+// Whether these objects now have this mode, and all others have what they had.
+spec fn Kernel.only_set_mode(self, before: Kernel, changed: [Object], is_on: Bool) -> Bool {
+  every object: Object {
+    @non_blocking.has(u32(object))
+      == if changed.has(object) { is_on } else { before.non_blocking.has(u32(object)) }
+  }
+}
+
+spec fn Kernel.is_small(self, size: Int) -> Bool {
+  size <= @limits.atomic_write and size <= @limits.pipe_capacity
+}
+
+// Whether a number is the reading end of an empty pipe that still has a writer.
+spec fn Kernel.read_waits(self, pid: Pid, fd: Int) -> Bool {
+  state = @pipes.state(pipe_of(@object_at(pid, fd)))
+  kind_of(@object_at(pid, fd)) is :read_end and state.held.size == 0 and not state.is_hung_up()
+}
+
+// Whether all of a write could go in at once.
+spec fn Kernel.write_fits(self, pid: Pid, fd: Int, size: Int) -> Bool {
+  state = @pipes.state(pipe_of(@object_at(pid, fd)))
+  kind_of(@object_at(pid, fd)) is not :write_end
+    or size == 0
+    or (state.writes.size == 0 and state.held.size + size <= @limits.pipe_capacity)
+}
+
+// Whether none of a write could go in yet, though its pipe isn't broken.
+spec fn Kernel.write_waits(self, pid: Pid, fd: Int, size: Int) -> Bool {
+  not @pipes.state(pipe_of(@object_at(pid, fd))).is_broken()
+    and not @write_fits(pid, fd, if @is_small(size) { size } else { 1 })
+}
+
+// Whether this is what a poll of these entries has to be told now.
+spec fn Kernel.answers(self, pid: Pid, entries: [PollEntry], answer: [Ready]) -> Bool {
+  is_answer(answer, @processes, @files, @pipes, pid, entries, none)
+}
+
+spec fn Kernel.has_no_polls(self, pid: Pid) -> Bool {
+  every number: Int { @pipes.polls.get(number)?.pid != pid }
+}
+
+// Whether one poll has gone to sleep, with the next number, and nobody has woken.
+spec fn Kernel.only_added_poll(
+  self,
+  before: Kernel,
+  call: Call,
+  pid: Pid,
+  entries: [PollEntry],
+) -> Bool {
+  call.pid == pid
+    and call.number == before.pipes.call_count()
+    and @pipes.polls.get(call.number) is some(poll)
+    and poll.pid == pid
+    and poll.entries == entries
+    and @pipes.polls.only_set(before.pipes.polls, call.number, poll)
+    and @pipes.has_pipes_of(before.pipes)
+    and @pipes.wakeups() == before.pipes.wakeups()
+}
+
+// Whether a call left the pipes as `served`, and then did no more than wake the polls that were
+// ready, including all that list the number that it closed.
+spec fn Kernel.then_judged(self, served: Pipes, before: Kernel, closed: Closed) -> Bool {
+  served.polls.is_part_of(before.pipes.polls)
+    and woke_ready_polls(@processes, @files, @pipes, served, closed)
+    and if closed is some(descriptor) { @pipes.polls.ignore(descriptor) }
+}
+
 // Whether any number of any process leads to this open file, or to this end of a pipe.
 spec fn Kernel.has_descriptor(self, kind: Kind, id: u32) -> Bool {
   any pid: Pid {
@@ -93,6 +194,12 @@ spec fn is_live(all_files: Files, all_pipes: Pipes, object: Object) -> Bool {
   is_kept(all_files, all_pipes, kind_of(object), u32(object) / 4)
 }
 
+spec fn are_counted(tables: Processes, all_files: Files, all_pipes: Pipes) -> Bool {
+  every object: Object {
+    tables.is_counted(object) == is_live(all_files, all_pipes, object)
+  }
+}
+
 // Whether each id fits in an Object.
 spec fn has_short_ids(all_files: Files, all_pipes: Pipes) -> Bool {
   (every id: Id<OpenFile> { u32(id) < 1 << 30 or not all_files.has(id) })
@@ -115,7 +222,9 @@ spec fn Kernel.only_added(self, before: Kernel, pid: Pid) -> Bool {
 
 // Whether nothing differs, except where a table's next search for a free number starts.
 spec fn Kernel.is_unchanged(self, before: Kernel) -> Bool {
-  @processes.is_like(before.processes) and @has_objects_of(before)
+  @processes.is_like(before.processes)
+    and @has_objects_of(before)
+    and identical(@non_blocking, before.non_blocking)
 }
 
 spec fn Kernel.has_objects_of(self, before: Kernel) -> Bool {
@@ -131,7 +240,33 @@ spec fn Kernel.only_used_file(self, before: Kernel, file: Id<OpenFile>) -> Bool 
 
 // Whether a call that closes descriptors has woken sleepers rightly, and has moved no position.
 spec fn Kernel.only_closed(self, before: Kernel) -> Bool {
-  @pipes.woke_rightly(before.pipes) and @files.is_part_of(before.files)
+  @files.is_part_of(before.files) and any served: Pipes {
+    served.woke_rightly(before.pipes) and @then_judged(served, before, none)
+  }
+}
+
+// The same, for a call that closes one number, and so changes at most one pipe.
+spec fn Kernel.only_closed_number(self, before: Kernel, pid: Pid, fd: Int) -> Bool {
+  @files.is_part_of(before.files) and any served: Pipes {
+    served.woke_rightly(before.pipes)
+      and served.closed_end(before.pipes, pipe_of(before.object_at(pid, fd)))
+      and @then_judged(served, before, (pid, fd))
+  }
+}
+
+// Whether objects have at most been closed, and their sleepers woken rightly.
+spec fn have_only_shrunk(
+  all_files: Files,
+  all_pipes: Pipes,
+  files_before: Files,
+  pipes_before: Pipes,
+) -> Bool {
+  all_pipes.are_at_rest()
+    and all_pipes.woke_rightly(pipes_before)
+    and all_pipes.capacity == pipes_before.capacity
+    and all_pipes.atomic_size == pipes_before.atomic_size
+    and (every id: Id<Pipe> { pipes_before.has(id) or not all_pipes.has(id) })
+    and all_files.is_part_of(files_before)
 }
 
 // Whether just these objects have been closed.
@@ -142,12 +277,8 @@ spec fn have_closed(
   pipes_before: Pipes,
   closed: [Object],
 ) -> Bool {
-  all_pipes.are_at_rest()
-    and all_pipes.woke_rightly(pipes_before)
-    and all_pipes.capacity == pipes_before.capacity
-    and all_pipes.atomic_size == pipes_before.atomic_size
-    and (every id: Id<Pipe> { pipes_before.has(id) or not all_pipes.has(id) })
-    and all_files.is_part_of(files_before)
+  have_only_shrunk(all_files, all_pipes, files_before, pipes_before)
+    and all_pipes.only_changed_among(pipes_before, pipes_of(closed))
     and every object: Object {
       is_live(all_files, all_pipes, object)
         == (is_live(files_before, pipes_before, object) and closed.count_of(object) == 0)

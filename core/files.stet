@@ -46,6 +46,8 @@ pub spec fn Files.has(self, id: Id<OpenFile>) -> Bool { @open_files.value(id) is
 
 pub spec fn Files.position(self, id: Id<OpenFile>) -> Int { @open_files.value(id)?.position else 0 }
 
+pub spec fn Files.access_of(self, id: Id<OpenFile>) -> Access? { @open_files.value(id)?.access }
+
 // Whether the other open files are as they were, positions and all.
 pub spec fn Files.only_changed(self, before: Files, id: Id<OpenFile>) -> Bool {
   @open_files.only_changed(before.open_files, id)
@@ -130,7 +132,7 @@ fn Files.release_file(edit self, id: Id<Contents>) {
 
 pub fn Files.read(edit self, id: Id<OpenFile>, edit buffer: [u8]) -> Size {
   claim if fails { identical(self, old self) and buffer == old buffer }
-  claim @has(id) and @only_changed(old self, id)
+  claim @has(id) and @only_changed(old self, id) and @access_of(id) == (old self).access_of(id)
   claim if succeeds { @position(id) == (old self).position(id) + result }
 
   edit open = @open_files.at(id)
@@ -142,7 +144,7 @@ pub fn Files.read(edit self, id: Id<OpenFile>, edit buffer: [u8]) -> Size {
 
 pub fn Files.write(edit self, id: Id<OpenFile>, bytes: [u8]) {
   claim if fails { identical(self, old self) }
-  claim @has(id) and @only_changed(old self, id)
+  claim @has(id) and @only_changed(old self, id) and @access_of(id) == (old self).access_of(id)
 
   edit open = @open_files.at(id)
   if not open.access.can_write { fail Error.not_writable }
@@ -156,7 +158,7 @@ pub fn Files.write(edit self, id: Id<OpenFile>, bytes: [u8]) {
 
 pub fn Files.seek(edit self, id: Id<OpenFile>, offset: Int, from: Origin) -> Int {
   claim if fails { identical(self, old self) }
-  claim @has(id) and @only_changed(old self, id)
+  claim @has(id) and @only_changed(old self, id) and @access_of(id) == (old self).access_of(id)
   claim if succeeds { @position(id) == result }
 
   edit open = @open_files.at(id)

@@ -53,6 +53,15 @@ pub spec fn PipeState.has_sleepers(self) -> Bool { @reads.size > 0 or @writes.si
 // Whether no descriptor or sleeping call can read.
 pub spec fn PipeState.is_broken(self) -> Bool { not @descriptors.has_reader and @reads.size == 0 }
 
+// Whether no descriptor or sleeping call can write.
+pub spec fn PipeState.is_hung_up(self) -> Bool { not @descriptors.has_writer and @writes.size == 0 }
+
+// Whether no write is asleep, and there's room for one byte and for the largest small write.
+pub spec fn PipeState.is_writable(self, capacity: Int, atomic_size: Int) -> Bool {
+  room = capacity - @held.size
+  @writes.size == 0 and room > 0 and (room >= atomic_size or room >= capacity)
+}
+
 // Whether the pipe is drained, and no descriptor or sleeping call can write.
 pub spec fn PipeState.is_at_end(self) -> Bool {
   @held.size == 0 and not @descriptors.has_writer and @writes.size == 0
@@ -82,7 +91,8 @@ pub spec fn PipeState.allows(self, outcome: Outcome) -> Bool {
     :end => @is_at_end()
     :broken_pipe(_) => @is_broken()
     :got(bytes) => bytes.size > 0
-    :wrote(_) | :interrupted(_) | :ready(_) => true
+    :wrote(_) | :interrupted(_) => true
+    :ready(_) => false
   }
 }
 
@@ -103,7 +113,7 @@ pub spec fn PipeState.follows(self, before: PipeState, woken: [Wakeup]) -> Bool 
     and @keeps_bytes(before, woken)
     and (@is_at_end() or not before.is_at_end())
     and every wakeup in woken {
-      @allows(wakeup.outcome) and wakeup.outcome is not (:interrupted(_) | :ready(_))
+      @allows(wakeup.outcome) and wakeup.outcome is not :interrupted(_)
     }
 }
 

@@ -71,6 +71,13 @@ pub type Pipes {
     }
   }
 
+  // A poll's number is no other call's.
+  claim every number: Int {
+    if @polls.has(number) {
+      0 <= number < @sleepers.slept_on.size and @sleepers.pipe_for(number) is none
+    }
+  }
+
 spec fn is_empty(stream: Stream) -> Bool { not stream.has_bytes() and not stream.has_sleepers() }
 
 // A pipe's state, in whichever form it's kept. One that doesn't exist is empty, with no
@@ -96,7 +103,7 @@ spec fn Pipes.state_for_call(self, number: Int) -> PipeState {
 }
 
 pub spec fn Pipes.is_sleeping(self, number: Int) -> Bool {
-  @state_for_call(number).sleeping(number) > 0
+  @state_for_call(number).sleeping(number) > 0 or @polls.has(number)
 }
 
 // Whether each call that was asleep, or has gone to sleep since, either still is or has one new
@@ -151,6 +158,21 @@ pub spec fn Pipes.only_changed(self, before: Pipes, id: Id<Pipe>) -> Bool {
         or (@state(other) == before.state(other)
           and @pipes.value(other) == before.pipes.value(other))
     }
+}
+
+// Whether every pipe is as it was, with its sleeping reads and writes.
+pub spec fn Pipes.has_pipes_of(self, before: Pipes) -> Bool {
+  @capacity == before.capacity
+    and @atomic_size == before.atomic_size
+    and identical(@pipes, before.pipes)
+    and identical(@streams, before.streams)
+}
+
+pub spec fn Pipes.only_woke_polls(self, before: Pipes) -> Bool {
+  @has_pipes_of(before)
+    and @has_calls_of(before)
+    and @wakes_each_once(before)
+    and @polls.is_part_of(before.polls)
 }
 
 // Whether one pipe has been put in this state, and nobody has been woken.
@@ -211,6 +233,7 @@ pub spec fn Pipes.has_written(
 pub fn Pipes.new(capacity: Size, atomic_size: Size) -> Pipes {
   require capacity > 0
   claim result.are_at_rest() and every id: Id<Pipe> { not result.has(id) }
+  claim every number: Int { not result.polls.has(number) }
 
   Pipes { capacity, atomic_size }
 }
@@ -228,6 +251,11 @@ pub data Status {
 
 // A pipe that has been freed has neither end.
 pub fn Pipes.status(self, id: Id<Pipe>) -> Status {
+  spec state = @state(id)
+  claim result.has_bytes == (state.held.size > 0) and result.has_reader == (not state.is_broken())
+  claim result.has_writer == (state.descriptors.has_writer or state.writes.size > 0)
+  claim result.room == if state.writes.size > 0 { 0 } else { @capacity - state.held.size }
+
   room = @capacity
   match @pipes.get(id) else return Status { has_reader: false, has_writer: false, room } {
     :idle(ends) => Status { has_reader: ends.has_reader, has_writer: ends.has_writer, room }
@@ -489,18 +517,33 @@ fn Pipes.sleep_writing(edit self, pid: Pid, id: Id<Pipe>, bytes: [u8], sent: Siz
 pub inline fn Pipes.next_wakeup(edit self) -> Wakeup? { @sleepers.next_wakeup() }
 
 pub fn Pipes.sleep_polling(edit self, take poll: Poll) -> Call {
+  claim result.pid == poll.pid and result.number == (old self).call_count()
+  claim @polls.only_set(old @polls, result.number, poll) and @has_pipes_of(old self)
+  claim @wakeups() == (old self).wakeups() and @wakes_each_once(old self)
+
   call = @sleepers.add_poll(poll.pid)
   @polls.add(call.number, poll)
   call
 }
 
 pub fn Pipes.wake_poll(edit self, number: Int, take outcome: Outcome) {
+  claim @polls.only_set(old @polls, number, none) and @only_woke_polls(old self)
+  claim (old @polls).get(number) is some(poll)
+    and @wakeups()
+      == (old self).wakeups() + [Wakeup { call: Call { pid: poll.pid, number }, outcome }]
+  claim if outcome is :interrupted(_) { @woke_rightly(old self) }
+
   pid = @polls.remove(number)
   @sleepers.report(Wakeup { call: Call { pid, number }, outcome })
 }
 
 // Returns false if the call isn't a sleeping poll.
 pub fn Pipes.interrupt_poll(edit self, call: Call) -> Bool {
+  claim @has_pipes_of(old self) and @woke_rightly(old self)
+  claim result == ((old @polls).get(call.number)?.pid == call.pid)
+  claim result or identical(self, old self)
+
+  proof @woke_nobody(self)
   if @polls.get(call.number)?.pid != call.pid { return false }
   @wake_poll(call.number, :interrupted(0))
   true
@@ -510,7 +553,7 @@ pub fn Pipes.interrupt_poll(edit self, call: Call) -> Bool {
 pub fn Pipes.interrupt(edit self, call: Call) -> Id<Pipe>? {
   proved require @are_at_rest()
   claim @are_at_rest() and @only_woke(old self)
-  claim result is not none or identical(self, old self)
+  claim if result is some(id) { @only_changed(old self, id) } else { identical(self, old self) }
 
   id = try @sleepers.pipe_of(call)
   if not @cut_short(id, call.number) { return none }
@@ -527,22 +570,32 @@ pub fn Pipes.interrupt(edit self, call: Call) -> Id<Pipe>? {
 pub fn Pipes.interrupt_all(edit self, pid: Pid) -> List<Id<Pipe>> {
   proved require @are_at_rest()
   claim @are_at_rest() and @only_woke(old self)
+  claim @only_changed_among(old self, result)
+  claim every number: Int { @polls.get(number)?.pid != pid }
 
   if not @sleepers.has_any(pid) and @polls.is_empty() { return [] }
   entries = @sleepers.take_entries(pid)
   var polling = @polls.of_process(pid), unsettled = List<Id<Pipe>>()
   for entry in entries {
     invariant @only_woke(old self) and @are_at_rest_but(unsettled)
+    invariant @only_changed_among(old self, unsettled)
+    invariant every number: Int { @polls.get(number)?.pid != pid or polling.has(number) }
 
+    spec earlier = self
     @interrupt_polls(edit polling, up_to: entry.number)
+    proof @woke_in_turn(earlier, old self)
     spec between = self
     if @cut_short(entry.pipe, entry.number) { unsettled.push(entry.pipe) }
     proof @woke_in_turn(between, old self)
   }
 
+  spec unfinished = self
   @interrupt_polls(edit polling, up_to: Int.max_value())
+  proof @woke_in_turn(unfinished, old self)
   for done, id in unsettled {
     invariant @only_woke(old self) and @are_at_rest_but(unsettled[done..])
+    invariant @only_changed_among(old self, unsettled)
+    invariant every number: Int { @polls.get(number)?.pid != pid }
 
     spec between = self
     @settle_if_busy(id)
@@ -554,10 +607,24 @@ pub fn Pipes.interrupt_all(edit self, pid: Pid) -> List<Id<Pipe>> {
 
 // Takes polls from the end of `numbers`, where the oldest is, and interrupts them.
 fn Pipes.interrupt_polls(edit self, edit numbers: List<Int>, up_to: Int) {
+  claim @has_pipes_of(old self) and @woke_rightly(old self)
+  claim every left in old numbers { numbers.has(left) or not @polls.has(left) }
+  claim if numbers.last() is some(next) { next > up_to }
+
+  proof @woke_nobody(self)
   while numbers.last() is some(number) and number <= up_to {
+    invariant @has_pipes_of(old self) and @woke_rightly(old self)
+    invariant every left in old numbers { numbers.has(left) or not @polls.has(left) }
+
+    spec between = self
     @wake_poll(number, :interrupted(0))
+    proof @woke_in_turn(between, old self)
     _ = numbers.pop()
   }
+}
+
+pub spec fn Pipes.only_changed_among(self, before: Pipes, changed: [Id<Pipe>]) -> Bool {
+  every id: Id<Pipe> { changed.has(id) or @state(id) == before.state(id) }
 }
 
 spec fn Pipes.are_at_rest_but(self, unsettled: [Id<Pipe>]) -> Bool {
@@ -586,9 +653,11 @@ pub spec fn Pipes.woke_rightly(self, before: Pipes) -> Bool {
   opaque
 
   claim if result { @has_calls_of(before) and @wakes_each_once(before) }
+  claim if result { @polls.is_part_of(before.polls) }
 
   @has_calls_of(before)
     and @wakes_each_once(before)
+    and @polls.is_part_of(before.polls)
     and (every id: Id<Pipe> { @state(id).carries_on(before.state(id)) })
     and every wakeup in @woken_since(before) {
       @state_for_call(wakeup.call.number).allows(wakeup.outcome)

@@ -1,10 +1,16 @@
 // Which of a poll's entries are ready, and which sleeping polls a call has to wake.
+part proofs/readiness
+
 import ./calls { Pid, PollEntry, Ready }
 import ./files { Files }
-import ./objects { Object, id_of, is_pipe_end, kind_of, nothing }
+import ./objects { Object, id_of, is_pipe_end, kind_of, nothing, object_in }
 import ./pipe_state { End }
 import ./pipes { Pipe, Pipes }
-import ./polls { Interest, Poll }
+import ./poll_rules {
+  answers_poll, are_described, are_waiting, conditions_of, is_answer, has_condition, is_described,
+  is_due, is_watched_as, meets, object_for, pipes_of, polls_are_at_rest, woke_ready_polls,
+}
+import ./polls { Interest, Poll, Polls }
 import ./pool { Id }
 import ./processes { Processes }
 
@@ -20,8 +26,12 @@ pub fn ready_entries(
   entries: [PollEntry],
   closed: Closed = none,
 ) -> List<Ready> {
+  claim is_answer(result, processes, files, pipes, pid, entries, closed)
+
   var answer = List<Ready>()
   for index, entry in entries {
+    invariant is_answer(answer, processes, files, pipes, pid, entries[..index], closed)
+
     if entry.fd < 0 { continue }
     object = if closed == (pid, entry.fd) { nothing } else { polled_object(processes, pid, entry) }
     ready = conditions(files, pipes, object, entry, index)
@@ -36,6 +46,8 @@ inline fn polled_object(processes: Processes, pid: Pid, entry: PollEntry) -> Obj
 }
 
 fn conditions(files: Files, pipes: Pipes, object: Object, entry: PollEntry, index: Size) -> Ready {
+  claim if entry.fd >= 0 { result == conditions_of(files, pipes, object, entry, index) }
+
   match kind_of(object) {
     :nothing => Ready { index, invalid: true }
     :file => {
@@ -61,11 +73,16 @@ fn conditions(files: Files, pipes: Pipes, object: Object, entry: PollEntry, inde
 // Describes a poll that's about to sleep. A file that isn't ready never will be, so only pipes give
 // it interests.
 pub fn sleeping_poll(processes: Processes, pid: Pid, entries: [PollEntry]) -> Poll {
-  interests = entries.filter_map(entry => interest_in(polled_object(processes, pid, entry), entry))
+  claim result.pid == pid and result.entries == entries and result.interests.size == entries.size
+  claim every index, entry in entries {
+    result.interests[index] == interest_in(object_for(processes, pid, entry, none), entry)
+  }
+
+  interests = entries.map(entry => interest_in(polled_object(processes, pid, entry), entry))
   Poll { pid, entries, interests }
 }
 
-fn interest_in(object: Object, entry: PollEntry) -> Interest? {
+pub fn interest_in(object: Object, entry: PollEntry) -> Interest? {
   match kind_of(object) {
     :nothing | :file => none
     :read_end => Interest { pipe: id_of(object), end: :reading, wants_transfer: entry.reading }
@@ -75,6 +92,8 @@ fn interest_in(object: Object, entry: PollEntry) -> Interest? {
 
 // Whether the entries that have this interest are ready.
 fn is_met(pipes: Pipes, interest: Interest) -> Bool {
+  claim result == meets(pipes, interest)
+
   status = pipes.status(interest.pipe)
   match interest.end {
     :reading => not status.has_writer or (interest.wants_transfer and status.has_bytes)
@@ -90,11 +109,16 @@ pub inline fn wake_after_change(
   edit pipes: Pipes,
   id: Id<Pipe>,
 ) {
+  proved require are_described(pipes.polls, processes, files, none) and are_waiting(pipes, [id])
+  claim polls_are_at_rest(processes, files, pipes)
+  claim woke_ready_polls(processes, files, pipes, old pipes, none)
+
+  proof woke_no_polls(processes, files, pipes, none)
   if pipes.polls.watch(id) { wake_ready(processes, files, edit pipes, [id], closed: none) }
 }
 
 // Ends a call that has closed or replaced a number, which had `object` open.
-pub fn wake_after_close(
+pub inline fn wake_after_close(
   processes: Processes,
   files: Files,
   edit pipes: Pipes,
@@ -102,6 +126,15 @@ pub fn wake_after_close(
   fd: Int,
   object: Object,
 ) {
+  proved require are_described(pipes.polls, processes, files, (pid, fd))
+  proved require are_waiting(pipes, if is_pipe_end(object) { [id_of(object)] } else { [] })
+  proved require is_watched_as(pipes.polls, (pid, fd), object)
+  claim polls_are_at_rest(processes, files, pipes)
+  claim woke_ready_polls(processes, files, pipes, old pipes, (pid, fd))
+  claim pipes.polls.ignore((pid, fd))
+
+  proof woke_no_polls(processes, files, pipes, (pid, fd))
+  if pipes.polls.is_empty() { return }
   if kind_of(object) is :file {
     wake_ready(processes, files, edit pipes, [], closed: (pid, fd))
   } else if is_pipe_end(object) and pipes.polls.watch(id_of(object)) {
@@ -117,12 +150,23 @@ pub fn wake_after_program(
   edit pipes: Pipes,
   interrupted: [Id<Pipe>],
 ) {
+  proved require are_described(pipes.polls, processes, files, none)
+  proved require are_waiting(pipes, interrupted + pipes_of(processes.unused))
+  claim polls_are_at_rest(processes, files, pipes)
+  claim woke_ready_polls(processes, files, pipes, old pipes, none)
+
+  proof woke_no_polls(processes, files, pipes, none)
+  if pipes.polls.is_empty() { return }
   var changed = Set<Id<Pipe>>()
-  for id in interrupted {
+  for done, id in interrupted {
+    invariant are_waiting(pipes, changed.keys() + interrupted[done..] + pipes_of(processes.unused))
+
     if pipes.polls.watch(id) { changed.add(id) }
   }
 
-  for object in processes.unused {
+  for done, object in processes.unused {
+    invariant are_waiting(pipes, changed.keys() + pipes_of(processes.unused[done..]))
+
     if is_pipe_end(object) and pipes.polls.watch(id_of(object)) { changed.add(id_of(object)) }
   }
 
@@ -137,26 +181,79 @@ fn wake_ready(
   changed: [Id<Pipe>],
   closed: Closed,
 ) {
-  for number in due_polls(pipes, changed, closed) {
+  proved require are_described(pipes.polls, processes, files, closed)
+    and are_waiting(pipes, changed)
+  claim polls_are_at_rest(processes, files, pipes)
+  claim woke_ready_polls(processes, files, pipes, old pipes, closed)
+  claim if closed is some(descriptor) { pipes.polls.ignore(descriptor) }
+
+  proof woke_no_polls(processes, files, pipes, closed)
+  due = due_polls(pipes, changed, closed)
+  for done, number in due {
+    invariant woke_ready_polls(processes, files, pipes, old pipes, closed)
+    invariant every earlier in due[..done] { not pipes.polls.has(earlier) }
+    invariant every wakeup in pipes.woken_since(old pipes) {
+      done > 0 and wakeup.call.number <= due[done - 1]
+    }
+
     // One that's due for several reasons is listed for each.
     poll = pipes.polls.get(number) else continue
     answer = ready_entries(processes, files, pipes, poll.pid, poll.entries, closed)
+    prove is_answer(answer, processes, files, old pipes, poll.pid, poll.entries, closed)
+    proof due_is_ready(answer, processes, files, old pipes, number, closed)
+    spec between = pipes
     pipes.wake_poll(number, :ready(answer))
+    proof pipes.then_woke_polls(between, old pipes)
+    spec added = pipes.wakeups()[pipes.wakeups().size - 1]
+    prove pipes.woken_since(old pipes) == between.woken_since(old pipes) + [added]
+    prove answers_poll(added, processes, files, old pipes, closed)
   }
 }
 
 fn due_polls(pipes: Pipes, changed: [Id<Pipe>], closed: Closed) -> List<Int> {
+  proved require are_waiting(pipes, changed)
+  claim result.is_sorted()
+    and every number: Int { result.has(number) == is_due(pipes, number, closed) }
+
   var due = List<Int>()
   if closed is some(descriptor) { pipes.polls.by_descriptor.collect(descriptor, edit due) }
-  for pipe in changed {
-    for end in End.all {
-      for wants_transfer in [false, true] {
-        interest = Interest { pipe, end, wants_transfer }
-        if is_met(pipes, interest) { pipes.polls.by_interest.collect(interest, edit due) }
+  for done, pipe in changed {
+    invariant every number: Int {
+      if due.has(number) { is_due(pipes, number, closed) }
+    }
+
+    invariant every number: Int {
+      if closed is some(descriptor) and pipes.polls.by_descriptor.has(descriptor, number) {
+        due.has(number)
       }
     }
+
+    invariant every interest: Interest {
+      every number: Int {
+        if pipes.polls.by_interest.has(interest, number)
+            and meets(pipes, interest)
+            and changed[..done].has(interest.pipe) {
+          due.has(number)
+        }
+      }
+    }
+
+    collect_if_met(pipes, Interest { pipe, end: :reading, wants_transfer: false }, edit due)
+    collect_if_met(pipes, Interest { pipe, end: :reading, wants_transfer: true }, edit due)
+    collect_if_met(pipes, Interest { pipe, end: :writing, wants_transfer: false }, edit due)
+    collect_if_met(pipes, Interest { pipe, end: :writing, wants_transfer: true }, edit due)
   }
 
   due.sort_by_int(number => number)
   due
+}
+
+fn collect_if_met(pipes: Pipes, interest: Interest, edit due: List<Int>) {
+  claim every number: Int {
+    due.has(number)
+      == ((old due).has(number)
+        or (pipes.polls.by_interest.has(interest, number) and meets(pipes, interest)))
+  }
+
+  if is_met(pipes, interest) { pipes.polls.by_interest.collect(interest, edit due) }
 }

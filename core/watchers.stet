@@ -21,12 +21,30 @@ pub spec fn Watchers.has(self, key: K, number: Int) -> Bool {
   @groups.get(key) is some(group) and group.has(number)
 }
 
-pub fn Watchers.new() -> Watchers<K> { Watchers { groups: Map() } }
+// Whether one poll now watches a key or doesn't, and nothing else has changed.
+pub spec fn Watchers.only_set(self, before: Watchers<K>, key: K, number: Int, is_in: Bool) -> Bool {
+  every other: K {
+    every poll: Int {
+      @has(other, poll)
+        == if other == key and poll == number { is_in } else { before.has(other, poll) }
+    }
+  }
+}
+
+pub fn Watchers.new() -> Watchers<K> {
+  claim every key: K {
+    every number: Int { not result.has(key, number) }
+  }
+
+  Watchers { groups: Map() }
+}
 
 pub fn Watchers.is_empty(self) -> Bool { @groups.is_empty() }
 
 // Adding a poll again changes nothing.
 pub fn Watchers.add(edit self, key: K, number: Int) {
+  claim @only_set(old self, key, number, true)
+
   edit group = @groups.get_or_insert(key, :one(number))
   match edit group {
     :one(only) => if only != number {
@@ -38,6 +56,9 @@ pub fn Watchers.add(edit self, key: K, number: Int) {
 
 // Removes a poll if it's there, and returns whether the key still has any watcher.
 pub fn Watchers.remove(edit self, key: K, number: Int) -> ignorable Bool {
+  claim @only_set(old self, key, number, false)
+  claim result or every other: Int { not @has(key, other) }
+
   edit group = @groups.get(key) else return false
   has_others = match edit group {
     :one(only) => only != number
@@ -64,6 +85,10 @@ fn Crowd.remove(edit self, number: Int) {
 
 // Adds a key's watchers to `found`, in no particular order.
 pub fn Watchers.collect(self, key: K, edit found: List<Int>) {
+  claim every number: Int {
+    found.has(number) == ((old found).has(number) or @has(key, number))
+  }
+
   match @groups.get(key) else return {
     :one(only) => found.push(only)
     :many(crowd) => found.append(crowd.numbers.keys())

@@ -16,7 +16,7 @@ proof fn Pipes.then_woke(self, between: Pipes, before: Pipes, id: Id<Pipe>, stat
 }
 
 pub proof fn Pipes.woke_nobody(self, before: Pipes) {
-  require @has_calls_of(before)
+  require @has_calls_of(before) and identical(@polls, before.polls)
   require @wakeups() == before.wakeups() and every id: Id<Pipe> { @state(id) == before.state(id) }
   claim @woke_rightly(before)
 }
@@ -24,7 +24,7 @@ pub proof fn Pipes.woke_nobody(self, before: Pipes) {
 proof fn Pipes.woke_one_pipe(self, before: Pipes, id: Id<Pipe>) {
   spec was = before.state(id)
 
-  require @closed_end(before, id) and @has_calls_of(before)
+  require @closed_end(before, id) and @has_calls_of(before) and identical(@polls, before.polls)
 
   claim @woke_rightly(before)
 
@@ -43,4 +43,11 @@ pub proof fn Pipes.woke_in_turn(self, between: Pipes, before: Pipes) {
   unfold @woke_rightly(between)
   unfold @woke_rightly(before)
   prove @woken_since(before) == between.woken_since(before) + @woken_since(between)
+}
+
+pub proof fn Pipes.then_woke_polls(self, served: Pipes, before: Pipes) {
+  require served.wakes_each_once(before) and @only_woke_polls(served)
+  claim @wakes_each_once(before)
+
+  prove @woken_since(before) == served.woken_since(before) + @woken_since(served)
 }
