@@ -533,7 +533,6 @@ pub fn Kernel.write(edit self, pid: Pid, fd: Int, bytes: [u8]) -> WriteResult fa
       answer = @pipes.write(pid, id_of(object), bytes[..count])
       if count > 0 {
         spec served = @pipes
-        prove bytes[..count] == offered
         proof still_waiting(@pipes, old @pipes, [id])
         wake_after_change(@processes, @files, edit @pipes, id_of(object))
         proof @pipes.then_woke_polls(served, old @pipes)
@@ -593,16 +592,11 @@ pub fn Kernel.interrupt(edit self, call: Call) -> Bool {
 
   id = @pipes.interrupt(call) else {
     was_asleep = @pipes.interrupt_poll(call)
-    proof {
-      still_waiting(@pipes, old @pipes, [])
-      woke_no_polls(@processes, @files, @pipes, none)
-    }
-
+    proof still_waiting(@pipes, old @pipes, [])
     return was_asleep
   }
 
   spec served = @pipes
-  proof still_waiting(@pipes, old @pipes, [id])
   wake_after_change(@processes, @files, edit @pipes, id)
   proof @pipes.then_woke_polls(served, old @pipes)
   true
@@ -664,11 +658,7 @@ inline fn uninstall(
   claim are_waiting(all_pipes, if is_pipe_end(held) { [pipe_of(held)] } else { [] })
   claim is_watched_as(all_pipes.polls, (pid, fd), held)
 
-  proof {
-    listed_is_watched(all_pipes.polls, tables, all_files, pid, fd)
-    all_pipes.woke_nobody(all_pipes)
-  }
-
+  proof listed_is_watched(all_pipes.polls, tables, all_files, pid, fd)
   match tables.remove(pid, fd) {
     :was_free => nothing
     :still_used(object) => object

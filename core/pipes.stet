@@ -543,7 +543,6 @@ pub fn Pipes.interrupt_poll(edit self, call: Call) -> Bool {
   claim result == ((old @polls).get(call.number)?.pid == call.pid)
   claim result or identical(self, old self)
 
-  proof @woke_nobody(self)
   if @polls.get(call.number)?.pid != call.pid { return false }
   @wake_poll(call.number, :interrupted(0))
   true
@@ -611,11 +610,7 @@ fn Pipes.interrupt_polls(edit self, edit numbers: List<Int>, up_to: Int) {
   claim every left in old numbers { numbers.has(left) or not @polls.has(left) }
   claim if numbers.last() is some(next) { next > up_to }
 
-  proof @woke_nobody(self)
   while numbers.last() is some(number) and number <= up_to {
-    invariant @has_pipes_of(old self) and @woke_rightly(old self)
-    invariant every left in old numbers { numbers.has(left) or not @polls.has(left) }
-
     spec between = self
     @wake_poll(number, :interrupted(0))
     proof @woke_in_turn(between, old self)

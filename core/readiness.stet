@@ -113,7 +113,6 @@ pub inline fn wake_after_change(
   claim polls_are_at_rest(processes, files, pipes)
   claim woke_ready_polls(processes, files, pipes, old pipes, none)
 
-  proof woke_no_polls(processes, files, pipes, none)
   if pipes.polls.watch(id) { wake_ready(processes, files, edit pipes, [id], closed: none) }
 }
 
@@ -155,7 +154,6 @@ pub fn wake_after_program(
   claim polls_are_at_rest(processes, files, pipes)
   claim woke_ready_polls(processes, files, pipes, old pipes, none)
 
-  proof woke_no_polls(processes, files, pipes, none)
   if pipes.polls.is_empty() { return }
   var changed = Set<Id<Pipe>>()
   for done, id in interrupted {
@@ -220,12 +218,6 @@ fn due_polls(pipes: Pipes, changed: [Id<Pipe>], closed: Closed) -> List<Int> {
   for done, pipe in changed {
     invariant every number: Int {
       if due.has(number) { is_due(pipes, number, closed) }
-    }
-
-    invariant every number: Int {
-      if closed is some(descriptor) and pipes.polls.by_descriptor.has(descriptor, number) {
-        due.has(number)
-      }
     }
 
     invariant every interest: Interest {
