@@ -458,6 +458,8 @@ fn Pipes.write_in_full(edit self, pid: Pid, id: Id<Pipe>, bytes: [u8]) -> WriteR
     )
   }
 
+  // A program that imports the package can't prove this again without the step.
+  proof @slept_writing(old self, id, call, bytes)
   :asleep(call)
 }
 

@@ -51,3 +51,17 @@ pub proof fn Pipes.then_woke_polls(self, served: Pipes, before: Pipes) {
 
   prove @woken_since(before) == served.woken_since(before) + @woken_since(served)
 }
+
+proof fn Pipes.slept_writing(self, before: Pipes, id: Id<Pipe>, call: Call, bytes: [u8]) {
+  spec was = before.state(id)
+
+  require @added_call(before, call.pid, id, call) and identical(@polls, before.polls)
+  require @set_and_woke(before, id, was.with_write(call.number, bytes))
+
+  claim @wakes_each_once(before)
+
+  prove every number: Int {
+    @state(id).sleeping(number) + times_woken(@woken_since(before), number)
+      == was.sleeping(number) + Int(number == call.number)
+  }
+}

@@ -1,4 +1,7 @@
 // Lemmas about sleeping polls.
+//
+// A lemma's Int has no limits, and the indexes' claims only cover 64 bits. So some lemmas require
+// that range, which a program that imports the package needs in order to prove them again.
 part of readiness
 
 // A poll that's due has an entry that's ready.
@@ -10,10 +13,30 @@ proof fn due_is_ready(
   number: Int,
   closed: Closed,
 ) {
+  require Int.min_value() <= number <= Int.max_value()
+  require if closed is some((_, fd)) { Int.min_value() <= fd <= Int.max_value() }
   require are_described(pipes.polls, processes, files, closed) and is_due(pipes, number, closed)
   require pipes.polls.get(number) is some(poll)
     and is_answer(answer, processes, files, pipes, poll.pid, poll.entries, closed)
   claim answer.size > 0
+
+  poll = pipes.polls.get(number) else return
+  if answer.size > 0 { return }
+  prove every index, entry in poll.entries {
+    not has_condition(
+      conditions_of(
+        files,
+        pipes,
+        object_for(processes, poll.pid, entry, closed),
+        poll.entries[index],
+        0,
+      )
+    )
+  }
+
+  prove every entry in poll.entries { entry.fd < 0 or closed != (poll.pid, entry.fd) }
+  prove is_answer([], processes, files, pipes, poll.pid, poll.entries, none)
+  waits_while_unready(poll, processes, files, pipes)
 }
 
 pub proof fn woke_no_polls(processes: Processes, files: Files, pipes: Pipes, closed: Closed) {
@@ -27,7 +50,7 @@ pub proof fn listed_is_watched(
   pid: Pid,
   fd: Int,
 ) {
-  require are_described(polls, processes, files, none)
+  require are_described(polls, processes, files, none) and Int.min_value() <= fd <= Int.max_value()
   claim is_watched_as(polls, (pid, fd), object_in(processes.entry(pid, fd)))
 
   object = object_in(processes.entry(pid, fd))
