@@ -4,10 +4,9 @@ part proofs/readiness
 import ./calls { Pid, PollEntry, Ready }
 import ./files { Files }
 import ./objects { Object, id_of, is_pipe_end, kind_of, nothing, object_in }
-import ./pipe_state { End }
 import ./pipes { Pipe, Pipes }
 import ./poll_rules {
-  answers_poll, are_described, are_waiting, conditions_of, is_answer, has_condition, is_described,
+  answers_poll, are_described, are_waiting, conditions_of, has_condition, is_answer, is_described,
   is_due, is_watched_as, meets, object_for, pipes_of, polls_are_at_rest, woke_ready_polls,
 }
 import ./polls { Interest, Poll, Polls }

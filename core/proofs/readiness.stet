@@ -22,18 +22,6 @@ proof fn due_is_ready(
 
   poll = pipes.polls.get(number) else return
   if answer.size > 0 { return }
-  prove every index, entry in poll.entries {
-    not has_condition(
-      conditions_of(
-        files,
-        pipes,
-        object_for(processes, poll.pid, entry, closed),
-        poll.entries[index],
-        0,
-      )
-    )
-  }
-
   prove every entry in poll.entries { entry.fd < 0 or closed != (poll.pid, entry.fd) }
   prove is_answer([], processes, files, pipes, poll.pid, poll.entries, none)
   waits_while_unready(poll, processes, files, pipes)
