@@ -1,7 +1,8 @@
 # fdtable
 The descriptor layer of a simulated kernel. Each process has a table of descriptors, which lead to
 shared, counted objects: in-memory files, and bounded pipes that put readers and writers to sleep.
-It uses no clock, disk or thread, so the same calls always give the same results.
+An event loop can use non-blocking mode and `poll` instead. The package uses no clock, disk or
+thread, so the same calls always give the same results.
 
 Add it with `stet add DIR os/fdtable`, where DIR is this folder.
 
@@ -38,21 +39,27 @@ that runs a shell pipeline. Build it with `stet build demo/main.stet -o tmp/demo
 | `spawn()` | Starts a process with no descriptors. |
 | `fork(pid)` | Starts a child with a copy of the table. The two share objects and file positions. |
 | `exec(pid)`, `exit(pid)` | Interrupt the process's sleeping calls, and close its close-on-exec descriptors, or all of them. |
-| `open(pid, name, options)` | Opens a file. `OpenOptions` has `access`, `create`, `truncate`, `append` and `close_on_exec`. |
+| `open(pid, name, options)` | Opens a file. `OpenOptions` has `access`, `create`, `truncate`, `append`, `close_on_exec` and `non_blocking`. |
 | `unlink(name)` | Removes a name. The file stays until its last close. |
-| `pipe(pid, close_on_exec)` | Returns a `reader` and a `writer`. |
+| `pipe(pid, close_on_exec, non_blocking)` | Returns a `reader` and a `writer`. The options are for both. |
 | `duplicate(pid, fd, at_least, close_on_exec)` | Is dup, or F_DUPFD. |
 | `duplicate_to(pid, fd, target)` | Is dup2. |
 | `close(pid, fd)` | Frees the number, and the object if nothing else holds it. |
 | `read(pid, fd, edit buffer)` | Returns `:got(count)`, `:end` or `:asleep(call)`. |
 | `write(pid, fd, bytes)` | Returns `:wrote(count)` or `:asleep(call)`. It fails with `:broken_pipe` if nobody can read. |
 | `seek(pid, fd, offset, from)` | Moves a file's position from its `:start`, `:current` position or `:end`. |
+| `poll(pid, entries, immediate)` | Returns `:ready(list)` or `:asleep(call)`. |
 | `next_wakeup()` | Returns a sleeping call that has ended, with its outcome. |
 | `interrupt(call)` | Cuts a sleeping call short, as a signal does. |
 | `set_close_on_exec`, `is_close_on_exec` | Change and read one descriptor's mark. |
+| `set_non_blocking`, `is_non_blocking` | Change and read the mode of what a descriptor has open. |
 | `descriptors(pid)`, `usage()` | List a process's numbers, and count the kernel's objects. |
 
 A refused call fails with an `Error`, whose `errno` is Linux's number for it, and changes nothing.
+
+Memory isn't limited. Nothing bounds the number of processes or polls, or the bytes in files or in
+sleeping writes, so one simulated program can use up the host's memory. A kernel can have 2^30 pipes
+and 2^30 open files at once, and one more of either panics.
 
 ## Sleeping
 No method waits. A call that can't finish returns `:asleep(call)`, and the kernel finishes it during
@@ -66,10 +73,43 @@ retried.
 | `:end` | The pipe is drained, and its last writer has gone. |
 | `:wrote(count)` | All of a write's bytes have gone in. |
 | `:broken_pipe(sent)` | The last reader went, after `sent` bytes had gone in. |
-| `:interrupted(sent)` | `interrupt`, `exec` or `exit` cut the call short. For a read, `sent` is 0. |
+| `:interrupted(sent)` | `interrupt`, `exec` or `exit` cut the call short. For a read or a poll, `sent` is 0. |
+| `:ready(list)` | Some of a poll's entries are ready. |
 
 A process may make other calls while one sleeps, as its threads would. If it closes the descriptor,
-the sleeping call carries on, and holds its end of the pipe open until it wakes.
+a sleeping read or write carries on, and holds its end of the pipe open until it wakes.
+
+## Non-blocking mode
+The mode belongs to an open file or to one end of a pipe, so duplicated and inherited descriptors
+share it, and `exec` keeps it. It's off unless it's asked for. It doesn't affect files, empty reads
+and writes, calls that are already asleep, or how the end and a broken pipe are reported.
+
+A write is *small* if its size is at most both `atomic_write` and `pipe_capacity`. On a non-blocking
+end:
+- A read that would sleep fails with `:would_block`, whose errno is 11.
+- A small write goes in whole, or would block. A larger one puts in what there's room for and returns
+  that count, or would block if there's none. The bytes that it leaves cost no time.
+- A write behind a sleeping write would block.
+
+## Poll
+`poll` takes a list of entries, such as `PollEntry { fd: 3, reading: true }`, each of which wants
+`reading`, `writing`, both or neither. Numbers may repeat, and negative ones are skipped. The answer
+has a `Ready` for each entry that's ready, in order, with its `index` and all of its conditions.
+
+| Condition | When |
+|-|-|
+| `readable`, if wanted | It's a reading end whose pipe holds bytes, or a file that's open for reading. |
+| `writable`, if wanted | It's a writing end with no sleeping write, and with room for the largest small write and at least one byte, or a file that's open for writing. |
+| `hung_up` | It's a reading end with no writing descriptor or sleeping write left, even if bytes remain. |
+| `broken` | It's a writing end with no reading descriptor or sleeping read left. |
+| `invalid`, alone | The number isn't open, or the process closed it or duplicated another onto it while the poll slept. |
+
+A poll moves no bytes, ignores the mode, counts as neither a reader nor a writer, and is only refused
+for a bad pid. With nothing ready it sleeps, even on an empty list, unless `immediate` is true, and
+the answer is then empty. There's no timeout.
+
+A sleeping poll is judged at the end of each call, once sleeping reads and writes have been served.
+All that are ready then wake, oldest first, after that call's other wakeups.
 
 ## Speed
 The times are from one core of a small virtual machine, where a cache miss takes over 100 ns.
@@ -95,6 +135,10 @@ test/full_size.stet times single calls, with up to 2^20 descriptors.
 | Fork a full table | 15 us |
 | Write and read 16 bytes through a pipe, or 4,096 | 25 ns, 100 ns |
 | Sleep in a read, and be woken by a write | 25 ns |
+| Pass 128 MB by non-blocking writes, each of which offers all the rest | 17 ms |
+| Poll a million entries without sleeping | 6 ms |
+| Put that poll to sleep, or wake it | 0.13 s |
+| Interrupt one of 100,000 polls on a pipe, and start another | 900 ns |
 
 - A process takes about 450 bytes, which hold its first 64 numbers. Higher ones take 2 KB for each
   page of 512 that's in use. A parent and its child share those pages, even after an exec, and the
@@ -105,9 +149,11 @@ test/full_size.stet times single calls, with up to 2^20 descriptors.
 - An open file takes about 20 bytes, and so does an empty pipe. A lone sleeping read adds about 30.
   A pipe that has bytes or more sleepers takes about 200, plus its bytes. A long write's bytes are
   freed 32 KB at a time, and the room for sleepers is kept until the pipe has no bytes or sleepers.
-- A write that sleeps copies all of its unsent bytes. So if you interrupt long writes and try them
-  again, offer at most `pipe_capacity` bytes each time. Sending 128 MB that way takes 0.05 s, but
-  offering all the rest each time takes 25 s.
+- A write that sleeps copies all of its unsent bytes. So to try a write without waiting, use
+  non-blocking mode, and don't interrupt one that sleeps.
+- A call only visits the polls that it wakes. While any poll sleeps, a read or a write takes 1 or 2 ns
+  to see that its pipe isn't watched, and about 20 ns on a watched pipe where it wakes none.
+- A sleeping poll takes about 100 bytes for each entry. The indexes keep their room for later polls.
 - A gap of whole 4 KB pages in a file takes no memory.
 - `exec` and `exit` list the references that they drop, at 4 bytes each, and keep that room for the
   next one.
@@ -116,8 +162,8 @@ test/full_size.stet times single calls, with up to 2^20 descriptors.
 
 ## What's proved
 These are claims on the `Kernel` that callers run, for any limits and any calls in any order. They're
-in fdtable.stet, and rules.stet defines their terms. They're about calls that return or are refused,
-so they don't rule out a panic or an endless loop.
+in fdtable.stet, and rules.stet and core/poll_rules.stet define their terms. They're about calls that
+return or are refused, so they don't rule out a panic or an endless loop.
 
 **Numbers and tables**
 - `open`, `duplicate` and `pipe` take the lowest free number, or for a pipe the lowest two, and stay
@@ -135,7 +181,7 @@ so they don't rule out a panic or an endless loop.
 
 **Objects**
 - An open file is kept just while some descriptor leads to it. A pipe is kept just while a
-  descriptor or a sleeping call uses it.
+  descriptor or a sleeping read or write uses it.
 - A position belongs to an open file, which duplicated and inherited descriptors share, and a new
   `open` shares with none. Using or closing one open file never moves another's position, and
   `unlink` moves none.
@@ -143,9 +189,10 @@ so they don't rule out a panic or an endless loop.
 
 **Pipes,** whether or not they have bytes or sleepers
 - A read gets the oldest bytes, as many as there are or fit. It sees the end just when the pipe is
-  drained, no process has a writing descriptor, and no write is asleep. Otherwise it sleeps.
-- A write of some bytes is refused just when no process has a reading descriptor and no read is
-  asleep. It only sleeps if it doesn't fit, or is behind another.
+  drained, no process has a writing descriptor, and no write is asleep. Otherwise it sleeps, or in
+  non-blocking mode would block.
+- A write of some bytes gets `:broken_pipe` just when no process has a reading descriptor and no read
+  is asleep. It only sleeps if it doesn't fit, or is behind another.
 - A sleeping call is only told of the end or of a broken pipe on those same conditions.
 - Through `read`, `write`, `close` and `duplicate_to`, reads get the bytes in the order they were
   written, each once, and none is lost while anyone can read. That includes a sleeping write's unsent
@@ -158,27 +205,44 @@ so they don't rule out a panic or an endless loop.
 - A call that slept is either still asleep or has had just one wakeup, and `next_wakeup` returns
   each wakeup once, in order. The proofs know a call by its number.
 
+**Non-blocking mode and poll**
+- `open`, `pipe` and `set_non_blocking` give just their own objects the mode that was asked for, and
+  no other call changes a mode.
+- A read or a write in non-blocking mode never sleeps. It would block in just the cases that are
+  listed above, and a larger write puts in just what there's room for.
+- A poll's answer, at once or in a wakeup, has just the ready entries, in order, each with just its
+  conditions. A poll changes no table, file or pipe, is only refused for a bad pid, and sleeps just
+  when nothing is ready and it isn't `immediate`.
+- Straight after the call that made an answer, a read on a readable or hung-up entry, or a small
+  write on a writable one, neither sleeps nor would block.
+- Between calls, no sleeping poll has an entry that's ready. Each wakes just once, and never with an
+  empty answer. Ready polls wake oldest first, after the call's other wakeups.
+- `close` and `duplicate_to` wake each of the process's polls that lists the number, with that entry
+  invalid. `exec` and `exit` leave none of its polls asleep.
+
 tests/plain has proved claims too, but they're about the untuned kernel that's kept there, and
 nothing above rests on them. A program that imports the package proves some of its claims again,
-which adds about half a minute to that program's first `stet prove`.
+which adds about a minute to that program's first `stet prove`.
 
 ## What's only tested
-- That `interrupt`, `exec` and `exit` cut any call short, which ones they do, and the order of the
-  sleepers and unsent bytes that they leave.
-- A wakeup's pid, the counts in `:wrote`, `:broken_pipe` and `:interrupted` wakeups, and how many
-  bytes each sleeping read gets, even that they fit its buffer.
-- That small writes stay whole.
+- That `interrupt`, `exec` and `exit` cut short just the calls that they should, oldest first, and the
+  order of the sleepers and unsent bytes that they leave.
+- The pid in any wakeup but a ready poll's, the counts in `:wrote`, `:broken_pipe` and `:interrupted`
+  wakeups, and how many bytes each sleeping read gets, even that they fit its buffer.
+- That small writes stay whole if they sleep.
 - Files' names and contents, how far a write or a seek moves a position, which file calls are refused,
   and when an unlinked file is freed.
-- Which `Error` a refusal gives, apart from `:too_many_open` and `:broken_pipe`.
+- Which `Error` a refusal gives, apart from `:too_many_open`, `:broken_pipe` and `:would_block`.
 - What `descriptors` and `usage` return, and that a pid is never given out again.
-- That a page is freed once no process has a number open in it.
+- That a page is freed once no process has a number open in it, and that an ended poll leaves nothing
+  behind.
 - That no call panics or runs forever.
 
 The tests compare random calls from several processes with a plain model that keeps no counts, on
 many limits, and down to the order of each pipe's wakeups. They compare longer runs with the untuned
-kernel, down to the pids and the order of all wakeups. They also run writers and readers under a
-random scheduler, and check the busy machine's answers against the untuned kernel's digest.
+kernel, which has no poll or non-blocking mode, down to the pids and the order of all wakeups. They
+also run writers, readers and an event loop under a random scheduler, and check the busy machine's
+answers against the untuned kernel's digest. The times above are measured, and no test asserts them.
 
 ## What's checked at run time
 A pipe holds no more than its capacity, no count goes below zero, an object's slot isn't used while
