@@ -1,6 +1,6 @@
 // All of a kernel's pipes, and the calls that are asleep on them.
 //
-// Most pipes are empty, with one read asleep or none, and those fit in 16 bytes. A pipe only has a
+// Most pipes are empty, with one read asleep or none, and those fit in 17 bytes. A pipe only has a
 // Stream for as long as it needs more. Each method that changes a pipe also finishes every read
 // and write that the change lets finish. Polls are left for readiness.stet to wake.
 part proofs/pipes
@@ -19,13 +19,13 @@ import ./stream { Stream }
 // An awaited pipe holds its read's size less one, its process's slot, and its call's number.
 pub type Pipe =
   | idle(Descriptors)       // It has no bytes and no sleepers.
-  | awaited(u16, u32, Int)  // It has no bytes, a descriptor at each end, and one read asleep.
+  | awaited(u32, u32, Int)  // It has no bytes, a descriptor at each end, and one read asleep.
   | busy(StreamId)
 
 type StreamId = u32
 
 // The most that the read on an awaited pipe can want.
-const max_awaited = 1 << 16
+const max_awaited = 1 << 32
 
 // How many unused streams keep their buffers for the next pipe.
 const max_warm_streams = 256
@@ -57,11 +57,6 @@ pub type Pipes {
 
   claim every stream: StreamId {
     @unused_streams.count_of(stream) <= Int(stream < @streams.size and is_empty(@streams[stream]))
-  }
-
-  // A lone read wants no more than the pipe could hold.
-  claim every id: Id<Pipe> {
-    if @pipes.value(id) is some(:awaited(last_wanted, _, _)) { last_wanted < @capacity }
   }
 
   // A call is asleep at most once, and only on the pipe that it slept on.
@@ -345,7 +340,6 @@ pub inline fn Pipes.read(edit self, pid: Pid, id: Id<Pipe>, edit buffer: [u8]) -
   claim @wakes_each_once(old self)
 
   if buffer.is_empty() { return :got(0) }
-  wanted = min(buffer.size, @capacity)
   match @pipes.at(id) {
     :busy(stream) if @streams[stream].has_bytes() => {
       count = @streams[stream].read(edit buffer)
@@ -353,12 +347,12 @@ pub inline fn Pipes.read(edit self, pid: Pid, id: Id<Pipe>, edit buffer: [u8]) -
       :got(count)
     }
     :idle(descriptors) if not descriptors.has_writer => :end
-    :idle(_) if wanted <= max_awaited => {
+    :idle(_) if buffer.size <= max_awaited => {
       call = @new_call(pid, id)
-      @pipes.at(id) = :awaited(u16(wanted - 1), slot_of(pid), call.number)
+      @pipes.at(id) = :awaited(u32(buffer.size - 1), slot_of(pid), call.number)
       :asleep(call)
     }
-    else => :asleep(@sleep_on_stream(pid, id, wanted))
+    else => :asleep(@sleep_on_stream(pid, id, buffer.size))
   }
 }
 
@@ -397,8 +391,9 @@ pub inline fn Pipes.write(edit self, pid: Pid, id: Id<Pipe>, bytes: [u8]) -> Wri
   if bytes.is_empty() { return :wrote(0) }
   match @pipes.at(id) {
     // This is a branch, and not a `min`, so that the copy needn't wait for the pipe to be fetched.
-    :awaited(last_wanted, slot, number) if bytes.size - 1 <= last_wanted =>
-      @wake_lone_read(id, slot, number, :got(copy bytes))
+    :awaited(last_wanted, slot, number)
+      if bytes.size - 1 <= last_wanted and bytes.size <= @capacity =>
+        @wake_lone_read(id, slot, number, :got(copy bytes))
     :busy(stream) if @streams[stream].takes_quietly(bytes.size) => @streams[stream].push(bytes)
     :idle(descriptors) if descriptors.has_reader and bytes.size <= @capacity => {
       stream = @attach_stream(id, descriptors)
@@ -463,7 +458,7 @@ fn Pipes.write_in_full(edit self, pid: Pid, id: Id<Pipe>, bytes: [u8]) -> WriteR
   :asleep(call)
 }
 
-// Makes a write that has more bytes than the one sleeping read wants.
+// Makes a write that has more bytes than the one sleeping read wants, or than the pipe can hold.
 fn Pipes.write_to_lone_read(edit self, pid: Pid, id: Id<Pipe>, bytes: [u8]) -> WriteResult {
   spec was = (old self).state(id)
   require bytes.size > 0
@@ -476,7 +471,7 @@ fn Pipes.write_to_lone_read(edit self, pid: Pid, id: Id<Pipe>, bytes: [u8]) -> W
   }
 
   :awaited(last_wanted, slot, number) = @pipes.at(id) else panic("the pipe has one read asleep")
-  sent = min(bytes.size, Int(last_wanted) + 1)
+  sent = min(min(bytes.size, @capacity), Int(last_wanted) + 1)
   @wake_lone_read(id, slot, number, :got(copy bytes[..sent]))
   spec between = self
 

@@ -21,11 +21,20 @@ test "bytes that were never read don't turn up in the next pipe" {
   expect pipes.read(Pid(0), second, edit buffer) == :got(1) and buffer[0] == 'x'
 }
 
-test "a sleeping read gets all that it asked for, on either side of the most that's kept inline" {
-  size = max_awaited + each(-1, 0, 1)
+test "a sleeping read gets all that it asked for, on either side of 64 KB" {
+  size = 65_536 + each(-1, 0, 1)
   var pipes = Pipes.new(1 << 20, atomic_size: 8), buffer = List.filled(size, u8(0))
   id = pipes.add()
   _ = pipes.read(Pid(0), id, edit buffer)
   _ = pipes.write(Pid(0), id, List.filled(1 << 17, u8(7)))
   expect pipes.next_wakeup()?.outcome is some(:got(bytes)) and bytes.size == size
+}
+
+test "a lone read that's larger than its pipe keeps its size, and gets no more than a pipeful" {
+  var pipes = Pipes.new(4, atomic_size: 4), buffer = List.filled(1 << 20, u8(0))
+  id = pipes.add()
+  _ = pipes.read(Pid(0), id, edit buffer)
+  expect pipes.pipes.at(id) is :awaited(last_wanted, _, _) and last_wanted == buffer.size - 1
+  expect pipes.write(Pid(0), id, "abcdef") is :asleep(_)
+  expect pipes.next_wakeup()?.outcome == :got(copy "abcd".bytes)
 }
