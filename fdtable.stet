@@ -53,7 +53,7 @@ pub type PipeCapacity = Size where it > 0
 
 pub data Limits {
   descriptors: DescriptorLimit = 1 << 20,  // Each process's numbers are below this.
-  pipe_capacity: PipeCapacity = 65_536,    // The most bytes that a pipe holds.
+  pipe_capacity: PipeCapacity = 65_536,    // The most bytes that a new pipe holds.
 
   // A write of up to this many bytes, if a pipe can hold them, is never split. This is PIPE_BUF.
   atomic_write: Size = 4096,
@@ -79,7 +79,8 @@ pub type Kernel {
 
   // No call sleeps that could go on, and a pipe is kept just while it has a descriptor.
   claim @pipes.are_at_rest()
-  claim @pipes.capacity == @limits.pipe_capacity and @pipes.atomic_size == @limits.atomic_write
+  claim @pipes.initial_capacity == @limits.pipe_capacity
+  claim @pipes.atomic_size == @limits.atomic_write
 
   // No sleeping poll is ready. See `keeps_no_ready_poll`.
   claim polls_are_at_rest(@processes, @files, @pipes)
@@ -98,6 +99,9 @@ pub type Kernel {
     identical(@non_blocking, old @non_blocking)
   }
   claim every pub method except [poll] { @pipes.polls.is_part_of(old @pipes.polls) }
+
+  // A pipe keeps its capacity for as long as it lasts.
+  claim every pub method except [pipe] { @pipes.keeps_capacities(old @pipes) }
 
 pub fn Kernel.new(limits: Limits = Limits {}) -> Kernel {
   claim result.limits == limits and every pid: Pid { not result.has_process(pid) }
@@ -268,10 +272,11 @@ pub fn Kernel.pipe(
     }
   }
 
-  // The pipe is a new one, and is empty.
+  // The pipe is a new one, and is empty, with the kernel's capacity.
   claim if succeeds {
     id = pipe_of(@object_at(pid, result.reader))
-    not (old @pipes).has(id) and @pipes.only_set(old @pipes, id, empty_pipe(Descriptors {}))
+    not (old @pipes).has(id)
+      and @pipes.only_set(old @pipes, id, empty_pipe(Descriptors {}, @limits.pipe_capacity))
   }
 
   claim if succeeds {
@@ -397,6 +402,13 @@ pub fn Kernel.is_non_blocking(self, pid: Pid, fd: Int) -> Bool fails Error {
   @non_blocking.has(u32(@object(pid, fd)))
 }
 
+// Returns the most bytes that a pipe holds, given either of its ends. This is F_GETPIPE_SZ.
+pub fn Kernel.pipe_capacity(self, pid: Pid, fd: Int) -> Size fails Error {
+  claim if @has_pipe_at(pid, fd) { succeeds and result == @capacity_at(pid, fd) } else { fails }
+
+  @pipes.status(@pipe_at(pid, fd)).capacity
+}
+
 // Reads into the start of `buffer`. It sleeps if a pipe is empty and still has a writer, and its
 // bytes then come in the wakeup. In non-blocking mode, it fails with `:would_block` instead.
 pub fn Kernel.read(edit self, pid: Pid, fd: Int, edit buffer: [u8]) -> ReadResult fails Error {
@@ -479,7 +491,7 @@ pub fn Kernel.read(edit self, pid: Pid, fd: Int, edit buffer: [u8]) -> ReadResul
 pub fn Kernel.write(edit self, pid: Pid, fd: Int, bytes: [u8]) -> WriteResult fails Error {
   spec target = (old self).object_at(pid, fd)
   spec id = pipe_of(target)
-  spec room = old @limits.pipe_capacity - (old @pipes).state(id).held.size
+  spec room = (old self).capacity_at(pid, fd) - (old @pipes).state(id).held.size
   spec is_on = (old self).has_mode_on(pid, fd)
   spec offered = if is_on and 0 < room < bytes.size { bytes[..room] } else { bytes }
   claim if succeeds and result is :asleep(_) {
@@ -625,6 +637,12 @@ inline fn Kernel.object(self, pid: Pid, fd: Int) -> Object fails Error {
   object = @processes.get(pid, fd)
   if object == nothing { fail Error.bad_descriptor }
   object
+}
+
+fn Kernel.pipe_at(self, pid: Pid, fd: Int) -> Id<Pipe> fails Error {
+  object = @object(pid, fd)
+  if not is_pipe_end(object) { fail Error.not_a_pipe }
+  id_of(object)
 }
 
 // Returns a process's lowest free number that's at least `from`, and leaves it free.

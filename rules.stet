@@ -26,7 +26,7 @@ pub proof fn Kernel.keeps_used_pipes(self, id: u32) {
   spec state = @pipes.state(Id<Pipe>(id))
   spec has_reader = @has_descriptor(:read_end, id)
   spec has_writer = @has_descriptor(:write_end, id)
-  spec room = @limits.pipe_capacity - state.held.size
+  spec room = state.capacity - state.held.size
   claim @pipes.has(Id<Pipe>(id)) == (has_reader or has_writer or state.has_sleepers())
   claim if state.reads.size > 0 { has_writer and state.held.size == 0 }
   claim if state.writes.size > 0 {
@@ -60,11 +60,11 @@ pub proof fn Kernel.ready_never_waits(
   closed: Closed,
   size: Size,
 ) {
-  require is_answer(answer, @processes, @files, @pipes, pid, entries, closed) and @is_small(size)
+  require is_answer(answer, @processes, @files, @pipes, pid, entries, closed)
   claim every ready in answer {
     fd = entries[ready.index].fd
     (if ready.readable or ready.hung_up { not @read_waits(pid, fd) })
-      and if ready.writable {
+      and if ready.writable and @is_small(pid, fd, size) {
         @write_fits(pid, fd, size) and not @write_waits(pid, fd, size)
       }
   }
@@ -110,8 +110,15 @@ spec fn Kernel.only_set_mode(self, before: Kernel, changed: [Object], is_on: Boo
   }
 }
 
-spec fn Kernel.is_small(self, size: Int) -> Bool {
-  size <= @limits.atomic_write and size <= @limits.pipe_capacity
+spec fn Kernel.has_pipe_at(self, pid: Pid, fd: Int) -> Bool { is_pipe_end(@object_at(pid, fd)) }
+
+// The capacity of the pipe that a number leads to, which is the same through any other.
+spec fn Kernel.capacity_at(self, pid: Pid, fd: Int) -> Int {
+  @pipes.state(pipe_of(@object_at(pid, fd))).capacity
+}
+
+spec fn Kernel.is_small(self, pid: Pid, fd: Int, size: Int) -> Bool {
+  size <= @limits.atomic_write and if @has_pipe_at(pid, fd) { size <= @capacity_at(pid, fd) }
 }
 
 // Whether a number is the reading end of an empty pipe that still has a writer.
@@ -125,13 +132,13 @@ spec fn Kernel.write_fits(self, pid: Pid, fd: Int, size: Int) -> Bool {
   state = @pipes.state(pipe_of(@object_at(pid, fd)))
   kind_of(@object_at(pid, fd)) is not :write_end
     or size == 0
-    or (state.writes.size == 0 and state.held.size + size <= @limits.pipe_capacity)
+    or (state.writes.size == 0 and state.held.size + size <= state.capacity)
 }
 
 // Whether none of a write could go in yet, though its pipe isn't broken.
 spec fn Kernel.write_waits(self, pid: Pid, fd: Int, size: Int) -> Bool {
   not @pipes.state(pipe_of(@object_at(pid, fd))).is_broken()
-    and not @write_fits(pid, fd, if @is_small(size) { size } else { 1 })
+    and not @write_fits(pid, fd, if @is_small(pid, fd, size) { size } else { 1 })
 }
 
 // Whether this is what a poll of these entries has to be told now.
@@ -263,7 +270,7 @@ spec fn have_only_shrunk(
 ) -> Bool {
   all_pipes.are_at_rest()
     and all_pipes.woke_rightly(pipes_before)
-    and all_pipes.capacity == pipes_before.capacity
+    and all_pipes.initial_capacity == pipes_before.initial_capacity
     and all_pipes.atomic_size == pipes_before.atomic_size
     and (every id: Id<Pipe> { pipes_before.has(id) or not all_pipes.has(id) })
     and all_files.is_part_of(files_before)

@@ -12,6 +12,7 @@ pub table Error    | errno: Int | message: Str {
   not_seekable     | 29         | "a pipe has no position"
   broken_pipe      | 32         | "the pipe has no reader"
   would_block      | 11         | "the call would block"
+  not_a_pipe       | 9          | "the descriptor leads to a file"
 }
 
 pub Error is Shown {

@@ -1,9 +1,10 @@
-// What claims say about a pipe, however it's stored: its ends, its bytes and its sleepers.
+// What claims say about a pipe, however it's stored: its ends, capacity, bytes and its sleepers.
 part proofs/pipe_state
 
 import ./calls { Outcome, Wakeup }
 
 pub type End = reading | writing
+pub type Capacity = Size where it > 0
 
 // Which ends of a pipe have a descriptor.
 pub data Descriptors { has_reader: Bool = true, has_writer: Bool = true }
@@ -25,15 +26,24 @@ pub spec data Unsent { number: Int, bytes: List<u8> }
 // Each list has the oldest first. `reads` has the numbers of the sleeping reads.
 pub spec data PipeState {
   descriptors: Descriptors,
+  capacity: Int,
   held: List<u8>,
   reads: List<Int>,
   writes: List<Unsent>,
 }
 
-pub const no_descriptors = Descriptors { has_reader: false, has_writer: false }
+pub spec fn empty_pipe(descriptors: Descriptors, capacity: Int) -> PipeState {
+  PipeState { descriptors, capacity, held: [], reads: [], writes: [] }
+}
 
-pub spec fn empty_pipe(descriptors: Descriptors) -> PipeState {
-  PipeState { descriptors, held: [], reads: [], writes: [] }
+pub spec fn no_pipe() -> PipeState {
+  empty_pipe(Descriptors { has_reader: false, has_writer: false }, 0)
+}
+
+// What's kept of a pipe that has no bytes or sleepers, which is nothing once it has no descriptors.
+pub spec fn idle_pipe(descriptors: Descriptors, capacity: Int) -> PipeState {
+  state = empty_pipe(descriptors, capacity)
+  if state.has_descriptor() { state } else { no_pipe() }
 }
 
 // All the bytes that have been written and not yet read, in the order that reads will get them.
@@ -57,9 +67,9 @@ pub spec fn PipeState.is_broken(self) -> Bool { not @descriptors.has_reader and 
 pub spec fn PipeState.is_hung_up(self) -> Bool { not @descriptors.has_writer and @writes.size == 0 }
 
 // Whether no write is asleep, and there's room for one byte and for the largest small write.
-pub spec fn PipeState.is_writable(self, capacity: Int, atomic_size: Int) -> Bool {
-  room = capacity - @held.size
-  @writes.size == 0 and room > 0 and (room >= atomic_size or room >= capacity)
+pub spec fn PipeState.is_writable(self, atomic_size: Int) -> Bool {
+  room = @capacity - @held.size
+  @writes.size == 0 and room > 0 and (room >= atomic_size or room >= @capacity)
 }
 
 // Whether the pipe is drained, and no descriptor or sleeping call can write.
@@ -68,21 +78,21 @@ pub spec fn PipeState.is_at_end(self) -> Bool {
 }
 
 // Whether each sleeper has to sleep, and has a descriptor at the other end to wait for.
-pub spec fn PipeState.is_settled(self, capacity: Int, atomic_size: Int) -> Bool {
-  room = capacity - @held.size
+pub spec fn PipeState.is_settled(self, atomic_size: Int) -> Bool {
+  room = @capacity - @held.size
   (@reads.size == 0 or (@held.size == 0 and @descriptors.has_writer))
     and (@writes.size == 0
-      or (room < max(1, min(atomic_size, capacity)) and @descriptors.has_reader))
-    and @holds_no_write_back(capacity)
+      or (room < max(1, min(atomic_size, @capacity)) and @descriptors.has_reader))
+    and @holds_no_write_back()
 }
 
 // Whether the oldest sleeping write, if there is one, has more to send than there's room for.
-pub spec fn PipeState.holds_no_write_back(self, capacity: Int) -> Bool {
+pub spec fn PipeState.holds_no_write_back(self) -> Bool {
   opaque
 
   claim result or @writes.size > 0
 
-  @writes.size == 0 or @held.size + @writes[0].bytes.size > capacity
+  @writes.size == 0 or @held.size + @writes[0].bytes.size > @capacity
 }
 
 // Whether a call that slept on this pipe may be told this.
@@ -108,6 +118,7 @@ pub spec fn times_woken(wakeups: [Wakeup], number: Int) -> Int {
 // Whether a pipe can come from `before` by waking some of its sleepers, with these wakeups.
 pub spec fn PipeState.follows(self, before: PipeState, woken: [Wakeup]) -> Bool {
   @descriptors == before.descriptors
+    and @keeps_capacity(before)
     and @keeps_calls(before, woken)
     and @keeps_turns(before, woken)
     and @keeps_bytes(before, woken)
@@ -115,6 +126,11 @@ pub spec fn PipeState.follows(self, before: PipeState, woken: [Wakeup]) -> Bool 
     and every wakeup in woken {
       @allows(wakeup.outcome) and wakeup.outcome is not :interrupted(_)
     }
+}
+
+// A capacity lasts until its pipe's last descriptor is closed.
+pub spec fn PipeState.keeps_capacity(self, before: PipeState) -> Bool {
+  @capacity == before.capacity or not @has_descriptor()
 }
 
 // Each call that was asleep still is, or else has one wakeup, and no other call has any.
@@ -151,6 +167,7 @@ pub spec fn PipeState.keeps_bytes(self, before: PipeState, woken: [Wakeup]) -> B
 // Whether a pipe has lost one sleeper with this number, and nothing else but that call's bytes.
 pub spec fn PipeState.lacks_only(self, before: PipeState, number: Int) -> Bool {
   @descriptors == before.descriptors
+    and @capacity == before.capacity
     and @held == before.held
     and ((@writes == before.writes
         and any i, read in before.reads { read == number and @reads == before.reads.without(i) })
@@ -175,6 +192,7 @@ pub spec fn PipeState.with_write(self, number: Int, bytes: [u8]) -> PipeState {
 // It keeps its bytes if they can still be read.
 pub spec fn PipeState.carries_on(self, before: PipeState) -> Bool {
   @descriptors.is_within(before.descriptors)
+    and @keeps_capacity(before)
     and @reads.size <= before.reads.size
     and (@is_at_end() or not before.is_at_end())
     and (before.reads.size > 0 or @is_broken() or before.held.is_prefix_of(@held))

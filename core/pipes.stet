@@ -8,18 +8,19 @@ part proofs/pipes
 import ./calls { Call, Outcome, Pid, ReadResult, Wakeup, WriteResult, slot_of }
 import ./errors { Error }
 import ./pipe_state {
-  Descriptors, End, PipeState, empty_pipe, follows_in_turn, follows_itself, lacking_carries_on,
-  no_descriptors, partly_written, times_woken,
+  Capacity, Descriptors, End, PipeState, empty_pipe, follows_in_turn, follows_itself, idle_pipe,
+  lacking_carries_on, no_pipe, partly_written, times_woken,
 }
 import ./polls { Poll, Polls }
 import ./pool { Id, Pool }
 import ./sleepers { Entry, Sleepers }
 import ./stream { Stream }
 
-// An awaited pipe holds its read's size less one, its process's slot, and its call's number.
+// An awaited pipe holds its read's size less one, its process's slot, and its call's number. It
+// has no room for a capacity, so only a pipe that has the initial one can take that form.
 pub type Pipe =
-  | idle(Descriptors)       // It has no bytes and no sleepers.
-  | awaited(u32, u32, Int)  // It has no bytes, a descriptor at each end, and one read asleep.
+  | idle(Descriptors, Capacity)  // It has no bytes and no sleepers.
+  | awaited(u32, u32, Int)       // It has no bytes, a descriptor at each end, and one read asleep.
   | busy(StreamId)
 
 type StreamId = u32
@@ -34,17 +35,15 @@ const max_warm_streams = 256
 const sweep_lookahead = 32
 
 pub type Pipes {
-  pub readonly capacity: Size,
+  pub readonly initial_capacity: Capacity,
   pub readonly atomic_size: Size,
   pipes: Pool<Pipe> = Pool.new(),
   streams: List<Stream> = [],
   unused_streams: List<StreamId> = [],
   sleepers: Sleepers<Id<Pipe>> = Sleepers.new(),
   pub readonly polls: Polls = Polls.new(),
-} where capacity > 0
-  claim every stream in @streams {
-    stream.capacity == @capacity and stream.atomic_size == min(@atomic_size, @capacity)
-  }
+}
+  claim every stream in @streams { stream.atomic_size == @atomic_size }
 
   // No two pipes share a stream, and one that's kept for later has nothing in it.
   claim every id: Id<Pipe> {
@@ -62,7 +61,8 @@ pub type Pipes {
   // A call is asleep at most once, and only on the pipe that it slept on.
   claim every id: Id<Pipe> {
     every number: Int {
-      state_in(@pipes, @streams, id).sleeping(number) <= Int(@sleepers.pipe_for(number) == id)
+      state_in(@pipes, @streams, @initial_capacity, id).sleeping(number)
+        <= Int(@sleepers.pipe_for(number) == id)
     }
   }
 
@@ -77,14 +77,21 @@ spec fn is_empty(stream: Stream) -> Bool { not stream.has_bytes() and not stream
 
 // A pipe's state, in whichever form it's kept. One that doesn't exist is empty, with no
 // descriptors.
-pub spec fn Pipes.state(self, id: Id<Pipe>) -> PipeState { state_in(@pipes, @streams, id) }
+pub spec fn Pipes.state(self, id: Id<Pipe>) -> PipeState {
+  state_in(@pipes, @streams, @initial_capacity, id)
+}
 
-spec fn state_in(pipes: Pool<Pipe>, streams: [Stream], id: Id<Pipe>) -> PipeState {
+spec fn state_in(
+  pipes: Pool<Pipe>,
+  streams: [Stream],
+  initial_capacity: Int,
+  id: Id<Pipe>,
+) -> PipeState {
   match pipes.value(id) {
-    some(:idle(descriptors)) => empty_pipe(descriptors)
-    some(:awaited(_, _, number)) => empty_pipe(Descriptors {}).with_read(number)
+    some(:idle(descriptors, capacity)) => empty_pipe(descriptors, capacity)
+    some(:awaited(_, _, number)) => empty_pipe(Descriptors {}, initial_capacity).with_read(number)
     some(:busy(stream)) if stream < streams.size => streams[stream].state()
-    else => empty_pipe(no_descriptors)
+    else => no_pipe()
   }
 }
 
@@ -93,7 +100,7 @@ pub spec fn Pipes.call_count(self) -> Int { @sleepers.slept_on.size }
 
 // The state of the pipe that a call slept on, which may have been freed or reused since.
 spec fn Pipes.state_for_call(self, number: Int) -> PipeState {
-  id = @sleepers.pipe_for(number) else return empty_pipe(no_descriptors)
+  id = @sleepers.pipe_for(number) else return no_pipe()
   @state(id)
 }
 
@@ -133,7 +140,7 @@ pub spec fn Pipes.woken_since(self, before: Pipes) -> List<Wakeup> {
 // Whether a pipe has nobody to wake, is kept just if it has a descriptor, and has no needless
 // stream.
 spec fn Pipes.is_at_rest(self, id: Id<Pipe>) -> Bool {
-  @state(id).is_settled(@capacity, @atomic_size)
+  @state(id).is_settled(@atomic_size)
     and @has(id) == @state(id).has_descriptor()
     and if @pipes.value(id) is some(:busy(stream)) { not is_empty(@streams[stream]) }
 }
@@ -145,7 +152,7 @@ pub spec fn Pipes.are_at_rest(self) -> Bool {
 
 // Whether the other pipes are as they were, and no earlier wakeup has changed.
 pub spec fn Pipes.only_changed(self, before: Pipes, id: Id<Pipe>) -> Bool {
-  @capacity == before.capacity
+  @initial_capacity == before.initial_capacity
     and @atomic_size == before.atomic_size
     and @wakeups() == before.wakeups() + @woken_since(before)
     and every other: Id<Pipe> {
@@ -157,10 +164,14 @@ pub spec fn Pipes.only_changed(self, before: Pipes, id: Id<Pipe>) -> Bool {
 
 // Whether every pipe is as it was, with its sleeping reads and writes.
 pub spec fn Pipes.has_pipes_of(self, before: Pipes) -> Bool {
-  @capacity == before.capacity
+  @initial_capacity == before.initial_capacity
     and @atomic_size == before.atomic_size
     and identical(@pipes, before.pipes)
     and identical(@streams, before.streams)
+}
+
+pub spec fn Pipes.keeps_capacities(self, before: Pipes) -> Bool {
+  every id: Id<Pipe> { @state(id).keeps_capacity(before.state(id)) }
 }
 
 pub spec fn Pipes.only_woke_polls(self, before: Pipes) -> Bool {
@@ -217,7 +228,7 @@ pub spec fn Pipes.has_written(
   bytes: [u8],
 ) -> Bool {
   was = before.state(id)
-  fits = was.writes.size == 0 and was.held.size + bytes.size <= @capacity
+  fits = was.writes.size == 0 and was.held.size + bytes.size <= was.capacity
   match result {
     :wrote(count) =>
       fits and count == bytes.size and @set_and_woke(before, id, was.with_bytes(bytes))
@@ -225,12 +236,11 @@ pub spec fn Pipes.has_written(
   }
 }
 
-pub fn Pipes.new(capacity: Size, atomic_size: Size) -> Pipes {
-  require capacity > 0
+pub fn Pipes.new(initial_capacity: Capacity, atomic_size: Size) -> Pipes {
   claim result.are_at_rest() and every id: Id<Pipe> { not result.has(id) }
   claim every number: Int { not result.polls.has(number) }
 
-  Pipes { capacity, atomic_size }
+  Pipes { initial_capacity, atomic_size }
 }
 
 pub fn Pipes.count(self) -> Int { @pipes.count() }
@@ -241,26 +251,37 @@ pub data Status {
   has_bytes: Bool = false,
   has_reader: Bool,
   has_writer: Bool,
+  capacity: Size,
   room: Size,  // How many bytes a new write could put in, which is 0 behind a sleeping one.
 }
 
-// A pipe that has been freed has neither end.
+// A pipe that has been freed has neither end, and no capacity.
 pub fn Pipes.status(self, id: Id<Pipe>) -> Status {
   spec state = @state(id)
   claim result.has_bytes == (state.held.size > 0) and result.has_reader == (not state.is_broken())
   claim result.has_writer == (state.descriptors.has_writer or state.writes.size > 0)
-  claim result.room == if state.writes.size > 0 { 0 } else { @capacity - state.held.size }
+  claim result.room == if state.writes.size > 0 { 0 } else { state.capacity - state.held.size }
+  claim result.capacity == state.capacity
 
-  room = @capacity
-  match @pipes.get(id) else return Status { has_reader: false, has_writer: false, room } {
-    :idle(ends) => Status { has_reader: ends.has_reader, has_writer: ends.has_writer, room }
-    :awaited(..) => Status { has_reader: true, has_writer: true, room }
+  freed = Status { has_reader: false, has_writer: false, capacity: 0, room: 0 }
+  match @pipes.get(id) else return freed {
+    :idle(ends, capacity) => Status {
+      has_reader: ends.has_reader,
+      has_writer: ends.has_writer,
+      capacity,
+      room: capacity,
+    }
+    :awaited(..) => {
+      capacity = @initial_capacity
+      Status { has_reader: true, has_writer: true, capacity, room: capacity }
+    }
     :busy(index) => {
       stream = @streams[index]
       Status {
         has_bytes: stream.has_bytes(),
         has_reader: stream.has_reader(),
         has_writer: stream.has_writer(),
+        capacity: stream.capacity,
         room: if stream.has_sleeping_write() { 0 } else { stream.room() },
       }
     }
@@ -275,7 +296,7 @@ pub fn Pipes.blocks_reads(self, id: Id<Pipe>) -> Bool {
 
 // Whether there's room for the largest small write, and for at least one byte.
 pub fn Pipes.takes_small_writes(self, status: Status) -> Bool {
-  status.room >= max(1, min(@atomic_size, @capacity))
+  status.room >= max(1, min(@atomic_size, status.capacity))
 }
 
 // Returns how many of a non-blocking write's bytes to pass to `write`, so that it doesn't sleep. A
@@ -283,7 +304,7 @@ pub fn Pipes.takes_small_writes(self, status: Status) -> Bool {
 pub fn Pipes.admit(self, id: Id<Pipe>, size: Size) -> Size fails Error {
   status = @status(id)
   if size <= status.room or not status.has_reader { return size }
-  if status.room == 0 or size <= min(@atomic_size, @capacity) { fail Error.would_block }
+  if status.room == 0 or size <= min(@atomic_size, status.capacity) { fail Error.would_block }
   status.room
 }
 
@@ -291,10 +312,10 @@ pub fn Pipes.admit(self, id: Id<Pipe>, size: Size) -> Size fails Error {
 pub fn Pipes.add(edit self) -> Id<Pipe> {
   proved require @are_at_rest()
   claim @are_at_rest() and not (old self).has(result)
-  claim @only_set(old self, result, empty_pipe(Descriptors {}))
+  claim @only_set(old self, result, empty_pipe(Descriptors {}, @initial_capacity))
   claim @has_calls_of(old self) and @wakes_each_once(old self)
 
-  @pipes.add(:idle(Descriptors {}))
+  @pipes.add(:idle(Descriptors {}, @initial_capacity))
 }
 
 // Closes an end that has lost its last descriptor.
@@ -305,7 +326,10 @@ pub fn Pipes.close(edit self, id: Id<Pipe>, end: End) {
   claim @are_at_rest() and @set_and_woke(old self, id, closed)
   claim @woke_rightly(old self) by { @woke_one_pipe(old self, id) }
 
-  if @pipes.at(id) is :idle(descriptors) { return @make_idle(id, descriptors.without(end)) }
+  if @pipes.at(id) is :idle(descriptors, capacity) {
+    return @make_idle(id, descriptors.without(end), capacity)
+  }
+
   stream = @stream_for(id)
   @streams[stream].close(end)
   proof follows_itself(closed)
@@ -346,8 +370,8 @@ pub inline fn Pipes.read(edit self, pid: Pid, id: Id<Pipe>, edit buffer: [u8]) -
       @settle(id, stream)
       :got(count)
     }
-    :idle(descriptors) if not descriptors.has_writer => :end
-    :idle(_) if buffer.size <= max_awaited => {
+    :idle(descriptors, _) if not descriptors.has_writer => :end
+    :idle(_, capacity) if capacity == @initial_capacity and buffer.size <= max_awaited => {
       call = @new_call(pid, id)
       @pipes.at(id) = :awaited(u32(buffer.size - 1), slot_of(pid), call.number)
       :asleep(call)
@@ -356,7 +380,7 @@ pub inline fn Pipes.read(edit self, pid: Pid, id: Id<Pipe>, edit buffer: [u8]) -
   }
 }
 
-// An empty stream has reads asleep, so it has a writer, and this one has to sleep as well.
+// The pipe has no bytes. If it has a stream, it has reads asleep, and so a writer.
 fn Pipes.sleep_on_stream(edit self, pid: Pid, id: Id<Pipe>, wanted: Size) -> Call {
   claim @added_call(old self, pid, id, result)
     and @only_set(old self, id, (old self).state(id).with_read(result.number))
@@ -392,11 +416,11 @@ pub inline fn Pipes.write(edit self, pid: Pid, id: Id<Pipe>, bytes: [u8]) -> Wri
   match @pipes.at(id) {
     // This is a branch, and not a `min`, so that the copy needn't wait for the pipe to be fetched.
     :awaited(last_wanted, slot, number)
-      if bytes.size - 1 <= last_wanted and bytes.size <= @capacity =>
+      if bytes.size - 1 <= last_wanted and bytes.size <= @initial_capacity =>
         @wake_lone_read(id, slot, number, :got(copy bytes))
     :busy(stream) if @streams[stream].takes_quietly(bytes.size) => @streams[stream].push(bytes)
-    :idle(descriptors) if descriptors.has_reader and bytes.size <= @capacity => {
-      stream = @attach_stream(id, descriptors)
+    :idle(descriptors, capacity) if descriptors.has_reader and bytes.size <= capacity => {
+      stream = @attach_stream(id, descriptors, capacity)
       @streams[stream].push(bytes)
     }
     else => return @write_in_full(pid, id, bytes)
@@ -429,7 +453,7 @@ fn Pipes.write_in_full(edit self, pid: Pid, id: Id<Pipe>, bytes: [u8]) -> WriteR
 
   match @pipes.at(id) {
     :awaited(..) => return @write_to_lone_read(pid, id, bytes)
-    :idle(descriptors) => if not descriptors.has_reader { fail Error.broken_pipe }
+    :idle(descriptors, _) => if not descriptors.has_reader { fail Error.broken_pipe }
     :busy(stream) => if not @streams[stream].has_reader() { fail Error.broken_pipe }
   }
 
@@ -471,12 +495,12 @@ fn Pipes.write_to_lone_read(edit self, pid: Pid, id: Id<Pipe>, bytes: [u8]) -> W
   }
 
   :awaited(last_wanted, slot, number) = @pipes.at(id) else panic("the pipe has one read asleep")
-  sent = min(min(bytes.size, @capacity), Int(last_wanted) + 1)
+  sent = min(min(bytes.size, @initial_capacity), Int(last_wanted) + 1)
   @wake_lone_read(id, slot, number, :got(copy bytes[..sent]))
   spec between = self
 
   // The write sleeps if it wouldn't have fitted without that read.
-  if bytes.size > @capacity {
+  if bytes.size > @initial_capacity {
     call = @sleep_writing(pid, id, bytes, sent)
     prove @woken_since(old self) == between.woken_since(old self) + @woken_since(between)
     proof follows_in_turn(
@@ -491,7 +515,7 @@ fn Pipes.write_to_lone_read(edit self, pid: Pid, id: Id<Pipe>, bytes: [u8]) -> W
   }
 
   if sent < bytes.size {
-    stream = @attach_stream(id, Descriptors {})
+    stream = @attach_stream(id, Descriptors {}, @initial_capacity)
     @streams[stream].push(bytes[sent..])
   }
 
@@ -659,7 +683,7 @@ pub spec fn Pipes.woke_rightly(self, before: Pipes) -> Bool {
 // Whether sleepers have woken rightly, and no end has opened or closed.
 pub spec fn Pipes.only_woke(self, before: Pipes) -> Bool {
   @woke_rightly(before)
-    and @capacity == before.capacity
+    and @initial_capacity == before.initial_capacity
     and @atomic_size == before.atomic_size
     and every id: Id<Pipe> { @state(id).descriptors == before.state(id).descriptors }
 }
@@ -675,7 +699,7 @@ fn Pipes.cut_short(edit self, id: Id<Pipe>, number: Int) -> Bool {
   match @pipes.at(id) {
     :awaited(_, slot, _) => @wake_lone_read(id, slot, number, :interrupted(0))
     :busy(stream) => @sleepers.wake(@streams[stream].interrupt(number))
-    :idle(_) => panic("an idle pipe has no sleepers")
+    :idle(..) => panic("an idle pipe has no sleepers")
   }
 
   prove @only_changed(old self, id) and @woken_since(old self).size == 1
@@ -686,7 +710,7 @@ fn Pipes.cut_short(edit self, id: Id<Pipe>, number: Int) -> Bool {
 // Since the call slept, its pipe may have been freed, and its id given to another.
 inline fn is_asleep(pipes: Pool<Pipe>, streams: [Stream], id: Id<Pipe>, number: Int) -> Bool {
   match pipes.get(id) else return false {
-    :idle(_) => false
+    :idle(..) => false
     :awaited(_, _, sleeper) => sleeper == number
     :busy(stream) => streams[stream].has_sleeper(number)
   }
@@ -718,12 +742,12 @@ inline fn Pipes.wake_lone_read(
   number: Int,
   take outcome: Outcome,
 ) {
-  claim @only_changed(old self, id) and @pipes.value(id) == :idle(Descriptors {})
+  claim @only_changed(old self, id) and @pipes.value(id) == :idle(Descriptors {}, @initial_capacity)
   claim @woken_since(old self) is [wakeup]
     and wakeup.call.number == number
     and wakeup.outcome == outcome
 
-  @pipes.at(id) = :idle(Descriptors {})
+  @pipes.at(id) = :idle(Descriptors {}, @initial_capacity)
   @sleepers.wake(Wakeup { call: @sleepers.call(slot, number), outcome })
 }
 
@@ -733,24 +757,31 @@ inline fn Pipes.stream_for(edit self, id: Id<Pipe>) -> StreamId {
 
   match @pipes.at(id) {
     :busy(stream) => stream
-    :idle(descriptors) => @attach_stream(id, descriptors)
+    :idle(descriptors, capacity) => @attach_stream(id, descriptors, capacity)
     :awaited(last_wanted, slot, number) => {
-      stream = @attach_stream(id, Descriptors {})
+      stream = @attach_stream(id, Descriptors {}, @initial_capacity)
       @streams[stream].sleep_reading(@sleepers.call(slot, number), Int(last_wanted) + 1)
       stream
     }
   }
 }
 
-fn Pipes.attach_stream(edit self, id: Id<Pipe>, descriptors: Descriptors) -> StreamId {
-  claim @pipes.value(id) == :busy(result) and @only_set(old self, id, empty_pipe(descriptors))
+fn Pipes.attach_stream(
+  edit self,
+  id: Id<Pipe>,
+  descriptors: Descriptors,
+  capacity: Capacity,
+) -> StreamId {
+  claim @pipes.value(id) == :busy(result)
+  claim @only_set(old self, id, empty_pipe(descriptors, capacity))
 
   stream = @unused_streams.pop() else {
-    @streams.push(Stream.new(@capacity, @atomic_size))
+    @streams.push(Stream.new(capacity, @atomic_size))
     StreamId(@streams.size - 1)
   }
 
   @streams[stream].set_descriptors(descriptors)
+  @streams[stream].set_capacity(capacity)
   @pipes.at(id) = :busy(stream)
   stream
 }
@@ -771,7 +802,7 @@ inline fn Pipes.settle(edit self, id: Id<Pipe>, stream: StreamId) {
 // Only proofs use `id`, which is the stream's pipe.
 fn Pipes.wake_sleepers(edit self, id: Id<Pipe>, stream: StreamId) {
   proved require @pipes.value(id) == :busy(stream)
-  claim @pipes.value(id) == :busy(stream) and @state(id).is_settled(@capacity, @atomic_size)
+  claim @pipes.value(id) == :busy(stream) and @state(id).is_settled(@atomic_size)
   claim @set_and_woke(old self, id, (old self).state(id))
 
   proof follows_itself(@state(id))
@@ -791,24 +822,25 @@ fn Pipes.wake_sleepers(edit self, id: Id<Pipe>, stream: StreamId) {
 }
 
 fn Pipes.detach_stream(edit self, id: Id<Pipe>, stream: StreamId) {
+  spec was = (old self).state(id)
   proved require @pipes.value(id) == :busy(stream) and is_empty(@streams[stream])
-  claim @is_at_rest(id) and @only_set(old self, id, (old self).state(id))
+  claim @is_at_rest(id) and @only_set(old self, id, idle_pipe(was.descriptors, was.capacity))
 
-  @make_idle(id, @streams[stream].descriptors)
+  @make_idle(id, @streams[stream].descriptors, @streams[stream].capacity)
   if @unused_streams.size >= max_warm_streams {
-    @streams[stream] = Stream.new(@capacity, @atomic_size)
+    @streams[stream] = Stream.new(@initial_capacity, @atomic_size)
   }
 
   @unused_streams.push(stream)
 }
 
 // This is for a pipe with no sleepers, so it frees one that has no descriptors either.
-inline fn Pipes.make_idle(edit self, id: Id<Pipe>, descriptors: Descriptors) {
-  claim @is_at_rest(id) and @only_set(old self, id, empty_pipe(descriptors))
+inline fn Pipes.make_idle(edit self, id: Id<Pipe>, descriptors: Descriptors, capacity: Capacity) {
+  claim @is_at_rest(id) and @only_set(old self, id, idle_pipe(descriptors, capacity))
   claim @pipes.value(id) is not some(:busy(_))
 
   if descriptors.has_reader or descriptors.has_writer {
-    @pipes.at(id) = :idle(descriptors)
+    @pipes.at(id) = :idle(descriptors, capacity)
   } else {
     @pipes.remove(id)
   }

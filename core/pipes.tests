@@ -4,7 +4,7 @@ test "a pipe only has a stream while it has bytes or several sleepers" {
     id = pipes.add()
     expect pipes.read(Pid(0), id, edit buffer) is :asleep(_) and pipes.pipes.at(id) is :awaited(..)
     expect pipes.write(Pid(0), id, "abc") == :wrote(3) and pipes.pipes.at(id) is :busy(_)
-    expect pipes.read(Pid(0), id, edit buffer) == :got(1) and pipes.pipes.at(id) is :idle(_)
+    expect pipes.read(Pid(0), id, edit buffer) == :got(1) and pipes.pipes.at(id) is :idle(..)
   }
 
   expect pipes.streams.size == 1

@@ -31,7 +31,7 @@ pub spec fn conditions_of(
     }
     :write_end => Ready {
       index,
-      writable: entry.writing and state.is_writable(pipes.capacity, pipes.atomic_size),
+      writable: entry.writing and state.is_writable(pipes.atomic_size),
       broken: state.is_broken(),
     }
   }
@@ -147,8 +147,8 @@ pub spec fn meets(pipes: Pipes, interest: Interest) -> Bool {
   state = pipes.state(interest.pipe)
   match interest.end {
     :reading => state.is_hung_up() or (interest.wants_transfer and state.held.size > 0)
-    :writing => state.is_broken()
-      or (interest.wants_transfer and state.is_writable(pipes.capacity, pipes.atomic_size))
+    :writing =>
+      state.is_broken() or (interest.wants_transfer and state.is_writable(pipes.atomic_size))
   }
 }
 

@@ -4,7 +4,7 @@
 // anyone by itself, so after each one, its owner calls `wake_next` until it returns none.
 import ./calls { Call, Outcome, Wakeup }
 import ./chunks { Chunks }
-import ./pipe_state { Descriptors, End, PipeState, Unsent, empty_pipe, follows_in_turn }
+import ./pipe_state { Capacity, Descriptors, End, PipeState, Unsent, empty_pipe, follows_in_turn }
 import ./queue { Queue }
 
 type SleepingRead { call: Call, wanted: Size } where wanted > 0
@@ -15,15 +15,14 @@ type SleepingWrite { call: Call, size: Size, sent: Size, waiting: List<u8> = [] 
 // The pipe holds the first `size` bytes of `buffer`. Any others are the rest of the oldest sleeping
 // write, which can then go in without being copied again.
 pub type Stream {
-  size: Size = 0,
+  pub readonly size: Size = 0,
   buffer: Chunks = Chunks.new(),
-  pub readonly capacity: Size,
-  pub readonly atomic_size: Size,  // A write of up to this many bytes goes in all at once.
+  pub readonly capacity: Capacity,
+  pub readonly atomic_size: Size,
   pub readonly descriptors: Descriptors = Descriptors {},
   reads: Queue<SleepingRead> = Queue.new(),
   writes: Queue<SleepingWrite> = Queue.new(),
 } where size <= capacity
-  claim 0 < @capacity and @atomic_size <= @capacity
   // The buffer has the bytes that the pipe counts, and every sleeping write still has the rest of
   // its own.
   claim has_all_bytes(@size, @buffer.size, @writes.items())
@@ -52,28 +51,31 @@ spec fn waiting_of(writes: [SleepingWrite]) -> List<Unsent> {
 pub spec fn Stream.state(self) -> PipeState {
   opaque
 
-  claim result.descriptors == @descriptors and result.held.size == @size
+  claim result.descriptors == @descriptors and result.capacity == @capacity
+  claim result.held.size == @size
   claim result.reads.size == @reads.size and result.writes.size == @writes.size
 
   PipeState {
     descriptors: @descriptors,
+    capacity: @capacity,
     held: @buffer.bytes()[..@size],
     reads: @reads.items().map(read => read.call.number),
     writes: unsent_of(@buffer.bytes()[@size..], @writes.items()),
   }
 }
 
-pub spec fn Stream.has_limits_of(self, other: Stream) -> Bool {
-  @capacity == other.capacity and @atomic_size == other.atomic_size
+// Returns a pipe that has a descriptor for each end.
+pub fn Stream.new(capacity: Capacity, atomic_size: Size) -> Stream {
+  claim result.state() == empty_pipe(Descriptors {}, capacity)
+
+  Stream { capacity, atomic_size }
 }
 
-// Returns a pipe that has a descriptor for each end.
-pub fn Stream.new(capacity: Size, atomic_size: Size) -> Stream {
-  require capacity > 0
-  claim result.state() == empty_pipe(Descriptors {})
+pub fn Stream.set_capacity(edit self, capacity: Capacity) {
+  proved require @size <= capacity
+  claim @state() == PipeState { ..(old self).state(), capacity }
 
-  // A write that's larger than the pipe could never go in all at once.
-  Stream { capacity, atomic_size: min(atomic_size, capacity) }
+  @capacity = capacity
 }
 
 pub fn Stream.set_descriptors(edit self, descriptors: Descriptors) {
@@ -110,13 +112,16 @@ pub fn Stream.is_at_end(self) -> Bool {
 
 pub fn Stream.discard_bytes(edit self) {
   proved require not @has_sleepers()
-  claim @state() == empty_pipe(@descriptors)
+  claim @state() == empty_pipe(@descriptors, @capacity)
 
   @size = 0
   @buffer.truncate(0)
 }
 
 pub fn Stream.room(self) -> Size { @capacity - @size }
+
+// The largest write that goes in all at once. One that's larger than the pipe never could.
+fn Stream.small_size(self) -> Size { min(@atomic_size, @capacity) }
 
 // Moves as many bytes as it can to the start of `into`, and returns how many that was.
 pub inline fn Stream.read(edit self, edit into: [u8]) -> Size {
@@ -137,12 +142,12 @@ pub inline fn Stream.write(edit self, bytes: [u8]) -> Size {
   claim result <= bytes.size and (result == 0 or before.writes.size == 0)
   claim (result == bytes.size)
     == (bytes.size == 0 or (before.writes.size == 0 and bytes.size <= (old self).room()))
-  claim if bytes.size <= @atomic_size { result == 0 or result == bytes.size }
+  claim if bytes.size <= @small_size() { result == 0 or result == bytes.size }
   claim @state() == PipeState { ..before, held: before.held + bytes[..result] }
 
   // A new write waits its turn, so that small ones can't starve a larger one.
   if @writes.size > 0 { return 0 }
-  count = admitted(bytes.size, @room(), is_atomic: bytes.size <= @atomic_size)
+  count = admitted(bytes.size, @room(), is_atomic: bytes.size <= @small_size())
   @push(bytes[..count])
   count
 }
@@ -230,10 +235,10 @@ pub fn Stream.wake_next(edit self) -> Wakeup? {
   claim if result is none and @reads.size > 0 { @size == 0 and @descriptors.has_writer }
 
   claim if result is none and @writes.size > 0 {
-    @room() < max(1, @atomic_size) and @descriptors.has_reader
+    @room() < max(1, @small_size()) and @descriptors.has_reader
   }
 
-  claim if result is none { @state().holds_no_write_back(@capacity) }
+  claim if result is none { @state().holds_no_write_back() }
   claim @state().follows((old self).state(), listed(result))
 
   if @wake_writer() is some(wakeup) { return wakeup }
@@ -251,8 +256,8 @@ spec fn listed(wakeup: Wakeup?) -> List<Wakeup> {
 fn Stream.wake_writer(edit self) -> Wakeup? {
   claim @state().follows((old self).state(), listed(result))
   claim if result is some(wakeup) { wakeup.outcome is not :end }
-  claim if result is none and @writes.size > 0 { @room() < max(1, @atomic_size) and @has_reader() }
-  claim if result is none { @state().holds_no_write_back(@capacity) }
+  claim if result is none and @writes.size > 0 { @room() < max(1, @small_size()) and @has_reader() }
+  claim if result is none { @state().holds_no_write_back() }
   claim @size >= old @size and (result is not none or @writes.size == old @writes.size)
 
   if @writes.size == 0 { return none }
@@ -262,10 +267,10 @@ fn Stream.wake_writer(edit self) -> Wakeup? {
     return Wakeup { call: write.call, outcome: :broken_pipe(write.sent) }
   }
 
+  small_size = @small_size()
   edit write = @writes.first()
   @buffer.push(write.waiting.take())
-  count =
-    admitted(write.size - write.sent, @capacity - @size, is_atomic: write.size <= @atomic_size)
+  count = admitted(write.size - write.sent, @capacity - @size, is_atomic: write.size <= small_size)
   write.sent += count
   @size += count
   if write.sent < write.size {
