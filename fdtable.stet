@@ -19,7 +19,7 @@ import ./core/files { Files, OpenFile }
 import ./core/objects {
   Descriptor, Kind, Object, after_exec, id_of, is_pipe_end, kind_of, nothing, object_in, object_of,
 }
-import ./core/pipe_state { Descriptors, empty_pipe }
+import ./core/pipe_state { Descriptors, PipeState, empty_pipe }
 import ./core/pipes { Pipe, Pipes }
 import ./core/poll_rules {
   are_described, are_waiting, is_answer, is_watched_as, pipes_of, polls_are_at_rest,
@@ -50,6 +50,9 @@ pub type Wakeup = calls.Wakeup
 // A descriptor has to fit in C's int.
 pub type DescriptorLimit = Int where 0 <= it <= 1 << 31
 pub type PipeCapacity = Size where it > 0
+
+// The most that `set_pipe_capacity` accepts.
+const max_set_capacity = 1 << 31
 
 pub data Limits {
   descriptors: DescriptorLimit = 1 << 20,  // Each process's numbers are below this.
@@ -100,8 +103,8 @@ pub type Kernel {
   }
   claim every pub method except [poll] { @pipes.polls.is_part_of(old @pipes.polls) }
 
-  // A pipe keeps its capacity for as long as it lasts.
-  claim every pub method except [pipe] { @pipes.keeps_capacities(old @pipes) }
+  // A pipe keeps its capacity for as long as it lasts, unless it's given another.
+  claim every pub method except [pipe, set_pipe_capacity] { @pipes.keeps_capacities(old @pipes) }
 
 pub fn Kernel.new(limits: Limits = Limits {}) -> Kernel {
   claim result.limits == limits and every pid: Pid { not result.has_process(pid) }
@@ -407,6 +410,45 @@ pub fn Kernel.pipe_capacity(self, pid: Pid, fd: Int) -> Size fails Error {
   claim if @has_pipe_at(pid, fd) { succeeds and result == @capacity_at(pid, fd) } else { fails }
 
   @pipes.status(@pipe_at(pid, fd)).capacity
+}
+
+// Changes one pipe's capacity at once, to any size from 1 to 2^31, and wakes the writes and polls
+// that then have room. It fails with `:pipe_too_full` if the pipe holds more bytes than that. This
+// is F_SETPIPE_SZ, with no rounding.
+pub fn Kernel.set_pipe_capacity(edit self, pid: Pid, fd: Int, capacity: Int) fails Error {
+  spec id = pipe_of((old self).object_at(pid, fd))
+  spec was = (old @pipes).state(id)
+  claim if not (old self).has_process(pid) {
+    fails Error.no_such_process
+  } else if not (old self).has_pipe_at(pid, fd) {
+    fails Error.bad_descriptor or fails Error.not_a_pipe
+  } else if not 1 <= capacity <= 1 << 31 {
+    fails Error.invalid_argument
+  } else if capacity < was.held.size {
+    fails Error.pipe_too_full
+  } else {
+    succeeds and @capacity_at(pid, fd) == capacity
+  }
+
+  claim if succeeds {
+    any after: Pipes {
+      after.set_and_woke(old @pipes, id, PipeState { ..was, capacity })
+        and @then_judged(after, old self, none)
+    }
+  }
+
+  // It loses no byte that can still be read, and touches no other pipe.
+  claim was.is_broken() or @pipes.state(id).unread() == was.unread()
+  claim @pipes.only_changed_among(old @pipes, [id]) and @pipes.has_calls_of(old @pipes)
+  claim identical(@processes, old @processes) and identical(@files, old @files)
+
+  pipe = @pipe_at(pid, fd)
+  if not 1 <= capacity <= max_set_capacity { fail Error.invalid_argument }
+  @pipes.set_capacity(pipe, capacity)
+  spec served = @pipes
+  proof still_waiting(@pipes, old @pipes, [id])
+  wake_after_change(@processes, @files, edit @pipes, pipe)
+  proof @pipes.then_woke_polls(served, old @pipes)
 }
 
 // Reads into the start of `buffer`. It sleeps if a pipe is empty and still has a writer, and its

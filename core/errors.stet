@@ -13,6 +13,7 @@ pub table Error    | errno: Int | message: Str {
   broken_pipe      | 32         | "the pipe has no reader"
   would_block      | 11         | "the call would block"
   not_a_pipe       | 9          | "the descriptor leads to a file"
+  pipe_too_full    | 16         | "the pipe holds more bytes than that capacity"
 }
 
 pub Error is Shown {

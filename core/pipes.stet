@@ -346,6 +346,23 @@ pub fn Pipes.close(edit self, id: Id<Pipe>, end: End) {
   proof @then_woke(unsettled, old self, id, closed)
 }
 
+// Sleeping writes then put in what they can. It fails if the pipe's bytes wouldn't fit.
+pub fn Pipes.set_capacity(edit self, id: Id<Pipe>, capacity: Capacity) fails Error {
+  spec was = (old self).state(id)
+  proved require @are_at_rest() and @state(id).has_descriptor()
+  claim @are_at_rest() and @has_calls_of(old self) and @wakes_each_once(old self)
+  claim if was.held.size <= capacity {
+    succeeds and @set_and_woke(old self, id, PipeState { ..was, capacity })
+  } else {
+    fails Error.pipe_too_full and identical(self, old self)
+  }
+
+  if @pipes.at(id) is :busy(busy) and @streams[busy].size > capacity { fail Error.pipe_too_full }
+  stream = @stream_for(id)
+  @streams[stream].set_capacity(capacity)
+  @settle(id, stream)
+}
+
 pub inline fn Pipes.read(edit self, pid: Pid, id: Id<Pipe>, edit buffer: [u8]) -> ReadResult {
   proved require @are_at_rest() and @state(id).descriptors.has_reader
   claim @are_at_rest()

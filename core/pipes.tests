@@ -38,3 +38,13 @@ test "a lone read that's larger than its pipe keeps its size, and gets no more t
   expect pipes.write(Pid(0), id, "abcdef") is :asleep(_)
   expect pipes.next_wakeup()?.outcome == :got(copy "abcd".bytes)
 }
+
+test "a pipe with a capacity of its own needs no stream while it's empty" {
+  var pipes = Pipes.new(8, atomic_size: 8), buffer = [u8(0); 20]
+  id = pipes.add()
+  pipes.set_capacity(id, 1 << 31)
+  expect pipes.pipes.at(id) == :idle(Descriptors {}, 1 << 31)
+  expect pipes.write(Pid(0), id, "more than eight") == :wrote(15)
+  expect pipes.read(Pid(0), id, edit buffer) == :got(15)
+  expect pipes.pipes.at(id) == :idle(Descriptors {}, 1 << 31)
+}

@@ -1,7 +1,12 @@
-import fdtable { Error, Kernel, Limits }
-import ./helpers { creating, read_text, reader, sleep_reading, with_wider_pipe, write_text, writer }
+import fdtable { Error, Kernel, Limits, Ready }
+import ./helpers {
+  creating, got, read_text, reader, sleep_polling, sleep_reading, sleep_writing, with_wider_pipe,
+  woken, write_text, writer, writing,
+}
 
-expect Error.not_a_pipe.errno == 9
+expect Error.not_a_pipe.errno == 9 and Error.pipe_too_full.errno == 16
+
+const writable = Ready { index: 0, writable: true }
 
 test "a pipe has the kernel's capacity through either end, whatever is in it" {
   capacity = each(1, 8, 1 << 40)
@@ -25,4 +30,146 @@ test "only a living process's pipe has a capacity" {
   expect kernel.pipe_capacity(pid, 2) fails :not_a_pipe
   kernel.exit(pid)
   expect kernel.pipe_capacity(pid, each(reader, 2, 7)) fails :no_such_process
+}
+
+test "a capacity that's set through one end decides how much fits at the other" {
+  var (kernel, pid) = with_wider_pipe()
+  for fd in [reader, writer] { expect kernel.pipe_capacity(pid, fd) == 8 }
+  kernel.set_pipe_capacity(pid, reader, 21)
+  for fd in [reader, writer] { expect kernel.pipe_capacity(pid, fd) == 21 }
+  expect kernel.write(pid, writer, "x".repeat(21)) == :wrote(21)
+  expect kernel.write(pid, writer, "y") is :asleep(_)
+}
+
+test "a capacity lasts through fork, exec and exit, and the next pipe has the kernel's" {
+  var (kernel, parent) = with_wider_pipe()
+  expect kernel.duplicate(parent, writer) == 2
+  child = kernel.fork(parent)
+  kernel.set_pipe_capacity(child, 2, 13)
+  kernel.exec(child)
+  for pid in [parent, child] { expect kernel.pipe_capacity(pid, reader) == 13 }
+  kernel.exit(child)
+  expect kernel.pipe_capacity(parent, reader) == 13
+  ends = kernel.pipe(parent)
+  expect (ends.reader, ends.writer) == (3, 4)
+  for fd in [3, 4] { expect kernel.pipe_capacity(parent, fd) == 8 }
+}
+
+test "a smaller capacity decides which writes are small, and when the pipe is writable" {
+  var (kernel, pid) = with_wider_pipe(non_blocking: true)
+  kernel.set_pipe_capacity(pid, writer, 3)
+  expect kernel.write(pid, writer, "abcd") == :wrote(3)
+  expect read_text(edit kernel, pid, reader, 2) == "ab"
+  expect kernel.write(pid, writer, "def") fails :would_block
+  expect kernel.poll(pid, [writing(writer)], immediate: true) == :ready([])
+  expect read_text(edit kernel, pid, reader, 1) == "c"
+  expect kernel.poll(pid, [writing(writer)], immediate: true) == :ready([writable])
+}
+
+test "a larger capacity makes room behind the bytes that are there" {
+  var (kernel, pid) = with_wider_pipe()
+  write_text(edit kernel, pid, writer, "abcde")
+  expect kernel.poll(pid, [writing(writer)], immediate: true) == :ready([])
+  kernel.set_pipe_capacity(pid, writer, 9)
+  expect kernel.poll(pid, [writing(writer)], immediate: true) == :ready([writable])
+  expect kernel.write(pid, writer, "fghi") == :wrote(4)
+  expect read_text(edit kernel, pid, reader, 20) == "abcdefghi"
+}
+
+test "a capacity outlasts the pipe's bytes and its other end, but not the pipe" {
+  var (kernel, pid) = with_wider_pipe()
+  kernel.set_pipe_capacity(pid, writer, 100)
+  write_text(edit kernel, pid, writer, "abc")
+  expect read_text(edit kernel, pid, reader) == "abc"
+  left = each(reader, writer)
+  kernel.close(pid, 1 - left)
+  expect kernel.pipe_capacity(pid, left) == 100
+  kernel.set_pipe_capacity(pid, left, 50)
+  expect kernel.pipe_capacity(pid, left) == 50
+  kernel.close(pid, left)
+  ends = kernel.pipe(pid, non_blocking: true)
+  expect (ends.reader, ends.writer) == (0, 1) and kernel.pipe_capacity(pid, reader) == 8
+  expect kernel.write(pid, writer, "x".repeat(20)) == :wrote(8)
+}
+
+test "a bad process is refused first, then a bad number, and then a bad size" {
+  var (kernel, pid) = with_wider_pipe()
+  for size in [0, -1, (1 << 31) + 1, Int.min_value(), Int.max_value()] {
+    expect kernel.set_pipe_capacity(pid, reader, size) fails :invalid_argument
+  }
+
+  expect kernel.open(pid, "log", creating) == 2
+  for size in [0, 5] {
+    expect kernel.set_pipe_capacity(pid, 7, size) fails :bad_descriptor
+    expect kernel.set_pipe_capacity(pid, 2, size) fails :not_a_pipe
+  }
+
+  expect kernel.pipe_capacity(pid, reader) == 8
+  kernel.set_pipe_capacity(pid, reader, 1 << 31)
+  expect kernel.pipe_capacity(pid, writer) == 1 << 31
+  kernel.exit(pid)
+  expect kernel.set_pipe_capacity(pid, each(reader, 7), each(0, 5)) fails :no_such_process
+}
+
+test "a pipe shrinks to the bytes that it holds, and no further, even if nobody can read them" {
+  var (kernel, pid) = with_wider_pipe()
+  write_text(edit kernel, pid, writer, "abcde")
+  has_reader = each(true, false)
+  if not has_reader { kernel.close(pid, reader) }
+  expect kernel.set_pipe_capacity(pid, writer, 0) fails :invalid_argument
+  expect kernel.set_pipe_capacity(pid, writer, 4) fails :pipe_too_full
+  expect kernel.pipe_capacity(pid, writer) == 8
+  kernel.set_pipe_capacity(pid, writer, 5)
+  if has_reader { expect read_text(edit kernel, pid, reader) == "abcde" }
+}
+
+test "growing wakes the writes that then fit, oldest first, and then a poll if there's room left" {
+  var (kernel, pid) = with_wider_pipe()
+  first = sleep_writing(edit kernel, pid, writer, "abcdefghij")
+  poll = sleep_polling(edit kernel, pid, [writing(writer)])
+  second = sleep_writing(edit kernel, pid, writer, "klm")
+  third = sleep_writing(edit kernel, pid, writer, "n")
+  kernel.set_pipe_capacity(pid, reader, 12)
+  expect woken(edit kernel) == [(first, :wrote(10))]
+  kernel.set_pipe_capacity(pid, reader, 18)
+  expect woken(edit kernel) == [(second, :wrote(3)), (third, :wrote(1)), (poll, :ready([writable]))]
+  expect read_text(edit kernel, pid, reader) == "abcdefghijklmn"
+}
+
+test "a sleeping write that's no longer small is split, and its unsent bytes don't stop a shrink" {
+  var (kernel, pid) = with_wider_pipe()
+  kernel.set_pipe_capacity(pid, writer, 4)
+  write_text(edit kernel, pid, writer, "a")
+  write = sleep_writing(edit kernel, pid, writer, "bcde")
+  kernel.set_pipe_capacity(pid, writer, 3)
+  expect woken(edit kernel) == [] and read_text(edit kernel, pid, reader) == "abc"
+  expect woken(edit kernel) == [(write, :wrote(4))] and read_text(edit kernel, pid, reader) == "de"
+}
+
+test "a split write that becomes small waits until all the rest fit" {
+  var (kernel, pid) = with_wider_pipe()
+  kernel.set_pipe_capacity(pid, writer, 3)
+  write_text(edit kernel, pid, writer, "ab")
+  write = sleep_writing(edit kernel, pid, writer, "cdef")
+  kernel.set_pipe_capacity(pid, writer, 5)
+  expect woken(edit kernel) == [] and read_text(edit kernel, pid, reader) == "abc"
+  expect woken(edit kernel) == [(write, :wrote(4))] and read_text(edit kernel, pid, reader) == "def"
+}
+
+test "reads that slept on a smaller pipe fill their buffers once it has grown" {
+  var (kernel, pid) = with_wider_pipe()
+  if each(false, true) { kernel.set_pipe_capacity(pid, reader, 2) }
+  reads = List.filled_by(each(1, 2), _ => sleep_reading(edit kernel, pid, reader, 20))
+  kernel.set_pipe_capacity(pid, reader, 50)
+  expect woken(edit kernel) == []
+  write_text(edit kernel, pid, writer, "x".repeat(50))
+  expect woken(edit kernel) == reads.map(read => (read, got("x".repeat(20))))
+}
+
+test "a read that slept on a larger pipe gets no more than it now holds" {
+  var (kernel, pid) = with_wider_pipe()
+  read = sleep_reading(edit kernel, pid, reader, 20)
+  kernel.set_pipe_capacity(pid, reader, 2)
+  _ = sleep_writing(edit kernel, pid, writer, "abcde")
+  expect woken(edit kernel) == [(read, got("ab"))]
 }
