@@ -33,6 +33,8 @@ fn Real.perform(edit self, pid: Pid, request: Request) -> Text {
     :duplicate_to(fd, to) => @kernel.duplicate_to(pid, fd, to)
     :mark(fd, is_set) => @kernel.set_close_on_exec(pid, fd, is_set)
     :set_non_blocking(fd, is_set) => @kernel.set_non_blocking(pid, fd, is_set)
+    :capacity(fd) => return "{@kernel.pipe_capacity(pid, fd)}"
+    :set_capacity(fd, capacity) => @kernel.set_pipe_capacity(pid, fd, capacity)
     :read(fd, size) => {
       var buffer = List.filled(size, u8(0xee))
       return match @kernel.read(pid, fd, edit buffer) {
@@ -162,8 +164,23 @@ fn event_loop_request(edit rng: Rng, bounds: Bounds, calls: Int) -> Request {
   }
 }
 
-// Runs with an event loop's calls have fewer sleeping reads and writes, so both kinds are needed.
-type Mix = blocking | event_loop
+// Mixes in changes of capacity, reads that are larger than a new pipe, and polls that wait for
+// room.
+fn resizing_request(edit rng: Rng, bounds: Bounds, calls: Int) -> Request {
+  fd = random_number(edit rng, bounds)
+  match rng.below(24) {
+    0 => :capacity(fd)
+    1 => :set_capacity(fd, pick(edit rng, [-1, 0, bounds.pipe_capacity, 1 << 31, (1 << 31) + 1]))
+    2..=5 => :set_capacity(fd, 1 + rng.below(2 * bounds.pipe_capacity + 1))
+    6 | 7 => :read(fd, rng.below(3 * bounds.pipe_capacity))
+    8..=10 => :poll([Wish { fd, reading: false, writing: true }], false)
+    11..=19 => random_request(edit rng, bounds, calls)
+    else => event_loop_request(edit rng, bounds, calls)
+  }
+}
+
+// Each mix has fewer of the calls of the one before, so all are needed.
+type Mix = blocking | event_loop | resizing
 
 // The order across pipes isn't promised. The sort is stable, so it keeps the order on each pipe.
 fn by_pipe(plain: Model, wakeups: [(Int, Text)]) -> List<(Int, Text)> {
@@ -193,6 +210,7 @@ fn compare(bounds: Bounds, edit rng: Rng, steps: Int, mix: Mix = :blocking) -> L
     request = match mix {
       :blocking => random_request(edit rng, bounds, plain.calls())
       :event_loop => event_loop_request(edit rng, bounds, plain.calls())
+      :resizing => resizing_request(edit rng, bounds, plain.calls())
     }
 
     answer = real.perform(real.pids[process], request) catch error { error.name }
@@ -204,6 +222,7 @@ fn compare(bounds: Bounds, edit rng: Rng, steps: Int, mix: Mix = :blocking) -> L
       expect wakeup.call == real.calls[wakeup.call.number]
       wakeups.push((wakeup.call.number, describe(wakeup.outcome)))
       seen.push("woke {describe(wakeup.outcome)}")
+      if request is :set_capacity(..) { seen.push("a resize woke {describe(wakeup.outcome)}") }
     }
 
     expected = plain.wakeups.take()
@@ -274,5 +293,27 @@ test "random runs reach each answer that an event loop can get" {
     for start in ["ready", "woke ready"] {
       expect seen.count(text => text.starts_with(start) and text.contains(condition)) >= 3
     }
+  }
+}
+
+test "the kernel agrees with the model as capacities change" (seed: u64) {
+  var rng = random.new(seed)
+
+  // Here a change of capacity often changes whether a write is small.
+  mostly_small = Bounds { ..tiny, atomic_write: 6 }
+  for bounds in [tiny, mostly_small, random_bounds(edit rng)] {
+    _ = compare(bounds, edit rng, 300, :resizing)
+  }
+}
+
+test "random runs reach each thing that a change of capacity can do" {
+  var seen = List<Text>()
+  for seed in 0..100 {
+    var rng = random.new(u64(seed))
+    seen.append(compare(tiny, edit rng, 300, :resizing))
+  }
+
+  for start in ["not_a_pipe", "pipe_too_full", "a resize woke wrote", "a resize woke ready"] {
+    expect seen.count(text => text.starts_with(start)) >= 3
   }
 }

@@ -20,6 +20,8 @@ pub type Request =
   | duplicate_to(Int, Int)
   | mark(Int, Bool)
   | set_non_blocking(Int, Bool)
+  | capacity(Int)
+  | set_capacity(Int, Int)
   | read(Int, Size)
   | write(Int, List<u8>)
   | poll(List<Wish>, Bool)
@@ -47,6 +49,7 @@ pub type Model {
   files: List<List<u8>> = [],
   openings: List<Opening> = [],
   pipes: List<List<u8>> = [],
+  capacities: List<Int> = [],
   non_blocking: Map<Target, Bool> = Map(),
   sleepers: List<Sleeper> = [],
   pollers: List<Poller> = [],
@@ -138,6 +141,11 @@ fn Model.target(self, process: Int, fd: Int) -> Target {
   (@table(process).get(fd) else refuse("bad_descriptor")).target
 }
 
+fn Model.pipe(self, process: Int, fd: Int) -> Int {
+  (:read_end(pipe) | :write_end(pipe)) = @target(process, fd) else refuse("not_a_pipe")
+  pipe
+}
+
 fn Model.lowest_free(self, process: Int, from: Int) -> Int {
   table = @table(process)
   for fd in from..@bounds.descriptors {
@@ -173,6 +181,7 @@ fn Model.perform(edit self, process: Int, request: Request) -> Text {
       @non_blocking[:read_end(@pipes.size)] = non_blocking
       @non_blocking[:write_end(@pipes.size)] = non_blocking
       @pipes.push([])
+      @capacities.push(@bounds.pipe_capacity)
       return "{reader} {writer}"
     }
     :close(fd) => if not @close(process, fd) { refuse("bad_descriptor") }
@@ -196,6 +205,13 @@ fn Model.perform(edit self, process: Int, request: Request) -> Text {
       @table(process)[fd] = Entry { target, close_on_exec }
     }
     :set_non_blocking(fd, is_set) => @non_blocking[@target(process, fd)] = is_set
+    :capacity(fd) => return "{@capacities[@pipe(process, fd)]}"
+    :set_capacity(fd, capacity) => {
+      pipe = @pipe(process, fd)
+      if capacity < 1 or capacity > 2_147_483_648 { refuse("invalid_argument") }
+      if capacity < @pipes[pipe].size { refuse("pipe_too_full") }
+      @capacities[pipe] = capacity
+    }
     :read(fd, size) => return @read(process, @target(process, fd), size)
     :write(fd, bytes) => return @write(process, @target(process, fd), bytes)
     :poll(wishes, immediate) => {
@@ -279,7 +295,7 @@ fn Model.write(edit self, process: Int, target: Target, bytes: [u8]) -> Text {
       if not @is_held(:read_end(pipe)) { refuse("broken_pipe") }
       var write = Sleeper { number: @calls(), process, target, size: bytes.size, unsent: bytes }
       if not @sleepers.any(other => other.target == target) {
-        fill(@bounds, edit @pipes[pipe], edit write)
+        fill(@capacities[pipe], @bounds.atomic_write, edit @pipes[pipe], edit write)
       }
 
       if @non_blocking[target] {
@@ -320,8 +336,8 @@ fn Model.conditions(self, poller: Poller, wish: Wish) -> List<Text> {
       if not @is_held(:write_end(pipe)) { found.push("hung_up") }
     }
     :write_end(pipe) => {
-      room = @bounds.pipe_capacity - @pipes[pipe].size
-      has_room = room > 0 and (room >= @bounds.atomic_write or room == @bounds.pipe_capacity)
+      room = @capacities[pipe] - @pipes[pipe].size
+      has_room = room > 0 and (room >= @bounds.atomic_write or room == @capacities[pipe])
       is_first = not @sleepers.any(sleeper => sleeper.target == target)
       if wish.writing and has_room and is_first { found.push("writable") }
       if not @is_held(:read_end(pipe)) { found.push("broken") }
@@ -331,12 +347,10 @@ fn Model.conditions(self, poller: Poller, wish: Wish) -> List<Text> {
   found
 }
 
-fn fill(bounds: Bounds, edit pipe: List<u8>, edit write: Sleeper) {
-  is_atomic = write.size <= bounds.atomic_write and write.size <= bounds.pipe_capacity
-  if is_atomic and pipe.size + write.size > bounds.pipe_capacity { return }
-  while pipe.size < bounds.pipe_capacity and not write.unsent.is_empty() {
-    pipe.push(write.unsent.remove(0))
-  }
+fn fill(capacity: Int, atomic_write: Int, edit pipe: List<u8>, edit write: Sleeper) {
+  is_atomic = write.size <= atomic_write and write.size <= capacity
+  if is_atomic and pipe.size + write.unsent.size > capacity { return }
+  while pipe.size < capacity and not write.unsent.is_empty() { pipe.push(write.unsent.remove(0)) }
 }
 
 fn Model.drain(edit self, pipe: Int, size: Int) -> Text {
@@ -356,7 +370,7 @@ fn Model.sleep(edit self, take sleeper: Sleeper) -> Text {
 fn Model.advance(edit self, pipe: Int) -> Bool {
   if @sleepers.find_where(sleeper => sleeper.target == :write_end(pipe)) is some(i) {
     if not @is_held(:read_end(pipe)) { return @wake(i, "broken_pipe {@sleepers[i].sent()}") }
-    fill(@bounds, edit @pipes[pipe], edit @sleepers[i])
+    fill(@capacities[pipe], @bounds.atomic_write, edit @pipes[pipe], edit @sleepers[i])
     if @sleepers[i].unsent.is_empty() { return @wake(i, "wrote {@sleepers[i].size}") }
   }
 

@@ -74,9 +74,15 @@ fn World.wake(edit self) {
   }
 }
 
-test "in any schedule, everyone finishes and each record arrives once, whole and in order" (
-  seed: u64,
-) {
+// Any thread may do this, even while it has a call asleep.
+fn World.resize(edit self, index: Int, capacity: Int) {
+  thread = @threads[index]
+  if thread.is_done { return }
+  fd = if thread.is_writer { @ends.writer } else { @ends.reader }
+  @kernel.set_pipe_capacity(thread.pid, fd, capacity) catch :pipe_too_full {}
+}
+
+fn run_schedule(seed: u64, with_resizing: Bool) {
   var world = World.new(), rng = random.new(seed)
   while not world.threads.all(thread => thread.is_done) {
     var ready = List<Int>()
@@ -86,6 +92,10 @@ test "in any schedule, everyone finishes and each record arrives once, whole and
 
     world.run(rng.choice(ready) else panic("everyone is asleep"), read_size: 1 + rng.below(8))
     world.wake()
+    if with_resizing {
+      world.resize(rng.below(world.threads.size), capacity: 1 + rng.below(12))
+      world.wake()
+    }
   }
 
   var next = [0; writer_count]
@@ -95,4 +105,14 @@ test "in any schedule, everyone finishes and each record arrives once, whole and
   }
 
   expect next.all(count => count == records_each) and world.kernel.usage() == Usage {}
+}
+
+test "in any schedule, everyone finishes and each record arrives once, whole and in order" (
+  seed: u64,
+) {
+  run_schedule(seed, with_resizing: false)
+}
+
+test "records still arrive whole and in order while everyone changes the capacity" (seed: u64) {
+  run_schedule(seed, with_resizing: true)
 }
