@@ -3,6 +3,7 @@ import fdtable { Call, Kernel, OpenOptions, Pid, PollEntry, Ready, Usage }
 import random
 
 const million = 1 << 20
+const largest_capacity = 1 << 31
 const creating = OpenOptions { access: :read_write, create: :if_missing }
 
 fn verify(holds: Bool) {
@@ -215,6 +216,73 @@ fn many_polls(edit kernel: Kernel, pid: Pid) {
   }
 }
 
+// These would take 2^50 bytes, if a capacity took memory before it was filled.
+fn many_large_pipes(edit kernel: Kernel, pid: Pid) {
+  for _ in 0..million / 2 { _ = kernel.pipe(pid) }
+  timed("give a pipe the largest capacity, and read it back", million / 2, () => {
+    for reader in 0..million by 2 {
+      kernel.set_pipe_capacity(pid, reader, largest_capacity)
+      verify(kernel.pipe_capacity(pid, reader + 1) == largest_capacity)
+    }
+  })
+
+  for writer in 1..million by 2 { verify(kernel.write(pid, writer, "x") == :wrote(1)) }
+}
+
+fn largest_pipe(edit kernel: Kernel, pid: Pid) {
+  ends = kernel.pipe(pid, non_blocking: true)
+  kernel.set_pipe_capacity(pid, ends.writer, largest_capacity)
+  count = largest_capacity / million
+  var buffer = List.filled(million, u8(0))
+  timed("fill the largest pipe, for each MB", count, () => {
+    for i in 0..count {
+      buffer[..2].copy_from(u16(i).le_bytes())
+      verify(kernel.write(pid, ends.writer, buffer) == :wrote(million))
+    }
+  })
+
+  verify((kernel.write(pid, ends.writer, "x") catch :would_block { :wrote(0) }) == :wrote(0))
+  kernel.set_pipe_capacity(pid, ends.writer, largest_capacity - 1) catch :pipe_too_full {}
+  verify(kernel.pipe_capacity(pid, ends.reader) == largest_capacity)
+  timed("drain it, for each MB", count, () => {
+    for i in 0..count {
+      verify(kernel.read(pid, ends.reader, edit buffer) == :got(million))
+      verify(buffer.le16(0) == u16(i))
+    }
+  })
+}
+
+fn growing_pipe(edit kernel: Kernel, pid: Pid) {
+  ends = kernel.pipe(pid)
+  kernel.set_pipe_capacity(pid, ends.writer, 1)
+  verify(kernel.write(pid, ends.writer, "x") == :wrote(1))
+  var calls = List<Call>()
+  for _ in 0..million {
+    :asleep(call) = kernel.write(pid, ends.writer, "x") else panic("the write didn't sleep")
+    calls.push(call)
+  }
+
+  timed("grow by a byte, which wakes one of a million writes", million, () => {
+    for i, call in calls {
+      kernel.set_pipe_capacity(pid, ends.reader, i + 2)
+      verify(kernel.next_wakeup()?.call == call and kernel.next_wakeup() is none)
+    }
+  })
+}
+
+// A lone read's size is kept in 32 bits, so these are on either side of the most that fits.
+fn largest_reads(edit kernel: Kernel, pid: Pid) {
+  bytes = List.filled(million, u8(7))
+  var buffer = List.filled((1 << 32) + 1, u8(0))
+  for size in buffer.size - 2..=buffer.size {
+    ends = kernel.pipe(pid)
+    verify(kernel.read(pid, ends.reader, edit buffer[..size]) is :asleep(_))
+    kernel.set_pipe_capacity(pid, ends.writer, largest_capacity)
+    verify(kernel.write(pid, ends.writer, bytes) == :wrote(million))
+    verify(kernel.next_wakeup()?.outcome is some(:got(got)) and got == bytes)
+  }
+}
+
 fn in_new_kernel<E>(work: fn(edit Kernel, Pid) fails E) fails E | fdtable.Error {
   var kernel = Kernel.new()
   pid = kernel.spawn()
@@ -231,4 +299,8 @@ fn main() {
   in_new_kernel((edit kernel, pid) => retried_writes(edit kernel, pid))
   in_new_kernel((edit kernel, pid) => long_poll(edit kernel, pid))
   in_new_kernel((edit kernel, pid) => many_polls(edit kernel, pid))
+  in_new_kernel((edit kernel, pid) => many_large_pipes(edit kernel, pid))
+  in_new_kernel((edit kernel, pid) => largest_pipe(edit kernel, pid))
+  in_new_kernel((edit kernel, pid) => growing_pipe(edit kernel, pid))
+  in_new_kernel((edit kernel, pid) => largest_reads(edit kernel, pid))
 }
