@@ -19,7 +19,7 @@ import ./core/files { Files, OpenFile }
 import ./core/objects {
   Descriptor, Kind, Object, after_exec, id_of, is_pipe_end, kind_of, nothing, object_in, object_of,
 }
-import ./core/pipe_state { Descriptors, PipeState, empty_pipe }
+import ./core/pipe_state { Descriptors, PipeState, empty_pipe, resizing_keeps_bytes }
 import ./core/pipes { Pipe, Pipes }
 import ./core/poll_rules {
   are_described, are_waiting, is_answer, is_watched_as, pipes_of, polls_are_at_rest,
@@ -446,6 +446,7 @@ pub fn Kernel.set_pipe_capacity(edit self, pid: Pid, fd: Int, capacity: Int) fai
   if not 1 <= capacity <= max_set_capacity { fail Error.invalid_argument }
   @pipes.set_capacity(pipe, capacity)
   spec served = @pipes
+  proof resizing_keeps_bytes(was, capacity, @pipes.woken_since(old @pipes), @pipes.state(id))
   proof still_waiting(@pipes, old @pipes, [id])
   wake_after_change(@processes, @files, edit @pipes, pipe)
   proof @pipes.then_woke_polls(served, old @pipes)

@@ -20,6 +20,18 @@ pub proof fn lacking_carries_on(state: PipeState, before: PipeState, number: Int
   }
 }
 
+// Reads only sleep when nothing is unread, so a new capacity gives them no bytes.
+pub proof fn resizing_keeps_bytes(
+  before: PipeState,
+  capacity: Int,
+  woken: [Wakeup],
+  after: PipeState,
+) {
+  require before.reads.size == 0 or (before.held.size == 0 and before.writes.size == 0)
+  require after.follows(PipeState { ..before, capacity }, woken)
+  claim before.is_broken() or after.unread() == before.unread()
+}
+
 pub proof fn follows_itself(state: PipeState) { claim state.follows(state, []) }
 
 pub proof fn follows_in_turn(
