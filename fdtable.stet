@@ -153,7 +153,6 @@ pub fn Kernel.exec(edit self, pid: Pid) fails Error {
   claim every fd: Int { @entry(pid, fd) == after_exec((old self).entry(pid, fd)) }
   claim if succeeds { @only_closed(old self) and @has_no_polls(pid) }
 
-  proof @pipes.woke_nobody(@pipes)
   @processes.exec(pid)
   changed = @pipes.interrupt_all(pid)
   spec interrupted = @pipes
@@ -171,7 +170,6 @@ pub fn Kernel.exit(edit self, pid: Pid) fails Error {
   claim if succeeds { not @has_process(pid) and @only_changed(old self, pid) }
   claim if succeeds { @only_closed(old self) and @has_no_polls(pid) }
 
-  proof @pipes.woke_nobody(@pipes)
   @processes.exit(pid)
   changed = @pipes.interrupt_all(pid)
   spec interrupted = @pipes

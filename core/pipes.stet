@@ -341,9 +341,7 @@ pub fn Pipes.close(edit self, id: Id<Pipe>, end: End) {
   // descriptor.
   if @streams[stream].is_unused() { @streams[stream].discard_bytes() }
   prove @set_and_woke(old self, id, closed)
-  spec unsettled = self
   @settle(id, stream)
-  proof @then_woke(unsettled, old self, id, closed)
 }
 
 // Sleeping writes then put in what they can. It fails if the pipe's bytes wouldn't fit.

@@ -15,12 +15,6 @@ proof fn Pipes.then_woke(self, between: Pipes, before: Pipes, id: Id<Pipe>, stat
   )
 }
 
-pub proof fn Pipes.woke_nobody(self, before: Pipes) {
-  require @has_calls_of(before) and identical(@polls, before.polls)
-  require @wakeups() == before.wakeups() and every id: Id<Pipe> { @state(id) == before.state(id) }
-  claim @woke_rightly(before)
-}
-
 proof fn Pipes.woke_one_pipe(self, before: Pipes, id: Id<Pipe>) {
   spec was = before.state(id)
 
