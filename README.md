@@ -35,7 +35,7 @@ that runs a shell pipeline. Build it with `stet build demo/main.stet -o tmp/demo
 ## Calls
 | Method of Kernel | What it does |
 |-|-|
-| `Kernel.new(limits)` | By default a process has 2^20 numbers, a pipe holds 65,536 bytes, and a write of up to 4,096 is never split. `Limits` changes those. |
+| `Kernel.new(limits)` | By default a process has 2^20 numbers, a new pipe holds 65,536 bytes, and a write of up to 4,096 is never split. `Limits` changes those. |
 | `spawn()` | Starts a process with no descriptors. |
 | `fork(pid)` | Starts a child with a copy of the table. The two share objects and file positions. |
 | `exec(pid)`, `exit(pid)` | Interrupt the process's sleeping calls, and close its close-on-exec descriptors, or all of them. |
@@ -53,13 +53,14 @@ that runs a shell pipeline. Build it with `stet build demo/main.stet -o tmp/demo
 | `interrupt(call)` | Cuts a sleeping call short, as a signal does. |
 | `set_close_on_exec`, `is_close_on_exec` | Change and read one descriptor's mark. |
 | `set_non_blocking`, `is_non_blocking` | Change and read the mode of what a descriptor has open. |
+| `set_pipe_capacity(pid, fd, capacity)`, `pipe_capacity(pid, fd)` | Change and read how many bytes one pipe can hold. |
 | `descriptors(pid)`, `usage()` | List a process's numbers, and count the kernel's objects. |
 
 A refused call fails with an `Error`, whose `errno` is Linux's number for it, and changes nothing.
 
 Memory isn't limited. Nothing bounds the number of processes or polls, or the bytes in files or in
-sleeping writes, so one simulated program can use up the host's memory. A kernel can have 2^30 pipes
-and 2^30 open files at once, and one more of either panics.
+sleeping writes, and any pipe can be made to hold 2 GB, so one simulated program can use up the host's
+memory. A kernel can have 2^30 pipes and 2^30 open files at once, and one more of either panics.
 
 ## Sleeping
 No method waits. A call that can't finish returns `:asleep(call)`, and the kernel finishes it during
@@ -79,13 +80,30 @@ retried.
 A process may make other calls while one sleeps, as its threads would. If it closes the descriptor,
 a sleeping read or write carries on, and holds its end of the pipe open until it wakes.
 
+## A pipe's capacity
+A new pipe has the kernel's capacity. `set_pipe_capacity` gives it any other from 1 to 2^31, with no
+rounding, which lasts as long as the pipe does, through `fork` and `exec`. Both calls take either end,
+work after the other has gone, and never sleep.
+
+A new capacity decides at once how much fits, which writes are small, and when `poll` calls the pipe
+writable. So setting it can wake sleeping writes and polls. The atomic size stays the kernel's.
+
+These refusals are checked in order, and the first two apply to both calls.
+
+| Error | errno | When |
+|-|-:|-|
+| `:no_such_process` | 3 | The pid is bad. |
+| `:bad_descriptor`, `:not_a_pipe` | 9 | The number isn't open, or leads to a file. |
+| `:invalid_argument` | 22 | The size is out of range. |
+| `:pipe_too_full` | 16 | The pipe holds more bytes than that. A sleeping write's unsent bytes don't count. |
+
 ## Non-blocking mode
 The mode belongs to an open file or to one end of a pipe, so duplicated and inherited descriptors
 share it, and `exec` keeps it. It's off unless it's asked for. It doesn't affect files, empty reads
 and writes, calls that are already asleep, or how the end and a broken pipe are reported.
 
-A write is *small* if its size is at most both `atomic_write` and `pipe_capacity`. On a non-blocking
-end:
+A write is *small* if its size is at most both `atomic_write` and its pipe's capacity. On a
+non-blocking end:
 - A read that would sleep fails with `:would_block`, whose errno is 11.
 - A small write goes in whole, or would block. A larger one puts in what there's room for and returns
   that count, or would block if there's none. The bytes that it leaves cost no time.
@@ -139,6 +157,8 @@ test/full_size.stet times single calls, with up to 2^20 descriptors.
 | Poll a million entries without sleeping | 6 ms |
 | Put that poll to sleep, or wake it | 0.13 s |
 | Interrupt one of 100,000 polls on a pipe, and start another | 900 ns |
+| Set a pipe's capacity, and read it back | 20 ns |
+| Fill a pipe of 2^31 bytes, and drain it | 0.9 s |
 
 - A process takes about 450 bytes, which hold its first 64 numbers. Higher ones take 2 KB for each
   page of 512 that's in use. A parent and its child share those pages, even after an exec, and the
@@ -149,6 +169,8 @@ test/full_size.stet times single calls, with up to 2^20 descriptors.
 - An open file takes about 20 bytes, and so does an empty pipe. A lone sleeping read adds about 30.
   A pipe that has bytes or more sleepers takes about 200, plus its bytes. A long write's bytes are
   freed 32 KB at a time, and the room for sleepers is kept until the pipe has no bytes or sleepers.
+- A capacity takes no memory, however large it is. But on a pipe whose capacity isn't the kernel's, a
+  lone sleeping read takes about 400 bytes.
 - A write that sleeps copies all of its unsent bytes. So to try a write without waiting, use
   non-blocking mode, and don't interrupt one that sleeps.
 - A call only visits the polls that it wakes. While any poll sleeps, a read or a write takes 1 or 2 ns
@@ -220,6 +242,15 @@ return or are refused, so they don't rule out a panic or an endless loop.
 - `close` and `duplicate_to` wake each of the process's polls that lists the number, with that entry
   invalid. `exec` and `exit` leave none of its polls asleep.
 
+**Capacities**
+- `pipe_capacity` gives the same answer through every descriptor for a pipe, and is refused for any
+  other number. That's the capacity by which the rules above judge room, small writes and `writable`.
+- A new pipe has the kernel's capacity, and no call but `set_pipe_capacity` changes it.
+- `set_pipe_capacity` is refused in just the cases that are listed above, with their errnos, in that
+  order. Otherwise the pipe then has exactly the capacity that was asked for.
+- It changes no other pipe, and no table or file. It keeps the bytes that can still be read, in order,
+  including a sleeping write's unsent ones.
+
 tests/plain has proved claims too, but they're about the untuned kernel that's kept there, and
 nothing above rests on them. A program that imports the package proves some of its claims again,
 which adds about a minute to that program's first `stet prove`.
@@ -229,10 +260,12 @@ which adds about a minute to that program's first `stet prove`.
   order of the sleepers and unsent bytes that they leave.
 - The pid in any wakeup but a ready poll's, the counts in `:wrote`, `:broken_pipe` and `:interrupted`
   wakeups, and how many bytes each sleeping read gets, even that they fit its buffer.
-- That small writes stay whole if they sleep.
+- That small writes stay whole if they sleep, and how a new capacity changes which of those are small.
+- That programs which never set a capacity get the answers that they did before.
 - Files' names and contents, how far a write or a seek moves a position, which file calls are refused,
   and when an unlinked file is freed.
-- Which `Error` a refusal gives, apart from `:too_many_open`, `:broken_pipe` and `:would_block`.
+- Which `Error` a refusal gives, apart from `:too_many_open`, `:broken_pipe`, `:would_block` and the
+  errnos of `set_pipe_capacity`.
 - What `descriptors` and `usage` return, and that a pid is never given out again.
 - That a page is freed once no process has a number open in it, and that an ended poll leaves nothing
   behind.
@@ -240,9 +273,10 @@ which adds about a minute to that program's first `stet prove`.
 
 The tests compare random calls from several processes with a plain model that keeps no counts, on
 many limits, and down to the order of each pipe's wakeups. They compare longer runs with the untuned
-kernel, which has no poll or non-blocking mode, down to the pids and the order of all wakeups. They
-also run writers, readers and an event loop under a random scheduler, and check the busy machine's
-answers against the untuned kernel's digest. The times above are measured, and no test asserts them.
+kernel, which has no poll, non-blocking mode or changes of capacity, down to the pids and the order of
+all wakeups. They also run writers, readers and an event loop under a random scheduler, and check the
+busy machine's answers against the untuned kernel's digest. test/full_size.stet fills the largest pipe,
+so it needs 2 GB. The times and sizes above are measured, and no test asserts them.
 
 ## What's checked at run time
 A pipe holds no more than its capacity, no count goes below zero, an object's slot isn't used while
