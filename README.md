@@ -59,8 +59,9 @@ that runs a shell pipeline. Build it with `stet build demo/main.stet -o tmp/demo
 A refused call fails with an `Error`, whose `errno` is Linux's number for it, and changes nothing.
 
 Memory isn't limited. Nothing bounds the number of processes or polls, or the bytes in files or in
-sleeping writes, and any pipe can be made to hold 2 GB, so one simulated program can use up the host's
-memory. A kernel can have 2^30 pipes and 2^30 open files at once, and one more of either panics.
+sleeping writes, and any pipe can be made to hold 2 GB, so one simulated program can use up the
+host's memory. A kernel can have 2^30 pipes and 2^30 open files at once, and one more of either
+panics.
 
 ## Sleeping
 No method waits. A call that can't finish returns `:asleep(call)`, and the kernel finishes it during
@@ -246,8 +247,8 @@ return or are refused, so they don't rule out a panic or an endless loop.
 - `pipe_capacity` gives the same answer through every descriptor for a pipe, and is refused for any
   other number. That's the capacity by which the rules above judge room, small writes and `writable`.
 - A new pipe has the kernel's capacity, and no call but `set_pipe_capacity` changes it.
-- `set_pipe_capacity` is refused in just the cases that are listed above, with their errnos, in that
-  order. Otherwise the pipe then has exactly the capacity that was asked for.
+- `set_pipe_capacity` is refused in just the cases that are listed above, with an error from the
+  first row that applies. Otherwise the pipe then has exactly the capacity that was asked for.
 - It changes no other pipe, and no table or file. It keeps the bytes that can still be read, in order,
   including a sleeping write's unsent ones.
 
@@ -265,7 +266,7 @@ which adds about a minute to that program's first `stet prove`.
 - Files' names and contents, how far a write or a seek moves a position, which file calls are refused,
   and when an unlinked file is freed.
 - Which `Error` a refusal gives, apart from `:too_many_open`, `:broken_pipe`, `:would_block` and the
-  errnos of `set_pipe_capacity`.
+  row for `set_pipe_capacity`, and which `errno` an error has.
 - What `descriptors` and `usage` return, and that a pid is never given out again.
 - That a page is freed once no process has a number open in it, and that an ended poll leaves nothing
   behind.
@@ -273,10 +274,10 @@ which adds about a minute to that program's first `stet prove`.
 
 The tests compare random calls from several processes with a plain model that keeps no counts, on
 many limits, and down to the order of each pipe's wakeups. They compare longer runs with the untuned
-kernel, which has no poll, non-blocking mode or changes of capacity, down to the pids and the order of
-all wakeups. They also run writers, readers and an event loop under a random scheduler, and check the
-busy machine's answers against the untuned kernel's digest. test/full_size.stet fills the largest pipe,
-so it needs 2 GB. The times and sizes above are measured, and no test asserts them.
+kernel, which has no poll, non-blocking mode or changes of capacity, down to the pids and the order
+of all wakeups. They also run writers, readers and an event loop under a random scheduler, and check
+the busy machine's answers against the untuned kernel's digest. test/full_size.stet fills the
+largest pipe, so it needs 2 GB. The times and sizes above are measured, and no test asserts them.
 
 ## What's checked at run time
 A pipe holds no more than its capacity, no count goes below zero, an object's slot isn't used while
