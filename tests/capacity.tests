@@ -4,6 +4,7 @@ import ./helpers {
   woken, write_text, writer, writing,
 }
 
+expect Error.no_such_process.errno == 3 and Error.invalid_argument.errno == 22
 expect Error.not_a_pipe.errno == 9 and Error.pipe_too_full.errno == 16
 
 const writable = Ready { index: 0, writable: true }
