@@ -192,9 +192,9 @@ return or are refused, so they don't rule out a panic or an endless loop.
 - `open`, `duplicate` and `pipe` take the lowest free number, or for a pipe the lowest two, and stay
   below the limit. Each number is then open, has the mark that was asked for, and leads to the new
   open file, the duplicated object, or its end of a new, empty pipe.
-- `:too_many_open` means that no number is free, or for a pipe that two aren't. Otherwise a living
-  process can always make a pipe, create a file to write, and duplicate an open descriptor from an
-  `at_least` that's in range.
+- `:too_many_open` means that the call can't find its numbers: one for `open`, two for `pipe`, or one
+  from `at_least` up for `duplicate`. Otherwise a living process can always make a pipe, create a
+  file to write, and duplicate an open descriptor from an `at_least` that's in range.
 - A spawned process has no descriptors, a child has exactly its parent's, and `exec` keeps exactly
   those that aren't marked. `close`, `duplicate_to` and `set_close_on_exec` change just the one
   number, as asked, and are only refused for a bad pid or number.
@@ -216,17 +216,18 @@ return or are refused, so they don't rule out a panic or an endless loop.
   non-blocking mode would block.
 - A write of some bytes gets `:broken_pipe` just when no process has a reading descriptor and no read
   is asleep. It only sleeps if it doesn't fit, or is behind another.
-- A sleeping call is only told of the end or of a broken pipe on those same conditions.
-- Through `read`, `write`, `close` and `duplicate_to`, reads get the bytes in the order they were
-  written, each once, and none is lost while anyone can read. That includes a sleeping write's unsent
-  bytes. Each end's sleepers wake oldest first.
-- `exec`, `exit` and `interrupt` keep the bytes in a pipe that can still be read, and leave each write
-  that's still asleep with as many bytes as it has yet to send.
-- Between calls, a read only sleeps on an empty pipe. Writes only sleep while the oldest one's unsent
-  bytes don't fit, and there's too little room for the largest atomic write, or none. Some process has
-  a descriptor for the other end.
+- A sleeping call is never told of the end or of a broken pipe unless that's true. A sleeping write
+  wakes when its pipe breaks, but which outcome it then gets is only tested.
+- Reads get the bytes in the order they were written, each once, and none is lost while anyone can
+  read, including a sleeping write's unsent bytes. Each end's sleepers wake oldest first. This is
+  proved of every call but `exec`, `exit` and `interrupt`.
+- Those three keep the bytes that are already in a pipe, if it can still be read. That they add no
+  wrong bytes, and lose none from the writes that they don't cut short, is only tested.
+- A read only stays asleep while its pipe is empty. Writes only stay asleep while the rest of the
+  oldest one doesn't fit, and the pipe is full or has less room than `atomic_write`. Neither stays
+  asleep once no process has a descriptor for the other end.
 - A call that slept is either still asleep or has had just one wakeup, and `next_wakeup` returns
-  each wakeup once, in order. The proofs know a call by its number.
+  each wakeup once, in order. The proofs tell calls apart by their numbers alone.
 
 **Non-blocking mode and poll**
 - `open`, `pipe` and `set_non_blocking` give just their own objects the mode that was asked for, and
@@ -257,8 +258,10 @@ nothing above rests on them. A program that imports the package proves some of i
 which adds about a minute to that program's first `stet prove`.
 
 ## What's only tested
-- That `interrupt`, `exec` and `exit` cut short just the calls that they should, oldest first, and the
-  order of the sleepers and unsent bytes that they leave.
+- That `interrupt`, `exec` and `exit` cut short just the calls that they should, oldest first, and
+  that other sleepers then get the right outcomes and bytes, in order. For example, that a sleeping
+  read is told `:end` when its last writer exits.
+- That a sleeping write whose pipe breaks is told `:broken_pipe`, and not `:wrote`.
 - The pid in any wakeup but a ready poll's, the counts in `:wrote`, `:broken_pipe` and `:interrupted`
   wakeups, and how many bytes each sleeping read gets, even that they fit its buffer.
 - That small writes stay whole if they sleep, and how a new capacity changes which of those are small.
