@@ -30,3 +30,36 @@ No bug was found.
 proved, and only the tests failed.
 - A sleeping write that loses its last reader is told `:wrote`, with its full size.
 - `interrupt` adds a byte that nobody wrote to the pipe. `exec` and `exit` rest on the same claim.
+
+## 2027-01-07, at b6c9d00
+No bug was found. This review looked where the one above didn't.
+
+**Tried,** through callers that weren't committed:
+- 2 million random calls, made on real Linux and replayed on a release of a program that imports the
+  package. Every answer and errno agreed. They covered files, duplicating, fork, exec, exit,
+  non-blocking pipes, capacities and immediate polls, with 1 to 600 numbers. Pipes' sizes were whole
+  pages, since Linux counts those, and no call slept.
+- The ticket's rule that other programs keep their speed, against 2bccaa6. Six small loops took at
+  most 2.5% more instructions, and the busy machine's time was within 3%, with the same digest.
+- Copying a kernel every seventh call, among sleepers, and wrecking one of the two. In 600,000 calls
+  the other's answers never changed, and the wrecked one freed everything. The JavaScript build gave
+  the native one's answers on 60,000 calls.
+- Sizes around 2^32: a sleeping read's buffer, one write to a pipe, a file with and without a gap,
+  the pids of one slot, and the calls made while another sleeps.
+- 20,000 living children of a process with a million descriptors, a chain of 2 million forks, and
+  10 million wakeups that were only taken at the end.
+
+**For the owner to decide.** Each follows from what README.md says, so none counts as a bug. This
+machine took about twice the README's times.
+1. Retrying an interrupted write takes quadratic time. Write 128 MB to a default pipe, interrupt the
+   write, read 64 KB, and write the rest, until it's all sent. That took over 30 s, where
+   non-blocking writes took 23 ms. README.md says not to interrupt a write, but a kernel can't choose
+   when its programs get signals.
+2. One very high number makes every fork slow. With `descriptors: 1 << 31`, duplicate a file to
+   2^31 - 1. Then 1,000 rounds of fork, exec and exit took 27 s, with just two descriptors open.
+   README.md gives the 24 MB, but not the time.
+3. An event loop pays for its whole list each time it sleeps. Polling 10,000 pipes again after each
+   of 10,000 messages took over 12 s. No call keeps a list between polls, as epoll does.
+4. `Limits` allows a capacity that `set_pipe_capacity` refuses. With `pipe_capacity: 1 << 40`, setting
+   a pipe to the capacity that it already has fails with errno 22. So a program that shrinks such a
+   pipe can't restore it.
