@@ -1,0 +1,60 @@
+// Shrinks a pipe that has writes asleep. A write of up to four bytes is small, if it can fit.
+import fdtable { Kernel, Pid }
+import ./helpers { read_text, reader, sleep_writing, with_wider_pipe, woken, write_text, writer }
+
+fn with_pipe_holding(text: Str, capacity: Int) -> (Kernel, Pid) {
+  var (kernel, pid) = with_wider_pipe()
+  kernel.set_pipe_capacity(pid, writer, capacity)
+  write_text(edit kernel, pid, writer, text)
+  (kernel, pid)
+}
+
+// Sets the capacity, and returns the refusal's errno, or 0.
+fn resize(edit kernel: Kernel, pid: Pid, capacity: Int, fd: Int = writer) -> Int {
+  kernel.set_pipe_capacity(pid, fd, capacity) catch error { return error.errno }
+  0
+}
+
+test "a shrink that would split a small sleeping write is refused, and changes nothing" {
+  var (kernel, pid) = with_pipe_holding("ab", capacity: 4)
+  write = sleep_writing(edit kernel, pid, writer, "WXYZ")
+  for fd in [reader, writer] { expect resize(edit kernel, pid, 3, fd) == 16 }
+  expect resize(edit kernel, pid, 0) == 22
+  expect woken(edit kernel) == [] and kernel.pipe_capacity(pid, reader) == 4
+  expect kernel.interrupt(write) and woken(edit kernel) == [(write, :interrupted(0))]
+  expect resize(edit kernel, pid, 3) == 0 and read_text(edit kernel, pid, reader, 20) == "ab"
+}
+
+test "a small write prevents a shrink from anywhere in the queue, until it has gone in" {
+  var (kernel, pid) = with_pipe_holding("abc", capacity: 4)
+  first = sleep_writing(edit kernel, pid, writer, "de")
+  second = sleep_writing(edit kernel, pid, writer, "WXYZ")
+  expect resize(edit kernel, pid, 3) == 16
+  expect read_text(edit kernel, pid, reader, 20) == "abc"
+  expect woken(edit kernel) == [(first, :wrote(2))] and resize(edit kernel, pid, 3) == 16
+  expect read_text(edit kernel, pid, reader, 20) == "de"
+  expect woken(edit kernel) == [(second, :wrote(4))]
+  expect read_text(edit kernel, pid, reader, 20) == "WXYZ" and resize(edit kernel, pid, 3) == 0
+}
+
+test "a write that stays small, or isn't small, doesn't prevent a shrink" {
+  var (kernel, pid) = with_pipe_holding("abc", capacity: 4)
+  small = sleep_writing(edit kernel, pid, writer, "de")
+  large = sleep_writing(edit kernel, pid, writer, "fghij")
+  expect resize(edit kernel, pid, 3) == 0 and woken(edit kernel) == []
+  expect read_text(edit kernel, pid, reader, 20) == "abc"
+  expect woken(edit kernel) == [(small, :wrote(2))]
+  expect read_text(edit kernel, pid, reader, 20) == "def" and woken(edit kernel) == []
+  expect read_text(edit kernel, pid, reader, 20) == "ghi"
+  expect woken(edit kernel) == [(large, :wrote(5))]
+  expect read_text(edit kernel, pid, reader, 20) == "j" and woken(edit kernel) == []
+}
+
+test "a split write that has become small prevents a shrink, by its whole size" {
+  var (kernel, pid) = with_pipe_holding("ab", capacity: 3)
+  write = sleep_writing(edit kernel, pid, writer, "WXYZ")
+  expect resize(edit kernel, pid, 4) == 0 and woken(edit kernel) == []
+  expect resize(edit kernel, pid, 3) == 16
+  expect kernel.interrupt(write) and woken(edit kernel) == [(write, :interrupted(1))]
+  expect read_text(edit kernel, pid, reader, 20) == "abW"
+}
