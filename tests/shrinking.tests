@@ -1,5 +1,6 @@
 // Shrinks a pipe that has writes asleep. A write of up to four bytes is small, if it can fit.
-import fdtable { Kernel, Pid }
+import fdtable { Call, Kernel, Pid }
+import random
 import ./helpers { read_text, reader, sleep_writing, with_wider_pipe, woken, write_text, writer }
 
 fn with_pipe_holding(text: Str, capacity: Int) -> (Kernel, Pid) {
@@ -57,4 +58,46 @@ test "a split write that has become small prevents a shrink, by its whole size" 
   expect resize(edit kernel, pid, 3) == 16
   expect kernel.interrupt(write) and woken(edit kernel) == [(write, :interrupted(1))]
   expect read_text(edit kernel, pid, reader, 20) == "abW"
+}
+
+// Each message repeats a byte of its own, which is its index.
+data Message { size: Size, was_small: Bool, call: Call? }
+
+test "a write that's small when it's made arrives whole or not at all, whatever happens" (
+  seed: u64,
+) {
+  var rng = random.new(seed), messages = List<Message>(), received = ""
+  var (kernel, parent) = with_wider_pipe()
+  kernel.set_non_blocking(parent, reader, true)
+  child = kernel.fork(parent)
+  for _ in 0..100 {
+    pid = if rng.below(2) == 0 { parent } else { child }
+    match rng.below(16) {
+      0..=3 => {
+        size = 1 + rng.below(5)
+        was_small = size <= min(4, kernel.pipe_capacity(pid, writer))
+        result = kernel.write(pid, writer, List.filled(size, u8(messages.size)))
+        messages.push(Message {
+          size,
+          was_small,
+          call: if result is :asleep(call) { call } else { none },
+        })
+      }
+      4..=6 => received.add(
+        read_text(edit kernel, pid, reader, 1 + rng.below(4)) catch :would_block { "" }
+      )
+      7..=11 => _ = resize(edit kernel, pid, 1 + rng.below(5))
+      12..=14 => if rng.choice(messages.last_items(3))?.call is some(call) {
+        _ = kernel.interrupt(call)
+      }
+      else => kernel.exec(pid)
+    }
+  }
+
+  kernel.exit(child)
+  kernel.exec(parent)
+  received.add(read_text(edit kernel, parent, reader) catch :would_block { "" })
+  for run in received.bytes.chunks_by(byte => byte) {
+    expect not messages[run[0]].was_small or run.size == messages[run[0]].size
+  }
 }
