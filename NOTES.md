@@ -1,11 +1,7 @@
 # Notes
 
 ## Open questions
-- **What should happen when a pipe is set smaller than the bytes that it holds?** The ticket allows
-  any size from 1 to 2^31, at once, but rule 4 forbids both losing those bytes and holding more than
-  the capacity. The rule is kept: the call is refused with errno 16, as Linux refuses it, even if
-  nobody can read the bytes any more. To allow it, rule 4 would have to let a pipe stay over its
-  capacity until it's drained.
+None.
 
 SPEC.md is a short brief, and where it and the owner are silent, the package follows POSIX and Linux.
 
@@ -26,6 +22,7 @@ SPEC.md is a short brief, and where it and the owner are silent, the package fol
 10. No poll stays asleep while one of its entries is ready, and each wakes just once.
 11. Every descriptor for a pipe sees the same capacity, and setting it never affects another pipe.
 12. Programs that never set a capacity keep their answers and speed.
+13. A write that's small when it's made goes in whole or not at all, whatever happens while it sleeps.
 
 ## Other rules
 - `duplicate_to` takes the number that it's given, and `at_least` skips the numbers below it. Those
@@ -41,9 +38,8 @@ SPEC.md is a short brief, and where it and the owner are silent, the package fol
   Its wakeup is already waiting when it returns.
 - A pipe's read returns the bytes that are there, and doesn't wait to fill its buffer.
 - A write that's larger than the pipe's capacity is split, even if `atomic_write` is larger still.
-- A new capacity also decides whether a sleeping write is small, by its whole size. One that no longer
-  is gets split, since it could never go in whole. One that becomes small after some of its bytes
-  have gone in waits until all the rest fit.
+- A larger capacity can make a sleeping write small, by its whole size. If some of its bytes have gone
+  in, it then waits until all the rest fit, and it prevents a shrink as any small one does.
 - A sleeping read can fill its whole buffer, even if that was larger than the pipe when it slept.
 - An empty read or write returns at once with a count of 0, even on a pipe whose other end is closed.
 - A non-blocking write only counts the room that's there when it's called, and not the room that

@@ -96,7 +96,10 @@ These refusals are checked in order, and the first two apply to both calls.
 | `:no_such_process` | 3 | The pid is bad. |
 | `:bad_descriptor`, `:not_a_pipe` | 9 | The number isn't open, or leads to a file. |
 | `:invalid_argument` | 22 | The size is out of range. |
-| `:pipe_too_full` | 16 | The pipe holds more bytes than that. A sleeping write's unsent bytes don't count. |
+| `:pipe_too_full` | 16 | The pipe holds more bytes than that, even if nobody can read them. A sleeping write's unsent bytes don't count. |
+| `:would_split` | 16 | A write that's asleep on the pipe is small now, by its whole size, and wouldn't be at that capacity. |
+
+So a write that's small when it's made goes in whole or not at all, whatever happens while it sleeps.
 
 ## Non-blocking mode
 The mode belongs to an open file or to one end of a pipe, so duplicated and inherited descriptors
@@ -172,6 +175,7 @@ test/full_size.stet times single calls, with up to 2^20 descriptors.
   freed 32 KB at a time, and the room for sleepers is kept until the pipe has no bytes or sleepers.
 - A capacity takes no memory, however large it is. But on a pipe whose capacity isn't the kernel's, a
   lone sleeping read takes about 400 bytes.
+- A shrink to less than `atomic_write` looks through the pipe's sleeping writes, at about 7 ns each.
 - A write that sleeps copies all of its unsent bytes. So to try a write without waiting, use
   non-blocking mode, and don't interrupt one that sleeps.
 - A call only visits the polls that it wakes. While any poll sleeps, a read or a write takes 1 or 2 ns
@@ -223,6 +227,9 @@ return or are refused, so they don't rule out a panic or an endless loop.
   proved of every call but `exec`, `exit` and `interrupt`.
 - Those three keep the bytes that are already in a pipe, if it can still be read. That they add no
   wrong bytes, and lose none from the writes that they don't cut short, is only tested.
+- A small write that goes to sleep has put in nothing. Through every later call, a small sleeping write
+  stays small and puts in no more, or else wakes. It's then told `:wrote` with its whole size, or that
+  no more went in.
 - A read only stays asleep while its pipe is empty. Writes only stay asleep while the rest of the
   oldest one doesn't fit, and the pipe is full or has less room than `atomic_write`. Neither stays
   asleep once no process has a descriptor for the other end.
@@ -264,7 +271,6 @@ which adds about a minute to that program's first `stet prove`.
 - That a sleeping write whose pipe breaks is told `:broken_pipe`, and not `:wrote`.
 - The pid in any wakeup but a ready poll's, the counts in `:wrote`, `:broken_pipe` and `:interrupted`
   wakeups, and how many bytes each sleeping read gets, even that they fit its buffer.
-- That small writes stay whole if they sleep, and how a new capacity changes which of those are small.
 - That programs which never set a capacity get the answers that they did before.
 - Files' names and contents, how far a write or a seek moves a position, which file calls are refused,
   and when an unlinked file is freed.

@@ -14,6 +14,7 @@ pub table Error    | errno: Int | message: Str {
   would_block      | 11         | "the call would block"
   not_a_pipe       | 9          | "the descriptor leads to a file"
   pipe_too_full    | 16         | "the pipe holds more bytes than that capacity"
+  would_split      | 16         | "that capacity would split a small write that's asleep"
 }
 
 pub Error is Shown {

@@ -70,6 +70,13 @@ pub fn Queue.pop_first(edit self) -> T {
   @remove_at(0)
 }
 
+pub fn Queue.any(self, matches: pure fn(T) -> Bool) -> Bool {
+  claim result == any sleeper in @items() { matches(sleeper) }
+
+  proof split_at(@places.items(), 0)
+  @places.any(place => place.sleeper is some(sleeper) and matches(sleeper))
+}
+
 pub fn Queue.has(self, number: Int) -> Bool { @find(number) is not none }
 
 // Returns the place of the call that has this number. The oldest one's is 0.

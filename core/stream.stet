@@ -124,6 +124,14 @@ pub fn Stream.room(self) -> Size { @capacity - @size }
 // The largest write that goes in all at once. One that's larger than the pipe never could.
 fn Stream.small_size(self) -> Size { min(@atomic_size, @capacity) }
 
+// Whether a sleeping write is small now, and wouldn't be at this capacity. Only one that's below
+// the largest small write has to search the queue.
+pub fn Stream.would_split_write(self, capacity: Capacity) -> Bool {
+  claim result == @state().has_write_to_split(capacity, @atomic_size)
+
+  capacity < @small_size() and @writes.any(write => capacity < write.size <= @small_size())
+}
+
 // Moves as many bytes as it can to the start of `into`, and returns how many that was.
 pub inline fn Stream.read(edit self, edit into: [u8]) -> Size {
   spec before = (old self).state()

@@ -210,6 +210,11 @@ fn Model.perform(edit self, process: Int, request: Request) -> Text {
       pipe = @pipe(process, fd)
       if capacity < 1 or capacity > 2_147_483_648 { refuse("invalid_argument") }
       if capacity < @pipes[pipe].size { refuse("pipe_too_full") }
+      for write in @sleepers.filter(sleeper => sleeper.target == :write_end(pipe)) {
+        is_small = write.size <= @bounds.atomic_write and write.size <= @capacities[pipe]
+        if is_small and write.size > capacity { refuse("would_split") }
+      }
+
       @capacities[pipe] = capacity
     }
     :read(fd, size) => return @read(process, @target(process, fd), size)

@@ -79,7 +79,7 @@ fn World.resize(edit self, index: Int, capacity: Int) {
   thread = @threads[index]
   if thread.is_done { return }
   fd = if thread.is_writer { @ends.writer } else { @ends.reader }
-  @kernel.set_pipe_capacity(thread.pid, fd, capacity) catch :pipe_too_full {}
+  @kernel.set_pipe_capacity(thread.pid, fd, capacity) catch :pipe_too_full | :would_split {}
 }
 
 fn run_schedule(seed: u64, with_resizing: Bool) {
