@@ -23,6 +23,7 @@ SPEC.md is a short brief, and where it and the owner are silent, the package fol
 11. Every descriptor for a pipe sees the same capacity, and setting it never affects another pipe.
 12. Programs that never set a capacity keep their answers and speed.
 13. A write that's small when it's made goes in whole or not at all, whatever happens while it sleeps.
+14. A capacity that a pipe has had is never out of range.
 
 ## Other rules
 - `duplicate_to` takes the number that it's given, and `at_least` skips the numbers below it. Those

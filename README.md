@@ -82,9 +82,9 @@ A process may make other calls while one sleeps, as its threads would. If it clo
 a sleeping read or write carries on, and holds its end of the pipe open until it wakes.
 
 ## A pipe's capacity
-A new pipe has the kernel's capacity. `set_pipe_capacity` gives it any other from 1 to 2^31, with no
-rounding, which lasts as long as the pipe does, through `fork` and `exec`. Both calls take either end,
-work after the other has gone, and never sleep.
+A new pipe has the kernel's capacity. `set_pipe_capacity` gives it any other from 1 to 2^31, or to the
+kernel's capacity if that's larger. It isn't rounded, and lasts as long as the pipe does, through
+`fork` and `exec`. Both calls take either end, work after the other has gone, and never sleep.
 
 A new capacity decides at once how much fits, which writes are small, and when `poll` calls the pipe
 writable. So setting it can wake sleeping writes and polls. The atomic size stays the kernel's.
@@ -255,6 +255,7 @@ return or are refused, so they don't rule out a panic or an endless loop.
 - `pipe_capacity` gives the same answer through every descriptor for a pipe, and is refused for any
   other number. That's the capacity by which the rules above judge room, small writes and `writable`.
 - A new pipe has the kernel's capacity, and no call but `set_pipe_capacity` changes it.
+- A capacity that a pipe has had is never out of range.
 - `set_pipe_capacity` is refused in just the cases that are listed above, with an error from the
   first row that applies. Otherwise the pipe then has exactly the capacity that was asked for.
 - It changes no other pipe, and no table or file. It keeps the bytes that can still be read, in order,

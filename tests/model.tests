@@ -208,7 +208,8 @@ fn Model.perform(edit self, process: Int, request: Request) -> Text {
     :capacity(fd) => return "{@capacities[@pipe(process, fd)]}"
     :set_capacity(fd, capacity) => {
       pipe = @pipe(process, fd)
-      if capacity < 1 or capacity > 2_147_483_648 { refuse("invalid_argument") }
+      is_too_large = capacity > 2_147_483_648 and capacity > @bounds.pipe_capacity
+      if capacity < 1 or is_too_large { refuse("invalid_argument") }
       if capacity < @pipes[pipe].size { refuse("pipe_too_full") }
       for write in @sleepers.filter(sleeper => sleeper.target == :write_end(pipe)) {
         is_small = write.size <= @bounds.atomic_write and write.size <= @capacities[pipe]
