@@ -147,7 +147,8 @@ test/busy_machine.stet runs a server with a million descriptors beside a shell. 
 | Fork, exec and exit 520 helpers | 0.004 s |
 | Run 100,000 pipelines, which pass 1.2 GB | 1.27 s |
 
-test/full_size.stet times single calls, with up to 2^20 descriptors.
+test/full_size.stet times single calls, with up to 2^20 descriptors. It leaves out the row that takes
+27 s, which is its `interrupted_writes` with all 128 MB offered.
 
 | Work | Time |
 |-|-:|
@@ -158,6 +159,8 @@ test/full_size.stet times single calls, with up to 2^20 descriptors.
 | Write and read 16 bytes through a pipe, or 4,096 | 25 ns, 100 ns |
 | Sleep in a read, and be woken by a write | 25 ns |
 | Pass 128 MB by non-blocking writes, each of which offers all the rest | 17 ms |
+| Pass 128 MB by blocking writes that offer all the rest, with an interrupt after each 64 KB | 27 s |
+| The same, offering at most 256 KB at a time | 35 ms |
 | Poll a million entries without sleeping | 6 ms |
 | Put that poll to sleep, or wake it | 0.13 s |
 | Interrupt one of 100,000 polls on a pipe, and start another | 900 ns |
@@ -176,8 +179,11 @@ test/full_size.stet times single calls, with up to 2^20 descriptors.
 - A capacity takes no memory, however large it is. But on a pipe whose capacity isn't the kernel's, a
   lone sleeping read takes about 400 bytes.
 - A shrink to less than `atomic_write` looks through the pipe's sleeping writes, at about 7 ns each.
-- A write that sleeps copies all of its unsent bytes. So to try a write without waiting, use
-  non-blocking mode, and don't interrupt one that sleeps.
+- A write that sleeps copies all of its unsent bytes, and an interrupt throws that copy away. So if
+  signals keep interrupting a long write, offering all the rest each time takes quadratic time, as the
+  table shows. Offer a few pipefuls at a time instead, as in `bytes[sent..].first_items(256 * 1024)`,
+  and add the count of each `:wrote` or `:interrupted` to `sent`. Other writes can then get in between
+  the pieces, so don't cut up a small one. To try a write without waiting, use non-blocking mode.
 - A call only visits the polls that it wakes. While any poll sleeps, a read or a write takes 1 or 2 ns
   to see that its pipe isn't watched, and about 20 ns on a watched pipe where it wakes none.
 - A sleeping poll takes about 100 bytes for each entry. The indexes keep their room for later polls.
