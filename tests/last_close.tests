@@ -1,0 +1,51 @@
+// What sleepers see when the other end of their pipe goes, by each call that can close it.
+import fdtable { Kernel, Pid }
+import ./helpers {
+  creating, got, reader, sleep_reading, sleep_writing, with_wider_pipe, woken, writer,
+}
+
+type Closing = close | replace | exec | exit
+
+fn close_by(closing: Closing, edit kernel: Kernel, pid: Pid, fd: Int) {
+  match closing {
+    :close => kernel.close(pid, fd)
+    :replace => kernel.duplicate_to(pid, kernel.open(pid, "log", creating), fd)
+    :exec => {
+      kernel.set_close_on_exec(pid, fd, true)
+      kernel.exec(pid)
+    }
+    :exit => kernel.exit(pid)
+  }
+}
+
+test "writes that lose their last reader are told how much they sent, whichever call closes it" {
+  var (kernel, pid) = with_wider_pipe()
+  first = sleep_writing(edit kernel, pid, writer, "abcdefghij")
+  second = sleep_writing(edit kernel, pid, writer, "kl")
+  if each(true, false) {
+    kernel.close(pid, reader)
+  } else {
+    child = kernel.fork(pid)
+    for fd in 0..each(1, 2) { kernel.close(pid, fd) }
+    close_by(each(Closing.all), edit kernel, child, reader)
+  }
+
+  expect woken(edit kernel) == [(first, :broken_pipe(8)), (second, :broken_pipe(0))]
+}
+
+test "a write whose last reader is a sleeping read is only told that it wrote if it all went in" {
+  var (kernel, pid) = with_wider_pipe()
+  read = sleep_reading(edit kernel, pid, reader, 20)
+  kernel.close(pid, reader)
+  write = sleep_writing(edit kernel, pid, writer, "abcdefghij")
+  expect woken(edit kernel) == [(read, got("abcdefgh")), (write, :broken_pipe(8))]
+}
+
+test "a sleeping read gets the end when another process closes the last writer, by any call" {
+  var (kernel, parent) = with_wider_pipe()
+  child = kernel.fork(parent)
+  kernel.close(parent, writer)
+  read = sleep_reading(edit kernel, parent, reader, 20)
+  close_by(each(Closing.all), edit kernel, child, writer)
+  expect woken(edit kernel) == [(read, :end)]
+}
