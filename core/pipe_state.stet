@@ -96,16 +96,19 @@ pub spec fn PipeState.is_settled(self, atomic_size: Int) -> Bool {
   (@reads.size == 0 or (@held.size == 0 and @descriptors.has_writer))
     and (@writes.size == 0
       or (room < max(1, min(atomic_size, @capacity)) and @descriptors.has_reader))
-    and @holds_no_write_back()
+    and @holds_no_write_back(atomic_size)
 }
 
-// Whether the oldest sleeping write, if there is one, has more to send than there's room for.
-pub spec fn PipeState.holds_no_write_back(self) -> Bool {
+// Whether the oldest sleeping write, if there is one, has more to send than there's room for, and
+// has filled the pipe unless it's small.
+pub spec fn PipeState.holds_no_write_back(self, atomic_size: Int) -> Bool {
   opaque
 
   claim result or @writes.size > 0
 
-  @writes.size == 0 or @held.size + @writes[0].bytes.size > @capacity
+  oldest = @writes.first() else return true
+  @held.size + oldest.bytes.size > @capacity
+    and (@held.size == @capacity or @is_small(oldest, atomic_size))
 }
 
 // Whether a call that slept on this pipe may be told this.
@@ -136,6 +139,7 @@ pub spec fn PipeState.follows(self, before: PipeState, woken: [Wakeup], atomic_s
     and @keeps_turns(before, woken)
     and @keeps_bytes(before, woken)
     and @keeps_writes(before, woken, atomic_size)
+    and @tells_of_lost_ends(before, woken)
     and (@is_at_end() or not before.is_at_end())
     and every wakeup in woken {
       @allows(wakeup.outcome) and wakeup.outcome is not :interrupted(_)
@@ -220,6 +224,48 @@ spec fn PipeState.accounts_for(
 
 spec fn Unsent.may_stop_at(self, sent: Int, is_small: Bool) -> Bool {
   sent == @sent or (not is_small and @sent < sent < @whole_size())
+}
+
+// A sleeper whose other end had gone can only be told so, and a write then sends no more.
+pub spec fn PipeState.tells_of_lost_ends(self, before: PipeState, woken: [Wakeup]) -> Bool {
+  opaque
+
+  claim result or (before.has_sleepers() and (before.is_broken() or before.is_at_end()))
+
+  (if before.is_broken() {
+    every write in before.writes { @writes.has(write) or is_told_broken(woken, write) }
+  })
+    and if before.is_at_end() {
+      every read in before.reads { @reads.has(read) or is_told_end(woken, read) }
+    }
+}
+
+pub spec fn is_told_broken(wakeups: [Wakeup], write: Unsent) -> Bool {
+  any wakeup in wakeups {
+    wakeup.call.number == write.number
+      and wakeup.outcome is :broken_pipe(sent)
+      and sent == write.sent
+  }
+}
+
+pub spec fn is_told_end(wakeups: [Wakeup], number: Int) -> Bool {
+  any wakeup in wakeups { wakeup.call.number == number and wakeup.outcome is :end }
+}
+
+// Whether a pipe has at most lost descriptors. If its last reader has gone, each sleeping write has
+// been told so, and if its last writer has, each sleeping read has. No other sleeper has moved.
+pub spec fn PipeState.only_lost_ends(self, before: PipeState, woken: [Wakeup]) -> Bool {
+  @descriptors.is_within(before.descriptors)
+    and (if @descriptors.has_reader {
+      @held == before.held and @writes == before.writes
+    } else {
+      every write in before.writes { is_told_broken(woken, write) }
+    })
+    and if @descriptors.has_writer {
+      @reads == before.reads
+    } else {
+      every read in before.reads { is_told_end(woken, read) }
+    }
 }
 
 // Whether a pipe has lost the sleeper that this interrupts, and nothing else but that call's bytes.

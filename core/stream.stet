@@ -247,8 +247,11 @@ pub fn Stream.wake_next(edit self) -> Wakeup? {
     @room() < max(1, @small_size()) and @descriptors.has_reader
   }
 
-  claim if result is none { @state().holds_no_write_back() }
+  claim if result is none { @state().holds_no_write_back(@atomic_size) }
   claim @state().follows((old self).state(), listed(result), @atomic_size)
+  claim if (old self).state().is_settled(@atomic_size) {
+    result is none and @state() == (old self).state()
+  }
 
   if @wake_writer() is some(wakeup) { return wakeup }
   spec between = @state()
@@ -266,7 +269,11 @@ fn Stream.wake_writer(edit self) -> Wakeup? {
   claim @state().follows((old self).state(), listed(result), @atomic_size)
   claim if result is some(wakeup) { wakeup.outcome is not :end }
   claim if result is none and @writes.size > 0 { @room() < max(1, @small_size()) and @has_reader() }
-  claim if result is none { @state().holds_no_write_back() }
+  claim if result is none { @state().holds_no_write_back(@atomic_size) }
+  claim if (old self).state().is_settled(@atomic_size) {
+    result is none and @state() == (old self).state()
+  }
+
   claim @size >= old @size and (result is not none or @writes.size == old @writes.size)
 
   if @writes.size == 0 { return none }
