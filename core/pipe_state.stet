@@ -174,10 +174,15 @@ pub spec fn woken_at(wakeups: [Wakeup], end: End) -> List<Int> {
   })
 }
 
-// Reads get the oldest bytes, in order, and the rest are kept for as long as anyone can read them.
+// Reads get the oldest bytes, in order. The rest are kept, unless nobody can read them and either a
+// write is told so or the pipe is freed.
 pub spec fn PipeState.keeps_bytes(self, before: PipeState, woken: [Wakeup]) -> Bool {
   if before.reads.size == 0 and delivered(woken).size > 0 { return false }
-  if @is_broken() { return delivered(woken).is_prefix_of(before.unread()) }
+  if @is_broken()
+      and (not @has_descriptor() or any wakeup in woken { wakeup.outcome is :broken_pipe(_) }) {
+    return delivered(woken).is_prefix_of(before.unread())
+  }
+
   delivered(woken) + @unread() == before.unread()
     and (before.reads.size > 0 or before.held.is_prefix_of(@held))
 }
