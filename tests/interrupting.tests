@@ -1,6 +1,7 @@
 import fdtable { Usage }
 import ./helpers {
-  got, read_text, reader, sleep_reading, sleep_writing, with_pipe, woken, write_text, writer,
+  got, read_text, reader, sleep_reading, sleep_writing, with_pipe, with_wider_pipe, woken,
+  write_text, writer,
 }
 
 test "an interrupted read takes no bytes, and a finished one can't be interrupted" {
@@ -42,6 +43,24 @@ test "exec and exit interrupt all of a process's calls, and no other's" {
   expect woken(edit kernel)
     == [(large, :interrupted(0)), (small, :interrupted(0)), (parents, :wrote(1))]
   expect read_text(edit kernel, pid, reader) == "abcg"
+}
+
+type Cutting = interrupt | exec | exit
+
+test "cutting a write short takes just its unsent bytes from the pipe, and adds none" {
+  var (kernel, parent) = with_wider_pipe()
+  child = kernel.fork(parent)
+  write_text(edit kernel, child, writer, "abcde")
+  childs = sleep_writing(edit kernel, child, writer, "WXYZ")
+  parents = sleep_writing(edit kernel, parent, writer, "fg")
+  match each(Cutting.all) {
+    :interrupt => expect kernel.interrupt(childs)
+    :exec => kernel.exec(child)
+    :exit => kernel.exit(child)
+  }
+
+  expect woken(edit kernel) == [(childs, :interrupted(0)), (parents, :wrote(2))]
+  expect read_text(edit kernel, parent, reader, 20) == "abcdefg"
 }
 
 test "another's write goes on once an exec or an exit has interrupted, and before it closes" {
