@@ -45,6 +45,22 @@ pub spec fn Queue.rank(self, index: Size) -> Int {
   sleepers_in(@places.items()[..min(index, @places.size)]).size
 }
 
+pub spec fn Queue.number_at(self, index: Size) -> Int? { @places.items().get(index)?.number }
+
+// Whether each sleeper is filed under its own number.
+pub spec fn Queue.is_numbered_by(self, number_of: fn(T) -> Int) -> Bool {
+  every place in @places.items() {
+    if place.sleeper is some(sleeper) { number_of(sleeper) == place.number }
+  }
+}
+
+// Whether each place that isn't a gap was there before.
+spec fn are_among<T: Owned>(places: [Place<T>], before: [Place<T>]) -> Bool {
+  every place in places {
+    place.sleeper is none or any earlier in before { identical(earlier, place) }
+  }
+}
+
 pub fn Queue.new() -> Queue<T> {
   claim result.size == 0
 
@@ -90,6 +106,7 @@ pub fn Queue.remove_at(edit self, index: Size) -> T {
   claim 0 <= rank < old @size and (rank == 0) == (index == 0)
   claim identical(result, (old self).items()[rank])
   claim identical(@items(), (old self).items().without(rank))
+  claim are_among(@places.items(), (old @places).items())
 
   sleeper = @places[index].sleeper.take() else panic("a call was removed twice")
   @size -= 1
@@ -105,6 +122,7 @@ pub fn Queue.remove_at(edit self, index: Size) -> T {
   prove identical(sleeper, (old self).items()[rank])
   while @places.size > 0 and @places[0].sleeper is none {
     invariant identical(sleepers_in(@places.items()), (old self).items().without(rank))
+    invariant are_among(@places.items(), was)
 
     _ = @places.pop_front()
   }
