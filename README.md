@@ -195,8 +195,8 @@ test/full_size.stet times single calls, with up to 2^20 descriptors. It leaves o
 
 ## What's proved
 These are claims on the `Kernel` that callers run, for any limits and any calls in any order. They're
-in fdtable.stet, and rules.stet and core/poll_rules.stet define their terms. They're about calls that
-return or are refused, so they don't rule out a panic or an endless loop.
+in fdtable.stet. rules.stet, core/pipes.stet, core/pipe_state.stet and core/poll_rules.stet define their
+terms. They're about calls that return or are refused, so they don't rule out a panic or an endless loop.
 
 **Numbers and tables**
 - `open`, `duplicate` and `pipe` take the lowest free number, or for a pipe the lowest two, and stay
@@ -226,13 +226,21 @@ return or are refused, so they don't rule out a panic or an endless loop.
   non-blocking mode would block.
 - A write of some bytes gets `:broken_pipe` just when no process has a reading descriptor and no read
   is asleep. It only sleeps if it doesn't fit, or is behind another.
-- A sleeping call is never told of the end or of a broken pipe unless that's true. A sleeping write
-  wakes when its pipe breaks, but which outcome it then gets is only tested.
+- A sleeping call is never told of the end or of a broken pipe unless that's true.
+- When `close`, `duplicate_to`, `exec` or `exit` closes a pipe's last reading descriptor, each write
+  that's asleep on it is told `:broken_pipe`, with what it had sent. When one closes the last writing
+  descriptor, each sleeping read is told `:end`.
+- `exec` and `exit` interrupt before they close, but never a read or a write of another living process.
+  So such a read always gets the end. Such a write may finish before the close, but only if all of its
+  bytes go into the pipe.
+- A write can break its own pipe, by waking the last sleeping read. It's then only told `:wrote` if all
+  of its bytes went to reads or into the pipe.
 - Reads get the bytes in the order they were written, each once, and none is lost while anyone can
   read, including a sleeping write's unsent bytes. Each end's sleepers wake oldest first. This is
   proved of every call but `exec`, `exit` and `interrupt`.
-- Those three keep the bytes that are already in a pipe, if it can still be read. That they add no
-  wrong bytes, and lose none from the writes that they don't cut short, is only tested.
+- Those three take from a pipe that can still be read just the unsent bytes of the writes that they cut
+  short, which are told how many they had sent. They add no byte, keep the others in order, and give
+  none to a read. `interrupt` cuts short no call but the one that it's given.
 - A small write that goes to sleep has put in nothing. Through every later call, a small sleeping write
   stays small and puts in no more, or else wakes. It's then told `:wrote` with its whole size, or that
   no more went in.
@@ -269,15 +277,13 @@ return or are refused, so they don't rule out a panic or an endless loop.
 
 tests/plain has proved claims too, but they're about the untuned kernel that's kept there, and
 nothing above rests on them. A program that imports the package proves some of its claims again,
-which adds about a minute to that program's first `stet prove`.
+which adds one or two minutes to that program's first `stet prove`.
 
 ## What's only tested
-- That `interrupt`, `exec` and `exit` cut short just the calls that they should, oldest first, and
-  that other sleepers then get the right outcomes and bytes, in order. For example, that a sleeping
-  read is told `:end` when its last writer exits.
-- That a sleeping write whose pipe breaks is told `:broken_pipe`, and not `:wrote`.
-- The pid in any wakeup but a ready poll's, the counts in `:wrote`, `:broken_pipe` and `:interrupted`
-  wakeups, and how many bytes each sleeping read gets, even that they fit its buffer.
+- That `interrupt`, `exec` and `exit` cut short every read and write that they should, that `exec` and
+  `exit` cut short no other process's poll, and the order in which those three wake calls.
+- The pid in any wakeup but a ready poll's, the count that an interrupted poll or a write that breaks
+  its own pipe is told, and how many bytes each sleeping read gets, even that they fit its buffer.
 - That programs which never set a capacity get the answers that they did before.
 - Files' names and contents, how far a write or a seek moves a position, which file calls are refused,
   and when an unlinked file is freed.
