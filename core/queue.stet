@@ -89,7 +89,6 @@ pub fn Queue.pop_first(edit self) -> T {
 pub fn Queue.any(self, matches: pure fn(T) -> Bool) -> Bool {
   claim result == any sleeper in @items() { matches(sleeper) }
 
-  proof split_at(@places.items(), 0)
   @places.any(place => place.sleeper is some(sleeper) and matches(sleeper))
 }
 
