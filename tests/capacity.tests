@@ -1,7 +1,7 @@
 import fdtable { Error, Kernel, Limits, Ready }
 import ./helpers {
-  creating, got, read_text, reader, sleep_polling, sleep_reading, sleep_writing, with_wider_pipe,
-  woken, write_text, writer, writing,
+  creating, got, read_text, reader, sleep_polling, sleep_reading, sleep_writing, with_pipe, woken,
+  write_text, writer, writing,
 }
 
 expect Error.no_such_process.errno == 3 and Error.invalid_argument.errno == 22
@@ -26,7 +26,7 @@ test "a pipe has the kernel's capacity through either end, whatever is in it" {
 }
 
 test "only a living process's pipe has a capacity" {
-  var (kernel, pid) = with_wider_pipe()
+  var (kernel, pid) = with_pipe(capacity: 8, atomic_write: 4)
   expect kernel.open(pid, "log", creating) == 2
   expect kernel.pipe_capacity(pid, each(-1, 7)) fails :bad_descriptor
   expect kernel.pipe_capacity(pid, 2) fails :not_a_pipe
@@ -35,7 +35,7 @@ test "only a living process's pipe has a capacity" {
 }
 
 test "a capacity that's set through one end decides how much fits at the other" {
-  var (kernel, pid) = with_wider_pipe()
+  var (kernel, pid) = with_pipe(capacity: 8, atomic_write: 4)
   for fd in [reader, writer] { expect kernel.pipe_capacity(pid, fd) == 8 }
   kernel.set_pipe_capacity(pid, reader, 21)
   for fd in [reader, writer] { expect kernel.pipe_capacity(pid, fd) == 21 }
@@ -44,7 +44,7 @@ test "a capacity that's set through one end decides how much fits at the other" 
 }
 
 test "a capacity lasts through fork, exec and exit, and the next pipe has the kernel's" {
-  var (kernel, parent) = with_wider_pipe()
+  var (kernel, parent) = with_pipe(capacity: 8, atomic_write: 4)
   expect kernel.duplicate(parent, writer) == 2
   child = kernel.fork(parent)
   kernel.set_pipe_capacity(child, 2, 13)
@@ -58,7 +58,7 @@ test "a capacity lasts through fork, exec and exit, and the next pipe has the ke
 }
 
 test "a smaller capacity decides which writes are small, and when the pipe is writable" {
-  var (kernel, pid) = with_wider_pipe(non_blocking: true)
+  var (kernel, pid) = with_pipe(capacity: 8, atomic_write: 4, non_blocking: true)
   kernel.set_pipe_capacity(pid, writer, 3)
   expect kernel.write(pid, writer, "abcd") == :wrote(3)
   expect read_text(edit kernel, pid, reader, 2) == "ab"
@@ -69,7 +69,7 @@ test "a smaller capacity decides which writes are small, and when the pipe is wr
 }
 
 test "a larger capacity makes room behind the bytes that are there" {
-  var (kernel, pid) = with_wider_pipe()
+  var (kernel, pid) = with_pipe(capacity: 8, atomic_write: 4)
   write_text(edit kernel, pid, writer, "abcde")
   expect kernel.poll(pid, [writing(writer)], immediate: true) == :ready([])
   kernel.set_pipe_capacity(pid, writer, 9)
@@ -79,7 +79,7 @@ test "a larger capacity makes room behind the bytes that are there" {
 }
 
 test "a capacity outlasts the pipe's bytes and its other end, but not the pipe" {
-  var (kernel, pid) = with_wider_pipe()
+  var (kernel, pid) = with_pipe(capacity: 8, atomic_write: 4)
   kernel.set_pipe_capacity(pid, writer, 100)
   write_text(edit kernel, pid, writer, "abc")
   expect read_text(edit kernel, pid, reader) == "abc"
@@ -95,7 +95,7 @@ test "a capacity outlasts the pipe's bytes and its other end, but not the pipe" 
 }
 
 test "a bad process is refused first, then a bad number, and then a bad size" {
-  var (kernel, pid) = with_wider_pipe()
+  var (kernel, pid) = with_pipe(capacity: 8, atomic_write: 4)
   for size in [0, -1, (1 << 31) + 1, Int.min_value(), Int.max_value()] {
     expect kernel.set_pipe_capacity(pid, reader, size) fails :invalid_argument
   }
@@ -114,9 +114,7 @@ test "a bad process is refused first, then a bad number, and then a bad size" {
 }
 
 test "a kernel whose pipes start above 2^31 accepts any size up to its own" {
-  var kernel = Kernel.new(Limits { pipe_capacity: 1 << 40, atomic_write: 4 })
-  pid = kernel.spawn()
-  _ = kernel.pipe(pid)
+  var (kernel, pid) = with_pipe(capacity: 1 << 40, atomic_write: 4)
   expect kernel.pipe_capacity(pid, reader) == 1 << 40
   for size in [8, (1 << 31) + 1, 1 << 40] {
     kernel.set_pipe_capacity(pid, writer, size)
@@ -128,7 +126,7 @@ test "a kernel whose pipes start above 2^31 accepts any size up to its own" {
 }
 
 test "a pipe shrinks to the bytes that it holds, and no further, even if nobody can read them" {
-  var (kernel, pid) = with_wider_pipe()
+  var (kernel, pid) = with_pipe(capacity: 8, atomic_write: 4)
   write_text(edit kernel, pid, writer, "abcde")
   has_reader = each(true, false)
   if not has_reader { kernel.close(pid, reader) }
@@ -140,7 +138,7 @@ test "a pipe shrinks to the bytes that it holds, and no further, even if nobody 
 }
 
 test "growing wakes the writes that then fit, oldest first, and then a poll if there's room left" {
-  var (kernel, pid) = with_wider_pipe()
+  var (kernel, pid) = with_pipe(capacity: 8, atomic_write: 4)
   first = sleep_writing(edit kernel, pid, writer, "abcdefghij")
   poll = sleep_polling(edit kernel, pid, [writing(writer)])
   second = sleep_writing(edit kernel, pid, writer, "klm")
@@ -153,7 +151,7 @@ test "growing wakes the writes that then fit, oldest first, and then a poll if t
 }
 
 test "a shrink is judged by the bytes held, and then by the small writes that are asleep" {
-  var (kernel, pid) = with_wider_pipe()
+  var (kernel, pid) = with_pipe(capacity: 8, atomic_write: 4)
   kernel.set_pipe_capacity(pid, writer, 4)
   write_text(edit kernel, pid, writer, "ab")
   write = sleep_writing(edit kernel, pid, writer, "cdef")
@@ -165,7 +163,7 @@ test "a shrink is judged by the bytes held, and then by the small writes that ar
 }
 
 test "a split write that becomes small waits until all the rest fit" {
-  var (kernel, pid) = with_wider_pipe()
+  var (kernel, pid) = with_pipe(capacity: 8, atomic_write: 4)
   kernel.set_pipe_capacity(pid, writer, 3)
   write_text(edit kernel, pid, writer, "ab")
   write = sleep_writing(edit kernel, pid, writer, "cdef")
@@ -175,7 +173,7 @@ test "a split write that becomes small waits until all the rest fit" {
 }
 
 test "reads that slept on a smaller pipe fill their buffers once it has grown" {
-  var (kernel, pid) = with_wider_pipe()
+  var (kernel, pid) = with_pipe(capacity: 8, atomic_write: 4)
   if each(false, true) { kernel.set_pipe_capacity(pid, reader, 2) }
   reads = List.filled_by(each(1, 2), _ => sleep_reading(edit kernel, pid, reader, 20))
   kernel.set_pipe_capacity(pid, reader, 50)
@@ -185,7 +183,7 @@ test "reads that slept on a smaller pipe fill their buffers once it has grown" {
 }
 
 test "a read that slept on a larger pipe gets no more than it now holds" {
-  var (kernel, pid) = with_wider_pipe()
+  var (kernel, pid) = with_pipe(capacity: 8, atomic_write: 4)
   read = sleep_reading(edit kernel, pid, reader, 20)
   kernel.set_pipe_capacity(pid, reader, 2)
   _ = sleep_writing(edit kernel, pid, writer, "abcde")

@@ -40,17 +40,9 @@ pub fn got(text: Str) -> Outcome { :got(copy text.bytes) }
 pub const reader = 0
 pub const writer = 1
 
-// Starts a process with a pipe of four bytes, whose ends are `reader` and `writer`.
-pub fn with_pipe() -> (Kernel, Pid) {
-  var kernel = Kernel.new(Limits { pipe_capacity: 4, atomic_write: 2 })
-  pid = kernel.spawn()
-  _ = kernel.pipe(pid)
-  (kernel, pid)
-}
-
-// The same, with a pipe of eight bytes that keeps writes of four whole.
-pub fn with_wider_pipe(non_blocking: Bool = false) -> (Kernel, Pid) {
-  var kernel = Kernel.new(Limits { pipe_capacity: 8, atomic_write: 4 })
+// Starts a kernel that has one process and one pipe, whose ends are `reader` and `writer`.
+pub fn with_pipe(capacity: Size, atomic_write: Size, non_blocking: Bool = false) -> (Kernel, Pid) {
+  var kernel = Kernel.new(Limits { pipe_capacity: capacity, atomic_write })
   pid = kernel.spawn()
   _ = kernel.pipe(pid, non_blocking: non_blocking)
   (kernel, pid)

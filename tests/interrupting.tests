@@ -1,11 +1,10 @@
 import fdtable { Usage }
 import ./helpers {
-  got, read_text, reader, sleep_reading, sleep_writing, with_pipe, with_wider_pipe, woken,
-  write_text, writer,
+  got, read_text, reader, sleep_reading, sleep_writing, with_pipe, woken, write_text, writer,
 }
 
 test "an interrupted read takes no bytes, and a finished one can't be interrupted" {
-  var (kernel, pid) = with_pipe()
+  var (kernel, pid) = with_pipe(capacity: 4, atomic_write: 2)
   first = sleep_reading(edit kernel, pid, reader)
   second = sleep_reading(edit kernel, pid, reader)
   expect kernel.interrupt(first) and not kernel.interrupt(first)
@@ -15,7 +14,7 @@ test "an interrupted read takes no bytes, and a finished one can't be interrupte
 }
 
 test "an interrupted write says how far it got, and lets the end be seen" {
-  var (kernel, pid) = with_pipe()
+  var (kernel, pid) = with_pipe(capacity: 4, atomic_write: 2)
   write = sleep_writing(edit kernel, pid, writer, "abcdefgh")
   kernel.close(pid, writer)
   expect read_text(edit kernel, pid, reader, 1) == "a"
@@ -24,7 +23,7 @@ test "an interrupted write says how far it got, and lets the end be seen" {
 }
 
 test "interrupting the oldest write lets a smaller one behind it go in" {
-  var (kernel, pid) = with_pipe()
+  var (kernel, pid) = with_pipe(capacity: 4, atomic_write: 2)
   write_text(edit kernel, pid, writer, "abc")
   large = sleep_writing(edit kernel, pid, writer, "de")
   small = sleep_writing(edit kernel, pid, writer, "f")
@@ -33,7 +32,7 @@ test "interrupting the oldest write lets a smaller one behind it go in" {
 }
 
 test "exec and exit interrupt all of a process's calls, and no other's" {
-  var (kernel, pid) = with_pipe()
+  var (kernel, pid) = with_pipe(capacity: 4, atomic_write: 2)
   child = kernel.fork(pid)
   write_text(edit kernel, child, writer, "abc")
   large = sleep_writing(edit kernel, child, writer, "de")
@@ -48,7 +47,7 @@ test "exec and exit interrupt all of a process's calls, and no other's" {
 type Cutting = interrupt | exec | exit
 
 test "cutting a write short takes just its unsent bytes from the pipe, and adds none" {
-  var (kernel, parent) = with_wider_pipe()
+  var (kernel, parent) = with_pipe(capacity: 8, atomic_write: 4)
   child = kernel.fork(parent)
   write_text(edit kernel, child, writer, "abcde")
   childs = sleep_writing(edit kernel, child, writer, "WXYZ")
@@ -64,7 +63,7 @@ test "cutting a write short takes just its unsent bytes from the pipe, and adds 
 }
 
 test "another's write goes on once an exec or an exit has interrupted, and before it closes" {
-  var (kernel, pid) = with_pipe()
+  var (kernel, pid) = with_pipe(capacity: 4, atomic_write: 2)
   child = kernel.fork(pid)
   kernel.close(pid, reader)
   kernel.set_close_on_exec(child, reader, true)
@@ -76,7 +75,7 @@ test "another's write goes on once an exec or an exit has interrupted, and befor
 }
 
 test "a process that exits in its sleep leaves nothing behind" {
-  var (kernel, pid) = with_pipe()
+  var (kernel, pid) = with_pipe(capacity: 4, atomic_write: 2)
   read = sleep_reading(edit kernel, pid, reader)
   kernel.close(pid, reader)
   kernel.exit(pid)

@@ -1,8 +1,6 @@
 // What sleepers see when the other end of their pipe goes, by each call that can close it.
 import fdtable { Kernel, Pid }
-import ./helpers {
-  creating, got, reader, sleep_reading, sleep_writing, with_wider_pipe, woken, writer,
-}
+import ./helpers { creating, got, reader, sleep_reading, sleep_writing, with_pipe, woken, writer }
 
 type Closing = close | replace | exec | exit
 
@@ -19,7 +17,7 @@ fn close_by(closing: Closing, edit kernel: Kernel, pid: Pid, fd: Int) {
 }
 
 test "writes that lose their last reader are told how much they sent, whichever call closes it" {
-  var (kernel, pid) = with_wider_pipe()
+  var (kernel, pid) = with_pipe(capacity: 8, atomic_write: 4)
   first = sleep_writing(edit kernel, pid, writer, "abcdefghij")
   second = sleep_writing(edit kernel, pid, writer, "kl")
   if each(true, false) {
@@ -34,7 +32,7 @@ test "writes that lose their last reader are told how much they sent, whichever 
 }
 
 test "a write whose last reader is a sleeping read is only told that it wrote if it all went in" {
-  var (kernel, pid) = with_wider_pipe()
+  var (kernel, pid) = with_pipe(capacity: 8, atomic_write: 4)
   read = sleep_reading(edit kernel, pid, reader, 20)
   kernel.close(pid, reader)
   write = sleep_writing(edit kernel, pid, writer, "abcdefghij")
@@ -42,7 +40,7 @@ test "a write whose last reader is a sleeping read is only told that it wrote if
 }
 
 test "a sleeping read gets the end when another process closes the last writer, by any call" {
-  var (kernel, parent) = with_wider_pipe()
+  var (kernel, parent) = with_pipe(capacity: 8, atomic_write: 4)
   child = kernel.fork(parent)
   kernel.close(parent, writer)
   read = sleep_reading(edit kernel, parent, reader, 20)

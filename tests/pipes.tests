@@ -16,14 +16,14 @@ test "a pipe takes the two lowest free numbers, or none" {
 }
 
 test "each end only goes one way, and has no position" {
-  var (kernel, pid) = with_pipe()
+  var (kernel, pid) = with_pipe(capacity: 4, atomic_write: 2)
   expect kernel.write(pid, reader, "x") fails :not_writable
   expect read_text(edit kernel, pid, writer) fails :not_readable
   expect kernel.seek(pid, each(reader, writer), 0) fails :not_seekable
 }
 
 test "an empty read or write returns at once" {
-  var (kernel, pid) = with_pipe()
+  var (kernel, pid) = with_pipe(capacity: 4, atomic_write: 2)
   expect read_text(edit kernel, pid, reader, 0) == ""
   waiting = sleep_reading(edit kernel, pid, reader)
   expect kernel.write(pid, writer, "") == :wrote(0) and woken(edit kernel) == []
@@ -32,7 +32,7 @@ test "an empty read or write returns at once" {
 }
 
 test "the end comes after the last byte" {
-  var (kernel, pid) = with_pipe()
+  var (kernel, pid) = with_pipe(capacity: 4, atomic_write: 2)
   write_text(edit kernel, pid, writer, "abc")
   kernel.close(pid, writer)
   for text in ["ab", "c", "<end>", "<end>"] {
@@ -43,7 +43,7 @@ test "the end comes after the last byte" {
 type Closing = close | replace | exec | exit
 
 test "only the last writing descriptor's close wakes the readers, however it's closed" {
-  var (kernel, pid) = with_pipe()
+  var (kernel, pid) = with_pipe(capacity: 4, atomic_write: 2)
   child = kernel.fork(pid)
   duplicate = kernel.duplicate(pid, writer)
   first = sleep_reading(edit kernel, pid, reader)
@@ -65,7 +65,7 @@ test "only the last writing descriptor's close wakes the readers, however it's c
 }
 
 test "the last reader's close tells each sleeping writer how far it got" {
-  var (kernel, pid) = with_pipe()
+  var (kernel, pid) = with_pipe(capacity: 4, atomic_write: 2)
   duplicate = kernel.duplicate(pid, reader)
   first = sleep_writing(edit kernel, pid, writer, "abcdef")
   second = sleep_writing(edit kernel, pid, writer, "g")
@@ -77,7 +77,7 @@ test "the last reader's close tells each sleeping writer how far it got" {
 }
 
 test "a write that's larger than the pipe passes through to sleeping readers" {
-  var (kernel, pid) = with_pipe()
+  var (kernel, pid) = with_pipe(capacity: 4, atomic_write: 2)
   first = sleep_reading(edit kernel, pid, reader)
   second = sleep_reading(edit kernel, pid, reader, 3)
   write = sleep_writing(edit kernel, pid, writer, "abcdefghij")
@@ -86,7 +86,7 @@ test "a write that's larger than the pipe passes through to sleeping readers" {
 }
 
 test "a sleeping read outlives its descriptor, even if the number is reused" {
-  var (kernel, pid) = with_pipe()
+  var (kernel, pid) = with_pipe(capacity: 4, atomic_write: 2)
   read = sleep_reading(edit kernel, pid, reader)
   kernel.close(pid, reader)
   other = kernel.pipe(pid)
@@ -98,7 +98,7 @@ test "a sleeping read outlives its descriptor, even if the number is reused" {
 }
 
 test "a sleeping write outlives its descriptor, and its bytes come before the end" {
-  var (kernel, pid) = with_pipe()
+  var (kernel, pid) = with_pipe(capacity: 4, atomic_write: 2)
   write = sleep_writing(edit kernel, pid, writer, "abcdefghi")
   kernel.close(pid, writer)
   for text in ["abcd", "efgh", "i", "<end>"] { expect read_text(edit kernel, pid, reader) == text }
@@ -106,7 +106,7 @@ test "a sleeping write outlives its descriptor, and its bytes come before the en
 }
 
 test "a pipe is freed once its descriptors are closed and its sleeper has woken" {
-  var (kernel, pid) = with_pipe()
+  var (kernel, pid) = with_pipe(capacity: 4, atomic_write: 2)
   read = sleep_reading(edit kernel, pid, reader)
   kernel.close(pid, reader)
   expect kernel.usage().pipes == 1

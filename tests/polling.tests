@@ -1,11 +1,11 @@
 // What a poll finds when it's called.
 import fdtable { Kernel, Limits, OpenOptions, Ready }
 import ./helpers {
-  both, creating, neither, read_text, reader, reading, with_wider_pipe, write_text, writer, writing,
+  both, creating, neither, read_text, reader, reading, with_pipe, write_text, writer, writing,
 }
 
 test "a poll gives each ready entry in order, with all of its conditions" {
-  var (kernel, pid) = with_wider_pipe()
+  var (kernel, pid) = with_pipe(capacity: 8, atomic_write: 4)
   write_text(edit kernel, pid, writer, "abcde")
   entries = [reading(reader), writing(writer), reading(7), reading(-1), neither(reader)]
   readable = Ready { index: 0, readable: true }
@@ -38,7 +38,7 @@ test "a file is ready for whatever it's open for" {
 }
 
 test "a broken end is writable too while it has room" {
-  var (kernel, pid) = with_wider_pipe()
+  var (kernel, pid) = with_pipe(capacity: 8, atomic_write: 4)
   text = each("abcd", "abcde")
   write_text(edit kernel, pid, writer, text)
   kernel.close(pid, reader)
@@ -47,19 +47,17 @@ test "a broken end is writable too while it has room" {
 }
 
 test "a pipe is writable just when one byte, and every small write, would go in" {
-  limits = Limits { pipe_capacity: 4, atomic_write: each(0..6) }
-  var kernel = Kernel.new(limits)
-  pid = kernel.spawn()
-  _ = kernel.pipe(pid, non_blocking: true)
+  atomic_write = each(0..6)
+  var (kernel, pid) = with_pipe(capacity: 4, atomic_write, non_blocking: true)
   write_text(edit kernel, pid, writer, "x".repeat(each(0..=4)))
   is_writable = kernel.poll(pid, [writing(writer)], immediate: true) != :ready([])
-  size = limits.atomic_write.clamp(1, 4)
+  size = atomic_write.clamp(1, 4)
   written = kernel.write(pid, writer, "y".repeat(size)) catch :would_block { :wrote(0) }
   expect is_writable == (written == :wrote(size))
 }
 
 test "a poll takes any number, and is only refused for a bad process" {
-  var (kernel, pid) = with_wider_pipe()
+  var (kernel, pid) = with_pipe(capacity: 8, atomic_write: 4)
   entries = [both(Int.min_value()), both(1 - (1 << 32)), both(each(1 << 32, Int.max_value()))]
   expect kernel.poll(pid, entries) == :ready([Ready { index: 2, invalid: true }])
   kernel.exit(pid)

@@ -1,14 +1,7 @@
-// Shrinks a pipe that has writes asleep. A write of up to four bytes is small, if it can fit.
+// Shrinks a pipe that has writes asleep.
 import fdtable { Call, Kernel, Pid }
 import random
-import ./helpers { read_text, reader, sleep_writing, with_wider_pipe, woken, write_text, writer }
-
-fn with_pipe_holding(text: Str, capacity: Int) -> (Kernel, Pid) {
-  var (kernel, pid) = with_wider_pipe()
-  kernel.set_pipe_capacity(pid, writer, capacity)
-  write_text(edit kernel, pid, writer, text)
-  (kernel, pid)
-}
+import ./helpers { read_text, reader, sleep_writing, with_pipe, woken, write_text, writer }
 
 // Sets the capacity, and returns the refusal's errno, or 0.
 fn resize(edit kernel: Kernel, pid: Pid, capacity: Int, fd: Int = writer) -> Int {
@@ -17,7 +10,9 @@ fn resize(edit kernel: Kernel, pid: Pid, capacity: Int, fd: Int = writer) -> Int
 }
 
 test "a shrink that would split a small sleeping write is refused, and changes nothing" {
-  var (kernel, pid) = with_pipe_holding("ab", capacity: 4)
+  var (kernel, pid) = with_pipe(capacity: 8, atomic_write: 4)
+  kernel.set_pipe_capacity(pid, writer, 4)
+  write_text(edit kernel, pid, writer, "ab")
   write = sleep_writing(edit kernel, pid, writer, "WXYZ")
   for fd in [reader, writer] { expect resize(edit kernel, pid, 3, fd) == 16 }
   expect resize(edit kernel, pid, 0) == 22
@@ -27,7 +22,9 @@ test "a shrink that would split a small sleeping write is refused, and changes n
 }
 
 test "a small write prevents a shrink from anywhere in the queue, until it has gone in" {
-  var (kernel, pid) = with_pipe_holding("abc", capacity: 4)
+  var (kernel, pid) = with_pipe(capacity: 8, atomic_write: 4)
+  kernel.set_pipe_capacity(pid, writer, 4)
+  write_text(edit kernel, pid, writer, "abc")
   first = sleep_writing(edit kernel, pid, writer, "de")
   second = sleep_writing(edit kernel, pid, writer, "WXYZ")
   expect resize(edit kernel, pid, 3) == 16
@@ -39,7 +36,9 @@ test "a small write prevents a shrink from anywhere in the queue, until it has g
 }
 
 test "a write that stays small, or isn't small, doesn't prevent a shrink" {
-  var (kernel, pid) = with_pipe_holding("abc", capacity: 4)
+  var (kernel, pid) = with_pipe(capacity: 8, atomic_write: 4)
+  kernel.set_pipe_capacity(pid, writer, 4)
+  write_text(edit kernel, pid, writer, "abc")
   small = sleep_writing(edit kernel, pid, writer, "de")
   large = sleep_writing(edit kernel, pid, writer, "fghij")
   expect resize(edit kernel, pid, 3) == 0 and woken(edit kernel) == []
@@ -52,7 +51,9 @@ test "a write that stays small, or isn't small, doesn't prevent a shrink" {
 }
 
 test "a split write that has become small prevents a shrink, by its whole size" {
-  var (kernel, pid) = with_pipe_holding("ab", capacity: 3)
+  var (kernel, pid) = with_pipe(capacity: 8, atomic_write: 4)
+  kernel.set_pipe_capacity(pid, writer, 3)
+  write_text(edit kernel, pid, writer, "ab")
   write = sleep_writing(edit kernel, pid, writer, "WXYZ")
   expect resize(edit kernel, pid, 4) == 0 and woken(edit kernel) == []
   expect resize(edit kernel, pid, 3) == 16
@@ -67,7 +68,7 @@ test "a write that's small when it's made arrives whole or not at all, whatever 
   seed: u64,
 ) {
   var rng = random.new(seed), messages = List<Message>(), received = ""
-  var (kernel, parent) = with_wider_pipe()
+  var (kernel, parent) = with_pipe(capacity: 8, atomic_write: 4)
   kernel.set_non_blocking(parent, reader, true)
   child = kernel.fork(parent)
   for _ in 0..100 {

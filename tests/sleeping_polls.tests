@@ -1,7 +1,7 @@
 import fdtable { Call, Ready, Usage }
 import ./helpers {
   creating, got, neither, read_text, reader, reading, sleep_polling, sleep_reading, sleep_writing,
-  with_wider_pipe, woken, write_text, writer, writing,
+  with_pipe, woken, write_text, writer, writing,
 }
 
 const readable = Ready { index: 0, readable: true }
@@ -10,7 +10,7 @@ const broken = Ready { index: 0, broken: true }
 const invalid = Ready { index: 0, invalid: true }
 
 test "polls are judged once sleeping reads have been served, and wake after them, oldest first" {
-  var (kernel, pid) = with_wider_pipe()
+  var (kernel, pid) = with_pipe(capacity: 8, atomic_write: 4)
   a = sleep_polling(edit kernel, pid, [reading(reader)])
   first = sleep_reading(edit kernel, pid, reader, 2)
   b = sleep_polling(edit kernel, pid, [reading(reader)])
@@ -23,7 +23,7 @@ test "polls are judged once sleeping reads have been served, and wake after them
 }
 
 test "a pipe only hangs up once its last sleeping write has finished" {
-  var (kernel, pid) = with_wider_pipe()
+  var (kernel, pid) = with_pipe(capacity: 8, atomic_write: 4)
   write_text(edit kernel, pid, writer, "abcdefgh")
   write = sleep_writing(edit kernel, pid, writer, "ijk")
   kernel.close(pid, writer)
@@ -33,7 +33,7 @@ test "a pipe only hangs up once its last sleeping write has finished" {
 }
 
 test "duplicating onto a watched number wakes a poll once, with all that it changed" {
-  var (kernel, pid) = with_wider_pipe()
+  var (kernel, pid) = with_pipe(capacity: 8, atomic_write: 4)
   write_text(edit kernel, pid, writer, "abcdefgh")
   entries = [writing(writer), neither(reader)]
   expect kernel.poll(pid, entries, immediate: true) == :ready([])
@@ -43,7 +43,7 @@ test "duplicating onto a watched number wakes a poll once, with all that it chan
 }
 
 test "interrupting the last read breaks a polled pipe, and an exit interrupts both" {
-  var (kernel, pid) = with_wider_pipe()
+  var (kernel, pid) = with_pipe(capacity: 8, atomic_write: 4)
   read = sleep_reading(edit kernel, pid, reader)
   kernel.close(pid, reader)
   poll = sleep_polling(edit kernel, pid, [neither(writer)])
@@ -58,7 +58,7 @@ test "interrupting the last read breaks a polled pipe, and an exit interrupts bo
 }
 
 test "a poll only loses a number when its own process closes or replaces that one" {
-  var (kernel, pid) = with_wider_pipe()
+  var (kernel, pid) = with_pipe(capacity: 8, atomic_write: 4)
   file = kernel.open(pid, "log", creating)
   fd = each(reader, writer, file)
   poll = sleep_polling(edit kernel, pid, [neither(fd), neither(-1), neither(fd)])
@@ -73,7 +73,7 @@ test "a poll only loses a number when its own process closes or replaces that on
 }
 
 test "a poll keeps no pipe, and one that has ended doesn't watch the next" {
-  var (kernel, pid) = with_wider_pipe()
+  var (kernel, pid) = with_pipe(capacity: 8, atomic_write: 4)
   poll = sleep_polling(edit kernel, pid, [reading(reader)])
   kernel.close(pid, reader)
   expect kernel.write(pid, writer, "a") fails :broken_pipe
@@ -84,14 +84,14 @@ test "a poll keeps no pipe, and one that has ended doesn't watch the next" {
 }
 
 test "a write that goes to sleep wakes a poll with the bytes that it has put in" {
-  var (kernel, pid) = with_wider_pipe()
+  var (kernel, pid) = with_pipe(capacity: 8, atomic_write: 4)
   poll = sleep_polling(edit kernel, pid, [reading(reader)])
   _ = sleep_writing(edit kernel, pid, writer, "more than eight")
   expect woken(edit kernel) == [(poll, :ready([readable]))]
 }
 
 test "a poll of nothing sleeps until it's interrupted, by its own name" {
-  var (kernel, pid) = with_wider_pipe()
+  var (kernel, pid) = with_pipe(capacity: 8, atomic_write: 4)
   poll = sleep_polling(edit kernel, pid, [])
   expect not kernel.interrupt(Call { ..poll, pid: kernel.fork(pid) })
   expect kernel.interrupt(poll) and not kernel.interrupt(poll)
@@ -99,7 +99,7 @@ test "a poll of nothing sleeps until it's interrupted, by its own name" {
 }
 
 test "exec and exit interrupt their polls in turn with their reads, and then wake others' polls" {
-  var (kernel, parent) = with_wider_pipe()
+  var (kernel, parent) = with_pipe(capacity: 8, atomic_write: 4)
   ends = kernel.pipe(parent, close_on_exec: true)
   kernel.set_close_on_exec(parent, writer, true)
   child = kernel.fork(parent)
@@ -125,7 +125,7 @@ test "exec and exit interrupt their polls in turn with their reads, and then wak
 }
 
 test "an exec that closes nothing hangs up a pipe, if it interrupts the last write" {
-  var (kernel, parent) = with_wider_pipe()
+  var (kernel, parent) = with_pipe(capacity: 8, atomic_write: 4)
   child = kernel.fork(parent)
   _ = sleep_writing(edit kernel, child, writer, "more than eight")
   for pid in [parent, child] { kernel.close(pid, writer) }
