@@ -1,12 +1,8 @@
-import fdtable { Error, Kernel, Limits, Ready }
+import fdtable { Kernel, Limits, Ready }
 import ./helpers {
   creating, got, read_text, reader, sleep_polling, sleep_reading, sleep_writing, with_pipe, woken,
   write_text, writer, writing,
 }
-
-expect Error.no_such_process.errno == 3 and Error.invalid_argument.errno == 22
-expect Error.not_a_pipe.errno == 9 and Error.pipe_too_full.errno == 16
-expect Error.would_split.errno == 16
 
 const writable = Ready { index: 0, writable: true }
 

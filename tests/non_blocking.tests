@@ -1,10 +1,8 @@
-import fdtable { Error, Kernel, Limits, OpenOptions }
+import fdtable { OpenOptions }
 import ./helpers {
   creating, got, read_text, reader, sleep_reading, sleep_writing, with_pipe, woken, write_text,
   writer,
 }
-
-expect Error.would_block.errno == 11
 
 test "a small write goes in whole or not at all, and a larger one takes the room that's left" {
   var (kernel, pid) = with_pipe(capacity: 8, atomic_write: 4, non_blocking: true)

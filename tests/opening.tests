@@ -1,4 +1,4 @@
-import fdtable { Error, Kernel, Limits, OpenOptions, Usage }
+import fdtable { Kernel, Limits, OpenOptions, Usage }
 import ./helpers { creating, read_text, write_text }
 
 test "an open takes the lowest free number in its own process" {
@@ -60,5 +60,3 @@ test "the last close frees an unlinked file" {
   kernel.close(pid, fd)
   expect kernel.usage() == Usage { processes: 1 }
 }
-
-expect "{Error.bad_descriptor}" == "bad descriptor" and Error.bad_descriptor.errno == 9

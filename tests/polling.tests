@@ -1,5 +1,5 @@
 // What a poll finds when it's called.
-import fdtable { Kernel, Limits, OpenOptions, Ready }
+import fdtable { Kernel, OpenOptions, Ready }
 import ./helpers {
   both, creating, neither, read_text, reader, reading, with_pipe, write_text, writer, writing,
 }

@@ -1,24 +1,22 @@
 // Shrinks a pipe that has writes asleep.
-import fdtable { Call, Kernel, Pid }
+import fdtable { Call }
 import random
 import ./helpers { read_text, reader, sleep_writing, with_pipe, woken, write_text, writer }
-
-// Sets the capacity, and returns the refusal's errno, or 0.
-fn resize(edit kernel: Kernel, pid: Pid, capacity: Int, fd: Int = writer) -> Int {
-  kernel.set_pipe_capacity(pid, fd, capacity) catch error { return error.errno }
-  0
-}
 
 test "a shrink that would split a small sleeping write is refused, and changes nothing" {
   var (kernel, pid) = with_pipe(capacity: 8, atomic_write: 4)
   kernel.set_pipe_capacity(pid, writer, 4)
   write_text(edit kernel, pid, writer, "ab")
   write = sleep_writing(edit kernel, pid, writer, "WXYZ")
-  for fd in [reader, writer] { expect resize(edit kernel, pid, 3, fd) == 16 }
-  expect resize(edit kernel, pid, 0) == 22
+  for fd in [reader, writer] {
+    expect kernel.set_pipe_capacity(pid, fd, 3) fails :would_split
+  }
+
+  expect kernel.set_pipe_capacity(pid, writer, 0) fails :invalid_argument
   expect woken(edit kernel) == [] and kernel.pipe_capacity(pid, reader) == 4
   expect kernel.interrupt(write) and woken(edit kernel) == [(write, :interrupted(0))]
-  expect resize(edit kernel, pid, 3) == 0 and read_text(edit kernel, pid, reader, 20) == "ab"
+  kernel.set_pipe_capacity(pid, writer, 3)
+  expect read_text(edit kernel, pid, reader, 20) == "ab"
 }
 
 test "a small write prevents a shrink from anywhere in the queue, until it has gone in" {
@@ -27,12 +25,14 @@ test "a small write prevents a shrink from anywhere in the queue, until it has g
   write_text(edit kernel, pid, writer, "abc")
   first = sleep_writing(edit kernel, pid, writer, "de")
   second = sleep_writing(edit kernel, pid, writer, "WXYZ")
-  expect resize(edit kernel, pid, 3) == 16
+  expect kernel.set_pipe_capacity(pid, writer, 3) fails :would_split
   expect read_text(edit kernel, pid, reader, 20) == "abc"
-  expect woken(edit kernel) == [(first, :wrote(2))] and resize(edit kernel, pid, 3) == 16
+  expect woken(edit kernel) == [(first, :wrote(2))]
+  expect kernel.set_pipe_capacity(pid, writer, 3) fails :would_split
   expect read_text(edit kernel, pid, reader, 20) == "de"
   expect woken(edit kernel) == [(second, :wrote(4))]
-  expect read_text(edit kernel, pid, reader, 20) == "WXYZ" and resize(edit kernel, pid, 3) == 0
+  expect read_text(edit kernel, pid, reader, 20) == "WXYZ"
+  kernel.set_pipe_capacity(pid, writer, 3)
 }
 
 test "a write that stays small, or isn't small, doesn't prevent a shrink" {
@@ -41,7 +41,8 @@ test "a write that stays small, or isn't small, doesn't prevent a shrink" {
   write_text(edit kernel, pid, writer, "abc")
   small = sleep_writing(edit kernel, pid, writer, "de")
   large = sleep_writing(edit kernel, pid, writer, "fghij")
-  expect resize(edit kernel, pid, 3) == 0 and woken(edit kernel) == []
+  kernel.set_pipe_capacity(pid, writer, 3)
+  expect woken(edit kernel) == []
   expect read_text(edit kernel, pid, reader, 20) == "abc"
   expect woken(edit kernel) == [(small, :wrote(2))]
   expect read_text(edit kernel, pid, reader, 20) == "def" and woken(edit kernel) == []
@@ -55,8 +56,9 @@ test "a split write that has become small prevents a shrink, by its whole size" 
   kernel.set_pipe_capacity(pid, writer, 3)
   write_text(edit kernel, pid, writer, "ab")
   write = sleep_writing(edit kernel, pid, writer, "WXYZ")
-  expect resize(edit kernel, pid, 4) == 0 and woken(edit kernel) == []
-  expect resize(edit kernel, pid, 3) == 16
+  kernel.set_pipe_capacity(pid, writer, 4)
+  expect woken(edit kernel) == []
+  expect kernel.set_pipe_capacity(pid, writer, 3) fails :would_split
   expect kernel.interrupt(write) and woken(edit kernel) == [(write, :interrupted(1))]
   expect read_text(edit kernel, pid, reader, 20) == "abW"
 }
@@ -87,7 +89,8 @@ test "a write that's small when it's made arrives whole or not at all, whatever 
       4..=6 => received.add(
         read_text(edit kernel, pid, reader, 1 + rng.below(4)) catch :would_block { "" }
       )
-      7..=11 => _ = resize(edit kernel, pid, 1 + rng.below(5))
+      7..=11 => kernel.set_pipe_capacity(pid, writer, 1 + rng.below(5)) catch :pipe_too_full
+        | :would_split {}
       12..=14 => if rng.choice(messages.last_items(3))?.call is some(call) {
         _ = kernel.interrupt(call)
       }
