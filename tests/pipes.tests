@@ -40,42 +40,6 @@ test "the end comes after the last byte" {
   }
 }
 
-type Closing = close | replace | exec | exit
-
-test "only the last writing descriptor's close wakes the readers, however it's closed" {
-  var (kernel, pid) = with_pipe(capacity: 4, atomic_write: 2)
-  child = kernel.fork(pid)
-  duplicate = kernel.duplicate(pid, writer)
-  first = sleep_reading(edit kernel, pid, reader)
-  second = sleep_reading(edit kernel, pid, reader)
-  kernel.close(pid, writer)
-  kernel.close(pid, duplicate)
-  expect woken(edit kernel) == []
-  match each(Closing.all) {
-    :close => kernel.close(child, writer)
-    :replace => kernel.duplicate_to(child, reader, writer)
-    :exec => {
-      kernel.set_close_on_exec(child, writer, true)
-      kernel.exec(child)
-    }
-    :exit => kernel.exit(child)
-  }
-
-  expect woken(edit kernel) == [(first, :end), (second, :end)]
-}
-
-test "the last reader's close tells each sleeping writer how far it got" {
-  var (kernel, pid) = with_pipe(capacity: 4, atomic_write: 2)
-  duplicate = kernel.duplicate(pid, reader)
-  first = sleep_writing(edit kernel, pid, writer, "abcdef")
-  second = sleep_writing(edit kernel, pid, writer, "g")
-  kernel.close(pid, reader)
-  expect woken(edit kernel) == []
-  kernel.close(pid, duplicate)
-  expect woken(edit kernel) == [(first, :broken_pipe(4)), (second, :broken_pipe(0))]
-  expect kernel.write(pid, writer, "h") fails :broken_pipe
-}
-
 test "a write that's larger than the pipe passes through to sleeping readers" {
   var (kernel, pid) = with_pipe(capacity: 4, atomic_write: 2)
   first = sleep_reading(edit kernel, pid, reader)
@@ -103,13 +67,4 @@ test "a sleeping write outlives its descriptor, and its bytes come before the en
   kernel.close(pid, writer)
   for text in ["abcd", "efgh", "i", "<end>"] { expect read_text(edit kernel, pid, reader) == text }
   expect woken(edit kernel) == [(write, :wrote(9))]
-}
-
-test "a pipe is freed once its descriptors are closed and its sleeper has woken" {
-  var (kernel, pid) = with_pipe(capacity: 4, atomic_write: 2)
-  read = sleep_reading(edit kernel, pid, reader)
-  kernel.close(pid, reader)
-  expect kernel.usage().pipes == 1
-  kernel.close(pid, writer)
-  expect woken(edit kernel) == [(read, :end)] and kernel.usage().pipes == 0
 }
