@@ -1,3 +1,4 @@
+// Reading, setting and raising a pipe's capacity. shrinking.tests has what a smaller one does.
 import fdtable { Kernel, Limits, Ready }
 import ./helpers {
   creating, got, read_text, reader, sleep_polling, sleep_reading, sleep_writing, with_pipe, woken,
@@ -51,17 +52,6 @@ test "a capacity lasts through fork, exec and exit, and the next pipe has the ke
   ends = kernel.pipe(parent)
   expect (ends.reader, ends.writer) == (3, 4)
   for fd in [3, 4] { expect kernel.pipe_capacity(parent, fd) == 8 }
-}
-
-test "a smaller capacity decides which writes are small, and when the pipe is writable" {
-  var (kernel, pid) = with_pipe(capacity: 8, atomic_write: 4, non_blocking: true)
-  kernel.set_pipe_capacity(pid, writer, 3)
-  expect kernel.write(pid, writer, "abcd") == :wrote(3)
-  expect read_text(edit kernel, pid, reader, 2) == "ab"
-  expect kernel.write(pid, writer, "def") fails :would_block
-  expect kernel.poll(pid, [writing(writer)], immediate: true) == :ready([])
-  expect read_text(edit kernel, pid, reader, 1) == "c"
-  expect kernel.poll(pid, [writing(writer)], immediate: true) == :ready([writable])
 }
 
 test "a larger capacity makes room behind the bytes that are there" {
@@ -121,18 +111,6 @@ test "a kernel whose pipes start above 2^31 accepts any size up to its own" {
   expect kernel.pipe_capacity(pid, reader) == 1 << 40
 }
 
-test "a pipe shrinks to the bytes that it holds, and no further, even if nobody can read them" {
-  var (kernel, pid) = with_pipe(capacity: 8, atomic_write: 4)
-  write_text(edit kernel, pid, writer, "abcde")
-  has_reader = each(true, false)
-  if not has_reader { kernel.close(pid, reader) }
-  expect kernel.set_pipe_capacity(pid, writer, 0) fails :invalid_argument
-  expect kernel.set_pipe_capacity(pid, writer, 4) fails :pipe_too_full
-  expect kernel.pipe_capacity(pid, writer) == 8
-  kernel.set_pipe_capacity(pid, writer, 5)
-  if has_reader { expect read_text(edit kernel, pid, reader) == "abcde" }
-}
-
 test "growing wakes the writes that then fit, oldest first, and then a poll if there's room left" {
   var (kernel, pid) = with_pipe(capacity: 8, atomic_write: 4)
   first = sleep_writing(edit kernel, pid, writer, "abcdefghij")
@@ -144,18 +122,6 @@ test "growing wakes the writes that then fit, oldest first, and then a poll if t
   kernel.set_pipe_capacity(pid, reader, 18)
   expect woken(edit kernel) == [(second, :wrote(3)), (third, :wrote(1)), (poll, :ready([writable]))]
   expect read_text(edit kernel, pid, reader) == "abcdefghijklmn"
-}
-
-test "a shrink is judged by the bytes held, and then by the small writes that are asleep" {
-  var (kernel, pid) = with_pipe(capacity: 8, atomic_write: 4)
-  kernel.set_pipe_capacity(pid, writer, 4)
-  write_text(edit kernel, pid, writer, "ab")
-  write = sleep_writing(edit kernel, pid, writer, "cdef")
-  expect kernel.set_pipe_capacity(pid, writer, 1) fails :pipe_too_full
-  expect kernel.set_pipe_capacity(pid, writer, 3) fails :would_split
-  expect woken(edit kernel) == [] and read_text(edit kernel, pid, reader) == "ab"
-  expect woken(edit kernel) == [(write, :wrote(4))]
-    and read_text(edit kernel, pid, reader) == "cdef"
 }
 
 test "a split write that becomes small waits until all the rest fit" {
@@ -176,12 +142,4 @@ test "reads that slept on a smaller pipe fill their buffers once it has grown" {
   expect woken(edit kernel) == []
   write_text(edit kernel, pid, writer, "x".repeat(50))
   expect woken(edit kernel) == reads.map(read => (read, got("x".repeat(20))))
-}
-
-test "a read that slept on a larger pipe gets no more than it now holds" {
-  var (kernel, pid) = with_pipe(capacity: 8, atomic_write: 4)
-  read = sleep_reading(edit kernel, pid, reader, 20)
-  kernel.set_pipe_capacity(pid, reader, 2)
-  _ = sleep_writing(edit kernel, pid, writer, "abcde")
-  expect woken(edit kernel) == [(read, got("ab"))]
 }

@@ -1,7 +1,54 @@
-// Shrinks a pipe that has writes asleep.
-import fdtable { Call }
+// What a smaller capacity does, and when one is refused.
+import fdtable { Call, Ready }
 import random
-import ./helpers { read_text, reader, sleep_writing, with_pipe, woken, write_text, writer }
+import ./helpers {
+  got, read_text, reader, sleep_reading, sleep_writing, with_pipe, woken, write_text, writer,
+  writing,
+}
+
+test "a smaller capacity decides which writes are small, and when the pipe is writable" {
+  var (kernel, pid) = with_pipe(capacity: 8, atomic_write: 4, non_blocking: true)
+  kernel.set_pipe_capacity(pid, writer, 3)
+  expect kernel.write(pid, writer, "abcd") == :wrote(3)
+  expect read_text(edit kernel, pid, reader, 2) == "ab"
+  expect kernel.write(pid, writer, "def") fails :would_block
+  expect kernel.poll(pid, [writing(writer)], immediate: true) == :ready([])
+  expect read_text(edit kernel, pid, reader, 1) == "c"
+  expect kernel.poll(pid, [writing(writer)], immediate: true)
+    == :ready([Ready { index: 0, writable: true }])
+}
+
+test "a read that slept on a larger pipe gets no more than it now holds" {
+  var (kernel, pid) = with_pipe(capacity: 8, atomic_write: 4)
+  read = sleep_reading(edit kernel, pid, reader, 20)
+  kernel.set_pipe_capacity(pid, reader, 2)
+  _ = sleep_writing(edit kernel, pid, writer, "abcde")
+  expect woken(edit kernel) == [(read, got("ab"))]
+}
+
+test "a pipe shrinks to the bytes that it holds, and no further, even if nobody can read them" {
+  var (kernel, pid) = with_pipe(capacity: 8, atomic_write: 4)
+  write_text(edit kernel, pid, writer, "abcde")
+  has_reader = each(true, false)
+  if not has_reader { kernel.close(pid, reader) }
+  expect kernel.set_pipe_capacity(pid, writer, 0) fails :invalid_argument
+  expect kernel.set_pipe_capacity(pid, writer, 4) fails :pipe_too_full
+  expect kernel.pipe_capacity(pid, writer) == 8
+  kernel.set_pipe_capacity(pid, writer, 5)
+  if has_reader { expect read_text(edit kernel, pid, reader) == "abcde" }
+}
+
+test "a shrink is judged by the bytes held, and then by the small writes that are asleep" {
+  var (kernel, pid) = with_pipe(capacity: 8, atomic_write: 4)
+  kernel.set_pipe_capacity(pid, writer, 4)
+  write_text(edit kernel, pid, writer, "ab")
+  write = sleep_writing(edit kernel, pid, writer, "cdef")
+  expect kernel.set_pipe_capacity(pid, writer, 1) fails :pipe_too_full
+  expect kernel.set_pipe_capacity(pid, writer, 3) fails :would_split
+  expect woken(edit kernel) == [] and read_text(edit kernel, pid, reader) == "ab"
+  expect woken(edit kernel) == [(write, :wrote(4))]
+    and read_text(edit kernel, pid, reader) == "cdef"
+}
 
 test "a shrink that would split a small sleeping write is refused, and changes nothing" {
   var (kernel, pid) = with_pipe(capacity: 8, atomic_write: 4)
