@@ -2,6 +2,7 @@
 import codec
 import fdtable { Call, Kernel, Limits, OpenOptions, Outcome, Pid, PollEntry, Ready }
 import random { Rng }
+import ./helpers { pick }
 import ./model { Bounds, Flags, Mode, Model, Request, Whence, Wish }
 
 // `pids` and `calls` translate the model's numbers to the kernel's names.
@@ -97,8 +98,6 @@ fn describe_entry(ready: Ready) -> Text {
 }
 
 const tiny = Bounds { descriptors: 6, pipe_capacity: 4, atomic_write: 2 }
-
-fn pick<T: Copy>(edit rng: Rng, choices: [T]) -> T { choices[rng.below(choices.size)] }
 
 // The larger tables end just past the first 64 numbers, and just past the first page.
 fn random_bounds(edit rng: Rng) -> Bounds {
@@ -259,6 +258,17 @@ fn compare(bounds: Bounds, edit rng: Rng, steps: Int, mix: Mix = :blocking) -> L
   seen
 }
 
+// Returns all that was seen in this many runs, whose seeds are fixed.
+fn seen_in_runs(count: Int, bounds: Bounds, mix: Mix) -> List<Text> {
+  var seen = List<Text>()
+  for seed in 0..count {
+    var rng = random.new(u64(seed))
+    seen.append(compare(bounds, edit rng, 300, mix))
+  }
+
+  seen
+}
+
 test "the kernel agrees with the model" (seed: u64) {
   var rng = random.new(seed)
   _ = compare(tiny, edit rng, 300)
@@ -277,12 +287,7 @@ test "a run where an interrupt lets a write go on, just before its pipe breaks" 
 }
 
 test "random runs reach every way of waking, and wake several calls on one pipe" {
-  var seen = List<Text>()
-  for seed in 0..20 {
-    var rng = random.new(u64(seed))
-    seen.append(compare(tiny, edit rng, 300))
-  }
-
+  seen = seen_in_runs(20, tiny, :blocking)
   for outcome in ["got", "end", "wrote", "broken_pipe", "interrupted"] {
     expect seen.count(text => text.starts_with("woke {outcome}")) >= 3
   }
@@ -296,12 +301,7 @@ test "the kernel agrees with the model on an event loop's calls" (seed: u64) {
 }
 
 test "random runs reach each answer that an event loop can get" {
-  var seen = List<Text>()
-  for seed in 0..100 {
-    var rng = random.new(u64(seed))
-    seen.append(compare(tiny, edit rng, 300, :event_loop))
-  }
-
+  seen = seen_in_runs(100, tiny, :event_loop)
   expect seen.count(text => text == "would_block") >= 10
   for condition in ["readable", "writable", "hung_up", "broken", "invalid"] {
     for start in ["ready", "woke ready"] {
@@ -321,12 +321,7 @@ test "the kernel agrees with the model as capacities change" (seed: u64) {
 }
 
 test "random runs reach each thing that a change of capacity can do" {
-  var seen = List<Text>()
-  for seed in 0..100 {
-    var rng = random.new(u64(seed))
-    seen.append(compare(tiny, edit rng, 300, :resizing))
-  }
-
+  seen = seen_in_runs(100, tiny, :resizing)
   for start in ["not_a_pipe", "pipe_too_full", "a resize woke wrote", "a resize woke ready"] {
     expect seen.count(text => text.starts_with(start)) >= 3
   }
@@ -338,11 +333,6 @@ test "the kernel agrees with the model as a pipe shrinks under its sleeping writ
 }
 
 test "random runs reach a shrink that would split a write" {
-  var seen = List<Text>()
-  for seed in 0..20 {
-    var rng = random.new(u64(seed))
-    seen.append(compare(Bounds { ..tiny, atomic_write: 4 }, edit rng, 300, :crowding))
-  }
-
+  seen = seen_in_runs(20, Bounds { ..tiny, atomic_write: 4 }, :crowding)
   expect seen.count(text => text == "would_split") >= 10
 }

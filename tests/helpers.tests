@@ -1,4 +1,5 @@
 import fdtable { Call, Kernel, Limits, OpenOptions, Outcome, Pid, PollEntry }
+import random { Rng }
 
 pub const creating = OpenOptions { access: :read_write, create: :if_missing }
 
@@ -57,3 +58,5 @@ pub fn sleep_polling(edit kernel: Kernel, pid: Pid, entries: [PollEntry]) -> Cal
   :asleep(call) = kernel.poll(pid, entries) else panic("the poll didn't sleep")
   call
 }
+
+pub fn pick<T: Copy>(edit rng: Rng, choices: [T]) -> T { choices[rng.below(choices.size)] }
