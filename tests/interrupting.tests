@@ -44,6 +44,19 @@ test "exec and exit interrupt all of a process's calls, and no other's" {
   expect read_text(edit kernel, pid, reader) == "abcg"
 }
 
+test "a child's exec and exit leave its parent's read asleep, and its own bytes in the pipe" {
+  var (kernel, parent) = with_pipe(capacity: 8, atomic_write: 4)
+  read = sleep_reading(edit kernel, parent, reader, 20)
+  child = kernel.fork(parent)
+  kernel.exec(child)
+  expect woken(edit kernel) == []
+  write_text(edit kernel, child, writer, "ab")
+  expect woken(edit kernel) == [(read, got("ab"))]
+  write_text(edit kernel, child, writer, "cd")
+  kernel.exit(child)
+  expect woken(edit kernel) == [] and read_text(edit kernel, parent, reader, 20) == "cd"
+}
+
 type Cutting = interrupt | exec | exit
 
 test "cutting a write short takes just its unsent bytes from the pipe, and adds none" {

@@ -1,5 +1,5 @@
 import fdtable { Kernel, Limits, OpenOptions, Usage }
-import ./helpers { creating, read_text, write_text }
+import ./helpers { creating, read_text, with_pipe, write_text }
 
 test "an open takes the lowest free number in its own process" {
   var kernel = Kernel.new()
@@ -59,4 +59,17 @@ test "the last close frees an unlinked file" {
   expect kernel.usage().files == 1
   kernel.close(pid, fd)
   expect kernel.usage() == Usage { processes: 1 }
+}
+
+test "an open file keeps its position through a truncation, and its contents through an unlink" {
+  var (kernel, pid) = with_pipe(capacity: 8, atomic_write: 4)
+  expect kernel.open(pid, "log", creating) == 2
+  write_text(edit kernel, pid, 2, "abc")
+  expect kernel.open(pid, "log", OpenOptions { access: :read_write, truncate: true }) == 3
+  write_text(edit kernel, pid, 2, "d")
+  kernel.unlink("log")
+  expect kernel.open(pid, "log", OpenOptions { ..creating, create: :exclusively }) == 4
+  expect read_text(edit kernel, pid, 4, 20) == "<end>"
+  expect read_text(edit kernel, pid, 3, 20) == "\0\0\0d"
+  expect kernel.usage() == Usage { processes: 1, files: 2, open_files: 3, pipes: 1 }
 }

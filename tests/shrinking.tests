@@ -2,8 +2,8 @@
 import fdtable { Call, Ready }
 import random
 import ./helpers {
-  got, read_text, reader, sleep_reading, sleep_writing, with_pipe, woken, write_text, writer,
-  writing,
+  got, read_text, reader, sleep_polling, sleep_reading, sleep_writing, with_pipe, woken, write_text,
+  writer, writing,
 }
 
 test "a smaller capacity decides which writes are small, and when the pipe is writable" {
@@ -108,6 +108,34 @@ test "a split write that has become small prevents a shrink, by its whole size" 
   expect kernel.set_pipe_capacity(pid, writer, 3) fails :would_split
   expect kernel.interrupt(write) and woken(edit kernel) == [(write, :interrupted(1))]
   expect read_text(edit kernel, pid, reader, 20) == "abW"
+}
+
+test "a write that's told of a broken pipe no longer prevents a shrink, but its sent bytes do" {
+  var (kernel, pid) = with_pipe(capacity: 8, atomic_write: 4)
+  kernel.set_pipe_capacity(pid, writer, 3)
+  write_text(edit kernel, pid, writer, "ab")
+  write = sleep_writing(edit kernel, pid, writer, "WXYZ")
+  kernel.set_pipe_capacity(pid, writer, 4)
+  expect kernel.set_pipe_capacity(pid, writer, 3) fails :would_split
+  kernel.close(pid, reader)
+  expect woken(edit kernel) == [(write, :broken_pipe(1))]
+  kernel.set_pipe_capacity(pid, writer, 3)
+  expect kernel.set_pipe_capacity(pid, writer, 2) fails :pipe_too_full
+}
+
+test "a write that an exec or an exit cuts short no longer prevents a shrink" {
+  var (kernel, parent) = with_pipe(capacity: 8, atomic_write: 4)
+  kernel.set_pipe_capacity(parent, writer, 4)
+  child = kernel.fork(parent)
+  write_text(edit kernel, child, writer, "ab")
+  write = sleep_writing(edit kernel, child, writer, "WXYZ")
+  poll = sleep_polling(edit kernel, parent, [writing(writer)])
+  expect kernel.set_pipe_capacity(parent, writer, 2) fails :would_split
+  if each(true, false) { kernel.exec(child) } else { kernel.exit(child) }
+  expect woken(edit kernel) == [(write, :interrupted(0))]
+  kernel.set_pipe_capacity(parent, writer, 2)
+  expect woken(edit kernel) == [] and read_text(edit kernel, parent, reader, 20) == "ab"
+  expect woken(edit kernel) == [(poll, :ready([Ready { index: 0, writable: true }]))]
 }
 
 // Each message repeats a byte of its own, which is its index.
