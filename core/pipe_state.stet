@@ -4,7 +4,9 @@ part proofs/pipe_state
 import ./calls { Outcome, Wakeup }
 
 pub type End = reading | writing
-pub type Capacity = Size where it > 0
+
+// The most bytes that a pipe holds.
+pub type PipeCapacity = Size where it > 0
 
 // Which ends of a pipe have a descriptor.
 pub data Descriptors { has_reader: Bool = true, has_writer: Bool = true }
@@ -68,21 +70,21 @@ pub spec fn PipeState.is_broken(self) -> Bool { not @descriptors.has_reader and 
 // Whether no descriptor or sleeping call can write.
 pub spec fn PipeState.is_hung_up(self) -> Bool { not @descriptors.has_writer and @writes.size == 0 }
 
-pub spec fn PipeState.is_small(self, write: Unsent, atomic_size: Int) -> Bool {
-  write.whole_size() <= min(atomic_size, @capacity)
+pub spec fn PipeState.is_small(self, write: Unsent, atomic_write: Int) -> Bool {
+  write.whole_size() <= min(atomic_write, @capacity)
 }
 
 // Whether a sleeping write is small now, and wouldn't be at this capacity.
-pub spec fn PipeState.has_write_to_split(self, capacity: Int, atomic_size: Int) -> Bool {
+pub spec fn PipeState.has_write_to_split(self, capacity: Int, atomic_write: Int) -> Bool {
   any write in @writes {
-    @is_small(write, atomic_size) and write.whole_size() > capacity
+    @is_small(write, atomic_write) and write.whole_size() > capacity
   }
 }
 
 // Whether no write is asleep, and there's room for one byte and for the largest small write.
-pub spec fn PipeState.is_writable(self, atomic_size: Int) -> Bool {
+pub spec fn PipeState.is_writable(self, atomic_write: Int) -> Bool {
   room = @capacity - @held.size
-  @writes.size == 0 and room > 0 and (room >= atomic_size or room >= @capacity)
+  @writes.size == 0 and room > 0 and (room >= atomic_write or room >= @capacity)
 }
 
 // Whether the pipe is drained, and no descriptor or sleeping call can write.
@@ -91,24 +93,24 @@ pub spec fn PipeState.is_at_end(self) -> Bool {
 }
 
 // Whether each sleeper has to sleep, and has a descriptor at the other end to wait for.
-pub spec fn PipeState.is_settled(self, atomic_size: Int) -> Bool {
+pub spec fn PipeState.is_settled(self, atomic_write: Int) -> Bool {
   room = @capacity - @held.size
   (@reads.size == 0 or (@held.size == 0 and @descriptors.has_writer))
     and (@writes.size == 0
-      or (room < max(1, min(atomic_size, @capacity)) and @descriptors.has_reader))
-    and @holds_no_write_back(atomic_size)
+      or (room < max(1, min(atomic_write, @capacity)) and @descriptors.has_reader))
+    and @holds_no_write_back(atomic_write)
 }
 
 // Whether the oldest sleeping write, if there is one, has more to send than there's room for, and
 // has filled the pipe unless it's small.
-pub spec fn PipeState.holds_no_write_back(self, atomic_size: Int) -> Bool {
+pub spec fn PipeState.holds_no_write_back(self, atomic_write: Int) -> Bool {
   opaque
 
   claim result or @writes.size > 0
 
   oldest = @writes.first() else return true
   @held.size + oldest.bytes.size > @capacity
-    and (@held.size == @capacity or @is_small(oldest, atomic_size))
+    and (@held.size == @capacity or @is_small(oldest, atomic_write))
 }
 
 // Whether a call that slept on this pipe may be told this.
@@ -132,13 +134,13 @@ pub spec fn times_woken(wakeups: [Wakeup], number: Int) -> Int {
 }
 
 // Whether a pipe can come from `before` by waking some of its sleepers, with these wakeups.
-pub spec fn PipeState.follows(self, before: PipeState, woken: [Wakeup], atomic_size: Int) -> Bool {
+pub spec fn PipeState.follows(self, before: PipeState, woken: [Wakeup], atomic_write: Int) -> Bool {
   @descriptors == before.descriptors
     and @keeps_capacity(before)
     and @keeps_calls(before, woken)
     and @keeps_turns(before, woken)
     and @keeps_bytes(before, woken)
-    and @keeps_writes(before, woken, atomic_size)
+    and @keeps_writes(before, woken, atomic_write)
     and @tells_of_lost_ends(before, woken)
     and (@is_at_end() or not before.is_at_end())
     and every wakeup in woken {
@@ -193,7 +195,7 @@ pub spec fn PipeState.keeps_writes(
   self,
   before: PipeState,
   woken: [Wakeup],
-  atomic_size: Int,
+  atomic_write: Int,
 ) -> Bool {
   opaque
 
@@ -201,7 +203,7 @@ pub spec fn PipeState.keeps_writes(
   claim result or @writes != before.writes or @capacity != before.capacity
 
   every write in before.writes {
-    @accounts_for(write, before.is_small(write, atomic_size), woken, atomic_size)
+    @accounts_for(write, before.is_small(write, atomic_write), woken, atomic_write)
   }
 }
 
@@ -210,13 +212,13 @@ spec fn PipeState.accounts_for(
   write: Unsent,
   is_small: Bool,
   woken: [Wakeup],
-  atomic_size: Int,
+  atomic_write: Int,
 ) -> Bool {
   (any later in @writes {
     later.number == write.number
       and later.whole_size() == write.whole_size()
       and write.may_stop_at(later.sent, is_small)
-      and if is_small { @is_small(later, atomic_size) }
+      and if is_small { @is_small(later, atomic_write) }
   })
     or any wakeup in woken {
       wakeup.call.number == write.number and match wakeup.outcome {
