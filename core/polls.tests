@@ -8,7 +8,10 @@ test "a pipe is watched until its last poll ends, and then nothing is left" {
   }
 
   for number in 0..2 {
-    for other in u32(0)..18 { expect polls.watch(Id<Pipe>(other)) == (other == u32(id)) }
+    for other in u32(0)..18 {
+      expect polls.is_watched(Id<Pipe>(other)) == (other == u32(id))
+    }
+
     expect polls.remove(number) == Pid(7)
   }
 

@@ -53,7 +53,7 @@ test "a sleeper holds its end open" {
   var pipe = Stream.new(1, atomic_write: 1)
   pipe.sleep_writing(call(0), "abc", sent: pipe.write("abc"))
   pipe.close(:writing)
-  expect pipe.text(1) == "a" and not pipe.is_at_end() and pipe.wake_all() == []
+  expect pipe.text(1) == "a" and pipe.has_writer() and pipe.wake_all() == []
   pipe.close(:reading)
   expect not pipe.is_unused()
   expect pipe.wake_all() == [(0, :broken_pipe(2))] and pipe.is_unused()
