@@ -43,7 +43,7 @@ test "a pipe with a capacity of its own needs no stream while it's empty" {
   var pipes = Pipes.new(8, atomic_write: 8), buffer = [u8(0); 20]
   id = pipes.add()
   pipes.set_capacity(id, 1 << 31)
-  expect pipes.pipes.at(id) == :idle(Descriptors {}, 1 << 31)
+  expect pipes.pipes.at(id) == :idle(Descriptors {}, 1 << 31) and pipes.streams.is_empty()
   expect pipes.write(Pid(0), id, "more than eight") == :wrote(15)
   expect pipes.read(Pid(0), id, edit buffer) == :got(15)
   expect pipes.pipes.at(id) == :idle(Descriptors {}, 1 << 31)
