@@ -2,7 +2,8 @@
 //
 // The runtime puts a large list in huge pages when it's allocated whole, but one that grows by
 // `push` keeps the small pages that it started with, and each random read of those walks the page
-// tables.
+// tables. Moving a list only pays once its new block can hold a huge page, which is 2 MB. So each
+// caller gives the number of its items that take one or two MB. No answer depends on it.
 
 // Adds an item. Once a list has `large` items, it moves to a new allocation each time it doubles.
 pub inline fn push_large<T: Owned>(edit list: List<T>, take item: T, large: Size) {

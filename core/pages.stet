@@ -12,6 +12,9 @@ import ./objects { Counts, Descriptor, Object, after_exec, nothing, object_in }
 pub const page_size = 512
 const page_words = page_size / 64
 
+// A page's slots take 2 KB, so this many take 1 MB, which is large for `push_large`.
+const many_pages = 512
+
 pub type PageId = u32
 pub type Offset = Int where 0 <= it < page_size
 
@@ -175,7 +178,7 @@ pub fn Pages.add(edit self) -> PageId {
   }
 
   page = PageId(@slots.size)
-  push_large(edit @slots, [nothing; page_size], large: 512)
+  push_large(edit @slots, [nothing; page_size], large: many_pages)
   @open.push([0; page_words])
   @marked.push([0; page_words])
   @full_words.push(0)

@@ -4,6 +4,10 @@
 // counted. Ids never leave the package.
 import ./growth { push_large }
 
+// A pipe or an open file takes about 16 bytes, so this many take 2 MB, which is large for
+// `push_large`.
+const many_slots = 1 << 17
+
 pub type Id<T> = distinct u32
 
 pub type Pool<T: Owned> { slots: List<T?>, vacant: List<Id<T>> }
@@ -35,7 +39,7 @@ pub fn Pool.add(edit self, take value: T) -> Id<T> {
     return id
   }
 
-  push_large(edit @slots, value, large: 1 << 17)
+  push_large(edit @slots, value, large: many_slots)
   Id<T>(u32.of(@slots.size - 1) else panic("more than 2^32 objects of one kind"))
 }
 
