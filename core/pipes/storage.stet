@@ -11,9 +11,9 @@ inline fn Pipes.stream_for(edit self, id: Id<Pipe>) -> StreamId {
   match @pipes.at(id) {
     :busy(stream) => stream
     :idle(descriptors, capacity) => @attach_stream(id, descriptors, capacity)
-    :awaited(last_wanted, slot, number) => {
+    :awaited(read) => {
       stream = @attach_stream(id, Descriptors {}, @initial_capacity)
-      @streams[stream].sleep_reading(@sleepers.call(slot, number), Int(last_wanted) + 1)
+      @streams[stream].sleep_reading(@sleepers.call(read.slot, read.number), read.wanted())
       stream
     }
   }
