@@ -109,6 +109,7 @@ pub spec fn woke_ready_polls(
   opaque
 
   claim if result { pipes.only_woke_polls(served) }
+  claim if identical(pipes, served) { result }
 
   woken = pipes.woken_since(served)
   pipes.only_woke_polls(served)
