@@ -5,7 +5,7 @@
 import ./calls { Call, Outcome, Wakeup }
 import ./chunks { Chunks }
 import ./pipe_state {
-  PipeCapacity, Descriptors, End, PipeState, Unsent, empty_pipe, follows_in_turn,
+  Descriptors, End, PipeCapacity, PipeState, Unsent, empty_pipe, follows_in_turn,
 }
 import ./queue { Queue }
 import ./small_writes { admitted, largest_small_write }
