@@ -1,10 +1,20 @@
 # fdtable
-The descriptor layer of a simulated kernel. Each process has a table of descriptors, which lead to
-shared, counted objects: in-memory files, and bounded pipes that put readers and writers to sleep.
-An event loop can use non-blocking mode and `poll` instead. The package uses no clock, disk or
-thread, so the same calls always give the same results.
+This package is the descriptor layer of a simulated kernel, for an emulator, a teaching system or a
+test harness. A descriptor is the small number by which a process names something that it has open.
+Here each process has a table of them, and they lead to in-memory files and to bounded pipes that put
+readers and writers to sleep. The package uses no clock, disk or thread, so the same calls always give
+the same results.
 
-Add it with `stet add DIR os/fdtable`, where DIR is this folder.
+## Try it
+Make a program and add the package to it, where DIR is this folder.
+
+```sh
+stet new hello tool empty
+cd hello
+stet add DIR os/fdtable
+```
+
+Put this in src/main.stet, and run it with `stet run src/main.stet`.
 
 ```stet
 import os/fdtable { Kernel }
@@ -29,8 +39,21 @@ fn main() {
 }
 ```
 
-This prints `asleep`, `wrote 2`, `woke with hi` and `the end`. demo/main.stet is a small scheduler
-that runs a shell pipeline. Build it with `stet build demo/main.stet -o tmp/demo`, and run tmp/demo.
+It prints `asleep`, `wrote 2`, `woke with hi` and `the end`. For a larger example, run
+`stet run demo/main.stet` in this folder. That's a small scheduler which runs a shell pipeline.
+
+## What it promises
+These are proved for any limits and any calls in any order.
+- A new descriptor takes the lowest free number, unless you ask for another.
+- A pipe's bytes are read in the order they were written, each once. A reader sees the end just when
+  the pipe is drained and nobody can write to it.
+- An open file or a pipe is kept just while a descriptor, or a sleeping read or write, uses it.
+- No call stays asleep when it could go on, and none wakes twice.
+- A write that's small when it's made goes in whole or not at all.
+
+Files' names and contents are only tested, and so is the absence of panics and endless loops.
+[The last section](#whats-proved-and-whats-tested) has the details. The sections before it are a
+reference, to look things up in as you need them, and NOTES.md has a few finer rules.
 
 ## Calls
 | Method of Kernel | What it does |
@@ -58,11 +81,6 @@ that runs a shell pipeline. Build it with `stet build demo/main.stet -o tmp/demo
 
 A refused call fails with an `Error`, whose `errno` is Linux's number for it, and changes nothing.
 
-Memory isn't limited. Nothing bounds the number of processes or polls, or the bytes in files or in
-sleeping writes, and any pipe can be made to hold 2 GB, so one simulated program can use up the
-host's memory. A kernel can have 2^30 pipes and 2^30 open files at once, and one more of either
-panics.
-
 ## Sleeping
 No method waits. A call that can't finish returns `:asleep(call)`, and the kernel finishes it during
 the call that makes that possible. So after each call, take wakeups from `next_wakeup` until there
@@ -78,8 +96,18 @@ retried.
 | `:interrupted(sent)` | `interrupt`, `exec` or `exit` cut the call short. For a read or a poll, `sent` is 0. |
 | `:ready(list)` | Some of a poll's entries are ready. |
 
+A read returns the bytes that are there, and only sleeps if there are none and somebody can still
+write. A write sleeps until all of its bytes have gone in. Each end's sleepers are served oldest
+first, and a new write waits behind a sleeping one even if it would fit.
+
+A write is *small* if its size is at most both `atomic_write` and its pipe's capacity. A small write
+waits until all of it fits, and a larger one goes in as room is made.
+
 A process may make other calls while one sleeps, as its threads would. If it closes the descriptor,
 a sleeping read or write carries on, and holds its end of the pipe open until it wakes.
+
+`exec` and `exit` interrupt before they close. So another process's write that was behind an
+interrupted one may put bytes in, or finish, just before its pipe loses its last reader.
 
 ## A pipe's capacity
 A new pipe has the kernel's capacity. `set_pipe_capacity` gives it any other from 1 to 2^31, or to the
@@ -99,15 +127,12 @@ These refusals are checked in order, and the first two apply to both calls.
 | `:pipe_too_full` | 16 | The pipe holds more bytes than that, even if nobody can read them. A sleeping write's unsent bytes don't count. |
 | `:would_split` | 16 | A write that's asleep on the pipe is small now, by its whole size, and wouldn't be at that capacity. |
 
-So a write that's small when it's made goes in whole or not at all, whatever happens while it sleeps.
-
 ## Non-blocking mode
 The mode belongs to an open file or to one end of a pipe, so duplicated and inherited descriptors
 share it, and `exec` keeps it. It's off unless it's asked for. It doesn't affect files, empty reads
 and writes, calls that are already asleep, or how the end and a broken pipe are reported.
 
-A write is *small* if its size is at most both `atomic_write` and its pipe's capacity. On a
-non-blocking end:
+On a non-blocking end, these rules apply.
 - A read that would sleep fails with `:would_block`, whose errno is 11.
 - A small write goes in whole, or would block. A larger one puts in what there's room for and returns
   that count, or would block if there's none. The bytes that it leaves cost no time.
@@ -126,184 +151,86 @@ has a `Ready` for each entry that's ready, in order, with its `index` and all of
 | `broken` | It's a writing end with no reading descriptor or sleeping read left. |
 | `invalid`, alone | The number isn't open, or the process closed it or duplicated another onto it while the poll slept. |
 
-A poll moves no bytes, ignores the mode, counts as neither a reader nor a writer, and is only refused
-for a bad pid. With nothing ready it sleeps, even on an empty list, unless `immediate` is true, and
-the answer is then empty. There's no timeout.
+A poll moves no bytes, ignores the mode, keeps nothing open, and is only refused for a bad pid. With
+nothing ready it sleeps, even on an empty list, unless `immediate` is true, and the answer is then
+empty. There's no timeout.
 
 A sleeping poll is judged at the end of each call, once sleeping reads and writes have been served.
 All that are ready then wake, oldest first, after that call's other wakeups.
 
-## Speed
-The times are from one core of a small virtual machine, where a cache miss takes over 100 ns.
+## Limits and costs
+Memory isn't limited. Nothing bounds the number of processes or polls, or the bytes in files or in
+sleeping writes, and any pipe can be made to hold 2 GB, so one simulated program can use up the
+host's memory. A kernel can have 2^30 pipes and 2^30 open files at once, and one more of either
+panics. `Limits.descriptors` can be at most 2^31.
 
-test/busy_machine.stet runs a server with a million descriptors beside a shell. A round takes about
-2.9 s and 110 MB, including the caller's own work and some 50 MB of file contents.
+On one core of a small virtual machine, most calls take 20 to 60 ns, or a few hundred among a million
+objects. Forking a table of a million descriptors takes 15 us. These are the slow cases.
+- **A very high number makes each fork slow,** however few are open. A table has 6 bytes for each 512
+  numbers up to its highest, and a fork copies them. Near 2^31 that's 24 MB, and a fork, an exec and
+  an exit take 15 to 30 ms together. Near 2^20 it's 12 KB and about 10 us. After that number is
+  closed, the next fork or exec shortens the table.
+- **Retrying a long interrupted write takes quadratic time,** since a write that sleeps copies all of
+  its unsent bytes. Passing 128 MB with an interrupt after each 64 KB takes 27 s. It takes 35 ms if you
+  offer `bytes[sent..].first_items(256 * 1024)` each time, and add the count of each `:wrote` or
+  `:interrupted` to `sent`. Other writes can then get in between the pieces, so don't cut up a small
+  one. Non-blocking writes don't have this cost.
+- **A poll pays for its whole list.** Each entry takes 6 ns to check, and 130 ns to put to sleep and
+  again to wake. Other calls only visit the polls that they wake.
+- **A shrink to less than `atomic_write`** looks through the pipe's sleeping writes, at 7 ns each.
 
-| Part of a round | Time |
-|-|-:|
-| Fill the table, and later close it | 0.17 s |
-| Close and replace 2 million descriptors at random | 0.70 s |
-| Send 3 million messages to 100,000 sleeping reads | 0.75 s |
-| Fork, exec and exit 520 helpers | 0.004 s |
-| Run 100,000 pipelines, which pass 1.2 GB | 1.27 s |
+| What | Memory |
+|-|-|
+| A process | It takes about 450 bytes, and 2 KB for each page of 512 numbers that it uses above the first 64. A parent and its child share a page until one changes it. |
+| An open file or an empty pipe | Each takes about 20 bytes. A capacity takes none, and nor does a gap of whole 4 KB pages in a file. |
+| A lone sleeping read | It takes about 30 bytes, or 400 if its pipe's capacity isn't the kernel's. |
+| A pipe with bytes or more sleepers | It takes about 200 bytes, plus those that it holds, which are freed up to 32 KB at a time. |
+| A sleeping poll | It takes about 100 bytes for each entry. |
 
-test/full_size.stet times single calls, with up to 2^20 descriptors. It leaves out the row that takes
-27 s, which is its `interrupted_writes` with all 128 MB offered.
+The room of freed processes, pages, objects and polls is kept for later ones, and so are the buffers
+of up to 256 drained pipes. These figures are measured, and no test asserts them. To time each call
+yourself, run `stet build test/full_size.stet -o tmp/full_size` and then tmp/full_size, which needs
+2 GB. test/busy_machine.stet times a whole server beside a shell.
 
-| Work | Time |
-|-|-:|
-| Take the next number | 20 ns |
-| Close a random number in a full table, and take it again | 60 ns |
-| Close the first and the last, and take both again, which is the longest search | 40 ns |
-| Fork a full table | 15 us |
-| Write and read 16 bytes through a pipe, or 4,096 | 25 ns, 100 ns |
-| Sleep in a read, and be woken by a write | 25 ns |
-| Pass 128 MB by non-blocking writes, each of which offers all the rest | 17 ms |
-| Pass 128 MB by blocking writes that offer all the rest, with an interrupt after each 64 KB | 27 s |
-| The same, offering at most 256 KB at a time | 35 ms |
-| Poll a million entries without sleeping | 6 ms |
-| Put that poll to sleep, or wake it | 0.13 s |
-| Interrupt one of 100,000 polls on a pipe, and start another | 900 ns |
-| Set a pipe's capacity, and read it back | 20 ns |
-| Fill a pipe of 2^31 bytes, and drain it | 0.9 s |
+## What's proved and what's tested
+The proofs are the claims in fdtable.stet and laws.stet, which `stet prove --list-claims` lists. They
+are about calls that return or are refused. A program that imports the package proves some of them
+again, which adds one or two minutes to its first `stet prove`.
 
-- A process takes about 450 bytes, which hold its first 64 numbers. Higher ones take 2 KB for each
-  page of 512 that's in use. A parent and its child share those pages, even after an exec, and the
-  first change to one copies it.
-- Each process also has its own list of pages, at 6 bytes for each 512 numbers up to its highest.
-  That's 12 KB for a number near 2^20, and 24 MB near 2^31. After a close, the next fork or exec
-  shortens it.
-- An open file takes about 20 bytes, and so does an empty pipe. A lone sleeping read adds about 30.
-  A pipe that has bytes or more sleepers takes about 200, plus its bytes. A long write's bytes are
-  freed 32 KB at a time, and the room for sleepers is kept until the pipe has no bytes or sleepers.
-- A capacity takes no memory, however large it is. But on a pipe whose capacity isn't the kernel's, a
-  lone sleeping read takes about 400 bytes.
-- A shrink to less than `atomic_write` looks through the pipe's sleeping writes, at about 7 ns each.
-- A write that sleeps copies all of its unsent bytes, and an interrupt throws that copy away. So if
-  signals keep interrupting a long write, offering all the rest each time takes quadratic time, as the
-  table shows. Offer a few pipefuls at a time instead, as in `bytes[sent..].first_items(256 * 1024)`,
-  and add the count of each `:wrote` or `:interrupted` to `sent`. Other writes can then get in between
-  the pieces, so don't cut up a small one. To try a write without waiting, use non-blocking mode.
-- A call only visits the polls that it wakes. While any poll sleeps, a read or a write takes 1 or 2 ns
-  to see that its pipe isn't watched, and about 20 ns on a watched pipe where it wakes none.
-- A sleeping poll takes about 100 bytes for each entry. The indexes keep their room for later polls.
-- A gap of whole 4 KB pages in a file takes no memory.
-- `exec` and `exit` list the references that they drop, at 4 bytes each, and keep that room for the
-  next one.
-- The slots of freed processes, pages and objects are kept for later ones, and so is the room of up
-  to 256 drained pipes.
+**These are proved,** as well as the promises at the top.
+- Each call changes just the numbers that it should, and no other process's table. A child has
+  exactly its parent's descriptors, and `exec` keeps exactly those that aren't marked.
+- `:too_many_open` means that the call can't find its numbers. A refused call changes nothing that a
+  caller can see.
+- Duplicated and inherited descriptors share a position and a mode, and separate opens share neither.
+- A write gets `:broken_pipe` just when nobody can read. Whichever call closes an end's last
+  descriptor, the reads or writes still asleep at the other end are told so, and none is told falsely.
+- A pipe that can be read loses no bytes, except the unsent ones of a write that's interrupted, which
+  is told how many it had sent. `interrupt` cuts short no other call, and `exec` and `exit` cut short
+  no other living process's read or write.
+- A read or a write in non-blocking mode never sleeps, and would block in just the cases listed above.
+- A poll's answer has just the ready entries and their conditions. Straight afterwards, a read on a
+  readable or hung-up entry, or a small write on a writable one, neither sleeps nor would block.
+- `set_pipe_capacity` is refused in just the cases listed above, and changes no other pipe. A capacity
+  that a pipe has had is never out of range.
 
-## What's proved
-These are claims on the `Kernel` that callers run, for any limits and any calls in any order. They're
-in fdtable.stet. rules.stet, core/pipes.stet, core/pipe_state.stet and core/poll_rules.stet define their
-terms. They're about calls that return or are refused, so they don't rule out a panic or an endless loop.
+**These are only tested.**
+- No call panics or runs forever.
+- Files have the right names, contents and refusals, writes and seeks move a position by the right
+  amount, and an unlinked file is freed at its last close.
+- `interrupt`, `exec` and `exit` cut short every read and write that they should, and wake calls in the
+  right order, and `exec` and `exit` spare other processes' polls.
+- A wakeup has the right pid, and a sleeping read gets the right number of bytes, which fit its buffer.
+  An interrupted poll, and a write that breaks its own pipe, are told the right count.
+- Each error has Linux's `errno`, and a refusal gives the right `Error`. That's only proved for
+  `:too_many_open`, `:broken_pipe`, `:would_block` and the rows for `set_pipe_capacity`.
+- `descriptors` and `usage` are right, a pid is never given out again, and unused pages and ended
+  polls are freed.
 
-**Numbers and tables**
-- `open`, `duplicate` and `pipe` take the lowest free number, or for a pipe the lowest two, and stay
-  below the limit. Each number is then open, has the mark that was asked for, and leads to the new
-  open file, the duplicated object, or its end of a new, empty pipe.
-- `:too_many_open` means that the call can't find its numbers: one for `open`, two for `pipe`, or one
-  from `at_least` up for `duplicate`. Otherwise a living process can always make a pipe, create a
-  file to write, and duplicate an open descriptor from an `at_least` that's in range.
-- A spawned process has no descriptors, a child has exactly its parent's, and `exec` keeps exactly
-  those that aren't marked. `close`, `duplicate_to` and `set_close_on_exec` change just the one
-  number, as asked, and are only refused for a bad pid or number.
-- No call changes another process's table, even if the two share pages.
-- The bitmaps agree with their tables, each page counts just the tables that have it, and each
-  object's count matches the tables and the pages.
+The tests compare random calls from several processes with a plain model, and longer runs with a
+simpler kernel in tests/plain. They also run writers, readers and an event loop under a random
+scheduler. `stet test --scripts` runs them all.
 
-**Objects**
-- An open file is kept just while some descriptor leads to it. A pipe is kept just while a
-  descriptor or a sleeping read or write uses it.
-- A position belongs to an open file, which duplicated and inherited descriptors share, and a new
-  `open` shares with none. Using or closing one open file never moves another's position, and
-  `unlink` moves none.
-- A refused call changes nothing, except where a table's next search for a free number starts.
-
-**Pipes,** whether or not they have bytes or sleepers
-- A read gets the oldest bytes, as many as there are or fit. It sees the end just when the pipe is
-  drained, no process has a writing descriptor, and no write is asleep. Otherwise it sleeps, or in
-  non-blocking mode would block.
-- A write of some bytes gets `:broken_pipe` just when no process has a reading descriptor and no read
-  is asleep. It only sleeps if it doesn't fit, or is behind another.
-- A sleeping call is never told of the end or of a broken pipe unless that's true.
-- When `close`, `duplicate_to`, `exec` or `exit` closes a pipe's last reading descriptor, each write
-  that's asleep on it is told `:broken_pipe`, with what it had sent. When one closes the last writing
-  descriptor, each sleeping read is told `:end`.
-- `exec` and `exit` interrupt before they close, but never a read or a write of another living process.
-  So such a read always gets the end. Such a write may finish before the close, but only if all of its
-  bytes go into the pipe.
-- A write can break its own pipe, by waking the last sleeping read. It's then only told `:wrote` if all
-  of its bytes went to reads or into the pipe.
-- Reads get the bytes in the order they were written, each once, and none is lost while anyone can
-  read, including a sleeping write's unsent bytes. Each end's sleepers wake oldest first. This is
-  proved of every call but `exec`, `exit` and `interrupt`.
-- Those three take from a pipe that can still be read just the unsent bytes of the writes that they cut
-  short, which are told how many they had sent. They add no byte, keep the others in order, and give
-  none to a read. `interrupt` cuts short no call but the one that it's given.
-- A small write that goes to sleep has put in nothing. Through every later call, a small sleeping write
-  stays small and puts in no more, or else wakes. It's then told `:wrote` with its whole size, or that
-  no more went in.
-- A read only stays asleep while its pipe is empty. Writes only stay asleep while the rest of the
-  oldest one doesn't fit, and the pipe is full or has less room than `atomic_write`. Neither stays
-  asleep once no process has a descriptor for the other end.
-- A call that slept is either still asleep or has had just one wakeup, and `next_wakeup` returns
-  each wakeup once, in order. The proofs tell calls apart by their numbers alone.
-
-**Non-blocking mode and poll**
-- `open`, `pipe` and `set_non_blocking` give just their own objects the mode that was asked for, and
-  no other call changes a mode.
-- A read or a write in non-blocking mode never sleeps. It would block in just the cases that are
-  listed above, and a larger write puts in just what there's room for.
-- A poll's answer, at once or in a wakeup, has just the ready entries, in order, each with just its
-  conditions. A poll changes no table, file or pipe, is only refused for a bad pid, and sleeps just
-  when nothing is ready and it isn't `immediate`.
-- Straight after the call that made an answer, a read on a readable or hung-up entry, or a small
-  write on a writable one, neither sleeps nor would block.
-- Between calls, no sleeping poll has an entry that's ready. Each wakes just once, and never with an
-  empty answer. Ready polls wake oldest first, after the call's other wakeups.
-- `close` and `duplicate_to` wake each of the process's polls that lists the number, with that entry
-  invalid. `exec` and `exit` leave none of its polls asleep.
-
-**Capacities**
-- `pipe_capacity` gives the same answer through every descriptor for a pipe, and is refused for any
-  other number. That's the capacity by which the rules above judge room, small writes and `writable`.
-- A new pipe has the kernel's capacity, and no call but `set_pipe_capacity` changes it.
-- A capacity that a pipe has had is never out of range.
-- `set_pipe_capacity` is refused in just the cases that are listed above, with an error from the
-  first row that applies. Otherwise the pipe then has exactly the capacity that was asked for.
-- It changes no other pipe, and no table or file. It keeps the bytes that can still be read, in order,
-  including a sleeping write's unsent ones.
-
-tests/plain has proved claims too, but they're about the untuned kernel that's kept there, and
-nothing above rests on them. A program that imports the package proves some of its claims again,
-which adds one or two minutes to that program's first `stet prove`.
-
-## What's only tested
-- That `interrupt`, `exec` and `exit` cut short every read and write that they should, that `exec` and
-  `exit` cut short no other process's poll, and the order in which those three wake calls.
-- The pid in any wakeup but a ready poll's, the count that an interrupted poll or a write that breaks
-  its own pipe is told, and how many bytes each sleeping read gets, even that they fit its buffer.
-- That programs which never set a capacity get the answers that they did before.
-- Files' names and contents, how far a write or a seek moves a position, which file calls are refused,
-  and when an unlinked file is freed.
-- Which `Error` a refusal gives, apart from `:too_many_open`, `:broken_pipe`, `:would_block` and the
-  row for `set_pipe_capacity`, and which `errno` an error has.
-- What `descriptors` and `usage` return, and that a pid is never given out again.
-- That a page is freed once no process has a number open in it, and that an ended poll leaves nothing
-  behind.
-- That no call panics or runs forever.
-
-The tests compare random calls from several processes with a plain model that keeps no counts, on
-many limits, and down to the order of each pipe's wakeups. They compare longer runs with the untuned
-kernel, which has no poll, non-blocking mode or changes of capacity, down to the pids and the order
-of all wakeups. They also run writers, readers and an event loop under a random scheduler, and check
-the busy machine's answers against the untuned kernel's digest. test/full_size.stet fills the
-largest pipe, so it needs 2 GB. The times and sizes above are measured, and no test asserts them.
-
-## What's checked at run time
-A pipe holds no more than its capacity, no count goes below zero, an object's slot isn't used while
-it's empty, and copying a page never takes an object's last reference. Breaking one of those would
-panic, and the proofs rely on that. No check would notice a freed object whose slot has been given to
-another. The proofs rule that out for open files and pipes, and for a file's contents it's only
-tested.
+**These are checked as the package runs,** and the proofs rely on that. A pipe holds no more than its
+capacity, no count goes below zero, an empty slot isn't used, and copying a page never takes an
+object's last reference. Breaking one of those would panic.
